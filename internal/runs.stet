@@ -57,6 +57,13 @@ pub simd fn Scanner.mark(edit self, row: [u16]) {
   @busy_count = count
 }
 
+// Makes a pixel of the marked row dark, whatever its value.
+pub fn Scanner.exclude(edit self, x: Size) {
+  require x < @width
+
+  @lit[x / block_size] &= ~(u64(1) << (x % block_size))
+}
+
 // The second pass. It writes the marked row's runs from left to right, and returns their number.
 pub simd fn Scanner.find_runs(self, row: [u16], edit runs: [Run]) -> Size {
   require row.size == @width
