@@ -1,0 +1,35 @@
+// What's remembered about the runs that have been joined so far. It's the same size for any shape.
+
+import ./runs { Run }
+
+// The first and last of some columns, rows or diagonals.
+pub data Span { first: i32 = 0, last: i32 = 0 }
+
+fn Span.cover(edit self, other: Span) {
+  @first = min(@first, other.first)
+  @last = max(@last, other.last)
+}
+
+pub data Blob {
+  pixel_count: Int = 0,
+  has_bright: Bool = false,
+  columns: Span = Span {},
+  rows: Span = Span {},
+}
+
+pub inline fn Blob.of_run(run: Run, y: i32) -> Blob {
+  Blob {
+    pixel_count: Int(run.end) - Int(run.start),
+    has_bright: run.has_bright,
+    columns: Span { first: i32(run.start), last: i32(run.end) - 1 },
+    rows: Span { first: y, last: y },
+  }
+}
+
+// Adds the pixels of another blob, which has none in common with this one.
+pub inline fn Blob.absorb(edit self, other: Blob) {
+  @pixel_count += other.pixel_count
+  @has_bright = @has_bright | other.has_bright
+  @columns.cover(other.columns)
+  @rows.cover(other.rows)
+}

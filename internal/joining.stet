@@ -1,0 +1,108 @@
+// Joins each row's runs to the shapes that reach the row above. Only those two rows are kept.
+//
+// The runs of a row that belong to one shape form a tree (a union-find). Its root is the leftmost
+// of them, and holds the shape's blob. A shape that continues passes its blob down to the new row,
+// so nothing is ever allocated or freed, and a row can't have more shapes than it has runs.
+
+import ./blob { Blob }
+import ./runs { Run }
+
+// The three lists have an item for each run. A run's parent is never to its right.
+type Layer { runs: List<Run>, parents: List<u32>, blobs: List<Blob>, count: Size = 0 }
+
+fn Layer.new(capacity: Size) -> Layer {
+  Layer {
+    runs: List.filled(capacity, Run { start: 0, end: 0, has_bright: false }),
+    parents: List.filled(capacity, u32(0)),
+    blobs: List.filled(capacity, Blob {}),
+  }
+}
+
+inline fn Layer.root_of(edit self, run: u32) -> u32 {
+  var at = run
+  while @parents[at] < at {
+    // Halving the path keeps a comb's trees shallow.
+    grandparent = @parents[@parents[at]]
+    @parents[at] = grandparent
+    at = grandparent
+  }
+
+  at
+}
+
+// Makes one shape of the two that have these roots, and returns its root.
+inline fn Layer.unite(edit self, a: u32, b: u32) -> u32 {
+  (left, right) = (min(a, b), max(a, b))
+  if left < right {
+    @parents[right] = left
+    @blobs[left].absorb(@blobs[right])
+  }
+
+  left
+}
+
+// Points every run straight at its root.
+fn Layer.flatten(edit self) {
+  for run in 0..@count { @parents[run] = @parents[@parents[run]] }
+}
+
+const no_heir = u32.max_value()
+
+pub type Joiner {
+  above: Layer,
+  current: Layer,
+  // For each root above, the first run of the current row that touched its shape, or `no_heir`.
+  heirs: List<u32>,
+}
+
+// The capacity is the most runs that a row can have.
+pub fn Joiner.new(capacity: Size) -> Joiner {
+  Joiner {
+    above: Layer.new(capacity),
+    current: Layer.new(capacity),
+    heirs: List.filled(capacity, no_heir),
+  }
+}
+
+// Where to write the next row's runs, from left to right, before calling `join`.
+pub fn Joiner.next_runs(self) -> edit [Run] { @current.runs[..] }
+
+// Takes the first `count` of `next_runs` as row y. It calls `finish` for each shape that ended in
+// the row above, from left to right. So a row with no runs finishes them all.
+pub fn Joiner.join(edit self, count: Size, y: i32, finish: fn(Blob)) {
+  @current.count = count
+  @heirs[..@above.count].fill(no_heir)
+  inherit(@above, edit @current, edit @heirs, y)
+  @current.flatten()
+
+  for run in 0..@above.count {
+    if (@above.parents[run] == run) & (@heirs[run] == no_heir) { finish(@above.blobs[run]) }
+  }
+
+  swap(edit @above, edit @current)
+}
+
+// Walks along both rows together. An end is one past a run's last pixel, so a run that starts at
+// another's end meets it at a corner, which counts as touching.
+fn inherit(above: Layer, edit current: Layer, edit heirs: [u32], y: i32) {
+  runs_above = above.runs[..above.count]
+  var first: Size = 0
+  for index in 0..u32(current.count) {
+    run = current.runs[index]
+    current.parents[index] = index
+    current.blobs[index] = Blob.of_run(run, y)
+
+    while first < runs_above.size and runs_above[first].end < run.start { first += 1 }
+    var root = index
+    for touched in first..runs_above.size {
+      if runs_above[touched].start > run.end { break }
+      shape = above.parents[touched]
+      if heirs[shape] == no_heir {
+        heirs[shape] = index
+        current.blobs[root].absorb(above.blobs[shape])
+      } else {
+        root = current.unite(root, current.root_of(heirs[shape]))
+      }
+    }
+  }
+}

@@ -1,0 +1,31 @@
+// Joins a picture's rows, each a list of starts and ends. It returns the row at which each shape
+// was finished, and its pixel count.
+fn join_rows(rows: [List<(u32, u32)>]) -> List<(Int, Int)> {
+  var joiner = Joiner.new(4), finished = List<(Int, Int)>()
+  for y, row in rows {
+    for i, (start, end) in row {
+      joiner.next_runs()[i] = Run { start, end, has_bright: false }
+    }
+
+    joiner.join(row.size, i32(y), blob => finished.push((y, blob.pixel_count)))
+  }
+
+  finished
+}
+
+test "runs touch at a corner, but not across a gap" {
+  expect join_rows([[(2, 4)], [(4, 5)], []]) == [(2, 3)]
+  expect join_rows([[(2, 4)], [(1, 2)], []]) == [(2, 3)]
+  expect join_rows([[(2, 4)], [(0, 1), (5, 8)], []]) == [(1, 2), (2, 1), (2, 3)]
+}
+
+test "the arms of a U become one shape, and an arch's legs stay one" {
+  expect join_rows([[(0, 1), (4, 5)], [(0, 5)], []]) == [(2, 7)]
+  expect join_rows([[(0, 5)], [(0, 1), (4, 5)], [(4, 5)], []]) == [(3, 8)]
+}
+
+test "a ring's pixels are counted once, and the dot inside it is apart" {
+  sides: List<(u32, u32)> = [(0, 1), (4, 5)]
+  dotted: List<(u32, u32)> = [(0, 1), (2, 3), (4, 5)]
+  expect join_rows([[(0, 5)], sides, dotted, sides, [(0, 5)], []]) == [(3, 1), (5, 16)]
+}
