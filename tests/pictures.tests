@@ -1,0 +1,102 @@
+// Pictures for the tests, and a plain flood fill that says what's in one.
+
+import random
+import streaks { Bounds, Finder, Pixel, Settings, Shape }
+
+pub type Picture = List<List<u16>>
+
+pub const faint: u16 = 100
+pub const bright: u16 = 200
+
+// Reads a drawing in which + is faint, # is bright, and anything else is dark.
+pub fn drawn(lines: [Str]) -> Picture {
+  lines.map(line => line.bytes.map(c => match c {
+    '#' => bright
+    '+' => faint
+    else => faint - 1
+  }))
+}
+
+// The shares are the chance that a pixel is lit, and that a lit pixel is bright.
+pub fn noise(
+  edit rng: random.Rng,
+  width: Size,
+  height: Size,
+  lit_share: F64,
+  bright_share: F64,
+) -> Picture {
+  List.filled_by(height, _ => List.filled_by(width, _ => {
+    if not rng.chance(lit_share) { return u16(rng.below(faint)) }
+    if rng.chance(bright_share) { bright } else { u16(rng.between(faint, bright - 1)) }
+  }))
+}
+
+pub fn settings_for(picture: Picture) -> Settings {
+  Settings { width: picture[0].size, faint, bright }
+}
+
+pub fn feed(edit finder: Finder, picture: Picture) -> List<Shape> {
+  var found = List<Shape>()
+  for row in picture { found.extend(finder.add_row(row)) }
+  found.extend(finder.finish())
+  found
+}
+
+pub fn find(picture: Picture, settings: Settings) -> List<Shape> {
+  var finder = Finder.new(settings)
+  feed(edit finder, picture)
+}
+
+// Returns the pixels of each shape that should be kept. It calls nothing of the package's.
+pub fn flood_fill(picture: Picture, settings: Settings) -> List<List<Pixel>> {
+  var waiting = picture.map(row => row.map(value => value >= settings.faint))
+  for y, edit row in waiting {
+    for x in settings.bad_columns { row[x] = false }
+    for pixel in settings.bad_pixels {
+      if pixel.y == y { row[pixel.x] = false }
+    }
+  }
+
+  var kept = List<List<Pixel>>()
+  for y in 0..picture.size {
+    for x in 0..settings.width {
+      if not waiting[y][x] { continue }
+      shape = flood(edit waiting, Pixel { x, y })
+      if shape.any(pixel => picture[pixel.y][pixel.x] >= settings.bright) { kept.push(shape) }
+    }
+  }
+
+  kept
+}
+
+fn flood(edit waiting: List<List<Bool>>, seed: Pixel) -> List<Pixel> {
+  var shape = List<Pixel>(), stack: List<Pixel> = [seed]
+  waiting[seed.y][seed.x] = false
+  while stack.pop() is some(pixel) {
+    shape.push(pixel)
+    for y in pixel.y - 1..=pixel.y + 1 {
+      for x in pixel.x - 1..=pixel.x + 1 {
+        if 0 <= y < waiting.size and 0 <= x < waiting[y].size and waiting[y][x] {
+          waiting[y][x] = false
+          stack.push(Pixel { x, y })
+        }
+      }
+    }
+  }
+
+  shape
+}
+
+// A shape's left, top, right, bottom and pixel count, in a form that sorts.
+pub type Outline = (Int, Int, Int, Int, Int)
+
+pub fn outline(shape: Shape) -> Outline {
+  Bounds { left, top, right, bottom } = shape.bounds
+  (left, top, right, bottom, shape.pixel_count)
+}
+
+pub fn plain_outline(pixels: [Pixel]) -> Outline {
+  xs = pixels.map(pixel => pixel.x).sorted()
+  ys = pixels.map(pixel => pixel.y).sorted()
+  (xs[0], ys[0], xs[xs.size - 1], ys[ys.size - 1], pixels.size)
+}
