@@ -22,6 +22,9 @@ pub data Settings {
   // pixels is at least `bright`.
   faint: u16,
   bright: u16,
+  // The most runs that the workspace holds for one row, whether or not they're bright. It never
+  // fills if this is at least half of the width, rounded up.
+  max_runs: Int,
   // These count as dark, whatever the camera says. They can be in any order.
   bad_pixels: List<Pixel> = [],
   bad_columns: List<Int> = [],
@@ -30,6 +33,7 @@ pub data Settings {
 pub type SettingsError =
   | width_out_of_range(Int)
   | faint_above_bright
+  | no_room_for_runs
   | bad_pixel_outside(Pixel)
   | bad_column_outside(Int)
 
@@ -38,6 +42,7 @@ SettingsError is Shown {
     match self {
       :width_out_of_range(width) => "width is {width}, but must be from 1 to {max_side}"
       :faint_above_bright => "the faint threshold is above the bright one"
+      :no_room_for_runs => "max_runs must be at least 1"
       :bad_pixel_outside(pixel) => "the bad pixel at ({pixel.x}, {pixel.y}) is outside the picture"
       :bad_column_outside(x) => "the bad column {x} is outside the picture"
     }
@@ -47,6 +52,7 @@ SettingsError is Shown {
 fn Settings.check(self) fails SettingsError {
   if not 1 <= @width <= max_side { fail :width_out_of_range(@width) }
   if @faint > @bright { fail :faint_above_bright }
+  if @max_runs < 1 { fail :no_room_for_runs }
   for pixel in @bad_pixels {
     if not (0 <= pixel.x < @width and 0 <= pixel.y < max_side) { fail :bad_pixel_outside(pixel) }
   }
@@ -67,6 +73,21 @@ RowError is Shown {
   }
 }
 
+// Some of a picture's rows, including the first and the last.
+pub data Rows { first: Int, last: Int }
+
+// `incomplete` says that the workspace filled, and that shapes within those rows may be missing.
+// The shapes that are reported there are still exact. Two such ranges can overlap.
+pub type Finding = shape(Shape) | incomplete(Rows)
+
+fn finding_for(blob: Blob) -> Finding {
+  if blob.has_overflow {
+    return :incomplete(Rows { first: blob.rows.first, last: blob.rows.last })
+  }
+
+  :shape(shapes.describe(blob))
+}
+
 pub type RowCount = Int where 0 <= it <= max_side
 
 pub type Finder {
@@ -74,7 +95,7 @@ pub type Finder {
   defects: Defects,
   joiner: Joiner,
   // What the latest call returned is at the front.
-  found: List<Shape>,
+  found: List<Finding>,
   // The number of rows in this picture so far.
   pub readonly row_count: RowCount = 0,
 }
@@ -83,17 +104,18 @@ pub type Finder {
 pub fn Finder.new(settings: Settings) -> Finder fails SettingsError {
   settings.check()
 
-  capacity = settings.width.ceil_div(2)
+  // No row has more runs than half its width. The extra place is for an overflow.
+  capacity = min(settings.max_runs, settings.width.ceil_div(2)) + 1
   Finder {
     scanner: Scanner.new(settings.width, settings.faint, settings.bright),
     defects: Defects.new(settings.bad_pixels, settings.bad_columns),
     joiner: Joiner.new(capacity),
-    found: List.filled(capacity, shapes.describe(Blob {})),
+    found: List.filled(capacity, finding_for(Blob {})),
   }
 }
 
-// Takes the picture's next row, and returns the shapes that ended in the row before it.
-pub fn Finder.add_row(edit self, row: [u16]) -> edit [Shape] fails RowError {
+// Takes the picture's next row, and returns what ended in the row before it.
+pub fn Finder.add_row(edit self, row: [u16]) -> edit [Finding] fails RowError {
   if row.size != @scanner.width { fail :wrong_width(row.size) }
   if @row_count == max_side { fail :too_many_rows }
 
@@ -105,8 +127,8 @@ pub fn Finder.add_row(edit self, row: [u16]) -> edit [Shape] fails RowError {
   @found[..found_count]
 }
 
-// Ends the picture, and returns the shapes that reach its last row. The next row starts a new one.
-pub fn Finder.finish(edit self) -> edit [Shape] {
+// Ends the picture, and returns what reaches its last row. The next row starts a new one.
+pub fn Finder.finish(edit self) -> edit [Finding] {
   found_count = @join(0)
   @defects.rewind()
   @row_count = 0
@@ -117,8 +139,8 @@ pub fn Finder.finish(edit self) -> edit [Shape] {
 fn Finder.join(edit self, run_count: Size) -> Size {
   var count: Size = 0
   @joiner.join(run_count, i32(@row_count), blob => {
-    if blob.has_bright {
-      @found[count] = shapes.describe(blob)
+    if blob.has_bright or blob.has_overflow {
+      @found[count] = finding_for(blob)
       count += 1
     }
   })

@@ -1,9 +1,10 @@
-const tiny = Settings { width: 3, faint: 1, bright: 2 }
+const tiny = Settings { width: 3, faint: 1, bright: 2, max_runs: 2 }
 
 test "settings that make no sense are refused" {
   expect Finder.new(Settings { ..tiny, width: 0 }) fails :width_out_of_range(0)
   expect Finder.new(Settings { ..tiny, width: max_side + 1 }) fails :width_out_of_range(_)
   expect Finder.new(Settings { ..tiny, faint: 3 }) fails :faint_above_bright
+  expect Finder.new(Settings { ..tiny, max_runs: 0 }) fails :no_room_for_runs
   expect Finder.new(Settings { ..tiny, bad_columns: [each(-1, 3)] }) fails :bad_column_outside(_)
 
   (x, y) = each((-1, 0), (3, 0), (0, -1), (0, max_side))
@@ -25,7 +26,7 @@ test "a row of the wrong width is refused, and the picture carries on" {
   expect finder.add_row([0, 0, 0, 0]) fails :wrong_width(4)
   _ = finder.add_row([1, 0, 0])
   expect finder.row_count == 2
-  expect finder.finish() is [shape] and shape.pixel_count == 2
+  expect finder.finish() is [:shape(shape)] and shape.pixel_count == 2
 }
 
 test "the last possible row is taken, and the one after it is refused" {
@@ -33,5 +34,5 @@ test "the last possible row is taken, and the one after it is refused" {
   finder.row_count = max_side - 1
   _ = finder.add_row([2, 2, 2])
   expect finder.add_row([2, 2, 2]) fails :too_many_rows
-  expect finder.finish() is [shape] and shape.bounds.bottom == max_side - 1
+  expect finder.finish() is [:shape(shape)] and shape.bounds.bottom == max_side - 1
 }

@@ -13,6 +13,8 @@ fn Span.cover(edit self, other: Span) {
 pub data Blob {
   pixel_count: Int = 0,
   has_bright: Bool = false,
+  // If so, this is no real shape, but it covers every shape that the overflow had a part of.
+  has_overflow: Bool = false,
   columns: Span = Span {},
   rows: Span = Span {},
 }
@@ -21,6 +23,7 @@ pub inline fn Blob.of_run(run: Run, y: i32) -> Blob {
   Blob {
     pixel_count: Int(run.end) - Int(run.start),
     has_bright: run.has_bright,
+    has_overflow: run.is_overflow,
     columns: Span { first: i32(run.start), last: i32(run.end) - 1 },
     rows: Span { first: y, last: y },
   }
@@ -30,6 +33,7 @@ pub inline fn Blob.of_run(run: Run, y: i32) -> Blob {
 pub inline fn Blob.absorb(edit self, other: Blob) {
   @pixel_count += other.pixel_count
   @has_bright = @has_bright | other.has_bright
+  @has_overflow = @has_overflow | other.has_overflow
   @columns.cover(other.columns)
   @rows.cover(other.rows)
 }

@@ -13,8 +13,9 @@ const block_size = 64
 
 pub type Width = Int where 1 <= it <= max_side
 
-// A stretch of lit pixels in one row, from `start` up to but not including `end`.
-pub data Run { start: u32, end: u32, has_bright: Bool }
+// A stretch of lit pixels in one row, from `start` up to but not including `end`. An overflow
+// stands for all the runs that didn't fit, and covers the rest of the row, dark pixels included.
+pub data Run { start: u32, end: u32, has_bright: Bool, is_overflow: Bool = false }
 
 pub type Scanner {
   pub readonly width: Width,
@@ -65,8 +66,9 @@ pub fn Scanner.exclude(edit self, x: Size) {
 }
 
 // The second pass. It writes the marked row's runs from left to right, and returns their number.
+// The last place in `runs` is kept for an overflow.
 pub simd fn Scanner.find_runs(self, row: [u16], edit runs: [Run]) -> Size {
-  require row.size == @width
+  require row.size == @width, runs.size > 0
 
   var count: Size = 0, start = 0, carry = Carry {}
   for block in @busy[..@busy_count] {
@@ -76,6 +78,17 @@ pub simd fn Scanner.find_runs(self, row: [u16], edit runs: [Run]) -> Size {
     var starts = edges.starts, ends = edges.ends
     if not carry.is_lit { start = at + pop_first(edit starts) }
     while ends != 0 {
+      if count == runs.size - 1 {
+        runs[count] = Run {
+          start: u32(start),
+          end: u32(@width),
+          has_bright: false,
+          is_overflow: true,
+        }
+
+        return runs.size
+      }
+
       has_bright = (edges.bright_ends & (ends ^ (ends - 1)) & ends) != 0
       runs[count] = Run { start: u32(start), end: u32(at + pop_first(edit ends)), has_bright }
       count += 1

@@ -1,6 +1,6 @@
-fn scan(row: [u16], faint: u16, bright: u16) -> List<Run> {
+fn scan(row: [u16], faint: u16, bright: u16, max_runs: Size = 10_000) -> List<Run> {
   var scanner = Scanner.new(row.size, faint, bright)
-  var runs = List.filled(row.size, Run { start: 0, end: 0, has_bright: false })
+  var runs = List.filled(max_runs + 1, Run { start: 0, end: 0, has_bright: false })
   scanner.mark(row)
   count = scanner.find_runs(row, edit runs)
   runs.truncate(count)
@@ -53,6 +53,15 @@ test "a run is found whole, wherever it and its bright pixel lie among the block
       }
     }
   }
+}
+
+test "runs that don't fit become one overflow, which reaches the row's end" {
+  row: List<u16> = [2, 0, 1, 0, 2, 0]
+  expect scan(row, 1, 2, max_runs: 3) == plain_scan(row, 1, 2)
+  expect scan(row, 1, 2, max_runs: 1) == [
+    Run { start: 0, end: 1, has_bright: true },
+    Run { start: 2, end: 6, has_bright: false, is_overflow: true },
+  ]
 }
 
 type Level = u16 where it <= 2

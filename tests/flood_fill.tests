@@ -1,11 +1,11 @@
 import random
 import streaks { Finder, Pixel, Settings }
 import ./pictures {
-  Outline, Picture, drawn, feed, find, flood_fill, noise, outline, plain_outline, settings_for,
+  Outline, Picture, drawn, feed, find, flood_fill, noise, plain_outline, settings_for,
 }
 
 fn found(picture: Picture, settings: Settings) -> List<Outline> {
-  find(picture, settings).map(outline).sorted()
+  find(picture, settings).outlines()
 }
 
 fn expected(picture: Picture, settings: Settings) -> List<Outline> {
@@ -44,7 +44,7 @@ test "every picture of 5 by 3 pixels matches a flood fill" {
       picture[i / 5][i % 5] = if (bits >> i) & 1 == 1 { settings.bright } else { 0 }
     }
 
-    expect feed(edit finder, picture).map(outline).sorted() == expected(picture, settings)
+    expect feed(edit finder, picture).outlines() == expected(picture, settings)
   }
 }
 
@@ -61,6 +61,6 @@ test "noise with bad pixels matches a flood fill, picture after picture" (seed: 
   var finder = Finder.new(settings)
   for lit_share in [0.01, 0.25, 0.4, 0.55, 0.99] {
     picture = noise(edit rng, width, height, lit_share, try rng.choice([0.003, 0.1, 1.0]))
-    expect feed(edit finder, picture).map(outline).sorted() == expected(picture, settings)
+    expect feed(edit finder, picture).outlines() == expected(picture, settings)
   }
 }

@@ -1,7 +1,7 @@
 // Pictures for the tests, and a plain flood fill that says what's in one.
 
 import random
-import streaks { Bounds, Finder, Pixel, Settings, Shape }
+import streaks { Bounds, Finder, Finding, Pixel, Rows, Settings, Shape }
 
 pub type Picture = List<List<u16>>
 
@@ -32,17 +32,30 @@ pub fn noise(
 }
 
 pub fn settings_for(picture: Picture) -> Settings {
-  Settings { width: picture[0].size, faint, bright }
+  Settings { width: picture[0].size, faint, bright, max_runs: Int.max_value() }
 }
 
-pub fn feed(edit finder: Finder, picture: Picture) -> List<Shape> {
-  var found = List<Shape>()
-  for row in picture { found.extend(finder.add_row(row)) }
-  found.extend(finder.finish())
-  found
+pub data Report { shapes: List<Shape> = [], incomplete: List<Rows> = [] }
+
+fn Report.add(edit self, findings: [Finding]) {
+  for finding in findings {
+    match finding {
+      :shape(shape) => @shapes.push(shape)
+      :incomplete(rows) => @incomplete.push(rows)
+    }
+  }
 }
 
-pub fn find(picture: Picture, settings: Settings) -> List<Shape> {
+pub fn Report.outlines(self) -> List<Outline> { @shapes.map(outline).sorted() }
+
+pub fn feed(edit finder: Finder, picture: Picture) -> Report {
+  var report = Report {}
+  for row in picture { report.add(finder.add_row(row)) }
+  report.add(finder.finish())
+  report
+}
+
+pub fn find(picture: Picture, settings: Settings) -> Report {
   var finder = Finder.new(settings)
   feed(edit finder, picture)
 }
