@@ -5,6 +5,7 @@ pub module
 import ./internal/blob { Blob }
 import ./internal/defects { Defects }
 import ./internal/joining { Joiner }
+import ./internal/moments
 import ./internal/runs { Scanner }
 import ./internal/shapes
 
@@ -12,6 +13,7 @@ import ./internal/shapes
 pub const max_side = runs.max_side
 
 pub type Pixel = defects.Pixel
+pub type Point = moments.Point
 pub type Bounds = shapes.Bounds
 pub type Shape = shapes.Shape
 
@@ -110,7 +112,7 @@ pub fn Finder.new(settings: Settings) -> Finder fails SettingsError {
     scanner: Scanner.new(settings.width, settings.faint, settings.bright),
     defects: Defects.new(settings.bad_pixels, settings.bad_columns),
     joiner: Joiner.new(capacity),
-    found: List.filled(capacity, finding_for(Blob {})),
+    found: List.filled(capacity, Finding.incomplete(Rows { first: 0, last: 0 })),
   }
 }
 

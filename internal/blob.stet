@@ -1,5 +1,6 @@
 // What's remembered about the runs that have been joined so far. It's the same size for any shape.
 
+import ./moments { Moments }
 import ./runs { Run }
 
 // The first and last of some columns, rows or diagonals.
@@ -17,15 +18,23 @@ pub data Blob {
   has_overflow: Bool = false,
   columns: Span = Span {},
   rows: Span = Span {},
+  // The diagonals are numbered by x + y and by x - y.
+  sums: Span = Span {},
+  differences: Span = Span {},
+  moments: Moments = Moments.empty(),
 }
 
 pub inline fn Blob.of_run(run: Run, y: i32) -> Blob {
+  (first, last) = (i32(run.start), i32(run.end) - 1)
   Blob {
     pixel_count: Int(run.end) - Int(run.start),
     has_bright: run.has_bright,
     has_overflow: run.is_overflow,
-    columns: Span { first: i32(run.start), last: i32(run.end) - 1 },
+    columns: Span { first, last },
     rows: Span { first: y, last: y },
+    sums: Span { first: first + y, last: last + y },
+    differences: Span { first: first - y, last: last - y },
+    moments: Moments.of_run(run.start, run.end, y),
   }
 }
 
@@ -36,4 +45,7 @@ pub inline fn Blob.absorb(edit self, other: Blob) {
   @has_overflow = @has_overflow | other.has_overflow
   @columns.cover(other.columns)
   @rows.cover(other.rows)
+  @sums.cover(other.sums)
+  @differences.cover(other.differences)
+  @moments.add(other.moments)
 }

@@ -1,7 +1,7 @@
 import random
 import streaks { Finder, Pixel, Settings }
 import ./pictures {
-  Outline, Picture, drawn, feed, find, flood_fill, noise, plain_outline, settings_for,
+  Outline, Picture, drawn, feed, find, flood_fill, noise, outline, plain_outline, settings_for,
 }
 
 fn found(picture: Picture, settings: Settings) -> List<Outline> {
@@ -62,5 +62,16 @@ test "noise with bad pixels matches a flood fill, picture after picture" (seed: 
   for lit_share in [0.01, 0.25, 0.4, 0.55, 0.99] {
     picture = noise(edit rng, width, height, lit_share, try rng.choice([0.003, 0.1, 1.0]))
     expect feed(edit finder, picture).outlines() == expected(picture, settings)
+  }
+}
+
+test "a shape's center is the mean of its pixels" (seed: u64) {
+  var rng = random.new(seed)
+  picture = noise(edit rng, 70, 20, 0.35, 0.2)
+  shapes = find(picture, settings_for(picture)).shapes
+  for pixels in flood_fill(picture, settings_for(picture)) {
+    center = try shapes.first_where(shape => outline(shape) == plain_outline(pixels))?.center
+    expect center.x.is_near(F64(pixels.sum(pixel => pixel.x)) / F64(pixels.size), 1e-9)
+    expect center.y.is_near(F64(pixels.sum(pixel => pixel.y)) / F64(pixels.size), 1e-9)
   }
 }
