@@ -15,6 +15,8 @@ pub const max_side = runs.max_side
 pub type Pixel = defects.Pixel
 pub type Point = moments.Point
 pub type Bounds = shapes.Bounds
+pub type Criteria = shapes.Criteria
+pub type Kind = shapes.Kind
 pub type Shape = shapes.Shape
 
 pub data Settings {
@@ -30,12 +32,14 @@ pub data Settings {
   // These count as dark, whatever the camera says. They can be in any order.
   bad_pixels: List<Pixel> = [],
   bad_columns: List<Int> = [],
+  criteria: Criteria = Criteria {},
 }
 
 pub type SettingsError =
   | width_out_of_range(Int)
   | faint_above_bright
   | no_room_for_runs
+  | criterion_is_nan
   | bad_pixel_outside(Pixel)
   | bad_column_outside(Int)
 
@@ -45,6 +49,7 @@ SettingsError is Shown {
       :width_out_of_range(width) => "width is {width}, but must be from 1 to {max_side}"
       :faint_above_bright => "the faint threshold is above the bright one"
       :no_room_for_runs => "max_runs must be at least 1"
+      :criterion_is_nan => "min_streak_length and min_streak_elongation can't be NaN"
       :bad_pixel_outside(pixel) => "the bad pixel at ({pixel.x}, {pixel.y}) is outside the picture"
       :bad_column_outside(x) => "the bad column {x} is outside the picture"
     }
@@ -55,6 +60,12 @@ fn Settings.check(self) fails SettingsError {
   if not 1 <= @width <= max_side { fail :width_out_of_range(@width) }
   if @faint > @bright { fail :faint_above_bright }
   if @max_runs < 1 { fail :no_room_for_runs }
+
+  // No shape would ever pass a comparison with NaN, so every streak would be called a star.
+  if @criteria.min_streak_length.is_nan() or @criteria.min_streak_elongation.is_nan() {
+    fail :criterion_is_nan
+  }
+
   for pixel in @bad_pixels {
     if not (0 <= pixel.x < @width and 0 <= pixel.y < max_side) { fail :bad_pixel_outside(pixel) }
   }
@@ -82,12 +93,12 @@ pub data Rows { first: Int, last: Int }
 // The shapes that are reported there are still exact. Two such ranges can overlap.
 pub type Finding = shape(Shape) | incomplete(Rows)
 
-fn finding_for(blob: Blob) -> Finding {
+fn finding_for(blob: Blob, criteria: Criteria) -> Finding {
   if blob.has_overflow {
     return :incomplete(Rows { first: blob.rows.first, last: blob.rows.last })
   }
 
-  :shape(shapes.describe(blob))
+  :shape(shapes.describe(blob, criteria))
 }
 
 pub type RowCount = Int where 0 <= it <= max_side
@@ -96,6 +107,7 @@ pub type Finder {
   scanner: Scanner,
   defects: Defects,
   joiner: Joiner,
+  criteria: Criteria,
   // What the latest call returned is at the front.
   found: List<Finding>,
   // The number of rows in this picture so far.
@@ -112,6 +124,7 @@ pub fn Finder.new(settings: Settings) -> Finder fails SettingsError {
     scanner: Scanner.new(settings.width, settings.faint, settings.bright),
     defects: Defects.new(settings.bad_pixels, settings.bad_columns),
     joiner: Joiner.new(capacity),
+    criteria: settings.criteria,
     found: List.filled(capacity, Finding.incomplete(Rows { first: 0, last: 0 })),
   }
 }
@@ -142,7 +155,7 @@ fn Finder.join(edit self, run_count: Size) -> Size {
   var count: Size = 0
   @joiner.join(run_count, i32(@row_count), blob => {
     if blob.has_bright or blob.has_overflow {
-      @found[count] = finding_for(blob)
+      @found[count] = finding_for(blob, @criteria)
       count += 1
     }
   })

@@ -7,6 +7,11 @@ test "settings that make no sense are refused" {
   expect Finder.new(Settings { ..tiny, max_runs: 0 }) fails :no_room_for_runs
   expect Finder.new(Settings { ..tiny, bad_columns: [each(-1, 3)] }) fails :bad_column_outside(_)
 
+  nan = F64.nan()
+  for criteria in [Criteria { min_streak_length: nan }, Criteria { min_streak_elongation: nan }] {
+    expect Finder.new(Settings { ..tiny, criteria }) fails :criterion_is_nan
+  }
+
   (x, y) = each((-1, 0), (3, 0), (0, -1), (0, max_side))
   expect Finder.new(Settings { ..tiny, bad_pixels: [Pixel { x, y }] }) fails :bad_pixel_outside(_)
 }

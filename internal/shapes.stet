@@ -1,4 +1,4 @@
-// Describes a finished blob for the caller.
+// Measures a finished blob, and judges what it is.
 
 import ./blob { Blob, Span }
 import ./moments { Axis, Point }
@@ -6,7 +6,11 @@ import ./moments { Axis, Point }
 // The smallest box that holds a shape. All four sides are included.
 pub data Bounds { left: Int, top: Int, right: Int, bottom: Int }
 
+// A streak holds its two ends. One picture can't tell which of them the object started from.
+pub type Kind = star | streak(Point, Point) | speck
+
 pub data Shape {
+  kind: Kind,
   pixel_count: Int,
   bounds: Bounds,
   // The mean of its pixels' positions.
@@ -16,7 +20,25 @@ pub data Shape {
   length: F64,
 }
 
-pub fn describe(blob: Blob) -> Shape {
+// A shape that's long enough and thin enough is a streak. Any other is a star if it's large enough,
+// and a speck if it isn't.
+pub data Criteria {
+  min_streak_length: F64 = 5.0,
+  // The least ratio of a streak's length to its average thickness. A disk's is about 1.3.
+  min_streak_elongation: F64 = 3.0,
+  min_star_pixels: Int = 4,
+}
+
+fn Criteria.judge(self, pixel_count: Int, length: F64, a: Point, b: Point) -> Kind {
+  // From the outer edges of its end pixels, a shape is one pixel longer. Its average thickness is
+  // its area divided by that.
+  full_length = length + 1.0
+  elongation = full_length * full_length / F64(pixel_count)
+  if length >= @min_streak_length and elongation >= @min_streak_elongation { return :streak(a, b) }
+  if pixel_count >= @min_star_pixels { :star } else { :speck }
+}
+
+pub fn describe(blob: Blob, criteria: Criteria) -> Shape {
   bounds = Bounds {
     left: blob.columns.first,
     top: blob.rows.first,
@@ -27,7 +49,8 @@ pub fn describe(blob: Blob) -> Shape {
   axis = blob.moments.axis(blob.pixel_count, bounds.left, bounds.top)
   (a, b) = ends(blob, axis)
   length = ((b.x - a.x) * (b.x - a.x) + (b.y - a.y) * (b.y - a.y)).sqrt()
-  Shape { pixel_count: blob.pixel_count, bounds, center: axis.center, length }
+  kind = criteria.judge(blob.pixel_count, length, a, b)
+  Shape { kind, pixel_count: blob.pixel_count, bounds, center: axis.center, length }
 }
 
 // The tangent of 22.5 degrees, which is halfway from a row or a column to a diagonal.

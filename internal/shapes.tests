@@ -9,7 +9,7 @@ fn shape_at(left: Int, top: Int, rows: [(Int, Int)]) -> Shape {
 
   var whole = copy blobs[0]
   for part in blobs[1..] { whole.absorb(part) }
-  describe(whole)
+  describe(whole, Criteria {})
 }
 
 test "a single pixel is its own center, and has no length" {
@@ -37,6 +37,6 @@ test "the sums of the heaviest possible shape fit" {
   // The last row, added 2^30 times, outweighs a whole picture.
   var blob = Blob.of_run(Run { start: 0, end: max_side, has_bright: true }, max_side - 1)
   for _ in 0..30 { blob.absorb(blob) }
-  shape = describe(blob)
+  shape = describe(blob, Criteria {})
   expect shape.pixel_count == 1 << 60 and shape.length == F64(max_side - 1)
 }

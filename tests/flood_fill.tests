@@ -1,7 +1,8 @@
 import random
 import streaks { Finder, Pixel, Settings }
 import ./pictures {
-  Outline, Picture, drawn, feed, find, flood_fill, noise, outline, plain_outline, settings_for,
+  Outline, Picture, drawn, feed, find, flood_fill, noise, outline, plain_center, plain_outline,
+  settings_for,
 }
 
 fn found(picture: Picture, settings: Settings) -> List<Outline> {
@@ -71,7 +72,7 @@ test "a shape's center is the mean of its pixels" (seed: u64) {
   shapes = find(picture, settings_for(picture)).shapes
   for pixels in flood_fill(picture, settings_for(picture)) {
     center = try shapes.first_where(shape => outline(shape) == plain_outline(pixels))?.center
-    expect center.x.is_near(F64(pixels.sum(pixel => pixel.x)) / F64(pixels.size), 1e-9)
-    expect center.y.is_near(F64(pixels.sum(pixel => pixel.y)) / F64(pixels.size), 1e-9)
+    mean = plain_center(pixels)
+    expect center.x.is_near(mean.x, 1e-9) and center.y.is_near(mean.y, 1e-9)
   }
 }

@@ -1,7 +1,7 @@
 // Pictures for the tests, and a plain flood fill that says what's in one.
 
 import random
-import streaks { Bounds, Finder, Finding, Pixel, Rows, Settings, Shape }
+import streaks { Bounds, Finder, Finding, Pixel, Point, Rows, Settings, Shape }
 
 pub type Picture = List<List<u16>>
 
@@ -112,4 +112,12 @@ pub fn plain_outline(pixels: [Pixel]) -> Outline {
   xs = pixels.map(pixel => pixel.x).sorted()
   ys = pixels.map(pixel => pixel.y).sorted()
   (xs[0], ys[0], xs[xs.size - 1], ys[ys.size - 1], pixels.size)
+}
+
+pub fn plain_center(pixels: [Pixel]) -> Point {
+  count = F64(pixels.size)
+  Point {
+    x: F64(pixels.sum(pixel => pixel.x)) / count,
+    y: F64(pixels.sum(pixel => pixel.y)) / count,
+  }
 }

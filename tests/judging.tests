@@ -1,0 +1,126 @@
+import math { pi }
+import random
+import streaks { Criteria, Kind, Point, Settings, Shape }
+import ./pictures { Picture, bright, drawn, find, flood_fill, noise, plain_center, settings_for }
+
+fn only_shape(picture: Picture, criteria: Criteria = Criteria {}) -> Shape {
+  shapes = find(picture, Settings { ..settings_for(picture), criteria }).shapes
+  expect shapes.size == 1
+  shapes[0]
+}
+
+fn distance(a: Point, b: Point) -> F64 { (a.x - b.x).hypot(a.y - b.y) }
+
+fn has_ends_near(kind: Kind, a: Point, b: Point, tolerance: F64) -> Bool {
+  :streak(p, q) = kind else return false
+  min(max(distance(p, a), distance(q, b)), max(distance(p, b), distance(q, a))) <= tolerance
+}
+
+fn dark_sky() -> Picture { List.filled(90, List.filled(90, u16(0))) }
+
+// Lights every pixel within `radius` of the line from a to b, as a moving point of light would.
+fn paint(edit picture: Picture, a: Point, b: Point, radius: F64) {
+  (dx, dy) = (b.x - a.x, b.y - a.y)
+  for y, edit row in picture {
+    for x, edit value in row {
+      pixel = Point { x: F64(x), y: F64(y) }
+      along = if a == b {
+        0.0
+      } else {
+        ((pixel.x - a.x) * dx + (pixel.y - a.y) * dy) / (dx * dx + dy * dy)
+      }
+
+      share = along.clamp(0.0, 1.0)
+      if distance(pixel, Point { x: a.x + share * dx, y: a.y + share * dy }) <= radius {
+        value = bright
+      }
+    }
+  }
+}
+
+fn near_middle(edit rng: random.Rng) -> Point {
+  Point { x: 44.0 + rng.float(), y: 44.0 + rng.float() }
+}
+
+fn moved(point: Point, angle: F64, by: F64) -> Point {
+  Point { x: point.x + by * angle.cos(), y: point.y + by * angle.sin() }
+}
+
+test "the default criteria, on each side of their limits" {
+  expect only_shape(drawn(["#+", "+."])).kind is :speck
+  expect only_shape(drawn(["#+", "++"])).kind is :star
+  expect only_shape(drawn(["#++++"])).kind is :star
+  expect only_shape(drawn(["#+++++"])).kind
+    == :streak(Point { x: 0.0, y: 0.0 }, Point { x: 5.0, y: 0.0 })
+  expect only_shape(drawn(["#+++++++", "++++++++", "++++++++"])).kind is :star
+  expect only_shape(drawn(["#++++++++", "+++++++++", "+++++++++"])).kind is :streak(_, _)
+}
+
+test "the caller's criteria are used, and a thin streak isn't a speck however few its pixels" {
+  line = drawn(["#+++++"])
+  expect only_shape(line, Criteria { min_streak_length: 5.5 }).kind is :star
+  expect only_shape(line, Criteria { min_streak_elongation: 6.5 }).kind is :star
+  expect only_shape(line, Criteria { min_streak_length: 9.0, min_star_pixels: 7 }).kind is :speck
+  expect only_shape(line, Criteria { min_star_pixels: 7 }).kind is :streak(_, _)
+}
+
+test "a disk of any size is a star" (seed: u64) {
+  var rng = random.new(seed), picture = dark_sky()
+  center = near_middle(edit rng)
+  paint(edit picture, center, center, 1.5 + 40.0 * rng.float().powi(3))
+  shape = only_shape(picture)
+  expect shape.kind is :star
+
+  // A small disk's pixels can be lopsided by over half a pixel, so it's their mean that's compared.
+  pixels = flood_fill(picture, settings_for(picture))[0]
+  expect distance(shape.center, plain_center(pixels)) < 1e-9
+}
+
+test "a moving point at any angle is a streak, which ends where its light does" (seed: u64) {
+  var rng = random.new(seed), picture = dark_sky()
+  (center, angle) = (near_middle(edit rng), pi * rng.float())
+  (radius, half) = (0.75 + 2.25 * rng.float(), 10.0 + 30.0 * rng.float())
+  paint(edit picture, moved(center, angle, -half), moved(center, angle, half), radius)
+
+  // The last lit pixel's center is up to a pixel's diagonal short of where the light ends.
+  (a, b) = (moved(center, angle, -half - radius), moved(center, angle, half + radius))
+  expect has_ends_near(only_shape(picture).kind, a, b, 1.5)
+}
+
+test "a streak that crosses a star keeps its ends" {
+  var picture = dark_sky()
+  (center, angle) = (Point { x: 44.0, y: 44.0 }, F64(each(0..12)) * pi / 12.0)
+  star = moved(center, angle, 12.0)
+  paint(edit picture, moved(center, angle, -39.0), moved(center, angle, 39.0), 1.0)
+  paint(edit picture, star, star, 9.0)
+  expect has_ends_near(
+    only_shape(picture).kind,
+    moved(center, angle, -40.0),
+    moved(center, angle, 40.0),
+    1.5,
+  )
+}
+
+test "two streaks that cross aren't taken for a star" {
+  var picture = dark_sky()
+  (center, angle) = (Point { x: 44.0, y: 44.0 }, F64(each(0..6)) * pi / 12.0)
+  for arm in [angle, angle + pi / 2.0] {
+    paint(edit picture, moved(center, arm, -30.0), moved(center, arm, 30.0), 1.5)
+  }
+
+  expect only_shape(picture).kind is :streak(_, _)
+}
+
+test "any shape's ends are inside its bounds, and its length apart" (seed: u64) {
+  var rng = random.new(seed)
+  picture = noise(edit rng, 60, 30, 0.35, 0.5)
+  criteria = Criteria { min_streak_length: 0.0, min_streak_elongation: 0.0 }
+  for shape in find(picture, Settings { ..settings_for(picture), criteria }).shapes {
+    :streak(a, b) = shape.kind else panic("these criteria make every shape a streak")
+    expect (distance(a, b) - shape.length).abs() < 1e-9
+    for end in [a, b] {
+      expect F64(shape.bounds.left) <= end.x <= F64(shape.bounds.right)
+      expect F64(shape.bounds.top) <= end.y <= F64(shape.bounds.bottom)
+    }
+  }
+}
