@@ -129,8 +129,27 @@ pub fn Finder.new(settings: Settings) -> Finder fails SettingsError {
   }
 }
 
-// Takes the picture's next row, and returns what ended in the row before it.
+// Takes the picture's next row, and returns what ended in the row before it, from left to right.
+// The next call reuses that list, so copy what you want to keep. A refused row changes nothing.
 pub fn Finder.add_row(edit self, row: [u16]) -> edit [Finding] fails RowError {
+  count = @take_row(row)
+  @found[..count]
+}
+
+// Ends the picture, and returns what reaches its last row. The next row starts a new picture.
+pub fn Finder.finish(edit self) -> edit [Finding] {
+  count = @end_picture()
+  @found[..count]
+}
+
+// The functions below return the number of items that they put in `found`.
+
+fn Finder.take_row(edit self, row: [u16]) -> Size fails RowError {
+  claim fails == (row.size != old @scanner.width or old @row_count == max_side)
+  claim if fails { identical(self, old self) } else { @row_count == old @row_count + 1 }
+  claim never allocates
+  claim terminates
+
   if row.size != @scanner.width { fail :wrong_width(row.size) }
   if @row_count == max_side { fail :too_many_rows }
 
@@ -139,18 +158,20 @@ pub fn Finder.add_row(edit self, row: [u16]) -> edit [Finding] fails RowError {
   run_count = @scanner.find_runs(row, edit @joiner.next_runs())
   found_count = @join(run_count)
   @row_count += 1
-  @found[..found_count]
+  found_count
 }
 
-// Ends the picture, and returns what reaches its last row. The next row starts a new one.
-pub fn Finder.finish(edit self) -> edit [Finding] {
+fn Finder.end_picture(edit self) -> Size {
+  claim @row_count == 0
+  claim never allocates
+  claim terminates
+
   found_count = @join(0)
   @defects.rewind()
   @row_count = 0
-  @found[..found_count]
+  found_count
 }
 
-// Joins the next row's runs, and returns the number of items that it put in `found`.
 fn Finder.join(edit self, run_count: Size) -> Size {
   var count: Size = 0
   @joiner.join(run_count, i32(@row_count), blob => {

@@ -21,10 +21,10 @@ fn Layer.new(capacity: Size) -> Layer {
 inline fn Layer.root_of(edit self, run: u32) -> u32 {
   var at = run
   while @parents[at] < at {
-    // Halving the path keeps a comb's trees shallow.
-    grandparent = @parents[@parents[at]]
-    @parents[at] = grandparent
-    at = grandparent
+    // Pointing each run on the way at its grandparent keeps a comb's trees shallow.
+    parent = @parents[at]
+    @parents[at] = @parents[parent]
+    at = parent
   }
 
   at

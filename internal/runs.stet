@@ -104,6 +104,9 @@ pub simd fn Scanner.find_runs(self, row: [u16], edit runs: [Run]) -> Size {
 // Returns a bit for each of the 64 pixels from `at` on. Those past the row's end are 0.
 inline fn at_least(row: [u16], at: Size, threshold: u16) -> u64 {
   require at <= row.size
+  claim every k in 0..64 {
+    has_bit(result, k) == (at + k < row.size and row[at + k] >= threshold)
+  }
 
   if at + block_size <= row.size { return masks.bitmask_x64(k => row[at + k] >= threshold) }
   var bits: u64 = 0
@@ -118,6 +121,10 @@ data Carry { is_lit: Bool = false, has_bright: Bool = false }
 data Edges { starts: u64, ends: u64, bright_ends: u64, carry: Carry }
 
 inline fn find_edges(lit: u64, bright: u64, carry: Carry) -> Edges {
+  claim if bright & ~lit == 0 and (carry.is_lit or not carry.has_bright) {
+    result == plain_edges(lit, bright, carry)
+  } by bits
+
   after_lit = (lit <<% 1) | u64(Int(carry.is_lit))
 
   // Adding a bright bit to a run of ones starts a carry, which ripples to the end of that run and
@@ -131,6 +138,23 @@ inline fn find_edges(lit: u64, bright: u64, carry: Carry) -> Edges {
     bright_ends: rippled & ~lit,
     carry: Carry { is_lit: lit >> 63 != 0, has_bright: overflows },
   }
+}
+
+// What `find_edges` has to return, worked out one pixel at a time.
+spec fn plain_edges(lit: u64, bright: u64, carry: Carry) -> Edges {
+  var starts: u64 = 0, ends: u64 = 0, bright_ends: u64 = 0
+  var in_run = carry.is_lit, has_bright = carry.has_bright
+  for k in 0..64 {
+    bit = u64(1) << k
+    is_lit = lit & bit != 0
+    if is_lit and not in_run { starts |= bit }
+    if in_run and not is_lit { ends |= bit }
+    if in_run and not is_lit and has_bright { bright_ends |= bit }
+    in_run = is_lit
+    has_bright = is_lit and (has_bright or bright & bit != 0)
+  }
+
+  Edges { starts, ends, bright_ends, carry: Carry { is_lit: in_run, has_bright } }
 }
 
 // Clears the lowest bit that's set, and returns its position, or 64 if there's none.
