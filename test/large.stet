@@ -1,0 +1,81 @@
+// Streams large pictures with known answers through the built package.
+
+import random
+import streaks { Finder, Finding, Point, Rows, Settings }
+
+const side = 16_384
+
+fn check(holds: Bool, what: Str) {
+  if not holds { panic("wrong answer: {what}") }
+}
+
+// `draw` fills in a dark row. Any pixel above 0 is lit, and 2 is bright.
+fn stream(width: Size, height: Size, max_runs: Int, draw: fn(Int, edit [u16])) -> List<Finding> {
+  var finder = Finder.new(Settings { width, faint: 1, bright: 2, max_runs })
+  var row = List.filled(width, u16(0)), found = List<Finding>()
+  for y in 0..height {
+    row.fill(0)
+    draw(y, edit row)
+    found.extend(finder.add_row(row))
+  }
+
+  found.extend(finder.finish())
+  found
+}
+
+// A faint diagonal whose last pixel is bright, and a grid of stars that keeps clear of it.
+fn streak_among_stars() {
+  found = stream(side, side, 129, (y, edit row) => {
+    row[y] = if y == side - 1 { 2 } else { 1 }
+    if y % 128 < 3 {
+      for x in 63..side by 128 { row[x..x + 3].fill(2) }
+    }
+  })
+
+  stars = found.count(
+    finding => finding is :shape(shape) and shape.kind is :star and shape.pixel_count == 9
+  )
+  check(stars == 128 * 128 and found.size == stars + 1, "the stars")
+
+  corner = Point { x: F64(side - 1), y: F64(side - 1) }
+  is_whole = found[stars] is :shape(shape)
+    and shape.pixel_count == side
+    and shape.kind is :streak(a, b)
+    and a.x.hypot(a.y) < 1e-6
+    and (b.x - corner.x).hypot(b.y - corner.y) < 1e-6
+  check(is_whole, "the streak")
+}
+
+// Every other column is lit, and only the last row joins them.
+fn draw_comb(y: Int, edit row: [u16]) {
+  for x in 0..side by 2 { row[x] = 1 }
+  if y == 1023 { row.fill(2) }
+}
+
+fn comb() {
+  found = stream(side, 1024, side / 2, (y, edit row) => draw_comb(y, edit row))
+  check(found is [:shape(shape)] and shape.pixel_count == 1023 * side / 2 + side, "the comb")
+
+  cramped = stream(side, 1024, side / 2 - 1, (y, edit row) => draw_comb(y, edit row))
+  check(cramped == [Finding.incomplete(Rows { first: 0, last: 1023 })], "the comb that doesn't fit")
+}
+
+// Near this density, shapes are at their most tangled. The width isn't a whole number of blocks.
+fn tangle() {
+  var rng = random.new(1), lit = 0
+  found = stream(4099, 2048, 2050, (_, edit row) => {
+    for edit value in row {
+      value = if rng.chance(0.4) { 2 } else { 0 }
+      lit += value / 2
+    }
+  })
+
+  total = found.sum(finding => if finding is :shape(shape) { shape.pixel_count } else { 0 })
+  check(total == lit, "the tangle's pixels")
+}
+
+fn main() {
+  streak_among_stars()
+  comb()
+  tangle()
+}
