@@ -12,5 +12,14 @@
 3. A known bad pixel never adds to a shape, joins two shapes or makes one bright.
 4. No shape goes missing without my being told: all of its rows are reported as incomplete. That only happens if the workspace filled.
 5. Once the finder is made, it takes no more memory, whatever the camera sends.
-6. A moving object's streak isn't passed off as a star or as noise, and its ends are where the streak ends.
+6. A long, thin streak is never passed off as a star or as noise, and its ends are where it ends.
 7. A row that's refused leaves the picture as it was.
+
+## Other rules that a user would notice
+- A call returns its findings from left to right, by the leftmost run in each one's last row.
+- Specks with a bright pixel are reported, and it's for the caller to ignore them.
+- A full row is always reported as incomplete, even if nothing in it was bright. Two incomplete ranges can overlap.
+- A streak's ends are in no particular order. They lie on its best-fitting line, level with its outermost pixels, and never outside its bounds.
+- Streaks that cross, or a streak and the star that it touches, are one shape with one pair of ends. A short streak on a large star can be judged a star, and a thin ring or a star with long spikes a streak.
+- A shape that's cut off by the picture's edge is judged by the part that's inside.
+- A bad pixel or column outside the width is refused. A bad pixel below the picture's last row has no effect.
