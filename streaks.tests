@@ -1,3 +1,7 @@
+import random
+import ./tests/pictures { noise, settings_for }
+import ./tests/plain { plain_replies, replies }
+
 const tiny = Settings { width: 3, faint: 1, bright: 2, max_runs: 2 }
 
 test "settings that make no sense are refused" {
@@ -40,4 +44,16 @@ test "the last possible row is taken, and the one after it is refused" {
   _ = finder.add_row([2, 2, 2])
   expect finder.add_row([2, 2, 2]) fails :too_many_rows
   expect finder.finish() is [:shape(shape)] and shape.bounds.bottom == max_side - 1
+}
+
+test "the plain version's answers are given far down a picture too" (seed: u64) {
+  var rng = random.new(seed)
+  picture = noise(edit rng, 70, 16, try rng.choice([0.1, 0.4]), 0.2)
+  criteria = Criteria { min_streak_length: 0.0, min_streak_elongation: 0.0 }
+  settings = Settings { ..settings_for(picture), criteria }
+  var finder = Finder.new(settings)
+  for top in [max_side - picture.size, rng.below(1 << rng.between(10, 29)), 0] {
+    finder.row_count = top
+    expect replies(edit finder, picture) == plain_replies(picture, settings, top)
+  }
 }

@@ -60,16 +60,22 @@ pub fn find(picture: Picture, settings: Settings) -> Report {
   feed(edit finder, picture)
 }
 
-// Returns the pixels of each shape that should be kept. It calls nothing of the package's.
-pub fn flood_fill(picture: Picture, settings: Settings) -> List<List<Pixel>> {
-  var waiting = picture.map(row => row.map(value => value >= settings.faint))
-  for y, edit row in waiting {
+// Says which pixels are at least faint, and aren't known to be bad.
+pub fn lit_pixels(picture: Picture, settings: Settings) -> List<List<Bool>> {
+  var lit = picture.map(row => row.map(value => value >= settings.faint))
+  for y, edit row in lit {
     for x in settings.bad_columns { row[x] = false }
     for pixel in settings.bad_pixels {
       if pixel.y == y { row[pixel.x] = false }
     }
   }
 
+  lit
+}
+
+// Returns the pixels of each shape that should be kept. It calls nothing of the package's.
+pub fn flood_fill(picture: Picture, settings: Settings) -> List<List<Pixel>> {
+  var waiting = lit_pixels(picture, settings)
   var kept = List<List<Pixel>>()
   for y in 0..picture.size {
     for x in 0..settings.width {
@@ -82,7 +88,7 @@ pub fn flood_fill(picture: Picture, settings: Settings) -> List<List<Pixel>> {
   kept
 }
 
-fn flood(edit waiting: List<List<Bool>>, seed: Pixel) -> List<Pixel> {
+pub fn flood(edit waiting: List<List<Bool>>, seed: Pixel) -> List<Pixel> {
   var shape = List<Pixel>(), stack: List<Pixel> = [seed]
   waiting[seed.y][seed.x] = false
   while stack.pop() is some(pixel) {
