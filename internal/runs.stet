@@ -48,6 +48,10 @@ pub simd fn Scanner.mark(edit self, row: [u16]) {
   faint = @faint
   var count: Size = 0, previous: u64 = 0
   for block in 0..@lit.size {
+    // Rows often lie end to end, and a processor doesn't read far enough ahead by itself.
+    row.prefetch(row.size + block * block_size)
+    row.prefetch(row.size + block * block_size + block_size / 2)
+
     lit = at_least(row, block * block_size, faint)
     @lit[block] = lit
     @busy[count] = u32(block)
