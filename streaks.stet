@@ -119,10 +119,13 @@ pub fn Finder.new(settings: Settings) -> Finder fails SettingsError {
   settings.check()
 
   // No row has more runs than half its width. The extra place is for an overflow.
-  capacity = min(settings.max_runs, settings.width.ceil_div(2)) + 1
+  max_runs = min(settings.max_runs, settings.width.ceil_div(2))
+  capacity = max_runs + 1
   Finder {
-    scanner: Scanner.new(settings.width, settings.faint, settings.bright),
-    defects: Defects.new(settings.bad_pixels, settings.bad_columns),
+    scanner: Scanner.new(
+      settings.width, settings.faint, settings.bright, max_runs, settings.bad_columns,
+    ),
+    defects: Defects.new(settings.bad_pixels),
     joiner: Joiner.new(capacity),
     criteria: settings.criteria,
     found: List.filled(capacity, Finding.incomplete(Rows { first: 0, last: 0 })),
@@ -145,8 +148,8 @@ pub fn Finder.finish(edit self) -> edit [Finding] {
 // The functions below return the number of items that they put in `found`.
 
 fn Finder.take_row(edit self, row: [u16]) -> Size fails RowError {
-  claim fails == (row.size != old @scanner.width or old @row_count == max_side)
-  claim if fails { identical(self, old self) } else { @row_count == old @row_count + 1 }
+  tested claim fails == (row.size != old @scanner.width or old @row_count == max_side)
+  tested claim if fails { identical(self, old self) } else { @row_count == old @row_count + 1 }
   claim never allocates
   claim terminates
 
@@ -155,26 +158,30 @@ fn Finder.take_row(edit self, row: [u16]) -> Size fails RowError {
 
   @scanner.mark(row)
   @defects.exclude(@row_count, edit @scanner)
-  run_count = @scanner.find_runs(row, edit @joiner.next_runs())
-  found_count = @join(run_count)
+  @scanner.limit_runs()
+  found_count = @join()
   @row_count += 1
   found_count
 }
 
 fn Finder.end_picture(edit self) -> Size {
-  claim @row_count == 0
+  tested claim @row_count == 0
   claim never allocates
   claim terminates
 
-  found_count = @join(0)
+  @scanner.mark_dark_row()
+  found_count = @join()
   @defects.rewind()
   @row_count = 0
   found_count
 }
 
-fn Finder.join(edit self, run_count: Size) -> Size {
+// Joins the runs of the row before the one that was just marked.
+fn Finder.join(edit self) -> Size {
+  @scanner.find_runs(run => @joiner.add(run))
+
   var count: Size = 0
-  @joiner.join(run_count, i32(@row_count), blob => {
+  @joiner.join(i32(@row_count - 1), @scanner.middle_overflows, blob => {
     if blob.has_bright or blob.has_overflow {
       @found[count] = finding_for(blob, @criteria)
       count += 1

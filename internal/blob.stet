@@ -27,9 +27,8 @@ pub data Blob {
 pub inline fn Blob.of_run(run: Run, y: i32) -> Blob {
   (first, last) = (i32(run.start), i32(run.end) - 1)
   Blob {
-    pixel_count: Int(run.end) - Int(run.start),
+    pixel_count: run.end - run.start,
     has_bright: run.has_bright,
-    has_overflow: run.is_overflow,
     columns: Span { first, last },
     rows: Span { first: y, last: y },
     sums: Span { first: first + y, last: last + y },

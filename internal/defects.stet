@@ -6,20 +6,18 @@ import ./runs { Scanner }
 pub data Pixel { x: Int, y: Int }
 
 pub type Defects {
-  columns: List<Int>,
   // These are sorted by row, and those before `next` are in rows that have been passed.
   pixels: List<Pixel>,
   next: Size = 0,
 }
 
-pub fn Defects.new(pixels: [Pixel], columns: [Int]) -> Defects {
-  Defects { columns, pixels: pixels.sorted_by(pixel => pixel.y) }
+pub fn Defects.new(pixels: [Pixel]) -> Defects {
+  Defects { pixels: pixels.sorted_by(pixel => pixel.y) }
 }
 
 // Darkens the bad pixels of row y, which the scanner has marked. It must be called for every row in
 // turn, starting with 0.
 pub fn Defects.exclude(edit self, y: Int, edit scanner: Scanner) {
-  for x in @columns { scanner.exclude(x) }
   for pixel in @pixels[@next..] {
     if pixel.y != y { break }
     scanner.exclude(pixel.x)

@@ -1,25 +1,31 @@
-import ./runs { Run }
-
 // Returns each run's start and end, and whether it's bright. Faint is 1, and bright is 2.
-fn scan(edit defects: Defects, y: Int, row: [u16]) -> List<(Int, Int, Bool)> {
-  var scanner = Scanner.new(row.size, 1, 2)
-  var found = List.filled(row.size, Run { start: 0, end: 0, has_bright: false })
+fn scan(
+  edit defects: Defects,
+  y: Int,
+  row: [u16],
+  bad_columns: [Int] = [],
+) -> List<(Int, Int, Bool)> {
+  var scanner = Scanner.new(row.size, 1, 2, row.size, bad_columns), found = List<(Int, Int, Bool)>()
   scanner.mark(row)
   defects.exclude(y, edit scanner)
-  count = scanner.find_runs(row, edit found)
-  found[..count].map(run => (Int(run.start), Int(run.end), run.has_bright))
+  scanner.find_runs(_ => panic("no row came before"))
+
+  // With a lit row below it, no run is left out for being alone.
+  scanner.mark(List.filled(row.size, u16(1)))
+  scanner.find_runs(run => found.push((run.start, run.end, run.has_bright)))
+  found
 }
 
 test "a bad pixel splits a run, and makes neither part bright" {
   x = each(1, 63, 64, 127, 128)
-  var defects = Defects.new([Pixel { x, y: 0 }], []), row = List.filled(130, u16(1))
+  var defects = Defects.new([Pixel { x, y: 0 }]), row = List.filled(130, u16(1))
   row[x] = 2
   expect scan(edit defects, 0, row) == [(0, x, false), (x + 1, 130, false)]
 }
 
 test "bad pixels may be unsorted or repeated, and apply to their own rows of each picture" {
   pixels = [Pixel { x: 2, y: 2 }, Pixel { x: 0, y: 0 }, Pixel { x: 1, y: 2 }, Pixel { x: 0, y: 0 }]
-  var defects = Defects.new(pixels, [])
+  var defects = Defects.new(pixels)
   for _ in 0..2 {
     expect scan(edit defects, 0, [2, 2, 2]) == [(1, 3, true)]
     expect scan(edit defects, 1, [2, 2, 2]) == [(0, 3, true)]
@@ -29,8 +35,8 @@ test "bad pixels may be unsorted or repeated, and apply to their own rows of eac
 }
 
 test "a bad column is dark in every row" {
-  var defects = Defects.new([], [1])
+  var defects = Defects.new([])
   for y in 0..3 {
-    expect scan(edit defects, y, [1, 2, 2]) == [(0, 1, false), (2, 3, true)]
+    expect scan(edit defects, y, [1, 2, 2], [1]) == [(0, 1, false), (2, 3, true)]
   }
 }

@@ -12,7 +12,7 @@ type Layer { runs: List<Run>, parents: List<u32>, blobs: List<Blob>, count: Size
 
 fn Layer.new(capacity: Size) -> Layer {
   Layer {
-    runs: List.filled(capacity, Run { start: 0, end: 0, has_bright: false }),
+    runs: List.filled(capacity, Run { start: 0, end: 0, has_bright: false, continues: false }),
     parents: List.filled(capacity, u32(0)),
     blobs: List.filled(capacity, Blob {}),
   }
@@ -64,22 +64,35 @@ pub fn Joiner.new(capacity: Size) -> Joiner {
   }
 }
 
-// Where to write the next row's runs, from left to right, before calling `join`.
-pub fn Joiner.next_runs(self) -> edit [Run] { @current.runs[..] }
+// Takes the next run of the current row, from left to right.
+pub inline fn Joiner.add(edit self, run: Run) {
+  @current.runs[@current.count] = run
+  @current.count += 1
+}
 
-// Takes the first `count` of `next_runs` as row y. It calls `finish` for each shape that ended in
-// the row above, from left to right. So a row with no runs finishes them all.
-pub fn Joiner.join(edit self, count: Size, y: i32, finish: fn(Blob)) {
-  @current.count = count
+// Ends row y, whose last run may be an overflow. It calls `finish` for each shape that doesn't
+// continue, from left to right.
+pub fn Joiner.join(edit self, y: i32, overflows: Bool, finish: fn(Blob)) {
   @heirs[..@above.count].fill(no_heir)
   inherit(@above, edit @current, edit @heirs, y)
   @current.flatten()
+  if overflows {
+    @current.blobs[@current.parents[@current.count - 1]].has_overflow = true
+  }
 
-  for run in 0..@above.count {
-    if (@above.parents[run] == run) & (@heirs[run] == no_heir) { finish(@above.blobs[run]) }
+  // A root now continues if any of its shape's runs does.
+  for run in 0..@current.count {
+    if @current.runs[run].continues { @current.runs[@current.parents[run]].continues = true }
+  }
+
+  for run in 0..@current.count {
+    if (@current.parents[run] == run) & (not @current.runs[run].continues) {
+      finish(@current.blobs[run])
+    }
   }
 
   swap(edit @above, edit @current)
+  @current.count = 0
 }
 
 // Walks along both rows together. An end is one past a run's last pixel, so a run that starts at

@@ -1,13 +1,14 @@
-// Joins a picture's rows, each a list of starts and ends. It returns the row at which each shape
-// was finished, and its pixel count.
-fn join_rows(rows: [List<(u32, u32)>]) -> List<(Int, Int)> {
+// Joins a picture's rows, each a list of starts and ends. It returns the row after each shape's
+// last, and its pixel count.
+fn join_rows(rows: [List<(Int, Int)>]) -> List<(Int, Int)> {
   var joiner = Joiner.new(4), finished = List<(Int, Int)>()
-  for y, row in rows {
-    for i, (start, end) in row {
-      joiner.next_runs()[i] = Run { start, end, has_bright: false }
+  for y, row in rows[..rows.size - 1] {
+    for (start, end) in row {
+      continues = rows[y + 1].any(below => below.0 <= end and start <= below.1)
+      joiner.add(Run { start, end, has_bright: true, continues })
     }
 
-    joiner.join(row.size, i32(y), blob => finished.push((y, blob.pixel_count)))
+    joiner.join(i32(y), false, blob => finished.push((y + 1, blob.pixel_count)))
   }
 
   finished
@@ -25,7 +26,7 @@ test "the arms of a U become one shape, and an arch's legs stay one" {
 }
 
 test "a ring's pixels are counted once, and the dot inside it is apart" {
-  sides: List<(u32, u32)> = [(0, 1), (4, 5)]
-  dotted: List<(u32, u32)> = [(0, 1), (2, 3), (4, 5)]
+  sides: List<(Int, Int)> = [(0, 1), (4, 5)]
+  dotted: List<(Int, Int)> = [(0, 1), (2, 3), (4, 5)]
   expect join_rows([[(0, 5)], sides, dotted, sides, [(0, 5)], []]) == [(3, 1), (5, 16)]
 }

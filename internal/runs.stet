@@ -1,108 +1,191 @@
-// Turns a row of pixels into runs, 64 pixels at a time.
+// Turns rows of pixels into runs.
 //
-// A pixel is lit if it's at least faint. The first pass compares every pixel, with no branches, and
-// lists the blocks that have something in them. Most of the sky is dark, so the second pass, which
-// finds the runs' boundaries and their bright pixels, has few blocks to visit.
+// A pixel is lit if it's at least faint. Each row is first reduced to bits, by vector comparisons.
+// Its runs are only listed when the next row has come, since most of a noisy sky's lit pixels then
+// turn out to be alone, and can be left out 512 columns at a time.
 
+import hint
 import masks
+import ./bits { BitRow, Group, block_size, group_blocks, window_size }
 
 // The most columns or rows in a picture. It keeps x + y within 32 bits.
 pub const max_side = 1 << 30
 
-const block_size = 64
-
 pub type Width = Int where 1 <= it <= max_side
 
-// A stretch of lit pixels in one row, from `start` up to but not including `end`. An overflow
-// stands for all the runs that didn't fit, and covers the rest of the row, dark pixels included.
-pub data Run { start: u32, end: u32, has_bright: Bool, is_overflow: Bool = false }
+// A stretch of lit pixels in one row, from `start` up to but not including `end`. It continues if
+// it touches a lit pixel in the next row.
+pub data Run { start: Int, end: Int, has_bright: Bool, continues: Bool }
+
+// The blocks that one word can have a bit for.
+const section_blocks = 64
 
 pub type Scanner {
   pub readonly width: Width,
   faint: u16,
   bright: u16,
-  // A bit for each pixel of the row. The last block is never full, so every run ends in some block.
-  lit: List<u64>,
-  // The first `busy_count` are the blocks that may have a lit pixel or the end of a run.
-  busy: List<u32>,
-  busy_count: Size = 0,
+  max_runs: Size,
+  good_columns: BitRow,
+  // The lit pixels of three rows. `below` is the newest, and it's `middle` whose runs are listed.
+  above: BitRow,
+  middle: BitRow,
+  below: BitRow,
+  bright_middle: BitRow,
+  bright_below: BitRow,
+  // If a row has too many runs, its last one is an overflow. That stands for all those that didn't
+  // fit, and covers the rest of the row, dark pixels included.
+  pub readonly middle_overflows: Bool = false,
+  below_overflows: Bool = false,
+  // Where the runs start, in one section of the middle row.
+  starts: [u64; section_blocks] = [0; section_blocks],
 }
 
-pub fn Scanner.new(width: Width, faint: u16, bright: u16) -> Scanner {
+pub fn Scanner.new(
+  width: Width,
+  faint: u16,
+  bright: u16,
+  max_runs: Size,
+  bad_columns: [Int] = [],
+) -> Scanner {
   require faint <= bright
 
-  blocks = width / block_size + 1
+  var good_columns = BitRow.new(width)
+  good_columns.set_range(0, width)
+  for x in bad_columns { good_columns.clear(x) }
   Scanner {
     width,
     faint,
     bright,
-    lit: List.filled(blocks, u64(0)),
-    busy: List.filled(blocks, u32(0)),
+    max_runs,
+    good_columns,
+    above: BitRow.new(width),
+    middle: BitRow.new(width),
+    below: BitRow.new(width),
+    bright_middle: BitRow.new(width),
+    bright_below: BitRow.new(width),
   }
 }
 
-// The first pass, which marks the row's lit pixels.
+inline fn Scanner.move_down(edit self) {
+  swap(edit @above, edit @middle)
+  swap(edit @middle, edit @below)
+  swap(edit @bright_middle, edit @bright_below)
+  @middle_overflows = replace(edit @below_overflows, false)
+}
+
+// Takes the next row, and marks its lit and bright pixels.
 pub simd fn Scanner.mark(edit self, row: [u16]) {
   require row.size == @width
 
-  faint = @faint
-  var count: Size = 0, previous: u64 = 0
-  for block in 0..@lit.size {
+  @move_down()
+  (faint, bright) = (@faint, @bright)
+  for block in 0..row.size.ceil_div(block_size) {
     // Rows often lie end to end, and a processor doesn't read far enough ahead by itself.
-    row.prefetch(row.size + block * block_size)
-    row.prefetch(row.size + block * block_size + block_size / 2)
+    at = block * block_size
+    row.prefetch(row.size + at)
+    row.prefetch(row.size + at + block_size / 2)
 
-    lit = at_least(row, block * block_size, faint)
-    @lit[block] = lit
-    @busy[count] = u32(block)
-    count += Int((lit | (previous >> 63)) != 0)
-    previous = lit
+    good = @good_columns.block(block)
+    @below.set_block(block, at_least(row, at, faint) & good)
+    @bright_below.set_block(block, at_least(row, at, bright) & good)
   }
-
-  @busy_count = count
 }
 
-// Makes a pixel of the marked row dark, whatever its value.
-pub fn Scanner.exclude(edit self, x: Size) {
+// Takes a row with nothing lit, as if it came after the picture's last.
+pub fn Scanner.mark_dark_row(edit self) {
+  @move_down()
+  @below.clear_all()
+  @bright_below.clear_all()
+}
+
+// Makes a pixel of the newest row dark, whatever its value.
+pub inline fn Scanner.exclude(edit self, x: Size) {
   require x < @width
 
-  @lit[x / block_size] &= ~(u64(1) << (x % block_size))
+  @below.clear(x)
+  @bright_below.clear(x)
 }
 
-// The second pass. It writes the marked row's runs from left to right, and returns their number.
-// The last place in `runs` is kept for an overflow.
-pub simd fn Scanner.find_runs(self, row: [u16], edit runs: [Run]) -> Size {
-  require row.size == @width, runs.size > 0
+// Gives up the rest of the newest row, if it has too many runs. Its bad pixels must be out by now.
+pub simd fn Scanner.limit_runs(edit self) {
+  if @below.run_count() <= @max_runs { return }
 
-  var count: Size = 0, start = 0, carry = Carry {}
-  for block in @busy[..@busy_count] {
-    at = Int(block) * block_size
-    lit = @lit[block]
-    edges = find_edges(lit, lit & at_least(row, at, @bright), carry)
-    var starts = edges.starts, ends = edges.ends
-    if not carry.is_lit { start = at + pop_first(edit starts) }
-    while ends != 0 {
-      if count == runs.size - 1 {
-        runs[count] = Run {
-          start: u32(start),
-          end: u32(@width),
-          has_bright: false,
-          is_overflow: true,
-        }
+  // The overflow counts as bright, so that it's listed even if it's a single pixel.
+  start = @below.run_start(@max_runs)
+  @below.set_range(start, @width)
+  @bright_below.set(start)
+  @below_overflows = true
+}
 
-        return runs.size
+// Lists the middle row's runs from left to right, apart from single pixels that aren't bright and
+// touch nothing. There are at most `max_runs`, and an overflow.
+pub simd fn Scanner.find_runs(edit self, visit: fn(Run)) {
+  groups = @middle.group_count()
+  for first_group in 0..groups by section_blocks / group_blocks {
+    var busy: u64 = 0
+    for group in 0..min(groups - first_group, section_blocks / group_blocks) {
+      starts = @starts_in(first_group + group)
+      for k in 0..group_blocks { @starts[group * group_blocks + k] = starts[k] }
+      var nonzero: u8 = 0
+      for k in 0..group_blocks {
+        nonzero |= if starts[k] != 0 { u8(1) << k } else { 0 }
       }
 
-      has_bright = (edges.bright_ends & (ends ^ (ends - 1)) & ends) != 0
-      runs[count] = Run { start: u32(start), end: u32(at + pop_first(edit ends)), has_bright }
-      count += 1
-      start = at + pop_first(edit starts)
+      busy |= u64(nonzero) << (group * group_blocks)
     }
 
-    carry = edges.carry
+    // One loop visits every start, since a loop for each block would end unpredictably.
+    while busy != 0 {
+      block = masks.first_set_bit(busy)
+      starts = @starts[block]
+      rest = masks.clear_first_set_bit(starts)
+      @starts[block] = rest
+      busy &= busy - u64(Int(rest == 0))
+      visit(
+        @run_at((first_group * group_blocks + block) * block_size + masks.first_set_bit(starts))
+      )
+    }
+  }
+}
+
+inline fn Scanner.starts_in(self, group: Size) -> Group {
+  (left, here, right) = (@middle.group(group, -1), @middle.group(group), @middle.group(group, 1))
+  var wanted = @bright_middle.group(group)
+  for offset in -1..=1 {
+    (above, below) = (@above.group(group, offset), @below.group(group, offset))
+    for k in 0..group_blocks { wanted[k] |= above[k] | below[k] }
   }
 
-  count
+  var starts = here
+  for k in 0..group_blocks { starts[k] &= ~left[k] & (wanted[k] | right[k]) }
+  starts
+}
+
+inline fn Scanner.run_at(self, start: Size) -> Run {
+  // The windows begin a column early, since pixels that meet at a corner touch.
+  length = masks.first_set_bit(~(@middle.window(start - 1) >> 1))
+  if length + 2 > window_size {
+    hint.cold_path()
+    return @long_run_at(start)
+  }
+
+  reach = (u64(4) << length) - 1
+  Run {
+    start,
+    end: start + length,
+    has_bright: @bright_middle.window(start - 1) & reach != 0,
+    continues: @below.window(start - 1) & reach != 0,
+  }
+}
+
+fn Scanner.long_run_at(self, start: Size) -> Run {
+  end = @middle.run_end(start)
+  Run {
+    start,
+    end,
+    has_bright: @bright_middle.has_any(start, end),
+    continues: @below.has_any(start - 1, end + 1),
+  }
 }
 
 // Returns a bit for each of the 64 pixels from `at` on. Those past the row's end are 0.
@@ -113,57 +196,7 @@ inline fn at_least(row: [u16], at: Size, threshold: u16) -> u64 {
   }
 
   if at + block_size <= row.size { return masks.bitmask_x64(k => row[at + k] >= threshold) }
-  var bits: u64 = 0
-  for k in 0..row.size - at { bits |= u64(Int(row[at + k] >= threshold)) << k }
-  bits
-}
-
-// Says whether a run reaches a block's last pixel, and whether it has had a bright pixel so far.
-data Carry { is_lit: Bool = false, has_bright: Bool = false }
-
-// A run's bit in `starts` is its first pixel, and in `ends` it's the dark pixel that follows it.
-data Edges { starts: u64, ends: u64, bright_ends: u64, carry: Carry }
-
-inline fn find_edges(lit: u64, bright: u64, carry: Carry) -> Edges {
-  claim if bright & ~lit == 0 and (carry.is_lit or not carry.has_bright) {
-    result == plain_edges(lit, bright, carry)
-  } by bits
-
-  after_lit = (lit <<% 1) | u64(Int(carry.is_lit))
-
-  // Adding a bright bit to a run of ones starts a carry, which ripples to the end of that run and
-  // stops there. So one addition finds all the runs that have a bright pixel.
-  rippled = lit +% bright +% u64(Int(carry.has_bright))
-  overflows = (bright | (lit & ~rippled)) >> 63 != 0
-
-  Edges {
-    starts: lit & ~after_lit,
-    ends: after_lit & ~lit,
-    bright_ends: rippled & ~lit,
-    carry: Carry { is_lit: lit >> 63 != 0, has_bright: overflows },
-  }
-}
-
-// What `find_edges` has to return, worked out one pixel at a time.
-spec fn plain_edges(lit: u64, bright: u64, carry: Carry) -> Edges {
-  var starts: u64 = 0, ends: u64 = 0, bright_ends: u64 = 0
-  var in_run = carry.is_lit, has_bright = carry.has_bright
-  for k in 0..64 {
-    bit = u64(1) << k
-    is_lit = lit & bit != 0
-    if is_lit and not in_run { starts |= bit }
-    if in_run and not is_lit { ends |= bit }
-    if in_run and not is_lit and has_bright { bright_ends |= bit }
-    in_run = is_lit
-    has_bright = is_lit and (has_bright or bright & bit != 0)
-  }
-
-  Edges { starts, ends, bright_ends, carry: Carry { is_lit: in_run, has_bright } }
-}
-
-// Clears the lowest bit that's set, and returns its position, or 64 if there's none.
-inline fn pop_first(edit bits: u64) -> Int {
-  position = masks.first_set_bit(bits)
-  bits = masks.clear_first_set_bit(bits)
-  position
+  var mask: u64 = 0
+  for k in 0..row.size - at { mask |= u64(Int(row[at + k] >= threshold)) << k }
+  mask
 }

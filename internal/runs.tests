@@ -1,10 +1,37 @@
+// Lists the runs of a row that's followed by a lit one, so that none of them is alone.
 fn scan(row: [u16], faint: u16, bright: u16, max_runs: Size = 10_000) -> List<Run> {
-  var scanner = Scanner.new(row.size, faint, bright)
-  var runs = List.filled(max_runs + 1, Run { start: 0, end: 0, has_bright: false })
-  scanner.mark(row)
-  count = scanner.find_runs(row, edit runs)
-  runs.truncate(count)
+  scan_between(
+    List.filled(row.size, u16(0)),
+    row,
+    List.filled(row.size, faint),
+    faint,
+    bright,
+    max_runs,
+  )
+}
+
+fn scan_between(
+  above: [u16],
+  row: [u16],
+  below: [u16],
+  faint: u16 = 1,
+  bright: u16 = 2,
+  max_runs: Size = 10_000,
+) -> List<Run> {
+  var scanner = Scanner.new(row.size, faint, bright, max_runs), runs = List<Run>()
+  for pixels in [above, row, below] {
+    scanner.mark(pixels)
+    scanner.limit_runs()
+    runs.clear()
+    scanner.find_runs(found => runs.push(found))
+  }
+
+  expect scanner.middle_overflows == (plain_scan(row, faint, bright).size > max_runs)
   runs
+}
+
+fn run(start: Int, end: Int, has_bright: Bool) -> Run {
+  Run { start, end, has_bright, continues: true }
 }
 
 // Looks at one pixel at a time.
@@ -12,32 +39,29 @@ fn plain_scan(row: [u16], faint: u16, bright: u16) -> List<Run> {
   var runs = List<Run>()
   for x, pixel in row {
     if pixel < faint { continue }
-    if x == 0 or row[x - 1] < faint { runs.push(Run { start: u32(x), end: 0, has_bright: false }) }
-    edit run = runs[runs.size - 1]
-    run.end = u32(x + 1)
-    if pixel >= bright { run.has_bright = true }
+    if x == 0 or row[x - 1] < faint { runs.push(run(x, 0, false)) }
+    edit last = runs[runs.size - 1]
+    last.end = x + 1
+    if pixel >= bright { last.has_bright = true }
   }
 
   runs
 }
 
 test "a pixel that equals a threshold has reached it" {
-  expect scan([9, 10, 19, 0, 20, 10], 10, 20)
-    == [Run { start: 1, end: 3, has_bright: false }, Run { start: 4, end: 6, has_bright: true }]
+  expect scan([9, 10, 19, 0, 20, 10], 10, 20) == [run(1, 3, false), run(4, 6, true)]
 }
 
 test "pixels are compared as unsigned numbers" {
   var row = List.filled(128, u16(0x7fff))
   row[5] = 0x8000
   row[70] = 0xffff
-  expect scan(row, 0x8000, 0xffff)
-    == [Run { start: 5, end: 6, has_bright: false }, Run { start: 70, end: 71, has_bright: true }]
+  expect scan(row, 0x8000, 0xffff) == [run(5, 6, false), run(70, 71, true)]
 }
 
 test "a threshold of 0 lights the row, and nothing past its end" {
   width = each(1, 63, 64, 65, 128, 200)
-  expect scan(List.filled(width, u16(0)), 0, 0)
-    == [Run { start: 0, end: u32(width), has_bright: true }]
+  expect scan(List.filled(width, u16(0)), 0, 0) == [run(0, width, true)]
 }
 
 test "a run is found whole, wherever it and its bright pixel lie among the blocks" {
@@ -49,7 +73,7 @@ test "a run is found whole, wherever it and its bright pixel lie among the block
         row[first..last + 1].fill(1)
         has_bright = first <= spot <= last
         if has_bright { row[spot] = 2 }
-        expect scan(row, 1, 2) == [Run { start: u32(first), end: u32(last + 1), has_bright }]
+        expect scan(row, 1, 2) == [run(first, last + 1, has_bright)]
       }
     }
   }
@@ -58,10 +82,36 @@ test "a run is found whole, wherever it and its bright pixel lie among the block
 test "runs that don't fit become one overflow, which reaches the row's end" {
   row: List<u16> = [2, 0, 1, 0, 2, 0]
   expect scan(row, 1, 2, max_runs: 3) == plain_scan(row, 1, 2)
-  expect scan(row, 1, 2, max_runs: 1) == [
-    Run { start: 0, end: 1, has_bright: true },
-    Run { start: 2, end: 6, has_bright: false, is_overflow: true },
-  ]
+  expect scan(row, 1, 2, max_runs: 1) == [run(0, 1, true), run(2, 6, true)]
+}
+
+test "a faint pixel is listed just if something touches it" {
+  (x, dx, dy) = (each(2, 63, 64, 511, 512), each(-2..=2), each(0, 2))
+  var rows = List.filled(3, List.filled(520, u16(0)))
+  rows[1][x] = 1
+  rows[dy][x + dx] = 1
+  expected: List<Run> = if dx.abs() <= 1 {
+    [Run { ..run(x, x + 1, false), continues: dy == 2 }]
+  } else {
+    []
+  }
+
+  expect scan_between(rows[0], rows[1], rows[2]) == expected
+}
+
+test "a run of any length continues just if it reaches a pixel below" {
+  var row = List.filled(200, u16(0))
+  for start in 62..72 {
+    for end in start + 50..start + 66 {
+      row.fill(0)
+      row[start..end].fill(1)
+      for x in [start - 2, start - 1, end, end + 1] {
+        below = List.filled_by(row.size, k => u16(Int(k == x)))
+        expect scan_between(row, row, below)
+          == [Run { ..run(start, end, false), continues: start - 1 <= x <= end }]
+      }
+    }
+  }
 }
 
 type Level = u16 where it <= 2

@@ -3,7 +3,7 @@ import ./runs { Run, max_side }
 // Describes a shape that has one run in each row, given as its start and end.
 fn shape_at(left: Int, top: Int, rows: [(Int, Int)]) -> Shape {
   blobs = List.filled_by(rows.size, y => {
-    run = Run { start: u32(left + rows[y].0), end: u32(left + rows[y].1), has_bright: true }
+    run = Run { start: left + rows[y].0, end: left + rows[y].1, has_bright: true, continues: false }
     Blob.of_run(run, i32(top + y))
   })
 
@@ -35,7 +35,8 @@ test "a small shape measures the same in every corner of the largest picture" {
 
 test "the sums of the heaviest possible shape fit" {
   // The last row, added 2^30 times, outweighs a whole picture.
-  var blob = Blob.of_run(Run { start: 0, end: max_side, has_bright: true }, max_side - 1)
+  var blob =
+    Blob.of_run(Run { start: 0, end: max_side, has_bright: true, continues: false }, max_side - 1)
   for _ in 0..30 { blob.absorb(blob) }
   shape = describe(blob, Criteria {})
   expect shape.pixel_count == 1 << 60 and shape.length == F64(max_side - 1)

@@ -1,0 +1,65 @@
+type Length = Int where 1 <= it <= 140
+
+// Stretches that are set and clear in turn.
+fn flags_of(first: Bool, lengths: [Length]) -> List<Bool> {
+  var flags: List<Bool> = [first]
+  for i, length in lengths { flags.grow_by(length, (i % 2 == 0) == first) }
+  flags
+}
+
+fn row_of(flags: [Bool]) -> BitRow {
+  var row = BitRow.new(flags.size)
+  for x, is_set in flags {
+    if is_set { row.set(x) }
+  }
+
+  row
+}
+
+fn is_set(flags: [Bool], x: Int) -> Bool { flags.get(x) else false }
+
+test "groups and windows hold the row's bits, and zeros outside it" (
+  first: Bool,
+  lengths: List<Length>,
+) {
+  flags = flags_of(first, lengths)
+  row = row_of(flags)
+  for x in 0..flags.size {
+    for offset in -1..=1 {
+      word = row.group(x / group_size, offset)[x % group_size / block_size]
+      expect ((word >> (x % block_size)) & 1 == 1) == is_set(flags, x + offset)
+    }
+
+    for k in [0, 1, window_size - 1] {
+      expect ((row.window(x - 1) >> k) & 1 == 1) == is_set(flags, x - 1 + k)
+    }
+  }
+}
+
+test "runs are counted and found as by a plain loop" (first: Bool, lengths: List<Length>) {
+  flags = flags_of(first, lengths)
+  row = row_of(flags)
+  var count = 0
+  for x in 0..flags.size {
+    if flags[x] and not is_set(flags, x - 1) {
+      expect row.run_start(count) == x
+      expect row.run_end(x) == x + (flags[x..].find(false) else flags.size - x)
+      count += 1
+    }
+  }
+
+  expect row.run_count() == count
+}
+
+test "a range is set and tested exactly, wherever it lies among the blocks" {
+  places = [0, 1, 63, 64, 65, 128, 511, 512]
+  for start in places {
+    for end in places.filter(x => x > start) {
+      var row = BitRow.new(512)
+      row.set_range(start, end)
+      expect row == row_of(List.filled_by(512, x => start <= x < end))
+      expect row.has_any(-1, start + 1) and row.has_any(end - 1, 513)
+      expect not row.has_any(-1, start) and not row.has_any(end, 513)
+    }
+  }
+}
