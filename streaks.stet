@@ -93,8 +93,8 @@ pub data Rows { first: Int, last: Int }
 // The shapes that are reported there are still exact. Two such ranges can overlap.
 pub type Finding = shape(Shape) | incomplete(Rows)
 
-fn finding_for(blob: Blob, criteria: Criteria) -> Finding {
-  if blob.has_overflow {
+fn finding_for(blob: Blob, has_overflow: Bool, criteria: Criteria) -> Finding {
+  if has_overflow {
     return :incomplete(Rows { first: blob.rows.first, last: blob.rows.last })
   }
 
@@ -177,15 +177,14 @@ fn Finder.end_picture(edit self) -> Size {
 }
 
 // Joins the runs of the row before the one that was just marked.
-fn Finder.join(edit self) -> Size {
-  @scanner.find_runs(run => @joiner.add(run))
+simd fn Finder.join(edit self) -> Size {
+  var cursor = @joiner.start_row(i32(@row_count - 1))
+  @scanner.find_runs(run => @joiner.add(edit cursor, run))
 
   var count: Size = 0
-  @joiner.join(i32(@row_count - 1), @scanner.middle_overflows, blob => {
-    if blob.has_bright or blob.has_overflow {
-      @found[count] = finding_for(blob, @criteria)
-      count += 1
-    }
+  @joiner.end_row(cursor, @scanner.middle_overflows, (blob, has_overflow) => {
+    @found[count] = finding_for(blob, has_overflow, @criteria)
+    count += 1
   })
 
   count

@@ -3,8 +3,8 @@
 import ./moments { Moments }
 import ./runs { Run }
 
-// The first and last of some columns, rows or diagonals.
-pub data Span { first: i32 = 0, last: i32 = 0 }
+// The first and last of some columns, rows or diagonals. It's empty by default.
+pub data Span { first: i32 = i32.max_value(), last: i32 = i32.min_value() }
 
 fn Span.cover(edit self, other: Span) {
   @first = min(@first, other.first)
@@ -13,9 +13,6 @@ fn Span.cover(edit self, other: Span) {
 
 pub data Blob {
   pixel_count: Int = 0,
-  has_bright: Bool = false,
-  // If so, this is no real shape, but it covers every shape that the overflow had a part of.
-  has_overflow: Bool = false,
   columns: Span = Span {},
   rows: Span = Span {},
   // The diagonals are numbered by x + y and by x - y.
@@ -28,7 +25,6 @@ pub inline fn Blob.of_run(run: Run, y: i32) -> Blob {
   (first, last) = (i32(run.start), i32(run.end) - 1)
   Blob {
     pixel_count: run.end - run.start,
-    has_bright: run.has_bright,
     columns: Span { first, last },
     rows: Span { first: y, last: y },
     sums: Span { first: first + y, last: last + y },
@@ -40,8 +36,6 @@ pub inline fn Blob.of_run(run: Run, y: i32) -> Blob {
 // Adds the pixels of another blob, which has none in common with this one.
 pub inline fn Blob.absorb(edit self, other: Blob) {
   @pixel_count += other.pixel_count
-  @has_bright = @has_bright | other.has_bright
-  @has_overflow = @has_overflow | other.has_overflow
   @columns.cover(other.columns)
   @rows.cover(other.rows)
   @sums.cover(other.sums)

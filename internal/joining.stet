@@ -1,27 +1,116 @@
 // Joins each row's runs to the shapes that reach the row above. Only those two rows are kept.
 //
-// The runs of a row that belong to one shape form a tree (a union-find). Its root is the leftmost
-// of them, and holds the shape's blob. A shape that continues passes its blob down to the new row,
-// so nothing is ever allocated or freed, and a row can't have more shapes than it has runs.
+// Each run has a slot, and the slots of one shape form a tree (a union-find). Its root is the
+// leftmost run in the newest row, and holds the shape's blob. A shape that continues passes its
+// blob down to the new row, so nothing is ever allocated or freed.
+//
+// Whether a run starts a shape, extends one or is a second leg of one can't be predicted, so all
+// three take the same steps, with no branch.
 
+import hint
+import masks
 import ./blob { Blob }
 import ./runs { Run }
 
-// The three lists have an item for each run. A run's parent is never to its right.
-type Layer { runs: List<Run>, parents: List<u32>, blobs: List<Blob>, count: Size = 0 }
+// A root's state has these bits, and any other slot's is 0. The last two say that the shape
+// continues below an even or an odd row. They take turns, so that each row can clear the other's.
+const is_bright: u8 = 1
+const is_overflow: u8 = 2
+const continues_even: u8 = 4
+const continues_odd: u8 = 8
 
-fn Layer.new(capacity: Size) -> Layer {
-  Layer {
-    runs: List.filled(capacity, Run { start: 0, end: 0, has_bright: false, continues: false }),
-    parents: List.filled(capacity, u32(0)),
-    blobs: List.filled(capacity, Blob {}),
+// This slot is always empty, and it's what a new shape starts from.
+const no_shape = 0
+
+// The numbers of ends and of states that are compared at once.
+const ends_at_once = 16
+const states_at_once = 64
+
+// The start and end of the slot after a row's last run. It's past every column.
+const far_right = i32.max_value()
+
+pub type Joiner {
+  // These have an item for each slot. The two rows swap places each time.
+  starts: List<i32>,
+  ends: List<i32>,
+  parents: List<u32>,
+  states: List<u8>,
+  blobs: List<Blob>,
+  // The first slot of each row.
+  above: u32,
+  current: u32,
+}
+
+// The capacity is the most runs that a row can have.
+pub fn Joiner.new(capacity: Size) -> Joiner {
+  slots = 1 + 2 * (capacity + 2)
+  Joiner {
+    starts: List.filled(slots, far_right),
+    ends: List.filled(slots + ends_at_once, far_right),
+    parents: List.filled_by(slots, slot => u32(slot)),
+    states: List.filled(slots + states_at_once, u8(0)),
+    blobs: List.filled(slots, Blob {}),
+    above: 1,
+    current: u32(capacity + 3),
   }
 }
 
-inline fn Layer.root_of(edit self, run: u32) -> u32 {
-  var at = run
-  while @parents[at] < at {
-    // Pointing each run on the way at its grandparent keeps a comb's trees shallow.
+// Where a row has got to: the slot for its next run, and the first slot above that it may touch.
+pub type Cursor { y: i32, next: u32, candidate: u32 }
+
+pub inline fn Joiner.start_row(self, y: i32) -> Cursor {
+  Cursor { y, next: @current, candidate: @above }
+}
+
+// Takes the row's next run, from left to right. An end is one past a run's last pixel, so a run
+// that starts at another's end meets it at a corner, which counts as touching.
+pub inline fn Joiner.add(edit self, edit cursor: Cursor, run: Run) {
+  (slot, start, end) = (cursor.next, i32(run.start), i32(run.end))
+  var touched = @first_to_reach(start, cursor.candidate)
+  source = if @starts[touched] <= end { @root_of(touched) } else { u32(no_shape) }
+  var root = if @current <= source < slot { source } else { slot }
+
+  continues = if cursor.y & 1 == 0 { continues_even } else { continues_odd }
+  state = (@states[source] & (is_bright | is_overflow | continues))
+    | (u8(Int(run.has_bright)) * is_bright)
+    | (u8(Int(run.continues)) * continues)
+  var blob = Blob.of_run(run, cursor.y)
+  blob.absorb(@blobs[source])
+
+  @starts[slot] = start
+  @ends[slot] = end
+  @states[slot] = 0
+  @parents[slot] = root
+  @parents[source] = root
+  @states[root] = state
+  @blobs[root] = blob
+
+  while @starts[touched + 1] <= end {
+    hint.cold_path()
+    touched += 1
+    root = @unite(root, @root_of(touched), continues)
+  }
+
+  cursor.next = slot + 1
+  cursor.candidate = touched
+}
+
+inline fn Joiner.first_to_reach(self, column: i32, from: u32) -> u32 {
+  var slot = from
+  loop {
+    ends = @ends[slot..slot + ends_at_once]
+    reaching = masks.bitmask_x16(k => ends[k] >= column)
+    if reaching != 0 { return slot + u32(reaching.trailing_zeros()) }
+    slot += ends_at_once
+  }
+}
+
+inline fn Joiner.root_of(edit self, slot: u32) -> u32 {
+  // Two steps are nearly always enough.
+  var at = @parents[@parents[slot]]
+  while @parents[at] != at {
+    // Pointing each slot on the way at its grandparent keeps a comb's trees shallow.
+    hint.cold_path()
     parent = @parents[at]
     @parents[at] = @parents[parent]
     at = parent
@@ -30,92 +119,35 @@ inline fn Layer.root_of(edit self, run: u32) -> u32 {
   at
 }
 
-// Makes one shape of the two that have these roots, and returns its root.
-inline fn Layer.unite(edit self, a: u32, b: u32) -> u32 {
-  (left, right) = (min(a, b), max(a, b))
-  if left < right {
-    @parents[right] = left
-    @blobs[left].absorb(@blobs[right])
-  }
-
-  left
+// Makes one shape of two, and returns its root. Ours is in the current row.
+inline fn Joiner.unite(edit self, ours: u32, theirs: u32, continues: u8) -> u32 {
+  if ours == theirs { return ours }
+  (root, child) = if @current <= theirs < ours { (theirs, ours) } else { (ours, theirs) }
+  @parents[child] = root
+  @blobs[root].absorb(@blobs[child])
+  @states[root] |= replace(edit @states[child], 0) & (is_bright | is_overflow | continues)
+  root
 }
 
-// Points every run straight at its root.
-fn Layer.flatten(edit self) {
-  for run in 0..@count { @parents[run] = @parents[@parents[run]] }
-}
+// Ends the row, whose last run may be an overflow. For each shape that ends here and is bright or
+// has an overflow, it calls `finish` and says which. They go from left to right.
+pub inline fn Joiner.end_row(edit self, cursor: Cursor, overflows: Bool, finish: fn(Blob, Bool)) {
+  if overflows { @states[@root_of(cursor.next - 1)] |= is_overflow }
 
-const no_heir = u32.max_value()
-
-pub type Joiner {
-  above: Layer,
-  current: Layer,
-  // For each root above, the first run of the current row that touched its shape, or `no_heir`.
-  heirs: List<u32>,
-}
-
-// The capacity is the most runs that a row can have.
-pub fn Joiner.new(capacity: Size) -> Joiner {
-  Joiner {
-    above: Layer.new(capacity),
-    current: Layer.new(capacity),
-    heirs: List.filled(capacity, no_heir),
-  }
-}
-
-// Takes the next run of the current row, from left to right.
-pub inline fn Joiner.add(edit self, run: Run) {
-  @current.runs[@current.count] = run
-  @current.count += 1
-}
-
-// Ends row y, whose last run may be an overflow. It calls `finish` for each shape that doesn't
-// continue, from left to right.
-pub fn Joiner.join(edit self, y: i32, overflows: Bool, finish: fn(Blob)) {
-  @heirs[..@above.count].fill(no_heir)
-  inherit(@above, edit @current, edit @heirs, y)
-  @current.flatten()
-  if overflows {
-    @current.blobs[@current.parents[@current.count - 1]].has_overflow = true
-  }
-
-  // A root now continues if any of its shape's runs does.
-  for run in 0..@current.count {
-    if @current.runs[run].continues { @current.runs[@current.parents[run]].continues = true }
-  }
-
-  for run in 0..@current.count {
-    if (@current.parents[run] == run) & (not @current.runs[run].continues) {
-      finish(@current.blobs[run])
+  for first in Int(@current)..Int(cursor.next) by states_at_once {
+    states = @states[first..first + states_at_once]
+    var ended = masks.bitmask_x64(k => 0 < states[k] <= is_bright | is_overflow)
+    ended &= u64.max_value() >> max(first + states_at_once - cursor.next, 0)
+    while ended != 0 {
+      root = first + masks.first_set_bit(ended)
+      ended = masks.clear_first_set_bit(ended)
+      finish(@blobs[root], @states[root] & is_overflow != 0)
     }
   }
 
+  @starts[cursor.next] = far_right
+  @starts[cursor.next + 1] = far_right
+  @ends[cursor.next] = far_right
+  @parents[cursor.next] = cursor.next
   swap(edit @above, edit @current)
-  @current.count = 0
-}
-
-// Walks along both rows together. An end is one past a run's last pixel, so a run that starts at
-// another's end meets it at a corner, which counts as touching.
-fn inherit(above: Layer, edit current: Layer, edit heirs: [u32], y: i32) {
-  runs_above = above.runs[..above.count]
-  var first: Size = 0
-  for index in 0..u32(current.count) {
-    run = current.runs[index]
-    current.parents[index] = index
-    current.blobs[index] = Blob.of_run(run, y)
-
-    while first < runs_above.size and runs_above[first].end < run.start { first += 1 }
-    var root = index
-    for touched in first..runs_above.size {
-      if runs_above[touched].start > run.end { break }
-      shape = above.parents[touched]
-      if heirs[shape] == no_heir {
-        heirs[shape] = index
-        current.blobs[root].absorb(above.blobs[shape])
-      } else {
-        root = current.unite(root, current.root_of(heirs[shape]))
-      }
-    }
-  }
 }

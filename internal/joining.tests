@@ -3,12 +3,13 @@
 fn join_rows(rows: [List<(Int, Int)>]) -> List<(Int, Int)> {
   var joiner = Joiner.new(4), finished = List<(Int, Int)>()
   for y, row in rows[..rows.size - 1] {
+    var cursor = joiner.start_row(i32(y))
     for (start, end) in row {
       continues = rows[y + 1].any(below => below.0 <= end and start <= below.1)
-      joiner.add(Run { start, end, has_bright: true, continues })
+      joiner.add(edit cursor, Run { start, end, has_bright: true, continues })
     }
 
-    joiner.join(i32(y), false, blob => finished.push((y + 1, blob.pixel_count)))
+    joiner.end_row(cursor, false, (blob, _) => finished.push((y + 1, blob.pixel_count)))
   }
 
   finished

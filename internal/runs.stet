@@ -119,7 +119,7 @@ pub simd fn Scanner.limit_runs(edit self) {
 
 // Lists the middle row's runs from left to right, apart from single pixels that aren't bright and
 // touch nothing. There are at most `max_runs`, and an overflow.
-pub simd fn Scanner.find_runs(edit self, visit: fn(Run)) {
+pub inline fn Scanner.find_runs(edit self, visit: fn(Run)) {
   groups = @middle.group_count()
   for first_group in 0..groups by section_blocks / group_blocks {
     var busy: u64 = 0
