@@ -2,18 +2,17 @@
 
 pub module
 
-import ./internal/blob { Blob }
+import ./internal/blob { RowNumber }
 import ./internal/defects { Defects }
-import ./internal/joining { Joiner }
-import ./internal/moments
+import ./internal/joining { Ended, Joiner }
 import ./internal/runs { Scanner }
 import ./internal/shapes
 
 // The most columns or rows in a picture, which is about a billion.
-pub const max_side = runs.max_side
+pub const max_side = blob.max_side
 
 pub type Pixel = defects.Pixel
-pub type Point = moments.Point
+pub type Point = shapes.Point
 pub type Bounds = shapes.Bounds
 pub type Criteria = shapes.Criteria
 pub type Kind = shapes.Kind
@@ -93,12 +92,12 @@ pub data Rows { first: Int, last: Int }
 // The shapes that are reported there are still exact. Two such ranges can overlap.
 pub type Finding = shape(Shape) | incomplete(Rows)
 
-fn finding_for(blob: Blob, has_overflow: Bool, criteria: Criteria) -> Finding {
-  if has_overflow {
-    return :incomplete(Rows { first: blob.rows.first, last: blob.rows.last })
+fn finding_for(ended: Ended, last_row: Int, criteria: Criteria) -> Finding {
+  if ended.has_overflow {
+    return :incomplete(Rows { first: ended.blob.top(), last: last_row })
   }
 
-  :shape(shapes.describe(blob, criteria))
+  :shape(shapes.describe(ended.blob, ended.moments, last_row, criteria))
 }
 
 pub type RowCount = Int where 0 <= it <= max_side
@@ -126,7 +125,7 @@ pub fn Finder.new(settings: Settings) -> Finder fails SettingsError {
       settings.width, settings.faint, settings.bright, max_runs, settings.bad_columns,
     ),
     defects: Defects.new(settings.bad_pixels),
-    joiner: Joiner.new(capacity),
+    joiner: Joiner.new(settings.width, capacity),
     criteria: settings.criteria,
     found: List.filled(capacity, Finding.incomplete(Rows { first: 0, last: 0 })),
   }
@@ -178,12 +177,13 @@ fn Finder.end_picture(edit self) -> Size {
 
 // Joins the runs of the row before the one that was just marked.
 simd fn Finder.join(edit self) -> Size {
-  var cursor = @joiner.start_row(i32(@row_count - 1))
+  y = RowNumber(@row_count - 1)
+  var cursor = @joiner.start_row(y)
   @scanner.find_runs(run => @joiner.add(edit cursor, run))
 
   var count: Size = 0
-  @joiner.end_row(cursor, @scanner.middle_overflows, (blob, has_overflow) => {
-    @found[count] = finding_for(blob, has_overflow, @criteria)
+  @joiner.end_row(cursor, @scanner.middle_overflows, ended => {
+    @found[count] = finding_for(ended, y, @criteria)
     count += 1
   })
 

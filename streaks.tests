@@ -1,4 +1,5 @@
 import random
+import ./internal/moments
 import ./tests/pictures { noise, settings_for }
 import ./tests/plain { plain_replies, replies }
 
@@ -52,7 +53,10 @@ test "the plain version's answers are given far down a picture too" (seed: u64) 
   criteria = Criteria { min_streak_length: 0.0, min_streak_elongation: 0.0 }
   settings = Settings { ..settings_for(picture), criteria }
   var finder = Finder.new(settings)
-  for top in [max_side - picture.size, rng.below(1 << rng.between(10, 29)), 0] {
+
+  // There the sums move from floats to wide integers.
+  across_the_change = moments.exact_rows(settings.width) - rng.between(-1, 17)
+  for top in [max_side - picture.size, across_the_change, rng.below(1 << rng.between(10, 29)), 0] {
     finder.row_count = top
     expect replies(edit finder, picture) == plain_replies(picture, settings, top)
   }

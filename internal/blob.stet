@@ -1,44 +1,61 @@
-// What's remembered about the runs that have been joined so far. It's the same size for any shape.
+// What's remembered about the runs that have been joined so far. It's the same size for any shape,
+// and is mostly two vectors.
 
-import ./moments { Moments }
-import ./runs { Run }
+import ./moments { Moments, RowTerms }
 
-// The first and last of some columns, rows or diagonals. It's empty by default.
-pub data Span { first: i32 = i32.max_value(), last: i32 = i32.min_value() }
+// How far a shape reaches is kept as the least value of each of these, over its pixels:
+//     x, x + y, x - y, y, -x, -x - y, y - x
+// There's no need for -y, since a shape is only read in its last row.
+const reach_size = 8
 
-fn Span.cover(edit self, other: Span) {
-  @first = min(@first, other.first)
-  @last = max(@last, other.last)
+pub type Blob {
+  pub readonly moments: Moments = [0.0; 4],
+  reach: [i32; reach_size] = [i32.max_value(); reach_size],
+  pub readonly pixel_count: Int = 0,
 }
 
-pub data Blob {
-  pixel_count: Int = 0,
-  columns: Span = Span {},
-  rows: Span = Span {},
-  // The diagonals are numbered by x + y and by x - y.
-  sums: Span = Span {},
-  differences: Span = Span {},
-  moments: Moments = Moments.empty(),
-}
+pub fn Blob.empty() -> Blob { Blob {} }
 
-pub inline fn Blob.of_run(run: Run, y: i32) -> Blob {
-  (first, last) = (i32(run.start), i32(run.end) - 1)
-  Blob {
-    pixel_count: run.end - run.start,
-    columns: Span { first, last },
-    rows: Span { first: y, last: y },
-    sums: Span { first: first + y, last: last + y },
-    differences: Span { first: first - y, last: last - y },
-    moments: Moments.of_run(run.start, run.end, y),
+pub inline fn Blob.left(self) -> i32 { @reach[0] }
+pub inline fn Blob.right(self) -> i32 { -@reach[4] }
+pub inline fn Blob.top(self) -> i32 { @reach[3] }
+
+// The first and last diagonals, as numbered by x + y and by x - y.
+pub inline fn Blob.sums(self) -> (i32, i32) { (@reach[1], -@reach[5]) }
+pub inline fn Blob.differences(self) -> (i32, i32) { (@reach[2], -@reach[6]) }
+
+// The most columns or rows in a picture. It keeps x + y within 32 bits.
+pub const max_side = 1 << 30
+
+// A run's start, or the column after its last.
+pub type Column = i32 where 0 <= it <= max_side
+
+// A picture begins with an empty row above its first.
+pub type RowNumber = i32 where -1 <= it < max_side
+
+// What all the runs of one row have in common.
+pub type Row { pub readonly y: RowNumber, terms: RowTerms }
+
+pub inline fn Row.new(y: RowNumber) -> Row { Row { y, terms: RowTerms.new(F64(y)) } }
+
+// Returns the blob with the pixels from `start` up to but not including `end` added.
+pub inline fn Blob.with_run(self, row: Row, start: Column, end: Column) -> Blob {
+  var moments = @moments, reach = @reach
+  for k in 0..4 { moments[k] += row.terms.of_run(k, F64(start), F64(end)) }
+
+  y = row.y
+  offsets: [i32; reach_size] = [0, y, -y, y, 1, 1 - y, 1 + y, 0]
+  for k in 0..reach_size {
+    x: i32 = if k < 3 { start } else if k == 3 { 0 } else { -end }
+    reach[k] = min(reach[k], x + offsets[k])
   }
+
+  Blob { moments, reach, pixel_count: @pixel_count + Int(end - start) }
 }
 
 // Adds the pixels of another blob, which has none in common with this one.
 pub inline fn Blob.absorb(edit self, other: Blob) {
+  for k in 0..4 { @moments[k] += other.moments[k] }
+  for k in 0..reach_size { @reach[k] = min(@reach[k], other.reach[k]) }
   @pixel_count += other.pixel_count
-  @columns.cover(other.columns)
-  @rows.cover(other.rows)
-  @sums.cover(other.sums)
-  @differences.cover(other.differences)
-  @moments.add(other.moments)
 }

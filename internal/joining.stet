@@ -9,8 +9,10 @@
 
 import hint
 import masks
-import ./blob { Blob }
+import ./blob { Blob, Column, Row, RowNumber }
+import ./moments { Moments, WideMoments }
 import ./runs { Run }
+import ./wide { WideSums }
 
 // A root's state has these bits, and any other slot's is 0. The last two say that the shape
 // continues below an even or an odd row. They take turns, so that each row can clear the other's.
@@ -39,43 +41,47 @@ pub type Joiner {
   // The first slot of each row.
   above: u32,
   current: u32,
+  // The blobs' moments are exact above this row, and `wide` has them from there on.
+  first_wide_row: Int,
+  wide: WideSums,
 }
 
 // The capacity is the most runs that a row can have.
-pub fn Joiner.new(capacity: Size) -> Joiner {
+pub fn Joiner.new(width: Int, capacity: Size) -> Joiner {
   slots = 1 + 2 * (capacity + 2)
   Joiner {
     starts: List.filled(slots, far_right),
     ends: List.filled(slots + ends_at_once, far_right),
     parents: List.filled_by(slots, slot => u32(slot)),
     states: List.filled(slots + states_at_once, u8(0)),
-    blobs: List.filled(slots, Blob {}),
+    blobs: List.filled(slots, Blob.empty()),
     above: 1,
     current: u32(capacity + 3),
+    first_wide_row: moments.exact_rows(width),
+    wide: WideSums.new(capacity),
   }
 }
 
 // Where a row has got to: the slot for its next run, and the first slot above that it may touch.
-pub type Cursor { y: i32, next: u32, candidate: u32 }
+pub type Cursor { row: Row, next: u32, candidate: u32 }
 
-pub inline fn Joiner.start_row(self, y: i32) -> Cursor {
-  Cursor { y, next: @current, candidate: @above }
+pub inline fn Joiner.start_row(self, y: RowNumber) -> Cursor {
+  Cursor { row: Row.new(y), next: @current, candidate: @above }
 }
 
 // Takes the row's next run, from left to right. An end is one past a run's last pixel, so a run
 // that starts at another's end meets it at a corner, which counts as touching.
 pub inline fn Joiner.add(edit self, edit cursor: Cursor, run: Run) {
-  (slot, start, end) = (cursor.next, i32(run.start), i32(run.end))
+  (slot, start, end) = (cursor.next, Column(run.start), Column(run.end))
   var touched = @first_to_reach(start, cursor.candidate)
-  source = if @starts[touched] <= end { @root_of(touched) } else { u32(no_shape) }
+  source = if @starts[touched] <= end { root_of(edit @parents, touched) } else { u32(no_shape) }
   var root = if @current <= source < slot { source } else { slot }
 
-  continues = if cursor.y & 1 == 0 { continues_even } else { continues_odd }
+  continues = if cursor.row.y & 1 == 0 { continues_even } else { continues_odd }
   state = (@states[source] & (is_bright | is_overflow | continues))
     | (u8(Int(run.has_bright)) * is_bright)
     | (u8(Int(run.continues)) * continues)
-  var blob = Blob.of_run(run, cursor.y)
-  blob.absorb(@blobs[source])
+  grown = @blobs[source].with_run(cursor.row, start, end)
 
   @starts[slot] = start
   @ends[slot] = end
@@ -83,12 +89,12 @@ pub inline fn Joiner.add(edit self, edit cursor: Cursor, run: Run) {
   @parents[slot] = root
   @parents[source] = root
   @states[root] = state
-  @blobs[root] = blob
+  @blobs[root] = grown
 
   while @starts[touched + 1] <= end {
     hint.cold_path()
     touched += 1
-    root = @unite(root, @root_of(touched), continues)
+    root = @unite(root, root_of(edit @parents, touched), continues)
   }
 
   cursor.next = slot + 1
@@ -105,14 +111,14 @@ inline fn Joiner.first_to_reach(self, column: i32, from: u32) -> u32 {
   }
 }
 
-inline fn Joiner.root_of(edit self, slot: u32) -> u32 {
+inline fn root_of(edit parents: [u32], slot: u32) -> u32 {
   // Two steps are nearly always enough.
-  var at = @parents[@parents[slot]]
-  while @parents[at] != at {
+  var at = parents[parents[slot]]
+  while parents[at] != at {
     // Pointing each slot on the way at its grandparent keeps a comb's trees shallow.
     hint.cold_path()
-    parent = @parents[at]
-    @parents[at] = @parents[parent]
+    parent = parents[at]
+    parents[at] = parents[parent]
     at = parent
   }
 
@@ -129,10 +135,18 @@ inline fn Joiner.unite(edit self, ours: u32, theirs: u32, continues: u8) -> u32 
   root
 }
 
-// Ends the row, whose last run may be an overflow. For each shape that ends here and is bright or
-// has an overflow, it calls `finish` and says which. They go from left to right.
-pub inline fn Joiner.end_row(edit self, cursor: Cursor, overflows: Bool, finish: fn(Blob, Bool)) {
-  if overflows { @states[@root_of(cursor.next - 1)] |= is_overflow }
+// A shape that has ended. Its moments are measured from its own corner. If it has an overflow, it's
+// no real shape, but it covers every shape that the overflow had a part of.
+pub data Ended { blob: Blob, moments: Moments, has_overflow: Bool }
+
+// Ends the row, whose last run may be an overflow. It calls `finish` for each shape that ends here
+// and is bright or has an overflow, from left to right.
+pub inline fn Joiner.end_row(edit self, cursor: Cursor, overflows: Bool, finish: fn(Ended)) {
+  if overflows {
+    @states[root_of(edit @parents, cursor.next - 1)] |= is_overflow
+  }
+
+  if cursor.row.y + 1 >= @first_wide_row { @sum_widely(cursor.row.y, cursor.next) }
 
   for first in Int(@current)..Int(cursor.next) by states_at_once {
     states = @states[first..first + states_at_once]
@@ -141,7 +155,7 @@ pub inline fn Joiner.end_row(edit self, cursor: Cursor, overflows: Bool, finish:
     while ended != 0 {
       root = first + masks.first_set_bit(ended)
       ended = masks.clear_first_set_bit(ended)
-      finish(@blobs[root], @states[root] & is_overflow != 0)
+      finish(@ended_at(u32(root), cursor.row.y))
     }
   }
 
@@ -150,4 +164,47 @@ pub inline fn Joiner.end_row(edit self, cursor: Cursor, overflows: Bool, finish:
   @ends[cursor.next] = far_right
   @parents[cursor.next] = cursor.next
   swap(edit @above, edit @current)
+}
+
+inline fn Joiner.ended_at(self, root: u32, y: RowNumber) -> Ended {
+  blob = @blobs[root]
+  (area, left, top) = (blob.pixel_count, blob.left(), blob.top())
+  Ended {
+    blob,
+    moments: if y < @first_wide_row {
+      moments.from_corner(blob.moments, F64(area), F64(left), F64(top))
+    } else {
+      @wide.of(root - @current).from_corner(area, left, top)
+    },
+    has_overflow: @states[root] & is_overflow != 0,
+  }
+}
+
+// Brings `wide` up to row y, whose slots stop at `end`.
+fn Joiner.sum_widely(edit self, y: RowNumber, end: u32) {
+  hint.no_inline()
+
+  // In the last row where the blobs' moments are exact, it starts afresh from them.
+  if y < @first_wide_row {
+    @wide.pass_down(end - @current, _ => none)
+    for slot in @current..end {
+      if @parents[slot] == slot {
+        @wide.add(slot - @current, WideMoments.of(@blobs[slot].moments))
+      }
+    }
+
+    return
+  }
+
+  @wide.pass_down(end - @current, old_root => {
+    root = root_of(edit @parents, @above + old_root)
+    if @current <= root < end { root - @current } else { none }
+  })
+
+  for slot in @current..end {
+    @wide.add(
+      root_of(edit @parents, slot) - @current,
+      WideMoments.of_run(@starts[slot], @ends[slot], y),
+    )
+  }
 }

@@ -1,7 +1,7 @@
 // Joins a picture's rows, each a list of starts and ends. It returns the row after each shape's
 // last, and its pixel count.
 fn join_rows(rows: [List<(Int, Int)>]) -> List<(Int, Int)> {
-  var joiner = Joiner.new(4), finished = List<(Int, Int)>()
+  var joiner = Joiner.new(8, 4), finished = List<(Int, Int)>()
   for y, row in rows[..rows.size - 1] {
     var cursor = joiner.start_row(i32(y))
     for (start, end) in row {
@@ -9,7 +9,7 @@ fn join_rows(rows: [List<(Int, Int)>]) -> List<(Int, Int)> {
       joiner.add(edit cursor, Run { start, end, has_bright: true, continues })
     }
 
-    joiner.end_row(cursor, false, (blob, _) => finished.push((y + 1, blob.pixel_count)))
+    joiner.end_row(cursor, false, ended => finished.push((y + 1, ended.blob.pixel_count)))
   }
 
   finished

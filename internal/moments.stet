@@ -1,58 +1,90 @@
 // The sums that give a shape's center and its long axis.
+//
+// They are integrals over the shape's area, taking each pixel as the square from (x, y) to
+// (x + 1, y + 1): of 2x, of 2y, of 3x² - 3y² and of 4xy. Those factors make them whole numbers.
 
-// A place in the picture. The center of the pixel in column x and row y is exactly (x, y).
-pub data Point { x: F64, y: F64 }
+// The four sums in that order, as one vector. They're exact as long as they stay within 2^53.
+pub type Moments = [F64; 4]
 
-// Integrals over a shape's area, taking each pixel as the square from (x, y) to (x + 1, y + 1).
-// They are multiplied by 2 for x and y, 3 for xx and yy, and 4 for xy, which makes them whole
-// numbers. So they're exact, and the largest picture's are under 2^121.
-pub type Moments { x: i128 = 0, y: i128 = 0, xx: i128 = 0, yy: i128 = 0, xy: i128 = 0 }
+// Returns the number of rows from the top for which every shape's `Moments` are exact. The sums of
+// a whole picture are at most its area times the square of its longer side, and `from_corner` may
+// need twice that.
+pub fn exact_rows(width: Int) -> Int {
+  require width >= 1
 
-pub fn Moments.empty() -> Moments { Moments {} }
+  budget = (1 << 52) / width
+  var rows = min(budget / width / width, width)
+  if rows < width { return rows }
+  for step in reverse 0..18 {
+    if (rows + (1 << step)).pow(3) <= budget { rows += 1 << step }
+  }
 
-pub inline fn Moments.of_run(start: Int, end: Int, y: Int) -> Moments {
+  rows
+}
+
+// In one row, each sum from column 0 up to x is `linear` x + `square` x² + `cube` x³.
+pub type RowTerms { linear: Moments, square: Moments }
+
+const cube: Moments = [0.0, 0.0, 1.0, 0.0]
+
+pub inline fn RowTerms.new(y: F64) -> RowTerms {
+  RowTerms {
+    linear: [0.0, 2.0 * y + 1.0, -(3.0 * y * y + 3.0 * y + 1.0), 0.0],
+    square: [1.0, 0.0, 0.0, 2.0 * y + 1.0],
+  }
+}
+
+// Returns the sum at position k, for the row's pixels from `start` up to but not including `end`.
+pub inline fn RowTerms.of_run(self, k: Size, start: F64, end: F64) -> F64 {
+  @up_to(k, end) - @up_to(k, start)
+}
+
+inline fn RowTerms.up_to(self, k: Size, x: F64) -> F64 {
+  cube[k].mul_add(x, @square[k]).mul_add(x, @linear[k]) * x
+}
+
+// Moves the origin to the shape's own corner. That has to be done while the sums are exact, or a
+// small shape that's far from (0, 0) would be lost in the rounding.
+pub inline fn from_corner(sums: Moments, area: F64, left: F64, top: F64) -> Moments {
+  (x, y) = (sums[0] - 2.0 * left * area, sums[1] - 2.0 * top * area)
+  squares = sums[2] - 3.0 * left * (x + left * area) + 3.0 * top * (y + top * area)
+  [x, y, squares, sums[3] - 2.0 * left * y - 2.0 * top * sums[0]]
+}
+
+// The same sums, for the rows that floats can't reach. The largest picture's are under 2^121.
+pub type WideMoments { x: i128, y: i128, squares: i128, xy: i128 }
+
+pub fn WideMoments.of(exact: Moments) -> WideMoments {
+  WideMoments {
+    x: whole(exact[0]),
+    y: whole(exact[1]),
+    squares: whole(exact[2]),
+    xy: whole(exact[3]),
+  }
+}
+
+fn whole(sum: F64) -> Int { sum.to_int() else panic("an exact sum is within 2^53") }
+
+pub inline fn WideMoments.of_run(start: Int, end: Int, y: Int) -> WideMoments {
   count = end - start
   twice_x = count * (start + end)
-  Moments {
+  WideMoments {
     x: twice_x,
     y: count * (2 * y + 1),
-    xx: i128(count) * i128(start * start + start * end + end * end),
-    yy: i128(count) * i128(3 * y * y + 3 * y + 1),
+    squares: i128(count) * i128(start * start + start * end + end * end - (3 * y * y + 3 * y + 1)),
     xy: i128(twice_x) * i128(2 * y + 1),
   }
 }
 
-pub inline fn Moments.add(edit self, other: Moments) {
+pub inline fn WideMoments.add(edit self, other: WideMoments) {
   @x += other.x
   @y += other.y
-  @xx += other.xx
-  @yy += other.yy
+  @squares += other.squares
   @xy += other.xy
 }
 
-// A line through `center` that goes `dx` across for every `dy` down. Those aren't both 0.
-pub data Axis { center: Point, dx: F64, dy: F64 }
-
-// Returns the line that the shape's pixels lie closest to. The origin is first moved to the shape's
-// own corner, in whole numbers, since floats would lose a small shape that's far from (0, 0).
-pub fn Moments.axis(self, pixel_count: Int, left: Int, top: Int) -> Axis {
-  (n, a, b) = (i128(pixel_count), i128(left), i128(top))
-  x = @x - 2 * a * n
-  y = @y - 2 * b * n
-  xx = @xx - 3 * a * (x + a * n)
-  yy = @yy - 3 * b * (y + b * n)
-  xy = @xy - 2 * a * y - 2 * b * @x
-
-  area = F64(pixel_count)
-  (mean_x, mean_y) = (F64(x) / (2.0 * area), F64(y) / (2.0 * area))
-  center = Point { x: F64(left) + (mean_x - 0.5), y: F64(top) + (mean_y - 0.5) }
-
-  // The axis is the larger eigenvector of the covariance matrix. Of its two forms, we take the one
-  // that doesn't subtract nearly equal numbers.
-  excess = (F64(xx - yy) / (3.0 * area) - (mean_x * mean_x - mean_y * mean_y)) / 2.0
-  covariance = F64(xy) / (4.0 * area) - mean_x * mean_y
-  spread = (excess * excess + covariance * covariance).sqrt()
-  if spread == 0.0 { return Axis { center, dx: 1.0, dy: 0.0 } }
-  if excess >= 0.0 { return Axis { center, dx: spread + excess, dy: covariance } }
-  Axis { center, dx: covariance, dy: spread - excess }
+pub fn WideMoments.from_corner(self, area: i128, left: i128, top: i128) -> Moments {
+  (x, y) = (@x - 2 * left * area, @y - 2 * top * area)
+  squares = @squares - 3 * left * (x + left * area) + 3 * top * (y + top * area)
+  [F64(x), F64(y), F64(squares), F64(@xy - 2 * left * y - 2 * top * @x)]
 }

@@ -7,9 +7,7 @@
 import hint
 import masks
 import ./bits { BitRow, Group, block_size, group_blocks, window_size }
-
-// The most columns or rows in a picture. It keeps x + y within 32 bits.
-pub const max_side = 1 << 30
+import ./blob { max_side }
 
 pub type Width = Int where 1 <= it <= max_side
 

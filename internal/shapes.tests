@@ -1,15 +1,19 @@
-import ./runs { Run, max_side }
+import ./blob { Row, max_side }
+import ./moments { WideMoments }
+
+fn shape_of(blob: Blob, sums: WideMoments, bottom: Int) -> Shape {
+  describe(blob, sums.from_corner(blob.pixel_count, blob.left(), blob.top()), bottom, Criteria {})
+}
 
 // Describes a shape that has one run in each row, given as its start and end.
 fn shape_at(left: Int, top: Int, rows: [(Int, Int)]) -> Shape {
-  blobs = List.filled_by(rows.size, y => {
-    run = Run { start: left + rows[y].0, end: left + rows[y].1, has_bright: true, continues: false }
-    Blob.of_run(run, i32(top + y))
-  })
+  var blob = Blob.empty(), sums = WideMoments.of([0.0; 4])
+  for y, (start, end) in rows {
+    blob = blob.with_run(Row.new(i32(top + y)), i32(left + start), i32(left + end))
+    sums.add(WideMoments.of_run(left + start, left + end, top + y))
+  }
 
-  var whole = copy blobs[0]
-  for part in blobs[1..] { whole.absorb(part) }
-  describe(whole, Criteria {})
+  shape_of(blob, sums, top + rows.size - 1)
 }
 
 test "a single pixel is its own center, and has no length" {
@@ -35,9 +39,13 @@ test "a small shape measures the same in every corner of the largest picture" {
 
 test "the sums of the heaviest possible shape fit" {
   // The last row, added 2^30 times, outweighs a whole picture.
-  var blob =
-    Blob.of_run(Run { start: 0, end: max_side, has_bright: true, continues: false }, max_side - 1)
-  for _ in 0..30 { blob.absorb(blob) }
-  shape = describe(blob, Criteria {})
+  var blob = Blob.empty().with_run(Row.new(max_side - 1), 0, max_side)
+  var sums = WideMoments.of_run(0, max_side, max_side - 1)
+  for _ in 0..30 {
+    blob.absorb(blob)
+    sums.add(sums)
+  }
+
+  shape = shape_of(blob, sums, max_side - 1)
   expect shape.pixel_count == 1 << 60 and shape.length == F64(max_side - 1)
 }
