@@ -4,9 +4,9 @@ pub module
 
 import ./internal/blob { RowNumber }
 import ./internal/defects { Defects }
-import ./internal/joining { Ended, Joiner }
+import ./internal/joining { Joiner }
 import ./internal/runs { Scanner }
-import ./internal/shapes
+import ./internal/shapes { Batch }
 
 // The most columns or rows in a picture, which is about a billion.
 pub const max_side = blob.max_side
@@ -17,6 +17,11 @@ pub type Bounds = shapes.Bounds
 pub type Criteria = shapes.Criteria
 pub type Kind = shapes.Kind
 pub type Shape = shapes.Shape
+pub type Rows = shapes.Rows
+
+// Either `:shape(Shape)` or `:incomplete(Rows)`. The second says that the workspace filled, and
+// that shapes within those rows may be missing.
+pub type Finding = shapes.Finding
 
 pub data Settings {
   // The number of pixels in each row.
@@ -85,27 +90,13 @@ RowError is Shown {
   }
 }
 
-// Some of a picture's rows, including the first and the last.
-pub data Rows { first: Int, last: Int }
-
-// `incomplete` says that the workspace filled, and that shapes within those rows may be missing.
-// The shapes that are reported there are still exact. Two such ranges can overlap.
-pub type Finding = shape(Shape) | incomplete(Rows)
-
-fn finding_for(ended: Ended, last_row: Int, criteria: Criteria) -> Finding {
-  if ended.has_overflow {
-    return :incomplete(Rows { first: ended.blob.top(), last: last_row })
-  }
-
-  :shape(shapes.describe(ended.blob, ended.moments, last_row, criteria))
-}
-
 pub type RowCount = Int where 0 <= it <= max_side
 
 pub type Finder {
   scanner: Scanner,
   defects: Defects,
   joiner: Joiner,
+  batch: Batch = Batch.new(),
   criteria: Criteria,
   // What the latest call returned is at the front.
   found: List<Finding>,
@@ -182,10 +173,18 @@ simd fn Finder.join(edit self) -> Size {
   @scanner.find_runs(run => @joiner.add(edit cursor, run))
 
   var count: Size = 0
-  @joiner.end_row(cursor, @scanner.middle_overflows, ended => {
-    @found[count] = finding_for(ended, y, @criteria)
-    count += 1
+  origin = @joiner.origin_at(y)
+  @joiner.end_row(cursor, @scanner.middle_overflows, (ended, sums, has_overflow) => {
+    if @batch.is_full() {
+      count += @batch.describe(y, origin, @criteria, edit @found[count..])
+    }
+
+    @batch.add(ended, sums, has_overflow)
   })
+
+  if not @batch.is_empty() {
+    count += @batch.describe(y, origin, @criteria, edit @found[count..])
+  }
 
   count
 }

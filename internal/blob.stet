@@ -6,23 +6,24 @@ import ./moments { Moments, RowTerms }
 // How far a shape reaches is kept as the least value of each of these, over its pixels:
 //     x, x + y, x - y, y, -x, -x - y, y - x
 // There's no need for -y, since a shape is only read in its last row.
-const reach_size = 8
+pub const reach_size = 8
+
+pub type Reach = [i32; reach_size]
+
+// The positions of those that aren't negated, and how much further on their negations are.
+pub const by_x = 0
+pub const by_sum = 1
+pub const by_difference = 2
+pub const by_y = 3
+pub const negated = 4
 
 pub type Blob {
   pub readonly moments: Moments = [0.0; 4],
-  reach: [i32; reach_size] = [i32.max_value(); reach_size],
+  pub readonly reach: Reach = [i32.max_value(); reach_size],
   pub readonly pixel_count: Int = 0,
 }
 
 pub fn Blob.empty() -> Blob { Blob {} }
-
-pub inline fn Blob.left(self) -> i32 { @reach[0] }
-pub inline fn Blob.right(self) -> i32 { -@reach[4] }
-pub inline fn Blob.top(self) -> i32 { @reach[3] }
-
-// The first and last diagonals, as numbered by x + y and by x - y.
-pub inline fn Blob.sums(self) -> (i32, i32) { (@reach[1], -@reach[5]) }
-pub inline fn Blob.differences(self) -> (i32, i32) { (@reach[2], -@reach[6]) }
 
 // The most columns or rows in a picture. It keeps x + y within 32 bits.
 pub const max_side = 1 << 30
@@ -44,9 +45,9 @@ pub inline fn Blob.with_run(self, row: Row, start: Column, end: Column) -> Blob 
   for k in 0..4 { moments[k] += row.terms.of_run(k, F64(start), F64(end)) }
 
   y = row.y
-  offsets: [i32; reach_size] = [0, y, -y, y, 1, 1 - y, 1 + y, 0]
+  offsets: Reach = [0, y, -y, y, 1, 1 - y, 1 + y, 0]
   for k in 0..reach_size {
-    x: i32 = if k < 3 { start } else if k == 3 { 0 } else { -end }
+    x: i32 = if k < by_y { start } else if k == by_y { 0 } else { -end }
     reach[k] = min(reach[k], x + offsets[k])
   }
 

@@ -9,8 +9,8 @@
 
 import hint
 import masks
-import ./blob { Blob, Column, Row, RowNumber }
-import ./moments { Moments, WideMoments }
+import ./blob { Blob, Column, Row, RowNumber, by_x, by_y }
+import ./moments { Moments, Origin, WideMoments }
 import ./runs { Run }
 import ./wide { WideSums }
 
@@ -135,13 +135,14 @@ inline fn Joiner.unite(edit self, ours: u32, theirs: u32, continues: u8) -> u32 
   root
 }
 
-// A shape that has ended. Its moments are measured from its own corner. If it has an overflow, it's
-// no real shape, but it covers every shape that the overflow had a part of.
-pub data Ended { blob: Blob, moments: Moments, has_overflow: Bool }
-
 // Ends the row, whose last run may be an overflow. It calls `finish` for each shape that ends here
-// and is bright or has an overflow, from left to right.
-pub inline fn Joiner.end_row(edit self, cursor: Cursor, overflows: Bool, finish: fn(Ended)) {
+// and is bright or has an overflow, from left to right, with its moments and whether it has one.
+pub inline fn Joiner.end_row(
+  edit self,
+  cursor: Cursor,
+  overflows: Bool,
+  finish: fn(Blob, Moments, Bool),
+) {
   if overflows {
     @states[root_of(edit @parents, cursor.next - 1)] |= is_overflow
   }
@@ -155,7 +156,7 @@ pub inline fn Joiner.end_row(edit self, cursor: Cursor, overflows: Bool, finish:
     while ended != 0 {
       root = first + masks.first_set_bit(ended)
       ended = masks.clear_first_set_bit(ended)
-      finish(@ended_at(u32(root), cursor.row.y))
+      finish(@blobs[root], @moments_at(root, cursor.row.y), @states[root] & is_overflow != 0)
     }
   }
 
@@ -166,18 +167,16 @@ pub inline fn Joiner.end_row(edit self, cursor: Cursor, overflows: Bool, finish:
   swap(edit @above, edit @current)
 }
 
-inline fn Joiner.ended_at(self, root: u32, y: RowNumber) -> Ended {
+// Says where the moments of the shapes that end in row y are measured from.
+pub inline fn Joiner.origin_at(self, y: RowNumber) -> Origin {
+  if y < @first_wide_row { :picture_corner } else { :own_corner }
+}
+
+inline fn Joiner.moments_at(self, root: Size, y: RowNumber) -> Moments {
   blob = @blobs[root]
-  (area, left, top) = (blob.pixel_count, blob.left(), blob.top())
-  Ended {
-    blob,
-    moments: if y < @first_wide_row {
-      moments.from_corner(blob.moments, F64(area), F64(left), F64(top))
-    } else {
-      @wide.of(root - @current).from_corner(area, left, top)
-    },
-    has_overflow: @states[root] & is_overflow != 0,
-  }
+  if y < @first_wide_row { return blob.moments }
+  hint.cold_path()
+  @wide.of(u32(root) - @current).from_corner(blob.pixel_count, blob.reach[by_x], blob.reach[by_y])
 }
 
 // Brings `wide` up to row y, whose slots stop at `end`.

@@ -9,7 +9,7 @@ fn join_rows(rows: [List<(Int, Int)>]) -> List<(Int, Int)> {
       joiner.add(edit cursor, Run { start, end, has_bright: true, continues })
     }
 
-    joiner.end_row(cursor, false, ended => finished.push((y + 1, ended.blob.pixel_count)))
+    joiner.end_row(cursor, false, (ended, _, _) => finished.push((y + 1, ended.pixel_count)))
   }
 
   finished

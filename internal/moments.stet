@@ -43,6 +43,9 @@ inline fn RowTerms.up_to(self, k: Size, x: F64) -> F64 {
   cube[k].mul_add(x, @square[k]).mul_add(x, @linear[k]) * x
 }
 
+// Where moments are measured from.
+pub type Origin = picture_corner | own_corner
+
 // Moves the origin to the shape's own corner. That has to be done while the sums are exact, or a
 // small shape that's far from (0, 0) would be lost in the rounding.
 pub inline fn from_corner(sums: Moments, area: F64, left: F64, top: F64) -> Moments {

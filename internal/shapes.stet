@@ -1,7 +1,11 @@
-// Measures a finished blob, and judges what it is.
+// Measures finished blobs, and judges what they are.
+//
+// One shape takes a long chain of divisions and square roots, with choices that can't be predicted.
+// So a row's shapes are measured side by side, one in each lane of a vector.
 
-import ./blob { Blob }
-import ./moments { Moments }
+import hint
+import ./blob { Blob, RowNumber, by_difference, by_sum, by_x, by_y, negated, reach_size }
+import ./moments { Moments, Origin }
 
 // A place in the picture. The center of the pixel in column x and row y is exactly (x, y).
 pub data Point { x: F64, y: F64 }
@@ -32,41 +36,160 @@ pub data Criteria {
   min_star_pixels: Int = 4,
 }
 
-fn Criteria.judge(self, pixel_count: Int, length: F64, a: Point, b: Point) -> Kind {
-  // From the outer edges of its end pixels, a shape is one pixel longer. Its average thickness is
-  // its area divided by that.
-  full_length = length + 1.0
-  elongation = full_length * full_length / F64(pixel_count)
-  if length >= @min_streak_length and elongation >= @min_streak_elongation { return :streak(a, b) }
+inline fn Criteria.judge(
+  self,
+  pixel_count: Int,
+  length: F64,
+  elongation: F64,
+  a: Point,
+  b: Point,
+) -> Kind {
+  if (length >= @min_streak_length) & (elongation >= @min_streak_elongation) {
+    return :streak(a, b)
+  }
+
   if pixel_count >= @min_star_pixels { :star } else { :speck }
+}
+
+// Some of a picture's rows, including the first and the last.
+pub data Rows { first: Int, last: Int }
+
+// `incomplete` says that the workspace filled, and that shapes within those rows may be missing.
+// The shapes that are reported there are still exact. Two such ranges can overlap.
+pub type Finding = shape(Shape) | incomplete(Rows)
+
+const lanes = 8
+
+type Lane = Int where 0 <= it < lanes
+type LaneCount = Int where 0 <= it <= lanes
+type Floats = [F64; lanes]
+
+// The blobs that are waiting to be measured. The lanes from `size` on hold leftovers.
+pub type Batch {
+  size: LaneCount = 0,
+  pixel_counts: [Int; lanes] = [1; lanes],
+  sums: [Floats; 4] = [[0.0; lanes]; 4],
+  reach: [[i32; lanes]; reach_size - 1] = [[0; lanes]; reach_size - 1],
+  has_overflow: [Bool; lanes] = [false; lanes],
+}
+
+pub fn Batch.new() -> Batch { Batch {} }
+
+pub inline fn Batch.is_empty(self) -> Bool { @size == 0 }
+
+pub inline fn Batch.is_full(self) -> Bool { @size == lanes }
+
+// A blob that has an overflow is no real shape, but covers every shape that the overflow had a part
+// of.
+pub inline fn Batch.add(edit self, blob: Blob, sums: Moments, has_overflow: Bool) {
+  require @size < lanes
+
+  lane = @size
+  @pixel_counts[lane] = blob.pixel_count
+  for k in 0..4 { @sums[k][lane] = sums[k] }
+  for k in 0..reach_size - 1 { @reach[k][lane] = blob.reach[k] }
+  @has_overflow[lane] = has_overflow
+  @size = lane + 1
+}
+
+// Empties the batch into the front of `found`, and returns how many it held. All of its shapes end
+// in the row `bottom`.
+pub simd fn Batch.describe(
+  edit self,
+  bottom: RowNumber,
+  origin: Origin,
+  criteria: Criteria,
+  edit found: [Finding],
+) -> Size {
+  hint.no_inline()
+
+  var xs = [[0.0; lanes]; 3]
+  var ys = [[0.0; lanes]; 3]
+  var lengths = [0.0; lanes]
+  var elongations = [0.0; lanes]
+  for k in 0..lanes {
+    area = F64(@pixel_counts[k])
+    extent = @extent(k, bottom)
+    (left, top) = (extent.columns.first, extent.rows.first)
+    (shift_x, shift_y) = if origin is :picture_corner { (left, top) } else { (0.0, 0.0) }
+    sums: Moments = [@sums[0][k], @sums[1][k], @sums[2][k], @sums[3][k]]
+    axis = axis_of(moments.from_corner(sums, area, shift_x, shift_y), area, left, top)
+    (a, b) = ends(extent, axis)
+    (xs[0][k], xs[1][k], xs[2][k]) = (axis.center.x, a.x, b.x)
+    (ys[0][k], ys[1][k], ys[2][k]) = (axis.center.y, a.y, b.y)
+    lengths[k] = ((b.x - a.x) * (b.x - a.x) + (b.y - a.y) * (b.y - a.y)).sqrt()
+
+    // From the outer edges of its end pixels, a shape is one pixel longer. Its average thickness is
+    // its area divided by that.
+    elongations[k] = (lengths[k] + 1.0) * (lengths[k] + 1.0) / area
+  }
+
+  count = replace(edit @size, 0)
+  for k, edit finding in found[..count] {
+    bounds = Bounds {
+      left: @reach[by_x][k],
+      top: @reach[by_y][k],
+      right: -Int(@reach[by_x + negated][k]),
+      bottom,
+    }
+
+    if @has_overflow[k] {
+      finding = :incomplete(Rows { first: bounds.top, last: bottom })
+      continue
+    }
+
+    (pixel_count, length) = (@pixel_counts[k], lengths[k])
+    (a, b) = (Point { x: xs[1][k], y: ys[1][k] }, Point { x: xs[2][k], y: ys[2][k] })
+    kind = criteria.judge(pixel_count, length, elongations[k], a, b)
+    finding = :shape(Shape {
+      kind,
+      pixel_count,
+      bounds,
+      center: Point { x: xs[0][k], y: ys[0][k] },
+      length,
+    })
+  }
+
+  count
+}
+
+// The first and last of some columns, rows or diagonals.
+data Span { first: F64, last: F64 }
+
+// The diagonals are numbered by x + y and by x - y.
+data Extent { columns: Span, rows: Span, sums: Span, differences: Span }
+
+inline fn Batch.extent(self, lane: Lane, bottom: RowNumber) -> Extent {
+  Extent {
+    columns: @span(lane, by_x),
+    rows: Span { first: F64(@reach[by_y][lane]), last: F64(bottom) },
+    sums: @span(lane, by_sum),
+    differences: @span(lane, by_difference),
+  }
+}
+
+// Subtracting from 0 never gives -0, which negating would.
+inline fn Batch.span(self, lane: Lane, by: Size) -> Span {
+  Span { first: F64(@reach[by][lane]), last: 0.0 - F64(@reach[by + negated][lane]) }
 }
 
 // A line through `center` that goes `dx` across for every `dy` down. Those aren't both 0.
 data Axis { center: Point, dx: F64, dy: F64 }
 
-// Returns the line that the shape's pixels lie closest to.
-fn axis_of(sums: Moments, area: F64, left: F64, top: F64) -> Axis {
+// Returns the line that the shape's pixels lie closest to. The sums are from the shape's own
+// corner.
+inline fn axis_of(sums: Moments, area: F64, left: F64, top: F64) -> Axis {
   (mean_x, mean_y) = (sums[0] / (2.0 * area), sums[1] / (2.0 * area))
   center = Point { x: left + (mean_x - 0.5), y: top + (mean_y - 0.5) }
 
   // The axis is the larger eigenvector of the covariance matrix. Of its two forms, we take the one
-  // that doesn't subtract nearly equal numbers.
+  // that doesn't subtract nearly equal numbers. A shape with no long axis gets a level one.
   excess = (sums[2] / (3.0 * area) - (mean_x * mean_x - mean_y * mean_y)) / 2.0
   covariance = sums[3] / (4.0 * area) - mean_x * mean_y
   spread = (excess * excess + covariance * covariance).sqrt()
-  if spread == 0.0 { return Axis { center, dx: 1.0, dy: 0.0 } }
-  if excess >= 0.0 { return Axis { center, dx: spread + excess, dy: covariance } }
-  Axis { center, dx: covariance, dy: spread - excess }
-}
-
-// The sums are the blob's moments, as measured from its own corner.
-pub fn describe(blob: Blob, sums: Moments, bottom: Int, criteria: Criteria) -> Shape {
-  bounds = Bounds { left: blob.left(), top: blob.top(), right: blob.right(), bottom }
-  axis = axis_of(sums, F64(blob.pixel_count), F64(bounds.left), F64(bounds.top))
-  (a, b) = ends(blob, bounds, axis)
-  length = ((b.x - a.x) * (b.x - a.x) + (b.y - a.y) * (b.y - a.y)).sqrt()
-  kind = criteria.judge(blob.pixel_count, length, a, b)
-  Shape { kind, pixel_count: blob.pixel_count, bounds, center: axis.center, length }
+  larger = if spread == 0.0 { 1.0 } else { spread + excess.abs() }
+  (dx, dy) = if excess >= 0.0 { (larger, covariance) } else { (covariance, larger) }
+  Axis { center, dx, dy }
 }
 
 // The tangent of 22.5 degrees, which is halfway from a row or a column to a diagonal.
@@ -75,29 +198,34 @@ const halfway_slope = 0.41421356237309503
 // Returns the points where the axis leaves the shape. The blob knows how far it reaches in four
 // directions, and we use the one that's nearest the axis. The moments alone would cut short a
 // streak that's thicker in the middle, as when it crosses a star.
-fn ends(blob: Blob, bounds: Bounds, axis: Axis) -> (Point, Point) {
+inline fn ends(extent: Extent, axis: Axis) -> (Point, Point) {
   (reach, per_x, per_y) = if axis.dy.abs() <= halfway_slope * axis.dx.abs() {
-    ((bounds.left, bounds.right), 1.0, 0.0)
+    (extent.columns, 1.0, 0.0)
   } else if axis.dx.abs() <= halfway_slope * axis.dy.abs() {
-    ((bounds.top, bounds.bottom), 0.0, 1.0)
+    (extent.rows, 0.0, 1.0)
   } else if axis.dx * axis.dy > 0.0 {
-    ((Int(blob.sums().0), Int(blob.sums().1)), 1.0, 1.0)
+    (extent.sums, 1.0, 1.0)
   } else {
-    ((Int(blob.differences().0), Int(blob.differences().1)), 1.0, -1.0)
+    (extent.differences, 1.0, -1.0)
   }
 
   middle = per_x * axis.center.x + per_y * axis.center.y
   step = per_x * axis.dx + per_y * axis.dy
   (
-    point_along(bounds, axis, (F64(reach.0) - middle) / step),
-    point_along(bounds, axis, (F64(reach.1) - middle) / step),
+    point_along(extent, axis, (reach.first - middle) / step),
+    point_along(extent, axis, (reach.last - middle) / step),
   )
 }
 
 // A bent shape's axis can leave its box by a side, so the point is brought back inside.
-fn point_along(bounds: Bounds, axis: Axis, steps: F64) -> Point {
+inline fn point_along(extent: Extent, axis: Axis, steps: F64) -> Point {
   Point {
-    x: (axis.center.x + steps * axis.dx).clamp(F64(bounds.left), F64(bounds.right)),
-    y: (axis.center.y + steps * axis.dy).clamp(F64(bounds.top), F64(bounds.bottom)),
+    x: within(extent.columns, axis.center.x + steps * axis.dx),
+    y: within(extent.rows, axis.center.y + steps * axis.dy),
   }
+}
+
+inline fn within(span: Span, position: F64) -> F64 {
+  raised = if position < span.first { span.first } else { position }
+  if raised > span.last { span.last } else { raised }
 }

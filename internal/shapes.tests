@@ -2,7 +2,11 @@ import ./blob { Row, max_side }
 import ./moments { WideMoments }
 
 fn shape_of(blob: Blob, sums: WideMoments, bottom: Int) -> Shape {
-  describe(blob, sums.from_corner(blob.pixel_count, blob.left(), blob.top()), bottom, Criteria {})
+  var batch = Batch.new(), found = [Finding.incomplete(Rows { first: 0, last: 0 })]
+  batch.add(blob, sums.from_corner(blob.pixel_count, blob.reach[by_x], blob.reach[by_y]), false)
+  expect batch.describe(i32(bottom), :own_corner, Criteria {}, edit found) == 1
+  :shape(shape) = found[0] else panic("it has no overflow")
+  shape
 }
 
 // Describes a shape that has one run in each row, given as its start and end.
