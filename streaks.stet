@@ -148,7 +148,7 @@ fn Finder.take_row(edit self, row: [u16]) -> Size fails RowError {
 
   @scanner.mark(row)
   @defects.exclude(@row_count, edit @scanner)
-  @scanner.limit_runs()
+  @scanner.settle()
   found_count = @join()
   @row_count += 1
   found_count
@@ -169,12 +169,12 @@ fn Finder.end_picture(edit self) -> Size {
 // Joins the runs of the row before the one that was just marked.
 simd fn Finder.join(edit self) -> Size {
   y = RowNumber(@row_count - 1)
-  var cursor = @joiner.start_row(y)
-  @scanner.find_runs(run => @joiner.add(edit cursor, run))
+  @scanner.find_runs(run => @joiner.add(run))
+  @joiner.join(y)
 
   var count: Size = 0
   origin = @joiner.origin_at(y)
-  @joiner.end_row(cursor, @scanner.middle_overflows, (ended, sums, has_overflow) => {
+  @joiner.end_row(y, @scanner.middle_overflows, (ended, sums, has_overflow) => {
     if @batch.is_full() {
       count += @batch.describe(y, origin, @criteria, edit @found[count..])
     }

@@ -14,7 +14,9 @@ pub type Group = [u64; group_blocks]
 
 // The bits are kept in bytes, so that a word can be read from any column. There's a whole number of
 // groups, with a block of zeros on either side.
-pub type BitRow { bytes: List<u8> }
+pub type BitRow { bytes: List<u8> } where bytes.size <= (1 << 27) + 16
+
+pub inline fn BitRow.size(self) -> Size { @bytes.size }
 
 pub fn BitRow.new(width: Size) -> BitRow {
   BitRow { bytes: List.filled((width.round_up(group_size) + 2 * block_size) / 8, u8(0)) }
@@ -28,22 +30,37 @@ pub inline fn BitRow.set_block(edit self, block: Size, bits: u64) {
   @bytes.store_le64(8 * (block + 1), bits)
 }
 
-// Returns a group's bits, after moving the whole row by up to one column. With an offset of -1,
-// each pixel has its left neighbor's bit, and with 1 its right neighbor's.
-pub inline fn BitRow.group(self, group: Size, offset: Int = 0) -> Group {
-  at = group * group_size / 8
+// Returns a group's blocks, or with an offset of -1 or 1, the block before or after each of them.
+pub inline fn BitRow.blocks(self, group: Size, offset: Int) -> Group {
+  at = group * (group_size / 8)
   bytes = @bytes[at..at + group_size / 8 + 16]
   var bits = [u64(0); group_blocks]
-  for k in 0..group_blocks {
-    here = bytes.load_le64(8 * k + 8)
-    bits[k] = match offset {
-      -1 => (here <<% 1) | (bytes.load_le64(8 * k) >> 63)
-      1 => (here >> 1) | (bytes.load_le64(8 * k + 16) <<% 63)
-      else => here
-    }
+  for k in 0..group_blocks { bits[k] = bytes.load_le64(8 * (k + 1 + offset)) }
+  bits
+}
+
+pub inline fn BitRow.bytes_of(self, group: Size) -> edit [u8] {
+  at = group * (group_size / 8) + 8
+  @bytes[at..at + group_size / 8]
+}
+
+// These give each pixel of a block its left or right neighbor's bit.
+pub inline fn from_left(before: u64, block: u64) -> u64 { (block <<% 1) | (before >> 63) }
+pub inline fn from_right(block: u64, after: u64) -> u64 { (block >> 1) | (after <<% 63) }
+
+// Clears the bits that `other` lacks. It returns a bound on the number of runs that are left, in
+// which a run counts once for each block that it's in.
+pub inline fn BitRow.keep_only(edit self, other: BitRow) -> Size {
+  require other.size() == @size()
+
+  var pieces: Size = 0
+  for block in 0..@bytes.size / 8 - 2 {
+    bits = @block(block) & other.block(block)
+    @set_block(block, bits)
+    pieces += (bits & ~(bits <<% 1)).count_ones()
   }
 
-  bits
+  pieces
 }
 
 // Returns the bits from column x on, which can be -1. Only the lowest `window_size` are reliable.
@@ -88,21 +105,8 @@ pub fn BitRow.run_end(self, x: Size) -> Size {
   block * block_size + masks.first_set_bit(gaps)
 }
 
-// A run is a stretch of set bits.
-pub inline fn BitRow.run_count(self) -> Size {
-  var counts = [u64(0); group_blocks]
-  for group in 0..@group_count() {
-    (here, left) = (@group(group), @group(group, -1))
-    for k in 0..group_blocks { counts[k] += u64((here[k] & ~left[k]).count_ones()) }
-  }
-
-  var total: u64 = 0
-  for k in 0..group_blocks { total += counts[k] }
-  Int(total)
-}
-
-// Returns the column where a run starts, given how many come before it.
-pub inline fn BitRow.run_start(self, run: Size) -> Size {
+// Returns the column where a run starts, given how many come before it, if the row has that run.
+pub inline fn BitRow.run_start(self, run: Size) -> Size? {
   var to_skip = run
   for block in 0..@group_count() * group_blocks {
     here = @block(block)
@@ -115,5 +119,5 @@ pub inline fn BitRow.run_start(self, run: Size) -> Size {
     to_skip -= starts.count_ones()
   }
 
-  panic("the row has fewer runs than that")
+  none
 }

@@ -1,3 +1,5 @@
+import arrays
+
 type Length = Int where 1 <= it <= 140
 
 // Stretches that are set and clear in turn.
@@ -25,8 +27,11 @@ test "groups and windows hold the row's bits, and zeros outside it" (
   flags = flags_of(first, lengths)
   row = row_of(flags)
   for x in 0..flags.size {
-    for offset in -1..=1 {
-      word = row.group(x / group_size, offset)[x % group_size / block_size]
+    [before, here, after] = arrays.map(
+      [-1, 0, 1],
+      offset => row.blocks(x / group_size, offset)[x % group_size / block_size],
+    )
+    for (offset, word) in [(-1, from_left(before, here)), (0, here), (1, from_right(here, after))] {
       expect ((word >> (x % block_size)) & 1 == 1) == is_set(flags, x + offset)
     }
 
@@ -48,7 +53,11 @@ test "runs are counted and found as by a plain loop" (first: Bool, lengths: List
     }
   }
 
-  expect row.run_count() == count
+  expect row.run_start(count) is none
+
+  var masked = row_of(List.filled(flags.size, true))
+  expect count <= masked.keep_only(row) <= count + flags.size / block_size
+  expect masked == row
 }
 
 test "a range is set and tested exactly, wherever it lies among the blocks" {

@@ -29,7 +29,7 @@ pub fn Blob.empty() -> Blob { Blob {} }
 pub const max_side = 1 << 30
 
 // A run's start, or the column after its last.
-pub type Column = i32 where 0 <= it <= max_side
+pub type Column = i32 where 0 <= it <= max_side + 1
 
 // A picture begins with an empty row above its first.
 pub type RowNumber = i32 where -1 <= it < max_side
@@ -41,16 +41,21 @@ pub inline fn Row.new(y: RowNumber) -> Row { Row { y, terms: RowTerms.new(F64(y)
 
 // Returns the blob with the pixels from `start` up to but not including `end` added.
 pub inline fn Blob.with_run(self, row: Row, start: Column, end: Column) -> Blob {
-  var moments = @moments, reach = @reach
-  for k in 0..4 { moments[k] += row.terms.of_run(k, F64(start), F64(end)) }
+  require start < end
+
+  var edges: Reach = [0; reach_size], moments = @moments, reach = @reach
+  for k in 0..reach_size {
+    edges[k] = if k < negated { start } else { -end }
+  }
 
   y = row.y
   offsets: Reach = [0, y, -y, y, 1, 1 - y, 1 + y, 0]
   for k in 0..reach_size {
-    x: i32 = if k < by_y { start } else if k == by_y { 0 } else { -end }
-    reach[k] = min(reach[k], x + offsets[k])
+    reach[k] = min(reach[k], (if k == by_y { 0 } else { edges[k] }) + offsets[k])
   }
 
+  added = row.terms.of_run(edges)
+  for k in 0..4 { moments[k] += added[k] }
   Blob { moments, reach, pixel_count: @pixel_count + Int(end - start) }
 }
 

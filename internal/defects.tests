@@ -8,11 +8,13 @@ fn scan(
   var scanner = Scanner.new(row.size, 1, 2, row.size, bad_columns), found = List<(Int, Int, Bool)>()
   scanner.mark(row)
   defects.exclude(y, edit scanner)
+  scanner.settle()
   scanner.find_runs(_ => panic("no row came before"))
 
   // With a lit row below it, no run is left out for being alone.
   scanner.mark(List.filled(row.size, u16(1)))
-  scanner.find_runs(run => found.push((run.start, run.end, run.has_bright)))
+  scanner.settle()
+  scanner.find_runs(run => found.push((Int(run.start), Int(run.end), run.has_bright)))
   found
 }
 

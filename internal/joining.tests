@@ -1,15 +1,15 @@
 // Joins a picture's rows, each a list of starts and ends. It returns the row after each shape's
 // last, and its pixel count.
-fn join_rows(rows: [List<(Int, Int)>]) -> List<(Int, Int)> {
+fn join_rows(rows: [List<(i32, i32)>]) -> List<(Int, Int)> {
   var joiner = Joiner.new(8, 4), finished = List<(Int, Int)>()
   for y, row in rows[..rows.size - 1] {
-    var cursor = joiner.start_row(i32(y))
     for (start, end) in row {
       continues = rows[y + 1].any(below => below.0 <= end and start <= below.1)
-      joiner.add(edit cursor, Run { start, end, has_bright: true, continues })
+      joiner.add(Run { start, end, has_bright: true, continues })
     }
 
-    joiner.end_row(cursor, false, (ended, _, _) => finished.push((y + 1, ended.pixel_count)))
+    joiner.join(i32(y))
+    joiner.end_row(i32(y), false, (ended, _, _) => finished.push((y + 1, ended.pixel_count)))
   }
 
   finished
@@ -27,7 +27,7 @@ test "the arms of a U become one shape, and an arch's legs stay one" {
 }
 
 test "a ring's pixels are counted once, and the dot inside it is apart" {
-  sides: List<(Int, Int)> = [(0, 1), (4, 5)]
-  dotted: List<(Int, Int)> = [(0, 1), (2, 3), (4, 5)]
+  sides: List<(i32, i32)> = [(0, 1), (4, 5)]
+  dotted: List<(i32, i32)> = [(0, 1), (2, 3), (4, 5)]
   expect join_rows([[(0, 5)], sides, dotted, sides, [(0, 5)], []]) == [(3, 1), (5, 16)]
 }

@@ -10,8 +10,9 @@ test "floats are exact for the heaviest shapes that they're used for" {
   top = each(0, rows / 2, rows - 1)
   var floats: Moments = [0.0; 4], wide = WideMoments.of([0.0; 4])
   for y in top..rows {
-    terms = RowTerms.new(F64(y))
-    for k in 0..4 { floats[k] += terms.of_run(k, F64(left), F64(width)) }
+    (start, end) = (i32(left), i32(width))
+    added = RowTerms.new(F64(y)).of_run([start, start, start, start, -end, -end, -end, -end])
+    for k in 0..4 { floats[k] += added[k] }
     wide.add(WideMoments.of_run(left, width, y))
   }
 

@@ -6,17 +6,21 @@
 
 import hint
 import masks
-import ./bits { BitRow, Group, block_size, group_blocks, window_size }
-import ./blob { max_side }
+import ./bits {
+  BitRow, Group, block_size, from_left, from_right, group_blocks, group_size, window_size,
+}
+import ./blob { Column, max_side }
 
 pub type Width = Int where 1 <= it <= max_side
 
 // A stretch of lit pixels in one row, from `start` up to but not including `end`. It continues if
 // it touches a lit pixel in the next row.
-pub data Run { start: Int, end: Int, has_bright: Bool, continues: Bool }
+pub data Run { start: Column, end: Column, has_bright: Bool, continues: Bool }
 
 // The blocks that one word can have a bit for.
 const section_blocks = 64
+
+type SectionBlock = Int where 0 <= it <= section_blocks
 
 pub type Scanner {
   pub readonly width: Width,
@@ -28,15 +32,21 @@ pub type Scanner {
   above: BitRow,
   middle: BitRow,
   below: BitRow,
+  // These only mean anything where a pixel is lit.
   bright_middle: BitRow,
   bright_below: BitRow,
   // If a row has too many runs, its last one is an overflow. That stands for all those that didn't
   // fit, and covers the rest of the row, dark pixels included.
   pub readonly middle_overflows: Bool = false,
   below_overflows: Bool = false,
-  // Where the runs start, in one section of the middle row.
-  starts: [u64; section_blocks] = [0; section_blocks],
+  // Where the runs start, in one section of the middle row. The last word is always 0.
+  starts: [u64; section_blocks + 1] = [0; section_blocks + 1],
 }
+  where above.size() == good_columns.size()
+    and middle.size() == good_columns.size()
+    and below.size() == good_columns.size()
+    and bright_middle.size() == good_columns.size()
+    and bright_below.size() == good_columns.size()
 
 pub fn Scanner.new(
   width: Width,
@@ -77,15 +87,22 @@ pub simd fn Scanner.mark(edit self, row: [u16]) {
 
   @move_down()
   (faint, bright) = (@faint, @bright)
-  for block in 0..row.size.ceil_div(block_size) {
-    // Rows often lie end to end, and a processor doesn't read far enough ahead by itself.
-    at = block * block_size
-    row.prefetch(row.size + at)
-    row.prefetch(row.size + at + block_size / 2)
+  whole_groups = row.size / group_size
+  for group in 0..whole_groups {
+    pixels = row[group * group_size..(group + 1) * group_size]
+    edit lit = @below.bytes_of(group)
+    edit brights = @bright_below.bytes_of(group)
+    for part in 0..group_size / 32 {
+      // Rows often lie end to end, and a processor doesn't read far enough ahead by itself.
+      pixels.prefetch(row.size + 32 * part)
+      lit.store_le32(4 * part, masks.bitmask_x32(k => pixels[32 * part + k] >= faint))
+      brights.store_le32(4 * part, masks.bitmask_x32(k => pixels[32 * part + k] >= bright))
+    }
+  }
 
-    good = @good_columns.block(block)
-    @below.set_block(block, at_least(row, at, faint) & good)
-    @bright_below.set_block(block, at_least(row, at, bright) & good)
+  for block in whole_groups * group_blocks..row.size.ceil_div(block_size) {
+    @below.set_block(block, at_least(row, block * block_size, faint))
+    @bright_below.set_block(block, at_least(row, block * block_size, bright))
   }
 }
 
@@ -93,7 +110,6 @@ pub simd fn Scanner.mark(edit self, row: [u16]) {
 pub fn Scanner.mark_dark_row(edit self) {
   @move_down()
   @below.clear_all()
-  @bright_below.clear_all()
 }
 
 // Makes a pixel of the newest row dark, whatever its value.
@@ -101,15 +117,15 @@ pub inline fn Scanner.exclude(edit self, x: Size) {
   require x < @width
 
   @below.clear(x)
-  @bright_below.clear(x)
 }
 
-// Gives up the rest of the newest row, if it has too many runs. Its bad pixels must be out by now.
-pub simd fn Scanner.limit_runs(edit self) {
-  if @below.run_count() <= @max_runs { return }
+// Darkens the newest row's bad columns, and gives up the rest of the row if it has too many runs.
+// Its bad pixels must be out by now.
+pub simd fn Scanner.settle(edit self) {
+  if @below.keep_only(@good_columns) <= @max_runs { return }
 
   // The overflow counts as bright, so that it's listed even if it's a single pixel.
-  start = @below.run_start(@max_runs)
+  start = @below.run_start(@max_runs) else return
   @below.set_range(start, @width)
   @bright_below.set(start)
   @below_overflows = true
@@ -132,55 +148,70 @@ pub inline fn Scanner.find_runs(edit self, visit: fn(Run)) {
       busy |= u64(nonzero) << (group * group_blocks)
     }
 
-    // One loop visits every start, since a loop for each block would end unpredictably.
-    while busy != 0 {
-      block = masks.first_set_bit(busy)
-      starts = @starts[block]
-      rest = masks.clear_first_set_bit(starts)
-      @starts[block] = rest
-      busy &= busy - u64(Int(rest == 0))
-      visit(
-        @run_at((first_group * group_blocks + block) * block_size + masks.first_set_bit(starts))
-      )
+    // One loop visits every start, since a loop for each block would end unpredictably. It reads
+    // the next busy block on every pass, whether or not it moves on to it.
+    var block: SectionBlock = masks.first_set_bit(busy), starts = @starts[block]
+    busy = masks.clear_first_set_bit(busy)
+    while starts != 0 {
+      start = (first_group * group_blocks + block) * block_size + masks.first_set_bit(starts)
+      (rest, next) = (masks.clear_first_set_bit(starts), masks.first_set_bit(busy))
+      (next_starts, later) = (@starts[next], masks.clear_first_set_bit(busy))
+      starts = if rest == 0 { next_starts } else { rest }
+      block = if rest == 0 { next } else { block }
+      busy = if rest == 0 { later } else { busy }
+      visit(@run_at(start))
     }
   }
 }
 
 inline fn Scanner.starts_in(self, group: Size) -> Group {
-  (left, here, right) = (@middle.group(group, -1), @middle.group(group), @middle.group(group, 1))
-  var wanted = @bright_middle.group(group)
-  for offset in -1..=1 {
-    (above, below) = (@above.group(group, offset), @below.group(group, offset))
-    for k in 0..group_blocks { wanted[k] |= above[k] | below[k] }
+  (before, here, after) =
+    (@middle.blocks(group, -1), @middle.blocks(group, 0), @middle.blocks(group, 1))
+  (near_before, near, near_after) = (@near(group, -1), @near(group, 0), @near(group, 1))
+  var starts = @bright_middle.blocks(group, 0)
+  for k in 0..group_blocks {
+    wanted = starts[k]
+      | near[k]
+      | from_left(near_before[k], near[k])
+      | from_right(near[k] | here[k], near_after[k] | after[k])
+    starts[k] = here[k] & ~from_left(before[k], here[k]) & wanted
   }
 
-  var starts = here
-  for k in 0..group_blocks { starts[k] &= ~left[k] & (wanted[k] | right[k]) }
   starts
 }
 
+inline fn Scanner.near(self, group: Size, offset: Int) -> Group {
+  var near = @above.blocks(group, offset)
+  below = @below.blocks(group, offset)
+  for k in 0..group_blocks { near[k] |= below[k] }
+  near
+}
+
 inline fn Scanner.run_at(self, start: Size) -> Run {
-  // The windows begin a column early, since pixels that meet at a corner touch.
-  length = masks.first_set_bit(~(@middle.window(start - 1) >> 1))
+  // The windows begin a column early, since pixels that meet at a corner touch. Adding the run's
+  // first bit starts a carry, which clears the run and stops at its end.
+  lit = @middle.window(start - 1)
+  carried = lit +% 2
+  length = masks.first_set_bit(carried) - 1
   if length + 2 > window_size {
     hint.cold_path()
     return @long_run_at(start)
   }
 
-  reach = (u64(4) << length) - 1
+  end = start + length
   Run {
-    start,
-    end: start + length,
-    has_bright: @bright_middle.window(start - 1) & reach != 0,
-    continues: @below.window(start - 1) & reach != 0,
+    start: i32(start),
+    end: i32(end),
+    has_bright: @bright_middle.window(start - 1) & lit & ~carried != 0,
+    continues: @below.window(start - 1) & (carried ^ (carried - 1)) != 0,
   }
 }
 
 fn Scanner.long_run_at(self, start: Size) -> Run {
   end = @middle.run_end(start)
   Run {
-    start,
-    end,
+    start: i32(start),
+    end: i32(end),
     has_bright: @bright_middle.has_any(start, end),
     continues: @below.has_any(start - 1, end + 1),
   }

@@ -21,7 +21,7 @@ fn scan_between(
   var scanner = Scanner.new(row.size, faint, bright, max_runs), runs = List<Run>()
   for pixels in [above, row, below] {
     scanner.mark(pixels)
-    scanner.limit_runs()
+    scanner.settle()
     runs.clear()
     scanner.find_runs(found => runs.push(found))
   }
@@ -31,7 +31,7 @@ fn scan_between(
 }
 
 fn run(start: Int, end: Int, has_bright: Bool) -> Run {
-  Run { start, end, has_bright, continues: true }
+  Run { start: i32(start), end: i32(end), has_bright, continues: true }
 }
 
 // Looks at one pixel at a time.
@@ -41,7 +41,7 @@ fn plain_scan(row: [u16], faint: u16, bright: u16) -> List<Run> {
     if pixel < faint { continue }
     if x == 0 or row[x - 1] < faint { runs.push(run(x, 0, false)) }
     edit last = runs[runs.size - 1]
-    last.end = x + 1
+    last.end = i32(x + 1)
     if pixel >= bright { last.has_bright = true }
   }
 

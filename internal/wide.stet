@@ -25,12 +25,17 @@ pub fn WideSums.new(capacity: Size) -> WideSums {
   }
 }
 
-// Moves to the next row. `heir` gives each shape's new root, or none if it has ended.
-pub inline fn WideSums.pass_down(edit self, run_count: Size, heir: fn(u32) -> u32?) {
+// Moves to the next row, and returns how many shapes the last one had. Before anything is added,
+// call `pass_down` for those that continue, in the order of their places.
+pub inline fn WideSums.start_row(edit self, run_count: Size) -> u32 {
   @places[..run_count].fill(no_place)
-  for place in 0..replace(edit @count, 0) {
-    if heir(@roots[place]) is some(root) { @add(root, @sums[place]) }
-  }
+  replace(edit @count, 0)
+}
+
+pub inline fn WideSums.root_at(self, place: u32) -> u32 { @roots[place] }
+
+pub inline fn WideSums.pass_down(edit self, place: u32, new_root: u32) {
+  @add(new_root, @sums[place])
 }
 
 pub inline fn WideSums.add(edit self, root: u32, part: WideMoments) {
