@@ -5,6 +5,7 @@ pub module
 import ./internal/blob { RowNumber }
 import ./internal/defects { Defects }
 import ./internal/joining { Joiner }
+import ./internal/read_ahead { ReadAhead }
 import ./internal/runs { Scanner }
 import ./internal/shapes { Batch }
 
@@ -149,7 +150,7 @@ fn Finder.take_row(edit self, row: [u16]) -> Size fails RowError {
   @scanner.mark(row)
   @defects.exclude(@row_count, edit @scanner)
   @scanner.settle()
-  found_count = @join()
+  found_count = @join(row)
   @row_count += 1
   found_count
 }
@@ -160,17 +161,26 @@ fn Finder.end_picture(edit self) -> Size {
   claim terminates
 
   @scanner.mark_dark_row()
-  found_count = @join()
+  found_count = @join([])
   @defects.rewind()
   @row_count = 0
   found_count
 }
 
 // Joins the runs of the row before the one that was just marked.
-simd fn Finder.join(edit self) -> Size {
+simd fn Finder.join(edit self, row: [u16]) -> Size {
   y = RowNumber(@row_count - 1)
-  @scanner.find_runs(run => @joiner.add(run))
-  @joiner.join(y)
+  var ahead = ReadAhead.new(row)
+  @scanner.find_runs(run => {
+    ahead.fetch(1)
+    @joiner.add(run)
+  })
+
+  @joiner.join(y, () => ahead.fetch(2))
+
+  // Measuring the shapes takes few instructions but a long time, so several lines can come
+  // meanwhile.
+  ahead.fetch(24)
 
   var count: Size = 0
   origin = @joiner.origin_at(y)

@@ -84,13 +84,15 @@ pub inline fn Joiner.add(edit self, run: Run) {
 }
 
 // Joins the runs that were added, as row y. An end is one past a run's last pixel, so a run that
-// starts at another's end meets it at a corner, which counts as touching.
-pub inline fn Joiner.join(edit self, y: RowNumber) {
+// starts at another's end meets it at a corner, which counts as touching. The caller can use
+// `on_each_run` to spread some work of its own over this loop.
+pub inline fn Joiner.join(edit self, y: RowNumber, on_each_run: fn()) {
   row = Row.new(y)
 
   // Each search begins where the last but one ended, so that it needn't wait for the last.
   var from: Size = @above, next_from: Size = @above
   for slot in Int(@current)..Int(@next) {
+    on_each_run()
     (start, end) = (@starts[slot], @ends[slot])
     nearest = @first_to_reach(start, from)
     (from, next_from) = (next_from, nearest)

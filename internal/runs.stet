@@ -10,6 +10,7 @@ import ./bits {
   BitRow, Group, block_size, from_left, from_right, group_blocks, group_size, window_size,
 }
 import ./blob { Column, max_side }
+import ./read_ahead { line_size }
 
 pub type Width = Int where 1 <= it <= max_side
 
@@ -92,11 +93,11 @@ pub simd fn Scanner.mark(edit self, row: [u16]) {
     pixels = row[group * group_size..(group + 1) * group_size]
     edit lit = @below.bytes_of(group)
     edit brights = @bright_below.bytes_of(group)
-    for part in 0..group_size / 32 {
-      // Rows often lie end to end, and a processor doesn't read far enough ahead by itself.
-      pixels.prefetch(row.size + 32 * part)
-      lit.store_le32(4 * part, masks.bitmask_x32(k => pixels[32 * part + k] >= faint))
-      brights.store_le32(4 * part, masks.bitmask_x32(k => pixels[32 * part + k] >= bright))
+    for line in 0..group_size / line_size {
+      at = line * line_size
+      pixels.prefetch(row.size + at)  // See read_ahead.stet.
+      lit.store_le32(at / 8, masks.bitmask_x32(k => pixels[at + k] >= faint))
+      brights.store_le32(at / 8, masks.bitmask_x32(k => pixels[at + k] >= bright))
     }
   }
 
