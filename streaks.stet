@@ -5,7 +5,7 @@ pub module
 import ./internal/blob { RowNumber }
 import ./internal/defects { Defects }
 import ./internal/joining { Joiner }
-import ./internal/read_ahead { ReadAhead }
+import ./internal/read_ahead
 import ./internal/runs { Scanner }
 import ./internal/shapes { Batch }
 
@@ -170,17 +170,13 @@ fn Finder.end_picture(edit self) -> Size {
 // Joins the runs of the row before the one that was just marked.
 simd fn Finder.join(edit self, row: [u16]) -> Size {
   y = RowNumber(@row_count - 1)
-  var ahead = ReadAhead.new(row)
   @scanner.find_runs(run => {
-    ahead.fetch(1)
+    read_ahead.fetch(row, @joiner.run_count(), 1)
     @joiner.add(run)
   })
 
-  @joiner.join(y, () => ahead.fetch(2))
-
-  // Measuring the shapes takes few instructions but a long time, so several lines can come
-  // meanwhile.
-  ahead.fetch(24)
+  run_count = @joiner.run_count()
+  @joiner.join(y, run => read_ahead.fetch(row, run_count + 2 * run, 2))
 
   var count: Size = 0
   origin = @joiner.origin_at(y)
@@ -196,5 +192,7 @@ simd fn Finder.join(edit self, row: [u16]) -> Size {
     count += @batch.describe(y, origin, @criteria, edit @found[count..])
   }
 
+  // Measuring takes few instructions but a long time, so many lines can come meanwhile.
+  read_ahead.fetch(row, 3 * run_count, 48)
   count
 }

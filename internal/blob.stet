@@ -28,9 +28,6 @@ pub fn Blob.empty() -> Blob { Blob {} }
 // The most columns or rows in a picture. It keeps x + y within 32 bits.
 pub const max_side = 1 << 30
 
-// A run's start, or the column after its last.
-pub type Column = i32 where 0 <= it <= max_side + 1
-
 // A picture begins with an empty row above its first.
 pub type RowNumber = i32 where -1 <= it < max_side
 
@@ -40,19 +37,18 @@ pub type Row { pub readonly y: RowNumber, terms: RowTerms }
 pub inline fn Row.new(y: RowNumber) -> Row { Row { y, terms: RowTerms.new(F64(y)) } }
 
 // Returns the blob with the pixels from `start` up to but not including `end` added.
-pub inline fn Blob.with_run(self, row: Row, start: Column, end: Column) -> Blob {
-  require start < end
+pub inline fn Blob.with_run(self, row: Row, start: i32, end: i32) -> Blob {
+  require 0 <= start < end <= max_side
 
   var edges: Reach = [0; reach_size], moments = @moments, reach = @reach
   for k in 0..reach_size {
-    edges[k] = if k < negated { start } else { -end }
+    edges[k] = if k < negated { start } else { end }
   }
 
   y = row.y
+  signs: Reach = [1, 1, 1, 0, -1, -1, -1, 0]
   offsets: Reach = [0, y, -y, y, 1, 1 - y, 1 + y, 0]
-  for k in 0..reach_size {
-    reach[k] = min(reach[k], (if k == by_y { 0 } else { edges[k] }) + offsets[k])
-  }
+  for k in 0..reach_size { reach[k] = min(reach[k], signs[k] * edges[k] + offsets[k]) }
 
   added = row.terms.of_run(edges)
   for k in 0..4 { moments[k] += added[k] }

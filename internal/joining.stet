@@ -9,7 +9,7 @@
 
 import hint
 import masks
-import ./blob { Blob, Column, Row, RowNumber, max_side, by_x, by_y }
+import ./blob { Blob, Row, RowNumber, max_side, by_x, by_y }
 import ./moments { Moments, Origin, WideMoments }
 import ./runs { Run }
 import ./wide { WideSums }
@@ -27,7 +27,7 @@ const ends_at_once = 16
 const states_at_once = 64
 
 // The start and end of the slot after a row's last run. It's past every column.
-const far_right: Column = max_side + 1
+const far_right = i32.max_value()
 
 // The most slots that any picture can need.
 const max_slots = max_side + 8
@@ -37,8 +37,8 @@ type Slot = u32 where it <= max_slots
 
 pub type Joiner {
   // These have an item for each slot, and two have room to read a vector from any slot.
-  starts: List<Column>,
-  ends: List<Column>,
+  starts: List<i32>,
+  ends: List<i32>,
   parents: List<u32>,
   states: List<u8>,
   blobs: List<Blob>,
@@ -83,16 +83,18 @@ pub inline fn Joiner.add(edit self, run: Run) {
   @next = slot + 1
 }
 
+pub inline fn Joiner.run_count(self) -> Int { Int(@next) - Int(@current) }
+
 // Joins the runs that were added, as row y. An end is one past a run's last pixel, so a run that
 // starts at another's end meets it at a corner, which counts as touching. The caller can use
 // `on_each_run` to spread some work of its own over this loop.
-pub inline fn Joiner.join(edit self, y: RowNumber, on_each_run: fn()) {
+pub inline fn Joiner.join(edit self, y: RowNumber, on_each_run: fn(Int)) {
   row = Row.new(y)
 
   // Each search begins where the last but one ended, so that it needn't wait for the last.
   var from: Size = @above, next_from: Size = @above
   for slot in Int(@current)..Int(@next) {
-    on_each_run()
+    on_each_run(slot - @current)
     (start, end) = (@starts[slot], @ends[slot])
     nearest = @first_to_reach(start, from)
     (from, next_from) = (next_from, nearest)
@@ -115,7 +117,7 @@ pub inline fn Joiner.join(edit self, y: RowNumber, on_each_run: fn()) {
   }
 }
 
-inline fn Joiner.first_to_reach(self, column: Column, from: Size) -> Size {
+inline fn Joiner.first_to_reach(self, column: i32, from: Size) -> Size {
   var slot = from
   loop {
     ends = @ends[slot..slot + ends_at_once]

@@ -8,7 +8,7 @@ fn join_rows(rows: [List<(i32, i32)>]) -> List<(Int, Int)> {
       joiner.add(Run { start, end, has_bright: true, continues })
     }
 
-    joiner.join(i32(y), () => {})
+    joiner.join(i32(y), _ => {})
     joiner.end_row(i32(y), false, (ended, _, _) => finished.push((y + 1, ended.pixel_count)))
   }
 

@@ -22,22 +22,21 @@ pub fn exact_rows(width: Int) -> Int {
   rows
 }
 
-// In one row, each sum from column 0 up to x is a cubic in x, and a run's is its value at the end
-// less its value at the start. The first four lanes give minus the value at x, and the last four
-// give the value at -x, so that one vector can do both.
+// In one row, each sum from column 0 up to x is `linear` x + `square` x² + `cube` x³. The four
+// sums' terms are there twice, so that one vector can work on both ends of a run.
 pub type RowTerms { linear: [F64; 8], square: [F64; 8] }
 
-const cube = [0.0, 0.0, -1.0, 0.0, 0.0, 0.0, -1.0, 0.0]
+const cube = [0.0, 0.0, 1.0, 0.0, 0.0, 0.0, 1.0, 0.0]
 
 pub inline fn RowTerms.new(y: F64) -> RowTerms {
   (twice_y, thrice_yy) = (2.0 * y + 1.0, 3.0 * y * y + 3.0 * y + 1.0)
   RowTerms {
-    linear: [0.0, -twice_y, thrice_yy, 0.0, 0.0, -twice_y, thrice_yy, 0.0],
-    square: [-1.0, 0.0, 0.0, -twice_y, 1.0, 0.0, 0.0, twice_y],
+    linear: [0.0, twice_y, -thrice_yy, 0.0, 0.0, twice_y, -thrice_yy, 0.0],
+    square: [1.0, 0.0, 0.0, twice_y, 1.0, 0.0, 0.0, twice_y],
   }
 }
 
-// The edges are the run's start four times, and then minus its end four times.
+// The edges are the run's start four times, and then its end four times.
 pub inline fn RowTerms.of_run(self, edges: [i32; 8]) -> Moments {
   var values = [0.0; 8], sums: Moments = [0.0; 4]
   for k in 0..8 {
@@ -45,7 +44,7 @@ pub inline fn RowTerms.of_run(self, edges: [i32; 8]) -> Moments {
     values[k] = cube[k].mul_add(x, @square[k]).mul_add(x, @linear[k]) * x
   }
 
-  for k in 0..4 { sums[k] = values[k] + values[k + 4] }
+  for k in 0..4 { sums[k] = values[k + 4] - values[k] }
   sums
 }
 

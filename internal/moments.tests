@@ -11,7 +11,7 @@ test "floats are exact for the heaviest shapes that they're used for" {
   var floats: Moments = [0.0; 4], wide = WideMoments.of([0.0; 4])
   for y in top..rows {
     (start, end) = (i32(left), i32(width))
-    added = RowTerms.new(F64(y)).of_run([start, start, start, start, -end, -end, -end, -end])
+    added = RowTerms.new(F64(y)).of_run([start, start, start, start, end, end, end, end])
     for k in 0..4 { floats[k] += added[k] }
     wide.add(WideMoments.of_run(left, width, y))
   }

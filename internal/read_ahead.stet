@@ -8,11 +8,7 @@
 // The pixels in a cache line.
 pub const line_size = 32
 
-pub type ReadAhead { row: [u16], at: Int }
-
-pub inline fn ReadAhead.new(row: [u16]) -> ReadAhead { ReadAhead { row, at: 2 * row.size } }
-
-pub inline fn ReadAhead.fetch(edit self, lines: Size) {
-  for line in 0..lines { @row.prefetch(@at + line * line_size) }
-  @at += lines * line_size
+// Asks for some lines of the row that's two after this one, counting from its start.
+pub inline fn fetch(row: [u16], first_line: Int, lines: Size) {
+  for line in 0..lines { row.prefetch(2 * row.size + (first_line + line) * line_size) }
 }

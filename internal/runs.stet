@@ -9,14 +9,14 @@ import masks
 import ./bits {
   BitRow, Group, block_size, from_left, from_right, group_blocks, group_size, window_size,
 }
-import ./blob { Column, max_side }
+import ./blob { max_side }
 import ./read_ahead { line_size }
 
 pub type Width = Int where 1 <= it <= max_side
 
 // A stretch of lit pixels in one row, from `start` up to but not including `end`. It continues if
 // it touches a lit pixel in the next row.
-pub data Run { start: Column, end: Column, has_bright: Bool, continues: Bool }
+pub data Run { start: i32, end: i32, has_bright: Bool, continues: Bool }
 
 // The blocks that one word can have a bit for.
 const section_blocks = 64
@@ -132,8 +132,8 @@ pub simd fn Scanner.settle(edit self) {
   @below_overflows = true
 }
 
-// Lists the middle row's runs from left to right, apart from single pixels that aren't bright and
-// touch nothing. There are at most `max_runs`, and an overflow.
+// Lists the middle row's runs from left to right, apart from those of one or two pixels that aren't
+// bright and touch nothing. There are at most `max_runs`, and an overflow.
 pub inline fn Scanner.find_runs(edit self, visit: fn(Run)) {
   groups = @middle.group_count()
   for first_group in 0..groups by section_blocks / group_blocks {
@@ -171,11 +171,16 @@ inline fn Scanner.starts_in(self, group: Size) -> Group {
   (near_before, near, near_after) = (@near(group, -1), @near(group, 0), @near(group, 1))
   var starts = @bright_middle.blocks(group, 0)
   for k in 0..group_blocks {
-    wanted = starts[k]
-      | near[k]
-      | from_left(near_before[k], near[k])
-      | from_right(near[k] | here[k], near_after[k] | after[k])
-    starts[k] = here[k] & ~from_left(before[k], here[k]) & wanted
+    left = from_left(before[k], here[k])
+    right = from_right(here[k], after[k])
+
+    // A pixel is tied if it's bright or touches another row.
+    tied =
+      starts[k] | near[k] | from_left(near_before[k], near[k]) | from_right(near[k], near_after[k])
+
+    // A second pixel keeps the run if it's tied or has a third. In the next block, it always does.
+    second = right & from_right(tied | right, 1)
+    starts[k] = here[k] & ~left & (tied | second)
   }
 
   starts
@@ -193,18 +198,18 @@ inline fn Scanner.run_at(self, start: Size) -> Run {
   // first bit starts a carry, which clears the run and stops at its end.
   lit = @middle.window(start - 1)
   carried = lit +% 2
-  length = masks.first_set_bit(carried) - 1
-  if length + 2 > window_size {
+  stop = masks.first_set_bit(carried)
+  if stop >= window_size {
     hint.cold_path()
     return @long_run_at(start)
   }
 
-  end = start + length
+  reach = carried ^ (carried - 1)
   Run {
     start: i32(start),
-    end: i32(end),
-    has_bright: @bright_middle.window(start - 1) & lit & ~carried != 0,
-    continues: @below.window(start - 1) & (carried ^ (carried - 1)) != 0,
+    end: i32(start - 1 + stop),
+    has_bright: @bright_middle.window(start - 1) & lit & reach != 0,
+    continues: @below.window(start - 1) & reach != 0,
   }
 }
 

@@ -99,6 +99,20 @@ test "a faint pixel is listed just if something touches it" {
   expect scan_between(rows[0], rows[1], rows[2]) == expected
 }
 
+test "two faint pixels are listed if either is touched or bright, and three always are" {
+  var rows = List.filled(3, List.filled(130, u16(0)))
+  x = each(2, 61, 62, 63, 64)
+  rows[1][x..x + 2].fill(1)
+
+  // A pair that's in two blocks isn't looked at.
+  expect scan_between(rows[0], rows[1], rows[2]).size == Int(x == 63)
+
+  (y, dx, value) =
+    each((0, -1, 1), (0, 2, 1), (2, -1, 1), (2, 2, 1), (1, 0, 2), (1, 1, 2), (1, 2, 1))
+  rows[y][x + dx] = u16(value)
+  expect scan_between(rows[0], rows[1], rows[2]) is [found] and found.start == x
+}
+
 test "a run of any length continues just if it reaches a pixel below" {
   var row = List.filled(200, u16(0))
   for start in 62..72 {
