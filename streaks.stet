@@ -178,6 +178,9 @@ simd fn Finder.join(edit self, row: [u16]) -> Size {
   run_count = @joiner.run_count()
   @joiner.join(y, run => read_ahead.fetch(row, run_count + 2 * run, 2))
 
+  var runs_passed: Size = 0
+  @scanner.each_kept_tip(x => @joiner.add_pixel_above(i32(x), y, edit runs_passed))
+
   var count: Size = 0
   origin = @joiner.origin_at(y)
   @joiner.end_row(y, @scanner.middle_overflows, (ended, sums, has_overflow) => {

@@ -39,9 +39,27 @@ pub inline fn BitRow.blocks(self, group: Size, offset: Int) -> Group {
   bits
 }
 
+pub inline fn BitRow.set_blocks(edit self, group: Size, bits: Group) {
+  edit bytes = @bytes_of(group)
+  for k in 0..group_blocks { bytes.store_le64(8 * k, bits[k]) }
+}
+
 pub inline fn BitRow.bytes_of(self, group: Size) -> edit [u8] {
   at = group * (group_size / 8) + 8
   @bytes[at..at + group_size / 8]
+}
+
+// A group's blocks, with the block before and the block after each of them.
+pub data Around { before: Group, blocks: Group, after: Group }
+
+pub inline fn BitRow.around(self, group: Size) -> Around {
+  Around { before: @blocks(group, -1), blocks: @blocks(group, 0), after: @blocks(group, 1) }
+}
+
+// For each pixel of block k, returns its left neighbor's bit, its own and its right neighbor's.
+pub inline fn Around.neighbors(self, k: Size) -> (u64, u64, u64) {
+  block = @blocks[k]
+  (from_left(@before[k], block), block, from_right(block, @after[k]))
 }
 
 // These give each pixel of a block its left or right neighbor's bit.
@@ -120,4 +138,43 @@ pub inline fn BitRow.run_start(self, run: Size) -> Size? {
   }
 
   none
+}
+
+// The blocks that one word can have a bit for.
+const section_blocks = 64
+const section_groups = section_blocks / group_blocks
+
+type SectionBlock = Int where 0 <= it <= section_blocks
+
+// Visits the column of each set bit, from left to right.
+pub inline fn BitRow.each_set(self, visit: fn(Size)) {
+  // The last of these stays 0, and is what comes after a section's last busy block.
+  var section = [u64(0); section_blocks + 1]
+  for first_group in 0..@group_count() by section_groups {
+    var busy: u64 = 0
+    for group in 0..min(@group_count() - first_group, section_groups) {
+      blocks = @blocks(first_group + group, 0)
+      for k in 0..group_blocks { section[group * group_blocks + k] = blocks[k] }
+      var nonzero: u8 = 0
+      for k in 0..group_blocks {
+        nonzero |= if blocks[k] != 0 { u8(1) << k } else { 0 }
+      }
+
+      busy |= u64(nonzero) << (group * group_blocks)
+    }
+
+    // One loop visits every bit, since a loop for each block would end unpredictably. It reads the
+    // next busy block on every pass, whether or not it moves on to it.
+    var block: SectionBlock = masks.first_set_bit(busy), bits = section[block]
+    busy = masks.clear_first_set_bit(busy)
+    while bits != 0 {
+      x = first_group * group_size + block * block_size + masks.first_set_bit(bits)
+      (rest, next) = (masks.clear_first_set_bit(bits), masks.first_set_bit(busy))
+      (next_bits, later) = (section[next], masks.clear_first_set_bit(busy))
+      bits = if rest == 0 { next_bits } else { rest }
+      block = if rest == 0 { next } else { block }
+      busy = if rest == 0 { later } else { busy }
+      visit(x)
+    }
+  }
 }

@@ -1,5 +1,3 @@
-import arrays
-
 type Length = Int where 1 <= it <= 140
 
 // Stretches that are set and clear in turn.
@@ -27,11 +25,8 @@ test "groups and windows hold the row's bits, and zeros outside it" (
   flags = flags_of(first, lengths)
   row = row_of(flags)
   for x in 0..flags.size {
-    [before, here, after] = arrays.map(
-      [-1, 0, 1],
-      offset => row.blocks(x / group_size, offset)[x % group_size / block_size],
-    )
-    for (offset, word) in [(-1, from_left(before, here)), (0, here), (1, from_right(here, after))] {
+    (left, here, right) = row.around(x / group_size).neighbors(x % group_size / block_size)
+    for (offset, word) in [(-1, left), (0, here), (1, right)] {
       expect ((word >> (x % block_size)) & 1 == 1) == is_set(flags, x + offset)
     }
 
@@ -58,6 +53,17 @@ test "runs are counted and found as by a plain loop" (first: Bool, lengths: List
   var masked = row_of(List.filled(flags.size, true))
   expect count <= masked.keep_only(row) <= count + flags.size / block_size
   expect masked == row
+}
+
+test "each set bit is visited in order, across sections" (
+  first: Bool,
+  lengths: List<Length>,
+  gap: u16,
+) {
+  flags = flags_of(first, lengths) + List.filled(gap % 9000, false) + flags_of(true, lengths)
+  var visited = List<Int>()
+  row_of(flags).each_set(x => visited.push(x))
+  expect visited == List.filled_by(flags.size, x => x).filter(x => flags[x])
 }
 
 test "a range is set and tested exactly, wherever it lies among the blocks" {

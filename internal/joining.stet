@@ -90,6 +90,8 @@ pub inline fn Joiner.run_count(self) -> Int { Int(@next) - Int(@current) }
 // `on_each_run` to spread some work of its own over this loop.
 pub inline fn Joiner.join(edit self, y: RowNumber, on_each_run: fn(Int)) {
   row = Row.new(y)
+  @starts[@next] = far_right
+  @ends[@next] = far_right
 
   // Each search begins where the last but one ended, so that it needn't wait for the last.
   var from: Size = @above, next_from: Size = @above
@@ -114,6 +116,20 @@ pub inline fn Joiner.join(edit self, y: RowNumber, on_each_run: fn(Int)) {
       root = @unite(root, root_of(edit @parents, touched))
       touched += 1
     }
+  }
+
+  if y + 1 >= @first_wide_row { @sum_widely(y) }
+}
+
+// Once row y is joined, this adds a pixel from the row above that was held back. It must touch just
+// one of the row's runs. Take them from left to right, and keep `runs_passed` between calls.
+pub inline fn Joiner.add_pixel_above(edit self, x: i32, y: RowNumber, edit runs_passed: Size) {
+  slot = @first_to_reach(x, @current + runs_passed)
+  runs_passed = slot - @current
+  root = root_of(edit @parents, slot)
+  @blobs[root] = @blobs[root].with_run(Row.new(y - 1), x, x + 1)
+  if y + 1 >= @first_wide_row {
+    @wide.add(root - @current, WideMoments.of_run(x, x + 1, y - 1))
   }
 }
 
@@ -161,8 +177,6 @@ pub inline fn Joiner.end_row(
 ) {
   if overflows { @states[root_of(edit @parents, @next - 1)] |= is_overflow }
 
-  if y + 1 >= @first_wide_row { @sum_widely(y) }
-
   for first in Int(@current)..Int(@next) by states_at_once {
     states = @states[first..first + states_at_once]
     var ended = masks.bitmask_x64(k => 0 < states[k] <= lasting)
@@ -174,8 +188,6 @@ pub inline fn Joiner.end_row(
     }
   }
 
-  @starts[@next] = far_right
-  @ends[@next] = far_right
   swap(edit @above, edit @current)
   @next = @current
 }

@@ -3,12 +3,14 @@
 // A pixel is lit if it's at least faint. Each row is first reduced to bits, by vector comparisons.
 // Its runs are only listed when the next row has come, since most of a noisy sky's lit pixels then
 // turn out to be alone, and can be left out 512 columns at a time.
+//
+// Most of the noise that's left is two pixels, one above the other. So a *tip* is held back for one
+// more row. That's a single faint pixel with nothing above it, and just one pixel below. If that
+// one's run is listed, the tip is then given by itself, and otherwise both are left out.
 
 import hint
 import masks
-import ./bits {
-  BitRow, Group, block_size, from_left, from_right, group_blocks, group_size, window_size,
-}
+import ./bits { BitRow, block_size, from_left, from_right, group_blocks, group_size, window_size }
 import ./blob { max_side }
 import ./read_ahead { line_size }
 
@@ -17,11 +19,6 @@ pub type Width = Int where 1 <= it <= max_side
 // A stretch of lit pixels in one row, from `start` up to but not including `end`. It continues if
 // it touches a lit pixel in the next row.
 pub data Run { start: i32, end: i32, has_bright: Bool, continues: Bool }
-
-// The blocks that one word can have a bit for.
-const section_blocks = 64
-
-type SectionBlock = Int where 0 <= it <= section_blocks
 
 pub type Scanner {
   pub readonly width: Width,
@@ -40,14 +37,21 @@ pub type Scanner {
   // fit, and covers the rest of the row, dark pixels included.
   pub readonly middle_overflows: Bool = false,
   below_overflows: Bool = false,
-  // Where the runs start, in one section of the middle row. The last word is always 0.
-  starts: [u64; section_blocks + 1] = [0; section_blocks + 1],
+  // Where the middle row's listed runs start.
+  starts: BitRow,
+  // The middle row's tips. Until its runs have been found, they're still those of the row above.
+  tips: BitRow,
+  // The tips of the row above that touch a listed run.
+  kept_tips: BitRow,
 }
   where above.size() == good_columns.size()
     and middle.size() == good_columns.size()
     and below.size() == good_columns.size()
     and bright_middle.size() == good_columns.size()
     and bright_below.size() == good_columns.size()
+    and starts.size() == good_columns.size()
+    and tips.size() == good_columns.size()
+    and kept_tips.size() == good_columns.size()
 
 pub fn Scanner.new(
   width: Width,
@@ -72,6 +76,9 @@ pub fn Scanner.new(
     below: BitRow.new(width),
     bright_middle: BitRow.new(width),
     bright_below: BitRow.new(width),
+    starts: BitRow.new(width),
+    tips: BitRow.new(width),
+    kept_tips: BitRow.new(width),
   }
 }
 
@@ -132,66 +139,51 @@ pub simd fn Scanner.settle(edit self) {
   @below_overflows = true
 }
 
-// Lists the middle row's runs from left to right, apart from those of one or two pixels that aren't
-// bright and touch nothing. There are at most `max_runs`, and an overflow.
+// Lists the middle row's runs from left to right. It leaves out tips, and runs of one or two pixels
+// that aren't bright and are alone. It must be called once for each row.
 pub inline fn Scanner.find_runs(edit self, visit: fn(Run)) {
-  groups = @middle.group_count()
-  for first_group in 0..groups by section_blocks / group_blocks {
-    var busy: u64 = 0
-    for group in 0..min(groups - first_group, section_blocks / group_blocks) {
-      starts = @starts_in(first_group + group)
-      for k in 0..group_blocks { @starts[group * group_blocks + k] = starts[k] }
-      var nonzero: u8 = 0
-      for k in 0..group_blocks {
-        nonzero |= if starts[k] != 0 { u8(1) << k } else { 0 }
-      }
-
-      busy |= u64(nonzero) << (group * group_blocks)
-    }
-
-    // One loop visits every start, since a loop for each block would end unpredictably. It reads
-    // the next busy block on every pass, whether or not it moves on to it.
-    var block: SectionBlock = masks.first_set_bit(busy), starts = @starts[block]
-    busy = masks.clear_first_set_bit(busy)
-    while starts != 0 {
-      start = (first_group * group_blocks + block) * block_size + masks.first_set_bit(starts)
-      (rest, next) = (masks.clear_first_set_bit(starts), masks.first_set_bit(busy))
-      (next_starts, later) = (@starts[next], masks.clear_first_set_bit(busy))
-      starts = if rest == 0 { next_starts } else { rest }
-      block = if rest == 0 { next } else { block }
-      busy = if rest == 0 { later } else { busy }
-      visit(@run_at(start))
-    }
-  }
+  for group in 0..@middle.group_count() { @choose_runs(group) }
+  @starts.each_set(start => visit(@run_at(start)))
 }
 
-inline fn Scanner.starts_in(self, group: Size) -> Group {
-  (before, here, after) =
-    (@middle.blocks(group, -1), @middle.blocks(group, 0), @middle.blocks(group, 1))
-  (near_before, near, near_after) = (@near(group, -1), @near(group, 0), @near(group, 1))
-  var starts = @bright_middle.blocks(group, 0)
+// Visits the column of each tip in the row above that touches one of the runs that were just found.
+pub inline fn Scanner.each_kept_tip(self, visit: fn(Size)) { @kept_tips.each_set(visit) }
+
+// A tip is never within two columns of a block's edge, so all that it affects is in its own block.
+const tip_columns: u64 = 0x3fff_ffff_ffff_fffc
+
+inline fn Scanner.choose_runs(edit self, group: Size) {
+  (above, middle, below) = (@above.around(group), @middle.around(group), @below.around(group))
+  (bright, tips_above) = (@bright_middle.blocks(group, 0), @tips.blocks(group, 0))
+  var starts = [u64(0); group_blocks], tips = [u64(0); group_blocks]
+  var kept_tips = [u64(0); group_blocks]
   for k in 0..group_blocks {
-    left = from_left(before[k], here[k])
-    right = from_right(here[k], after[k])
+    (left, lit, right) = middle.neighbors(k)
+    (down_left, down, down_right) = below.neighbors(k)
+    up = above.blocks[k] & ~tips_above[k]
+    under_tip = widened(tips_above[k])
 
-    // A pixel is tied if it's bright or touches another row.
-    tied =
-      starts[k] | near[k] | from_left(near_before[k], near[k]) | from_right(near[k], near_after[k])
+    // A pixel is held if it's bright or touches a listed run above, and tied if it's held or
+    // touches a pixel below.
+    held = bright[k] | up | from_left(above.before[k], up) | from_right(up, above.after[k])
+    tied = held | down_left | down | down_right
+    one_below = (down_left ^ down ^ down_right) & ~(down_left & down & down_right)
+    firsts = lit & ~left
+    tips[k] = firsts & ~(right | held | under_tip) & one_below & tip_columns
 
-    // A second pixel keeps the run if it's tied or has a third. In the next block, it always does.
-    second = right & from_right(tied | right, 1)
-    starts[k] = here[k] & ~left & (tied | second)
+    // A run of two or more is listed if a tip touches it, or if its second pixel is tied, has a
+    // third or is in the next block.
+    longer = right & (under_tip | from_right(under_tip | tied | right, 1))
+    starts[k] = firsts & (tied | longer) & ~tips[k]
+    kept_tips[k] = tips_above[k] & widened(lit & (tied | left | right))
   }
 
-  starts
+  @starts.set_blocks(group, starts)
+  @tips.set_blocks(group, tips)
+  @kept_tips.set_blocks(group, kept_tips)
 }
 
-inline fn Scanner.near(self, group: Size, offset: Int) -> Group {
-  var near = @above.blocks(group, offset)
-  below = @below.blocks(group, offset)
-  for k in 0..group_blocks { near[k] |= below[k] }
-  near
-}
+inline fn widened(block: u64) -> u64 { block | (block <<% 1) | (block >> 1) }
 
 inline fn Scanner.run_at(self, start: Size) -> Run {
   // The windows begin a column early, since pixels that meet at a corner touch. Adding the run's

@@ -85,18 +85,44 @@ test "runs that don't fit become one overflow, which reaches the row's end" {
   expect scan(row, 1, 2, max_runs: 1) == [run(0, 1, true), run(2, 6, true)]
 }
 
-test "a faint pixel is listed just if something touches it" {
+test "a faint pixel is listed just if something touches it, unless one is a tip" {
   (x, dx, dy) = (each(2, 63, 64, 511, 512), each(-2..=2), each(0, 2))
   var rows = List.filled(3, List.filled(520, u16(0)))
   rows[1][x] = 1
   rows[dy][x + dx] = 1
-  expected: List<Run> = if dx.abs() <= 1 {
+
+  // Away from a block's edge, the upper of the two is a tip, and both are left out.
+  upper = if dy == 2 { x } else { x + dx }
+  has_tip = 2 <= upper % 64 <= 61
+  expected: List<Run> = if dx.abs() <= 1 and not has_tip {
     [Run { ..run(x, x + 1, false), continues: dy == 2 }]
   } else {
     []
   }
 
   expect scan_between(rows[0], rows[1], rows[2]) == expected
+}
+
+test "a tip is given just if the run below it is listed" {
+  (x, dx, goes_on) = (each(2, 61, 66), each(-1..=1), each(false, true))
+  var rows = List.filled(4, List.filled(130, u16(0)))
+  rows[0][x] = 1
+  rows[1][x + dx] = 1
+  if goes_on { rows[2][x + dx] = 1 }
+
+  var scanner = Scanner.new(130, 1, 2, 10), starts = List<Int>(), tips = List<Int>()
+  for pixels in rows {
+    scanner.mark(pixels)
+    scanner.settle()
+    scanner.find_runs(found => starts.push(found.start))
+    scanner.each_kept_tip(tip => tips.push(tip))
+  }
+
+  if goes_on {
+    expect starts == [x + dx, x + dx] and tips == [x]
+  } else {
+    expect starts.is_empty() and tips.is_empty()
+  }
 }
 
 test "two faint pixels are listed if either is touched or bright, and three always are" {

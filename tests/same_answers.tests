@@ -3,7 +3,7 @@
 import random
 import streaks { Criteria, Finder, Pixel, Point, Settings }
 import ../demo/camera { Camera, Light, background, star }
-import ./pictures { Picture, bright, noise, settings_for }
+import ./pictures { Picture, bright, faint, noise, settings_for }
 import ./plain { plain_replies, replies }
 
 // With these, every shape shows its ends.
@@ -28,6 +28,22 @@ test "noise of any density, with any room" (seed: u64) {
   var finder = Finder.new(settings)
   for lit_share in [0.02, 0.08, 0.2, 0.4, 0.6, 0.99] {
     picture = noise(edit rng, width, height, lit_share, try rng.choice([0.003, 0.1, 0.3, 1.0]))
+    expect replies(edit finder, picture) == plain_replies(picture, settings)
+  }
+}
+
+test "every faint pattern of 4 by 3 pixels above a bright one, at and near a block's edge" {
+  set_time_limit(120s)
+  left = each(0, 59, 62)
+  var picture: Picture = List.filled(4, List.filled(left + 4, u16(0)))
+  picture[3][left + 1] = bright
+  settings = Settings { ..settings_for(picture), criteria: all_streaks }
+  var finder = Finder.new(settings)
+  for bits in 0..1 << 12 {
+    for i in 0..12 {
+      picture[i / 4][left + i % 4] = if (bits >> i) & 1 == 1 { faint } else { 0 }
+    }
+
     expect replies(edit finder, picture) == plain_replies(picture, settings)
   }
 }
