@@ -168,7 +168,13 @@ fn Finder.end_picture(edit self) -> Size {
 }
 
 // Joins the runs of the row before the one that was just marked.
-simd fn Finder.join(edit self, row: [u16]) -> Size {
+inline fn Finder.join(edit self, row: [u16]) -> Size {
+  if @scanner.middle_holds is not :nothing { return @join_runs(row) }
+  @joiner.skip_row()
+  0
+}
+
+simd fn Finder.join_runs(edit self, row: [u16]) -> Size {
   y = RowNumber(@row_count - 1)
   @scanner.find_runs(run => {
     read_ahead.fetch(row, @joiner.run_count(), 1)
@@ -183,7 +189,7 @@ simd fn Finder.join(edit self, row: [u16]) -> Size {
 
   var count: Size = 0
   origin = @joiner.origin_at(y)
-  @joiner.end_row(y, @scanner.middle_overflows, (ended, sums, has_overflow) => {
+  @joiner.end_row(y, @scanner.middle_holds is :runs_and_overflow, (ended, sums, has_overflow) => {
     if @batch.is_full() {
       count += @batch.describe(y, origin, @criteria, edit @found[count..])
     }
@@ -196,6 +202,6 @@ simd fn Finder.join(edit self, row: [u16]) -> Size {
   }
 
   // Measuring takes few instructions but a long time, so many lines can come meanwhile.
-  read_ahead.fetch(row, 3 * run_count, 48)
+  read_ahead.fetch(row, 3 * run_count, min(48, row.size / read_ahead.line_size))
   count
 }

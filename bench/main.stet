@@ -24,10 +24,11 @@ fn sky() -> List<u16> {
   pixels
 }
 
-// Prints the best of several times. If `pixels` has too few rows, they're repeated.
-fn measure(name: Str, pixels: [u16], faint: Int) {
+// Prints the best of several times. If `pixels` has too few rows, they're repeated. A narrower
+// picture is taller, so that it has as many pixels.
+fn measure(name: Str, pixels: [u16], faint: Int, width: Size = side) {
   var finder = Finder.new(Settings {
-    width: side,
+    width,
     faint: u16(faint),
     bright: background + 8 * noise,
     max_runs: side,
@@ -37,9 +38,10 @@ fn measure(name: Str, pixels: [u16], faint: Int) {
   for _ in 0..20 {
     start = Clock.monotonic()
     count = 0
-    for y in 0..side {
-      at = y * side % pixels.size
-      count += finder.add_row(pixels[at..at + side]).size
+    var at = 0
+    for _ in 0..side * side / width {
+      count += finder.add_row(pixels[at..at + width]).size
+      at = if at + width == pixels.size { 0 } else { at + width }
     }
 
     count += finder.finish().size
@@ -60,6 +62,11 @@ fn main() {
   }
 
   measure("the same 16 rows, at 3 sigma", pixels[..16 * side], background + 3 * noise)
+  measure("one row again and again", pixels[..side], background + 3 * noise)
+  for width in [8, 64, 256, 65_536] {
+    measure("rows of {width}, at 3 sigma", pixels, background + 3 * noise, width)
+  }
+
   measure("all lit", pixels, 0)
 
   checkerboard = List.filled_by(2 * side, i => u16((i + i / side) % 2 * 0xffff))

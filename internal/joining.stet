@@ -192,6 +192,13 @@ pub inline fn Joiner.end_row(
   @next = @current
 }
 
+// Passes over a row with no runs. No shape reaches it, so the row above can be forgotten.
+pub inline fn Joiner.skip_row(edit self) {
+  @starts[@above] = far_right
+  @ends[@above] = far_right
+  _ = @wide.start_row(0)
+}
+
 // Says where the moments of the shapes that end in row y are measured from.
 pub inline fn Joiner.origin_at(self, y: RowNumber) -> Origin {
   if y < @first_wide_row { :picture_corner } else { :own_corner }

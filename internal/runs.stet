@@ -20,6 +20,10 @@ pub type Width = Int where 1 <= it <= max_side
 // it touches a lit pixel in the next row.
 pub data Run { start: i32, end: i32, has_bright: Bool, continues: Bool }
 
+// If a row has too many runs, its last one is an overflow. That stands for all those that didn't
+// fit, and covers the rest of the row, dark pixels included.
+pub type Contents = nothing | runs | runs_and_overflow
+
 pub type Scanner {
   pub readonly width: Width,
   faint: u16,
@@ -33,10 +37,8 @@ pub type Scanner {
   // These only mean anything where a pixel is lit.
   bright_middle: BitRow,
   bright_below: BitRow,
-  // If a row has too many runs, its last one is an overflow. That stands for all those that didn't
-  // fit, and covers the rest of the row, dark pixels included.
-  pub readonly middle_overflows: Bool = false,
-  below_overflows: Bool = false,
+  pub readonly middle_holds: Contents = :nothing,
+  below_holds: Contents = :nothing,
   // Where the middle row's listed runs start.
   starts: BitRow,
   // The middle row's tips. Until its runs have been found, they're still those of the row above.
@@ -86,7 +88,7 @@ inline fn Scanner.move_down(edit self) {
   swap(edit @above, edit @middle)
   swap(edit @middle, edit @below)
   swap(edit @bright_middle, edit @bright_below)
-  @middle_overflows = replace(edit @below_overflows, false)
+  @middle_holds = replace(edit @below_holds, :nothing)
 }
 
 // Takes the next row, and marks its lit and bright pixels.
@@ -130,17 +132,19 @@ pub inline fn Scanner.exclude(edit self, x: Size) {
 // Darkens the newest row's bad columns, and gives up the rest of the row if it has too many runs.
 // Its bad pixels must be out by now.
 pub simd fn Scanner.settle(edit self) {
-  if @below.keep_only(@good_columns) <= @max_runs { return }
+  most_runs = @below.keep_only(@good_columns)
+  if most_runs > 0 { @below_holds = :runs }
+  if most_runs <= @max_runs { return }
 
   // The overflow counts as bright, so that it's listed even if it's a single pixel.
   start = @below.run_start(@max_runs) else return
   @below.set_range(start, @width)
   @bright_below.set(start)
-  @below_overflows = true
+  @below_holds = :runs_and_overflow
 }
 
 // Lists the middle row's runs from left to right. It leaves out tips, and runs of one or two pixels
-// that aren't bright and are alone. It must be called once for each row.
+// that aren't bright and are alone. It must be called once for each row that holds anything.
 pub inline fn Scanner.find_runs(edit self, visit: fn(Run)) {
   for group in 0..@middle.group_count() { @choose_runs(group) }
   @starts.each_set(start => visit(@run_at(start)))

@@ -26,7 +26,8 @@ fn scan_between(
     scanner.find_runs(found => runs.push(found))
   }
 
-  expect scanner.middle_overflows == (plain_scan(row, faint, bright).size > max_runs)
+  expect (scanner.middle_holds is :runs_and_overflow)
+    == (plain_scan(row, faint, bright).size > max_runs)
   runs
 }
 
