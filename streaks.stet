@@ -112,11 +112,14 @@ pub fn Finder.new(settings: Settings) -> Finder fails SettingsError {
   // No row has more runs than half its width. The extra place is for an overflow.
   max_runs = min(settings.max_runs, settings.width.ceil_div(2))
   capacity = max_runs + 1
+
+  // This comes first, so that the memory it sorts in is free again for the workspace.
+  bad_pixels = Defects.new(settings.bad_pixels, settings.width)
   Finder {
     scanner: Scanner.new(
       settings.width, settings.faint, settings.bright, max_runs, settings.bad_columns,
     ),
-    defects: Defects.new(settings.bad_pixels),
+    defects: bad_pixels,
     joiner: Joiner.new(settings.width, capacity),
     criteria: settings.criteria,
     found: List.filled(capacity, Finding.incomplete(Rows { first: 0, last: 0 })),
