@@ -142,8 +142,8 @@ pub fn Finder.finish(edit self) -> edit [Finding] {
 // The functions below return the number of items that they put in `found`.
 
 fn Finder.take_row(edit self, row: [u16]) -> Size fails RowError {
-  tested claim fails == (row.size != old @scanner.width or old @row_count == max_side)
-  tested claim if fails { identical(self, old self) } else { @row_count == old @row_count + 1 }
+  claim fails == (row.size != old @scanner.width or old @row_count == max_side)
+  claim if fails { identical(self, old self) } else { @row_count == old @row_count + 1 }
   claim never allocates
   claim terminates
 
@@ -159,7 +159,7 @@ fn Finder.take_row(edit self, row: [u16]) -> Size fails RowError {
 }
 
 fn Finder.end_picture(edit self) -> Size {
-  tested claim @row_count == 0
+  claim @row_count == 0
   claim never allocates
   claim terminates
 

@@ -151,8 +151,12 @@ pub inline fn BitRow.each_set(self, visit: fn(Size)) {
   // The last of these stays 0, and is what comes after a section's last busy block.
   var section = [u64(0); section_blocks + 1]
   for first_group in 0..@group_count() by section_groups {
+    invariant section[section_blocks] == 0
+
     var busy: u64 = 0
     for group in 0..min(@group_count() - first_group, section_groups) {
+      invariant section[section_blocks] == 0
+
       blocks = @blocks(first_group + group, 0)
       for k in 0..group_blocks { section[group * group_blocks + k] = blocks[k] }
       var nonzero: u8 = 0
@@ -168,6 +172,8 @@ pub inline fn BitRow.each_set(self, visit: fn(Size)) {
     var block: SectionBlock = masks.first_set_bit(busy), bits = section[block]
     busy = masks.clear_first_set_bit(busy)
     while bits != 0 {
+      decreases (busy, bits)
+
       x = first_group * group_size + block * block_size + masks.first_set_bit(bits)
       (rest, next) = (masks.clear_first_set_bit(bits), masks.first_set_bit(busy))
       (next_bits, later) = (section[next], masks.clear_first_set_bit(busy))

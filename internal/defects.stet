@@ -3,6 +3,7 @@
 // A pixel's position is the number of pixels that come before it in the picture. Only the gap from
 // one position to the next is kept, which usually takes two bytes.
 
+import ./blob { max_side }
 import ./runs { Scanner, Width }
 
 // Columns and rows are counted from 0, starting at the top left.
@@ -41,8 +42,12 @@ pub fn Defects.new(pixels: [Pixel], width: Width) -> Defects {
 // Darkens the bad pixels of row y, which the scanner has marked. It must be called for every row in
 // turn, starting with 0.
 pub inline fn Defects.exclude(edit self, y: Int, edit scanner: Scanner) {
+  require 0 <= y < max_side
+
   row_start = y * scanner.width
   while @position - row_start < scanner.width {
+    decreases max(@gaps.size - @next_gap, 0) + Int(@position != no_more)
+
     scanner.exclude(@position - row_start)
     @advance()
   }

@@ -155,9 +155,16 @@ inline fn Joiner.unite(edit self, ours: Size, theirs: Size) -> Size {
   root
 }
 
+// Within a row, a parent is never to the right. So the only step that can lead to a later slot is
+// the one from the row above to the current one.
 inline fn root_of(edit parents: [u32], slot: Size) -> u32 {
-  var at = parents[slot]
-  while parents[at] != at {
+  top = climb(edit parents, u32(slot))
+  if parents[top] == top { top } else { climb(edit parents, parents[top]) }
+}
+
+inline fn climb(edit parents: [u32], slot: u32) -> u32 {
+  var at = slot
+  while parents[at] < at {
     // Pointing each slot on the way at its grandparent keeps a comb's trees shallow.
     parent = parents[at]
     parents[at] = parents[parent]

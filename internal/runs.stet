@@ -10,7 +10,7 @@
 
 import hint
 import masks
-import ./bits { BitRow, block_size, from_left, from_right, group_blocks, group_size, window_size }
+import ./bits { BitRow, from_left, from_right, group_blocks, group_size, window_size }
 import ./blob { max_side }
 import ./read_ahead { line_size }
 
@@ -96,23 +96,28 @@ pub simd fn Scanner.mark(edit self, row: [u16]) {
   require row.size == @width
 
   @move_down()
-  (faint, bright) = (@faint, @bright)
   whole_groups = row.size / group_size
   for group in 0..whole_groups {
-    pixels = row[group * group_size..(group + 1) * group_size]
-    edit lit = @below.bytes_of(group)
-    edit brights = @bright_below.bytes_of(group)
-    for line in 0..group_size / line_size {
-      at = line * line_size
-      pixels.prefetch(row.size + at)  // See read_ahead.stet.
-      lit.store_le32(at / 8, masks.bitmask_x32(k => pixels[at + k] >= faint))
-      brights.store_le32(at / 8, masks.bitmask_x32(k => pixels[at + k] >= bright))
-    }
+    @mark_group(group, row[group * group_size..(group + 1) * group_size], group_size / line_size)
   }
 
-  for block in whole_groups * group_blocks..row.size.ceil_div(block_size) {
-    @below.set_block(block, at_least(row, block * block_size, faint))
-    @bright_below.set_block(block, at_least(row, block * block_size, bright))
+  rest = row[whole_groups * group_size..]
+  if not rest.is_empty() {
+    @mark_group(whole_groups, rest, rest.size.ceil_div(line_size))
+  }
+}
+
+// The number of lines is passed in so that, for a whole group, the loop is unrolled.
+inline fn Scanner.mark_group(edit self, group: Size, pixels: [u16], lines: Size) {
+  (faint, bright, width) = (@faint, @bright, @width)
+  edit lit = @below.bytes_of(group)
+  edit brights = @bright_below.bytes_of(group)
+  for line in 0..lines {
+    at = line * line_size
+    pixels.prefetch(width + at)  // See read_ahead.stet.
+    (lit_bits, bright_bits) = at_least(pixels, at, faint, bright)
+    lit.store_le32(at / 8, lit_bits)
+    brights.store_le32(at / 8, bright_bits)
   }
 }
 
@@ -219,15 +224,29 @@ fn Scanner.long_run_at(self, start: Size) -> Run {
   }
 }
 
-// Returns a bit for each of the 64 pixels from `at` on. Those past the row's end are 0.
-inline fn at_least(row: [u16], at: Size, threshold: u16) -> u64 {
+// For each threshold, returns a bit for each of the 32 pixels from `at` on, which is set if the
+// pixel reaches it. Those past the row's end are 0. Doing both at once reads the pixels only once.
+inline fn at_least(row: [u16], at: Size, faint: u16, bright: u16) -> (u32, u32) {
   require at <= row.size
-  claim every k in 0..64 {
+  claim every k in 0..32 {
+    has_bit(result.0, k) == (at + k < row.size and row[at + k] >= faint)
+  }
+
+  claim every k in 0..32 {
+    has_bit(result.1, k) == (at + k < row.size and row[at + k] >= bright)
+  }
+
+  if at + 32 > row.size { return (last_few(row, at, faint), last_few(row, at, bright)) }
+  (masks.bitmask_x32(k => row[at + k] >= faint), masks.bitmask_x32(k => row[at + k] >= bright))
+}
+
+inline fn last_few(row: [u16], at: Size, threshold: u16) -> u32 {
+  require at <= row.size < at + 32
+  claim every k in 0..32 {
     has_bit(result, k) == (at + k < row.size and row[at + k] >= threshold)
   }
 
-  if at + block_size <= row.size { return masks.bitmask_x64(k => row[at + k] >= threshold) }
-  var mask: u64 = 0
-  for k in 0..row.size - at { mask |= u64(Int(row[at + k] >= threshold)) << k }
+  var mask: u32 = 0
+  for k in 0..row.size - at { mask |= u32(Int(row[at + k] >= threshold)) << k }
   mask
 }
