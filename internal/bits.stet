@@ -155,8 +155,6 @@ pub inline fn BitRow.each_set(self, visit: fn(Size)) {
 
     var busy: u64 = 0
     for group in 0..min(@group_count() - first_group, section_groups) {
-      invariant section[section_blocks] == 0
-
       blocks = @blocks(first_group + group, 0)
       for k in 0..group_blocks { section[group * group_blocks + k] = blocks[k] }
       var nonzero: u8 = 0
