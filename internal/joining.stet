@@ -7,14 +7,13 @@
 // Whether a run starts a shape or extends one can't be predicted, so both take the same steps, with
 // no branch. Forks and merges are rare enough to take one.
 
-import hint
 import masks
 import ./blob { Blob, Row, RowNumber, max_side, by_x, by_y }
 import ./moments { Moments, Origin, WideMoments }
 import ./runs { Run }
 import ./wide { WideSums }
 
-// A root's state has these bits, and any other slot's is 0.
+// In the current row, a root's state has these bits, and any other slot's is 0.
 const is_bright: u8 = 1
 const is_overflow: u8 = 2
 const continues: u8 = 4
@@ -112,7 +111,6 @@ pub inline fn Joiner.join(edit self, y: RowNumber, on_each_run: fn(Int)) {
 
     var touched = nearest + inherits, root = slot
     while @starts[touched] <= end {
-      hint.cold_path()
       root = @unite(root, root_of(edit @parents, touched))
       touched += 1
     }
@@ -139,7 +137,6 @@ inline fn Joiner.first_to_reach(self, column: i32, from: Size) -> Size {
     ends = @ends[slot..slot + ends_at_once]
     reaching = masks.bitmask_x16(k => ends[k] >= column)
     if reaching != 0 { return slot + masks.first_set_bit(reaching) }
-    hint.cold_path()
     slot += ends_at_once
   }
 }
@@ -214,14 +211,11 @@ pub inline fn Joiner.origin_at(self, y: RowNumber) -> Origin {
 inline fn Joiner.moments_at(self, root: Size, y: RowNumber) -> Moments {
   blob = @blobs[root]
   if y < @first_wide_row { return blob.moments }
-  hint.cold_path()
   @wide.of(u32(root) - @current).from_corner(blob.pixel_count, blob.reach[by_x], blob.reach[by_y])
 }
 
 // Brings `wide` up to row y.
 fn Joiner.sum_widely(edit self, y: RowNumber) {
-  hint.no_inline()
-
   shapes_above = @wide.start_row(@next - @current)
 
   // In the last row where the blobs' moments are exact, it starts afresh from them.

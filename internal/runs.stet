@@ -8,7 +8,6 @@
 // more row. That's a single faint pixel with nothing above it, and just one pixel below. If that
 // one's run is listed, the tip is then given by itself, and otherwise both are left out.
 
-import hint
 import masks
 import ./bits { BitRow, from_left, from_right, group_blocks, group_size, window_size }
 import ./blob { max_side }
@@ -200,10 +199,7 @@ inline fn Scanner.run_at(self, start: Size) -> Run {
   lit = @middle.window(start - 1)
   carried = lit +% 2
   stop = masks.first_set_bit(carried)
-  if stop >= window_size {
-    hint.cold_path()
-    return @long_run_at(start)
-  }
+  if stop >= window_size { return @long_run_at(start) }
 
   reach = carried ^ (carried - 1)
   Run {

@@ -3,7 +3,6 @@
 // One shape takes a long chain of divisions and square roots, with choices that can't be predicted.
 // So a row's shapes are measured side by side, one in each lane of a vector.
 
-import hint
 import ./blob { Blob, RowNumber, by_difference, by_sum, by_x, by_y, negated, reach_size }
 import ./moments { Moments, Origin }
 
@@ -101,8 +100,6 @@ pub simd fn Batch.describe(
   criteria: Criteria,
   edit found: [Finding],
 ) -> Size {
-  hint.no_inline()
-
   var xs = [[0.0; lanes]; 3]
   var ys = [[0.0; lanes]; 3]
   var lengths = [0.0; lanes]

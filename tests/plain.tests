@@ -1,7 +1,6 @@
 // A plain version of the finder, which holds the whole picture and looks at one pixel at a time.
 // It calls nothing of the package's, and the real one has to agree with it to the last bit.
 
-import arrays
 import streaks { Bounds, Criteria, Finder, Finding, Kind, Pixel, Point, Rows, Settings, Shape }
 import ./pictures { Picture, flood, lit_pixels, plain_outline }
 
@@ -71,7 +70,7 @@ fn plain_shape(pixels: [Pixel], criteria: Criteria) -> Shape {
 
   reach = pixels.map(pixel => per_x * pixel.x + per_y * pixel.y).sorted()
   middle = F64(per_x) * center.x + F64(per_y) * center.y
-  [a, b] = arrays.map([reach[0], reach[reach.size - 1]], end => {
+  ends = [reach[0], reach[reach.size - 1]].map(end => {
     steps = (F64(end) - middle) / (F64(per_x) * dx + F64(per_y) * dy)
     Point {
       x: (center.x + steps * dx).clamp(F64(left), F64(right)),
@@ -79,6 +78,7 @@ fn plain_shape(pixels: [Pixel], criteria: Criteria) -> Shape {
     }
   })
 
+  (a, b) = (ends[0], ends[1])
   length = ((b.x - a.x) * (b.x - a.x) + (b.y - a.y) * (b.y - a.y)).sqrt()
   is_streak = length >= criteria.min_streak_length
     and (length + 1.0) * (length + 1.0) / F64(pixel_count) >= criteria.min_streak_elongation
