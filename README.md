@@ -52,7 +52,7 @@ demo/ is a fuller program, with a simulated camera: `stet build demo/main.stet -
 |-|-|
 | `width` | Pixels in a row. A picture can have up to 2^30 columns and 2^30 rows. |
 | `faint`, `bright` | Shapes are made of pixels that are at least `faint`, and kept only if one is at least `bright`. |
-| `max_runs` | The most runs in one row, faint noise included. The workspace takes about 400 bytes for each, plus 12 for every 64 columns and a copy of the bad pixels' list. So 256 runs at a width of 4,096 take 105 KB. With half the width, rounded up, it never fills. |
+| `max_runs` | The most runs in one row, faint noise included. The workspace takes about 350 bytes for each, plus 72 for every 64 columns, and 2 for each bad pixel (10 if they're very sparse). So 256 runs at a width of 4,096 take 96 KB, and 5,000 bad pixels take 10 more. With half the width, rounded up, it never fills. |
 | `bad_pixels`, `bad_columns` | These count as dark. |
 | `criteria` | A streak is at least `min_streak_length` long (5), and `min_streak_elongation` times as long as it's thick (3). Any other shape is a star if it has `min_star_pixels` (4), and otherwise a speck. |
 
@@ -61,22 +61,29 @@ A shape has a `kind`, a `pixel_count`, `bounds`, a `center` and a `length`, and 
 **If a row has more than `max_runs` runs,** the rest of that row is given up, with every shape that touches that part. You get `:incomplete(rows)`, which covers all the rows of those shapes, once the last of them has ended. Every shape that you do get is still whole and exact.
 
 ## Speed
-bench/ times pictures of 4,096 by 4,096 pixels. These are from one core of a shared Xeon with AVX-512, and AVX2 is nearly as fast.
+These are milliseconds for a picture of 4,096 by 4,096 pixels, on one core of a shared AMD EPYC with AVX-512. Just reading one from memory takes 1 to 1.5 ms there. With only AVX2, add 0.5 to 1 ms.
 
-| Picture | Time |
-|-|-|
-| 2,000 stars and 20 streaks, with `faint` 3 standard deviations above the noise | 2.5 to 5 ms, mostly waiting for memory |
-| The same at 2 standard deviations | 14 ms |
-| A checkerboard, which has the most runs possible | 170 ms |
+bench/stream.stet streams noisy skies with 20 streaks, 300 specks, 5,000 bad pixels and 8 bad columns.
+
+| `faint`, in standard deviations above the background | 2,000 stars | 8,000 | 14,000 | 20,000 |
+|-|-|-|-|-|
+| 2 | 1.5 | 1.7 | 2.0 | 2.4 |
+| 2.5 | 1.5 | 1.6 | 1.8 | 2.1 |
+| 3 | 1.5 | 1.6 | 1.7 | 2.0 |
+
+bench/main.stet has harder cases. With `faint` at 1 standard deviation a sky takes 15 ms, and a checkerboard, which has the most runs possible, takes 110. Each call costs at least 20 ns, which matters for rows of a few hundred pixels or fewer.
+
+Rows are read fastest if they lie end to end in memory, since the finder asks the processor to fetch what follows each one.
 
 ## What's proved and what's tested
 **Proved:**
 - Adding a row or finishing a picture never loops forever, and in native code it never allocates memory.
 - A row is refused exactly when it has the wrong width or the picture has 2^30 rows already, and a refused row changes nothing.
-- Within a block of 64 pixels, the vector comparison marks just the pixels that reach the threshold. The bit tricks that find where runs start and end, and which of them are bright, agree with a loop over the pixels. Putting the blocks together is only tested.
+- Each comparison of 32 pixels marks just those that reach the faint threshold, and just those that reach the bright one. Putting those marks together into runs is only tested.
 
 **Only tested:**
 - Shapes, pixel counts, bounds and centers match a plain flood fill, bad pixels are left out, and only shapes with a bright pixel are kept. The tests use generated noise, and check counts and bounds on every picture of 5 by 3 lit or dark pixels. A script checks known answers on pictures of up to 16,384 by 16,384.
+- Every call returns exactly what a plain version that holds the whole picture does, in the same order. The tests use generated noise, simulated skies, rows of up to 300,000 pixels and row numbers of up to 2^30. That covers the shortcuts: faint noise that touches nothing is dropped early, and a shape's sums are kept in floats for as long as those are exact.
 - A full workspace invents no shape, and loses none outside the rows that it names.
 - Disks are judged as stars, and painted streaks of 20 to 80 pixels, at any angle, as streaks, with their ends within 1.5 pixels.
 
