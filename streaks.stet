@@ -105,8 +105,13 @@ pub type Finder {
   pub readonly row_count: RowCount = 0,
 }
 
+// The number of pixels in each row.
+pub spec fn Finder.width(self) -> Int { @scanner.width }
+
 // Allocates all the memory that the finder will ever use.
 pub fn Finder.new(settings: Settings) -> Finder fails SettingsError {
+  claim if succeeds { result.width() == settings.width and result.row_count == 0 }
+
   settings.check()
 
   // No row has more runs than half its width. The extra place is for an overflow.
@@ -144,6 +149,7 @@ pub fn Finder.finish(edit self) -> edit [Finding] {
 fn Finder.take_row(edit self, row: [u16]) -> Size fails RowError {
   claim fails == (row.size != old @scanner.width or old @row_count == max_side)
   claim if fails { identical(self, old self) } else { @row_count == old @row_count + 1 }
+  claim @width() == (old self).width()
   claim never allocates
   claim terminates
 
@@ -159,7 +165,7 @@ fn Finder.take_row(edit self, row: [u16]) -> Size fails RowError {
 }
 
 fn Finder.end_picture(edit self) -> Size {
-  claim @row_count == 0
+  claim @row_count == 0 and @width() == (old self).width()
   claim never allocates
   claim terminates
 
