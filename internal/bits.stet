@@ -1,6 +1,9 @@
 // A row with one bit for each pixel.
 
+part set_bits, proofs/bits
+
 import masks
+import ./rising { is_rising, splits_at }
 
 // A block's bits make a word, and a group's make the widest vector.
 pub const block_size = 64
@@ -14,34 +17,137 @@ pub type Group = [u64; group_blocks]
 
 // The bits are kept in bytes, so that a word can be read from any column. There's a whole number of
 // groups, with a block of zeros on either side.
-pub type BitRow { bytes: List<u8> } where bytes.size <= (1 << 27) + 16
+pub type BitRow { bytes: List<u8> }
+  where bytes.size <= (1 << 27) + 16 and bytes.size % (group_size / 8) == 16
+
+// Whether the bit for column x is set. The claims below describe a row by this alone.
+pub spec fn BitRow.has(self, x: Int) -> Bool { bit_at(@bytes, x + block_size) }
+
+pub spec fn bit_at(bytes: [u8], at: Int) -> Bool {
+  opaque
+
+  0 <= at < 8 * bytes.size and has_bit(bytes[at / 8], at % 8)
+}
+
+// The number of columns in its groups.
+pub spec fn BitRow.columns(self) -> Int { 8 * @bytes.size - 2 * block_size }
+
+pub spec fn BitRow.is_within(self, width: Int) -> Bool {
+  every x: Int {
+    if @has(x) { 0 <= x < width }
+  }
+}
+
+// Whether a word holds the bits from column `at` on.
+pub spec fn BitRow.has_word(self, at: Int, word: u64) -> Bool {
+  every k in 0..64 { has_bit(word, k) == @has(at + k) }
+}
+
+pub spec fn BitRow.starts_run(self, x: Int) -> Bool { @has(x) and not @has(x - 1) }
+
+// The number of runs that start before column x.
+pub spec fn BitRow.runs_before(self, x: Int) -> Int {
+  claim result >= 0
+
+  if x <= 0 { 0 } else { @runs_before(x - 1) + Int(@starts_run(x - 1)) }
+}
 
 pub inline fn BitRow.size(self) -> Size { @bytes.size }
 
 pub fn BitRow.new(width: Size) -> BitRow {
+  require width <= 1 << 30
+  claim result.size() == width.round_up(group_size) / 8 + 16
+  claim every x: Int { not result.has(x) }
+
   BitRow { bytes: List.filled((width.round_up(group_size) + 2 * block_size) / 8, u8(0)) }
 }
 
 pub inline fn BitRow.group_count(self) -> Size { @bytes.size / (group_size / 8) }
 
-pub inline fn BitRow.block(self, block: Int) -> u64 { @bytes.load_le64(8 * (block + 1)) }
+pub inline fn BitRow.block(self, block: Int) -> u64 {
+  proved require -1 <= block <= @columns() / block_size
+  claim @has_word(block * block_size, result)
+
+  proof load_has_bits(@bytes, 8 * (block + 1))
+  @bytes.load_le64(8 * (block + 1))
+}
 
 pub inline fn BitRow.set_block(edit self, block: Size, bits: u64) {
-  @bytes.store_le64(8 * (block + 1), bits)
+  spec at = block * block_size
+
+  proved require at < @columns()
+  claim @size() == (old self).size()
+  claim every x: Int {
+    @has(x) == if at <= x < at + block_size { has_bit(bits, x - at) } else { (old self).has(x) }
+  }
+
+  store_word(edit @bytes, 8 * (block + 1), bits)
+}
+
+inline fn store_word(edit bytes: [u8], at: Int, word: u64) {
+  proved require 0 <= at <= bytes.size - 8
+  claim every i in 0..8 * bytes.size {
+    bit_at(bytes, i)
+      == if 8 * at <= i < 8 * at + 64 { has_bit(word, i - 8 * at) } else { bit_at(old bytes, i) }
+  }
+
+  bytes.store_le64(at, word)
+  prove bytes.load_le64(at) == word
+  proof load_has_bits(bytes, at)
+}
+
+pub inline fn store_half_word(edit bytes: [u8], at: Int, word: u32) {
+  proved require 0 <= at <= bytes.size - 4
+  claim every i in 0..8 * bytes.size {
+    bit_at(bytes, i)
+      == if 8 * at <= i < 8 * at + 32 { has_bit(word, i - 8 * at) } else { bit_at(old bytes, i) }
+  }
+
+  bytes.store_le32(at, word)
+  prove bytes.load_le32(at) == word
+  prove every i in 8 * at..8 * at + 32 { bit_at(bytes, i) == has_bit(word, i - 8 * at) } by {
+    half_load_has_bit(bytes, at, i / 8 - at, i % 8)
+  }
 }
 
 // Returns a group's blocks, or with an offset of -1 or 1, the block before or after each of them.
 pub inline fn BitRow.blocks(self, group: Size, offset: Int) -> Group {
+  proved require group * group_size < @columns(), -1 <= offset <= 1
+  claim every k in 0..group_blocks {
+    @has_word(group * group_size + (k + offset) * block_size, result[k])
+  }
+
   at = group * (group_size / 8)
   bytes = @bytes[at..at + group_size / 8 + 16]
   var bits = [u64(0); group_blocks]
   for k in 0..group_blocks { bits[k] = bytes.load_le64(8 * (k + 1 + offset)) }
+  prove every k in 0..group_blocks {
+    @has_word(group * group_size + (k + offset) * block_size, bits[k])
+  } by {
+    prove bits[k] == @bytes.load_le64(at + 8 * (k + 1 + offset))
+    load_has_bits(@bytes, at + 8 * (k + 1 + offset))
+  }
+
   bits
 }
 
 pub inline fn BitRow.set_blocks(edit self, group: Size, bits: Group) {
+  spec at = group * group_size
+
+  proved require at < @columns()
+  claim @size() == (old self).size()
+  claim every x in at..at + group_size { @has(x) == has_bit(bits[(x - at) / 64], x % 64) }
+  claim every x: Int { at <= x < at + group_size or @has(x) == (old self).has(x) }
+
+  spec before = self
   edit bytes = @bytes_of(group)
-  for k in 0..group_blocks { bytes.store_le64(8 * k, bits[k]) }
+  for k in 0..group_blocks {
+    invariant every i in 0..64 * k { bit_at(bytes, i) == has_bit(bits[i / 64], i % 64) }
+
+    store_word(edit bytes, 8 * k, bits[k])
+  }
+
+  prove every x in at..at + group_size { @has(x) == bit_at(@bytes_of(group), x - at) }
 }
 
 pub inline fn BitRow.bytes_of(self, group: Size) -> edit [u8] {
@@ -63,44 +169,130 @@ pub inline fn Around.neighbors(self, k: Size) -> (u64, u64, u64) {
 }
 
 // These give each pixel of a block its left or right neighbor's bit.
-pub inline fn from_left(before: u64, block: u64) -> u64 { (block <<% 1) | (before >> 63) }
-pub inline fn from_right(block: u64, after: u64) -> u64 { (block >> 1) | (after <<% 63) }
+pub inline fn from_left(before: u64, block: u64) -> u64 {
+  claim every k in 0..64 {
+    has_bit(result, k) == if k == 0 { has_bit(before, 63) } else { has_bit(block, k - 1) }
+  }
+
+  (block <<% 1) | (before >> 63)
+}
+
+pub inline fn from_right(block: u64, after: u64) -> u64 {
+  claim every k in 0..64 {
+    has_bit(result, k) == if k == 63 { has_bit(after, 0) } else { has_bit(block, k + 1) }
+  }
+
+  (block >> 1) | (after <<% 63)
+}
 
 // Clears the bits that `other` lacks. It returns a bound on the number of runs that are left, in
 // which a run counts once for each block that it's in.
 pub inline fn BitRow.keep_only(edit self, other: BitRow) -> Size {
   require other.size() == @size()
+  proved require @is_within(@columns())
+  claim @size() == (old self).size()
+  claim every x: Int { @has(x) == ((old self).has(x) and other.has(x)) }
+  claim result >= @runs_before(@columns())
+  claim if result == 0 { @is_within(0) }
 
   var pieces: Size = 0
   for block in 0..@bytes.size / 8 - 2 {
+    invariant pieces <= block * block_size
+    invariant every x: Int {
+      @has(x) == ((old self).has(x) and (x >= block * block_size or other.has(x)))
+    }
+
+    invariant pieces >= @runs_before(block * block_size)
+    invariant if pieces == 0 {
+      every x in 0..block * block_size { not @has(x) }
+    }
+
+    spec before = self
     bits = @block(block) & other.block(block)
     @set_block(block, bits)
-    pieces += (bits & ~(bits <<% 1)).count_ones()
+    firsts = bits & ~(bits <<% 1)
+    pieces += firsts.count_ones()
+    proof {
+      prove if firsts.count_ones() == 0 { bits == 0 } by bits
+      same_bits_same_runs(self, before, block * block_size)
+      prove every k in 0..64 {
+        has_bit(firsts, k) == (has_bit(bits, k) and not has_bit(bits, k - 1))
+      }
+
+      marks_bound_runs(self, block * block_size, firsts, 64)
+      ones_are_counted(firsts)
+    }
   }
 
   pieces
 }
 
 // Returns the bits from column x on, which can be -1. Only the lowest `window_size` are reliable.
-pub inline fn BitRow.window(self, x: Int) -> u64 { @bytes.load_le64((x >> 3) + 8) >> (x & 7) }
+pub inline fn BitRow.window(self, x: Int) -> u64 {
+  proved require -1 <= x < @columns()
+  claim every k in 0..window_size { has_bit(result, k) == @has(x + k) }
 
-pub inline fn BitRow.set(edit self, x: Size) { @bytes[x / 8 + 8] |= u8(1) << (x % 8) }
+  proof load_has_bits(@bytes, (x >> 3) + 8)
+  @bytes.load_le64((x >> 3) + 8) >> (x & 7)
+}
 
-pub inline fn BitRow.clear(edit self, x: Size) { @bytes[x / 8 + 8] &= ~(u8(1) << (x % 8)) }
+pub inline fn BitRow.set(edit self, x: Size) {
+  proved require x < @columns()
+  claim @size() == (old self).size()
+  claim every other: Int { @has(other) == (other == x or (old self).has(other)) }
 
-pub fn BitRow.clear_all(edit self) { @bytes.fill(0) }
+  @bytes[x / 8 + 8] |= u8(1) << (x % 8)
+}
+
+pub inline fn BitRow.clear(edit self, x: Size) {
+  proved require x < @columns()
+  claim @size() == (old self).size()
+  claim every other: Int { @has(other) == (other != x and (old self).has(other)) }
+
+  @bytes[x / 8 + 8] &= ~(u8(1) << (x % 8))
+}
+
+pub fn BitRow.clear_all(edit self) {
+  claim @size() == (old self).size()
+  claim @is_within(0)
+
+  @bytes.fill(0)
+}
 
 // Sets the bits from `start` up to but not including `end`.
 pub fn BitRow.set_range(edit self, start: Size, end: Size) {
+  proved require start < end <= @columns()
+  claim @size() == (old self).size()
+  claim every x: Int { @has(x) == (start <= x < end or (old self).has(x)) }
+
   for block in start / block_size..end.ceil_div(block_size) {
+    invariant every x: Int {
+      @has(x) == (start <= x < min(end, block * block_size) or (old self).has(x))
+    }
+
     @set_block(block, @block(block) | columns_in(block, start, end))
   }
 }
 
 // Says whether any bit is set from `start`, which can be -1, up to but not including `end`.
 pub fn BitRow.has_any(self, start: Int, end: Size) -> Bool {
+  proved require -1 <= start < end <= @columns() + 1
+  claim result == any x in start..end { @has(x) }
+  proved require not @has(-1)
+
   for block in max(start, 0) / block_size..end.ceil_div(block_size) {
-    if @block(block) & columns_in(block, start, end) != 0 { return true }
+    invariant every x in start..min(end, block * block_size) { not @has(x) }
+
+    found = @block(block) & columns_in(block, start, end)
+    prove every x in block * block_size..(block + 1) * block_size {
+      has_bit(found, x - block * block_size) == (start <= x < end and @has(x))
+    }
+
+    if found != 0 {
+      spec first = block * block_size + masks.first_set_bit(found)
+      prove start <= first < end and @has(first)
+      return true
+    }
   }
 
   false
@@ -108,16 +300,42 @@ pub fn BitRow.has_any(self, start: Int, end: Size) -> Bool {
 
 // Returns a block's bits for those columns, of which it must have at least one.
 fn columns_in(block: Size, start: Int, end: Int) -> u64 {
+  proved require -1 <= start < (block + 1) * block_size, block * block_size < end
+  claim every k in 0..64 {
+    has_bit(result, k) == (start <= block * block_size + k < end)
+  }
+
   (at, all) = (block * block_size, u64.max_value())
   (all <<% max(start - at, 0)) & (all >> max(at + block_size - end, 0))
 }
 
 // Returns the first column after x whose bit is clear. The bit at x must be set.
 pub fn BitRow.run_end(self, x: Size) -> Size {
+  proved require @has(x), @is_within(@columns())
+  claim x < result <= @columns() and not @has(result)
+  claim every lit in x..result { @has(lit) }
+
   var block = x / block_size, gaps = ~@block(block) & (u64.max_value() <<% (x % block_size))
   while gaps == 0 {
+    invariant x / block_size <= block <= @columns() / block_size
+    invariant every lit in x..block * block_size { @has(lit) }
+    invariant every k in 0..64 {
+      has_bit(gaps, k) == (block * block_size + k >= x and not @has(block * block_size + k))
+    }
+
+    prove every lit in max(x, block * block_size)..(block + 1) * block_size { @has(lit) } by {
+      prove not has_bit(gaps, lit - block * block_size)
+    }
+
+    prove @has(block * block_size + 63)
     block += 1
     gaps = ~@block(block)
+  }
+
+  prove every lit in max(x, block * block_size)..block * block_size + masks.first_set_bit(gaps) {
+    @has(lit)
+  } by {
+    prove not has_bit(gaps, lit - block * block_size)
   }
 
   block * block_size + masks.first_set_bit(gaps)
@@ -125,13 +343,25 @@ pub fn BitRow.run_end(self, x: Size) -> Size {
 
 // Returns the column where a run starts, given how many come before it, if the row has that run.
 pub inline fn BitRow.run_start(self, run: Size) -> Size? {
+  claim if result is some(x) { x < @columns() and @starts_run(x) and @runs_before(x) == run }
+  claim if result is none { @runs_before(@columns()) <= run }
+
   var to_skip = run
   for block in 0..@group_count() * group_blocks {
+    invariant 0 <= to_skip and to_skip == run - @runs_before(block * block_size)
+
     here = @block(block)
-    var starts = here & ~((here <<% 1) | (@block(block - 1) >> 63))
+    starts = here & ~from_left(@block(block - 1), here)
+    proof {
+      prove every k in 0..64 { has_bit(starts, k) == @starts_run(block * block_size + k) }
+      marks_count_runs(self, block * block_size, starts, 64)
+      ones_are_counted(starts)
+    }
+
     if starts.count_ones() > to_skip {
-      for _ in 0..to_skip { starts = masks.clear_first_set_bit(starts) }
-      return block * block_size + masks.first_set_bit(starts)
+      k = set_bit_after(starts, to_skip)
+      proof marks_count_runs(self, block * block_size, starts, k)
+      return block * block_size + k
     }
 
     to_skip -= starts.count_ones()
@@ -140,45 +370,22 @@ pub inline fn BitRow.run_start(self, run: Size) -> Size? {
   none
 }
 
-// The blocks that one word can have a bit for.
-const section_blocks = 64
-const section_groups = section_blocks / group_blocks
+// Returns the position of the set bit that has `skipped` others below it.
+inline fn set_bit_after(word: u64, skipped: Size) -> Size {
+  proved require skipped < ones_below(word, 64)
+  claim has_bit(word, result) and ones_below(word, result) == skipped
 
-type SectionBlock = Int where 0 <= it <= section_blocks
+  var rest = word
+  spec var from = 0
+  for done in 0..skipped {
+    invariant 0 <= from <= 64 and ones_below(word, from) == done
+    invariant every k in 0..64 { has_bit(rest, k) == (k >= from and has_bit(word, k)) }
 
-// Visits the column of each set bit, from left to right.
-pub inline fn BitRow.each_set(self, visit: fn(Size)) {
-  // The last of these stays 0, and is what comes after a section's last busy block.
-  var section = [u64(0); section_blocks + 1]
-  for first_group in 0..@group_count() by section_groups {
-    invariant section[section_blocks] == 0
-
-    var busy: u64 = 0
-    for group in 0..min(@group_count() - first_group, section_groups) {
-      blocks = @blocks(first_group + group, 0)
-      for k in 0..group_blocks { section[group * group_blocks + k] = blocks[k] }
-      var nonzero: u8 = 0
-      for k in 0..group_blocks {
-        nonzero |= if blocks[k] != 0 { u8(1) << k } else { 0 }
-      }
-
-      busy |= u64(nonzero) << (group * group_blocks)
-    }
-
-    // One loop visits every bit, since a loop for each block would end unpredictably. It reads the
-    // next busy block on every pass, whether or not it moves on to it.
-    var block: SectionBlock = masks.first_set_bit(busy), bits = section[block]
-    busy = masks.clear_first_set_bit(busy)
-    while bits != 0 {
-      decreases (busy, bits)
-
-      x = first_group * group_size + block * block_size + masks.first_set_bit(bits)
-      (rest, next) = (masks.clear_first_set_bit(bits), masks.first_set_bit(busy))
-      (next_bits, later) = (section[next], masks.clear_first_set_bit(busy))
-      bits = if rest == 0 { next_bits } else { rest }
-      block = if rest == 0 { next } else { block }
-      busy = if rest == 0 { later } else { busy }
-      visit(x)
-    }
+    proof zeros_add_nothing(word, from, masks.first_set_bit(rest))
+    spec from = masks.first_set_bit(rest) + 1
+    rest = masks.clear_first_set_bit(rest)
   }
+
+  proof zeros_add_nothing(word, from, masks.first_set_bit(rest))
+  masks.first_set_bit(rest)
 }

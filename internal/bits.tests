@@ -62,7 +62,7 @@ test "each set bit is visited in order, across sections" (
 ) {
   flags = flags_of(first, lengths) + List.filled(gap % 9000, false) + flags_of(true, lengths)
   var visited = List<Int>()
-  row_of(flags).each_set(x => visited.push(x))
+  row_of(flags).each_set((count, x) => visited.insert(count, x))
   expect visited == List.filled_by(flags.size, x => x).filter(x => flags[x])
 }
 

@@ -151,11 +151,13 @@ pub simd fn Scanner.settle(edit self) {
 // that aren't bright and are alone. It must be called once for each row that holds anything.
 pub inline fn Scanner.find_runs(edit self, visit: fn(Run)) {
   for group in 0..@middle.group_count() { @choose_runs(group) }
-  @starts.each_set(start => visit(@run_at(start)))
+  @starts.each_set((_, start) => visit(@run_at(start)))
 }
 
 // Visits the column of each tip in the row above that touches one of the runs that were just found.
-pub inline fn Scanner.each_kept_tip(self, visit: fn(Size)) { @kept_tips.each_set(visit) }
+pub inline fn Scanner.each_kept_tip(self, visit: fn(Size)) {
+  @kept_tips.each_set((_, x) => visit(x))
+}
 
 // A tip is never within two columns of a block's edge, so all that it affects is in its own block.
 const tip_columns: u64 = 0x3fff_ffff_ffff_fffc

@@ -1,0 +1,119 @@
+// Lemmas that tie a row's bytes and words to its columns.
+
+part of bits
+
+proof fn load_has_bits(bytes: [u8], at: Int) {
+  require 0 <= at, at + 8 <= bytes.size
+  claim every k in 0..64 { has_bit(bytes.load_le64(at), k) == bit_at(bytes, 8 * at + k) }
+
+  prove every k in 0..64 { has_bit(bytes.load_le64(at), k) == bit_at(bytes, 8 * at + k) } by {
+    load_has_bit(bytes, at, k / 8, k % 8)
+  }
+}
+
+proof fn load_has_bit(bytes: [u8], at: Int, byte: Int, k: Int) {
+  require 0 <= at, at + 8 <= bytes.size, 0 <= byte < 8, 0 <= k < 8
+  claim has_bit(bytes.load_le64(at), 8 * byte + k) == bit_at(bytes, 8 * (at + byte) + k)
+
+  prove has_bit(bytes.load_le64(at), 8 * byte + k) == has_bit(bytes[at + byte], k) by { cases byte }
+
+  unfold bit_at(bytes, 8 * (at + byte) + k)
+}
+
+proof fn half_load_has_bit(bytes: [u8], at: Int, byte: Int, k: Int) {
+  require 0 <= at, at + 4 <= bytes.size, 0 <= byte < 4, 0 <= k < 8
+  claim has_bit(bytes.load_le32(at), 8 * byte + k) == bit_at(bytes, 8 * (at + byte) + k)
+
+  prove has_bit(bytes.load_le32(at), 8 * byte + k) == has_bit(bytes[at + byte], k) by { cases byte }
+
+  unfold bit_at(bytes, 8 * (at + byte) + k)
+}
+
+// How many of a word's lowest n bits are set.
+spec fn ones_below(word: u64, n: Int) -> Int {
+  claim result >= 0
+
+  if n <= 0 { 0 } else { ones_below(word, n - 1) + Int(has_bit(word, n - 1)) }
+}
+
+proof fn ones_are_counted(word: u64) {
+  claim ones_below(word, 64) == word.count_ones()
+
+  prove every n in 0..64 {
+    ones_below(word, n) + (word >> n).count_ones() == word.count_ones()
+  } by {
+    ones_split(word, n)
+  }
+
+  prove (word >> 63).count_ones() == Int(has_bit(word, 63))
+}
+
+proof fn ones_split(word: u64, n: Int) {
+  require 0 <= n < 64
+  decreases n
+  claim ones_below(word, n) + (word >> n).count_ones() == word.count_ones()
+
+  if n > 0 {
+    ones_split(word, n - 1)
+    shift_drops_a_bit(word, n - 1)
+  }
+}
+
+proof fn shift_drops_a_bit(word: u64, k: Int) {
+  require 0 <= k < 63
+  claim (word >> k).count_ones() == (word >> (k + 1)).count_ones() + Int(has_bit(word, k))
+}
+
+proof fn zeros_add_nothing(word: u64, from: Int, to: Int) {
+  require 0 <= from <= to, every k in from..to { not has_bit(word, k) }
+  decreases to - from
+  claim ones_below(word, to) == ones_below(word, from)
+
+  if from < to { zeros_add_nothing(word, from, to - 1) }
+}
+
+// A word that marks at least the starts of the runs from `at` on counts at least those runs.
+proof fn marks_bound_runs(row: BitRow, at: Int, marks: u64, n: Int) {
+  require 0 <= at, 0 <= n <= 64
+  require every k in 0..n {
+    if row.starts_run(at + k) { has_bit(marks, k) }
+  }
+
+  decreases n
+  claim row.runs_before(at + n) <= row.runs_before(at) + ones_below(marks, n)
+
+  if n > 0 { marks_bound_runs(row, at, marks, n - 1) }
+}
+
+proof fn marks_count_runs(row: BitRow, at: Int, marks: u64, n: Int) {
+  require 0 <= at, 0 <= n <= 64
+  require every k in 0..n { has_bit(marks, k) == row.starts_run(at + k) }
+  decreases n
+  claim row.runs_before(at + n) == row.runs_before(at) + ones_below(marks, n)
+
+  if n > 0 { marks_count_runs(row, at, marks, n - 1) }
+}
+
+pub proof fn same_bits_same_runs(a: BitRow, b: BitRow, end: Int) {
+  require every x in -1..end { a.has(x) == b.has(x) }
+  decreases max(end, 0)
+  claim a.runs_before(end) == b.runs_before(end)
+
+  if end > 0 { same_bits_same_runs(a, b, end - 1) }
+}
+
+pub proof fn no_start_no_run(row: BitRow, from: Int, to: Int) {
+  require 0 <= from <= to, every x in from..to { not row.starts_run(x) }
+  decreases to - from
+  claim row.runs_before(to) == row.runs_before(from)
+
+  if from < to { no_start_no_run(row, from, to - 1) }
+}
+
+pub proof fn runs_only_grow(row: BitRow, from: Int, to: Int) {
+  require from <= to
+  decreases to - from
+  claim row.runs_before(from) <= row.runs_before(to)
+
+  if from < to { runs_only_grow(row, from, to - 1) }
+}

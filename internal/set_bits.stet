@@ -1,0 +1,170 @@
+// Visits the set bits of a row, a section of 4,096 columns at a time.
+
+part of bits
+
+// The blocks that one word can have a bit for.
+const section_blocks = 64
+const section_groups = section_blocks / group_blocks
+const section_size = section_blocks * block_size
+
+type SectionBlock = Int where 0 <= it <= section_blocks
+
+// The columns of the set bits, from left to right.
+pub spec fn BitRow.set_columns(self) -> [Int] {
+  opaque
+
+  claim is_rising(result)
+  claim every x in result { 0 <= x < @columns() and @has(x) }
+  claim every x in 0..@columns() {
+    if @has(x) { result.has(x) }
+  }
+
+  range_list(0, @columns()).filter(x => @has(x))
+}
+
+// Visits each of `set_columns` in turn, with the number of them that came before it.
+pub inline fn BitRow.each_set(self, visit: fn(Size, Size)) {
+  // The last of these stays 0, and is what comes after a section's last busy block.
+  var section: Section = [0; section_blocks + 1], count: Size = 0
+  spec all = @set_columns()
+  spec var from = 0
+  for part in 0..@group_count().ceil_div(section_groups) {
+    invariant section[section_blocks] == 0
+    invariant from == part * section_size and count <= from and splits_at(all, count, from)
+
+    at = part * section_size
+    busy = @read_section(part * section_groups, edit section)
+
+    // One loop visits every bit, since a loop for each block would end unpredictably.
+    var cursor = Cursor.new(section, busy)
+    while cursor.bits != 0 {
+      invariant cursor.is_valid(section) and at <= from <= at + section_size
+      invariant every x in at..at + section_size {
+        cursor.has(section, x - at) == (from <= x < @columns() and @has(x))
+      }
+
+      invariant count <= from and splits_at(all, count, from)
+      decreases (cursor.busy, cursor.bits)
+
+      x = at + cursor.column()
+      cursor = cursor.next(section)
+      prove from <= x < @columns() and @has(x)
+      prove every skipped in from..x { not @has(skipped) }
+      proof rising.next_is(all, count, from, x)
+      spec from = x + 1
+      visit(count, x)
+      count += 1
+    }
+
+    prove every x in 0..section_size { not cursor.has(section, x) }
+    prove every x in from..min(at + section_size, @columns()) { not @has(x) }
+    proof rising.none_between(all, count, from, at + section_size)
+    spec from = at + section_size
+  }
+
+  prove count == all.size
+}
+
+type Section = [u64; section_blocks + 1]
+
+// Copies a section's blocks, and returns a bit for each one that's busy, which means that it isn't
+// 0. Past the row's end, the blocks are leftovers and none is busy.
+inline fn BitRow.read_section(self, first_group: Size, edit section: Section) -> u64 {
+  spec at = first_group * group_size
+
+  proved require at < @columns()
+  claim section[section_blocks] == (old section)[section_blocks]
+  claim every k in 0..64 {
+    if has_bit(result, k) { section[k] != 0 }
+  }
+
+  claim every x in at..at + section_size {
+    (x < @columns() and @has(x)) == is_waiting(section, result, x - at)
+  }
+
+  var busy: u64 = 0
+  for group in 0..min(@group_count() - first_group, section_groups) {
+    invariant section[section_blocks] == (old section)[section_blocks]
+    invariant every k in 0..64 {
+      has_bit(busy, k) == (k < group * group_blocks and section[k] != 0)
+    }
+
+    invariant every k in 0..group * group_blocks { @has_word(at + k * block_size, section[k]) }
+
+    blocks = @blocks(first_group + group, 0)
+    for k in 0..group_blocks { section[group * group_blocks + k] = blocks[k] }
+    busy |= u64(nonzero(blocks)) << (group * group_blocks)
+  }
+
+  busy
+}
+
+inline fn nonzero(blocks: Group) -> u8 {
+  claim every k in 0..group_blocks { has_bit(result, k) == (blocks[k] != 0) }
+
+  var bits: u8 = 0
+  for k in 0..group_blocks {
+    bits |= if blocks[k] != 0 { u8(1) << k } else { 0 }
+  }
+
+  bits
+}
+
+// Whether column x of a section is set, in one of the blocks that `busy` has a bit for.
+spec fn is_waiting(section: Section, busy: u64, x: Int) -> Bool {
+  opaque
+
+  0 <= x < section_size and has_bit(busy, x / 64) and has_bit(section[x / 64], x % 64)
+}
+
+// What's left to visit of a section: some bits of one block, and the busy blocks after it.
+data Cursor { block: SectionBlock, bits: u64, busy: u64 }
+
+spec fn Cursor.has(self, section: Section, x: Int) -> Bool {
+  opaque
+
+  has_bit(@bits, x - @block * block_size) or is_waiting(section, @busy, x)
+}
+
+spec fn Cursor.is_valid(self, section: Section) -> Bool {
+  opaque
+
+  section[section_blocks] == 0
+    and (if @bits == 0 { @busy == 0 } else { @block < section_blocks })
+    and every k in 0..64 {
+      if has_bit(@busy, k) { k > @block and section[k] != 0 }
+    }
+}
+
+inline fn Cursor.new(section: Section, busy: u64) -> Cursor {
+  proved require section[section_blocks] == 0
+  proved require every k in 0..64 {
+    if has_bit(busy, k) { section[k] != 0 }
+  }
+
+  claim result.is_valid(section)
+  claim every x in 0..section_size { result.has(section, x) == is_waiting(section, busy, x) }
+
+  block = masks.first_set_bit(busy)
+  Cursor { block, bits: section[block], busy: masks.clear_first_set_bit(busy) }
+}
+
+inline fn Cursor.column(self) -> Size { @block * block_size + masks.first_set_bit(@bits) }
+
+// This reads the next busy block whether or not it moves on to it, so that it needs no branch.
+inline fn Cursor.next(self, section: Section) -> Cursor {
+  proved require @is_valid(section), @bits != 0
+  claim result.is_valid(section)
+  claim @column() < section_size and @has(section, @column())
+  claim every x in 0..@column() { not @has(section, x) }
+  claim every x in 0..section_size {
+    result.has(section, x) == (@has(section, x) and x != @column())
+  }
+
+  (rest, later) = (masks.clear_first_set_bit(@bits), Cursor.new(section, @busy))
+  Cursor {
+    block: if rest == 0 { later.block } else { @block },
+    bits: if rest == 0 { later.bits } else { rest },
+    busy: if rest == 0 { later.busy } else { @busy },
+  }
+}
