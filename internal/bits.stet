@@ -236,14 +236,6 @@ pub inline fn BitRow.window(self, x: Int) -> u64 {
   @bytes.load_le64((x >> 3) + 8) >> (x & 7)
 }
 
-pub inline fn BitRow.set(edit self, x: Size) {
-  proved require x < @columns()
-  claim @size() == (old self).size()
-  claim every other: Int { @has(other) == (other == x or (old self).has(other)) }
-
-  @bytes[x / 8 + 8] |= u8(1) << (x % 8)
-}
-
 pub inline fn BitRow.clear(edit self, x: Size) {
   proved require x < @columns()
   claim @size() == (old self).size()

@@ -10,7 +10,7 @@ fn flags_of(first: Bool, lengths: [Length]) -> List<Bool> {
 fn row_of(flags: [Bool]) -> BitRow {
   var row = BitRow.new(flags.size)
   for x, is_set in flags {
-    if is_set { row.set(x) }
+    if is_set { row.set_range(x, x + 1) }
   }
 
   row

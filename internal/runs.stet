@@ -8,9 +8,13 @@
 // more row. That's a single faint pixel with nothing above it, and just one pixel below. If that
 // one's run is listed, the tip is then given by itself, and otherwise both are left out.
 
+part listing, proofs/runs
+
 import masks
-import ./bits { BitRow, from_left, from_right, group_blocks, group_size, window_size }
+import ./bits { BitRow, bit_at, from_left, from_right, group_blocks, group_size, window_size }
 import ./blob { max_side }
+import ./picture { Mark, Picture, fitted }
+import ./shortcuts { is_tip }
 import ./read_ahead { line_size }
 
 pub type Width = Int where 1 <= it <= max_side
@@ -27,7 +31,7 @@ pub type Scanner {
   pub readonly width: Width,
   faint: u16,
   bright: u16,
-  max_runs: Size,
+  pub readonly max_runs: Size,
   good_columns: BitRow,
   // The lit pixels of three rows. `below` is the newest, and it's `middle` whose runs are listed.
   above: BitRow,
@@ -44,8 +48,11 @@ pub type Scanner {
   tips: BitRow,
   // The tips of the row above that touch a listed run.
   kept_tips: BitRow,
+  // Every row that has been settled.
+  pub readonly seen: ProofOnly<Picture> = proof_only(Picture {}),
 }
-  where above.size() == good_columns.size()
+  where good_columns.size() == width.round_up(group_size) / 8 + 16
+    and above.size() == good_columns.size()
     and middle.size() == good_columns.size()
     and below.size() == good_columns.size()
     and bright_middle.size() == good_columns.size()
@@ -54,6 +61,22 @@ pub type Scanner {
     and tips.size() == good_columns.size()
     and kept_tips.size() == good_columns.size()
 
+// What a pixel of this value counts as in column x, unless it's a bad pixel.
+pub spec fn Scanner.mark_for(self, x: Int, value: u16) -> Mark {
+  mark_of(@good_columns.has(x) and value >= @faint, value >= @bright)
+}
+
+// What the newest row has in column x, until it's settled.
+pub spec fn Scanner.newest_at(self, x: Int) -> Mark {
+  mark_of(@good_columns.has(x) and @below.has(x), @bright_below.has(x))
+}
+
+pub spec fn Scanner.newest(self) -> [Mark] { range_list(0, @width).map(x => @newest_at(x)) }
+
+pub spec fn mark_of(is_lit: Bool, is_bright: Bool) -> Mark {
+  if not is_lit { :dark } else if is_bright { :bright } else { :faint }
+}
+
 pub fn Scanner.new(
   width: Width,
   faint: u16,
@@ -61,11 +84,24 @@ pub fn Scanner.new(
   max_runs: Size,
   bad_columns: [Int] = [],
 ) -> Scanner {
-  require faint <= bright
+  proved require every x in bad_columns { 0 <= x < width }
+  claim result.width == width and result.max_runs == max_runs
+  claim result.is_resting() and result.seen == Picture {}
+  claim every x in 0..width {
+    every value: u16 {
+      result.mark_for(x, value)
+        == mark_of(not bad_columns.has(x) and value >= faint, value >= bright)
+    }
+  }
 
   var good_columns = BitRow.new(width)
   good_columns.set_range(0, width)
-  for x in bad_columns { good_columns.clear(x) }
+  for done, bad in bad_columns {
+    invariant every x in 0..width { good_columns.has(x) == not bad_columns[..done].has(x) }
+
+    good_columns.clear(bad)
+  }
+
   Scanner {
     width,
     faint,
@@ -93,10 +129,15 @@ inline fn Scanner.move_down(edit self) {
 // Takes the next row, and marks its lit and bright pixels.
 pub simd fn Scanner.mark(edit self, row: [u16]) {
   require row.size == @width
+  proved require @is_resting()
+  claim @is_marking()
+  claim every x, value in row { @newest_at(x) == @mark_for(x, value) }
 
   @move_down()
   whole_groups = row.size / group_size
   for group in 0..whole_groups {
+    invariant @is_marked_up_to(row, group * group_size)
+
     @mark_group(group, row[group * group_size..(group + 1) * group_size], group_size / line_size)
   }
 
@@ -108,27 +149,74 @@ pub simd fn Scanner.mark(edit self, row: [u16]) {
 
 // The number of lines is passed in so that, for a whole group, the loop is unrolled.
 inline fn Scanner.mark_group(edit self, group: Size, pixels: [u16], lines: Size) {
+  spec from = group * group_size
+  spec to = from + lines * line_size
+
+  proved require from < @width, pixels.size <= group_size, lines == pixels.size.ceil_div(line_size)
+  claim every x: Int {
+    @below.has(x)
+      == if from <= x < to { reaches(pixels, x - from, @faint) } else { (old @below).has(x) }
+  }
+
+  claim every x: Int {
+    @bright_below.has(x)
+      == if from <= x < to {
+        reaches(pixels, x - from, @bright)
+      } else {
+        (old @bright_below).has(x)
+      }
+  }
+
   (faint, bright, width) = (@faint, @bright, @width)
   edit lit = @below.bytes_of(group)
   edit brights = @bright_below.bytes_of(group)
+  spec (old_lit, old_brights) = (lit, brights)
   for line in 0..lines {
+    invariant every i in 0..group_size {
+      bit_at(lit, i)
+        == if i < line * line_size { reaches(pixels, i, faint) } else { bit_at(old_lit, i) }
+    }
+
+    invariant every i in 0..group_size {
+      bit_at(brights, i)
+        == if i < line * line_size { reaches(pixels, i, bright) } else { bit_at(old_brights, i) }
+    }
+
     at = line * line_size
     pixels.prefetch(width + at)  // See read_ahead.stet.
     (lit_bits, bright_bits) = at_least(pixels, at, faint, bright)
-    lit.store_le32(at / 8, lit_bits)
-    brights.store_le32(at / 8, bright_bits)
+    bits.store_half_word(edit lit, at / 8, lit_bits)
+    bits.store_half_word(edit brights, at / 8, bright_bits)
   }
+
+  proof bits.one_group_changed(old @below, @below, group)
+  proof bits.one_group_changed(old @bright_below, @bright_below, group)
+}
+
+spec fn reaches(pixels: [u16], x: Int, threshold: u16) -> Bool {
+  0 <= x < pixels.size and pixels[x] >= threshold
 }
 
 // Takes a row with nothing lit, as if it came after the picture's last.
 pub fn Scanner.mark_dark_row(edit self) {
+  proved require @is_resting(), @seen.height() <= max_side
+  claim @is_settled() and @ends_dark() and @seen == (old @seen).with_row([])
+
   @move_down()
   @below.clear_all()
+  spec marking = self
+  @seen = proof_only(@seen.with_row([]))
+  proof bits.no_start_no_run(@below, 0, @below.columns())
+  proof upper_rows_stay(marking, self)
 }
 
 // Makes a pixel of the newest row dark, whatever its value.
 pub inline fn Scanner.exclude(edit self, x: Size) {
   require x < @width
+  claim if (old self).is_marking() { @is_marking() }
+  claim every other in 0..@width {
+    @newest_at(other) == if other == x { Mark.dark } else { (old self).newest_at(other) }
+  }
 
   @below.clear(x)
 }
@@ -136,90 +224,42 @@ pub inline fn Scanner.exclude(edit self, x: Size) {
 // Darkens the newest row's bad columns, and gives up the rest of the row if it has too many runs.
 // Its bad pixels must be out by now.
 pub simd fn Scanner.settle(edit self) {
+  spec row = fitted((old self).newest(), old @max_runs)
+
+  proved require @is_marking(), @seen.height() < max_side
+  claim @is_settled() and @seen == (old @seen).with_row(row)
+
+  @fit_newest()
+  @seen = proof_only(@seen.with_row(row))
+  proof upper_rows_stay(old self, self)
+}
+
+inline fn Scanner.fit_newest(edit self) {
+  spec marks = (old self).newest()
+
+  proved require @below.is_within(@width), @below_holds is :nothing
+  claim @has_newest(fitted(marks, @max_runs))
+
   most_runs = @below.keep_only(@good_columns)
+  proof fitted_by_bits(marks, @below, @max_runs)
   if most_runs > 0 { @below_holds = :runs }
   if most_runs <= @max_runs { return }
 
   // The overflow counts as bright, so that it's listed even if it's a single pixel.
   start = @below.run_start(@max_runs) else return
+  spec whole = @below
   @below.set_range(start, @width)
-  @bright_below.set(start)
+  @bright_below.set_range(start, @width)
   @below_holds = :runs_and_overflow
+  proof overflow_is_one_run(whole, @below, start, @width)
 }
 
-// Lists the middle row's runs from left to right. It leaves out tips, and runs of one or two pixels
-// that aren't bright and are alone. It must be called once for each row that holds anything.
-pub inline fn Scanner.find_runs(edit self, visit: fn(Run)) {
-  for group in 0..@middle.group_count() { @choose_runs(group) }
-  @starts.each_set((_, start) => visit(@run_at(start)))
-}
+// Starts a new picture, after a dark row.
+pub inline fn Scanner.forget(edit self) {
+  proved require @is_resting(), @ends_dark()
+  claim @is_resting() and @seen == Picture {}
 
-// Visits the column of each tip in the row above that touches one of the runs that were just found.
-pub inline fn Scanner.each_kept_tip(self, visit: fn(Size)) {
-  @kept_tips.each_set((_, x) => visit(x))
-}
-
-// A tip is never within two columns of a block's edge, so all that it affects is in its own block.
-const tip_columns: u64 = 0x3fff_ffff_ffff_fffc
-
-inline fn Scanner.choose_runs(edit self, group: Size) {
-  (above, middle, below) = (@above.around(group), @middle.around(group), @below.around(group))
-  (bright, tips_above) = (@bright_middle.blocks(group, 0), @tips.blocks(group, 0))
-  var starts = [u64(0); group_blocks], tips = [u64(0); group_blocks]
-  var kept_tips = [u64(0); group_blocks]
-  for k in 0..group_blocks {
-    (left, lit, right) = middle.neighbors(k)
-    (down_left, down, down_right) = below.neighbors(k)
-    up = above.blocks[k] & ~tips_above[k]
-    under_tip = widened(tips_above[k])
-
-    // A pixel is held if it's bright or touches a listed run above, and tied if it's held or
-    // touches a pixel below.
-    held = bright[k] | up | from_left(above.before[k], up) | from_right(up, above.after[k])
-    tied = held | down_left | down | down_right
-    one_below = (down_left ^ down ^ down_right) & ~(down_left & down & down_right)
-    firsts = lit & ~left
-    tips[k] = firsts & ~(right | held | under_tip) & one_below & tip_columns
-
-    // A run of two or more is listed if a tip touches it, or if its second pixel is tied, has a
-    // third or is in the next block.
-    longer = right & (under_tip | from_right(under_tip | tied | right, 1))
-    starts[k] = firsts & (tied | longer) & ~tips[k]
-    kept_tips[k] = tips_above[k] & widened(lit & (tied | left | right))
-  }
-
-  @starts.set_blocks(group, starts)
-  @tips.set_blocks(group, tips)
-  @kept_tips.set_blocks(group, kept_tips)
-}
-
-inline fn widened(block: u64) -> u64 { block | (block <<% 1) | (block >> 1) }
-
-inline fn Scanner.run_at(self, start: Size) -> Run {
-  // The windows begin a column early, since pixels that meet at a corner touch. Adding the run's
-  // first bit starts a carry, which clears the run and stops at its end.
-  lit = @middle.window(start - 1)
-  carried = lit +% 2
-  stop = masks.first_set_bit(carried)
-  if stop >= window_size { return @long_run_at(start) }
-
-  reach = carried ^ (carried - 1)
-  Run {
-    start: i32(start),
-    end: i32(start - 1 + stop),
-    has_bright: @bright_middle.window(start - 1) & lit & reach != 0,
-    continues: @below.window(start - 1) & reach != 0,
-  }
-}
-
-fn Scanner.long_run_at(self, start: Size) -> Run {
-  end = @middle.run_end(start)
-  Run {
-    start: i32(start),
-    end: i32(end),
-    has_bright: @bright_middle.has_any(start, end),
-    continues: @below.has_any(start - 1, end + 1),
-  }
+  @seen = proof_only(Picture {})
 }
 
 // For each threshold, returns a bit for each of the 32 pixels from `at` on, which is set if the

@@ -29,6 +29,18 @@ proof fn half_load_has_bit(bytes: [u8], at: Int, byte: Int, k: Int) {
   unfold bit_at(bytes, 8 * (at + byte) + k)
 }
 
+// Says what a write through `bytes_of` does to the row.
+pub proof fn one_group_changed(before: BitRow, after: BitRow, group: Size) {
+  spec at = group * group_size
+
+  require at < before.columns(), after.size() == before.size()
+  require every i, byte in after.bytes { at / 8 + 8 <= i < at / 8 + 72 or byte == before.bytes[i] }
+
+  claim every x in at..at + group_size { before.has(x) == bit_at(before.bytes_of(group), x - at) }
+  claim every x in at..at + group_size { after.has(x) == bit_at(after.bytes_of(group), x - at) }
+  claim every x: Int { at <= x < at + group_size or after.has(x) == before.has(x) }
+}
+
 // How many of a word's lowest n bits are set.
 spec fn ones_below(word: u64, n: Int) -> Int {
   claim result >= 0

@@ -1,0 +1,76 @@
+// The whole picture, as the claims see it. None of this exists when the program runs.
+
+// A pixel is lit unless it's dark. Once a row has filled the workspace, the rest of it is given up.
+pub type Mark = dark | faint | bright | given_up
+
+pub spec data Picture { rows: List<List<Mark>> = [] }
+
+pub spec fn Picture.height(self) -> Int { @rows.size }
+
+pub spec fn Picture.with_row(self, row: [Mark]) -> Picture {
+  claim result.height() == @height() + 1 and result.extends(self)
+  claim every x: Int { result.at(x, @height()) == mark_in(row, x) }
+
+  Picture { rows: @rows + [row] }
+}
+
+// Whether it has all the rows of an earlier one.
+pub spec fn Picture.extends(self, earlier: Picture) -> Bool {
+  every x: Int {
+    every y: Int {
+      if y < earlier.height() { @at(x, y) == earlier.at(x, y) }
+    }
+  }
+}
+
+// All that's outside the picture is dark.
+pub spec fn Picture.at(self, x: Int, y: Int) -> Mark {
+  opaque
+
+  claim result is :dark or (0 <= x and 0 <= y < @height())
+
+  if 0 <= y < @rows.size { mark_in(@rows[y], x) } else { :dark }
+}
+
+pub spec fn mark_in(row: [Mark], x: Int) -> Mark {
+  if 0 <= x < row.size { row[x] } else { :dark }
+}
+
+pub spec fn Picture.is_lit(self, x: Int, y: Int) -> Bool { @at(x, y) is not :dark }
+
+pub spec fn Picture.is_given_up(self, x: Int, y: Int) -> Bool { @at(x, y) is :given_up }
+
+// A pixel that was given up may have been bright.
+pub spec fn Picture.may_be_bright(self, x: Int, y: Int) -> Bool { @at(x, y) is :bright | :given_up }
+
+// Whether row y is lit in column x or beside it.
+pub spec fn Picture.is_lit_near(self, x: Int, y: Int) -> Bool {
+  @is_lit(x - 1, y) or @is_lit(x, y) or @is_lit(x + 1, y)
+}
+
+// The number of a row's runs that start before column x.
+pub spec fn runs_before(row: [Mark], x: Int) -> Int {
+  if x <= 0 { return 0 }
+  runs_before(row, x - 1) + Int(mark_in(row, x - 1) is not :dark and mark_in(row, x - 2) is :dark)
+}
+
+// The row, given up from the first run that doesn't fit.
+pub spec fn fitted(row: [Mark], max_runs: Int) -> [Mark] {
+  range_list(0, row.size)
+    .map(x => if runs_before(row, x + 1) > max_runs { Mark.given_up } else { row[x] })
+}
+
+// Whether all that row y gives up is one whole run that reaches its end, or else nothing.
+pub spec fn gives_up_last_run(picture: Picture, y: Int, width: Int, overflows: Bool) -> Bool {
+  picture.is_given_up(width - 1, y) == overflows
+    and (every x in 0..width {
+      every before in x - 1..x {
+        if picture.is_given_up(x, y) { picture.at(before, y) is :dark | :given_up }
+      }
+    })
+    and every x in 0..width {
+      every later in x..width {
+        if picture.is_given_up(x, y) { picture.is_given_up(later, y) }
+      }
+    }
+}
