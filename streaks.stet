@@ -185,8 +185,9 @@ inline fn Finder.join(edit self, row: [u16]) -> Size {
 
 simd fn Finder.join_runs(edit self, row: [u16]) -> Size {
   y = RowNumber(@row_count - 1)
-  @scanner.find_runs(run => {
-    read_ahead.fetch(row, @joiner.run_count(), 1)
+  @scanner.choose_runs()
+  @scanner.each_run((listed, run) => {
+    read_ahead.fetch(row, listed, 1)
     @joiner.add(run)
   })
 
@@ -194,7 +195,7 @@ simd fn Finder.join_runs(edit self, row: [u16]) -> Size {
   @joiner.join(y, run => read_ahead.fetch(row, run_count + 2 * run, 2))
 
   var runs_passed: Size = 0
-  @scanner.each_kept_tip(x => @joiner.add_pixel_above(i32(x), y, edit runs_passed))
+  @scanner.each_kept_tip((_, x) => @joiner.add_pixel_above(i32(x), y, edit runs_passed))
 
   var count: Size = 0
   origin = @joiner.origin_at(y)

@@ -159,11 +159,24 @@ pub inline fn BitRow.bytes_of(self, group: Size) -> edit [u8] {
 pub data Around { before: Group, blocks: Group, after: Group }
 
 pub inline fn BitRow.around(self, group: Size) -> Around {
+  proved require group * group_size < @columns()
+  claim every k in 0..group_blocks {
+    @has_neighbors(group * group_size + k * block_size, result.neighbors(k))
+  }
+
   Around { before: @blocks(group, -1), blocks: @blocks(group, 0), after: @blocks(group, 1) }
 }
 
-// For each pixel of block k, returns its left neighbor's bit, its own and its right neighbor's.
-pub inline fn Around.neighbors(self, k: Size) -> (u64, u64, u64) {
+// For each pixel of a block, its left neighbor's bit, its own and its right neighbor's.
+pub type Neighbors = (u64, u64, u64)
+
+pub spec fn BitRow.has_neighbors(self, at: Int, words: Neighbors) -> Bool {
+  @has_word(at - 1, words.0) and @has_word(at, words.1) and @has_word(at + 1, words.2)
+}
+
+pub inline fn Around.neighbors(self, k: Size) -> Neighbors {
+  require k < group_blocks
+
   block = @blocks[k]
   (from_left(@before[k], block), block, from_right(block, @after[k]))
 }
@@ -269,11 +282,10 @@ pub fn BitRow.set_range(edit self, start: Size, end: Size) {
 // Says whether any bit is set from `start`, which can be -1, up to but not including `end`.
 pub fn BitRow.has_any(self, start: Int, end: Size) -> Bool {
   proved require -1 <= start < end <= @columns() + 1
-  claim result == any x in start..end { @has(x) }
-  proved require not @has(-1)
+  claim result == any x in max(start, 0)..end { @has(x) }
 
   for block in max(start, 0) / block_size..end.ceil_div(block_size) {
-    invariant every x in start..min(end, block * block_size) { not @has(x) }
+    invariant every x in max(start, 0)..min(end, block * block_size) { not @has(x) }
 
     found = @block(block) & columns_in(block, start, end)
     prove every x in block * block_size..(block + 1) * block_size {

@@ -9,12 +9,14 @@ fn scan(
   scanner.mark(row)
   defects.exclude(y, edit scanner)
   scanner.settle()
-  scanner.find_runs(_ => panic("no row came before"))
+  scanner.choose_runs()
+  scanner.each_run((_, _) => panic("no row came before"))
 
   // With a lit row below it, no run is left out for being alone.
   scanner.mark(List.filled(row.size, u16(1)))
   scanner.settle()
-  scanner.find_runs(run => found.push((Int(run.start), Int(run.end), run.has_bright)))
+  scanner.choose_runs()
+  scanner.each_run((_, run) => found.push((Int(run.start), Int(run.end), run.has_bright)))
   found
 }
 

@@ -62,6 +62,8 @@ pub spec fn fitted(row: [Mark], max_runs: Int) -> [Mark] {
 
 // Whether all that row y gives up is one whole run that reaches its end, or else nothing.
 pub spec fn gives_up_last_run(picture: Picture, y: Int, width: Int, overflows: Bool) -> Bool {
+  opaque
+
   picture.is_given_up(width - 1, y) == overflows
     and (every x in 0..width {
       every before in x - 1..x {

@@ -11,10 +11,10 @@
 part listing, proofs/runs
 
 import masks
-import ./bits { BitRow, bit_at, from_left, from_right, group_blocks, group_size, window_size }
+import ./bits { BitRow, Neighbors, bit_at, from_right, group_blocks, group_size, window_size }
 import ./blob { max_side }
 import ./picture { Mark, Picture, fitted }
-import ./shortcuts { is_tip }
+import ./shortcuts { is_kept_tip, is_listed, is_tip, starts_listed_run }
 import ./read_ahead { line_size }
 
 pub type Width = Int where 1 <= it <= max_side

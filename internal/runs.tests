@@ -23,7 +23,8 @@ fn scan_between(
     scanner.mark(pixels)
     scanner.settle()
     runs.clear()
-    scanner.find_runs(found => runs.push(found))
+    scanner.choose_runs()
+    scanner.each_run((_, found) => runs.push(found))
   }
 
   expect (scanner.middle_holds is :runs_and_overflow)
@@ -115,8 +116,9 @@ test "a tip is given just if the run below it is listed" {
   for pixels in rows {
     scanner.mark(pixels)
     scanner.settle()
-    scanner.find_runs(found => starts.push(found.start))
-    scanner.each_kept_tip(tip => tips.push(tip))
+    scanner.choose_runs()
+    scanner.each_run((_, found) => starts.push(found.start))
+    scanner.each_kept_tip((_, tip) => tips.push(tip))
   }
 
   if goes_on {

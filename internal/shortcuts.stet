@@ -12,11 +12,12 @@ pub spec fn is_tip(picture: Picture, x: Int, y: Int) -> Bool {
 
   picture.at(x, y) is :faint
     and not (picture.is_lit(x - 1, y) or picture.is_lit(x + 1, y) or picture.is_lit_near(x, y - 1))
-    and Int(picture.is_lit(x - 1, y + 1))
-        + Int(picture.is_lit(x, y + 1))
-        + Int(picture.is_lit(x + 1, y + 1))
-      == 1
+    and has_one_near(picture, x, y + 1)
     and 2 <= x % 64 < 62
+}
+
+pub spec fn has_one_near(picture: Picture, x: Int, y: Int) -> Bool {
+  Int(picture.is_lit(x - 1, y)) + Int(picture.is_lit(x, y)) + Int(picture.is_lit(x + 1, y)) == 1
 }
 
 pub spec fn is_under_tip(picture: Picture, x: Int, y: Int) -> Bool {
@@ -49,11 +50,14 @@ pub spec fn is_pair(picture: Picture, x: Int, y: Int) -> Bool {
     and x % 64 != 63
 }
 
-// The noise that's dropped is each pair, and each loose pixel that's a run by itself.
+// A run of one loose pixel.
+pub spec fn is_single(picture: Picture, x: Int, y: Int) -> Bool {
+  is_loose(picture, x, y) and not (picture.is_lit(x - 1, y) or picture.is_lit(x + 1, y))
+}
+
+// These pixels are dropped.
 pub spec fn is_noise(picture: Picture, x: Int, y: Int) -> Bool {
-  is_pair(picture, x, y)
-    or is_pair(picture, x - 1, y)
-    or is_loose(picture, x, y) and not (picture.is_lit(x - 1, y) or picture.is_lit(x + 1, y))
+  is_pair(picture, x, y) or is_pair(picture, x - 1, y) or is_single(picture, x, y)
 }
 
 pub spec fn is_listed(picture: Picture, x: Int, y: Int) -> Bool {
@@ -65,12 +69,24 @@ pub spec fn is_listed(picture: Picture, x: Int, y: Int) -> Bool {
   is_solid(picture, x, y) and not is_noise(picture, x, y)
 }
 
+pub spec fn starts_listed_run(picture: Picture, x: Int, y: Int) -> Bool {
+  is_listed(picture, x, y) and not picture.is_lit(x - 1, y)
+}
+
 // A tip is kept if the pixel below it is listed.
 pub spec fn is_kept_tip(picture: Picture, x: Int, y: Int) -> Bool {
   is_tip(picture, x, y)
     and (is_listed(picture, x - 1, y + 1)
       or is_listed(picture, x, y + 1)
       or is_listed(picture, x + 1, y + 1))
+}
+
+pub proof fn listed_under_tip(picture: Picture, x: Int, y: Int) {
+  require is_under_tip(picture, x, y)
+  claim is_listed(picture, x, y) == (picture.is_lit(x, y) and not is_single(picture, x, y))
+
+  unfold is_listed(picture, x, y)
+  unfold is_tip(picture, x, y)
 }
 
 // What's decided about a row depends on the next one, and on none after that.

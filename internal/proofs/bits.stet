@@ -41,6 +41,21 @@ pub proof fn one_group_changed(before: BitRow, after: BitRow, group: Size) {
   claim every x: Int { at <= x < at + group_size or after.has(x) == before.has(x) }
 }
 
+// A word that holds just the row's bits from `start` up to `end` says whether any of those is set.
+pub proof fn word_has_any(row: BitRow, word: u64, at: Int, start: Int, end: Int) {
+  require at <= start, end <= at + 64
+  require every k in 0..64 {
+    has_bit(word, k) == (start <= at + k < end and row.has(at + k))
+  }
+
+  claim (word != 0) == any x in start..end { row.has(x) }
+
+  prove every x in start..end { row.has(x) == has_bit(word, x - at) }
+
+  first = at + masks.first_set_bit(word)
+  prove word == 0 or start <= first < end and row.has(first)
+}
+
 // How many of a word's lowest n bits are set.
 spec fn ones_below(word: u64, n: Int) -> Int {
   claim result >= 0
@@ -104,6 +119,20 @@ proof fn marks_count_runs(row: BitRow, at: Int, marks: u64, n: Int) {
   claim row.runs_before(at + n) == row.runs_before(at) + ones_below(marks, n)
 
   if n > 0 { marks_count_runs(row, at, marks, n - 1) }
+}
+
+pub proof fn starts_are_few(starts: BitRow, row: BitRow) {
+  require every x in 0..starts.columns() {
+    if starts.has(x) { row.starts_run(x) }
+  }
+
+  claim starts.set_columns().size <= row.runs_before(starts.columns())
+
+  prove every n in 0..starts.columns() + 1 {
+    range_list(0, n).count(x => starts.has(x)) <= row.runs_before(n)
+  }
+
+  unfold starts.set_columns()
 }
 
 pub proof fn same_bits_same_runs(a: BitRow, b: BitRow, end: Int) {
