@@ -2,6 +2,7 @@
 // and is mostly two vectors.
 
 import ./moments { Moments, RowTerms }
+import ./region { Place, Region }
 
 // How far a shape reaches is kept as the least value of each of these, over its pixels:
 //     x, x + y, x - y, y, -x, -x - y, y - x
@@ -21,9 +22,25 @@ pub type Blob {
   pub readonly moments: Moments = [0.0; 4],
   pub readonly reach: Reach = [i32.max_value(); reach_size],
   pub readonly pixel_count: Int = 0,
+  pub readonly pixels: ProofOnly<Region> = proof_only(Region {}),
+}
+  claim @pixel_count == @pixels.size() and @pixels.has_no_repeats()
+  claim @pixels.is_connected() and @pixels.is_in_range()
+  claim is_reach_of(@pixels, @reach)
+
+pub spec fn is_reach_of(pixels: Region, reach: Reach) -> Bool {
+  opaque
+
+  every k in 0..reach_size - 1 {
+    if pixels.size() == 0 { reach[k] == i32.max_value() } else { pixels.has_least(k, reach[k]) }
+  }
 }
 
-pub fn Blob.empty() -> Blob { Blob {} }
+pub fn Blob.empty() -> Blob {
+  claim result.pixels == Region {}
+
+  Blob {}
+}
 
 // The most columns or rows in a picture. It keeps x + y within 32 bits.
 pub const max_side = 1 << 30
@@ -34,11 +51,19 @@ pub type RowNumber = i32 where -1 <= it < max_side
 // What all the runs of one row have in common.
 pub type Row { pub readonly y: RowNumber, terms: RowTerms }
 
-pub inline fn Row.new(y: RowNumber) -> Row { Row { y, terms: RowTerms.new(F64(y)) } }
+pub inline fn Row.new(y: RowNumber) -> Row {
+  claim result.y == y
+
+  Row { y, terms: RowTerms.new(F64(y)) }
+}
 
 // Returns the blob with the pixels from `start` up to but not including `end` added.
 pub inline fn Blob.with_run(self, row: Row, start: i32, end: i32) -> Blob {
+  spec run = Region.of_run(row.y, start, end)
+
   require 0 <= start < end <= max_side
+  proved require row.y >= 0, @pixels.is_apart(run), @pixels.size() == 0 or @pixels.touches(run)
+  claim result.pixels == @pixels.joined(run)
 
   var edges: Reach = [0; reach_size], moments = @moments, reach = @reach
   for k in 0..reach_size {
@@ -52,12 +77,52 @@ pub inline fn Blob.with_run(self, row: Row, start: i32, end: i32) -> Blob {
 
   added = row.terms.of_run(edges)
   for k in 0..4 { moments[k] += added[k] }
-  Blob { moments, reach, pixel_count: @pixel_count + Int(end - start) }
+  proof {
+    region.run_is_connected(y, start, end)
+    stays_valid(@pixels, run)
+    prove every k in 0..reach_size - 1 { @pixels.joined(run).has_least(k, reach[k]) } by {
+      outermost = Place { x: if k < negated { start } else { end - 1 }, y }
+      prove reach[k] == min(Int(@reach[k]), outermost.along(k)) by { cases k }
+      region.run_has_least(y, start, end, k)
+      region.joined_has_least(@pixels, run, k, @reach[k], outermost.along(k))
+    }
+  }
+
+  Blob {
+    moments,
+    reach,
+    pixel_count: @pixel_count + Int(end - start),
+    pixels: proof_only(@pixels.joined(run)),
+  }
 }
 
 // Adds the pixels of another blob, which has none in common with this one.
 pub inline fn Blob.absorb(edit self, other: Blob) {
+  proved require @pixels.is_apart(other.pixels), @pixels.touches(other.pixels)
+  claim @pixels == (old @pixels).joined(other.pixels)
+
+  prove @pixels.size() > 0 and other.pixels.size() > 0
+  proof stays_valid(@pixels, other.pixels)
   for k in 0..4 { @moments[k] += other.moments[k] }
   for k in 0..reach_size { @reach[k] = min(@reach[k], other.reach[k]) }
   @pixel_count += other.pixel_count
+  @pixels = proof_only(@pixels.joined(other.pixels))
+  prove every k in 0..reach_size - 1 { @pixels.has_least(k, @reach[k]) } by {
+    region.joined_has_least(old @pixels, other.pixels, k, (old @reach)[k], other.reach[k])
+  }
+}
+
+proof fn stays_valid(a: Region, b: Region) {
+  spec both = a.joined(b)
+
+  require a.has_no_repeats(), a.is_connected(), a.is_in_range()
+  require b.has_no_repeats(), b.is_connected(), b.is_in_range()
+  require a.is_apart(b), a.size() == 0 or a.touches(b)
+
+  claim both.has_no_repeats() and both.is_connected() and both.is_in_range()
+  claim both.size() <= 1 << 60
+
+  region.joined_has_no_repeats(a, b)
+  region.joined_is_connected(a, b)
+  region.size_is_bounded(both)
 }
