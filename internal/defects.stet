@@ -3,7 +3,10 @@
 // A pixel's position is the number of pixels that come before it in the picture. Only the gap from
 // one position to the next is kept, which usually takes two bytes.
 
+part proofs/defects
+
 import ./blob { max_side }
+import ./picture { Mark }
 import ./runs { Scanner, Width }
 
 // Columns and rows are counted from 0, starting at the top left.
@@ -20,40 +23,96 @@ pub type Defects {
   // The position of the next bad pixel, and where the gap after it is written.
   position: Int = 0,
   next_gap: Size = 0,
+  packed: ProofOnly<Packed>,
+  // How many of the positions have been read.
+  read_count: ProofOnly<Int> = proof_only(0),
 }
 
-// The pixels must be inside the largest picture of this width.
-pub fn Defects.new(pixels: [Pixel], width: Width) -> Defects {
-  var steps = pixels.map(pixel => pixel.y * width + pixel.x), gaps = List<u8>()
-  steps.sort()
-  for i in reverse 1..steps.size { steps[i] -= steps[i - 1] }
+pub spec fn Defects.pixels(self) -> [Pixel] { @packed.pixels }
 
-  gaps.reserve(2 * steps.size + 8 * steps.count(gap => gap >= long_gap))
-  for gap in steps {
-    gaps.put_le16(u16(min(gap, long_gap)))
-    if gap >= long_gap { gaps.put_le64(u64(gap)) }
+pub spec fn Defects.width(self) -> Int { @packed.width }
+
+pub fn Defects.new(pixels: [Pixel], width: Width) -> Defects {
+  proved require every pixel in pixels { 0 <= pixel.x < width and 0 <= pixel.y < max_side }
+  claim result.pixels() == pixels and result.width() == width and result.is_at_row(0)
+
+  var positions = pixels.map(pixel => pixel.y * width + pixel.x)
+  positions.sort()
+  proof positions_are_pixels(positions, pixels, width)
+
+  var gaps = List<u8>(), long_gaps: Size = 0
+  for i in 0..positions.size { long_gaps += Int(gap_before(positions, i) >= long_gap) }
+  gaps.reserve(2 * positions.size + 8 * long_gaps)
+
+  spec var offsets: List<Int> = [0]
+  for i in 0..positions.size {
+    invariant gaps.size <= 10 * i and are_packed(gaps, offsets, positions, i)
+
+    spec before = gaps
+    put_gap(edit gaps, gap_before(positions, i))
+    proof one_more_gap(before, gaps, offsets, positions, i)
+    spec offsets = offsets + [gaps.size]
   }
 
-  var defects = Defects { gaps }
+  var defects = Defects { gaps, packed: proof_only(Packed { width, pixels, positions, offsets }) }
   defects.rewind()
   defects
+}
+
+inline fn gap_before(positions: [Int], i: Size) -> Int {
+  if i == 0 { positions[0] } else { positions[i] - positions[i - 1] }
+}
+
+inline fn put_gap(edit gaps: List<u8>, gap: Int) {
+  proved require gap >= 0
+  claim (old gaps).is_prefix_of(gaps) and has_gap(gaps, old gaps.size, gaps.size, gap)
+
+  gaps.put_le16(u16(min(gap, long_gap)))
+  if gap >= long_gap { gaps.put_le64(u64(gap)) }
 }
 
 // Darkens the bad pixels of row y, which the scanner has marked. It must be called for every row in
 // turn, starting with 0.
 pub inline fn Defects.exclude(edit self, y: Int, edit scanner: Scanner) {
   require 0 <= y < max_side
+  proved require @is_at_row(y), @width() == scanner.width, scanner.is_marking()
+  claim @is_at_row(y + 1) and scanner.is_marking()
+  claim every x in 0..scanner.width {
+    scanner.newest_at(x)
+      == if @pixels().has(Pixel { x, y }) { Mark.dark } else { (old scanner).newest_at(x) }
+  }
 
   row_start = y * scanner.width
   while @position - row_start < scanner.width {
+    invariant @is_valid() and scanner.is_marking() and @position >= row_start
+    invariant every i in 0..@read_count - 1 { @packed.positions[i] < row_start + scanner.width }
+    invariant every x in 0..scanner.width {
+      scanner.newest_at(x)
+        == if @has_passed(row_start + x) { Mark.dark } else { (old scanner).newest_at(x) }
+    }
+
     decreases max(@gaps.size - @next_gap, 0) + Int(@position != no_more)
 
     scanner.exclude(@position - row_start)
     @advance()
   }
+
+  prove every x in 0..scanner.width {
+    @has_passed(row_start + x) == @pixels().has(Pixel { x, y })
+  } by {
+    pixel_has_position(@packed, Pixel { x, y })
+  }
 }
 
 inline fn Defects.advance(edit self) {
+  proved require @is_packed(), 0 <= @read_count <= @packed.positions.size, @has_read(@read_count)
+  claim @is_valid() and @read_count == old @read_count + 1
+
+  proof if @read_count < @packed.positions.size {
+    gap_is_packed(@gaps, @packed.offsets, @packed.positions, @read_count)
+  }
+
+  @read_count = proof_only(@read_count + 1)
   if @next_gap == @gaps.size {
     @position = no_more
     return
@@ -71,6 +130,9 @@ inline fn Defects.advance(edit self) {
 
 // Goes back to row 0, for the next picture.
 pub fn Defects.rewind(edit self) {
-  (@position, @next_gap) = (0, 0)
+  proved require @is_packed()
+  claim @is_at_row(0)
+
+  (@position, @next_gap, @read_count) = (0, 0, proof_only(0))
   @advance()
 }

@@ -1,0 +1,148 @@
+// What the packed gaps mean, and how far they've been read.
+
+part of defects
+
+// Position i's gap is in the bytes from `offsets[i]` up to `offsets[i + 1]`.
+spec data Packed { width: Int, pixels: List<Pixel>, positions: List<Int>, offsets: List<Int> }
+
+// Whether it has passed the bad pixels of the rows above y, and no others.
+pub spec fn Defects.is_at_row(self, y: Int) -> Bool {
+  opaque
+
+  claim if result { @is_packed() }
+
+  @is_valid()
+    and @position >= y * @width()
+    and every i in 0..@read_count - 1 { @packed.positions[i] < y * @width() }
+}
+
+pub spec fn Defects.is_packed(self) -> Bool {
+  positions = @packed.positions
+  positions.size <= 1 << 56
+    and are_packed(@gaps, @packed.offsets, positions, positions.size)
+    and (every j in 0..positions.size {
+      every i in 0..j { positions[i] <= positions[j] }
+    })
+    and (every position in positions { 0 <= position < 1 << 60 })
+    and are_positions_of(positions, @packed.pixels, @packed.width)
+}
+
+// `no_more` is read after the last position.
+spec fn Defects.is_valid(self) -> Bool {
+  count = @packed.positions.size
+  @is_packed()
+    and 1 <= @read_count <= count + 1
+    and if @read_count <= count { @has_read(@read_count) } else { @position == no_more }
+}
+
+spec fn Defects.has_read(self, count: Int) -> Bool {
+  require @is_packed(), 0 <= count <= @packed.positions.size
+
+  @next_gap == @packed.offsets[count]
+    and @position == if count == 0 { 0 } else { @packed.positions[count - 1] }
+}
+
+spec fn Defects.has_passed(self, position: Int) -> Bool {
+  any i, other in @packed.positions { i < @read_count - 1 and other == position }
+}
+
+spec fn are_positions_of(positions: [Int], pixels: [Pixel], width: Int) -> Bool {
+  opaque
+
+  every pixel: Pixel {
+    if 0 <= pixel.x < width {
+      positions.has(pixel.y * width + pixel.x) == pixels.has(pixel)
+    }
+  }
+}
+
+// Whether the bytes hold the gaps before the first `count` positions, and nothing else.
+spec fn are_packed(gaps: [u8], offsets: [Int], positions: [Int], count: Int) -> Bool {
+  0 <= count <= positions.size
+    and offsets.size == count + 1
+    and offsets[0] == 0
+    and offsets[count] == gaps.size
+    and every i in 0..count { has_gap_before(gaps, offsets, positions, i) }
+}
+
+spec fn has_gap_before(gaps: [u8], offsets: [Int], positions: [Int], i: Int) -> Bool {
+  opaque
+
+  require 0 <= i < positions.size, i + 1 < offsets.size
+
+  has_gap(
+    gaps,
+    offsets[i],
+    offsets[i + 1],
+    positions[i] - if i == 0 { 0 } else { positions[i - 1] },
+  )
+}
+
+spec fn has_gap(gaps: [u8], from: Int, to: Int, gap: Int) -> Bool {
+  0 <= from
+    and to == from + (if gap < long_gap { 2 } else { 10 })
+    and to <= gaps.size <= 1 << 48
+    and gaps.load_le16(from) == min(gap, long_gap)
+    and (gap < long_gap or gaps.load_le64(from + 2) == gap)
+}
+
+proof fn gap_is_packed(gaps: [u8], offsets: [Int], positions: [Int], i: Int) {
+  require are_packed(gaps, offsets, positions, positions.size), 0 <= i < positions.size
+  claim has_gap(
+    gaps,
+    offsets[i],
+    offsets[i + 1],
+    positions[i] - if i == 0 { 0 } else { positions[i - 1] },
+  )
+
+  unfold has_gap_before(gaps, offsets, positions, i)
+}
+
+proof fn one_more_gap(before: [u8], after: [u8], offsets: [Int], positions: [Int], count: Int) {
+  require are_packed(before, offsets, positions, count),
+    count < positions.size,
+    before.is_prefix_of(after)
+  require has_gap(
+    after,
+    before.size,
+    after.size,
+    positions[count] - if count == 0 { 0 } else { positions[count - 1] },
+  )
+  claim are_packed(after, offsets + [after.size], positions, count + 1)
+
+  prove every i in 0..count + 1 { has_gap_before(after, offsets + [after.size], positions, i) } by {
+    if i < count { unfold has_gap_before(before, offsets, positions, i) }
+    unfold has_gap_before(after, offsets + [after.size], positions, i)
+  }
+}
+
+proof fn positions_are_pixels(positions: [Int], pixels: [Pixel], width: Width) {
+  require every pixel in pixels { 0 <= pixel.x < width and 0 <= pixel.y < max_side }
+  require is_permutation(positions, pixels.map(pixel => pixel.y * width + pixel.x))
+  claim every position in positions { 0 <= position < 1 << 60 }
+  claim are_positions_of(positions, pixels, width)
+
+  prove every pixel in pixels { 0 <= pixel.y * width + pixel.x < 1 << 60 }
+  prove every pixel: Pixel {
+    if 0 <= pixel.x < width {
+      positions.has(pixel.y * width + pixel.x) == pixels.has(pixel)
+    }
+  } by {
+    prove every other in pixels {
+      if other.y * width + other.x == pixel.y * width + pixel.x { other == pixel }
+    } by {
+      one_pixel_at_a_position(pixel, other, width)
+    }
+  }
+}
+
+proof fn one_pixel_at_a_position(a: Pixel, b: Pixel, width: Int) {
+  require 0 <= a.x < width, 0 <= b.x < width, a.y * width + a.x == b.y * width + b.x
+  claim a == b
+}
+
+proof fn pixel_has_position(packed: Packed, pixel: Pixel) {
+  require are_positions_of(packed.positions, packed.pixels, packed.width),
+    0 <= pixel.x < packed.width
+  claim packed.positions.has(pixel.y * packed.width + pixel.x) == packed.pixels.has(pixel)
+}
