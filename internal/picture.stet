@@ -16,11 +16,9 @@ pub spec fn Picture.with_row(self, row: [Mark]) -> Picture {
 
 // Whether it has all the rows of an earlier one.
 pub spec fn Picture.extends(self, earlier: Picture) -> Bool {
-  every x: Int {
-    every y: Int {
-      if y < earlier.height() { @at(x, y) == earlier.at(x, y) }
-    }
-  }
+  opaque
+
+  earlier.rows.is_prefix_of(@rows)
 }
 
 // All that's outside the picture is dark.
@@ -30,6 +28,11 @@ pub spec fn Picture.at(self, x: Int, y: Int) -> Mark {
   claim result is :dark or (0 <= x and 0 <= y < @height())
 
   if 0 <= y < @rows.size { mark_in(@rows[y], x) } else { :dark }
+}
+
+pub proof fn earlier_rows_stay(later: Picture, earlier: Picture, x: Int, y: Int) {
+  about later.extends(earlier), later.at(x, y)
+  claim if later.extends(earlier) and y < earlier.height() { later.at(x, y) == earlier.at(x, y) }
 }
 
 pub spec fn mark_in(row: [Mark], x: Int) -> Mark {

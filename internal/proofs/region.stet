@@ -154,3 +154,12 @@ pub proof fn flood_takes_all(picture: Picture, flooded: Region, region: Region, 
   prove region.is_cut_cleanly_by(flooded)
   prove not region.is_apart(flooded)
 }
+
+pub proof fn nothing_is_below(picture: Picture, shape: Region, last: Place) {
+  require shape.is_flooded_in(picture), shape.has_bottom(last.y), shape.has(last)
+  claim picture.is_lit(last.x, last.y) and not picture.is_lit_near(last.x, last.y + 1)
+
+  prove every x in last.x - 1..last.x + 2 { not picture.is_lit(x, last.y + 1) } by {
+    prove not shape.has(Place { x, y: last.y + 1 })
+  }
+}

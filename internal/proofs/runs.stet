@@ -186,7 +186,11 @@ proof fn upper_rows_stay(before: Scanner, after: Scanner) {
 
   claim after.has_upper_rows(y)
 
-  shortcuts.later_rows_change_nothing(before.seen, after.seen, y - 1)
+  prove every x: Int {
+    is_tip(after.seen, x, y - 1) == is_tip(before.seen, x, y - 1)
+  } by {
+    shortcuts.tip_stays(before.seen, after.seen, x, y - 1)
+  }
 }
 
 proof fn fitted_by_bits(row: [Mark], lit: BitRow, max_runs: Int) {
