@@ -192,14 +192,15 @@ simd fn Finder.join_runs(edit self, row: [u16]) -> Size {
   })
 
   run_count = @joiner.run_count()
-  @joiner.join(y, run => read_ahead.fetch(row, run_count + 2 * run, 2))
+  overflows = @scanner.middle_holds is :runs_and_overflow
+  @joiner.join(y, overflows, run => read_ahead.fetch(row, run_count + 2 * run, 2))
 
   var runs_passed: Size = 0
-  @scanner.each_kept_tip((_, x) => @joiner.add_pixel_above(i32(x), y, edit runs_passed))
+  @scanner.each_kept_tip((_, x) => @joiner.add_tip(i32(x), y, edit runs_passed))
 
   var count: Size = 0
   origin = @joiner.origin_at(y)
-  @joiner.end_row(y, @scanner.middle_holds is :runs_and_overflow, (ended, sums, has_overflow) => {
+  @joiner.each_ended(y, (_, ended, sums, has_overflow) => {
     if @batch.is_full() {
       count += @batch.describe(y, origin, @criteria, edit @found[count..])
     }
@@ -207,6 +208,7 @@ simd fn Finder.join_runs(edit self, row: [u16]) -> Size {
     @batch.add(ended, sums, has_overflow)
   })
 
+  @joiner.end_row()
   if not @batch.is_empty() {
     count += @batch.describe(y, origin, @criteria, edit @found[count..])
   }

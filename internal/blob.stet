@@ -2,7 +2,8 @@
 // and is mostly two vectors.
 
 import ./moments { Moments, RowTerms }
-import ./region { Place, Region }
+import ./picture { Place }
+import ./region { Region }
 
 // How far a shape reaches is kept as the least value of each of these, over its pixels:
 //     x, x + y, x - y, y, -x, -x - y, y - x
@@ -125,4 +126,13 @@ proof fn stays_valid(a: Region, b: Region) {
   region.joined_has_no_repeats(a, b)
   region.joined_is_connected(a, b)
   region.size_is_bounded(both)
+}
+
+pub proof fn corner_is_in_range(shape: Blob) {
+  require shape.pixels.size() > 0
+  claim 0 <= shape.reach[by_x] < max_side and 0 <= shape.reach[by_y] < max_side
+  claim 0 < shape.pixel_count <= 1 << 60
+
+  region.size_is_bounded(shape.pixels)
+  prove shape.pixels.has_left(shape.reach[by_x]) and shape.pixels.has_top(shape.reach[by_y])
 }

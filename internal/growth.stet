@@ -3,8 +3,8 @@
 
 part proofs/growth
 
-import ./picture { Picture }
-import ./region { Place, Region }
+import ./picture { Picture, Place }
+import ./region { Region }
 import ./shortcuts { is_kept_tip, is_listed, is_tip }
 
 // The bits of a shape's state.
@@ -88,5 +88,19 @@ pub spec fn is_grown(pixels: Region, seen: Picture, y: Int, tips_from: Int) -> B
           pixels.has(q) or p.y == y and q.y == y - 1 and q.x >= tips_from and is_tip(seen, q.x, q.y)
         }
       }
+    }
+}
+
+// Whether it's a shape whose last row is y, and that the caller has to be told of.
+pub spec fn ends_in(shape: Region, seen: Picture, y: Int) -> Bool {
+  shape.is_shape_of(seen) and shape.has_bottom(y) and is_reported(shape, seen)
+}
+
+// Whether these are all such shapes, each once.
+pub spec fn are_all_that_end(shapes: [Region], seen: Picture, y: Int) -> Bool {
+  (every shape in shapes { ends_in(shape, seen, y) })
+    and region.are_apart(shapes)
+    and every shape: Region {
+      if ends_in(shape, seen, y) { shape.is_among(shapes) }
     }
 }

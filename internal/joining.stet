@@ -7,19 +7,19 @@
 // Whether a run starts a shape or extends one can't be predicted, so both take the same steps, with
 // no branch. Forks and merges are rare enough to take one.
 
+part proofs/joining
+
 import masks
 import ./blob { Blob, Row, RowNumber, max_side, by_x, by_y }
-import ./moments { Moments, Origin, WideMoments }
+import ./forest { Forest, root_of }
+import ./growth { continues, is_bright, is_overflow, lasting, state_of }
+import ./moments { Moments, Origin, WideMoments, pixel_weight }
+import ./picture { Picture, Place }
+import ./region { Region }
+import ./rising { splits_at }
 import ./runs { Run }
+import ./shortcuts { is_kept_tip, is_listed }
 import ./wide { WideSums }
-
-// In the current row, a root's state has these bits, and any other slot's is 0.
-const is_bright: u8 = 1
-const is_overflow: u8 = 2
-const continues: u8 = 4
-
-// The bits that a shape keeps from one row to the next.
-const lasting = is_bright | is_overflow
 
 // The numbers of ends and of states that are compared at once.
 const ends_at_once = 16
@@ -39,6 +39,7 @@ pub type Joiner {
   starts: List<i32>,
   ends: List<i32>,
   parents: List<u32>,
+  // In the current row, a root has its shape's state, and any other slot has 0.
   states: List<u8>,
   blobs: List<Blob>,
   // The first slot of each row. The two rows swap places each time.
@@ -49,6 +50,14 @@ pub type Joiner {
   // The blobs' moments are exact above this row, and `wide` has them from there on.
   first_wide_row: Int,
   wide: WideSums,
+  // The rest are only for proofs. `y` is the current row's number.
+  pub readonly seen: ProofOnly<Picture> = proof_only(Picture {}),
+  pub readonly y: ProofOnly<Int> = proof_only(-1),
+  pub readonly added: ProofOnly<List<Run>> = proof_only([]),
+  added_above: ProofOnly<List<Run>> = proof_only([]),
+  trees: ProofOnly<Forest>,
+  // The tips before this column have been added.
+  pub readonly tips_from: ProofOnly<Int> = proof_only(0),
 }
   where starts.size <= max_slots
     and parents.size == starts.size
@@ -58,6 +67,10 @@ pub type Joiner {
 
 // The capacity is the most runs that a row can have.
 pub fn Joiner.new(width: Int, capacity: Size) -> Joiner {
+  require width >= 1, capacity <= max_side / 2 + 1
+  claim result.capacity() == capacity and result.is_ready()
+  claim result.seen == Picture {} and result.y == -1
+
   slots = 1 + 2 * (capacity + 1)
   Joiner {
     starts: List.filled(slots, far_right),
@@ -70,72 +83,170 @@ pub fn Joiner.new(width: Int, capacity: Size) -> Joiner {
     next: 1,
     first_wide_row: moments.exact_rows(width),
     wide: WideSums.new(capacity),
+    trees: proof_only(forest.empty(range_list(0, slots), capacity + 2, 1)),
   }
+}
+
+// Tells the proofs of a row that has come. It does nothing when the program runs.
+pub inline fn Joiner.see(edit self, seen: ProofOnly<Picture>) {
+  proved require @is_ready(), seen.extends(@seen), @y < @seen.height()
+  claim @is_ready() and @seen == seen
+
+  proof shapes_stay(self, seen)
+  @seen = seen
 }
 
 // Takes the current row's next run, from left to right.
 pub inline fn Joiner.add(edit self, run: Run) {
+  proved require @is_taking_runs(), @added.size < @capacity()
+  claim @is_taking_runs() and @added == old @added + [run]
+
   slot = @next
   @starts[slot] = run.start
   @ends[slot] = run.end
   @states[slot] = u8(Int(run.has_bright)) * is_bright + u8(Int(run.continues)) * continues
   @next = slot + 1
+  @added = proof_only(@added + [run])
 }
 
 pub inline fn Joiner.run_count(self) -> Int { Int(@next) - Int(@current) }
 
-// Joins the runs that were added, as row y. An end is one past a run's last pixel, so a run that
-// starts at another's end meets it at a corner, which counts as touching. The caller can use
+// Joins the runs that were added, as row y. The last of them may be an overflow. The caller can use
 // `on_each_run` to spread some work of its own over this loop.
-pub inline fn Joiner.join(edit self, y: RowNumber, on_each_run: fn(Int)) {
+pub inline fn Joiner.join(edit self, y: RowNumber, overflows: Bool, on_each_run: fn(Size)) {
+  proved require @is_taking_runs(), y == @y, y >= 0, runs.are_listed(@added, @seen, y, overflows)
+  claim @is_joined() and @tips_from == 0
+
   row = Row.new(y)
-  @starts[@next] = far_right
-  @ends[@next] = far_right
+  @close_list(overflows)
 
   // Each search begins where the last but one ended, so that it needn't wait for the last.
   var from: Size = @above, next_from: Size = @above
   for slot in Int(@current)..Int(@next) {
+    invariant @is_joining() and @trees.end == slot and @is_linked_up_to(slot)
+    invariant @is_passed(from) and @is_passed(next_from)
+
     on_each_run(slot - @current)
-    (start, end) = (@starts[slot], @ends[slot])
-    nearest = @first_to_reach(start, from)
+    nearest = @first_to_reach(@starts[slot], from, proof_only(@trees.above_end))
     (from, next_from) = (next_from, nearest)
-
-    // The run takes over from the nearest one above if it touches it and that's still a root, and
-    // otherwise from slot 0.
-    inherits = Int(@starts[nearest] <= end) & Int(@parents[nearest] == nearest)
-    source = nearest & -inherits
-    @parents[source] = u32(slot)
-    @parents[slot] = u32(slot)
-    @states[slot] |= @states[source] & lasting
-    @blobs[slot] = @blobs[source].with_run(row, start, end)
-
-    var touched = nearest + inherits, root = slot
-    while @starts[touched] <= end {
-      root = @unite(root, root_of(edit @parents, touched))
-      touched += 1
-    }
+    @join_run(slot, nearest, row)
   }
 
   if y + 1 >= @first_wide_row { @sum_widely(y) }
+  @drop_row_above()
 }
 
-// Once row y is joined, this adds a pixel from the row above that was held back. It must touch just
-// one of the row's runs. Take them from left to right, and keep `runs_passed` between calls.
-pub inline fn Joiner.add_pixel_above(edit self, x: i32, y: RowNumber, edit runs_passed: Size) {
-  slot = @first_to_reach(x, @current + runs_passed)
-  runs_passed = slot - @current
-  root = root_of(edit @parents, slot)
-  @blobs[root] = @blobs[root].with_run(Row.new(y - 1), x, x + 1)
-  if y + 1 >= @first_wide_row {
-    @wide.add(root - @current, WideMoments.of_run(x, x + 1, y - 1))
+inline fn Joiner.close_list(edit self, overflows: Bool) {
+  proved require @is_taking_runs(),
+    0 <= @y < max_side,
+    runs.are_listed(@added, @seen, @y, overflows)
+  claim @is_joining()
+
+  @starts[@next] = far_right
+  @ends[@next] = far_right
+  if overflows { @states[@next - 1] |= is_overflow }
+}
+
+// An end is one past a run's last pixel, so a run that starts at another's end meets it at a
+// corner, which counts as touching.
+inline fn Joiner.join_run(edit self, slot: Size, nearest: Size, row: Row) {
+  proved require @is_joining(), slot == @trees.end, slot < @next, row.y == @y
+  proved require @is_linked_up_to(slot), @is_nearest(nearest, slot)
+  claim @is_joining() and @trees.end == slot + 1 and @is_linked_up_to(slot + 1)
+
+  end = @ends[slot]
+  var touched = nearest + @start_tree(slot, nearest, row), root = slot
+  while @starts[touched] <= end {
+    invariant @is_joining() and @trees.end == slot + 1 and @is_linked_up_to(slot)
+    invariant nearest <= touched <= @trees.above_end and root == @trees.root(slot)
+    invariant every done in nearest..touched { @trees.root(done) == root }
+
+    theirs = @root_of(touched)
+    proof shapes_touch(self, touched, slot)
+    root = @unite(root, theirs)
+    touched += 1
   }
 }
 
-inline fn Joiner.first_to_reach(self, column: i32, from: Size) -> Size {
+// The run takes over from the nearest one above if it touches it and that's still a root, and
+// otherwise from slot 0. This returns 1 in the first case, and 0 in the second.
+inline fn Joiner.start_tree(edit self, slot: Size, nearest: Size, row: Row) -> Size {
+  spec alone = (old @trees).with_slot()
+
+  proved require @is_joining(), slot == @trees.end, slot < @next, row.y == @y
+  proved require @is_nearest(nearest, slot)
+  claim @is_joining()
+  claim result == 0 and @trees == alone
+    or result == 1
+      and alone.is_above(nearest)
+      and alone.is_root(nearest)
+      and @trees == alone.merged(nearest, slot)
+
+  (start, end) = (@starts[slot], @ends[slot])
+  inherits = Int(@starts[nearest] <= end) & Int(@parents[nearest] == nearest)
+  source = nearest & -inherits
+  prove source == if inherits == 1 { nearest } else { 0 }
+  proof run_extends(self, slot, source)
+
+  @parents[source] = u32(slot)
+  @parents[slot] = u32(slot)
+  @states[slot] |= @states[source] & lasting
+  @blobs[slot] = @blobs[source].with_run(row, start, end)
+  @trees = proof_only(if inherits == 1 { alone.merged(nearest, slot) } else { alone })
+  proof forest.slot_takes_over(old @trees, old @parents, source, u32(slot))
+  inherits
+}
+
+inline fn Joiner.root_of(edit self, slot: Size) -> Size {
+  proved require @trees.has_parents(@parents), @trees.has(slot)
+  claim @trees.has_parents(@parents) and result == @trees.root(slot)
+
+  root_of(edit @parents, slot, @trees)
+}
+
+// Tells the proofs that the runs are all joined. It does nothing when the program runs.
+inline fn Joiner.drop_row_above(edit self) {
+  proved require @is_joining(), @trees.end == @next, @is_linked_up_to(@next), @has_wide_sums(0)
+  claim @is_joined() and @tips_from == 0
+
+  proof shapes_are_grown(self)
+  proof forest.rows_are_dropped(@trees, @parents)
+  @trees = proof_only(@trees.without_above())
+  @tips_from = proof_only(0)
+}
+
+// Once row y is joined, this adds a kept tip from the row above. Take them from left to right, and
+// keep `runs_passed` between calls.
+pub inline fn Joiner.add_tip(edit self, x: i32, y: RowNumber, edit runs_passed: Size) {
+  proved require @is_joined(), y == @y, @has_passed(runs_passed), @is_next_tip(x)
+  claim @is_joined() and @tips_from == x + 1 and @has_passed(runs_passed)
+
+  slot = @first_to_reach(x, @current + runs_passed, proof_only(@next))
+  runs_passed = slot - @current
+  proof tip_extends(self, x, slot)
+  root = @root_of(slot)
+  @blobs[root] = @blobs[root].with_run(Row.new(y - 1), x, x + 1)
+  @tips_from = proof_only(x + 1)
+  if y + 1 >= @first_wide_row {
+    @wide.add(u32(root) - @current, WideMoments.of_run(x, x + 1, y - 1))
+  }
+}
+
+inline fn Joiner.first_to_reach(self, column: i32, from: Size, _last: ProofOnly<Int>) -> Size {
+  proved require from <= _last < @starts.size, @ends[_last] == far_right
+  claim from <= result <= _last and @ends[result] >= column
+  claim every slot in from..result { @ends[slot] < column }
+
   var slot = from
   loop {
+    invariant from <= slot <= _last and every passed in from..slot { @ends[passed] < column }
+
     ends = @ends[slot..slot + ends_at_once]
     reaching = masks.bitmask_x16(k => ends[k] >= column)
+    prove every other in slot..slot + ends_at_once {
+      (@ends[other] >= column) == has_bit(reaching, other - slot)
+    }
+
     if reaching != 0 { return slot + masks.first_set_bit(reaching) }
     slot += ends_at_once
   }
@@ -143,64 +254,135 @@ inline fn Joiner.first_to_reach(self, column: i32, from: Size) -> Size {
 
 // Makes one shape of two, and returns its root. Ours is in the current row.
 inline fn Joiner.unite(edit self, ours: Size, theirs: Size) -> Size {
+  proved require @is_joining(),
+    @trees.is_root(ours),
+    @trees.is_root(theirs),
+    @trees.is_current(ours)
+  proved require @pixels_of(ours).touches(@pixels_of(theirs)),
+    @pixels_of(theirs).touches(@pixels_of(ours))
+  claim @is_joining() and @trees.end == old @trees.end
+  claim every slot: Int {
+    was = (old @trees).root(slot)
+    @trees.root(slot) == if was == ours or was == theirs { result } else { was }
+  }
+
   if ours == theirs { return ours }
   (root, child) = if @current <= theirs < ours { (theirs, ours) } else { (ours, theirs) }
+  @put_under(root, child)
+  root
+}
+
+inline fn Joiner.put_under(edit self, root: Size, child: Size) {
+  proved require @is_joining(), @trees.is_root(root), @trees.is_root(child), @trees.is_current(root)
+  proved require @trees.is_above(child) or root < child, @pixels_of(root).touches(@pixels_of(child))
+  claim @is_joining() and @trees == (old @trees).merged(child, root)
+
+  proof {
+    forest.trees_are_merged(@trees, @parents, child, u32(root))
+    growth.parts_combine(@pixels_of(root), @pixels_of(child), @seen, @y, @so_far())
+    growth.states_combine(@pixels_of(root), @pixels_of(child), @seen, @y)
+    region.joined_sets(@pixels_of(root), @pixels_of(child))
+  }
+
   @parents[child] = u32(root)
   @blobs[root].absorb(@blobs[child])
   state = replace(edit @states[child], 0)
   @states[root] |= if @current <= child < @next { state } else { state & lasting }
-  root
+  @trees = proof_only(@trees.merged(child, root))
 }
 
-// Within a row, a parent is never to the right. So the only step that can lead to a later slot is
-// the one from the row above to the current one.
-inline fn root_of(edit parents: [u32], slot: Size) -> u32 {
-  top = climb(edit parents, u32(slot))
-  if parents[top] == top { top } else { climb(edit parents, parents[top]) }
-}
+// Visits each shape that ends in row y and is bright or has an overflow, from left to right. It
+// gives the number that came before it, its blob, its moments and whether it has an overflow.
+pub inline fn Joiner.each_ended(self, y: RowNumber, visit: fn(Size, Blob, Moments, Bool)) {
+  proved require @is_whole(), y == @y
 
-inline fn climb(edit parents: [u32], slot: u32) -> u32 {
-  var at = slot
-  while parents[at] < at {
-    // Pointing each slot on the way at its grandparent keeps a comb's trees shallow.
-    parent = parents[at]
-    parents[at] = parents[parent]
-    at = parent
-  }
+  var count: Size = 0
+  spec all = @ended_roots()
+  spec var from = Int(@current)
+  for chunk in 0..@run_count().ceil_div(states_at_once) {
+    invariant from == @current + chunk * states_at_once and splits_at(all, count, from)
 
-  at
-}
-
-// Ends the row, whose last run may be an overflow. It calls `finish` for each shape that ends here
-// and is bright or has an overflow, from left to right, with its moments and whether it has one.
-pub inline fn Joiner.end_row(
-  edit self,
-  y: RowNumber,
-  overflows: Bool,
-  finish: fn(Blob, Moments, Bool),
-) {
-  if overflows { @states[root_of(edit @parents, @next - 1)] |= is_overflow }
-
-  for first in Int(@current)..Int(@next) by states_at_once {
-    states = @states[first..first + states_at_once]
-    var ended = masks.bitmask_x64(k => 0 < states[k] <= lasting)
-    ended &= u64.max_value() >> max(first + states_at_once - @next, 0)
+    first = @current + chunk * states_at_once
+    var ended = @ended_from(first)
     while ended != 0 {
+      invariant first <= from <= first + states_at_once and splits_at(all, count, from)
+      invariant every k in 0..64 {
+        has_bit(ended, k) == (first + k >= from and @has_ended(first + k))
+      }
+
       root = first + masks.first_set_bit(ended)
+      prove every slot in from..root { not @has_ended(slot) } by {
+        prove not has_bit(ended, slot - first)
+      }
+
+      proof rising.next_is(all, count, from, root)
+      proof ended_shape_is(self, count)
+      spec from = root + 1
       ended = masks.clear_first_set_bit(ended)
-      finish(@blobs[root], @moments_at(root, y), @states[root] & is_overflow != 0)
+      visit(count, @blobs[root], @moments_at(root, y), @states[root] & is_overflow != 0)
+      count += 1
     }
+
+    prove every slot in from..first + states_at_once { not @has_ended(slot) } by {
+      prove not has_bit(ended, slot - first)
+    }
+
+    proof rising.none_between(all, count, from, first + states_at_once)
+    spec from = first + states_at_once
   }
 
+  prove count == @ended_shapes().size
+}
+
+inline fn Joiner.ended_from(self, first: Size) -> u64 {
+  proved require @current <= first < @next < @starts.size
+  claim every k in 0..64 { has_bit(result, k) == @has_ended(first + k) }
+
+  states = @states[first..first + states_at_once]
+  in_row = u64.max_value() >> max(first + states_at_once - @next, 0)
+  prove every k in 0..64 { has_bit(in_row, k) == (first + k < @next) }
+  masks.bitmask_x64(k => 0 < states[k] <= lasting) & in_row
+}
+
+// Makes the current row the one above.
+pub inline fn Joiner.end_row(edit self) {
+  proved require @is_whole()
+  claim @is_ready() and @y == old @y + 1
+
+  proof shapes_are_whole(self)
+  proof forest.rows_are_dropped(@trees, @parents)
   swap(edit @above, edit @current)
   @next = @current
+  @trees = proof_only(@trees.moved_down())
+  (@added_above, @added) = (@added, proof_only([]))
+  @y = proof_only(@y + 1)
 }
 
 // Passes over a row with no runs. No shape reaches it, so the row above can be forgotten.
 pub inline fn Joiner.skip_row(edit self) {
+  proved require @is_ready(), -1 <= @y < max_side, @seen.is_within(@y, 0)
+  claim @is_ready() and @seen == old @seen and @y == old @y + 1
+
+  @forget_shapes(@seen, proof_only(@y + 1))
+}
+
+// Starts a new picture.
+pub inline fn Joiner.forget(edit self) {
+  proved require @is_ready()
+  claim @is_ready() and @seen == Picture {} and @y == -1
+
+  @forget_shapes(proof_only(Picture {}), proof_only(-1))
+}
+
+inline fn Joiner.forget_shapes(edit self, seen: ProofOnly<Picture>, y: ProofOnly<Int>) {
+  proved require @is_ready(), y >= -1, seen.is_within(y - 1, 0)
+  claim @is_ready() and @seen == seen and @y == y
+
   @starts[@above] = far_right
   @ends[@above] = far_right
   _ = @wide.start_row(0)
+  (@seen, @y, @added_above) = (seen, y, proof_only([]))
+  @trees = proof_only(forest.empty(@trees.roots, @above, @current))
 }
 
 // Says where the moments of the shapes that end in row y are measured from.
@@ -209,35 +391,70 @@ pub inline fn Joiner.origin_at(self, y: RowNumber) -> Origin {
 }
 
 inline fn Joiner.moments_at(self, root: Size, y: RowNumber) -> Moments {
-  blob = @blobs[root]
-  if y < @first_wide_row { return blob.moments }
-  @wide.of(u32(root) - @current).from_corner(blob.pixel_count, blob.reach[by_x], blob.reach[by_y])
+  proved require @is_joined(), y == @y, @trees.is_root(root), @pixels_of(root).size() > 0
+
+  proof blob.corner_is_in_range(@blobs[root])
+  shape = @blobs[root]
+  if y < @first_wide_row { return shape.moments }
+  sums = @wide.of(u32(root) - @current)
+  sums.from_corner(shape.pixel_count, shape.reach[by_x], shape.reach[by_y])
 }
 
 // Brings `wide` up to row y.
 fn Joiner.sum_widely(edit self, y: RowNumber) {
-  shapes_above = @wide.start_row(@next - @current)
+  proved require @is_joining(), @trees.end == @next, y == @y, @has_wide_sums_above()
+  claim @trees.has_parents(@parents) and @has_wide_sums(0)
 
-  // In the last row where the blobs' moments are exact, it starts afresh from them.
   if y < @first_wide_row {
-    for slot in @current..@next {
-      if @parents[slot] == slot {
-        @wide.add(slot - @current, WideMoments.of(@blobs[slot].moments))
-      }
-    }
-
-    return
+    @start_wide_sums()
+  } else {
+    @pass_wide_sums_down()
+    @add_wide_runs(y)
   }
+}
 
-  for place in 0..shapes_above {
-    root = root_of(edit @parents, @above + @wide.root_at(place))
-    if @current <= root < @next { @wide.pass_down(place, root - @current) }
-  }
+// In the last row where the blobs' moments are exact, `wide` starts afresh from them.
+inline fn Joiner.start_wide_sums(edit self) {
+  proved require @has_layout(), @trees.end == @next, @y >= 0
+  claim @has_wide_sums(0)
 
+  _ = @wide.start_row(@run_count())
   for slot in @current..@next {
-    @wide.add(
-      root_of(edit @parents, slot) - @current,
-      WideMoments.of_run(@starts[slot], @ends[slot], y),
-    )
+    invariant @has_wide_roots(slot) and @wide.weight() <= (slot - @current) * (1 << 93)
+
+    if @parents[slot] == slot {
+      @wide.add(slot - @current, WideMoments.of(@blobs[slot].moments))
+    }
+  }
+}
+
+inline fn Joiner.pass_wide_sums_down(edit self) {
+  proved require @has_layout(), @trees.end == @next, @has_wide_sums_above()
+  proved require @first_wide_row <= @y < max_side
+  claim @trees.has_parents(@parents)
+    and @has_wide_roots(@current)
+    and @wide.weight() <= weight_above(@y)
+
+  shapes_above = @wide.start_row(@run_count())
+  for place in 0..shapes_above {
+    invariant @trees.has_parents(@parents) and @wide.run_count == @added.size
+    invariant @wide.is_passing(place, shapes_above, @trees.above_end - @above, weight_above(@y))
+
+    root = @root_of(@above + @wide.root_at(place))
+    if @current <= root < @next { @wide.pass_down(place, u32(root) - @current) }
+  }
+}
+
+inline fn Joiner.add_wide_runs(edit self, y: RowNumber) {
+  proved require @has_layout(), @trees.end == @next, y == @y, y >= 0, runs.are_in_order(@added)
+  proved require @has_wide_roots(@current), @wide.weight() <= weight_above(y)
+  claim @trees.has_parents(@parents) and @has_wide_sums(0)
+
+  for slot in Int(@current)..Int(@next) {
+    invariant @trees.has_parents(@parents) and @has_wide_roots(slot)
+    invariant @wide.weight() <= weight_above(y) + @end_before(slot) * pixel_weight
+
+    root = @root_of(slot)
+    @wide.add(u32(root) - @current, WideMoments.of_run(@starts[slot], @ends[slot], y))
   }
 }

@@ -4,12 +4,13 @@ fn join_rows(rows: [List<(i32, i32)>]) -> List<(Int, Int)> {
   var joiner = Joiner.new(8, 4), finished = List<(Int, Int)>()
   for y, row in rows[..rows.size - 1] {
     for (start, end) in row {
-      continues = rows[y + 1].any(below => below.0 <= end and start <= below.1)
-      joiner.add(Run { start, end, has_bright: true, continues })
+      goes_on = rows[y + 1].any(below => below.0 <= end and start <= below.1)
+      joiner.add(Run { start, end, has_bright: true, continues: goes_on })
     }
 
-    joiner.join(i32(y), _ => {})
-    joiner.end_row(i32(y), false, (ended, _, _) => finished.push((y + 1, ended.pixel_count)))
+    joiner.join(i32(y), false, _ => {})
+    joiner.each_ended(i32(y), (_, ended, _, _) => finished.push((y + 1, ended.pixel_count)))
+    joiner.end_row()
   }
 
   finished

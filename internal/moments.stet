@@ -62,7 +62,19 @@ pub inline fn from_corner(sums: Moments, area: F64, left: F64, top: F64) -> Mome
 // The same sums, for the rows that floats can't reach. The largest picture's are under 2^121.
 pub type WideMoments { x: i128, y: i128, squares: i128, xy: i128 }
 
+// A bound on all four sums, in which x and y count as if they'd been multiplied by a coordinate.
+pub spec fn WideMoments.weight(self) -> Int {
+  max(max(size_of(@x), size_of(@y)) * (1 << 30), max(size_of(@squares), size_of(@xy)))
+}
+
+spec fn size_of(sum: Int) -> Int { max(sum, -sum) }
+
+pub const pixel_weight = 1 << 62
+pub const max_weight: i128 = 13 << 120
+
 pub fn WideMoments.of(exact: Moments) -> WideMoments {
+  claim result.weight() <= 1 << 93
+
   WideMoments {
     x: whole(exact[0]),
     y: whole(exact[1]),
@@ -74,6 +86,9 @@ pub fn WideMoments.of(exact: Moments) -> WideMoments {
 fn whole(sum: F64) -> Int { sum.to_int() else panic("an exact sum is within 2^53") }
 
 pub inline fn WideMoments.of_run(start: Int, end: Int, y: Int) -> WideMoments {
+  require 0 <= start < end <= 1 << 30, 0 <= y < 1 << 30
+  claim result.weight() <= (end - start) * pixel_weight
+
   count = end - start
   twice_x = count * (start + end)
   WideMoments {
@@ -85,6 +100,9 @@ pub inline fn WideMoments.of_run(start: Int, end: Int, y: Int) -> WideMoments {
 }
 
 pub inline fn WideMoments.add(edit self, other: WideMoments) {
+  proved require @weight() + other.weight() <= max_weight
+  claim @weight() <= (old self).weight() + other.weight()
+
   @x += other.x
   @y += other.y
   @squares += other.squares
@@ -92,6 +110,9 @@ pub inline fn WideMoments.add(edit self, other: WideMoments) {
 }
 
 pub fn WideMoments.from_corner(self, area: i128, left: i128, top: i128) -> Moments {
+  proved require @weight() <= max_weight, 0 <= area <= 1 << 60
+  proved require 0 <= left < 1 << 30, 0 <= top < 1 << 30
+
   (x, y) = (@x - 2 * left * area, @y - 2 * top * area)
   squares = @squares - 3 * left * (x + left * area) + 3 * top * (y + top * area)
   [F64(x), F64(y), F64(squares), F64(@xy - 2 * left * y - 2 * top * @x)]

@@ -3,6 +3,27 @@
 // A pixel is lit unless it's dark. Once a row has filled the workspace, the rest of it is given up.
 pub type Mark = dark | faint | bright | given_up
 
+pub spec data Place { x: Int, y: Int }
+
+// Pixels that meet at a corner touch.
+pub spec fn Place.touches(self, other: Place) -> Bool {
+  -1 <= @x - other.x <= 1 and -1 <= @y - other.y <= 1
+}
+
+// How far a place is in each of eight directions.
+pub spec fn Place.along(self, direction: Int) -> Int {
+  match direction {
+    0 => @x
+    1 => @x + @y
+    2 => @x - @y
+    3 => @y
+    4 => -@x
+    5 => -@x - @y
+    6 => @y - @x
+    else => -@y
+  }
+}
+
 pub spec data Picture { rows: List<List<Mark>> = [] }
 
 pub spec fn Picture.height(self) -> Int { @rows.size }
@@ -49,6 +70,15 @@ pub spec fn Picture.may_be_bright(self, x: Int, y: Int) -> Bool { @at(x, y) is :
 // Whether row y is lit in column x or beside it.
 pub spec fn Picture.is_lit_near(self, x: Int, y: Int) -> Bool {
   @is_lit(x - 1, y) or @is_lit(x, y) or @is_lit(x + 1, y)
+}
+
+// Whether row y is dark from column `width` on.
+pub spec fn Picture.is_within(self, y: Int, width: Int) -> Bool {
+  opaque
+
+  every p: Place {
+    if p.y == y and @is_lit(p.x, p.y) { p.x < width }
+  }
 }
 
 // The number of a row's runs that start before column x.

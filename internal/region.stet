@@ -2,14 +2,7 @@
 
 part proofs/region
 
-import ./picture { Mark, Picture }
-
-pub spec data Place { x: Int, y: Int }
-
-// Pixels that meet at a corner touch.
-pub spec fn Place.touches(self, other: Place) -> Bool {
-  -1 <= @x - other.x <= 1 and -1 <= @y - other.y <= 1
-}
+import ./picture { Mark, Picture, Place }
 
 pub spec data Region { places: List<Place> = [] }
 
@@ -89,25 +82,24 @@ pub spec fn Region.is_apart(self, other: Region) -> Bool {
   every p: Place { not (@has(p) and other.has(p)) }
 }
 
+pub spec fn are_apart(regions: [Region]) -> Bool {
+  every j in 0..regions.size {
+    every i in 0..j { regions[i].is_apart(regions[j]) }
+  }
+}
+
+// Whether one of them has just its pixels.
+pub spec fn Region.is_among(self, regions: [Region]) -> Bool {
+  opaque
+
+  any other in regions { other.has_all(self) and @has_all(other) }
+}
+
 pub spec fn Region.touches(self, other: Region) -> Bool {
   opaque
 
   any p: Place {
     any q: Place { @has(p) and other.has(q) and p.touches(q) }
-  }
-}
-
-// How far a place is in each of eight directions.
-pub spec fn Place.along(self, direction: Int) -> Int {
-  match direction {
-    0 => @x
-    1 => @x + @y
-    2 => @x - @y
-    3 => @y
-    4 => -@x
-    5 => -@x - @y
-    6 => @y - @x
-    else => -@y
   }
 }
 

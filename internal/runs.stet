@@ -8,12 +8,14 @@
 // more row. That's a single faint pixel with nothing above it, and just one pixel below. If that
 // one's run is listed, the tip is then given by itself, and otherwise both are left out.
 
-part listing, proofs/runs
+part listing, proofs/runs, proofs/listing
 
 import masks
 import ./bits { BitRow, Neighbors, bit_at, from_right, group_blocks, group_size, window_size }
 import ./blob { max_side }
-import ./picture { Mark, Picture, fitted }
+import ./growth
+import ./picture { Mark, Picture, Place, fitted }
+import ./region { Region }
 import ./shortcuts { is_kept_tip, is_listed, is_tip, starts_listed_run }
 import ./read_ahead { line_size }
 

@@ -1,8 +1,8 @@
 // Says which lit pixels the scanner doesn't list, and proves that no kept shape depends on that.
 // None of this exists when the program runs.
 
-import ./picture { Picture }
-import ./region { Place, Region }
+import ./picture { Picture, Place }
+import ./region { Region }
 
 // A tip is a single faint pixel with nothing above it, and just one pixel below. It's never within
 // two columns of a block's edge, so all that it affects is in its own block.

@@ -155,3 +155,43 @@ pub proof fn part_stays(pixels: Region, earlier: Picture, later: Picture, y: Int
   prove pixels.has_mark(later, :bright) == pixels.has_mark(earlier, :bright)
   prove pixels.has_mark(later, :given_up) == pixels.has_mark(earlier, :given_up)
 }
+
+pub proof fn last_row_is_listed(shape: Region, seen: Picture, last: Place) {
+  require ends_in(shape, seen, last.y), shape.has(last)
+  claim is_listed(seen, last.x, last.y)
+
+  if not is_listed(seen, last.x, last.y) { shortcuts.unlisted_shape_is_faint(seen, shape, last) }
+}
+
+pub proof fn grown_is_the_shape(
+  pixels: Region,
+  shape: Region,
+  seen: Picture,
+  last: Place,
+  from: Int,
+) {
+  spec y = last.y
+
+  require is_grown(pixels, seen, y, from), has_no_tip_from(seen, y - 1, from), pixels.is_connected()
+  require ends_in(shape, seen, y), shape.has(last), pixels.has(last)
+
+  claim pixels.has_all(shape) and shape.has_all(pixels)
+  claim 0 < state_of(pixels, seen, y) <= lasting
+
+  grown_is_whole(pixels, seen, y, from)
+  region.flood_takes_all(seen, shape, pixels, last)
+  prove every p: Place {
+    if pixels.has(p) and p.y == y { not seen.is_lit_near(p.x, y + 1) }
+  } by {
+    region.nothing_is_below(seen, shape, p)
+  }
+
+  prove not goes_below(pixels, seen, y)
+  region.flood_takes_all(seen, pixels, shape, last)
+  prove is_reported(pixels, seen)
+}
+
+pub proof fn nothing_ends_in_a_dark_row(seen: Picture, y: Int) {
+  require seen.is_within(y, 0)
+  claim are_all_that_end([], seen, y)
+}

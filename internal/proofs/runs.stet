@@ -30,92 +30,6 @@ pub spec fn Scanner.is_settled(self) -> Bool {
   -1 <= y < max_side and @has_upper_rows(y) and @has_row(@below, @bright_below, @below_holds, y + 1)
 }
 
-// After `choose_runs`.
-pub spec fn Scanner.is_chosen(self) -> Bool {
-  @is_resting() and @is_chosen_up_to(@middle.columns())
-}
-
-spec fn Scanner.is_chosen_up_to(self, end: Int) -> Bool {
-  y = @middle_row()
-  @has_lower_rows()
-    and has_lit(@above, @seen, y - 1)
-    and (every x in 0..end { @is_chosen_at(x) })
-    and every x: Int { 0 <= x < end or @tips.has(x) == is_tip(@seen, x, y - 1) }
-}
-
-spec fn Scanner.is_chosen_at(self, x: Int) -> Bool {
-  y = @middle_row()
-  @starts.has(x) == starts_listed_run(@seen, x, y)
-    and @tips.has(x) == is_tip(@seen, x, y)
-    and @kept_tips.has(x) == is_kept_tip(@seen, x, y - 1)
-}
-
-spec fn Scanner.has_lower_rows(self) -> Bool {
-  y = @middle_row()
-  -1 <= y < max_side
-    and @has_row(@middle, @bright_middle, @middle_holds, y)
-    and @has_row(@below, @bright_below, @below_holds, y + 1)
-}
-
-spec fn Site.has_words(
-  self,
-  above: Neighbors,
-  middle: Neighbors,
-  below: Neighbors,
-  bright: u64,
-  tips_above: u64,
-) -> Bool {
-  @has_neighbors(above, @y - 1)
-    and @has_neighbors(middle, @y)
-    and @has_neighbors(below, @y + 1)
-    and @has_tips(tips_above, @y - 1)
-    and every k in 0..64 {
-      if @seen.is_lit(@x + k, @y) { has_bit(bright, k) == @seen.may_be_bright(@x + k, @y) }
-    }
-}
-
-spec fn Site.has_neighbors(self, words: Neighbors, y: Int) -> Bool {
-  (every k in 0..64 { has_bit(words.0, k) == @seen.is_lit(@x + k - 1, y) })
-    and (every k in 0..64 { has_bit(words.1, k) == @seen.is_lit(@x + k, y) })
-    and every k in 0..64 { has_bit(words.2, k) == @seen.is_lit(@x + k + 1, y) }
-}
-
-spec fn Site.has_tips(self, tips: u64, y: Int) -> Bool {
-  every k in 0..64 { has_bit(tips, k) == is_tip(@seen, @x + k, y) }
-}
-
-spec fn Site.has_under_tip(self, under_tip: u64) -> Bool {
-  every k in 0..64 {
-    has_bit(under_tip, k) == shortcuts.is_under_tip(@seen, @x + k, @y)
-  }
-}
-
-spec fn Site.has_held(self, held: u64) -> Bool {
-  every k in 0..64 {
-    if @seen.is_lit(@x + k, @y) {
-      has_bit(held, k)
-        == (@seen.may_be_bright(@x + k, @y) or shortcuts.is_under_solid(@seen, @x + k, @y))
-    }
-  }
-}
-
-spec fn Site.has_tied(self, tied: u64) -> Bool {
-  every k in 0..64 {
-    if @seen.is_lit(@x + k, @y) {
-      has_bit(tied, k) == not shortcuts.is_loose(@seen, @x + k, @y)
-    }
-  }
-}
-
-proof fn choice_at(starts: u64, tips: u64, kept_tips: u64, site: Site, k: Int) {
-  require is_choice(starts, tips, kept_tips, site), 0 <= k < 64
-  claim has_bit(starts, k) == starts_listed_run(site.seen, site.x + k, site.y)
-  claim has_bit(tips, k) == is_tip(site.seen, site.x + k, site.y)
-  claim has_bit(kept_tips, k) == is_kept_tip(site.seen, site.x + k, site.y - 1)
-
-  unfold is_choice(starts, tips, kept_tips, site)
-}
-
 pub spec fn Scanner.middle_row(self) -> Int { @seen.height() - 2 }
 
 pub spec fn Scanner.ends_dark(self) -> Bool { @below_holds is :nothing }
@@ -132,6 +46,8 @@ spec fn Scanner.has_row(self, lit: BitRow, bright: BitRow, holds: Contents, y: I
   has_lit(lit, @seen, y)
     and has_bright(bright, @seen, y)
     and @fits(lit, holds)
+    and @seen.is_within(y, @width)
+    and (y >= 0 or holds is :nothing)
     and picture.gives_up_last_run(@seen, y, @width, holds is :runs_and_overflow)
 }
 
