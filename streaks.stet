@@ -2,12 +2,18 @@
 
 pub module
 
+part internal/stages
+
 import ./internal/blob { RowNumber }
 import ./internal/defects { Defects }
 import ./internal/joining { Joiner }
+import ./internal/growth
+import ./internal/picture { Mark, Picture, Place, fitted }
 import ./internal/read_ahead
+import ./internal/region { Region }
+import ./internal/shortcuts
 import ./internal/runs { Scanner }
-import ./internal/shapes { Batch }
+import ./internal/shapes { Batch, tell_all, tells_of }
 
 // The most columns or rows in a picture, which is about a billion.
 pub const max_side = blob.max_side
@@ -61,7 +67,18 @@ SettingsError is Shown {
   }
 }
 
-fn Settings.check(self) fails SettingsError {
+internal spec fn Settings.make_sense(self) -> Bool {
+  1 <= @width <= max_side
+    and @faint <= @bright
+    and @max_runs >= 1
+    and not (@criteria.min_streak_length.is_nan() or @criteria.min_streak_elongation.is_nan())
+    and (every pixel in @bad_pixels { 0 <= pixel.x < @width and 0 <= pixel.y < max_side })
+    and every x in @bad_columns { 0 <= x < @width }
+}
+
+inline fn Settings.check(self) fails SettingsError {
+  claim succeeds == @make_sense()
+
   if not 1 <= @width <= max_side { fail :width_out_of_range(@width) }
   if @faint > @bright { fail :faint_above_bright }
   if @max_runs < 1 { fail :no_room_for_runs }
@@ -94,40 +111,45 @@ RowError is Shown {
 pub type RowCount = Int where 0 <= it <= max_side
 
 pub type Finder {
-  scanner: Scanner,
-  defects: Defects,
-  joiner: Joiner,
-  batch: Batch = Batch.new(),
-  criteria: Criteria,
+  stages: Stages,
   // What the latest call returned is at the front.
   found: List<Finding>,
   // The number of rows in this picture so far.
   pub readonly row_count: RowCount = 0,
+  internal readonly settings: ProofOnly<Settings>,
 }
+  claim @stages.follow(@settings) and @stages.are_at_row(@row_count)
+  claim @found.size == @stages.joiner.capacity()
 
-// The number of pixels in each row.
-pub spec fn Finder.width(self) -> Int { @scanner.width }
+// The rows of this picture so far, with what was given up. Only the proofs keep them.
+internal spec fn Finder.seen(self) -> Picture { @stages.scanner.seen }
+
+// The pixels of each finding that the latest call returned.
+internal spec fn Finder.ended(self) -> [Region] { @stages.ended }
+
+// What each pixel of row y counts as, if the workspace has room.
+internal spec fn Settings.marks(self, row: [u16], y: Int) -> [Mark] {
+  range_list(0, row.size).map(x => {
+    is_bad = @bad_columns.has(x) or any pixel in @bad_pixels { pixel.x == x and pixel.y == y }
+    if is_bad or row[x] < @faint { Mark.dark } else if row[x] < @bright { :faint } else { :bright }
+  })
+}
 
 // Allocates all the memory that the finder will ever use.
 pub fn Finder.new(settings: Settings) -> Finder fails SettingsError {
-  claim if succeeds { result.width() == settings.width and result.row_count == 0 }
+  claim succeeds == settings.make_sense()
+  claim if succeeds {
+    identical(result.settings, settings) and result.row_count == 0
+  }
 
   settings.check()
 
   // No row has more runs than half its width. The extra place is for an overflow.
   max_runs = min(settings.max_runs, settings.width.ceil_div(2))
-  capacity = max_runs + 1
-
-  // This comes first, so that the memory it sorts in is free again for the workspace.
-  bad_pixels = Defects.new(settings.bad_pixels, settings.width)
   Finder {
-    scanner: Scanner.new(
-      settings.width, settings.faint, settings.bright, max_runs, settings.bad_columns,
-    ),
-    defects: bad_pixels,
-    joiner: Joiner.new(settings.width, capacity),
-    criteria: settings.criteria,
-    found: List.filled(capacity, Finding.incomplete(Rows { first: 0, last: 0 })),
+    stages: Stages.new(settings, max_runs),
+    found: List.filled(max_runs + 1, Finding.incomplete(Rows { first: 0, last: 0 })),
+    settings: proof_only(settings),
   }
 }
 
@@ -144,76 +166,37 @@ pub fn Finder.finish(edit self) -> edit [Finding] {
   @found[..count]
 }
 
-// The functions below return the number of items that they put in `found`.
+// These two return the number of items that they put in `found`. proved.stet has the claims about
+// the two above, which can't have their own.
 
 fn Finder.take_row(edit self, row: [u16]) -> Size fails RowError {
-  claim fails == (row.size != old @scanner.width or old @row_count == max_side)
-  claim if fails { identical(self, old self) } else { @row_count == old @row_count + 1 }
-  claim @width() == (old self).width()
-  claim never allocates
-  claim terminates
+  spec y = old @row_count
 
-  if row.size != @scanner.width { fail :wrong_width(row.size) }
+  claim fails == (row.size != @settings.width or y == max_side)
+  claim if fails { identical(self, old self) } else { @row_count == y + 1 }
+  claim if succeeds {
+    @seen() == (old self).seen().with_row(fitted(@settings.marks(row, y), @settings.max_runs))
+  }
+
+  claim if succeeds {
+    result <= @found.size and tell_all(@found[..result], @ended(), @seen(), y - 1)
+  }
+
+  if row.size != @stages.scanner.width { fail :wrong_width(row.size) }
   if @row_count == max_side { fail :too_many_rows }
 
-  @scanner.mark(row)
-  @defects.exclude(@row_count, edit @scanner)
-  @scanner.settle()
-  found_count = @join(row)
+  count = @stages.take_row(row, @row_count, edit @found, @settings)
   @row_count += 1
-  found_count
+  count
 }
 
 fn Finder.end_picture(edit self) -> Size {
-  claim @row_count == 0 and @width() == (old self).width()
-  claim never allocates
-  claim terminates
+  spec whole = (old self).seen().with_row([])
 
-  @scanner.mark_dark_row()
-  found_count = @join([])
-  @defects.rewind()
+  claim @row_count == 0
+  claim result <= @found.size and tell_all(@found[..result], @ended(), whole, old @row_count - 1)
+
+  count = @stages.end_picture(@row_count, edit @found)
   @row_count = 0
-  found_count
-}
-
-// Joins the runs of the row before the one that was just marked.
-inline fn Finder.join(edit self, row: [u16]) -> Size {
-  if @scanner.middle_holds is not :nothing { return @join_runs(row) }
-  @joiner.skip_row()
-  0
-}
-
-simd fn Finder.join_runs(edit self, row: [u16]) -> Size {
-  y = RowNumber(@row_count - 1)
-  @scanner.choose_runs()
-  @scanner.each_run((listed, run) => {
-    read_ahead.fetch(row, listed, 1)
-    @joiner.add(run)
-  })
-
-  run_count = @joiner.run_count()
-  overflows = @scanner.middle_holds is :runs_and_overflow
-  @joiner.join(y, overflows, run => read_ahead.fetch(row, run_count + 2 * run, 2))
-
-  var runs_passed: Size = 0
-  @scanner.each_kept_tip((_, x) => @joiner.add_tip(i32(x), y, edit runs_passed))
-
-  var count: Size = 0
-  origin = @joiner.origin_at(y)
-  @joiner.each_ended(y, (_, ended, sums, has_overflow) => {
-    if @batch.is_full() {
-      count += @batch.describe(y, origin, @criteria, edit @found[count..])
-    }
-
-    @batch.add(ended, sums, has_overflow)
-  })
-
-  @joiner.end_row()
-  if not @batch.is_empty() {
-    count += @batch.describe(y, origin, @criteria, edit @found[count..])
-  }
-
-  // Measuring takes few instructions but a long time, so many lines can come meanwhile.
-  read_ahead.fetch(row, 3 * run_count, min(48, row.size / read_ahead.line_size))
   count
 }

@@ -61,8 +61,9 @@ test "each set bit is visited in order, across sections" (
   gap: u16,
 ) {
   flags = flags_of(first, lengths) + List.filled(gap % 9000, false) + flags_of(true, lengths)
-  var visited = List<Int>()
-  row_of(flags).each_set((count, x) => visited.insert(count, x))
+  row = row_of(flags)
+  var visited = List<Int>(), walk = row.walk()
+  while row.next_set(edit walk) is some(x) { visited.push(x) }
   expect visited == List.filled_by(flags.size, x => x).filter(x => flags[x])
 }
 

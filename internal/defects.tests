@@ -10,13 +10,18 @@ fn scan(
   defects.exclude(y, edit scanner)
   scanner.settle()
   scanner.choose_runs()
-  scanner.each_run((_, _) => panic("no row came before"))
+  var walk = scanner.walk_runs()
+  expect scanner.next_run(edit walk) is none
 
   // With a lit row below it, no run is left out for being alone.
   scanner.mark(List.filled(row.size, u16(1)))
   scanner.settle()
   scanner.choose_runs()
-  scanner.each_run((_, run) => found.push((Int(run.start), Int(run.end), run.has_bright)))
+  walk = scanner.walk_runs()
+  while scanner.next_run(edit walk) is some(run) {
+    found.push((Int(run.start), Int(run.end), run.has_bright))
+  }
+
   found
 }
 

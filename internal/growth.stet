@@ -98,6 +98,8 @@ pub spec fn ends_in(shape: Region, seen: Picture, y: Int) -> Bool {
 
 // Whether these are all such shapes, each once.
 pub spec fn are_all_that_end(shapes: [Region], seen: Picture, y: Int) -> Bool {
+  opaque
+
   (every shape in shapes { ends_in(shape, seen, y) })
     and region.are_apart(shapes)
     and every shape: Region {

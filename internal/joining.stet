@@ -293,7 +293,7 @@ inline fn Joiner.put_under(edit self, root: Size, child: Size) {
 
 // Visits each shape that ends in row y and is bright or has an overflow, from left to right. It
 // gives the number that came before it, its blob, its moments and whether it has an overflow.
-pub inline fn Joiner.each_ended(self, y: RowNumber, visit: fn(Size, Blob, Moments, Bool)) {
+pub inline fn Joiner.each_ended(self, y: RowNumber, visit: fn(Int, Blob, Moments, Bool)) {
   proved require @is_whole(), y == @y
 
   var count: Size = 0

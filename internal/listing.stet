@@ -28,15 +28,24 @@ pub inline fn Scanner.choose_runs(edit self) {
   }
 }
 
-// Visits the runs that were chosen, from left to right, each with the number that came before it.
-pub inline fn Scanner.each_run(self, visit: fn(Size, Run)) {
-  proved require @is_chosen()
+pub inline fn Scanner.walk_runs(self) -> Walk {
+  claim @is_walking_runs(result) and result.count == 0
 
-  @starts.each_set((count, start) => visit(count, @run_at(start)))
+  @starts.walk()
 }
 
-// The same for the column of each tip in the row above that touches one of those runs.
-pub inline fn Scanner.each_kept_tip(self, visit: fn(Size, Size)) { @kept_tips.each_set(visit) }
+// Returns each run that was chosen, from left to right.
+pub inline fn Scanner.next_run(self, edit walk: Walk) -> Run? {
+  proved require @is_chosen(), @is_walking_runs(walk)
+  claim @is_walking_runs(walk) and (result is none) == (old walk.count == @chosen_starts().size)
+  claim if result is some(run) {
+    walk.count == old walk.count + 1
+      and run.start == @chosen_starts()[old walk.count]
+      and run.is_in(@seen, @middle_row())
+  }
+
+  @run_at(try @starts.next_set(edit walk))
+}
 
 inline fn Scanner.choose_in_group(edit self, group: Size) {
   spec at = group * group_size

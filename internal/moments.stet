@@ -91,12 +91,22 @@ pub inline fn WideMoments.of_run(start: Int, end: Int, y: Int) -> WideMoments {
 
   count = end - start
   twice_x = count * (start + end)
+  excess = start * start + start * end + end * end - (3 * y * y + 3 * y + 1)
+  proof product_is_bounded(count, excess, pixel_weight)
+  proof product_is_bounded(count, start + end, 1 << 31)
+  proof product_is_bounded(count, 2 * y + 1, 1 << 31)
+  proof product_is_bounded(twice_x, 2 * y + 1, 1 << 31)
   WideMoments {
     x: twice_x,
     y: count * (2 * y + 1),
-    squares: i128(count) * i128(start * start + start * end + end * end - (3 * y * y + 3 * y + 1)),
+    squares: i128(count) * i128(excess),
     xy: i128(twice_x) * i128(2 * y + 1),
   }
+}
+
+proof fn product_is_bounded(count: Int, each: Int, most: Int) {
+  require count >= 0, -most <= each <= most
+  claim -count * most <= count * each <= count * most
 }
 
 pub inline fn WideMoments.add(edit self, other: WideMoments) {

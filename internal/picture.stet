@@ -93,6 +93,16 @@ pub spec fn fitted(row: [Mark], max_runs: Int) -> [Mark] {
     .map(x => if runs_before(row, x + 1) > max_runs { Mark.given_up } else { row[x] })
 }
 
+// With room for half the width, rounded up, nothing is given up.
+pub proof fn half_is_enough(row: [Mark], max_runs: Int) {
+  require 2 * max_runs >= row.size
+  claim fitted(row, max_runs) == row
+
+  prove every x in 0..row.size + 1 {
+    2 * runs_before(row, x) <= x + Int(mark_in(row, x - 1) is not :dark)
+  }
+}
+
 // Whether all that row y gives up is one whole run that reaches its end, or else nothing.
 pub spec fn gives_up_last_run(picture: Picture, y: Int, width: Int, overflows: Bool) -> Bool {
   opaque

@@ -11,7 +11,7 @@
 part listing, proofs/runs, proofs/listing
 
 import masks
-import ./bits { BitRow, Neighbors, bit_at, from_right, group_blocks, group_size, window_size }
+import ./bits { BitRow, Neighbors, Walk, bit_at, from_right, group_blocks, group_size, window_size }
 import ./blob { max_side }
 import ./growth
 import ./picture { Mark, Picture, Place, fitted }
@@ -49,7 +49,7 @@ pub type Scanner {
   // The middle row's tips. Until its runs have been found, they're still those of the row above.
   tips: BitRow,
   // The tips of the row above that touch a listed run.
-  kept_tips: BitRow,
+  pub readonly kept_tips: BitRow,
   // Every row that has been settled.
   pub readonly seen: ProofOnly<Picture> = proof_only(Picture {}),
 }

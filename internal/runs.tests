@@ -24,7 +24,8 @@ fn scan_between(
     scanner.settle()
     runs.clear()
     scanner.choose_runs()
-    scanner.each_run((_, found) => runs.push(found))
+    var walk = scanner.walk_runs()
+    while scanner.next_run(edit walk) is some(found) { runs.push(found) }
   }
 
   expect (scanner.middle_holds is :runs_and_overflow)
@@ -117,8 +118,10 @@ test "a tip is given just if the run below it is listed" {
     scanner.mark(pixels)
     scanner.settle()
     scanner.choose_runs()
-    scanner.each_run((_, found) => starts.push(found.start))
-    scanner.each_kept_tip((_, tip) => tips.push(tip))
+    var walk = scanner.walk_runs()
+    while scanner.next_run(edit walk) is some(found) { starts.push(found.start) }
+    walk = scanner.kept_tips.walk()
+    while scanner.kept_tips.next_set(edit walk) is some(tip) { tips.push(tip) }
   }
 
   if goes_on {

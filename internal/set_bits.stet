@@ -1,4 +1,4 @@
-// Visits the set bits of a row, a section of 4,096 columns at a time.
+// Walks over the set bits of a row, a section of 4,096 columns at a time.
 
 part of bits
 
@@ -13,7 +13,7 @@ type SectionBlock = Int where 0 <= it <= section_blocks
 pub spec fn BitRow.set_columns(self) -> [Int] {
   opaque
 
-  claim is_rising(result)
+  claim is_rising(result) and result.size <= @columns()
   claim every x in result { 0 <= x < @columns() and @has(x) }
   claim every x in 0..@columns() {
     if @has(x) { result.has(x) }
@@ -22,47 +22,67 @@ pub spec fn BitRow.set_columns(self) -> [Int] {
   range_list(0, @columns()).filter(x => @has(x))
 }
 
-// Visits each of `set_columns` in turn, with the number of them that came before it.
-pub inline fn BitRow.each_set(self, visit: fn(Size, Size)) {
-  // The last of these stays 0, and is what comes after a section's last busy block.
-  var section: Section = [0; section_blocks + 1], count: Size = 0
-  spec all = @set_columns()
-  spec var from = 0
-  for part in 0..@group_count().ceil_div(section_groups) {
-    invariant section[section_blocks] == 0
-    invariant from == part * section_size and count <= from and splits_at(all, count, from)
+// How far a walk over a row's set bits has got.
+pub type Walk {
+  // A copy of the latest section. Its last word stays 0, and comes after the last busy block.
+  section: Section = [0; section_blocks + 1],
+  sections_read: SectionCount = 0,
+  cursor: Cursor = Cursor { block: 0, bits: 0, busy: 0 },
+  // It has given `count` columns, which are those before `from`.
+  pub readonly count: ProofOnly<Int> = proof_only(0),
+  from: ProofOnly<Int> = proof_only(0),
+}
 
-    at = part * section_size
-    busy = @read_section(part * section_groups, edit section)
+type SectionCount = Int where 0 <= it <= (1 << 30) / section_size
 
-    // One loop visits every bit, since a loop for each block would end unpredictably.
-    var cursor = Cursor.new(section, busy)
-    while cursor.bits != 0 {
-      invariant cursor.is_valid(section) and at <= from <= at + section_size
-      invariant every x in at..at + section_size {
-        cursor.has(section, x - at) == (from <= x < @columns() and @has(x))
-      }
+pub inline fn BitRow.walk(self) -> Walk {
+  claim result.is_over(self) and result.count == 0
 
-      invariant count <= from and splits_at(all, count, from)
-      decreases (cursor.busy, cursor.bits)
+  Walk {}
+}
 
-      x = at + cursor.column()
-      cursor = cursor.next(section)
-      prove from <= x < @columns() and @has(x)
-      prove every skipped in from..x { not @has(skipped) }
-      proof rising.next_is(all, count, from, x)
-      spec from = x + 1
-      visit(count, x)
-      count += 1
+pub spec fn Walk.is_over(self, row: BitRow) -> Bool {
+  at = (@sections_read - 1) * section_size
+  @cursor.is_valid(@section)
+    and max(at, 0) <= @from <= at + section_size
+    and splits_at(row.set_columns(), @count, @from)
+    and every x in at..at + section_size {
+      @cursor.has(@section, x - at) == (@from <= x < row.columns() and row.has(x))
     }
+}
 
-    prove every x in 0..section_size { not cursor.has(section, x) }
-    prove every x in from..min(at + section_size, @columns()) { not @has(x) }
-    proof rising.none_between(all, count, from, at + section_size)
-    spec from = at + section_size
+// Returns each of `set_columns` in turn.
+pub inline fn BitRow.next_set(self, edit walk: Walk) -> Size? {
+  proved require walk.is_over(self)
+  claim walk.is_over(self) and result == @set_columns().get(old walk.count)
+  claim walk.count == old walk.count + Int(result is not none)
+
+  // Within a section there's no branch, since a loop for each block would end unpredictably.
+  while walk.cursor.bits == 0 {
+    invariant walk.is_over(self)
+    decreases @group_count() - walk.sections_read * section_groups
+
+    first_group = walk.sections_read * section_groups
+    spec at = first_group * group_size
+    prove every x in 0..section_size { not walk.cursor.has(walk.section, x) }
+    prove every x in walk.from..min(at, @columns()) { not @has(x) }
+    proof rising.none_between(@set_columns(), walk.count, walk.from, at)
+    if first_group >= @group_count() { return none }
+
+    busy = @read_section(first_group, edit walk.section)
+    walk.cursor = Cursor.new(walk.section, busy)
+    walk.sections_read += 1
+    walk.from = proof_only(at)
   }
 
-  prove count == all.size
+  x = (walk.sections_read - 1) * section_size + walk.cursor.column()
+  proof column_is_first(walk.cursor, walk.section)
+  walk.cursor = walk.cursor.next(walk.section)
+  prove walk.from <= x < @columns() and @has(x)
+  prove every skipped in walk.from..x { not @has(skipped) }
+  proof rising.next_is(@set_columns(), walk.count, walk.from, x)
+  (walk.count, walk.from) = (proof_only(walk.count + 1), proof_only(x + 1))
+  x
 }
 
 type Section = [u64; section_blocks + 1]
@@ -151,12 +171,16 @@ inline fn Cursor.new(section: Section, busy: u64) -> Cursor {
 
 inline fn Cursor.column(self) -> Size { @block * block_size + masks.first_set_bit(@bits) }
 
+proof fn column_is_first(cursor: Cursor, section: Section) {
+  require cursor.is_valid(section), cursor.bits != 0
+  claim cursor.column() < section_size and cursor.has(section, cursor.column())
+  claim every x in 0..cursor.column() { not cursor.has(section, x) }
+}
+
 // This reads the next busy block whether or not it moves on to it, so that it needs no branch.
 inline fn Cursor.next(self, section: Section) -> Cursor {
   proved require @is_valid(section), @bits != 0
   claim result.is_valid(section)
-  claim @column() < section_size and @has(section, @column())
-  claim every x in 0..@column() { not @has(section, x) }
   claim every x in 0..section_size {
     result.has(section, x) == (@has(section, x) and x != @column())
   }

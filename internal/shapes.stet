@@ -4,7 +4,10 @@
 // So a row's shapes are measured side by side, one in each lane of a vector.
 
 import ./blob { Blob, RowNumber, by_difference, by_sum, by_x, by_y, negated, reach_size }
+import ./growth
 import ./moments { Moments, Origin }
+import ./picture { Picture }
+import ./region { Region }
 
 // A place in the picture. The center of the pixel in column x and row y is exactly (x, y).
 pub data Point { x: F64, y: F64 }
@@ -57,6 +60,34 @@ pub data Rows { first: Int, last: Int }
 // The shapes that are reported there are still exact. Two such ranges can overlap.
 pub type Finding = shape(Shape) | incomplete(Rows)
 
+// Whether there's one finding for each shape whose last row is y, if it's bright or was partly
+// given up, and no other. `shapes` has the pixels of each finding.
+pub spec fn tell_all(findings: [Finding], shapes: [Region], seen: Picture, y: Int) -> Bool {
+  growth.are_all_that_end(shapes, seen, y)
+    and findings.size == shapes.size
+    and every i, shape in shapes { tells_of(findings[i], shape, seen) }
+}
+
+// Whether this is the finding for a shape with these pixels.
+pub spec fn tells_of(finding: Finding, pixels: Region, seen: Picture) -> Bool {
+  opaque
+
+  is_lost = pixels.has_mark(seen, :given_up)
+  match finding {
+    :shape(shape) => not is_lost and outlines(shape, pixels)
+    :incomplete(rows) => is_lost and pixels.has_top(rows.first) and pixels.has_bottom(rows.last)
+  }
+}
+
+// Whether it has the count and the bounds of these pixels.
+pub spec fn outlines(shape: Shape, pixels: Region) -> Bool {
+  shape.pixel_count == pixels.size()
+    and pixels.has_left(shape.bounds.left)
+    and pixels.has_top(shape.bounds.top)
+    and pixels.has_right(shape.bounds.right)
+    and pixels.has_bottom(shape.bounds.bottom)
+}
+
 const lanes = 8
 
 type Lane = Int where 0 <= it < lanes
@@ -65,11 +96,49 @@ type Floats = [F64; lanes]
 
 // The blobs that are waiting to be measured. The lanes from `size` on hold leftovers.
 pub type Batch {
-  size: LaneCount = 0,
+  pub readonly size: LaneCount = 0,
   pixel_counts: [Int; lanes] = [1; lanes],
   sums: [Floats; 4] = [[0.0; lanes]; 4],
   reach: [[i32; lanes]; reach_size - 1] = [[0; lanes]; reach_size - 1],
   has_overflow: [Bool; lanes] = [false; lanes],
+}
+
+// The whole numbers in a lane.
+pub spec data Outline { pixel_count: Int, left: Int, top: Int, right: Int, has_overflow: Bool }
+
+pub spec fn Batch.outline(self, lane: Int) -> Outline {
+  require 0 <= lane < lanes
+
+  Outline {
+    pixel_count: @pixel_counts[lane],
+    left: @reach[by_x][lane],
+    top: @reach[by_y][lane],
+    right: -@reach[by_x + negated][lane],
+    has_overflow: @has_overflow[lane],
+  }
+}
+
+pub spec fn Outline.is_of(self, pixels: Region, has_overflow: Bool) -> Bool {
+  @has_overflow == has_overflow
+    and @pixel_count == pixels.size()
+    and pixels.has_left(@left)
+    and pixels.has_top(@top)
+    and pixels.has_right(@right)
+}
+
+pub spec fn Outline.is_told_by(self, finding: Finding, bottom: Int) -> Bool {
+  match finding {
+    :incomplete(rows) => @has_overflow and rows.first == @top and rows.last == bottom
+    :shape(shape) => {
+      Bounds { left, top, right, bottom: last } = shape.bounds
+      not @has_overflow
+        and shape.pixel_count == @pixel_count
+        and left == @left
+        and top == @top
+        and right == @right
+        and last == bottom
+    }
+  }
 }
 
 pub fn Batch.new() -> Batch { Batch {} }
@@ -82,6 +151,9 @@ pub inline fn Batch.is_full(self) -> Bool { @size == lanes }
 // of.
 pub inline fn Batch.add(edit self, blob: Blob, sums: Moments, has_overflow: Bool) {
   require @size < lanes
+  claim @size == old @size + 1
+  claim every lane in 0..old @size { @outline(lane) == (old self).outline(lane) }
+  claim if blob.pixels.size() > 0 { @outline(old @size).is_of(blob.pixels, has_overflow) }
 
   lane = @size
   @pixel_counts[lane] = blob.pixel_count
@@ -100,6 +172,10 @@ pub simd fn Batch.describe(
   criteria: Criteria,
   edit found: [Finding],
 ) -> Size {
+  proved require @size <= found.size
+  claim result == old @size and @size == 0
+  claim every lane in 0..result { (old self).outline(lane).is_told_by(found[lane], bottom) }
+
   var xs = [[0.0; lanes]; 3]
   var ys = [[0.0; lanes]; 3]
   var lengths = [0.0; lanes]
@@ -123,6 +199,8 @@ pub simd fn Batch.describe(
 
   count = replace(edit @size, 0)
   for k, edit finding in found[..count] {
+    invariant every lane in 0..k { @outline(lane).is_told_by(found[lane], bottom) }
+
     bounds = Bounds {
       left: @reach[by_x][k],
       top: @reach[by_y][k],

@@ -3,6 +3,7 @@
 
 import ./picture { Picture, Place }
 import ./region { Region }
+import ./rising
 
 // A tip is a single faint pixel with nothing above it, and just one pixel below. It's never within
 // two columns of a block's edge, so all that it affects is in its own block.
@@ -175,4 +176,20 @@ proof fn dropped_touches_only_dropped(picture: Picture, p: Place, q: Place) {
   if is_listed(picture, q.x, q.y) { listed_never_touches_noise(picture, q, p) }
   unfold is_tip(picture, q.x, q.y)
   cases q.x - p.x + 1, q.y - p.y + 1
+}
+
+// Given all of a row's kept tips in order, there's none between one of them and the one before.
+pub proof fn no_tip_is_skipped(tips: [Int], i: Int, picture: Picture, y: Int) {
+  spec from = if i == 0 { 0 } else { tips[i - 1] + 1 }
+
+  require 0 <= i < tips.size, rising.is_rising(tips)
+  require every p: Place {
+    if p.y == y and is_kept_tip(picture, p.x, p.y) { tips.has(p.x) }
+  }
+
+  claim every x in from..tips[i] { not is_kept_tip(picture, x, y) } by {
+    p = Place { x, y }
+    prove not tips.has(p.x)
+    prove not is_kept_tip(picture, p.x, p.y)
+  }
 }

@@ -90,9 +90,11 @@ proof fn choice_at(starts: u64, tips: u64, kept_tips: u64, site: Site, k: Int) {
 
 pub spec fn Scanner.chosen_starts(self) -> [Int] { @starts.set_columns() }
 
+pub spec fn Scanner.is_walking_runs(self, walk: Walk) -> Bool { walk.is_over(@starts) }
+
 pub spec fn Scanner.chosen_tips(self) -> [Int] { @kept_tips.set_columns() }
 
-// Whether these are the first few runs that `each_run` gives.
+// Whether these are the first few runs that `next_run` gives.
 pub spec fn Scanner.begins_with(self, runs: [Run]) -> Bool {
   runs.size <= @chosen_starts().size and every i, run in runs {
     run.start == @chosen_starts()[i] and run.is_in(@seen, @middle_row())
