@@ -3,9 +3,11 @@
 // `add_row` and `finish` return a place in the finder, so they can't have claims of their own. The
 // functions here just call them, as a user would.
 
-import ./internal/picture { fitted }
+import ./internal/picture { Picture, Place, fitted }
+import ./internal/region { Region }
+import ./internal/report { Report }
 import ./internal/shapes { tell_all }
-import ./streaks { Finder, Finding, RowError, max_side }
+import ./streaks { Finder, Finding, Pixel, RowError, Settings, max_side }
 
 pub fn add_row(edit finder: Finder, row: [u16]) -> ProofOnly<List<Finding>> fails RowError {
   spec settings = old finder.settings
@@ -35,4 +37,73 @@ pub fn finish(edit finder: Finder) -> ProofOnly<List<Finding>> {
 
   _found = finder.finish()
   proof_only(_found)
+}
+
+// The picture that the camera sent, with its bad pixels dark.
+pub spec fn picture_of(rows: [List<u16>], settings: Settings) -> Picture {
+  Picture { rows: range_list(0, rows.size).map(y => settings.marks(rows[y], y)) }
+}
+
+// Sends a whole picture through a finder, which may be new or may have finished others. The numbers
+// are those of the rules in NOTES.md.
+pub fn find_all(edit finder: Finder, rows: [List<u16>]) -> ProofOnly<Report> fails RowError {
+  spec settings = old finder.settings
+  spec sent = picture_of(rows, settings)
+
+  require finder.row_count == 0
+  claim succeeds == (rows.size <= max_side and every row in rows { row.size == settings.width })
+
+  // 1 and 2. Each shape is one that a flood fill finds, has a bright pixel, and is given once.
+  claim if succeeds { result.invents_nothing(sent) and result.repeats_nothing() }
+
+  // 2 and 4. Each shape with a bright pixel is given, or else all its rows are called incomplete.
+  claim if succeeds { result.misses_nothing(sent) }
+
+  // 4. That only happens if one of those rows has too many runs.
+  claim if succeeds { result.warns_only_when_full(sent, settings.max_runs) }
+
+  spec var all = Report {}
+  proof report.begins_empty(finder.seen())
+  for y, row in rows {
+    invariant finder.row_count == y and identical(finder.settings, settings)
+    invariant all.is_whole_to(finder.seen(), y - 2)
+    invariant every done in 0..y {
+      rows[done].size == settings.width
+        and finder.seen().rows[done] == fitted(sent.rows[done], settings.max_runs)
+    }
+
+    spec earlier = finder.seen()
+    _found = add_row(edit finder, row)
+    proof report.one_more_call(all, earlier, finder.seen(), _found, finder.ended())
+    spec all = all.then(_found, finder.ended())
+  }
+
+  spec seen = finder.seen()
+  _last = finish(edit finder)
+  proof report.one_more_call(all, seen, seen.with_row([]), _last, finder.ended())
+  spec all = all.then(_last, finder.ended())
+  proof report.keeps_the_rules(all, seen.with_row([]), sent, settings.max_runs)
+  proof_only(all)
+}
+
+// 3. The claims above are about `picture_of`, so a bad pixel is in no shape, whatever its value.
+pub proof fn bad_pixels_are_in_no_shape(
+  rows: [List<u16>],
+  settings: Settings,
+  shape: Region,
+  pixel: Pixel,
+) {
+  require shape.is_shape_of(picture_of(rows, settings))
+  require settings.bad_pixels.has(pixel) or settings.bad_columns.has(pixel.x)
+  claim not shape.has(Place { x: pixel.x, y: pixel.y })
+}
+
+// 4. With room for half the width, rounded up, no row has too many runs.
+pub proof fn half_the_width_never_fills(rows: [List<u16>], settings: Settings, y: Int) {
+  require every row in rows { row.size <= 2 * settings.max_runs }, settings.max_runs >= 0
+  claim picture_of(rows, settings).run_count(y) <= settings.max_runs
+
+  if 0 <= y < rows.size {
+    picture.half_is_enough(settings.marks(rows[y], y), settings.max_runs)
+  }
 }

@@ -87,6 +87,18 @@ pub spec fn runs_before(row: [Mark], x: Int) -> Int {
   runs_before(row, x - 1) + Int(mark_in(row, x - 1) is not :dark and mark_in(row, x - 2) is :dark)
 }
 
+pub spec fn Picture.run_count(self, y: Int) -> Int {
+  if 0 <= y < @rows.size { runs_before(@rows[y], @rows[y].size) } else { 0 }
+}
+
+pub proof fn runs_only_grow(row: [Mark], from: Int, to: Int) {
+  require from <= to
+  decreases to - from
+  claim runs_before(row, from) <= runs_before(row, to)
+
+  if from < to { runs_only_grow(row, from, to - 1) }
+}
+
 // The row, given up from the first run that doesn't fit.
 pub spec fn fitted(row: [Mark], max_runs: Int) -> [Mark] {
   range_list(0, row.size)
@@ -96,7 +108,7 @@ pub spec fn fitted(row: [Mark], max_runs: Int) -> [Mark] {
 // With room for half the width, rounded up, nothing is given up.
 pub proof fn half_is_enough(row: [Mark], max_runs: Int) {
   require 2 * max_runs >= row.size
-  claim fitted(row, max_runs) == row
+  claim fitted(row, max_runs) == row and runs_before(row, row.size) <= max_runs
 
   prove every x in 0..row.size + 1 {
     2 * runs_before(row, x) <= x + Int(mark_in(row, x - 1) is not :dark)

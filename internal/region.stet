@@ -116,6 +116,14 @@ pub spec fn Region.has_top(self, y: Int) -> Bool { @has_least(3, y) }
 pub spec fn Region.has_right(self, x: Int) -> Bool { @has_least(4, -x) }
 pub spec fn Region.has_bottom(self, y: Int) -> Bool { @has_least(7, -y) }
 
+pub spec fn Region.is_in_rows(self, first: Int, last: Int) -> Bool {
+  opaque
+
+  every p: Place {
+    if @has(p) { first <= p.y <= last }
+  }
+}
+
 // The pixels of row y from `start` up to but not including `end`.
 pub spec fn Region.of_run(y: Int, start: Int, end: Int) -> Region {
   opaque

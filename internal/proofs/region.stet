@@ -163,3 +163,48 @@ pub proof fn nothing_is_below(picture: Picture, shape: Region, last: Place) {
     prove not shape.has(Place { x, y: last.y + 1 })
   }
 }
+
+// Two pictures that agree in and around a region say the same of it.
+pub proof fn same_surroundings(region: Region, a: Picture, b: Picture) {
+  require every p: Place {
+    every q: Place {
+      if region.has(p) and p.touches(q) { a.at(q.x, q.y) == b.at(q.x, q.y) }
+    }
+  }
+
+  claim region.is_flooded_in(a) == region.is_flooded_in(b)
+  claim region.has_mark(a, :bright) == region.has_mark(b, :bright)
+  claim region.has_mark(a, :given_up) == region.has_mark(b, :given_up)
+}
+
+// A flood fill from a lit, connected region comes to an end, so the region is in a shape.
+pub proof fn flood_ends(picture: Picture, start: Region) {
+  require every p: Place {
+    if picture.is_lit(p.x, p.y) { p.x < 1 << 30 and p.y < 1 << 30 }
+  }
+
+  require start.size() > 0, start.has_no_repeats(), start.is_connected()
+  require every p: Place {
+    if start.has(p) { picture.is_lit(p.x, p.y) }
+  }
+
+  decreases (1 << 60) - start.size()
+  claim any shape: Region { shape.is_shape_of(picture) and shape.has_all(start) }
+
+  size_is_bounded(start)
+  prove start.has_all(start)
+  prove every p: Place {
+    every q: Place {
+      if start.has(p) and p.touches(q) and picture.is_lit(q.x, q.y) and not start.has(q) {
+        any shape: Region { shape.is_shape_of(picture) and shape.has_all(start) }
+      }
+    }
+  } by {
+    next = Region.of_run(q.y, q.x, q.x + 1)
+    prove next.has(q)
+    run_is_connected(q.y, q.x, q.x + 1)
+    joined_has_no_repeats(start, next)
+    joined_is_connected(start, next)
+    flood_ends(picture, start.joined(next))
+  }
+}
