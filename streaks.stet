@@ -2,6 +2,8 @@
 
 pub module
 
+must only panic explicitly
+
 part internal/stages
 
 import ./internal/blob { RowNumber }
@@ -114,10 +116,11 @@ pub type Finder {
   stages: Stages,
   // What the latest call returned is at the front.
   found: List<Finding>,
+  found_count: Size = 0,
   // The number of rows in this picture so far.
   pub readonly row_count: RowCount = 0,
   internal readonly settings: ProofOnly<Settings>,
-}
+} where found_count <= found.size
   claim @stages.follow(@settings) and @stages.are_at_row(@row_count)
   claim @found.size == @stages.joiner.capacity()
 
@@ -156,20 +159,19 @@ pub fn Finder.new(settings: Settings) -> Finder fails SettingsError {
 // Takes the picture's next row, and returns what ended in the row before it, from left to right.
 // The next call reuses that list, so copy what you want to keep. A refused row changes nothing.
 pub fn Finder.add_row(edit self, row: [u16]) -> edit [Finding] fails RowError {
-  count = @take_row(row)
-  @found[..count]
+  @take_row(row)
+  @found[..@found_count]
 }
 
 // Ends the picture, and returns what reaches its last row. The next row starts a new picture.
 pub fn Finder.finish(edit self) -> edit [Finding] {
-  count = @end_picture()
-  @found[..count]
+  @end_picture()
+  @found[..@found_count]
 }
 
-// These two return the number of items that they put in `found`. proved.stet has the claims about
-// the two above, which can't have their own.
+// The two functions above return places, so they can't have claims. Theirs are in proved.stet.
 
-fn Finder.take_row(edit self, row: [u16]) -> Size fails RowError {
+fn Finder.take_row(edit self, row: [u16]) fails RowError {
   spec y = old @row_count
 
   claim fails == (row.size != @settings.width or y == max_side)
@@ -178,25 +180,21 @@ fn Finder.take_row(edit self, row: [u16]) -> Size fails RowError {
     @seen() == (old self).seen().with_row(fitted(@settings.marks(row, y), @settings.max_runs))
   }
 
-  claim if succeeds {
-    result <= @found.size and tell_all(@found[..result], @ended(), @seen(), y - 1)
-  }
+  claim if succeeds { tell_all(@found[..@found_count], @ended(), @seen(), y - 1) }
 
   if row.size != @stages.scanner.width { fail :wrong_width(row.size) }
   if @row_count == max_side { fail :too_many_rows }
 
-  count = @stages.take_row(row, @row_count, edit @found, @settings)
+  @found_count = @stages.take_row(row, @row_count, edit @found, @settings)
   @row_count += 1
-  count
 }
 
-fn Finder.end_picture(edit self) -> Size {
+fn Finder.end_picture(edit self) {
   spec whole = (old self).seen().with_row([])
 
   claim @row_count == 0
-  claim result <= @found.size and tell_all(@found[..result], @ended(), whole, old @row_count - 1)
+  claim tell_all(@found[..@found_count], @ended(), whole, old @row_count - 1)
 
-  count = @stages.end_picture(@row_count, edit @found)
+  @found_count = @stages.end_picture(@row_count, edit @found)
   @row_count = 0
-  count
 }

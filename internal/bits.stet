@@ -134,7 +134,7 @@ pub inline fn BitRow.blocks(self, group: Size, offset: Int) -> Group {
 pub inline fn BitRow.set_blocks(edit self, group: Size, bits: Group) {
   spec at = group * group_size
 
-  proved require at < @columns()
+  require group < @group_count()
   claim @size() == (old self).size()
   claim every x in at..at + group_size { @has(x) == has_bit(bits[(x - at) / 64], x % 64) }
   claim every x: Int { at <= x < at + group_size or @has(x) == (old self).has(x) }

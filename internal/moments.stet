@@ -3,6 +3,8 @@
 // They are integrals over the shape's area, taking each pixel as the square from (x, y) to
 // (x + 1, y + 1): of 2x, of 2y, of 3x² - 3y² and of 4xy. Those factors make them whole numbers.
 
+part proofs/moments
+
 // The four sums in that order, as one vector. They're exact as long as they stay within 2^53.
 pub type Moments = [F64; 4]
 
@@ -11,15 +13,32 @@ pub type Moments = [F64; 4]
 // need twice that.
 pub fn exact_rows(width: Int) -> Int {
   require width >= 1
+  claim is_small(width, result)
 
   budget = (1 << 52) / width
   var rows = min(budget / width / width, width)
+  proof quotient_fits(1 << 52, width, budget)
+  proof quotient_fits(budget / width, width, rows)
+  proof quotient_fits(budget, width, rows * width)
+  proof quotient_fits(1 << 52, width, rows * width * width)
   if rows < width { return rows }
+
+  proof cube_root_is_small(rows)
   for step in reverse 0..18 {
-    if (rows + (1 << step)).pow(3) <= budget { rows += 1 << step }
+    invariant width <= rows < 1 << 18 and rows * rows * rows <= budget
+
+    more = rows + (1 << step)
+    proof cube_root_is_small(more)
+    if more * more * more <= budget { rows = more }
   }
 
+  proof quotient_fits(1 << 52, width, rows * rows * rows)
   rows
+}
+
+pub spec fn is_small(width: Int, rows: Int) -> Bool {
+  side = max(width, rows)
+  rows >= 0 and width * rows * side * side <= 1 << 52
 }
 
 // In one row, each sum from column 0 up to x is `linear` x + `square` x² + `cube` x³. The four
@@ -104,11 +123,6 @@ pub inline fn WideMoments.of_run(start: Int, end: Int, y: Int) -> WideMoments {
   }
 }
 
-proof fn product_is_bounded(count: Int, each: Int, most: Int) {
-  require count >= 0, -most <= each <= most
-  claim -count * most <= count * each <= count * most
-}
-
 pub inline fn WideMoments.add(edit self, other: WideMoments) {
   proved require @weight() + other.weight() <= max_weight
   claim @weight() <= (old self).weight() + other.weight()
@@ -124,6 +138,15 @@ pub fn WideMoments.from_corner(self, area: i128, left: i128, top: i128) -> Momen
   proved require 0 <= left < 1 << 30, 0 <= top < 1 << 30
 
   (x, y) = (@x - 2 * left * area, @y - 2 * top * area)
+  proof {
+    product_is_bounded(left, area, 1 << 60)
+    product_is_bounded(top, area, 1 << 60)
+    product_is_bounded(left, x + left * area, 14 << 90)
+    product_is_bounded(top, y + top * area, 14 << 90)
+    product_is_bounded(left, y, 15 << 90)
+    product_is_bounded(top, @x, 13 << 90)
+  }
+
   squares = @squares - 3 * left * (x + left * area) + 3 * top * (y + top * area)
   [F64(x), F64(y), F64(squares), F64(@xy - 2 * left * y - 2 * top * @x)]
 }

@@ -10,5 +10,8 @@ pub const line_size = 32
 
 // Asks for some lines of the row that's two after this one, counting from its start.
 pub inline fn fetch(row: [u16], first_line: Int, lines: Size) {
-  for line in 0..lines { row.prefetch(2 * row.size + (first_line + line) * line_size) }
+  // Any address will do for a hint, so this may wrap.
+  for line in 0..lines {
+    row.prefetch(2 * row.size +% (first_line +% line) *% line_size)
+  }
 }

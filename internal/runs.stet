@@ -154,7 +154,8 @@ inline fn Scanner.mark_group(edit self, group: Size, pixels: [u16], lines: Size)
   spec from = group * group_size
   spec to = from + lines * line_size
 
-  proved require from < @width, pixels.size <= group_size, lines == pixels.size.ceil_div(line_size)
+  require group < @below.group_count()
+  proved require pixels.size <= group_size, lines == pixels.size.ceil_div(line_size)
   claim every x: Int {
     @below.has(x)
       == if from <= x < to { reaches(pixels, x - from, @faint) } else { (old @below).has(x) }

@@ -163,18 +163,20 @@ pub inline fn Batch.add(edit self, blob: Blob, sums: Moments, has_overflow: Bool
   @size = lane + 1
 }
 
-// Empties the batch into the front of `found`, and returns how many it held. All of its shapes end
-// in the row `bottom`.
+// Empties the batch into `found`, from position `at` on, and returns the position after the last.
+// All of its shapes end in the row `bottom`.
 pub simd fn Batch.describe(
   edit self,
   bottom: RowNumber,
   origin: Origin,
   criteria: Criteria,
   edit found: [Finding],
+  at: Size = 0,
 ) -> Size {
-  proved require @size <= found.size
-  claim result == old @size and @size == 0
-  claim every lane in 0..result { (old self).outline(lane).is_told_by(found[lane], bottom) }
+  proved require at + @size <= found.size
+  claim result == at + old @size and @size == 0
+  claim every i in 0..at { identical(found[i], (old found)[i]) }
+  claim every i in at..result { (old self).outline(i - at).is_told_by(found[i], bottom) }
 
   var xs = [[0.0; lanes]; 3]
   var ys = [[0.0; lanes]; 3]
@@ -198,8 +200,8 @@ pub simd fn Batch.describe(
   }
 
   count = replace(edit @size, 0)
-  for k, edit finding in found[..count] {
-    invariant every lane in 0..k { @outline(lane).is_told_by(found[lane], bottom) }
+  for k, edit finding in found[at..at + count] {
+    invariant every i in at..at + k { @outline(i - at).is_told_by(found[i], bottom) }
 
     bounds = Bounds {
       left: @reach[by_x][k],
@@ -225,7 +227,7 @@ pub simd fn Batch.describe(
     })
   }
 
-  count
+  at + count
 }
 
 // The first and last of some columns, rows or diagonals.

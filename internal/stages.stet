@@ -224,14 +224,14 @@ inline fn Stages.describe_ended(edit self, y: RowNumber, edit found: [Finding]) 
       and are_told_or_waiting(@ended, @joiner.seen, found, count, @batch)
 
     if @batch.is_full() {
-      count += @batch.describe(y, origin, @criteria, edit found[count..])
+      count = @batch.describe(y, origin, @criteria, edit found, count)
     }
 
     @batch.add(shape, sums, has_overflow)
   })
 
   if not @batch.is_empty() {
-    count += @batch.describe(y, origin, @criteria, edit found[count..])
+    count = @batch.describe(y, origin, @criteria, edit found, count)
   }
 
   count

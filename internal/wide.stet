@@ -72,7 +72,11 @@ pub inline fn WideSums.start_row(edit self, run_count: Size) -> u32 {
   replace(edit @count, 0)
 }
 
-pub inline fn WideSums.root_at(self, place: u32) -> u32 { @roots[place] }
+pub inline fn WideSums.root_at(self, place: u32) -> u32 {
+  proved require place < @capacity()
+
+  @roots[place]
+}
 
 pub inline fn WideSums.pass_down(edit self, place: u32, new_root: u32) {
   proved require @is_valid(), place < @capacity(), new_root < @run_count
