@@ -320,7 +320,7 @@ pub inline fn Joiner.each_ended(self, y: RowNumber, visit: fn(Int, Blob, Moments
       spec from = root + 1
       ended = masks.clear_first_set_bit(ended)
       visit(count, @blobs[root], @moments_at(root, y), @states[root] & is_overflow != 0)
-      count += 1
+      count +%= 1  // The invariants show that this never wraps.
     }
 
     prove every slot in from..first + states_at_once { not @has_ended(slot) } by {

@@ -171,13 +171,12 @@ inline fn add_runs(scanner: Scanner, edit joiner: Joiner, row: [u16]) {
 
   proof runs.chosen_runs_fit(scanner)
   var walk = scanner.walk_runs()
-  for listed in 0..scanner.max_runs + 1 {
-    invariant scanner.is_walking_runs(walk) and walk.count == listed
-    invariant joiner.is_taking_runs() and joiner.added.size == listed
-    invariant scanner.begins_with(joiner.added)
+  loop {
+    invariant scanner.is_walking_runs(walk) and walk.count == joiner.added.size
+    invariant joiner.is_taking_runs() and scanner.begins_with(joiner.added)
 
     run = scanner.next_run(edit walk) else break
-    read_ahead.fetch(row, listed, 1)
+    read_ahead.fetch(row, joiner.run_count(), 1)
     joiner.add(run)
   }
 
@@ -193,6 +192,8 @@ inline fn add_tips(scanner: Scanner, edit joiner: Joiner, y: RowNumber) {
   proof runs.chosen_tips_are_kept(scanner)
   var runs_passed: Size = 0
   var walk = scanner.kept_tips.walk()
+
+  // The tips run out first, but counting them shows that the loop ends.
   for _added in 0..max_side {
     invariant walk.is_over(scanner.kept_tips) and walk.count == _added
     invariant joiner.is_joined() and joiner.has_passed(runs_passed)
