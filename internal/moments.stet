@@ -10,7 +10,7 @@ pub type Moments = [F64; 4]
 
 // Returns the number of rows from the top for which every shape's `Moments` are exact. The sums of
 // a whole picture are at most its area times the square of its longer side, and `from_corner` may
-// need twice that.
+// need twice that. exactness.stet has the proof.
 pub fn exact_rows(width: Int) -> Int {
   require width >= 1
   claim is_small(width, result)

@@ -1,3 +1,5 @@
+import random
+
 expect exact_rows(1) == 165_140
 expect exact_rows(4096) == 10_321
 expect exact_rows(8192) == 8192
@@ -19,4 +21,34 @@ test "floats are exact for the heaviest shapes that they're used for" {
   area = (width - left) * (rows - top)
   expect WideMoments.of(floats) == wide
   expect from_corner(floats, F64(area), F64(left), F64(top)) == wide.from_corner(area, left, top)
+}
+
+test "floats are exact for any box that they're used for, and so are wide sums" (seed: u64) {
+  var rng = random.new(seed)
+  width = rng.between(1, try rng.choice([100, 8192, 20_000, 165_140]))
+  rows = exact_rows(width)
+  (left, top) = (rng.below(width) >> rng.below(8), rng.below(rows) >> rng.below(8))
+  var floats: Moments = [0.0; 4], wide = WideMoments.of([0.0; 4])
+  for y in top..rows {
+    (start, end) = (i32(left), i32(width))
+    added = RowTerms.new(F64(y)).of_run([start, start, start, start, end, end, end, end])
+    for k in 0..4 { floats[k] += added[k] }
+    wide.add(WideMoments.of_run(left, width, y))
+  }
+
+  expect floats.map(sum => whole(sum)) == box_integrals(left, top, width, rows)
+  expect WideMoments.of(floats) == wide
+
+  moved = from_corner(floats, F64((width - left) * (rows - top)), F64(left), F64(top))
+  expect moved.map(sum => whole(sum)) == box_integrals(0, 0, width - left, rows - top)
+}
+
+// The four integrals over a box, by calculus.
+fn box_integrals(x0: Int, y0: Int, x1: Int, y1: Int) -> List<Int> {
+  [
+    (x1.pow(2) - x0.pow(2)) * (y1 - y0),
+    (x1 - x0) * (y1.pow(2) - y0.pow(2)),
+    (x1.pow(3) - x0.pow(3)) * (y1 - y0) - (x1 - x0) * (y1.pow(3) - y0.pow(3)),
+    (x1.pow(2) - x0.pow(2)) * (y1.pow(2) - y0.pow(2)),
+  ]
 }

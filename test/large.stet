@@ -74,8 +74,20 @@ fn tangle() {
   check(total == lit, "the tangle's pixels")
 }
 
+// A fully lit picture has the largest sums there are. Each of these outgrows floats near its end.
+fn all_lit() {
+  for (width, height) in [(8192, 8200), (70_001, 20), (3, 120_000)] {
+    found = stream(width, height, 1, (_, edit row) => row.fill(2))
+    is_exact = found is [:shape(shape)]
+      and shape.center == Point { x: F64(width - 1) / 2.0, y: F64(height - 1) / 2.0 }
+      and (shape.length - F64(max(width, height) - 1)).abs() < 1e-9
+    check(is_exact, "all lit, {width} by {height}")
+  }
+}
+
 fn main() {
   streak_among_stars()
   comb()
   tangle()
+  all_lit()
 }
