@@ -19,7 +19,8 @@
 - A call returns its findings from left to right, by the leftmost run in each one's last row.
 - Specks with a bright pixel are reported, and it's for the caller to ignore them.
 - A full row is always reported as incomplete, even if nothing in it was bright. Two incomplete ranges can overlap.
-- A streak's ends are in no particular order. They lie on its best-fitting line, level with its outermost pixels, and never outside its bounds.
+- A streak's ends are in no particular order. Each is where its best-fitting line crosses its outermost column, row or diagonal, whichever of those is most nearly square to the line. One that would be outside its bounds is moved to the nearest point on them, and so off the line.
+- So the ends are only as exact as the shape is thin. If all its pixels are within d of the line, an end on the line is within 0.42 d of level with the outermost pixel. One that was moved is within 1.2 d of level, and of the line. If no line fits best, as in a square, any line through the center may be used.
 - Streaks that cross, or a streak and the star that it touches, are one shape with one pair of ends. A short streak on a large star can be judged a star, and a thin ring or a star with long spikes a streak.
 - A shape that's cut off by the picture's edge is judged by the part that's inside.
 - A bad pixel or column outside the width is refused. A bad pixel below the picture's last row has no effect.

@@ -24,8 +24,8 @@ pub data Shape {
   bounds: Bounds,
   // The mean of its pixels' positions.
   center: Point,
-  // The distance between its ends. Those are level with the centers of its outermost pixels, so a
-  // single pixel's length is 0.
+  // The distance between its ends. Those are near the centers of its outermost pixels (NOTES.md
+  // says how near), so a single pixel's length is 0.
   length: F64,
 }
 

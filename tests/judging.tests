@@ -1,7 +1,10 @@
 import math { pi }
 import random
-import streaks { Criteria, Kind, Point, Settings, Shape }
-import ./pictures { Picture, bright, drawn, find, flood_fill, noise, plain_center, settings_for }
+import streaks { Bounds, Criteria, Kind, Point, Settings, Shape }
+import ./pictures {
+  Picture, bright, drawn, find, flood_fill, noise, outline, plain_center, plain_outline,
+  settings_for,
+}
 
 fn only_shape(picture: Picture, criteria: Criteria = Criteria {}) -> Shape {
   shapes = find(picture, Settings { ..settings_for(picture), criteria }).shapes
@@ -123,4 +126,75 @@ test "any shape's ends are inside its bounds, and its length apart" (seed: u64) 
       expect F64(shape.bounds.top) <= end.y <= F64(shape.bounds.bottom)
     }
   }
+}
+
+// Checks NOTES.md's rule about ends on each shape of a picture. It shares no formula with the
+// finder or the plain version: it turns the pixels so that their best-fitting line is level.
+fn expect_ends_near_outermost_pixels(picture: Picture) {
+  criteria = Criteria { min_streak_length: 0.0, min_streak_elongation: 0.0 }
+  settings = Settings { ..settings_for(picture), criteria }
+  shapes = find(picture, settings).shapes
+  for pixels in flood_fill(picture, settings) {
+    shape = shapes.first_where(found => outline(found) == plain_outline(pixels))
+      else panic("it wasn't found")
+    :streak(a, b) = shape.kind else panic("these criteria make every shape a streak")
+    center = plain_center(pixels)
+    points = pixels.map(pixel => Point { x: F64(pixel.x), y: F64(pixel.y) })
+    angle = best_angle(points, center) else continue
+
+    var first = 0.0, last = 0.0, reach = 0.0
+    for point in points {
+      (along, across) = turned(point, center, angle)
+      (first, last, reach) = (min(first, along), max(last, along), max(reach, across.abs()))
+    }
+
+    is_in_order = turned(a, center, angle).0 <= turned(b, center, angle).0
+    for (end, outermost) in if is_in_order {
+      [(a, first), (b, last)]
+    } else {
+      [(b, first), (a, last)]
+    } {
+      (along, across) = turned(end, center, angle)
+      if across.abs() < 1e-7 {
+        expect (along - outermost).abs() <= 0.42 * reach + 1e-6
+      } else {
+        Bounds { left, top, right, bottom } = shape.bounds
+        expect [F64(left), F64(right)].has(end.x) or [F64(top), F64(bottom)].has(end.y)
+        expect max(across.abs(), (along - outermost).abs()) <= 1.2 * reach
+      }
+    }
+  }
+}
+
+// Returns how far a point is along a line through `center`, and how far to one side of it.
+fn turned(point: Point, center: Point, angle: F64) -> (F64, F64) {
+  (x, y) = (point.x - center.x, point.y - center.y)
+  (x * angle.cos() + y * angle.sin(), y * angle.cos() - x * angle.sin())
+}
+
+// Returns the angle of the least-squares line, or none if every line fits as well, as in a square.
+fn best_angle(points: [Point], center: Point) -> F64? {
+  var sine = 0.0, cosine = 0.0
+  for point in points {
+    (x, y) = (point.x - center.x, point.y - center.y)
+    sine += 2.0 * x * y
+    cosine += x * x - y * y
+  }
+
+  if sine.hypot(cosine) < 1e-6 { none } else { sine.atan2(cosine) / 2.0 }
+}
+
+test "the ends of a thick streak, or of two that cross, are near the outermost pixels" (seed: u64) {
+  var rng = random.new(seed), picture = dark_sky()
+  for _ in 0..2 {
+    (center, angle) = (near_middle(edit rng), pi * rng.float())
+    start = moved(center, angle, -40.0 * (try rng.choice([1.0, rng.float()])))
+    paint(edit picture, start, moved(center, angle, 40.0), 0.75 + 4.25 * rng.float())
+    expect_ends_near_outermost_pixels(picture)
+  }
+}
+
+test "the ends of any tangle are near its outermost pixels" (seed: u64) {
+  var rng = random.new(seed)
+  expect_ends_near_outermost_pixels(noise(edit rng, 60, 30, try rng.choice([0.2, 0.35, 0.45]), 1.0))
 }
