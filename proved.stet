@@ -3,6 +3,7 @@
 // `add_row` and `finish` return a place in the finder, so they can't have claims of their own. The
 // functions here just call them, as a user would.
 
+import ./internal/moments
 import ./internal/picture { Picture, Place, fitted }
 import ./internal/region { Region }
 import ./internal/report { Report }
@@ -22,6 +23,7 @@ pub fn add_row(edit finder: Finder, row: [u16]) -> ProofOnly<List<Finding>> fail
 
   // It returns what ended in the row before.
   claim if succeeds { tell_all(result, finder.ended(), finder.seen(), y - 1) }
+  claim never panics except [moments.whole]
   claim never allocates
   claim terminates
 
@@ -32,6 +34,7 @@ pub fn add_row(edit finder: Finder, row: [u16]) -> ProofOnly<List<Finding>> fail
 pub fn finish(edit finder: Finder) -> ProofOnly<List<Finding>> {
   claim finder.row_count == 0 and identical(finder.settings, old finder.settings)
   claim tell_all(result, finder.ended(), (old finder).seen().with_row([]), old finder.row_count - 1)
+  claim never panics except [moments.whole]
   claim never allocates
   claim terminates
 
@@ -50,7 +53,7 @@ pub fn find_all(edit finder: Finder, rows: [List<u16>]) -> ProofOnly<Report> fai
   spec settings = old finder.settings
   spec sent = picture_of(rows, settings)
 
-  require finder.row_count == 0
+  proved require finder.row_count == 0
   claim succeeds == (rows.size <= max_side and every row in rows { row.size == settings.width })
 
   // 1 and 2. Each shape is one that a flood fill finds, has a bright pixel, and is given once.

@@ -296,7 +296,7 @@ inline fn Joiner.put_under(edit self, root: Size, child: Size) {
 pub inline fn Joiner.each_ended(self, y: RowNumber, visit: fn(Int, Blob, Moments, Bool)) {
   proved require @is_whole(), y == @y
 
-  var count: Size = 0
+  var count = 0
   spec all = @ended_roots()
   spec var from = Int(@current)
   for chunk in 0..@run_count().ceil_div(states_at_once) {
