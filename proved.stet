@@ -69,6 +69,8 @@ pub fn find_all(edit finder: Finder, rows: [List<u16>]) -> ProofOnly<Report> fai
   proof report.begins_empty(finder.seen())
   for y, row in rows {
     invariant finder.row_count == y and identical(finder.settings, settings)
+
+    // A shape is returned with the row after its last, so row y - 1's are still to come.
     invariant all.is_whole_to(finder.seen(), y - 2)
     invariant every done in 0..y {
       rows[done].size == settings.width

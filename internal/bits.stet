@@ -68,7 +68,6 @@ pub inline fn BitRow.block(self, block: Int) -> u64 {
   proved require -1 <= block <= @columns() / block_size
   claim @has_word(block * block_size, result)
 
-  proof load_has_bits(@bytes, 8 * (block + 1))
   @bytes.load_le64(8 * (block + 1))
 }
 
@@ -93,7 +92,6 @@ inline fn store_word(edit bytes: [u8], at: Int, word: u64) {
 
   bytes.store_le64(at, word)
   prove bytes.load_le64(at) == word
-  proof load_has_bits(bytes, at)
 }
 
 pub inline fn store_half_word(edit bytes: [u8], at: Int, word: u32) {
@@ -104,7 +102,6 @@ pub inline fn store_half_word(edit bytes: [u8], at: Int, word: u32) {
   }
 
   bytes.store_le32(at, word)
-  prove bytes.load_le32(at) == word
   prove every i in 8 * at..8 * at + 32 { bit_at(bytes, i) == has_bit(word, i - 8 * at) } by {
     half_load_has_bit(bytes, at, i / 8 - at, i % 8)
   }
@@ -124,7 +121,6 @@ pub inline fn BitRow.blocks(self, group: Size, offset: Int) -> Group {
   prove every k in 0..group_blocks {
     @has_word(group * group_size + (k + offset) * block_size, bits[k])
   } by {
-    prove bits[k] == @bytes.load_le64(at + 8 * (k + 1 + offset))
     load_has_bits(@bytes, at + 8 * (k + 1 + offset))
   }
 
@@ -146,8 +142,6 @@ pub inline fn BitRow.set_blocks(edit self, group: Size, bits: Group) {
 
     store_word(edit bytes, 8 * k, bits[k])
   }
-
-  prove every x in at..at + group_size { @has(x) == bit_at(@bytes_of(group), x - at) }
 }
 
 pub inline fn BitRow.bytes_of(self, group: Size) -> edit [u8] {
@@ -210,7 +204,6 @@ pub inline fn BitRow.keep_only(edit self, other: BitRow) -> Size {
 
   var pieces: Size = 0
   for block in 0..@bytes.size / 8 - 2 {
-    invariant pieces <= block * block_size
     invariant every x: Int {
       @has(x) == ((old self).has(x) and (x >= block * block_size or other.has(x)))
     }
@@ -228,9 +221,6 @@ pub inline fn BitRow.keep_only(edit self, other: BitRow) -> Size {
     proof {
       prove if firsts.count_ones() == 0 { bits == 0 } by bits
       same_bits_same_runs(self, before, block * block_size)
-      prove every k in 0..64 {
-        has_bit(firsts, k) == (has_bit(bits, k) and not has_bit(bits, k - 1))
-      }
 
       marks_bound_runs(self, block * block_size, firsts, 64)
       ones_are_counted(firsts)
@@ -285,18 +275,9 @@ pub fn BitRow.has_any(self, start: Int, end: Size) -> Bool {
   claim result == any x in max(start, 0)..end { @has(x) }
 
   for block in max(start, 0) / block_size..end.ceil_div(block_size) {
-    invariant every x in max(start, 0)..min(end, block * block_size) { not @has(x) }
-
     found = @block(block) & columns_in(block, start, end)
-    prove every x in block * block_size..(block + 1) * block_size {
-      has_bit(found, x - block * block_size) == (start <= x < end and @has(x))
-    }
 
-    if found != 0 {
-      spec first = block * block_size + masks.first_set_bit(found)
-      prove start <= first < end and @has(first)
-      return true
-    }
+    if found != 0 { return true }
   }
 
   false
@@ -327,19 +308,8 @@ pub fn BitRow.run_end(self, x: Size) -> Size {
       has_bit(gaps, k) == (block * block_size + k >= x and not @has(block * block_size + k))
     }
 
-    prove every lit in max(x, block * block_size)..(block + 1) * block_size { @has(lit) } by {
-      prove not has_bit(gaps, lit - block * block_size)
-    }
-
-    prove @has(block * block_size + 63)
     block += 1
     gaps = ~@block(block)
-  }
-
-  prove every lit in max(x, block * block_size)..block * block_size + masks.first_set_bit(gaps) {
-    @has(lit)
-  } by {
-    prove not has_bit(gaps, lit - block * block_size)
   }
 
   block * block_size + masks.first_set_bit(gaps)
@@ -357,7 +327,6 @@ pub inline fn BitRow.run_start(self, run: Size) -> Size? {
     here = @block(block)
     starts = here & ~from_left(@block(block - 1), here)
     proof {
-      prove every k in 0..64 { has_bit(starts, k) == @starts_run(block * block_size + k) }
       marks_count_runs(self, block * block_size, starts, 64)
       ones_are_counted(starts)
     }

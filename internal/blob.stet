@@ -83,8 +83,7 @@ pub inline fn Blob.with_run(self, row: Row, start: i32, end: i32) -> Blob {
     stays_valid(@pixels, run)
     prove every k in 0..reach_size - 1 { @pixels.joined(run).has_least(k, reach[k]) } by {
       outermost = Place { x: if k < negated { start } else { end - 1 }, y }
-      prove reach[k] == min(Int(@reach[k]), outermost.along(k)) by { cases k }
-      region.run_has_least(y, start, end, k)
+      prove reach[k] == min(Int(@reach[k]), outermost.along(k))
       region.joined_has_least(@pixels, run, k, @reach[k], outermost.along(k))
     }
   }
@@ -102,15 +101,11 @@ pub inline fn Blob.absorb(edit self, other: Blob) {
   proved require @pixels.is_apart(other.pixels), @pixels.touches(other.pixels)
   claim @pixels == (old @pixels).joined(other.pixels)
 
-  prove @pixels.size() > 0 and other.pixels.size() > 0
   proof stays_valid(@pixels, other.pixels)
   for k in 0..4 { @moments[k] += other.moments[k] }
   for k in 0..reach_size { @reach[k] = min(@reach[k], other.reach[k]) }
   @pixel_count += other.pixel_count
   @pixels = proof_only(@pixels.joined(other.pixels))
-  prove every k in 0..reach_size - 1 { @pixels.has_least(k, @reach[k]) } by {
-    region.joined_has_least(old @pixels, other.pixels, k, (old @reach)[k], other.reach[k])
-  }
 }
 
 proof fn stays_valid(a: Region, b: Region) {
@@ -123,8 +118,6 @@ proof fn stays_valid(a: Region, b: Region) {
   claim both.has_no_repeats() and both.is_connected() and both.is_in_range()
   claim both.size() <= 1 << 60
 
-  region.joined_has_no_repeats(a, b)
-  region.joined_is_connected(a, b)
   region.size_is_bounded(both)
 }
 
@@ -134,5 +127,4 @@ pub proof fn corner_is_in_range(shape: Blob) {
   claim 0 < shape.pixel_count <= 1 << 60
 
   region.size_is_bounded(shape.pixels)
-  prove shape.pixels.has_left(shape.reach[by_x]) and shape.pixels.has_top(shape.reach[by_y])
 }

@@ -46,8 +46,6 @@ pub fn Defects.new(pixels: [Pixel], width: Width) -> Defects {
 
   spec var offsets: List<Int> = [0]
   for i in 0..positions.size {
-    invariant gaps.size <= 10 * i and are_packed(gaps, offsets, positions, i)
-
     spec before = gaps
     put_gap(edit gaps, gap_before(positions, i))
     proof one_more_gap(before, gaps, offsets, positions, i)
@@ -85,7 +83,6 @@ pub inline fn Defects.exclude(edit self, y: Int, edit scanner: Scanner) {
   row_start = y * scanner.width
   while @position - row_start < scanner.width {
     invariant @is_valid() and scanner.is_marking() and @position >= row_start
-    invariant every i in 0..@read_count - 1 { @packed.positions[i] < row_start + scanner.width }
     invariant every x in 0..scanner.width {
       scanner.newest_at(x)
         == if @has_passed(row_start + x) { Mark.dark } else { (old scanner).newest_at(x) }
@@ -97,20 +94,12 @@ pub inline fn Defects.exclude(edit self, y: Int, edit scanner: Scanner) {
     @advance()
   }
 
-  prove every x in 0..scanner.width {
-    @has_passed(row_start + x) == @pixels().has(Pixel { x, y })
-  } by {
-    pixel_has_position(@packed, Pixel { x, y })
-  }
+  prove every x in 0..scanner.width { @has_passed(row_start + x) == @pixels().has(Pixel { x, y }) }
 }
 
 inline fn Defects.advance(edit self) {
   proved require @is_packed(), 0 <= @read_count <= @packed.positions.size, @has_read(@read_count)
   claim @is_valid() and @read_count == old @read_count + 1
-
-  proof if @read_count < @packed.positions.size {
-    gap_is_packed(@gaps, @packed.offsets, @packed.positions, @read_count)
-  }
 
   @read_count = proof_only(@read_count + 1)
   if @next_gap == @gaps.size {

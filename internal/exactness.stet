@@ -20,12 +20,9 @@ pub proof fn a_run_fits(width: Int, rows: Int, x: Int, y: Int) {
   claim fit([twice_y, thrice_yy, x * x, x * x - thrice_yy, (x * x - thrice_yy) * x])
   claim fit([twice_y * x, twice_y * x * x])
 
-  term_is_small(width, rows, 1, y, 1, 2)
   term_is_small(width, rows, 1, y, 1, 3)
-  term_is_small(width, rows, x, y, 2, 1)
   term_is_small(width, rows, x, y, 3, 1)
   term_is_small(width, rows, x, y, 1, 3)
-  term_is_small(width, rows, x, y, 1, 2)
   term_is_small(width, rows, x, y, 2, 2)
 }
 
@@ -85,9 +82,6 @@ proof fn products_grow(a: Int, larger_a: Int, b: Int, larger_b: Int) {
 proof fn powers_grow(n: Int, larger: Int, exponent: Int) {
   require 0 <= n <= larger
   claim raised(n, exponent) <= raised(larger, exponent)
-
-  products_grow(n, larger, n, larger)
-  products_grow(n * n, larger * larger, n, larger)
 }
 
 proof fn picture_is_small(width: Int, rows: Int, a: Int, b: Int) {
@@ -98,9 +92,6 @@ proof fn picture_is_small(width: Int, rows: Int, a: Int, b: Int) {
   first = if a > 1 { width } else if b > 2 { rows } else { 1 }
   second = if b > 1 { rows } else if a > 2 { width } else { 1 }
   products_grow(first, side, second, side)
-  products_grow(width, width, rows, rows)
-  products_grow(width * rows, width * rows, first * second, side * side)
-  prove raised(width, a) * raised(rows, b) == width * rows * (first * second) by { cases a, b }
 }
 
 proof fn term_is_small(width: Int, rows: Int, x: Int, y: Int, a: Int, b: Int) {
@@ -116,7 +107,6 @@ proof fn term_is_small(width: Int, rows: Int, x: Int, y: Int, a: Int, b: Int) {
   picture_is_small(width, rows, a, b)
   powers_grow(x, width, a)
   powers_grow(y + 1, rows, b)
-  products_grow(raised(x, a), raised(width, a), step(y, b), raised(rows, b))
 }
 
 proof fn integral_is_small(width: Int, rows: Int, shape: Region, a: Int, b: Int) {
@@ -126,8 +116,6 @@ proof fn integral_is_small(width: Int, rows: Int, shape: Region, a: Int, b: Int)
 
   picture_is_small(width, rows, a, b)
   part_is_smaller(width, shape, 0, rows, a, b)
-  prove every p in shape.places { term(p.x, p.y, a, b) >= 0 }
-  prove integral_before(shape, 0, rows, a, b) == integral(shape, a, b)
 }
 
 // The same over just the pixels that the camera sends before (x, y).
@@ -146,10 +134,7 @@ proof fn part_is_smaller(width: Int, shape: Region, x: Int, y: Int, a: Int, b: I
     part_is_smaller(width, shape, x - 1, y, a, b)
     pixel_counts_once(shape, Place { x: x - 1, y }, a, b)
   } else {
-    if y > 0 {
-      part_is_smaller(width, shape, width, y - 1, a, b)
-      prove integral_before(shape, 0, y, a, b) == integral_before(shape, width, y - 1, a, b)
-    }
+    if y > 0 { part_is_smaller(width, shape, width, y - 1, a, b) }
   }
 }
 
@@ -198,8 +183,4 @@ proof fn pixel_shifts_are_smaller(x: Int, y: Int, left: Int, top: Int) {
   require 0 <= left <= x, 0 <= top <= y
   claim 0 <= 3 * left * (2 * x + 1 - left) <= 3 * x * x + 3 * x + 1
   claim 0 <= 2 * left * (2 * y + 1 - 2 * top) <= (2 * x + 1) * (2 * y + 1)
-
-  products_grow(left, left, 2 * x + 1 - left, 2 * x + 1)
-  products_grow(x - left, x - left, x - left, x - left)
-  products_grow(2 * left, 2 * x + 1, 2 * y + 1 - 2 * top, 2 * y + 1)
 }

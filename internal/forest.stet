@@ -91,29 +91,6 @@ pub proof fn slot_takes_over(forest: Forest, parents: [u32], source: Int, slot: 
   claim (if source == 0 { alone } else { alone.merged(source, slot) }).has_parents(
     parents.with_item_at(source, slot).with_item_at(slot, slot)
   )
-
-  after = parents.with_item_at(source, slot).with_item_at(slot, slot)
-  if source == 0 {
-    slot_is_added(forest, parents, after)
-  } else {
-    between = parents.with_item_at(slot, slot)
-    slot_is_added(forest, parents, between)
-    trees_are_merged(alone, between, source, slot)
-    prove after == between.with_item_at(source, slot)
-  }
-}
-
-proof fn slot_is_added(forest: Forest, before: [u32], after: [u32]) {
-  spec slot = forest.end
-
-  require forest.has_parents(before), after.size == before.size
-  require slot + 1 < after.size, forest.above_end < forest.current or slot + 1 < forest.above
-  require after[slot] == slot,
-    every other, parent in after {
-      if forest.has(other) { parent == before[other] }
-    }
-
-  claim forest.with_slot().has_parents(after)
 }
 
 pub proof fn trees_are_merged(forest: Forest, parents: [u32], child: Int, root: u32) {

@@ -239,14 +239,8 @@ inline fn Joiner.first_to_reach(self, column: i32, from: Size, _last: ProofOnly<
 
   var slot = from
   loop {
-    invariant from <= slot <= _last and every passed in from..slot { @ends[passed] < column }
-
     ends = @ends[slot..slot + ends_at_once]
     reaching = masks.bitmask_x16(k => ends[k] >= column)
-    prove every other in slot..slot + ends_at_once {
-      (@ends[other] >= column) == has_bit(reaching, other - slot)
-    }
-
     if reaching != 0 { return slot + masks.first_set_bit(reaching) }
     slot += ends_at_once
   }
@@ -311,10 +305,6 @@ pub inline fn Joiner.each_ended(self, y: RowNumber, visit: fn(Int, Blob, Moments
       }
 
       root = first + masks.first_set_bit(ended)
-      prove every slot in from..root { not @has_ended(slot) } by {
-        prove not has_bit(ended, slot - first)
-      }
-
       proof rising.next_is(all, count, from, root)
       proof ended_shape_is(self, count)
       spec from = root + 1
@@ -323,15 +313,8 @@ pub inline fn Joiner.each_ended(self, y: RowNumber, visit: fn(Int, Blob, Moments
       count +%= 1  // The invariants show that this never wraps.
     }
 
-    prove every slot in from..first + states_at_once { not @has_ended(slot) } by {
-      prove not has_bit(ended, slot - first)
-    }
-
-    proof rising.none_between(all, count, from, first + states_at_once)
     spec from = first + states_at_once
   }
-
-  prove count == @ended_shapes().size
 }
 
 inline fn Joiner.ended_from(self, first: Size) -> u64 {
@@ -340,7 +323,6 @@ inline fn Joiner.ended_from(self, first: Size) -> u64 {
 
   states = @states[first..first + states_at_once]
   in_row = u64.max_value() >> max(first + states_at_once - @next, 0)
-  prove every k in 0..64 { has_bit(in_row, k) == (first + k < @next) }
   masks.bitmask_x64(k => 0 < states[k] <= lasting) & in_row
 }
 

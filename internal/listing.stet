@@ -21,11 +21,7 @@ pub inline fn Scanner.choose_runs(edit self) {
   proved require @is_settled(), @middle_holds is not :nothing
   claim @is_chosen()
 
-  for group in 0..@middle.group_count() {
-    invariant @is_chosen_up_to(group * group_size)
-
-    @choose_in_group(group)
-  }
+  for group in 0..@middle.group_count() { @choose_in_group(group) }
 }
 
 pub inline fn Scanner.walk_runs(self) -> Walk {
@@ -59,14 +55,6 @@ inline fn Scanner.choose_in_group(edit self, group: Size) {
   var kept_tips = [u64(0); group_blocks]
   spec y = @middle_row()
   for k in 0..group_blocks {
-    invariant every done in 0..k {
-      is_choice(starts[done], tips[done], kept_tips[done], Site {
-        seen: @seen,
-        x: at + 64 * done,
-        y,
-      })
-    }
-
     (starts[k], tips[k], kept_tips[k]) = choose_in_block(
       above.neighbors(k),
       middle.neighbors(k),
@@ -125,13 +113,6 @@ inline fn choose_in_block(
   tied = held | down_left | down | down_right
   one_below = (down_left ^ down ^ down_right) & ~(down_left & down & down_right)
 
-  spec Site { seen, x, y } = site
-  prove every k in 0..64 { has_bit(tip_left, k) == is_tip(seen, x + k - 1, y - 1) }
-  prove every k in 0..64 { has_bit(tip_right, k) == is_tip(seen, x + k + 1, y - 1) }
-  prove site.has_under_tip(under_tip)
-  prove site.has_held(held)
-  prove site.has_tied(tied)
-
   tips = tips_of(middle, held, under_tip, one_below, site)
   starts = starts_of(middle, tied, under_tip, tips, site)
   (starts, tips, kept_of(tips_above, lit & (tied | left | right), site))
@@ -155,12 +136,9 @@ inline fn tips_of(
 
   (left, lit, right) = middle
   alone = lit & ~(left | right | held | under_tip)
-  prove every k in 0..64 { has_bit(tip_columns, k) == (2 <= (site.x + k) % 64 < 62) }
   prove every k in 0..64 {
     is_tip(site.seen, site.x + k, site.y)
       == (has_bit(alone, k) and has_bit(one_below, k) and has_bit(tip_columns, k))
-  } by {
-    unfold is_tip(site.seen, site.x + k, site.y)
   }
 
   alone & one_below & tip_columns
@@ -190,9 +168,6 @@ inline fn starts_of(
     if site.seen.is_lit(site.x + k, site.y) and not site.seen.is_lit(site.x + k - 1, site.y) {
       has_bit(kept, k) == not shortcuts.is_noise(site.seen, site.x + k, site.y)
     }
-  } by {
-    prove (site.x + k) % 64 == k
-    cases k == 63, has_bit(right, k)
   }
 
   lit & ~left & kept & ~tips
@@ -213,8 +188,6 @@ inline fn kept_of(tips_above: u64, listed: u64, site: ProofOnly<Site>) -> u64 {
 
   prove every k in 0..64 {
     if shortcuts.is_under_tip(seen, x + k, y) { has_bit(listed, k) == is_listed(seen, x + k, y) }
-  } by {
-    shortcuts.listed_under_tip(seen, x + k, y)
   }
 
   tips_above & widened(listed)
@@ -241,10 +214,8 @@ inline fn Scanner.run_at(self, start: Size) -> Run {
   touched = @below.window(start - 1) & reach
   end = start - 1 + stop
   proof {
-    prove every x in start..end { @middle.has(x) } by { prove has_bit(lit, x - start + 1) }
     prove @middle.has(end - 1) and not @middle.has(end)
     bits.word_has_any(@bright_middle, brights, start - 1, start, end)
-    bits.word_has_any(@below, touched, start - 1, start - 1, end + 1)
   }
 
   Run { start: i32(start), end: i32(end), has_bright: brights != 0, continues: touched != 0 }

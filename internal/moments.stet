@@ -17,13 +17,8 @@ pub fn exact_rows(width: Int) -> Int {
 
   budget = (1 << 52) / width
   var rows = min(budget / width / width, width)
-  proof quotient_fits(1 << 52, width, budget)
-  proof quotient_fits(budget / width, width, rows)
-  proof quotient_fits(budget, width, rows * width)
-  proof quotient_fits(1 << 52, width, rows * width * width)
   if rows < width { return rows }
 
-  proof cube_root_is_small(rows)
   for step in reverse 0..18 {
     invariant width <= rows < 1 << 18 and rows * rows * rows <= budget
 
@@ -32,7 +27,6 @@ pub fn exact_rows(width: Int) -> Int {
     if more * more * more <= budget { rows = more }
   }
 
-  proof quotient_fits(1 << 52, width, rows * rows * rows)
   rows
 }
 

@@ -91,14 +91,6 @@ pub spec fn Picture.run_count(self, y: Int) -> Int {
   if 0 <= y < @rows.size { runs_before(@rows[y], @rows[y].size) } else { 0 }
 }
 
-pub proof fn runs_only_grow(row: [Mark], from: Int, to: Int) {
-  require from <= to
-  decreases to - from
-  claim runs_before(row, from) <= runs_before(row, to)
-
-  if from < to { runs_only_grow(row, from, to - 1) }
-}
-
 // The row, given up from the first run that doesn't fit.
 pub spec fn fitted(row: [Mark], max_runs: Int) -> [Mark] {
   range_list(0, row.size)

@@ -19,8 +19,3 @@ pub proof fn next_is(numbers: [Int], count: Int, from: Int, next: Int) {
   claim count < numbers.size and numbers[count] == next
   claim splits_at(numbers, count + 1, next + 1)
 }
-
-pub proof fn none_between(numbers: [Int], count: Int, from: Int, to: Int) {
-  require splits_at(numbers, count, from), from <= to, every n in numbers { not from <= n < to }
-  claim splits_at(numbers, count, to)
-}

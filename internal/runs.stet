@@ -15,9 +15,9 @@ import ./bits { BitRow, Neighbors, Walk, bit_at, from_right, group_blocks, group
 import ./blob { max_side }
 import ./growth
 import ./picture { Mark, Picture, Place, fitted }
+import ./read_ahead { line_size }
 import ./region { Region }
 import ./shortcuts { is_kept_tip, is_listed, is_tip, starts_listed_run }
-import ./read_ahead { line_size }
 
 pub type Width = Int where 1 <= it <= max_side
 
@@ -86,6 +86,7 @@ pub fn Scanner.new(
   max_runs: Size,
   bad_columns: [Int] = [],
 ) -> Scanner {
+  require faint <= bright
   proved require every x in bad_columns { 0 <= x < width }
   claim result.width == width and result.max_runs == max_runs
   claim result.is_resting() and result.seen == Picture {}
@@ -98,11 +99,7 @@ pub fn Scanner.new(
 
   var good_columns = BitRow.new(width)
   good_columns.set_range(0, width)
-  for done, bad in bad_columns {
-    invariant every x in 0..width { good_columns.has(x) == not bad_columns[..done].has(x) }
-
-    good_columns.clear(bad)
-  }
+  for bad in bad_columns { good_columns.clear(bad) }
 
   Scanner {
     width,

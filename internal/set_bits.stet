@@ -65,8 +65,6 @@ pub inline fn BitRow.next_set(self, edit walk: Walk) -> Size? {
     first_group = walk.sections_read * section_groups
     spec at = first_group * group_size
     prove every x in 0..section_size { not walk.cursor.has(walk.section, x) }
-    prove every x in walk.from..min(at, @columns()) { not @has(x) }
-    proof rising.none_between(@set_columns(), walk.count, walk.from, at)
     if first_group >= @group_count() { return none }
 
     busy = @read_section(first_group, edit walk.section)
@@ -79,8 +77,6 @@ pub inline fn BitRow.next_set(self, edit walk: Walk) -> Size? {
   proof column_is_first(walk.cursor, walk.section)
   walk.cursor = walk.cursor.next(walk.section)
   prove walk.from <= x < @columns() and @has(x)
-  prove every skipped in walk.from..x { not @has(skipped) }
-  proof rising.next_is(@set_columns(), walk.count, walk.from, x)
   (walk.count, walk.from) = (proof_only(walk.count + 1), proof_only(x + 1))
   x
 }
@@ -104,7 +100,6 @@ inline fn BitRow.read_section(self, first_group: Size, edit section: Section) ->
 
   var busy: u64 = 0
   for group in 0..min(@group_count() - first_group, section_groups) {
-    invariant section[section_blocks] == (old section)[section_blocks]
     invariant every k in 0..64 {
       has_bit(busy, k) == (k < group * group_blocks and section[k] != 0)
     }

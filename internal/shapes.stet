@@ -201,8 +201,6 @@ pub simd fn Batch.describe(
 
   count = replace(edit @size, 0)
   for k, edit finding in found[at..at + count] {
-    invariant every i in at..at + k { @outline(i - at).is_told_by(found[i], bottom) }
-
     bounds = Bounds {
       left: @reach[by_x][k],
       top: @reach[by_y][k],

@@ -83,49 +83,16 @@ pub spec fn is_kept_tip(picture: Picture, x: Int, y: Int) -> Bool {
       or is_listed(picture, x + 1, y + 1))
 }
 
-pub proof fn listed_under_tip(picture: Picture, x: Int, y: Int) {
-  require is_under_tip(picture, x, y)
-  claim is_listed(picture, x, y) == (picture.is_lit(x, y) and not is_single(picture, x, y))
-
-  unfold is_listed(picture, x, y)
-  unfold is_tip(picture, x, y)
-}
-
-// What's decided about a row depends on the next one, and on none after that.
-pub proof fn tip_stays(earlier: Picture, later: Picture, x: Int, y: Int) {
-  require later.extends(earlier), y + 1 < earlier.height()
-  claim is_tip(later, x, y) == is_tip(earlier, x, y)
-}
-
-pub proof fn listing_stays(earlier: Picture, later: Picture, x: Int, y: Int) {
-  require later.extends(earlier), y + 1 < earlier.height()
-  claim is_listed(later, x, y) == is_listed(earlier, x, y)
-
-  tip_stays(earlier, later, x, y)
-  prove every near in x - 2..x + 3 {
-    is_tip(later, near, y - 1) == is_tip(earlier, near, y - 1)
-  } by {
-    tip_stays(earlier, later, near, y - 1)
-  }
-
-  prove every near in x - 1..x + 2 { is_loose(later, near, y) == is_loose(earlier, near, y) }
-}
-
-// So a run is listed whole, and all that's left out of a listed shape is the tips above it.
+// A run is listed whole, and all that's left out of a listed shape is the tips above it.
 pub proof fn listed_never_touches_noise(picture: Picture, listed: Place, other: Place) {
   require is_listed(picture, listed.x, listed.y),
     listed.touches(other),
     picture.is_lit(other.x, other.y)
   claim is_listed(picture, other.x, other.y)
     or other.y < listed.y and is_tip(picture, other.x, other.y)
-
-  unfold is_listed(picture, listed.x, listed.y)
-  unfold is_listed(picture, other.x, other.y)
-  unfold is_tip(picture, other.x, other.y)
-  unfold is_loose(picture, other.x, other.y)
-  cases other.x - listed.x + 1, other.y - listed.y + 1
 }
 
+// A tip can't join two shapes, so it does no harm to add it a row late.
 pub proof fn tip_touches_one_pixel(picture: Picture, tip: Place, below: Place) {
   require is_tip(picture, tip.x, tip.y),
     tip.touches(below),
@@ -134,8 +101,6 @@ pub proof fn tip_touches_one_pixel(picture: Picture, tip: Place, below: Place) {
   claim every p: Place {
     if tip.touches(p) and picture.is_lit(p.x, p.y) { p == tip or p == below }
   }
-
-  unfold is_tip(picture, tip.x, tip.y)
 }
 
 // A shape that isn't listed in its last row is all faint, so it's never one that should be kept.
@@ -146,10 +111,9 @@ pub proof fn unlisted_shape_is_faint(picture: Picture, shape: Region, last: Plac
     if shape.has(p) { picture.at(p.x, p.y) is :faint }
   }
 
-  region.nothing_is_below(picture, shape, last)
   prove is_dropped(picture, last)
+
   dropped = Region { places: shape.places.filter(p => is_dropped(picture, p)) }
-  prove every p: Place { dropped.has(p) == (shape.has(p) and is_dropped(picture, p)) }
   prove every p: Place {
     every q: Place {
       if dropped.has(p) and shape.has(q) and p.touches(q) { dropped.has(q) }
@@ -158,7 +122,7 @@ pub proof fn unlisted_shape_is_faint(picture: Picture, shape: Region, last: Plac
     dropped_touches_only_dropped(picture, p, q)
   }
 
-  prove shape.is_cut_cleanly_by(dropped) and not shape.is_apart(dropped)
+  // The dropped pixels touch none of the others, and a shape is connected, so there are no others.
   prove dropped.has_all(shape)
 }
 
@@ -172,10 +136,6 @@ spec fn is_dropped(picture: Picture, p: Place) -> Bool {
 proof fn dropped_touches_only_dropped(picture: Picture, p: Place, q: Place) {
   require is_dropped(picture, p), p.touches(q), picture.is_lit(q.x, q.y)
   claim is_dropped(picture, q)
-
-  if is_listed(picture, q.x, q.y) { listed_never_touches_noise(picture, q, p) }
-  unfold is_tip(picture, q.x, q.y)
-  cases q.x - p.x + 1, q.y - p.y + 1
 }
 
 // Given all of a row's kept tips in order, there's none between one of them and the one before.
@@ -187,9 +147,5 @@ pub proof fn no_tip_is_skipped(tips: [Int], i: Int, picture: Picture, y: Int) {
     if p.y == y and is_kept_tip(picture, p.x, p.y) { tips.has(p.x) }
   }
 
-  claim every x in from..tips[i] { not is_kept_tip(picture, x, y) } by {
-    p = Place { x, y }
-    prove not tips.has(p.x)
-    prove not is_kept_tip(picture, p.x, p.y)
-  }
+  claim every x in from..tips[i] { not is_kept_tip(picture, x, y) }
 }

@@ -90,15 +90,11 @@ inline fn Stages.take_row(
   spec marked = @scanner
   @defects.exclude(y, edit @scanner)
   prove every x in 0..row.size { @scanner.newest_at(x) == marks[x] } by {
-    prove _settings.bad_pixels.has(Pixel { x, y })
-      == any pixel in _settings.bad_pixels { pixel.x == x and pixel.y == y }
     prove marked.newest_at(x) == (old @scanner).mark_for(x, row[x])
   }
 
-  prove @scanner.newest() == marks
   proof if @scanner.max_runs != _settings.max_runs {
     picture.half_is_enough(marks, @scanner.max_runs)
-    picture.half_is_enough(marks, _settings.max_runs)
   }
 
   @scanner.settle()
@@ -173,6 +169,8 @@ inline fn add_runs(scanner: Scanner, edit joiner: Joiner, row: [u16]) {
   var walk = scanner.walk_runs()
   loop {
     invariant scanner.is_walking_runs(walk) and walk.count == joiner.added.size
+
+    // The joiner has the first few chosen runs, each as a plain scan finds it.
     invariant joiner.is_taking_runs() and scanner.begins_with(joiner.added)
 
     run = scanner.next_run(edit walk) else break

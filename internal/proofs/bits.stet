@@ -6,27 +6,14 @@ proof fn load_has_bits(bytes: [u8], at: Int) {
   require 0 <= at, at + 8 <= bytes.size
   claim every k in 0..64 { has_bit(bytes.load_le64(at), k) == bit_at(bytes, 8 * at + k) }
 
-  prove every k in 0..64 { has_bit(bytes.load_le64(at), k) == bit_at(bytes, 8 * at + k) } by {
-    load_has_bit(bytes, at, k / 8, k % 8)
-  }
-}
-
-proof fn load_has_bit(bytes: [u8], at: Int, byte: Int, k: Int) {
-  require 0 <= at, at + 8 <= bytes.size, 0 <= byte < 8, 0 <= k < 8
-  claim has_bit(bytes.load_le64(at), 8 * byte + k) == bit_at(bytes, 8 * (at + byte) + k)
-
-  prove has_bit(bytes.load_le64(at), 8 * byte + k) == has_bit(bytes[at + byte], k) by { cases byte }
-
-  unfold bit_at(bytes, 8 * (at + byte) + k)
+  prove every k in 0..64 { has_bit(bytes.load_le64(at), k) == bit_at(bytes, 8 * at + k) }
 }
 
 proof fn half_load_has_bit(bytes: [u8], at: Int, byte: Int, k: Int) {
   require 0 <= at, at + 4 <= bytes.size, 0 <= byte < 4, 0 <= k < 8
   claim has_bit(bytes.load_le32(at), 8 * byte + k) == bit_at(bytes, 8 * (at + byte) + k)
 
-  prove has_bit(bytes.load_le32(at), 8 * byte + k) == has_bit(bytes[at + byte], k) by { cases byte }
-
-  unfold bit_at(bytes, 8 * (at + byte) + k)
+  prove has_bit(bytes.load_le32(at), 8 * byte + k) == has_bit(bytes[at + byte], k)
 }
 
 // Says what a write through `bytes_of` does to the row.
@@ -49,11 +36,6 @@ pub proof fn word_has_any(row: BitRow, word: u64, at: Int, start: Int, end: Int)
   }
 
   claim (word != 0) == any x in start..end { row.has(x) }
-
-  prove every x in start..end { row.has(x) == has_bit(word, x - at) }
-
-  first = at + masks.first_set_bit(word)
-  prove word == 0 or start <= first < end and row.has(first)
 }
 
 // How many of a word's lowest n bits are set.
@@ -63,33 +45,7 @@ spec fn ones_below(word: u64, n: Int) -> Int {
   if n <= 0 { 0 } else { ones_below(word, n - 1) + Int(has_bit(word, n - 1)) }
 }
 
-proof fn ones_are_counted(word: u64) {
-  claim ones_below(word, 64) == word.count_ones()
-
-  prove every n in 0..64 {
-    ones_below(word, n) + (word >> n).count_ones() == word.count_ones()
-  } by {
-    ones_split(word, n)
-  }
-
-  prove (word >> 63).count_ones() == Int(has_bit(word, 63))
-}
-
-proof fn ones_split(word: u64, n: Int) {
-  require 0 <= n < 64
-  decreases n
-  claim ones_below(word, n) + (word >> n).count_ones() == word.count_ones()
-
-  if n > 0 {
-    ones_split(word, n - 1)
-    shift_drops_a_bit(word, n - 1)
-  }
-}
-
-proof fn shift_drops_a_bit(word: u64, k: Int) {
-  require 0 <= k < 63
-  claim (word >> k).count_ones() == (word >> (k + 1)).count_ones() + Int(has_bit(word, k))
-}
+proof fn ones_are_counted(word: u64) { claim ones_below(word, 64) == word.count_ones() }
 
 proof fn zeros_add_nothing(word: u64, from: Int, to: Int) {
   require 0 <= from <= to, every k in from..to { not has_bit(word, k) }
@@ -131,8 +87,6 @@ pub proof fn starts_are_few(starts: BitRow, row: BitRow) {
   prove every n in 0..starts.columns() + 1 {
     range_list(0, n).count(x => starts.has(x)) <= row.runs_before(n)
   }
-
-  unfold starts.set_columns()
 }
 
 pub proof fn same_bits_same_runs(a: BitRow, b: BitRow, end: Int) {

@@ -86,18 +86,6 @@ spec fn has_gap(gaps: [u8], from: Int, to: Int, gap: Int) -> Bool {
     and (gap < long_gap or gaps.load_le64(from + 2) == gap)
 }
 
-proof fn gap_is_packed(gaps: [u8], offsets: [Int], positions: [Int], i: Int) {
-  require are_packed(gaps, offsets, positions, positions.size), 0 <= i < positions.size
-  claim has_gap(
-    gaps,
-    offsets[i],
-    offsets[i + 1],
-    positions[i] - if i == 0 { 0 } else { positions[i - 1] },
-  )
-
-  unfold has_gap_before(gaps, offsets, positions, i)
-}
-
 proof fn one_more_gap(before: [u8], after: [u8], offsets: [Int], positions: [Int], count: Int) {
   require are_packed(before, offsets, positions, count),
     count < positions.size,
@@ -109,11 +97,6 @@ proof fn one_more_gap(before: [u8], after: [u8], offsets: [Int], positions: [Int
     positions[count] - if count == 0 { 0 } else { positions[count - 1] },
   )
   claim are_packed(after, offsets + [after.size], positions, count + 1)
-
-  prove every i in 0..count + 1 { has_gap_before(after, offsets + [after.size], positions, i) } by {
-    if i < count { unfold has_gap_before(before, offsets, positions, i) }
-    unfold has_gap_before(after, offsets + [after.size], positions, i)
-  }
 }
 
 proof fn positions_are_pixels(positions: [Int], pixels: [Pixel], width: Width) {
@@ -121,28 +104,4 @@ proof fn positions_are_pixels(positions: [Int], pixels: [Pixel], width: Width) {
   require is_permutation(positions, pixels.map(pixel => pixel.y * width + pixel.x))
   claim every position in positions { 0 <= position < 1 << 60 }
   claim are_positions_of(positions, pixels, width)
-
-  prove every pixel in pixels { 0 <= pixel.y * width + pixel.x < 1 << 60 }
-  prove every pixel: Pixel {
-    if 0 <= pixel.x < width {
-      positions.has(pixel.y * width + pixel.x) == pixels.has(pixel)
-    }
-  } by {
-    prove every other in pixels {
-      if other.y * width + other.x == pixel.y * width + pixel.x { other == pixel }
-    } by {
-      one_pixel_at_a_position(pixel, other, width)
-    }
-  }
-}
-
-proof fn one_pixel_at_a_position(a: Pixel, b: Pixel, width: Int) {
-  require 0 <= a.x < width, 0 <= b.x < width, a.y * width + a.x == b.y * width + b.x
-  claim a == b
-}
-
-proof fn pixel_has_position(packed: Packed, pixel: Pixel) {
-  require are_positions_of(packed.positions, packed.pixels, packed.width),
-    0 <= pixel.x < packed.width
-  claim packed.positions.has(pixel.y * packed.width + pixel.x) == packed.pixels.has(pixel)
 }

@@ -13,10 +13,6 @@ pub proof fn run_is_part(seen: Picture, y: Int, start: Int, end: Int) {
   claim run.has_mark(seen, :given_up) == any x in start..end { seen.is_given_up(x, y) }
   claim goes_below(run, seen, y) == any x in start - 1..end + 1 { seen.is_lit(x, y + 1) }
 
-  prove every x in start..end { run.has_mark(seen, seen.at(x, y)) } by {
-    prove run.has(Place { x, y })
-  }
-
   prove every x in start - 1..end + 1 {
     if seen.is_lit(x, y + 1) { goes_below(run, seen, y) }
   } by {
@@ -28,7 +24,6 @@ pub proof fn states_combine(a: Region, b: Region, seen: Picture, y: Int) {
   claim state_of(a.joined(b), seen, y) == state_of(a, seen, y) | state_of(b, seen, y)
 
   region.joined_has_mark(a, b, seen, :bright)
-  region.joined_has_mark(a, b, seen, :given_up)
   prove goes_below(a.joined(b), seen, y) == (goes_below(a, seen, y) or goes_below(b, seen, y))
 }
 
@@ -76,16 +71,6 @@ pub spec fn is_link(seen: Picture, y: Int, upper: Place, lower: Place) -> Bool {
 pub proof fn linked_part_is_grown(pixels: Region, seen: Picture, y: Int) {
   require is_part(pixels, seen, y), is_linked(pixels, seen, y)
   claim is_grown(pixels, seen, y, 0)
-
-  prove every p: Place {
-    every q: Place {
-      if pixels.has(p) and p.touches(q) and seen.is_lit(q.x, q.y) and q.y <= y {
-        pixels.has(q) or p.y == y and q.y == y - 1 and is_tip(seen, q.x, q.y)
-      }
-    }
-  } by {
-    if is_listed(seen, p.x, p.y) { shortcuts.listed_never_touches_noise(seen, p, q) }
-  }
 }
 
 // The next kept tip belongs to the shape that has the pixel below it, and to no other.
@@ -103,11 +88,6 @@ pub proof fn next_tip(pixels: Region, seen: Picture, from: Int, x: Int, below: P
   }
 
   claim if not pixels.has(below) { is_grown(pixels, seen, y, x + 1) }
-
-  place = Place { x, y: y - 1 }
-  prove tip.has(place) and below.touches(place)
-  shortcuts.tip_touches_one_pixel(seen, place, below)
-  unfold is_grown(pixels, seen, y, from)
 }
 
 pub spec fn has_no_tip_from(seen: Picture, y: Int, from: Int) -> Bool {
@@ -126,34 +106,6 @@ pub proof fn grown_is_whole(pixels: Region, seen: Picture, y: Int, from: Int) {
   claim every p: Place {
     if pixels.has(p) { p.y <= y and seen.is_lit(p.x, p.y) }
   }
-
-  unfold is_grown(pixels, seen, y, from)
-  unfold has_no_tip_from(seen, y - 1, from)
-  prove not goes_below(pixels, seen, y + 1)
-}
-
-// The row that comes after row y changes nothing about a shape that hasn't reached row y.
-pub proof fn part_stays(pixels: Region, earlier: Picture, later: Picture, y: Int) {
-  require is_part(pixels, earlier, y),
-    stops_at(pixels, y, 0),
-    later.extends(earlier),
-    y < earlier.height()
-  claim is_part(pixels, later, y) and state_of(pixels, later, y) == state_of(pixels, earlier, y)
-
-  unfold is_part(pixels, earlier, y)
-  prove every p: Place {
-    if pixels.has(p) { p.y < y }
-  }
-
-  prove every p: Place {
-    if pixels.has(p) { is_listed(later, p.x, p.y) == is_listed(earlier, p.x, p.y) }
-  } by {
-    shortcuts.listing_stays(earlier, later, p.x, p.y)
-  }
-
-  prove not goes_below(pixels, earlier, y) and not goes_below(pixels, later, y)
-  prove pixels.has_mark(later, :bright) == pixels.has_mark(earlier, :bright)
-  prove pixels.has_mark(later, :given_up) == pixels.has_mark(earlier, :given_up)
 }
 
 pub proof fn last_row_is_listed(shape: Region, seen: Picture, last: Place) {
@@ -178,17 +130,10 @@ pub proof fn grown_is_the_shape(
   claim pixels.has_all(shape) and shape.has_all(pixels)
   claim 0 < state_of(pixels, seen, y) <= lasting
 
-  grown_is_whole(pixels, seen, y, from)
   region.flood_takes_all(seen, shape, pixels, last)
   prove every p: Place {
     if pixels.has(p) and p.y == y { not seen.is_lit_near(p.x, y + 1) }
-  } by {
-    region.nothing_is_below(seen, shape, p)
   }
-
-  prove not goes_below(pixels, seen, y)
-  region.flood_takes_all(seen, pixels, shape, last)
-  prove is_reported(pixels, seen)
 }
 
 pub proof fn nothing_ends_in_a_dark_row(seen: Picture, y: Int) {

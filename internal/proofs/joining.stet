@@ -246,21 +246,14 @@ proof fn shapes_stay(joiner: Joiner, later: Picture) {
       growth.is_part(pixels, later, y)
         and state_of(pixels, later, y) == state_of(pixels, joiner.seen, y)
     }
-  } by {
-    if joiner.trees.is_root(slot) {
-      growth.part_stays(joiner.pixels_of(slot), joiner.seen, later, y)
-    }
   }
 
   claim runs.cover_row(joiner.added_above, later, y - 1)
 
-  unfold joiner.is_taking_runs()
   prove every p: Place {
     if p.y == y - 1 {
       is_listed(later, p.x, p.y) == is_listed(joiner.seen, p.x, p.y)
     }
-  } by {
-    shortcuts.listing_stays(joiner.seen, later, p.x, p.y)
   }
 }
 
@@ -309,16 +302,6 @@ proof fn run_extends(joiner: Joiner, slot: Int, source: Int) {
         and both.is_apart(pixels)
         and pixels.is_apart(both)
     }
-  } by {
-    if joiner.trees.is_root(other) {
-      growth.later_run_is_apart(
-        joiner.pixels_of(other),
-        y,
-        joiner.so_far(),
-        joiner.starts[slot],
-        joiner.ends[slot],
-      )
-    }
   }
 
   if source == 0 {
@@ -328,7 +311,6 @@ proof fn run_extends(joiner: Joiner, slot: Int, source: Int) {
   }
 
   growth.later_run_is_apart(from, y, joiner.so_far(), joiner.starts[slot], joiner.ends[slot])
-  growth.parts_combine(from, run, seen, y, joiner.ends[slot])
   growth.states_combine(from, run, seen, y)
   region.joined_sets(from, run)
 }
@@ -340,11 +322,7 @@ proof fn pixel_has_one_root(joiner: Joiner, slot: Int, p: Place) {
     if joiner.trees.is_root(root) {
       joiner.pixels_of(root).has(p) == (root == joiner.trees.root(slot))
     }
-  } by {
-    unfold joiner.pixels_of(root).is_apart(joiner.pixels_of(joiner.trees.root(slot)))
   }
-
-  unfold joiner.pixels_of(joiner.trees.root(slot)).has_all(joiner.run_in(slot))
 }
 
 proof fn shapes_are_grown(joiner: Joiner) {
@@ -372,8 +350,6 @@ proof fn link_is_in_one_shape(joiner: Joiner, root: Int, p: Place, q: Place) {
   require joiner.trees.is_root(root), growth.is_link(joiner.seen, joiner.y, p, q)
   claim joiner.pixels_of(root).has(p) == joiner.pixels_of(root).has(q)
 
-  unfold runs.cover_row(joiner.added_above, joiner.seen, joiner.y - 1)
-  unfold runs.cover_row(joiner.added, joiner.seen, joiner.y)
   upper = joiner.above + runs.run_with(joiner.added_above, p.x)
   lower = joiner.current + runs.run_with(joiner.added, q.x)
   pixel_has_one_root(joiner, upper, p)
@@ -410,20 +386,12 @@ proof fn tip_extends(joiner: Joiner, x: Int, slot: Int) {
   }
 
   unfold joiner.is_joined()
-  unfold runs.cover_row(joiner.added, seen, y)
-  below = Place {
-    x: if is_listed(seen, x - 1, y) { x - 1 } else if is_listed(seen, x, y) { x } else { x + 1 },
-    y,
-  }
 
-  prove joiner.current + runs.run_with(joiner.added, below.x) < joiner.next
-  prove joiner.ends[joiner.current + runs.run_with(joiner.added, below.x)] >= x
   prove slot < joiner.next and joiner.starts[slot] <= x + 1
 
   // That run has a pixel that touches the tip, and only one pixel does.
   touched = Place { x: max(Int(joiner.starts[slot]), x - 1), y }
   pixel_has_one_root(joiner, slot, touched)
-  prove seen.is_lit(touched.x, y) by { unfold growth.is_grown(from, seen, y, joiner.tips_from) }
   prove every other: Int {
     pixels = joiner.pixels_of(other)
     if joiner.trees.is_root(other) and other != root {
@@ -452,13 +420,7 @@ proof fn shapes_are_whole(joiner: Joiner) {
         and growth.stops_at(pixels, y + 1, 0)
         and state_of(pixels, joiner.seen, y + 1) == state_of(pixels, joiner.seen, y) & lasting
     }
-  } by {
-    if joiner.trees.is_root(root) {
-      growth.grown_is_whole(joiner.pixels_of(root), joiner.seen, y, joiner.tips_from)
-    }
   }
-
-  unfold joiner.is_joined()
 }
 
 proof fn ended_shape_is(joiner: Joiner, i: Int) {
@@ -492,14 +454,6 @@ pub proof fn ended_shapes_are_all(joiner: Joiner) {
     ended_shape_is(joiner, i)
   }
 
-  prove every j in 0..shapes.size {
-    every i in 0..j { shapes[i].is_apart(shapes[j]) }
-  } by {
-    ended_shape_is(joiner, i)
-    ended_shape_is(joiner, j)
-    unfold joiner.is_joined()
-  }
-
   prove every shape: Region {
     if growth.ends_in(shape, joiner.seen, joiner.y) { shape.is_among(shapes) }
   } by {
@@ -520,13 +474,10 @@ proof fn shape_has_ended(joiner: Joiner, shape: Region, last: Place) {
   claim shape.is_among(joiner.ended_shapes())
 
   unfold joiner.is_joined()
-  unfold runs.cover_row(joiner.added, seen, y)
   growth.last_row_is_listed(shape, seen, last)
   slot = joiner.current + runs.run_with(joiner.added, last.x)
   root = joiner.trees.root(slot)
   pixels = joiner.pixels_of(root)
-  pixel_has_one_root(joiner, slot, last)
   growth.grown_is_the_shape(pixels, shape, seen, last, joiner.tips_from)
   prove joiner.has_ended(root)
-  if joiner.ended_roots().find(root) is some(i) { ended_shape_is(joiner, i) }
 }

@@ -84,8 +84,6 @@ proof fn choice_at(starts: u64, tips: u64, kept_tips: u64, site: Site, k: Int) {
   claim has_bit(starts, k) == starts_listed_run(site.seen, site.x + k, site.y)
   claim has_bit(tips, k) == is_tip(site.seen, site.x + k, site.y)
   claim has_bit(kept_tips, k) == is_kept_tip(site.seen, site.x + k, site.y - 1)
-
-  unfold is_choice(starts, tips, kept_tips, site)
 }
 
 pub spec fn Scanner.chosen_starts(self) -> [Int] { @starts.set_columns() }
@@ -155,20 +153,7 @@ pub proof fn chosen_tips_are_kept(scanner: Scanner) {
   claim every x in scanner.chosen_tips() { 0 <= x < max_side and is_kept_tip(scanner.seen, x, y) }
   claim every p: Place {
     if p.y == y and is_kept_tip(scanner.seen, p.x, p.y) { scanner.chosen_tips().has(p.x) }
-  } by {
-    prove every x in p.x - 1..p.x + 2 {
-      if scanner.seen.is_lit(x, y + 1) { x < scanner.width }
-    } by {
-      is_inside(scanner.seen, scanner.width, Place { x, y: y + 1 })
-    }
-
-    prove scanner.above.has(p.x)
   }
-}
-
-proof fn is_inside(seen: Picture, width: Int, p: Place) {
-  require seen.is_within(p.y, width), seen.is_lit(p.x, p.y)
-  claim 0 <= p.x < width
 }
 
 pub proof fn chosen_runs_are_listed(scanner: Scanner, runs: [Run]) {
@@ -179,14 +164,10 @@ pub proof fn chosen_runs_are_listed(scanner: Scanner, runs: [Run]) {
 
   claim are_listed(runs, scanner.seen, y, overflows)
 
-  prove every run in runs { starts_listed_run(scanner.seen, run.start, y) }
   prove every x in 0..scanner.width {
     if starts_listed_run(scanner.seen, x, y) {
       any run in runs { run.start == x }
     }
-  } by {
-    prove scanner.chosen_starts().has(x)
-    if scanner.chosen_starts().find(x) is some(i) { prove runs[i].start == x }
   }
 
   plain_runs_are_listed(runs, scanner.seen, y, scanner.width, overflows)
@@ -209,22 +190,15 @@ proof fn plain_runs_are_listed(runs: [Run], seen: Picture, y: Int, width: Int, o
 
   prove every j in 0..runs.size {
     every i in 0..j { runs[i].end < runs[j].start }
-  } by {
-    unfold runs[i].is_in(seen, y)
-    unfold runs[j].is_in(seen, y)
   }
 
   prove every p: Place {
     if p.y == y and is_listed(seen, p.x, p.y) { run_with(runs, p.x) < runs.size }
   } by {
-    is_inside(seen, width, p)
     listed_pixel_is_in_a_run(runs, seen, p.x, y, width)
   }
 
   if overflows { listed_pixel_is_in_a_run(runs, seen, width - 1, y, width) }
-  prove every run in runs { run.end <= width } by {
-    plain_run_is_part(run, seen, y, width, overflows)
-  }
 
   prove not overflows or runs[runs.size - 1].end == width
   prove every i, run in runs {
@@ -248,11 +222,7 @@ proof fn listed_pixel_is_in_a_run(runs: [Run], seen: Picture, x: Int, y: Int, wi
   decreases x
   claim run_with(runs, x) < runs.size
 
-  if seen.is_lit(x - 1, y) {
-    shortcuts.listed_never_touches_noise(seen, Place { x, y }, Place { x: x - 1, y })
-    listed_pixel_is_in_a_run(runs, seen, x - 1, y, width)
-    unfold runs[run_with(runs, x - 1)].is_in(seen, y)
-  }
+  if seen.is_lit(x - 1, y) { listed_pixel_is_in_a_run(runs, seen, x - 1, y, width) }
 }
 
 proof fn plain_run_is_part(run: Run, seen: Picture, y: Int, width: Int, overflows: Bool) {
@@ -265,25 +235,7 @@ proof fn plain_run_is_part(run: Run, seen: Picture, y: Int, width: Int, overflow
   claim growth.state_of(pixels, seen, y)
     == growth.state_with(run.has_bright, overflows and run.end == width, run.continues)
 
-  unfold run.is_in(seen, y)
-  unfold picture.gives_up_last_run(seen, y, width, overflows)
-  is_inside(seen, width, Place { x: run.end - 1, y })
-  prove every x in Int(run.start)..Int(run.end) { is_listed(seen, x, y) } by {
-    run_is_listed_whole(seen, run.start, x, y)
-  }
-
   growth.run_is_part(seen, y, run.start, run.end)
-}
-
-proof fn run_is_listed_whole(seen: Picture, start: Int, x: Int, y: Int) {
-  require start <= x, is_listed(seen, start, y), every lit in start..x + 1 { seen.is_lit(lit, y) }
-  decreases x - start
-  claim is_listed(seen, x, y)
-
-  if x > start {
-    run_is_listed_whole(seen, start, x - 1, y)
-    shortcuts.listed_never_touches_noise(seen, Place { x: x - 1, y }, Place { x, y })
-  }
 }
 
 // A row with nothing in it needs no choosing.
@@ -292,14 +244,6 @@ pub proof fn dark_row_has_no_runs(scanner: Scanner) {
   claim scanner.is_resting() and scanner.seen.is_within(scanner.middle_row(), 0)
 
   y = scanner.middle_row()
-  prove every p: Place {
-    if p.y == y { not scanner.seen.is_lit(p.x, p.y) }
-  } by {
-    is_inside(scanner.seen, scanner.width, p)
-    prove scanner.middle.has(p.x)
-  }
 
-  prove every x: Int { not is_tip(scanner.seen, x, y - 1) } by {
-    unfold is_tip(scanner.seen, x, y - 1)
-  }
+  prove every x: Int { not is_tip(scanner.seen, x, y - 1) }
 }

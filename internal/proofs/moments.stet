@@ -7,11 +7,6 @@ proof fn product_is_bounded(count: Int, each: Int, most: Int) {
   claim -count * most <= count * each <= count * most
 }
 
-proof fn quotient_fits(total: Int, divisor: Int, share: Int) {
-  require total >= 0, divisor > 0, share <= total / divisor
-  claim share * divisor <= total
-}
-
 proof fn cube_root_is_small(side: Int) {
   claim if side * side * side <= 1 << 52 { side < 1 << 18 }
 }

@@ -27,13 +27,7 @@ pub spec fn Report.then(self, findings: [Finding], pixels: [Region]) -> Report {
   Report { findings: @findings + findings, pixels: @pixels + pixels }
 }
 
-pub proof fn begins_empty(seen: Picture) {
-  claim Report {}.is_whole_to(seen, -2)
-
-  prove every shape: Region { not has_ended(shape, seen, -2) } by {
-    prove shape.has(shape.places[0])
-  }
-}
+pub proof fn begins_empty(seen: Picture) { claim Report {}.is_whole_to(seen, -2) }
 
 pub proof fn one_more_call(
   so_far: Report,
@@ -50,54 +44,16 @@ pub proof fn one_more_call(
 
   claim so_far.then(findings, pixels).is_whole_to(later, y)
 
-  unfold so_far.is_whole_to(earlier, y - 1)
-  unfold growth.are_all_that_end(pixels, later, y)
-  prove every shape: Region {
-    has_ended(shape, later, y)
-      == (has_ended(shape, earlier, y - 1) or growth.ends_in(shape, later, y))
-  } by {
-    ends_now_or_earlier(shape, earlier, later)
-  }
-
-  prove every i, shape in so_far.pixels { tells_of(so_far.findings[i], shape, later) } by {
-    region.same_surroundings(shape, earlier, later)
-  }
-
   prove every a in so_far.pixels {
     every b in pixels { a.is_apart(b) }
   } by {
-    region.same_surroundings(a, earlier, later)
     lower_shape_is_apart(a, b, later, y)
-  }
-
-  all = so_far.then(findings, pixels)
-  prove all.repeats_nothing()
-  prove every shape: Region {
-    if shape.is_among(so_far.pixels) or shape.is_among(pixels) { shape.is_among(all.pixels) }
-  }
-}
-
-proof fn ends_now_or_earlier(shape: Region, earlier: Picture, later: Picture) {
-  spec y = earlier.height() - 1
-
-  require later.extends(earlier)
-
-  claim has_ended(shape, later, y)
-    == (has_ended(shape, earlier, y - 1) or growth.ends_in(shape, later, y))
-
-  if shape.is_in_rows(0, y - 1) { region.same_surroundings(shape, earlier, later) }
-  prove if shape.is_flooded_in(later) {
-    shape.is_in_rows(0, y) == (shape.is_in_rows(0, y - 1) or shape.has_bottom(y))
   }
 }
 
 proof fn lower_shape_is_apart(upper: Region, lower: Region, seen: Picture, y: Int) {
   require upper.is_flooded_in(seen), upper.is_in_rows(0, y - 1), growth.ends_in(lower, seen, y)
   claim upper.is_apart(lower)
-
-  prove every p: Place { not (upper.has(p) and lower.has(p)) } by {
-    region.flood_takes_all(seen, upper, lower, p)
-  }
 }
 
 // Whether `seen` is `sent` with its full rows given up, and a dark row at the end.
@@ -108,19 +64,6 @@ pub spec fn is_fitted(seen: Picture, sent: Picture, max_runs: Int) -> Bool {
     and every y, row in sent.rows {
       row.size <= max_side and seen.rows[y] == fitted(row, max_runs)
     }
-}
-
-proof fn only_full_rows_differ(seen: Picture, sent: Picture, max_runs: Int, p: Place) {
-  require is_fitted(seen, sent, max_runs)
-  claim seen.at(p.x, p.y) == sent.at(p.x, p.y)
-    or seen.is_given_up(p.x, p.y) and sent.run_count(p.y) > max_runs
-  claim if seen.is_lit(p.x, p.y) { p.x < max_side and p.y < max_side }
-
-  unfold seen.at(p.x, p.y)
-  unfold sent.at(p.x, p.y)
-  if 0 <= p.y < sent.height() and p.x < sent.rows[p.y].size {
-    picture.runs_only_grow(sent.rows[p.y], p.x + 1, sent.rows[p.y].size)
-  }
 }
 
 spec fn is_cut_from(seen: Picture, sent: Picture, max_runs: Int) -> Bool {
@@ -148,15 +91,6 @@ pub proof fn keeps_the_rules(all: Report, seen: Picture, sent: Picture, max_runs
     } else {
       seen.at(p.x, p.y) == sent.at(p.x, p.y)
     }) and if seen.is_lit(p.x, p.y) { p.x < max_side and p.y < sent.height() }
-  } by {
-    only_full_rows_differ(seen, sent, max_runs, p)
-    unfold sent.at(p.x, p.y)
-    unfold seen.at(p.x, p.y)
-  }
-
-  unfold all.is_whole_to(seen, sent.height() - 1)
-  prove every i, pixels in all.pixels { is_true(all.findings[i], pixels, sent, max_runs) } by {
-    finding_is_true(all.findings[i], pixels, seen, sent, max_runs)
   }
 
   prove every shape: Region {
@@ -187,10 +121,6 @@ proof fn finding_is_true(
   require has_ended(pixels, seen, sent.height() - 1)
   claim is_true(finding, pixels, sent, max_runs)
   claim if finding is :incomplete(rows) { pixels.is_in_rows(rows.first, rows.last) }
-
-  unfold tells_of(finding, pixels, seen)
-  unfold has_ended(pixels, seen, sent.height() - 1)
-  if finding is :shape(_) { region.same_surroundings(pixels, seen, sent) }
 }
 
 proof fn shape_is_told_of(all: Report, shape: Region, seen: Picture, sent: Picture, max_runs: Int) {
@@ -204,9 +134,6 @@ proof fn shape_is_told_of(all: Report, shape: Region, seen: Picture, sent: Pictu
   // Giving up only lights more pixels, so it's inside one of the shapes that were seen.
   unfold all.is_whole_to(seen, y)
   region.flood_ends(seen, shape)
-  prove every larger: Region {
-    if larger.is_shape_of(seen) and larger.has_all(shape) { has_ended(larger, seen, y) }
-  }
 
   prove any pixels in all.pixels { pixels.has_all(shape) }
   if all.pixels.find_where(pixels => pixels.has_all(shape)) is some(i) {

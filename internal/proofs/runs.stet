@@ -104,8 +104,6 @@ proof fn upper_rows_stay(before: Scanner, after: Scanner) {
 
   prove every x: Int {
     is_tip(after.seen, x, y - 1) == is_tip(before.seen, x, y - 1)
-  } by {
-    shortcuts.tip_stays(before.seen, after.seen, x, y - 1)
   }
 }
 
@@ -117,11 +115,6 @@ proof fn fitted_by_bits(row: [Mark], lit: BitRow, max_runs: Int) {
   }
 
   claim if lit.runs_before(lit.columns()) <= max_runs { fitted(row, max_runs) == row }
-
-  prove every x in 0..row.size + 1 { picture.runs_before(row, x) == lit.runs_before(x) }
-  prove every x in 0..row.size + 1 { lit.runs_before(x) <= lit.runs_before(lit.columns()) } by {
-    bits.runs_only_grow(lit, x, lit.columns())
-  }
 }
 
 proof fn overflow_is_one_run(whole: BitRow, cut: BitRow, start: Int, width: Int) {
@@ -134,13 +127,6 @@ proof fn overflow_is_one_run(whole: BitRow, cut: BitRow, start: Int, width: Int)
   claim every x in 0..width + 1 {
     (whole.runs_before(x) > whole.runs_before(start)) == (x > start)
   } by {
-    if x > start {
-      bits.runs_only_grow(whole, start + 1, x)
-    } else {
-      bits.runs_only_grow(whole, x, start)
-    }
+    if x > start {} else { bits.runs_only_grow(whole, x, start) }
   }
-
-  bits.same_bits_same_runs(whole, cut, start + 1)
-  bits.no_start_no_run(cut, start + 1, cut.columns())
 }
