@@ -76,15 +76,22 @@ bench/main.stet has harder cases. With `faint` at 1 standard deviation a sky tak
 Rows are read fastest if they lie end to end in memory, since the finder asks the processor to fetch what follows each one.
 
 ## What's proved and what's tested
-**Proved:**
-- Adding a row or finishing a picture never loops forever, and in native code it never allocates memory.
+**Proved,** of `add_row` and `finish`, for any settings that `Finder.new` accepts and any picture, however many the finder has finished before. The claims are in proved.stet.
+- Every shape that you get is one that a flood fill of the whole picture finds, with the same pixel count and bounds. You get it once, from the call after its last row.
+- Every shape that you get has a bright pixel. Every shape that has one is either given to you, or has all its rows within one incomplete range.
+- Bad pixels and columns count as dark, so they never add to a shape, join two or make one bright.
+- An incomplete range always has a row with more than `max_runs` runs. With half the width, rounded up, no row does.
 - A row is refused exactly when it has the wrong width or the picture has 2^30 rows already, and a refused row changes nothing.
-- Each comparison of 32 pixels marks just those that reach the faint threshold, and just those that reach the bright one. Putting those marks together into runs is only tested.
+- Neither call loops forever, and in native code neither allocates memory. No index, sum or conversion in them can fail, apart from the one check below.
+
+Those cover the tuned code: the vector comparisons, the runs, the dropped noise, the held-back tips, the count of runs and the packed bad pixels.
+
+**The proofs stop at floats.** A shape's `center`, `length`, ends and `kind` come from sums that are kept in floats, and lower down in a large picture in 128-bit integers. It's proved that in the rows that `exact_rows` allows floats for, the true sums and each step of their formulas are within 2^53, where floats are exact. But that proof is of a copy of the formulas in integers (internal/exactness.stet). It's only tested that the code gets those sums, and changes to integers at that row.
 
 **Only tested:**
-- Shapes, pixel counts, bounds and centers match a plain flood fill, bad pixels are left out, and only shapes with a bright pixel are kept. The tests use generated noise, and check counts and bounds on every picture of 5 by 3 lit or dark pixels. A script checks known answers on pictures of up to 16,384 by 16,384.
-- Every call returns exactly what a plain version that holds the whole picture does, in the same order. The tests use generated noise, simulated skies, rows of up to 300,000 pixels and row numbers of up to 2^30. That covers the shortcuts: faint noise that touches nothing is dropped early, and a shape's sums are kept in floats for as long as those are exact.
-- A full workspace invents no shape, and loses none outside the rows that it names.
-- Disks are judged as stars, and painted streaks of 20 to 80 pixels, at any angle, as streaks, with their ends within 1.5 pixels.
+- Centers are the mean of a plain flood fill's pixels. The sums match calculus on the largest boxes that floats are used for, and a script checks known answers on pictures of up to 16,384 by 16,384.
+- Every call returns exactly what a plain version that holds the whole picture does, in every float and in the same order. The tests use generated noise, simulated skies, rows of up to 300,000 pixels and row numbers of up to 2^30. That version has the same formulas for the ends and the kind.
+- Disks are judged as stars, and painted streaks of 20 to 80 pixels and up to 6 thick, at any angle, as streaks, with their ends within 1.5 pixels.
+- Ends are as near to the best-fitting line and the outermost pixels as NOTES.md says, on thick streaks, crossed ones and noise. That test shares no formula with the code.
 
-**Checked at run time:** the indexes and sums that the compiler couldn't prove safe. A bug there would panic.
+**Checked at run time:** that each float sum fits in an Int when the sums change to integers. That's the package's one call of `panic`, and only a bug could reach it.

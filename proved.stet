@@ -8,13 +8,13 @@ import ./internal/picture { Picture, Place, fitted }
 import ./internal/region { Region }
 import ./internal/report { Report }
 import ./internal/shapes { tell_all }
-import ./streaks { Finder, Finding, Pixel, RowError, Settings, max_side }
+import ./streaks { Finder, Finding, Pixel, RowError, Settings }
 
 pub fn add_row(edit finder: Finder, row: [u16]) -> ProofOnly<List<Finding>> fails RowError {
   spec settings = old finder.settings
   spec y = old finder.row_count
 
-  claim fails == (row.size != settings.width or y == max_side)
+  claim fails == (row.size != settings.width or y == 1 << 30)
   claim if fails { identical(finder, old finder) } else { finder.row_count == y + 1 }
   claim identical(finder.settings, settings)
   claim if succeeds {
@@ -54,7 +54,7 @@ pub fn find_all(edit finder: Finder, rows: [List<u16>]) -> ProofOnly<Report> fai
   spec sent = picture_of(rows, settings)
 
   proved require finder.row_count == 0
-  claim succeeds == (rows.size <= max_side and every row in rows { row.size == settings.width })
+  claim succeeds == (rows.size <= 1 << 30 and every row in rows { row.size == settings.width })
 
   // 1 and 2. Each shape is one that a flood fill finds, has a bright pixel, and is given once.
   claim if succeeds { result.invents_nothing(sent) and result.repeats_nothing() }
