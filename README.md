@@ -1,7 +1,7 @@
 # streaks
 Finds stars and debris streaks in a camera's picture, one row at a time, without keeping the picture. Vector comparisons turn each row into runs of lit pixels. Runs that touch, even at a corner, are joined, and each finished shape is judged as a star, a streak or a speck. The shapes are those that a flood fill of the whole picture would find.
 
-Add it to a Stet program with `stet add PATH/TO/THIS/FOLDER local/streaks`.
+Add it to a Stet program with `stet add PATH/TO/THIS/FOLDER local/streaks`. That takes about a minute, since it checks the proofs.
 
 ```stet
 import local/streaks { Finder, Finding, Pixel, Settings }
