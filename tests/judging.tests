@@ -67,6 +67,19 @@ test "the caller's criteria are used, and a thin streak isn't a speck however fe
   expect only_shape(line, Criteria { min_star_pixels: 7 }).kind is :streak(_, _)
 }
 
+test "a fading streak that's just long and thin enough is a streak in every column" {
+  streak = drawn([
+    "+.....",
+    "++....",
+    "#+++++",
+    "++....",
+    "+.....",
+  ])
+
+  margin = List.filled(each(0..8), u16(0))
+  expect only_shape(streak.map(row => margin + row)).kind is :streak(_, _)
+}
+
 test "a disk of any size is a star" (seed: u64) {
   var rng = random.new(seed), picture = dark_sky()
   center = near_middle(edit rng)
