@@ -1,6 +1,6 @@
 import random
 import ./internal/moments
-import ./tests/pictures { noise, settings_for }
+import ./tests/pictures { bright, feed, noise, plain_outline, settings_for }
 import ./tests/plain { plain_replies, replies }
 
 const tiny = Settings { width: 3, faint: 1, bright: 2, max_runs: 2 }
@@ -59,5 +59,57 @@ test "the plain version's answers are given far down a picture too" (seed: u64) 
   for top in [max_side - picture.size, across_the_change, rng.below(1 << rng.between(10, 29)), 0] {
     finder.row_count = top
     expect replies(edit finder, picture) == plain_replies(picture, settings, top)
+  }
+}
+
+// Returns a spine of pixels, each with a rib across it. The ribs are short and reach equally far on
+// both sides, so the spine is the best-fitting line and its ends are the shape's.
+fn fishbone(edit rng: random.Rng, start: Pixel, step: Pixel, count: Int) -> List<Pixel> {
+  var pixels = List<Pixel>()
+  for i in 0..count {
+    rib = rng.between(0, count / 6)
+    for k in -rib..=rib {
+      pixels.push(Pixel {
+        x: start.x + i * step.x - k * step.y,
+        y: start.y + i * step.y + k * step.x,
+      })
+    }
+  }
+
+  pixels
+}
+
+// Judges one shape, as if `top` dark rows came before its picture.
+fn kind_of(pixels: [Pixel], top: RowCount, criteria: Criteria) -> Kind {
+  (_, _, right, bottom, _) = plain_outline(pixels)
+  var picture = List.filled(bottom + 1, List.filled(right + 1, u16(0)))
+  for pixel in pixels { picture[pixel.y][pixel.x] = bright }
+
+  var finder = Finder.new(Settings { ..settings_for(picture), criteria })
+  finder.row_count = top
+  shapes = feed(edit finder, picture).shapes
+  expect shapes.size == 1
+  shapes[0].kind
+}
+
+test "a shape's true length decides its kind, wherever it is and whichever way it points" (
+  seed: u64,
+) {
+  var rng = random.new(seed)
+  for (x, y) in [(1, 0), (0, 1), (1, 1), (1, -1)] {
+    count = rng.between(2, 24)
+    start = Pixel { x: count / 6 + rng.below(20), y: count + count / 6 }
+    pixels = fishbone(edit rng, start, Pixel { x, y }, count)
+    top = try rng.choice([0, rng.below(1 << rng.between(1, 29)), max_side - 60])
+
+    length = F64(count - 1) * F64(x).hypot(F64(y))
+    elongation = (length + 1.0).powi(2) / F64(pixels.size)
+    just_met = Criteria { min_streak_length: length, min_streak_elongation: elongation }
+    expect kind_of(pixels, top, just_met) is :streak(_, _)
+
+    longer = Criteria { ..just_met, min_streak_length: length + 1e-4 }
+    thinner = Criteria { ..just_met, min_streak_elongation: elongation + 1e-4 }
+    expect kind_of(pixels, top, longer) is :star | :speck
+    expect kind_of(pixels, top, thinner) is :star | :speck
   }
 }
