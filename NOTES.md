@@ -18,6 +18,7 @@
 ## Other rules that a user would notice
 - A call returns its findings from left to right, by the leftmost run in each one's last row.
 - Specks with a bright pixel are reported, and it's for the caller to ignore them.
+- A shape that exactly meets the criteria is a streak. So that rounding can't change that, it's judged as if it were 0.00001 pixel longer than its `length`.
 - A full row is always reported as incomplete, even if nothing in it was bright. Two incomplete ranges can overlap.
 - A streak's ends are in no particular order. Each is where its best-fitting line crosses its outermost column, row or diagonal, whichever of those is most nearly square to the line. One that would be outside its bounds is moved to the nearest point on them, and so off the line.
 - So the ends are only as exact as the shape is thin. If all its pixels are within d of the line, an end on the line is within 0.42 d of level with the outermost pixel. One that was moved is within 1.2 d of level, and of the line. If no line fits best, as in a square, any line through the center may be used.

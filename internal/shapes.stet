@@ -38,6 +38,10 @@ pub data Criteria {
   min_star_pixels: Int = 4,
 }
 
+// A shape is judged as if it were this many pixels longer, so that rounding can't make a star of
+// one that just meets the criteria. In the largest picture, a coordinate is rounded by about 1e-7.
+const rounding_allowance = 1e-5
+
 inline fn Criteria.judge(
   self,
   pixel_count: Int,
@@ -196,7 +200,8 @@ pub simd fn Batch.describe(
 
     // From the outer edges of its end pixels, a shape is one pixel longer. Its average thickness is
     // its area divided by that.
-    elongations[k] = (lengths[k] + 1.0) * (lengths[k] + 1.0) / area
+    outer_length = lengths[k] + rounding_allowance + 1.0
+    elongations[k] = outer_length * outer_length / area
   }
 
   count = replace(edit @size, 0)
@@ -215,7 +220,7 @@ pub simd fn Batch.describe(
 
     (pixel_count, length) = (@pixel_counts[k], lengths[k])
     (a, b) = (Point { x: xs[1][k], y: ys[1][k] }, Point { x: xs[2][k], y: ys[2][k] })
-    kind = criteria.judge(pixel_count, length, elongations[k], a, b)
+    kind = criteria.judge(pixel_count, length + rounding_allowance, elongations[k], a, b)
     finding = :shape(Shape {
       kind,
       pixel_count,

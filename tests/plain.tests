@@ -80,8 +80,9 @@ fn plain_shape(pixels: [Pixel], criteria: Criteria) -> Shape {
 
   (a, b) = (ends[0], ends[1])
   length = ((b.x - a.x) * (b.x - a.x) + (b.y - a.y) * (b.y - a.y)).sqrt()
-  is_streak = length >= criteria.min_streak_length
-    and (length + 1.0) * (length + 1.0) / F64(pixel_count) >= criteria.min_streak_elongation
+  longest = length + 1e-5
+  is_streak = longest >= criteria.min_streak_length
+    and (longest + 1.0) * (longest + 1.0) / F64(pixel_count) >= criteria.min_streak_elongation
   kind: Kind = if is_streak {
     :streak(a, b)
   } else if pixel_count >= criteria.min_star_pixels {
