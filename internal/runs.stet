@@ -53,7 +53,7 @@ pub type Scanner {
   // Every row that has been settled.
   pub readonly seen: ProofOnly<Picture> = proof_only(Picture {}),
 }
-  where good_columns.size() == width.round_up(group_size) / 8 + 16
+  where good_columns.size() == width.ceil_div(group_size) * (group_size / 8) + 16
     and above.size() == good_columns.size()
     and middle.size() == good_columns.size()
     and below.size() == good_columns.size()
