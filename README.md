@@ -86,7 +86,7 @@ Rows are read fastest if they lie end to end in memory, since the finder asks th
 
 Those cover the tuned code: the vector comparisons, the runs, the dropped noise, the held-back tips, the count of runs and the packed bad pixels.
 
-**The proofs stop at floats.** A shape's `center`, `length`, ends and `kind` come from sums that are kept in floats, and lower down in a large picture in 128-bit integers. It's proved that in the rows that `exact_rows` allows floats for, the true sums and each step of their formulas are within 2^53, where floats are exact. But that proof is of a copy of the formulas in integers (internal/exactness.stet). It's only tested that the code gets those sums, and changes to integers at that row.
+**The proofs stop at floats.** A shape's `center`, `length`, ends and `kind` come from sums that are kept in floats, and lower down in a large picture in 128-bit integers. It's proved that above the row that a finder picks for that change, the true sums and each step of their formulas are within 2^53, where floats are exact. But that proof is of a copy of the formulas in integers (internal/exactness.stet). It's only tested that the code gets those sums, and changes to integers at that row.
 
 **Only tested:**
 - Centers are the mean of a plain flood fill's pixels. The sums match calculus on the largest boxes that floats are used for, and a script checks known answers on pictures of up to 16,384 by 16,384.

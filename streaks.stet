@@ -10,6 +10,7 @@ import ./internal/blob { RowNumber }
 import ./internal/defects { Defects }
 import ./internal/joining { Joiner }
 import ./internal/growth
+import ./internal/moments
 import ./internal/picture { Mark, Picture, Place, fitted }
 import ./internal/read_ahead
 import ./internal/region { Region }

@@ -48,7 +48,7 @@ pub type Joiner {
   // The slot after the current row's last run.
   next: Slot,
   // The blobs' moments are exact above this row, and `wide` has them from there on.
-  first_wide_row: Int,
+  pub readonly first_wide_row: Int,
   wide: WideSums,
   // The rest are only for proofs. `y` is the current row's number.
   pub readonly seen: ProofOnly<Picture> = proof_only(Picture {}),
@@ -70,6 +70,7 @@ pub fn Joiner.new(width: Int, capacity: Size) -> Joiner {
   require width >= 1, capacity <= max_side / 2 + 1
   claim result.capacity() == capacity and result.is_ready()
   claim result.seen == Picture {} and result.y == -1
+  claim moments.is_small(width, result.first_wide_row)
 
   slots = 1 + 2 * (capacity + 1)
   Joiner {

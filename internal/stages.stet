@@ -15,6 +15,7 @@ spec fn Stages.follow(self, settings: Settings) -> Bool {
   @scanner.width == settings.width
     and @scanner.max_runs == min(settings.max_runs, settings.width.ceil_div(2))
     and @defects.pixels() == settings.bad_pixels
+    and moments.is_small(settings.width, @joiner.first_wide_row)
     and every x in 0..settings.width {
       every value: u16 {
         @scanner.mark_for(x, value) == runs.mark_of(
