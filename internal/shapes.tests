@@ -41,6 +41,17 @@ test "a small shape measures the same in every corner of the largest picture" {
   expect (far.center.y - F64(top) - near.center.y).abs() < 1e-5
 }
 
+test "a slanted streak right across the largest picture ends in its corners" {
+  (height, stride) = (1024, max_side / 1024)
+  stairs = List.filled_by(height, y => (y * stride, (y + 1) * stride))
+  top = each(0, max_side - height)
+  bottom = top + height - 1
+  for (rows, left_y, right_y) in [(stairs, top, bottom), (stairs.reversed(), bottom, top)] {
+    expect shape_at(0, top, rows).kind
+      == :streak(Point { x: 0.0, y: F64(left_y) }, Point { x: F64(max_side - 1), y: F64(right_y) })
+  }
+}
+
 test "the sums of the heaviest possible shape fit" {
   // The last row, added 2^30 times, outweighs a whole picture.
   var blob = Blob.empty().with_run(Row.new(max_side - 1), 0, max_side)
