@@ -52,11 +52,11 @@ demo/ is a fuller program, with a simulated camera: `stet build demo/main.stet -
 |-|-|
 | `width` | Pixels in a row. A picture can have up to 2^30 columns and 2^30 rows. |
 | `faint`, `bright` | Shapes are made of pixels that are at least `faint`, and kept only if one is at least `bright`. |
-| `max_runs` | The most runs in one row, faint noise included. The workspace takes about 350 bytes for each, plus 72 for every 64 columns, and 2 for each bad pixel (10 if they're very sparse). So 256 runs at a width of 4,096 take 96 KB, and 5,000 bad pixels take 10 more. With half the width, rounded up, it never fills. |
+| `max_runs` | The most runs in one row, faint noise included. The workspace takes about 350 bytes for each, plus 72 for every 64 columns, and 2 for each bad pixel (10 if they're very sparse). So 256 runs at a width of 4,096 take 96 KB, and 5,000 bad pixels take 10 more. `Finder.new` first sorts the bad pixels, which briefly takes about 16 bytes each. With half the width, rounded up, it never fills. |
 | `bad_pixels`, `bad_columns` | These count as dark. |
 | `criteria` | A streak is at least `min_streak_length` long (5), and `min_streak_elongation` times as long as it's thick (3). Any other shape is a star if it has `min_star_pixels` (4), and otherwise a speck. |
 
-A shape has a `kind`, a `pixel_count`, `bounds`, a `center` and a `length`, and a streak has its two ends. The pixel in column x and row y is centered on (x, y), counting from 0. The center is the mean of the pixels' positions, and isn't weighted by brightness, so a small star's can be off by about half a pixel. Things that touch are one shape.
+A shape has a `kind`, a `pixel_count`, `bounds`, a `center` and a `length`, and a streak has its two ends. The pixel in column x and row y is centered on (x, y), counting from 0. The center is the mean of the pixels' positions, and isn't weighted by brightness, so a small star's can be off by about half a pixel. Things that touch are one shape, so streaks that cross get one pair of ends, which may be on neither of them.
 
 **If a row has more than `max_runs` runs,** the rest of that row is given up, with every shape that touches that part. You get `:incomplete(rows)`, which covers all the rows of those shapes, once the last of them has ended. Every shape that you do get is still whole and exact.
 
@@ -92,6 +92,7 @@ Those cover the tuned code: the vector comparisons, the runs, the dropped noise,
 - Centers are the mean of a plain flood fill's pixels. The sums match calculus on the largest boxes that floats are used for, and a script checks known answers on pictures of up to 16,384 by 16,384.
 - Every call returns exactly what a plain version that holds the whole picture does, in every float and in the same order. The tests use generated noise, simulated skies, rows of up to 300,000 pixels and row numbers of up to 2^30. That version has the same formulas for the ends and the kind.
 - Disks are judged as stars, and painted streaks of 20 to 80 pixels and up to 6 thick, at any angle, as streaks, with their ends within 1.5 pixels.
+- A shape whose true length just meets the criteria is a streak, and one that just misses them isn't, wherever it is. That's tested on level, upright and diagonal shapes.
 - Ends are as near to the best-fitting line and the outermost pixels as NOTES.md says, on thick streaks, crossed ones and noise. That test shares no formula with the code.
 
 **Checked at run time:** that each float sum fits in an Int when the sums change to integers. That's the package's one call of `panic`, and only a bug could reach it.
