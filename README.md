@@ -53,10 +53,12 @@ demo/ is a fuller program, with a simulated camera: `stet build demo/main.stet -
 | `width` | Pixels in a row. A picture can have up to 2^30 columns and 2^30 rows. |
 | `faint`, `bright` | Shapes are made of pixels that are at least `faint`, and kept only if one is at least `bright`. |
 | `max_runs` | The most runs in one row, faint noise included. The workspace takes about 350 bytes for each, plus 72 for every 64 columns, and 2 for each bad pixel (10 if they're very sparse). So 256 runs at a width of 4,096 take 96 KB, and 5,000 bad pixels take 10 more. `Finder.new` first sorts the bad pixels, which briefly takes about 16 bytes each. With half the width, rounded up, it never fills. |
-| `bad_pixels`, `bad_columns` | These count as dark. |
+| `bad_pixels`, `bad_columns` | These count as dark, so a bad column cuts a streak that crosses it. Each part is judged alone, and one with no bright pixel is dropped. A sliver that's cut off a star can be judged a streak. |
 | `criteria` | A streak is at least `min_streak_length` long (5), and `min_streak_elongation` times as long as it's thick (3). Any other shape is a star if it has `min_star_pixels` (4), and otherwise a speck. |
 
 A shape has a `kind`, a `pixel_count`, `bounds`, a `center` and a `length`, and a streak has its two ends. The pixel in column x and row y is centered on (x, y), counting from 0. The center is the mean of the pixels' positions, and isn't weighted by brightness, so a small star's can be off by about half a pixel. Things that touch are one shape, so streaks that cross get one pair of ends, which may be on neither of them.
+
+**Raise `min_streak_length`** if your skies are crowded and false alarms cost you more than missing slow debris. The default favors finding short streaks, so it also takes some stars that touch each other, or noise, for streaks: about 7 in a simulated sky of 2,000 stars, and 200 in one of 20,000. A limit of 20 leaves almost none, but debris that moves less than that is then a star.
 
 **If a row has more than `max_runs` runs,** the rest of that row is given up, with every shape that touches that part. You get `:incomplete(rows)`, which covers all the rows of those shapes, once the last of them has ended. Every shape that you do get is still whole and exact.
 
