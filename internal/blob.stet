@@ -22,6 +22,7 @@ pub const negated = 4
 pub type Blob {
   pub readonly moments: Moments = [0.0; 4],
   pub readonly reach: Reach = [i32.max_value(); reach_size],
+  pub readonly yy: F64 = 0.0,
   pub readonly pixel_count: Int = 0,
   pub readonly pixels: ProofOnly<Region> = proof_only(Region {}),
 }
@@ -91,6 +92,7 @@ pub inline fn Blob.with_run(self, row: Row, start: i32, end: i32) -> Blob {
   Blob {
     moments,
     reach,
+    yy: @yy + row.terms.yy_of(end - start),
     pixel_count: @pixel_count + Int(end - start),
     pixels: proof_only(@pixels.joined(run)),
   }
@@ -104,6 +106,7 @@ pub inline fn Blob.absorb(edit self, other: Blob) {
   proof stays_valid(@pixels, other.pixels)
   for k in 0..4 { @moments[k] += other.moments[k] }
   for k in 0..reach_size { @reach[k] = min(@reach[k], other.reach[k]) }
+  @yy += other.yy
   @pixel_count += other.pixel_count
   @pixels = proof_only(@pixels.joined(other.pixels))
 }

@@ -10,7 +10,7 @@ spec fn fit(numbers: [Int]) -> Bool {
   every n in numbers { -(1 << 53) <= n <= 1 << 53 }
 }
 
-// The steps of `RowTerms.new` and `of_run`, for a run's edge at x.
+// The steps of `RowTerms.new` and `of_run`, for a run's edge at x, and of `yy_of`, for x pixels.
 pub proof fn a_run_fits(width: Int, rows: Int, x: Int, y: Int) {
   spec twice_y = 2 * y + 1
   spec thrice_yy = 3 * y * y + 3 * y + 1
@@ -18,7 +18,7 @@ pub proof fn a_run_fits(width: Int, rows: Int, x: Int, y: Int) {
   require width >= 1, is_small(width, rows), 0 <= x <= width, 0 <= y < rows
 
   claim fit([twice_y, thrice_yy, x * x, x * x - thrice_yy, (x * x - thrice_yy) * x])
-  claim fit([twice_y * x, twice_y * x * x])
+  claim fit([twice_y * x, twice_y * x * x, thrice_yy * x])
 
   term_is_small(width, rows, 1, y, 1, 3)
   term_is_small(width, rows, x, y, 3, 1)
@@ -40,7 +40,7 @@ pub proof fn a_shape_fits(width: Int, rows: Int, shape: Region, left: Int, top: 
   require width >= 1, is_small(width, rows), shape.has_no_repeats(), left >= 0, top >= 0
   require every p in shape.places { left <= p.x < width and top <= p.y < rows }
 
-  claim fit([x, y, squares, xy])
+  claim fit([x, y, squares, xy, integral(shape, 1, 3)])
   claim fit([2 * left * area, x - 2 * left * area, x - left * area])
   claim fit([2 * top * area, y - 2 * top * area, y - top * area])
   claim fit([x_shift, y_shift, squares - x_shift, squares - x_shift + y_shift])

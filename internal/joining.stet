@@ -406,7 +406,7 @@ inline fn Joiner.start_wide_sums(edit self) {
     invariant @has_wide_roots(slot) and @wide.weight() <= (slot - @current) * (1 << 93)
 
     if @parents[slot] == slot {
-      @wide.add(slot - @current, WideMoments.of(@blobs[slot].moments))
+      @wide.add(slot - @current, WideMoments.of(@blobs[slot].moments, @blobs[slot].yy))
     }
   }
 }

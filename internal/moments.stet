@@ -1,14 +1,15 @@
-// The sums that give a shape's center and its long axis.
+// The sums that give a shape's center, its long axis and its spread.
 //
 // They are integrals over the shape's area, taking each pixel as the square from (x, y) to
 // (x + 1, y + 1): of 2x, of 2y, of 3x² - 3y² and of 4xy. Those factors make them whole numbers.
+// Only the spread needs a fifth, of 3y², which is called `yy` and is kept beside the others.
 
 part proofs/moments
 
 // The four sums in that order, as one vector. They're exact as long as they stay within 2^53.
 pub type Moments = [F64; 4]
 
-// Returns the number of rows from the top for which every shape's `Moments` are exact. The sums of
+// Returns the number of rows from the top for which every shape's float sums are exact. The sums of
 // a whole picture are at most its area times the square of its longer side, and `from_corner` may
 // need twice that. exactness.stet has the proof.
 pub fn exact_rows(width: Int) -> Int {
@@ -61,6 +62,8 @@ pub inline fn RowTerms.of_run(self, edges: [i32; 8]) -> Moments {
   sums
 }
 
+pub inline fn RowTerms.yy_of(self, pixel_count: i32) -> F64 { -@linear[2] * F64(pixel_count) }
+
 // Where moments are measured from.
 pub type Origin = picture_corner | own_corner
 
@@ -73,11 +76,14 @@ pub inline fn from_corner(sums: Moments, area: F64, left: F64, top: F64) -> Mome
 }
 
 // The same sums, for the rows that floats can't reach. The largest picture's are under 2^121.
-pub type WideMoments { x: i128, y: i128, squares: i128, xy: i128 }
+pub type WideMoments { x: i128, y: i128, squares: i128, xy: i128, yy: i128 }
 
-// A bound on all four sums, in which x and y count as if they'd been multiplied by a coordinate.
+// A bound on all five sums, in which x and y count as if they'd been multiplied by a coordinate.
 pub spec fn WideMoments.weight(self) -> Int {
-  max(max(size_of(@x), size_of(@y)) * (1 << 30), max(size_of(@squares), size_of(@xy)))
+  max(
+    max(size_of(@x), size_of(@y)) * (1 << 30),
+    max(size_of(@squares), max(size_of(@xy), size_of(@yy))),
+  )
 }
 
 spec fn size_of(sum: Int) -> Int { max(sum, -sum) }
@@ -85,7 +91,7 @@ spec fn size_of(sum: Int) -> Int { max(sum, -sum) }
 pub const pixel_weight = 1 << 62
 pub const max_weight: i128 = 13 << 120
 
-pub fn WideMoments.of(exact: Moments) -> WideMoments {
+pub fn WideMoments.of(exact: Moments, yy: F64) -> WideMoments {
   claim result.weight() <= 1 << 93
 
   WideMoments {
@@ -93,6 +99,7 @@ pub fn WideMoments.of(exact: Moments) -> WideMoments {
     y: whole(exact[1]),
     squares: whole(exact[2]),
     xy: whole(exact[3]),
+    yy: whole(yy),
   }
 }
 
@@ -104,7 +111,9 @@ pub inline fn WideMoments.of_run(start: Int, end: Int, y: Int) -> WideMoments {
 
   count = end - start
   twice_x = count * (start + end)
-  excess = start * start + start * end + end * end - (3 * y * y + 3 * y + 1)
+  thrice_yy = 3 * y * y + 3 * y + 1
+  excess = start * start + start * end + end * end - thrice_yy
+  proof product_is_bounded(count, thrice_yy, pixel_weight)
   proof product_is_bounded(count, excess, pixel_weight)
   proof product_is_bounded(count, start + end, 1 << 31)
   proof product_is_bounded(count, 2 * y + 1, 1 << 31)
@@ -114,6 +123,7 @@ pub inline fn WideMoments.of_run(start: Int, end: Int, y: Int) -> WideMoments {
     y: count * (2 * y + 1),
     squares: i128(count) * i128(excess),
     xy: i128(twice_x) * i128(2 * y + 1),
+    yy: i128(count) * i128(thrice_yy),
   }
 }
 
@@ -125,6 +135,7 @@ pub inline fn WideMoments.add(edit self, other: WideMoments) {
   @y += other.y
   @squares += other.squares
   @xy += other.xy
+  @yy += other.yy
 }
 
 pub fn WideMoments.from_corner(self, area: i128, left: i128, top: i128) -> Moments {
