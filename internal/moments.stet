@@ -76,7 +76,7 @@ pub inline fn from_corner(sums: Moments, area: F64, left: F64, top: F64) -> Mome
 }
 
 // The same sums, for the rows that floats can't reach. The largest picture's are under 2^121.
-pub type WideMoments { x: i128, y: i128, squares: i128, xy: i128, yy: i128 }
+pub data WideMoments { x: i128, y: i128, squares: i128, xy: i128, yy: i128 }
 
 // A bound on all five sums, in which x and y count as if they'd been multiplied by a coordinate.
 pub spec fn WideMoments.weight(self) -> Int {
