@@ -1,6 +1,6 @@
 import math { pi }
 import random
-import streaks { Bounds, Criteria, Kind, Point, Settings, Shape }
+import streaks { Bounds, Criteria, Kind, Pixel, Point, Settings, Shape }
 import ./pictures {
   Picture, bright, drawn, find, flood_fill, noise, outline, plain_center, plain_outline,
   settings_for,
@@ -210,4 +210,40 @@ test "the ends of a thick streak, or of two that cross, are near the outermost p
 test "the ends of any tangle are near its outermost pixels" (seed: u64) {
   var rng = random.new(seed)
   expect_ends_near_outermost_pixels(noise(edit rng, 60, 30, try rng.choice([0.2, 0.35, 0.45]), 1.0))
+}
+
+// Returns a shape's spread, from each pixel's own distance to the line.
+fn measured_spread(pixels: [Pixel]) -> F64 {
+  center = plain_center(pixels)
+  points = pixels.map(pixel => Point { x: F64(pixel.x), y: F64(pixel.y) })
+  angle = best_angle(points, center) else 0.0
+  (points.sum(point => turned(point, center, angle).1.powi(2)) / F64(points.size)).sqrt()
+}
+
+// Paints a few streaks and stars, which often cross, meet or overlap.
+fn cluttered_sky(edit rng: random.Rng) -> Picture {
+  var picture = dark_sky()
+  for _ in 0..rng.between(2, 6) {
+    start = Point { x: 90.0 * rng.float(), y: 90.0 * rng.float() }
+    end = Point { x: 90.0 * rng.float(), y: 90.0 * rng.float() }
+    paint(edit picture, start, if rng.chance(0.7) { end } else { start }, 0.75 + 3.0 * rng.float())
+  }
+
+  picture
+}
+
+test "a long, thin shape is a streak just if its pixels are near one line" (seed: u64) {
+  var rng = random.new(seed)
+  for picture in [cluttered_sky(edit rng), noise(edit rng, 60, 30, 0.3, 1.0)] {
+    settings = settings_for(picture)
+    shapes = find(picture, settings).shapes
+    for pixels in flood_fill(picture, settings) {
+      shape = try shapes.first_where(found => outline(found) == plain_outline(pixels))
+      length = shape.length + 1e-5
+      is_long_and_thin = length >= 5.0 and (length + 1.0).powi(2) >= 3.0 * F64(pixels.size)
+      thickness = F64(pixels.size) / (shape.length + 1.0)
+      is_straight = measured_spread(pixels) <= thickness + 1e-5
+      expect (shape.kind is :streak(_, _)) == (is_long_and_thin and is_straight)
+    }
+  }
 }
