@@ -1,5 +1,5 @@
 # streaks
-Finds stars and debris streaks in a camera's picture, one row at a time, without keeping the picture. Vector comparisons turn each row into runs of lit pixels. Runs that touch, even at a corner, are joined, and each finished shape is judged as a star, a streak or a speck. The shapes are those that a flood fill of the whole picture would find.
+Finds stars and debris streaks in a camera's picture, one row at a time, without keeping the picture. Vector comparisons turn each row into runs of lit pixels. Runs that touch, even at a corner, are joined, and each finished shape is judged as a star, a streak, a tangle (such as streaks that cross) or a speck. The shapes are those that a flood fill of the whole picture would find.
 
 Add it to a Stet program with `stet add PATH/TO/THIS/FOLDER local/streaks`. That takes about a minute, since it checks the proofs.
 
@@ -11,6 +11,7 @@ fn show(finding: Finding) {
     :shape(shape) => match shape.kind {
       :star => Console.print("star at {shape.center.x}, {shape.center.y}")
       :streak(a, b) => Console.print("streak from {a.x}, {a.y} to {b.x}, {b.y}, {shape.length} long")
+      :tangle => Console.print("tangle around {shape.center.x}, {shape.center.y}, with no one track")
       :speck => {}
     }
     :incomplete(rows) => Console.print("shapes may be missing in rows {rows.first} to {rows.last}")
@@ -54,9 +55,11 @@ demo/ is a fuller program, with a simulated camera: `stet build demo/main.stet -
 | `faint`, `bright` | Shapes are made of pixels that are at least `faint`, and kept only if one is at least `bright`. |
 | `max_runs` | The most runs in one row, faint noise included. The workspace takes about 350 bytes for each, plus 72 for every 64 columns, and 2 for each bad pixel (10 if they're very sparse). So 256 runs at a width of 4,096 take 96 KB, and 5,000 bad pixels take 10 more. `Finder.new` first sorts the bad pixels, which briefly takes about 16 bytes each. With half the width, rounded up, it never fills. |
 | `bad_pixels`, `bad_columns` | These count as dark, so a bad column cuts a streak that crosses it. Each part is judged alone, and one with no bright pixel is dropped. A sliver that's cut off a star can be judged a streak. |
-| `criteria` | A streak is at least `min_streak_length` long (5), and `min_streak_elongation` times as long as it's thick (3). Any other shape is a star if it has `min_star_pixels` (4), and otherwise a speck. |
+| `criteria` | A streak is at least `min_streak_length` long (5), and `min_streak_elongation` times as long as it's thick (3), and its spread is at most `max_streak_spread` times its thickness (1). A shape that fails only the last of those is a tangle. Any other shape is a star if it has `min_star_pixels` (4), and otherwise a speck. |
 
-A shape has a `kind`, a `pixel_count`, `bounds`, a `center` and a `length`, and a streak has its two ends. The pixel in column x and row y is centered on (x, y), counting from 0. The center is the mean of the pixels' positions, and isn't weighted by brightness, so a small star's can be off by about half a pixel. Things that touch are one shape, so streaks that cross get one pair of ends, which may be on neither of them.
+A shape has a `kind`, a `pixel_count`, `bounds`, a `center` and a `length`, and a streak has its two ends. The pixel in column x and row y is centered on (x, y), counting from 0. The center is the mean of the pixels' positions, and isn't weighted by brightness, so a small star's can be off by about half a pixel.
+
+**A tangle** is long and thin but isn't one line, so it has no ends. Things that touch are one shape, and the finder doesn't try to separate them, so a tangle may well hold debris. A shape's *spread* is the root mean square distance of its pixels' centers from its best-fitting line. Its *thickness* is its pixel count divided by one more than its length. A thick bar's spread is about 0.3 of its thickness. `max_streak_spread` can be from 0 to infinity, which gives no tangles.
 
 **Raise `min_streak_length`** if your skies are crowded and false alarms cost you more than missing slow debris. The default favors finding short streaks, so it also takes some stars that touch each other, or noise, for streaks: about 7 in a simulated sky of 2,000 stars, and 200 in one of 20,000. A limit of 20 leaves almost none, but debris that moves less than that is then a star.
 

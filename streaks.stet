@@ -6,17 +6,18 @@ must only panic explicitly
 
 part internal/stages
 
-import ./internal/blob { RowNumber }
+import ./internal/blob { Blob, RowNumber }
 import ./internal/defects { Defects }
 import ./internal/joining { Joiner }
 import ./internal/growth
-import ./internal/moments
+import ./internal/moments { WideMoments }
 import ./internal/picture { Mark, Picture, Place, fitted }
 import ./internal/read_ahead
 import ./internal/region { Region }
 import ./internal/shortcuts
 import ./internal/runs { Scanner }
 import ./internal/shapes { Batch, tell_all, tells_of }
+import ./internal/spread { spread_of }
 
 // The most columns or rows in a picture, which is about a billion.
 pub const max_side = blob.max_side
@@ -56,6 +57,7 @@ pub type SettingsError =
   | criterion_is_nan
   | bad_pixel_outside(Pixel)
   | bad_column_outside(Int)
+  | negative_spread_limit
 
 SettingsError is Shown {
   fn text(self) -> Text {
@@ -63,9 +65,11 @@ SettingsError is Shown {
       :width_out_of_range(width) => "width is {width}, but must be from 1 to {max_side}"
       :faint_above_bright => "the faint threshold is above the bright one"
       :no_room_for_runs => "max_runs must be at least 1"
-      :criterion_is_nan => "min_streak_length and min_streak_elongation can't be NaN"
+      :criterion_is_nan =>
+        "min_streak_length, min_streak_elongation and max_streak_spread can't be NaN"
       :bad_pixel_outside(pixel) => "the bad pixel at ({pixel.x}, {pixel.y}) is outside the picture"
       :bad_column_outside(x) => "the bad column {x} is outside the picture"
+      :negative_spread_limit => "max_streak_spread can't be below 0"
     }
   }
 }
@@ -75,6 +79,7 @@ internal spec fn Settings.make_sense(self) -> Bool {
     and @faint <= @bright
     and @max_runs >= 1
     and not (@criteria.min_streak_length.is_nan() or @criteria.min_streak_elongation.is_nan())
+    and @criteria.max_streak_spread >= 0.0
     and (every pixel in @bad_pixels { 0 <= pixel.x < @width and 0 <= pixel.y < max_side })
     and every x in @bad_columns { 0 <= x < @width }
 }
@@ -86,10 +91,14 @@ inline fn Settings.check(self) fails SettingsError {
   if @faint > @bright { fail :faint_above_bright }
   if @max_runs < 1 { fail :no_room_for_runs }
 
-  // No shape would ever pass a comparison with NaN, so every streak would be called a star.
-  if @criteria.min_streak_length.is_nan() or @criteria.min_streak_elongation.is_nan() {
+  // No shape would ever pass a comparison with NaN, so every streak would be called a star, or
+  // every tangle a streak.
+  Criteria { min_streak_length, min_streak_elongation, max_streak_spread, .. } = @criteria
+  if min_streak_length.is_nan() or min_streak_elongation.is_nan() or max_streak_spread.is_nan() {
     fail :criterion_is_nan
   }
+
+  if max_streak_spread < 0.0 { fail :negative_spread_limit }
 
   for pixel in @bad_pixels {
     if not (0 <= pixel.x < @width and 0 <= pixel.y < max_side) { fail :bad_pixel_outside(pixel) }

@@ -1,6 +1,5 @@
 import random
-import ./internal/moments
-import ./tests/pictures { bright, feed, noise, plain_outline, settings_for }
+import ./tests/pictures { all_streaks, bright, feed, noise, plain_outline, settings_for }
 import ./tests/plain { plain_replies, replies }
 
 const tiny = Settings { width: 3, faint: 1, bright: 2, max_runs: 2 }
@@ -50,7 +49,8 @@ test "the last possible row is taken, and the one after it is refused" {
 test "the plain version's answers are given far down a picture too" (seed: u64) {
   var rng = random.new(seed)
   picture = noise(edit rng, 70, 16, try rng.choice([0.1, 0.4]), 0.2)
-  criteria = Criteria { min_streak_length: 0.0, min_streak_elongation: 0.0 }
+  max_streak_spread = each(F64.infinity(), 0.3)
+  criteria = Criteria { ..all_streaks, max_streak_spread }
   settings = Settings { ..settings_for(picture), criteria }
   var finder = Finder.new(settings)
 

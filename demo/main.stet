@@ -31,6 +31,7 @@ fn describe(finding: Finding) -> Text {
       what = match shape.kind {
         :star => "star at {place(shape.center)}"
         :speck => "speck at {place(shape.center)}"
+        :tangle => "tangle around {place(shape.center)}"
         :streak(a, b) => "streak from {place(a)} to {place(b)}, {shape.length.to_fixed(1)} long"
       }
 

@@ -287,8 +287,13 @@ inline fn Joiner.put_under(edit self, root: Size, child: Size) {
 }
 
 // Visits each shape that ends in row y and is bright or has an overflow, from left to right. It
-// gives the number that came before it, its blob, its moments and whether it has an overflow.
-pub inline fn Joiner.each_ended(self, y: RowNumber, visit: fn(Int, Blob, Moments, Bool)) {
+// gives the number that came before it, its blob, its moments, its wide sums if it has any, and
+// whether it has an overflow.
+pub inline fn Joiner.each_ended(
+  self,
+  y: RowNumber,
+  visit: fn(Int, Blob, Moments, WideMoments?, Bool),
+) {
   proved require @is_whole(), y == @y
 
   var count = 0
@@ -310,7 +315,8 @@ pub inline fn Joiner.each_ended(self, y: RowNumber, visit: fn(Int, Blob, Moments
       proof ended_shape_is(self, count)
       spec from = root + 1
       ended = masks.clear_first_set_bit(ended)
-      visit(count, @blobs[root], @moments_at(root, y), @states[root] & is_overflow != 0)
+      has_overflow = @states[root] & is_overflow != 0
+      visit(count, @blobs[root], @moments_at(root, y), @wide_sums_at(root, y), has_overflow)
       count +%= 1  // The invariants show that this never wraps.
     }
 
@@ -378,9 +384,15 @@ inline fn Joiner.moments_at(self, root: Size, y: RowNumber) -> Moments {
 
   proof blob.corner_is_in_range(@blobs[root])
   shape = @blobs[root]
-  if y < @first_wide_row { return shape.moments }
-  sums = @wide.of(u32(root) - @current)
+  sums = @wide_sums_at(root, y) else return shape.moments
   sums.from_corner(shape.pixel_count, shape.reach[by_x], shape.reach[by_y])
+}
+
+// Returns none while the blob's own sums are still exact.
+inline fn Joiner.wide_sums_at(self, root: Size, y: RowNumber) -> WideMoments? {
+  proved require @is_joined(), y == @y, @trees.is_root(root)
+
+  if y < @first_wide_row { none } else { @wide.of(u32(root) - @current) }
 }
 
 // Brings `wide` up to row y.

@@ -9,9 +9,9 @@ const piece_bits = 43
 
 pub fn Precise.new(number: i128) -> Precise {
   (unit, mask) = (F64(1 << piece_bits), i128((1 << piece_bits) - 1))
-  upper = F64(number >> (2 * piece_bits)) * unit * unit
-  middle = F64((number >> piece_bits) & mask) * unit
-  exact_sum(upper, middle).plus(Precise { high: F64(number & mask) })
+  upper = F64(Int(number >> (2 * piece_bits))) * unit * unit
+  middle = F64(Int((number >> piece_bits) & mask)) * unit
+  exact_sum(upper, middle).plus(Precise { high: F64(Int(number & mask)) })
 }
 
 pub fn Precise.plus(self, other: Precise) -> Precise {

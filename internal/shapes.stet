@@ -16,7 +16,8 @@ pub data Point { x: F64, y: F64 }
 pub data Bounds { left: Int, top: Int, right: Int, bottom: Int }
 
 // A streak holds its two ends. One picture can't tell which of them the object started from.
-pub type Kind = star | streak(Point, Point) | speck
+// A tangle is as long and thin as a streak, but isn't one line, as when two streaks cross.
+pub type Kind = star | streak(Point, Point) | speck | tangle
 
 pub data Shape {
   kind: Kind,
@@ -29,19 +30,24 @@ pub data Shape {
   length: F64,
 }
 
-// A shape that's long enough and thin enough is a streak. Any other is a star if it's large enough,
-// and a speck if it isn't.
+// A shape that's long enough and thin enough is a streak if it's straight enough, and a tangle if
+// it isn't. Any other is a star if it's large enough, and a speck if it isn't.
 pub data Criteria {
   min_streak_length: F64 = 5.0,
   // The least ratio of a streak's length to its average thickness. A disk's is about 1.3.
   min_streak_elongation: F64 = 3.0,
+  // The greatest ratio of a streak's spread to its average thickness. The spread is the root mean
+  // square distance of its pixels' centers from its best-fitting line. A thick bar's is about 0.3.
+  max_streak_spread: F64 = 1.0,
   min_star_pixels: Int = 4,
 }
 
-// A shape is judged as if it were this many pixels longer, so that rounding can't make a star of
-// one that just meets the criteria. In the largest picture, a coordinate is rounded by about 1e-7.
+// A shape is judged as if it were this many pixels longer, and its spread this many less, so that
+// rounding can't make a star or a tangle of one that just meets the criteria. In the largest
+// picture, a coordinate is rounded by about 1e-7, and a spread by about 1e-6.
 const rounding_allowance = 1e-5
 
+// A streak has yet to pass `Shape.judge_spread`.
 inline fn Criteria.judge(
   self,
   pixel_count: Int,
@@ -57,12 +63,26 @@ inline fn Criteria.judge(
   if pixel_count >= @min_star_pixels { :star } else { :speck }
 }
 
+// Makes a tangle of a streak that's too far from one line. Nothing else judges by this limit.
+pub inline fn Shape.judge_spread(edit self, spread: F64, max_streak_spread: F64) {
+  proved require @kind is :streak(_, _)
+  claim identical(self, old self) or identical(self, Shape { ..old self, kind: :tangle })
+  claim if max_streak_spread == F64.infinity() { identical(self, old self) }
+
+  thickness = F64(@pixel_count) / (@length + 1.0)
+  if (spread - rounding_allowance) / thickness > max_streak_spread { @kind = :tangle }
+}
+
 // Some of a picture's rows, including the first and the last.
 pub data Rows { first: Int, last: Int }
 
 // `incomplete` says that the workspace filled, and that shapes within those rows may be missing.
 // The shapes that are reported there are still exact. Two such ranges can overlap.
 pub type Finding = shape(Shape) | incomplete(Rows)
+
+pub inline fn is_streak(finding: Finding) -> Bool {
+  finding is :shape(shape) and shape.kind is :streak(_, _)
+}
 
 // Whether there's one finding for each shape whose last row is y, if it's bright or was partly
 // given up, and no other. `shapes` has the pixels of each finding.

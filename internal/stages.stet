@@ -149,6 +149,7 @@ simd fn Stages.join_runs(edit self, row: [u16], y: RowNumber, edit found: [Findi
   add_tips(@scanner, edit @joiner, y)
 
   count = @describe_ended(y, edit found)
+  if found[..count].any(shapes.is_streak) { @find_tangles(y, edit found[..count]) }
   @joiner.end_row()
 
   // Measuring takes few instructions but a long time, so many lines can come meanwhile.
@@ -210,7 +211,7 @@ inline fn Stages.describe_ended(edit self, y: RowNumber, edit found: [Finding]) 
     @joiner.y == y,
     @batch.size == 0,
     found.size == @joiner.capacity()
-  claim @batch.size == 0
+  claim @batch.size == 0 and @ended == @joiner.ended_shapes()
   claim result <= found.size and tell_all(found[..result], @ended, @joiner.seen, y)
 
   @ended = proof_only(@joiner.ended_shapes())
@@ -219,7 +220,7 @@ inline fn Stages.describe_ended(edit self, y: RowNumber, edit found: [Finding]) 
 
   var count: Size = 0
   origin = @joiner.origin_at(y)
-  @joiner.each_ended(y, (_before, shape, sums, has_overflow) => {
+  @joiner.each_ended(y, (_before, shape, sums, _, has_overflow) => {
     invariant count + @batch.size == _before
       and are_told_or_waiting(@ended, @joiner.seen, found, count, @batch)
 
@@ -235,6 +236,36 @@ inline fn Stages.describe_ended(edit self, y: RowNumber, edit found: [Finding]) 
   }
 
   count
+}
+
+// A spread is slow to measure, and needs the sums before they're rounded. Few shapes are streaks,
+// so this goes back to the joiner for just those.
+inline fn Stages.find_tangles(self, y: RowNumber, edit found: [Finding]) {
+  proved require @joiner.is_whole(), @joiner.y == y, @ended == @joiner.ended_shapes()
+  proved require tell_all(found, @ended, @joiner.seen, y)
+  claim tell_all(found, @ended, @joiner.seen, y)
+
+  @joiner.each_ended(y, (at, ended, _, wide_sums, _) => {
+    invariant found.size == @ended.size and at <= found.size
+    invariant every i, pixels in @ended { tells_of(found[i], pixels, @joiner.seen) }
+
+    @check_streak(edit found, at, ended, wide_sums)
+  })
+}
+
+inline fn Stages.check_streak(
+  self,
+  edit found: [Finding],
+  at: Int,
+  ended: Blob,
+  wide_sums: WideMoments?,
+) {
+  proved require 0 <= at < found.size
+
+  if edit found[at] is :shape(shape) and shape.kind is :streak(_, _) {
+    sums = wide_sums else WideMoments.of(ended.moments, ended.yy)
+    shape.judge_spread(spread_of(sums, ended.pixel_count), @criteria.max_streak_spread)
+  }
 }
 
 // Whether the first few shapes are in `found`, and the next few in the batch.

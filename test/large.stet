@@ -61,7 +61,7 @@ fn comb() {
 }
 
 // Near this density, shapes are at their most tangled. The width isn't a whole number of blocks.
-fn tangle() {
+fn dense_noise() {
   var rng = random.new(1), lit = 0
   found = stream(4099, 2048, 2050, (_, edit row) => {
     for edit value in row {
@@ -71,7 +71,7 @@ fn tangle() {
   })
 
   total = found.sum(finding => if finding is :shape(shape) { shape.pixel_count } else { 0 })
-  check(total == lit, "the tangle's pixels")
+  check(total == lit, "the dense noise's pixels")
 }
 
 // A fully lit picture has the largest sums there are. Each of these outgrows floats near its end.
@@ -88,6 +88,6 @@ fn all_lit() {
 fn main() {
   streak_among_stars()
   comb()
-  tangle()
+  dense_noise()
   all_lit()
 }

@@ -2,8 +2,8 @@ import math { pi }
 import random
 import streaks { Bounds, Criteria, Kind, Pixel, Point, Settings, Shape }
 import ./pictures {
-  Picture, bright, drawn, find, flood_fill, noise, outline, plain_center, plain_outline,
-  settings_for,
+  Picture, all_streaks, bright, drawn, find, flood_fill, noise, outline, plain_center,
+  plain_outline, settings_for,
 }
 
 fn only_shape(picture: Picture, criteria: Criteria = Criteria {}) -> Shape {
@@ -117,20 +117,20 @@ test "a streak that crosses a star keeps its ends" {
   )
 }
 
-test "two streaks that cross aren't taken for a star" {
+test "two streaks that cross at right angles are a tangle, and not a star" {
   var picture = dark_sky()
   (center, angle) = (Point { x: 44.0, y: 44.0 }, F64(each(0..6)) * pi / 12.0)
   for arm in [angle, angle + pi / 2.0] {
     paint(edit picture, moved(center, arm, -30.0), moved(center, arm, 30.0), 1.5)
   }
 
-  expect only_shape(picture).kind is :streak(_, _)
+  expect only_shape(picture).kind is :tangle
 }
 
 test "any shape's ends are inside its bounds, and its length apart" (seed: u64) {
   var rng = random.new(seed)
   picture = noise(edit rng, 60, 30, 0.35, 0.5)
-  criteria = Criteria { min_streak_length: 0.0, min_streak_elongation: 0.0 }
+  criteria = all_streaks
   for shape in find(picture, Settings { ..settings_for(picture), criteria }).shapes {
     :streak(a, b) = shape.kind else panic("these criteria make every shape a streak")
     expect (distance(a, b) - shape.length).abs() < 1e-9
@@ -144,7 +144,7 @@ test "any shape's ends are inside its bounds, and its length apart" (seed: u64) 
 // Checks NOTES.md's rule about ends on each shape of a picture. It shares no formula with the
 // finder or the plain version: it turns the pixels so that their best-fitting line is level.
 fn expect_ends_near_outermost_pixels(picture: Picture) {
-  criteria = Criteria { min_streak_length: 0.0, min_streak_elongation: 0.0 }
+  criteria = all_streaks
   settings = Settings { ..settings_for(picture), criteria }
   shapes = find(picture, settings).shapes
   for pixels in flood_fill(picture, settings) {
@@ -207,7 +207,7 @@ test "the ends of a thick streak, or of two that cross, are near the outermost p
   }
 }
 
-test "the ends of any tangle are near its outermost pixels" (seed: u64) {
+test "the ends of any clump of noise are near its outermost pixels" (seed: u64) {
   var rng = random.new(seed)
   expect_ends_near_outermost_pixels(noise(edit rng, 60, 30, try rng.choice([0.2, 0.35, 0.45]), 1.0))
 }

@@ -1,12 +1,19 @@
 // Pictures for the tests, and a plain flood fill that says what's in one.
 
 import random
-import streaks { Bounds, Finder, Finding, Pixel, Point, Rows, Settings, Shape }
+import streaks { Bounds, Criteria, Finder, Finding, Pixel, Point, Rows, Settings, Shape }
 
 pub type Picture = List<List<u16>>
 
 pub const faint: u16 = 100
 pub const bright: u16 = 200
+
+// With these, every shape shows its ends.
+pub const all_streaks = Criteria {
+  min_streak_length: 0.0,
+  min_streak_elongation: 0.0,
+  max_streak_spread: F64.infinity(),
+}
 
 // Reads a drawing in which + is faint, # is bright, and anything else is dark.
 pub fn drawn(lines: [Str]) -> Picture {

@@ -81,10 +81,11 @@ fn plain_shape(pixels: [Pixel], criteria: Criteria) -> Shape {
   (a, b) = (ends[0], ends[1])
   length = ((b.x - a.x) * (b.x - a.x) + (b.y - a.y) * (b.y - a.y)).sqrt()
   longest = length + 1e-5
-  is_streak = longest >= criteria.min_streak_length
+  is_long_and_thin = longest >= criteria.min_streak_length
     and (longest + 1.0) * (longest + 1.0) / F64(pixel_count) >= criteria.min_streak_elongation
-  kind: Kind = if is_streak {
-    :streak(a, b)
+  kind: Kind = if is_long_and_thin {
+    allowed = criteria.max_streak_spread * F64(pixel_count) / (length + 1.0)
+    if plain_spread(pixels, center, dx, dy) - 1e-5 > allowed { :tangle } else { :streak(a, b) }
   } else if pixel_count >= criteria.min_star_pixels {
     :star
   } else {
@@ -92,6 +93,15 @@ fn plain_shape(pixels: [Pixel], criteria: Criteria) -> Shape {
   }
 
   Shape { kind, pixel_count, bounds: Bounds { left, top, right, bottom }, center, length }
+}
+
+// Returns the root mean square of the pixels' distances from the axis.
+fn plain_spread(pixels: [Pixel], center: Point, dx: F64, dy: F64) -> F64 {
+  distances = pixels.map(pixel => {
+    ((F64(pixel.y) - center.y) * dx - (F64(pixel.x) - center.x) * dy) / dx.hypot(dy)
+  })
+
+  (distances.sum(distance => distance * distance) / F64(pixels.size)).sqrt()
 }
 
 // Returns the center, and the direction of the long axis.

@@ -3,11 +3,8 @@
 import random
 import streaks { Criteria, Finder, Pixel, Point, Settings }
 import ../demo/camera { Camera, Light, background, star }
-import ./pictures { Picture, bright, faint, noise, settings_for }
+import ./pictures { Picture, all_streaks, bright, faint, noise, settings_for }
 import ./plain { plain_replies, replies }
-
-// With these, every shape shows its ends.
-const all_streaks = Criteria { min_streak_length: 0.0, min_streak_elongation: 0.0 }
 
 fn any_pixels(edit rng: random.Rng, count: Size, width: Size, height: Size) -> List<Pixel> {
   List.filled_by(count, _ => Pixel { x: rng.below(width), y: rng.below(height) })
@@ -22,7 +19,11 @@ test "noise of any density, with any room" (seed: u64) {
     max_runs: try rng.choice([1, 3, width / 20 + 1, width / 4 + 1, width]),
     bad_pixels: any_pixels(edit rng, rng.below(40), width, 14),
     bad_columns: List.filled_by(rng.below(3), _ => rng.below(width)),
-    criteria: try rng.choice([Criteria {}, all_streaks]),
+    criteria: try rng.choice([
+      Criteria {},
+      all_streaks,
+      Criteria { ..all_streaks, max_streak_spread: rng.float() },
+    ]),
   }
 
   var finder = Finder.new(settings)
