@@ -1,7 +1,7 @@
 // Streams large pictures with known answers through the built package.
 
 import random
-import streaks { Finder, Finding, Point, Rows, Settings }
+import streaks { Criteria, Finder, Finding, Kind, Point, Rows, Settings }
 
 const side = 16_384
 
@@ -10,8 +10,14 @@ fn check(holds: Bool, what: Str) {
 }
 
 // `draw` fills in a dark row. Any pixel above 0 is lit, and 2 is bright.
-fn stream(width: Size, height: Size, max_runs: Int, draw: fn(Int, edit [u16])) -> List<Finding> {
-  var finder = Finder.new(Settings { width, faint: 1, bright: 2, max_runs })
+fn stream(
+  width: Size,
+  height: Size,
+  max_runs: Int,
+  criteria: Criteria = Criteria {},
+  draw: fn(Int, edit [u16]),
+) -> List<Finding> {
+  var finder = Finder.new(Settings { width, faint: 1, bright: 2, max_runs, criteria })
   var row = List.filled(width, u16(0)), found = List<Finding>()
   for y in 0..height {
     row.fill(0)
@@ -85,9 +91,70 @@ fn all_lit() {
   }
 }
 
+// Returns the kind of the one shape that's drawn.
+fn kind_with(max_streak_spread: F64, width: Size, height: Size, draw: fn(Int, edit [u16])) -> Kind {
+  found = stream(width, height, 2, Criteria { max_streak_spread }, draw)
+  [:shape(shape)] = found else panic("wrong answer: there should be one shape")
+  shape.kind
+}
+
+fn long_lines() {
+  for limit in [0.0, 1.0] {
+    for (width, height) in [(1_000_000, 1), (1, 1_000_000)] {
+      check(
+        kind_with(limit, width, height, (_, edit row) => row.fill(2)) is :streak(_, _),
+        "a line",
+      )
+    }
+  }
+
+  for (width, height) in [(1_000_000, 2), (2, 1_000_000)] {
+    check(kind_with(0.25, width, height, (_, edit row) => row.fill(2)) is :streak(_, _), "a bar")
+    check(kind_with(0.24, width, height, (_, edit row) => row.fill(2)) is :tangle, "a bar at 0.24")
+  }
+}
+
+// One stray pixel gives it a spread of 0.006.
+fn long_diagonal() {
+  for has_stray in [false, true] {
+    kind = kind_with(0.0, side, side, (y, edit row) => {
+      row[side - 1 - y] = 2
+      if has_stray and y == side / 2 { row[side - y] = 2 }
+    })
+
+    check(if has_stray { kind is :tangle } else { kind is :streak(_, _) }, "the diagonal")
+  }
+}
+
+const dark_rows = 3_000_000
+
+fn far_crossing_with(limit: F64) -> Kind {
+  kind_with(limit, 100, dark_rows + 50, (y, edit row) => {
+    if y < dark_rows { return }
+    x = 2 * (y - dark_rows)
+    row[x..x + 2].fill(2)
+    row[98 - x..100 - x].fill(2)
+  })
+}
+
+fn far_crossing() {
+  for limit in [1.0, 7.2] {
+    check(far_crossing_with(limit) is :tangle, "the crossing at {limit}")
+  }
+
+  y = F64(dark_rows) + 24.5
+  streak = Kind.streak(Point { x: 0.0, y }, Point { x: 99.0, y })
+  for limit in [7.25, F64.infinity()] {
+    check(far_crossing_with(limit) == streak, "the crossing at {limit}")
+  }
+}
+
 fn main() {
   streak_among_stars()
   comb()
   dense_noise()
   all_lit()
+  long_lines()
+  long_diagonal()
+  far_crossing()
 }

@@ -1,7 +1,7 @@
 // Worked examples of what's a tangle and what's a streak. judging.tests has the generated ones.
 
-import streaks { Bounds, Criteria, Finder, Kind, Point, Settings, Shape }
-import ./pictures { Picture, find }
+import streaks { Bounds, Criteria, Finder, Kind, Point, Rows, Settings, Shape }
+import ./pictures { Picture, Report, find }
 
 fn picture_of(width: Size, height: Size, is_lit: fn(Int, Int) -> Bool) -> Picture {
   List.filled_by(height, y => List.filled_by(width, x => if is_lit(x, y) { u16(9) } else { 0 }))
@@ -51,4 +51,37 @@ test "a limit that's NaN or below 0 is refused" {
 
   criteria = limit(each(-1.0, -1e-300, -F64.infinity()))
   expect Finder.new(Settings { ..settings, criteria }) fails :negative_spread_limit
+}
+
+test "a bar that's exactly at the limit is a streak, wherever it is" {
+  (left, top) = each((0, 0), (1, 7), (4000, 4000))
+  bar = picture_of(left + 20, 2, (x, _) => x >= left)
+  picture = List.filled(top, List.filled(left + 20, u16(0))) + bar
+  expect only_shape(picture, limit(0.25)).kind
+    == level_streak(F64(left), F64(left + 19), F64(top) + 0.5)
+  expect only_shape(picture, limit(0.24)).kind is :tangle
+}
+
+test "a streak that runs over a star keeps its ends" {
+  shape = only_shape(picture_of(100, 15, (x, y) => 9 <= y <= 11 or 46 <= x <= 54 and y >= 6))
+  expect shape.kind == level_streak(0.0, 99.0, 10.0) and shape.pixel_count == 354
+}
+
+test "the outline of a box is a tangle" {
+  shape = only_shape(picture_of(30, 20, (x, y) => x is 0 | 29 or y is 0 | 19))
+  expect shape.kind is :tangle and shape.pixel_count == 96
+}
+
+test "a limit of 0 leaves stars, specks and perfect lines as they are" {
+  expect only_shape(picture_of(5, 4, (_, _) => true), limit(0.0)).kind is :star
+  expect only_shape(picture_of(2, 2, (x, y) => x + y < 2), limit(0.0)).kind is :speck
+  expect only_shape(picture_of(20, 1, (_, _) => true), limit(0.0)).kind is :streak(_, _)
+  expect only_shape(picture_of(20, 20, (x, y) => x + y == 19), limit(0.0)).kind is :streak(_, _)
+}
+
+test "a tangle needs a bright pixel, and room in the workspace" {
+  faint = crossing().map(row => row.map(value => min(value, 5)))
+  expect find(faint, roomy(faint)) == Report {}
+  expect find(crossing(), Settings { ..roomy(crossing()), max_runs: 1 })
+    == Report { incomplete: [Rows { first: 0, last: 49 }] }
 }
