@@ -104,12 +104,66 @@ test "a shape's true length decides its kind, wherever it is and whichever way i
 
     length = F64(count - 1) * F64(x).hypot(F64(y))
     elongation = (length + 1.0).powi(2) / F64(pixels.size)
-    just_met = Criteria { min_streak_length: length, min_streak_elongation: elongation }
+
+    // Its ribs can make it a tangle by default, so these put no limit on its spread.
+    just_met = Criteria {
+      ..all_streaks,
+      min_streak_length: length,
+      min_streak_elongation: elongation,
+    }
+
     expect kind_of(pixels, top, just_met) is :streak(_, _)
 
     longer = Criteria { ..just_met, min_streak_length: length + 1e-4 }
     thinner = Criteria { ..just_met, min_streak_elongation: elongation + 1e-4 }
     expect kind_of(pixels, top, longer) is :star | :speck
     expect kind_of(pixels, top, thinner) is :star | :speck
+  }
+}
+
+test "a shape's true spread decides its kind, wherever it is and whichever way it points" (
+  seed: u64,
+) {
+  var rng = random.new(seed)
+  for (x, y) in [(1, 0), (0, 1), (1, 1), (1, -1)] {
+    count = rng.between(2, 24)
+    start = Pixel { x: count / 6 + rng.below(20), y: count + count / 6 }
+    pixels = fishbone(edit rng, start, Pixel { x, y }, count)
+    top = try rng.choice([0, rng.below(1 << rng.between(1, 29)), max_side - 60])
+
+    step = F64(x).hypot(F64(y))
+    squares = pixels.sum(pixel => ((pixel.y - start.y) * x - (pixel.x - start.x) * y).pow(2))
+    spread = (F64(squares) / F64(pixels.size)).sqrt() / step
+    thickness = F64(pixels.size) / (F64(count - 1) * step + 1.0)
+    just_met = Criteria { ..all_streaks, max_streak_spread: spread / thickness }
+    expect kind_of(pixels, top, just_met) is :streak(_, _)
+
+    stricter = Criteria { ..all_streaks, max_streak_spread: (spread - 2e-5) / thickness }
+    if squares > 0 { expect kind_of(pixels, top, stricter) is :tangle }
+  }
+}
+
+test "the limit on spread changes nothing but streaks into tangles" (seed: u64) {
+  var rng = random.new(seed)
+  picture = noise(edit rng, 70, 16, try rng.choice([0.15, 0.3, 0.4]), 0.3)
+  settings = Settings { ..settings_for(picture), max_runs: try rng.choice([16, 35]) }
+  [lax, strict] = [F64.infinity(), try rng.choice([0.0, rng.float(), 1.0])].map(
+    max_streak_spread => {
+      var finder = Finder.new(Settings { ..settings, criteria: Criteria { max_streak_spread } })
+      replies(edit finder, picture)
+    }
+  ) else panic("there are two")
+
+  for call, findings in strict {
+    expect findings.size == lax[call].size
+    for i, finding in findings {
+      if finding is :shape(tangle) and tangle.kind is :tangle {
+        expect lax[call][i] is :shape(streak)
+          and streak.kind is :streak(_, _)
+          and tangle == Shape { ..streak, kind: :tangle }
+      } else {
+        expect finding == lax[call][i]
+      }
+    }
   }
 }

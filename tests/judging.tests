@@ -247,3 +247,53 @@ test "a long, thin shape is a streak just if its pixels are near one line" (seed
     }
   }
 }
+
+test "any shape is a streak at exactly its own limit, and a tangle just below it" (seed: u64) {
+  var rng = random.new(seed)
+  sky = cluttered_sky(edit rng)
+  for pixels in flood_fill(sky, settings_for(sky)) {
+    var picture = dark_sky()
+    for pixel in pixels { picture[pixel.y][pixel.x] = bright }
+
+    spread = measured_spread(pixels)
+    thickness = F64(pixels.size) / (only_shape(picture).length + 1.0)
+    just_met = Criteria { ..all_streaks, max_streak_spread: spread / thickness }
+    expect only_shape(picture, just_met).kind is :streak(_, _)
+
+    if spread < 2e-5 { continue }  // No limit is below a perfect line's.
+    stricter = Criteria { ..all_streaks, max_streak_spread: (spread - 2e-5) / thickness }
+    expect only_shape(picture, stricter).kind is :tangle
+  }
+}
+
+test "a streak that runs over small stars stays a streak, at any angle" (seed: u64) {
+  var rng = random.new(seed), picture = dark_sky()
+  (center, angle) = (near_middle(edit rng), pi * rng.float())
+  (radius, half) = (0.75 + 1.25 * rng.float(), 30.0 + 10.0 * rng.float())
+  paint(edit picture, moved(center, angle, -half), moved(center, angle, half), radius)
+
+  // The streak's line passes through each star, anywhere from its middle to its edge.
+  for _ in 0..rng.between(1, 3) {
+    star_radius = 1.5 + 1.5 * rng.float()
+    on_line = moved(center, angle, (half - 5.0) * (2.0 * rng.float() - 1.0))
+    star = moved(on_line, angle + pi / 2.0, star_radius * (2.0 * rng.float() - 1.0))
+    paint(edit picture, star, star, star_radius)
+  }
+
+  // Stars to one side pull the line toward them.
+  (a, b) = (moved(center, angle, -half - radius), moved(center, angle, half + radius))
+  expect has_ends_near(only_shape(picture).kind, a, b, 3.0)
+}
+
+test "two streaks that plainly cross are a tangle, at any angle" (seed: u64) {
+  var rng = random.new(seed), picture = List.filled(130, List.filled(130, u16(0)))
+  crossing = Point { x: 64.0 + rng.float(), y: 64.0 + rng.float() }
+  (angle, between) = (2.0 * pi * rng.float(), (30.0 + 120.0 * rng.float()).to_radians())
+  for arm in [angle, angle + between] {
+    (length, share) = (80.0 + 10.0 * rng.float(), (1.0 + rng.float()) / 3.0)
+    start = moved(crossing, arm, -share * length)
+    paint(edit picture, start, moved(start, arm, length), 0.75 + 0.5 * rng.float())
+  }
+
+  expect only_shape(picture).kind is :tangle
+}
