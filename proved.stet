@@ -66,7 +66,6 @@ pub fn find_all(edit finder: Finder, rows: [List<u16>]) -> ProofOnly<Report> fai
   claim if succeeds { result.warns_only_when_full(sent, settings.max_runs) }
 
   spec var all = Report {}
-  proof report.begins_empty(finder.seen())
   for y, row in rows {
     invariant finder.row_count == y and identical(finder.settings, settings)
 

@@ -102,9 +102,6 @@ pub inline fn store_half_word(edit bytes: [u8], at: Int, word: u32) {
   }
 
   bytes.store_le32(at, word)
-  prove every i in 8 * at..8 * at + 32 { bit_at(bytes, i) == has_bit(word, i - 8 * at) } by {
-    half_load_has_bit(bytes, at, i / 8 - at, i % 8)
-  }
 }
 
 // Returns a group's blocks, or with an offset of -1 or 1, the block before or after each of them.

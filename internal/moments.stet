@@ -24,7 +24,6 @@ pub fn exact_rows(width: Int) -> Int {
     invariant width <= rows < 1 << 18 and rows * rows * rows <= budget
 
     more = rows + (1 << step)
-    proof cube_root_is_small(more)
     if more * more * more <= budget { rows = more }
   }
 
@@ -113,7 +112,6 @@ pub inline fn WideMoments.of_run(start: Int, end: Int, y: Int) -> WideMoments {
   twice_x = count * (start + end)
   thrice_yy = 3 * y * y + 3 * y + 1
   excess = start * start + start * end + end * end - thrice_yy
-  proof product_is_bounded(count, thrice_yy, pixel_weight)
   proof product_is_bounded(count, excess, pixel_weight)
   proof product_is_bounded(count, start + end, 1 << 31)
   proof product_is_bounded(count, 2 * y + 1, 1 << 31)

@@ -5,15 +5,6 @@ part of bits
 proof fn load_has_bits(bytes: [u8], at: Int) {
   require 0 <= at, at + 8 <= bytes.size
   claim every k in 0..64 { has_bit(bytes.load_le64(at), k) == bit_at(bytes, 8 * at + k) }
-
-  prove every k in 0..64 { has_bit(bytes.load_le64(at), k) == bit_at(bytes, 8 * at + k) }
-}
-
-proof fn half_load_has_bit(bytes: [u8], at: Int, byte: Int, k: Int) {
-  require 0 <= at, at + 4 <= bytes.size, 0 <= byte < 4, 0 <= k < 8
-  claim has_bit(bytes.load_le32(at), 8 * byte + k) == bit_at(bytes, 8 * (at + byte) + k)
-
-  prove has_bit(bytes.load_le32(at), 8 * byte + k) == has_bit(bytes[at + byte], k)
 }
 
 // Says what a write through `bytes_of` does to the row.

@@ -129,11 +129,6 @@ pub proof fn grown_is_the_shape(
 
   claim pixels.has_all(shape) and shape.has_all(pixels)
   claim 0 < state_of(pixels, seen, y) <= lasting
-
-  region.flood_takes_all(seen, shape, pixels, last)
-  prove every p: Place {
-    if pixels.has(p) and p.y == y { not seen.is_lit_near(p.x, y + 1) }
-  }
 }
 
 pub proof fn nothing_ends_in_a_dark_row(seen: Picture, y: Int) {

@@ -312,7 +312,6 @@ proof fn run_extends(joiner: Joiner, slot: Int, source: Int) {
 
   growth.later_run_is_apart(from, y, joiner.so_far(), joiner.starts[slot], joiner.ends[slot])
   growth.states_combine(from, run, seen, y)
-  region.joined_sets(from, run)
 }
 
 // A listed pixel is in the blob of its run's root, and in no other root's.
@@ -384,8 +383,6 @@ proof fn tip_extends(joiner: Joiner, x: Int, slot: Int) {
       growth.is_grown(pixels, seen, y, x + 1) and both.is_apart(pixels) and pixels.is_apart(both)
     }
   }
-
-  unfold joiner.is_joined()
 
   prove slot < joiner.next and joiner.starts[slot] <= x + 1
 
