@@ -239,8 +239,8 @@ inline fn Stages.describe_ended(edit self, y: RowNumber, edit found: [Finding]) 
 }
 
 // A spread is slow to measure, and needs the sums before they're rounded. Few shapes are streaks,
-// so this goes back to the joiner for just those.
-inline fn Stages.find_tangles(self, y: RowNumber, edit found: [Finding]) {
+// so this goes back to the joiner for just those. Inlining it slows a sky by about 4%.
+fn Stages.find_tangles(self, y: RowNumber, edit found: [Finding]) {
   proved require @joiner.is_whole(), @joiner.y == y, @ended == @joiner.ended_shapes()
   proved require tell_all(found, @ended, @joiner.seen, y)
   claim tell_all(found, @ended, @joiner.seen, y)
