@@ -53,13 +53,18 @@ demo/ is a fuller program, with a simulated camera: `stet build demo/main.stet -
 |-|-|
 | `width` | Pixels in a row. A picture can have up to 2^30 columns and 2^30 rows. |
 | `faint`, `bright` | Shapes are made of pixels that are at least `faint`, and kept only if one is at least `bright`. |
-| `max_runs` | The most runs in one row, faint noise included. The workspace takes about 350 bytes for each, plus 72 for every 64 columns, and 2 for each bad pixel (10 if they're very sparse). So 256 runs at a width of 4,096 take 96 KB, and 5,000 bad pixels take 10 more. `Finder.new` first sorts the bad pixels, which briefly takes about 16 bytes each. With half the width, rounded up, it never fills. |
+| `max_runs` | The most runs in one row, faint noise included. The workspace takes about 380 bytes for each, plus 72 for every 64 columns, and 2 for each bad pixel (10 if they're very sparse). So 256 runs at a width of 4,096 take 104 KB, and 5,000 bad pixels take 10 more. `Finder.new` first sorts the bad pixels, which briefly takes about 16 bytes each. With half the width, rounded up, it never fills. |
 | `bad_pixels`, `bad_columns` | These count as dark, so a bad column cuts a streak that crosses it. Each part is judged alone, and one with no bright pixel is dropped. A sliver that's cut off a star can be judged a streak. |
 | `criteria` | A streak is at least `min_streak_length` long (5), and `min_streak_elongation` times as long as it's thick (3), and its spread is at most `max_streak_spread` times its thickness (1). A shape that fails only the last of those is a tangle. Any other shape is a star if it has `min_star_pixels` (4), and otherwise a speck. |
 
 A shape has a `kind`, a `pixel_count`, `bounds`, a `center` and a `length`, and a streak has its two ends. The pixel in column x and row y is centered on (x, y), counting from 0. The center is the mean of the pixels' positions, and isn't weighted by brightness, so a small star's can be off by about half a pixel.
 
 **A tangle** is long and thin but isn't one line, so it has no ends. Things that touch are one shape, and the finder doesn't try to separate them, so a tangle may well hold debris. A shape's *spread* is the root mean square distance of its pixels' centers from its best-fitting line. Its *thickness* is its pixel count divided by one more than its length. A thick bar's spread is about 0.3 of its thickness. `max_streak_spread` can be from 0 to infinity, which gives no tangles.
+
+One simple rule can't catch everything. With the defaults:
+- Streaks that cross at a very shallow angle can pass as one streak. Two of 200 by 3 pixels that cross in their middles are a streak at 10 degrees, and a tangle at 15. Shorter or thicker ones need a wider angle, and those under about 14 times as long as they're thick can pass at any.
+- So can a short streak that crosses a much longer one, such as 40 pixels across 1,000. The ends that you get are then near the long one's.
+- A streak that runs over small stars stays a streak, but a short streak on a large star can be judged a star or a tangle. One of 100 by 3 pixels through a star 65 across is a star.
 
 **Raise `min_streak_length`** if your skies are crowded and false alarms cost you more than missing slow debris. The default favors finding short streaks, so it also takes some stars that touch each other, or noise, for streaks: about 7 in a simulated sky of 2,000 stars, and 200 in one of 20,000. A limit of 20 leaves almost none, but debris that moves less than that is then a star.
 
@@ -72,11 +77,11 @@ bench/stream.stet streams noisy skies with 20 streaks, 300 specks, 5,000 bad pix
 
 | `faint`, in standard deviations above the background | 2,000 stars | 8,000 | 14,000 | 20,000 |
 |-|-|-|-|-|
-| 2 | 1.5 | 1.7 | 2.0 | 2.4 |
-| 2.5 | 1.5 | 1.6 | 1.8 | 2.1 |
-| 3 | 1.5 | 1.6 | 1.7 | 2.0 |
+| 2 | 1.6 | 1.8 | 2.1 | 2.5 |
+| 2.5 | 1.6 | 1.6 | 1.9 | 2.2 |
+| 3 | 1.6 | 1.6 | 1.8 | 2.1 |
 
-bench/main.stet has harder cases. With `faint` at 1 standard deviation a sky takes 15 ms, and a checkerboard, which has the most runs possible, takes 110. Each call costs at least 20 ns, which matters for rows of a few hundred pixels or fewer.
+bench/main.stet has harder cases. With `faint` at 1 standard deviation a sky takes 15 ms, and a checkerboard, which has the most runs possible, takes 115. Each call costs at least 20 ns, which matters for rows of a few hundred pixels or fewer. Measuring a spread takes about 100 ns, and is only done for streaks and tangles.
 
 Rows are read fastest if they lie end to end in memory, since the finder asks the processor to fetch what follows each one.
 
@@ -91,13 +96,17 @@ Rows are read fastest if they lie end to end in memory, since the finder asks th
 
 Those cover the tuned code: the vector comparisons, the runs, the dropped noise, the held-back tips, the count of runs and the packed bad pixels.
 
-**The proofs stop at floats.** A shape's `center`, `length`, ends and `kind` come from sums that are kept in floats, and lower down in a large picture in 128-bit integers. It's proved that above the row that a finder picks for that change, the true sums and each step of their formulas are within 2^53, where floats are exact. But that proof is of a copy of the formulas in integers (internal/exactness.stet). It's only tested that the code gets those sums, and changes to integers at that row.
+It's also proved that `Finder.new` refuses a `max_streak_spread` that's NaN or below 0. And the step that applies that limit (`Shape.judge_spread`) is only given streaks, can change nothing but their kind to a tangle, and never does with infinity. That no other step depends on the limit is only tested.
+
+**The proofs stop at floats.** A shape's `center`, `length`, spread, ends and `kind` come from sums that are kept in floats, and lower down in a large picture in 128-bit integers. It's proved that above the row that a finder picks for that change, the true sums and each step of their formulas are within 2^53, where floats are exact. But that proof is of a copy of the formulas in integers (internal/exactness.stet). It's only tested that the code gets those sums, and changes to integers at that row.
 
 **Only tested:**
 - Centers are the mean of a plain flood fill's pixels. The sums match calculus on the largest boxes that floats are used for, and a script checks known answers on pictures of up to 16,384 by 16,384.
-- Every call returns exactly what a plain version that holds the whole picture does, in every float and in the same order. The tests use generated noise, simulated skies, rows of up to 300,000 pixels and row numbers of up to 2^30. That version has the same formulas for the ends and the kind.
+- Every call returns exactly what a plain version that holds the whole picture does, in every float and in the same order. The tests use generated noise, simulated skies, rows of up to 300,000 pixels and row numbers of up to 2^30. That version has the same formulas for the ends and the kind, but measures the spread from each pixel's own distance to the line.
 - Disks are judged as stars, and painted streaks of 20 to 80 pixels and up to 6 thick, at any angle, as streaks, with their ends within 1.5 pixels.
 - A shape whose true length just meets the criteria is a streak, and one that just misses them isn't, wherever it is. That's tested on level, upright and diagonal shapes.
+- A shape whose spread is exactly at the limit is a streak, and one that's 0.00002 pixel over it is a tangle. That's tested on painted clutter, and on level, upright and diagonal shapes down to the last rows. Spreads are right to a millionth of a pixel on slanted bands of up to a billion pixels long.
+- At any angle, a painted streak of 60 to 80 pixels that runs over up to three stars 6 across stays a streak, with its ends within 3 pixels. Two of 80 to 90 pixels and up to 2.5 thick, whose middle thirds cross at 30 degrees or more, are a tangle.
 - Ends are as near to the best-fitting line and the outermost pixels as NOTES.md says, on thick streaks, crossed ones and noise. That test shares no formula with the code.
 
 **Checked at run time:** that each float sum fits in an Int when the sums change to integers. That's the package's one call of `panic`, and only a bug could reach it.
