@@ -4,19 +4,25 @@
 None.
 
 ## Rules that must always hold
-1. Every shape that I'm given is one that a flood fill of the whole picture finds, with the same pixel count, and I'm given it once.
+1. Every shape that I'm given is one that a flood fill finds in the whole picture with its bridged pixels lit, with the same pixel count, and I'm given it once.
 2. A shape is kept if it has a bright pixel, and never otherwise.
-3. A known bad pixel never adds to a shape, joins two shapes or makes one bright.
+3. A known bad pixel never makes a shape bright. Unless it's bridged, it never adds to a shape or joins two.
 4. No shape goes missing without my being told: all of its rows are reported as incomplete. That only happens if the workspace filled.
 5. Once the finder is made, it takes no more memory, whatever the camera sends.
 6. A shape that's long, thin and straight enough by my criteria is a streak, whatever objects made it, however long it is and wherever it lies. It's never passed off as a star, a tangle or noise, and its ends are where it ends.
 7. A row that's refused leaves the picture as it was.
 8. A shape that's further from one straight line than my `max_streak_spread` allows is never given to me as a streak.
 9. That limit decides only between streak and tangle. It never changes which shapes I get, or anything else about them.
+10. What the camera sends for a bad pixel never changes anything that I'm told.
+11. No guess is hidden. A shape's `bridged_count` is exactly the number of bad pixels in it.
+12. If the workspace has room, bridging only joins. Every shape that I get without it lies whole within one that I get with it, and a shape whose `bridged_count` is 0 is exactly as it would be without it.
 
 ## Other rules that a user would notice
 - Pixels that meet at a corner touch.
-- A bad pixel counts as dark, and no shape is bridged across it.
+- A gap is a whole stretch of bad pixels side by side in one row, whether they're named as columns or as pixels, and however often. It's bridged, whole, if it's at most `max_bridge` wide and the good pixels just left and right of it are both at least `faint`. One that reaches a side of the picture never is.
+- A bridged pixel counts as a faint one in every way, and is never bright. Any other bad pixel counts as dark.
+- `max_bridge` is 0 by default, and has no upper limit. One below 0 is refused with `:negative_bridge_limit`.
+- Runs are counted for `max_runs` after bridging.
 - The caller sets the criteria. `min_streak_length` is 5 by default, since missed debris costs more than a false alarm.
 - Every row of a lost shape is named as incomplete, and not only the row that filled the workspace. No part of that shape is reported.
 - A call returns its findings from left to right, by the leftmost run in each one's last row.
