@@ -236,6 +236,21 @@ pub inline fn BitRow.window(self, x: Int) -> u64 {
   @bytes.load_le64((x >> 3) + 8) >> (x & 7)
 }
 
+pub inline fn BitRow.is_set(self, x: Size) -> Bool {
+  proved require x <= @columns()
+  claim result == @has(x)
+
+  (@bytes[x / 8 + 8] >> (x % 8)) & 1 == 1
+}
+
+pub inline fn BitRow.set(edit self, x: Size) {
+  proved require x < @columns()
+  claim @size() == (old self).size()
+  claim every other: Int { @has(other) == (other == x or (old self).has(other)) }
+
+  @bytes[x / 8 + 8] |= u8(1) << (x % 8)
+}
+
 pub inline fn BitRow.clear(edit self, x: Size) {
   proved require x < @columns()
   claim @size() == (old self).size()
@@ -263,6 +278,37 @@ pub fn BitRow.set_range(edit self, start: Size, end: Size) {
     }
 
     @set_block(block, @block(block) | columns_in(block, start, end))
+  }
+}
+
+// Clears the bits from `start` up to but not including `end`.
+pub fn BitRow.clear_range(edit self, start: Size, end: Size) {
+  proved require start < end <= @columns()
+  claim @size() == (old self).size()
+  claim every x: Int { @has(x) == (not start <= x < end and (old self).has(x)) }
+
+  for block in start / block_size..end.ceil_div(block_size) {
+    invariant every x: Int {
+      @has(x) == (not start <= x < min(end, block * block_size) and (old self).has(x))
+    }
+
+    @set_block(block, @block(block) & ~columns_in(block, start, end))
+  }
+}
+
+// Sets just the bits that `other` lacks, up to the end of the last group.
+pub inline fn BitRow.set_to_opposite(edit self, other: BitRow) {
+  require other.size() == @size()
+  proved require @is_within(@columns())
+  claim @size() == (old self).size()
+  claim every x: Int { @has(x) == (0 <= x < @columns() and not other.has(x)) }
+
+  for block in 0..@bytes.size / 8 - 2 {
+    invariant every x: Int {
+      @has(x) == if 0 <= x < block * block_size { not other.has(x) } else { (old self).has(x) }
+    }
+
+    @set_block(block, ~other.block(block))
   }
 }
 

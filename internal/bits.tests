@@ -79,3 +79,30 @@ test "a range is set and tested exactly, wherever it lies among the blocks" {
     }
   }
 }
+
+test "a range is cleared exactly, wherever it lies among the blocks" {
+  places = [0, 1, 63, 64, 65, 128, 511, 512]
+  for start in places {
+    for end in places.filter(x => x > start) {
+      var row = row_of(List.filled(512, true))
+      row.clear_range(start, end)
+      expect row == row_of(List.filled_by(512, x => not start <= x < end))
+    }
+  }
+}
+
+test "single bits are set, turned to their opposites and read" (
+  first: Bool,
+  lengths: List<Length>,
+) {
+  flags = flags_of(first, lengths)
+  var row = BitRow.new(flags.size), opposite = row_of(flags)
+  for x, flag in flags {
+    if flag { row.set(x) }
+  }
+
+  expect row == row_of(flags)
+  opposite.set_to_opposite(row)
+  for x, flag in flags { expect row.is_set(x) == flag and opposite.is_set(x) != flag }
+  expect not opposite.is_set(flags.size.round_up(group_size))
+}
