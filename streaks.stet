@@ -44,10 +44,13 @@ pub data Settings {
   // The most runs that the workspace holds for one row, whether or not they're bright. It never
   // fills if this is at least half of the width, rounded up.
   max_runs: Int,
-  // These count as dark, whatever the camera says. They can be in any order.
+  // These count as dark unless they're bridged, whatever the camera says. They can be in any order.
   bad_pixels: List<Pixel> = [],
   bad_columns: List<Int> = [],
   criteria: Criteria = Criteria {},
+  // The widest gap to bridge. A gap is a whole stretch of bad pixels in one row. If the good pixels
+  // on both sides of it are at least `faint`, its own count as faint too.
+  max_bridge: Int = 0,
 }
 
 pub type SettingsError =
@@ -58,6 +61,7 @@ pub type SettingsError =
   | bad_pixel_outside(Pixel)
   | bad_column_outside(Int)
   | negative_spread_limit
+  | negative_bridge_limit
 
 SettingsError is Shown {
   fn text(self) -> Text {
@@ -70,6 +74,7 @@ SettingsError is Shown {
       :bad_pixel_outside(pixel) => "the bad pixel at ({pixel.x}, {pixel.y}) is outside the picture"
       :bad_column_outside(x) => "the bad column {x} is outside the picture"
       :negative_spread_limit => "max_streak_spread can't be below 0"
+      :negative_bridge_limit => "max_bridge can't be below 0"
     }
   }
 }
@@ -80,6 +85,7 @@ internal spec fn Settings.make_sense(self) -> Bool {
     and @max_runs >= 1
     and not (@criteria.min_streak_length.is_nan() or @criteria.min_streak_elongation.is_nan())
     and @criteria.max_streak_spread >= 0.0
+    and @max_bridge >= 0
     and (every pixel in @bad_pixels { 0 <= pixel.x < @width and 0 <= pixel.y < max_side })
     and every x in @bad_columns { 0 <= x < @width }
 }
@@ -107,6 +113,8 @@ inline fn Settings.check(self) fails SettingsError {
   for x in @bad_columns {
     if not 0 <= x < @width { fail :bad_column_outside(x) }
   }
+
+  if @max_bridge < 0 { fail :negative_bridge_limit }
 }
 
 pub type RowError = wrong_width(Int) | too_many_rows

@@ -20,6 +20,11 @@ test "settings that make no sense are refused" {
   expect Finder.new(Settings { ..tiny, bad_pixels: [Pixel { x, y }] }) fails :bad_pixel_outside(_)
 }
 
+test "a limit on bridges below 0 is refused" {
+  max_bridge = each(-1, Int.min_value())
+  expect Finder.new(Settings { ..tiny, max_bridge }) fails :negative_bridge_limit
+}
+
 test "a shape is returned with the first row that doesn't touch it" {
   var finder = Finder.new(tiny)
   expect finder.add_row([2, 0, 2]).is_empty()

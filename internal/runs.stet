@@ -13,6 +13,7 @@ part listing, proofs/runs, proofs/listing
 import masks
 import ./bits { BitRow, Neighbors, Walk, bit_at, from_right, group_blocks, group_size, window_size }
 import ./blob { max_side }
+import ./bridges
 import ./growth
 import ./picture { Mark, Picture, Place, fitted }
 import ./read_ahead { line_size }
@@ -34,6 +35,7 @@ pub type Scanner {
   faint: u16,
   bright: u16,
   pub readonly max_runs: Size,
+  pub readonly max_bridge: Int,
   good_columns: BitRow,
   // The lit pixels of three rows. `below` is the newest, and it's `middle` whose runs are listed.
   above: BitRow,
@@ -42,6 +44,8 @@ pub type Scanner {
   // These only mean anything where a pixel is lit.
   bright_middle: BitRow,
   bright_below: BitRow,
+  // The bad pixels, with those of the bad columns. This stays empty if `max_bridge` is 0.
+  bad_below: BitRow,
   pub readonly middle_holds: Contents = :nothing,
   below_holds: Contents = :nothing,
   // Where the middle row's listed runs start.
@@ -59,6 +63,7 @@ pub type Scanner {
     and below.size() == good_columns.size()
     and bright_middle.size() == good_columns.size()
     and bright_below.size() == good_columns.size()
+    and bad_below.size() == good_columns.size()
     and starts.size() == good_columns.size()
     and tips.size() == good_columns.size()
     and kept_tips.size() == good_columns.size()
@@ -85,6 +90,7 @@ pub fn Scanner.new(
   bright: u16,
   max_runs: Size,
   bad_columns: [Int] = [],
+  max_bridge: Int = 0,
 ) -> Scanner {
   require faint <= bright
   proved require every x in bad_columns { 0 <= x < width }
@@ -106,12 +112,14 @@ pub fn Scanner.new(
     faint,
     bright,
     max_runs,
+    max_bridge,
     good_columns,
     above: BitRow.new(width),
     middle: BitRow.new(width),
     below: BitRow.new(width),
     bright_middle: BitRow.new(width),
     bright_below: BitRow.new(width),
+    bad_below: BitRow.new(width),
     starts: BitRow.new(width),
     tips: BitRow.new(width),
     kept_tips: BitRow.new(width),
@@ -133,6 +141,8 @@ pub simd fn Scanner.mark(edit self, row: [u16]) {
   claim every x, value in row { @newest_at(x) == @mark_for(x, value) }
 
   @move_down()
+  if @max_bridge > 0 { @bad_below.set_to_opposite(@good_columns) }
+
   whole_groups = row.size / group_size
   for group in 0..whole_groups {
     invariant @is_marked_up_to(row, group * group_size)
@@ -210,7 +220,7 @@ pub fn Scanner.mark_dark_row(edit self) {
   proof upper_rows_stay(marking, self)
 }
 
-// Makes a pixel of the newest row dark, whatever its value.
+// Makes a bad pixel of the newest row dark, whatever its value. `settle` may yet bridge it.
 pub inline fn Scanner.exclude(edit self, x: Size) {
   require x < @width
   claim if (old self).is_marking() { @is_marking() }
@@ -219,10 +229,11 @@ pub inline fn Scanner.exclude(edit self, x: Size) {
   }
 
   @below.clear(x)
+  if @max_bridge > 0 { @bad_below.set(x) }
 }
 
-// Darkens the newest row's bad columns, and gives up the rest of the row if it has too many runs.
-// Its bad pixels must be out by now.
+// Darkens the newest row's bad columns, bridges its gaps, and then gives up the rest of the row if
+// it has too many runs. Its bad pixels must be out by now.
 pub simd fn Scanner.settle(edit self) {
   spec row = fitted((old self).newest(), old @max_runs)
 
@@ -241,6 +252,12 @@ inline fn Scanner.fit_newest(edit self) {
   claim @has_newest(fitted(marks, @max_runs))
 
   most_runs = @below.keep_only(@good_columns)
+
+  // Bridges only join runs, so that's still a bound on their number.
+  if @max_bridge > 0 {
+    bridges.bridge_gaps(edit @below, edit @bright_below, @bad_below, @max_bridge)
+  }
+
   proof fitted_by_bits(marks, @below, @max_runs)
   if most_runs > 0 { @below_holds = :runs }
   if most_runs <= @max_runs { return }

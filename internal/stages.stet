@@ -63,6 +63,7 @@ inline fn Stages.new(settings: Settings, max_runs: Size) -> Stages {
   Stages {
     scanner: Scanner.new(
       settings.width, settings.faint, settings.bright, max_runs, settings.bad_columns,
+      settings.max_bridge,
     ),
     defects: bad_pixels,
     joiner: Joiner.new(settings.width, max_runs + 1),

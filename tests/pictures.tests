@@ -42,6 +42,21 @@ pub fn settings_for(picture: Picture) -> Settings {
   Settings { width: picture[0].size, faint, bright, max_runs: Int.max_value() }
 }
 
+// A sensor with many gaps. Bad columns and bad pixels share some, and a few are wider than a block.
+pub fn worn_sensor(edit rng: random.Rng, height: Size) -> Settings {
+  width = rng.choice([1, 3, 9, 63, 64, 65, 200, 512, 513, 700]) else panic("there are choices")
+  bad_columns = List.filled_by(rng.below(width / 8 + 2), _ => rng.below(width))
+  var bad_pixels = List<Pixel>()
+  for _ in 0..rng.below(width * height / 16 + 2) {
+    (start, y) = (rng.below(width), rng.below(height))
+    length = rng.between(1, if rng.chance(0.02) { 140 } else { 3 })
+    for x in start..min(start + length, width) { bad_pixels.push(Pixel { x, y }) }
+  }
+
+  max_bridge = rng.choice([1, 2, 3, 70, Int.max_value()]) else panic("there are choices")
+  Settings { width, faint, bright, max_runs: width, bad_pixels, bad_columns, max_bridge }
+}
+
 pub data Report { shapes: List<Shape> = [], incomplete: List<Rows> = [] }
 
 fn Report.add(edit self, findings: [Finding]) {
@@ -67,28 +82,58 @@ pub fn find(picture: Picture, settings: Settings) -> Report {
   feed(edit finder, picture)
 }
 
-// Says which pixels are at least faint, and aren't known to be bad.
-pub fn lit_pixels(picture: Picture, settings: Settings) -> List<List<Bool>> {
-  var lit = picture.map(row => row.map(value => value >= settings.faint))
-  for y, edit row in lit {
-    for x in settings.bad_columns { row[x] = false }
+// Says which pixels are known to be bad.
+pub fn bad_map(picture: Picture, settings: Settings) -> List<List<Bool>> {
+  var bad = picture.map(row => row.map(_ => false))
+  for y, edit row in bad {
+    for x in settings.bad_columns { row[x] = true }
     for pixel in settings.bad_pixels {
-      if pixel.y == y { row[pixel.x] = false }
+      if pixel.y == y { row[pixel.x] = true }
     }
   }
 
-  lit
+  bad
+}
+
+// Says which pixels are good and at least faint, or bad and bridged.
+pub fn lit_pixels(picture: Picture, settings: Settings) -> List<List<Bool>> {
+  bad = bad_map(picture, settings)
+  List.filled_by(picture.size, y => List.filled_by(settings.width, x => {
+    if bad[y][x] {
+      is_bridged(picture[y], bad[y], x, settings)
+    } else {
+      picture[y][x] >= settings.faint
+    }
+  }))
+}
+
+// Looks for the nearest good pixel on each side of the bad one in column x.
+fn is_bridged(row: [u16], bad: [Bool], x: Int, settings: Settings) -> Bool {
+  left = bad[..x].find_last_where(is_bad => not is_bad) else return false
+  further = bad[x..].find(false) else return false
+  right = x + further
+  right - left - 1 <= settings.max_bridge and min(row[left], row[right]) >= settings.faint
+}
+
+pub fn has_good_bright_pixel(
+  pixels: [Pixel],
+  picture: Picture,
+  bad: [List<Bool>],
+  settings: Settings,
+) -> Bool {
+  pixels.any(pixel => not bad[pixel.y][pixel.x] and picture[pixel.y][pixel.x] >= settings.bright)
 }
 
 // Returns the pixels of each shape that should be kept. It calls nothing of the package's.
 pub fn flood_fill(picture: Picture, settings: Settings) -> List<List<Pixel>> {
+  bad = bad_map(picture, settings)
   var waiting = lit_pixels(picture, settings)
   var kept = List<List<Pixel>>()
   for y in 0..picture.size {
     for x in 0..settings.width {
       if not waiting[y][x] { continue }
       shape = flood(edit waiting, Pixel { x, y })
-      if shape.any(pixel => picture[pixel.y][pixel.x] >= settings.bright) { kept.push(shape) }
+      if has_good_bright_pixel(shape, picture, bad, settings) { kept.push(shape) }
     }
   }
 

@@ -2,7 +2,7 @@
 // It calls nothing of the package's, and the real one has to agree with it to the last bit.
 
 import streaks { Bounds, Criteria, Finder, Finding, Kind, Pixel, Point, Rows, Settings, Shape }
-import ./pictures { Picture, flood, lit_pixels, plain_outline }
+import ./pictures { Picture, bad_map, flood, has_good_bright_pixel, lit_pixels, plain_outline }
 
 // What each call returns: a list for each row, and then one for `finish`.
 pub type Replies = List<List<Finding>>
@@ -16,6 +16,7 @@ pub fn replies(edit finder: Finder, picture: Picture) -> Replies {
 
 // The picture's first row is numbered `top`, which doesn't apply to the bad pixels.
 pub fn plain_replies(picture: Picture, settings: Settings, top: Int = 0) -> Replies {
+  bad = bad_map(picture, settings)
   var waiting = lit_pixels(picture, settings), given_up = List<Int>()
   for edit row in waiting {
     given_up.push(give_up_extra_runs(edit row, settings.max_runs))
@@ -30,7 +31,7 @@ pub fn plain_replies(picture: Picture, settings: Settings, top: Int = 0) -> Repl
       placed = pixels.map(pixel => Pixel { x: pixel.x, y: pixel.y + top })
       if pixels.any(pixel => pixel.x >= given_up[pixel.y]) {
         all[y + 1].push(:incomplete(Rows { first: plain_outline(placed).1, last: y + top }))
-      } else if pixels.any(pixel => picture[pixel.y][pixel.x] >= settings.bright) {
+      } else if has_good_bright_pixel(pixels, picture, bad, settings) {
         all[y + 1].push(:shape(plain_shape(placed, settings.criteria)))
       }
     }

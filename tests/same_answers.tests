@@ -3,7 +3,7 @@
 import random
 import streaks { Criteria, Finder, Pixel, Point, Settings }
 import ../demo/camera { Camera, Light, background, star }
-import ./pictures { Picture, all_streaks, bright, faint, noise, settings_for }
+import ./pictures { Picture, all_streaks, bright, faint, noise, settings_for, worn_sensor }
 import ./plain { plain_replies, replies }
 
 fn any_pixels(edit rng: random.Rng, count: Size, width: Size, height: Size) -> List<Pixel> {
@@ -29,6 +29,22 @@ test "noise of any density, with any room" (seed: u64) {
   var finder = Finder.new(settings)
   for lit_share in [0.02, 0.08, 0.2, 0.4, 0.6, 0.99] {
     picture = noise(edit rng, width, height, lit_share, try rng.choice([0.003, 0.1, 0.3, 1.0]))
+    expect replies(edit finder, picture) == plain_replies(picture, settings)
+  }
+}
+
+test "noise with bridges, with any room" (seed: u64) {
+  var rng = random.new(seed)
+  height = rng.between(1, 10)
+  sensor = worn_sensor(edit rng, height)
+  width = sensor.width
+  max_runs = try rng.choice([1, 3, width / 20 + 1, width / 5 + 1, width])
+  settings = Settings { ..sensor, max_runs, criteria: try rng.choice([Criteria {}, all_streaks]) }
+
+  var finder = Finder.new(settings)
+  for lit_share in [0.02, 0.2, 0.4, 0.7, 0.99] {
+    var picture = noise(edit rng, width, height, lit_share, try rng.choice([0.003, 0.1, 1.0]))
+    if rng.chance(0.3) { picture[rng.below(height)].fill(0) }
     expect replies(edit finder, picture) == plain_replies(picture, settings)
   }
 }
@@ -93,6 +109,7 @@ test "a noisy sky from the simulated camera" {
     max_runs: each(150, 256),
     bad_pixels: hot_pixels[..120].list(),
     bad_columns: List.filled_by(8, _ => rng.below(width)),
+    max_bridge: each(0, 1),
   }
 
   var sensor = Camera { lights, hot_pixels, rng }
