@@ -326,6 +326,18 @@ pub fn BitRow.has_any(self, start: Int, end: Size) -> Bool {
   false
 }
 
+// Counts the set bits from `start` up to but not including `end`.
+pub fn BitRow.count_set(self, start: Size, end: Size) -> Size {
+  proved require start < end <= @columns()
+
+  var count: Size = 0
+  for block in start / block_size..end.ceil_div(block_size) {
+    count += (@block(block) & columns_in(block, start, end)).count_ones()
+  }
+
+  count
+}
+
 // Returns a block's bits for those columns, of which it must have at least one.
 fn columns_in(block: Size, start: Int, end: Int) -> u64 {
   proved require -1 <= start < (block + 1) * block_size, block * block_size < end

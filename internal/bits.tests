@@ -80,12 +80,14 @@ test "a range is set and tested exactly, wherever it lies among the blocks" {
   }
 }
 
-test "a range is cleared exactly, wherever it lies among the blocks" {
+test "a range is counted and cleared exactly, wherever it lies among the blocks" {
   places = [0, 1, 63, 64, 65, 128, 511, 512]
   for start in places {
     for end in places.filter(x => x > start) {
       var row = row_of(List.filled(512, true))
+      expect row.count_set(start, end) == end - start
       row.clear_range(start, end)
+      expect row.count_set(0, 512) == 512 - (end - start)
       expect row == row_of(List.filled_by(512, x => not start <= x < end))
     }
   }

@@ -24,9 +24,11 @@ pub type Blob {
   pub readonly reach: Reach = [i32.max_value(); reach_size],
   pub readonly yy: F64 = 0.0,
   pub readonly pixel_count: Int = 0,
+  pub readonly bridged_count: Int = 0,
   pub readonly pixels: ProofOnly<Region> = proof_only(Region {}),
 }
   claim @pixel_count == @pixels.size() and @pixels.has_no_repeats()
+  claim 0 <= @bridged_count <= @pixel_count
   claim @pixels.is_connected() and @pixels.is_in_range()
   claim is_reach_of(@pixels, @reach)
 
@@ -60,12 +62,14 @@ pub inline fn Row.new(y: RowNumber) -> Row {
 }
 
 // Returns the blob with the pixels from `start` up to but not including `end` added.
-pub inline fn Blob.with_run(self, row: Row, start: i32, end: i32) -> Blob {
+pub inline fn Blob.with_run(self, row: Row, start: i32, end: i32, bridged_count: i32 = 0) -> Blob {
   spec run = Region.of_run(row.y, start, end)
 
   require 0 <= start < end <= max_side
   proved require row.y >= 0, @pixels.is_apart(run), @pixels.size() == 0 or @pixels.touches(run)
+  proved require 0 <= bridged_count <= end - start
   claim result.pixels == @pixels.joined(run)
+  claim result.bridged_count == @bridged_count + bridged_count
 
   var edges: Reach = [0; reach_size], moments = @moments, reach = @reach
   for k in 0..reach_size {
@@ -94,6 +98,7 @@ pub inline fn Blob.with_run(self, row: Row, start: i32, end: i32) -> Blob {
     reach,
     yy: @yy + row.terms.yy_of(end - start),
     pixel_count: @pixel_count + Int(end - start),
+    bridged_count: @bridged_count + Int(bridged_count),
     pixels: proof_only(@pixels.joined(run)),
   }
 }
@@ -102,12 +107,14 @@ pub inline fn Blob.with_run(self, row: Row, start: i32, end: i32) -> Blob {
 pub inline fn Blob.absorb(edit self, other: Blob) {
   proved require @pixels.is_apart(other.pixels), @pixels.touches(other.pixels)
   claim @pixels == (old @pixels).joined(other.pixels)
+  claim @bridged_count == old @bridged_count + other.bridged_count
 
   proof stays_valid(@pixels, other.pixels)
   for k in 0..4 { @moments[k] += other.moments[k] }
   for k in 0..reach_size { @reach[k] = min(@reach[k], other.reach[k]) }
   @yy += other.yy
   @pixel_count += other.pixel_count
+  @bridged_count += other.bridged_count
   @pixels = proof_only(@pixels.joined(other.pixels))
 }
 

@@ -212,13 +212,20 @@ inline fn Scanner.run_at(self, start: Size) -> Run {
 
   brights = @bright_middle.window(start - 1) & lit & reach
   touched = @below.window(start - 1) & reach
+  bridged = @bad_middle.window(start - 1) & lit & reach
   end = start - 1 + stop
   proof {
     prove @middle.has(end - 1) and not @middle.has(end)
     bits.word_has_any(@bright_middle, brights, start - 1, start, end)
   }
 
-  Run { start: i32(start), end: i32(end), has_bright: brights != 0, continues: touched != 0 }
+  Run {
+    start: i32(start),
+    end: i32(end),
+    has_bright: brights != 0,
+    continues: touched != 0,
+    bridged_count: i32(bridged.count_ones()),
+  }
 }
 
 // For a run that starts at bit 1, returns the first clear bit after it, and a mask of all the bits
@@ -247,5 +254,6 @@ fn Scanner.long_run_at(self, start: Size) -> Run {
     end: i32(end),
     has_bright: @bright_middle.has_any(start, end),
     continues: @below.has_any(start - 1, end + 1),
+    bridged_count: if @max_bridge > 0 { i32(@bad_middle.count_set(start, end)) } else { 0 },
   }
 }

@@ -24,7 +24,7 @@ pub type Width = Int where 1 <= it <= max_side
 
 // A stretch of lit pixels in one row, from `start` up to but not including `end`. It continues if
 // it touches a lit pixel in the next row.
-pub data Run { start: i32, end: i32, has_bright: Bool, continues: Bool }
+pub data Run { start: i32, end: i32, has_bright: Bool, continues: Bool, bridged_count: i32 = 0 }
 
 // If a row has too many runs, its last one is an overflow. That stands for all those that didn't
 // fit, and covers the rest of the row, dark pixels included.
@@ -44,7 +44,9 @@ pub type Scanner {
   // These only mean anything where a pixel is lit.
   bright_middle: BitRow,
   bright_below: BitRow,
-  // The bad pixels, with those of the bad columns. This stays empty if `max_bridge` is 0.
+  // The bad pixels, with those of the bad columns. Once a row is settled, one that's also lit is
+  // bridged. These stay empty if `max_bridge` is 0.
+  bad_middle: BitRow,
   bad_below: BitRow,
   pub readonly middle_holds: Contents = :nothing,
   below_holds: Contents = :nothing,
@@ -63,6 +65,7 @@ pub type Scanner {
     and below.size() == good_columns.size()
     and bright_middle.size() == good_columns.size()
     and bright_below.size() == good_columns.size()
+    and bad_middle.size() == good_columns.size()
     and bad_below.size() == good_columns.size()
     and starts.size() == good_columns.size()
     and tips.size() == good_columns.size()
@@ -119,6 +122,7 @@ pub fn Scanner.new(
     below: BitRow.new(width),
     bright_middle: BitRow.new(width),
     bright_below: BitRow.new(width),
+    bad_middle: BitRow.new(width),
     bad_below: BitRow.new(width),
     starts: BitRow.new(width),
     tips: BitRow.new(width),
@@ -130,6 +134,7 @@ inline fn Scanner.move_down(edit self) {
   swap(edit @above, edit @middle)
   swap(edit @middle, edit @below)
   swap(edit @bright_middle, edit @bright_below)
+  swap(edit @bad_middle, edit @bad_below)
   @middle_holds = replace(edit @below_holds, :nothing)
 }
 
@@ -267,6 +272,7 @@ inline fn Scanner.fit_newest(edit self) {
   spec whole = @below
   @below.set_range(start, @width)
   @bright_below.set_range(start, @width)
+  @bad_below.clear_range(start, @width)
   @below_holds = :runs_and_overflow
   proof overflow_is_one_run(whole, @below, start, @width)
 }

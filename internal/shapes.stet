@@ -28,6 +28,8 @@ pub data Shape {
   // The distance between its ends. Those are near the centers of its outermost pixels (NOTES.md
   // says how near), so a single pixel's length is 0.
   length: F64,
+  // How many of its pixels are bad ones that were bridged, and so only guessed to be lit.
+  bridged_count: Int = 0,
 }
 
 // A shape that's long enough and thin enough is a streak if it's straight enough, and a tangle if
@@ -122,6 +124,7 @@ type Floats = [F64; lanes]
 pub type Batch {
   pub readonly size: LaneCount = 0,
   pixel_counts: [Int; lanes] = [1; lanes],
+  bridged_counts: [Int; lanes] = [0; lanes],
   sums: [Floats; 4] = [[0.0; lanes]; 4],
   reach: [[i32; lanes]; reach_size - 1] = [[0; lanes]; reach_size - 1],
   has_overflow: [Bool; lanes] = [false; lanes],
@@ -181,6 +184,7 @@ pub inline fn Batch.add(edit self, blob: Blob, sums: Moments, has_overflow: Bool
 
   lane = @size
   @pixel_counts[lane] = blob.pixel_count
+  @bridged_counts[lane] = blob.bridged_count
   for k in 0..4 { @sums[k][lane] = sums[k] }
   for k in 0..reach_size - 1 { @reach[k][lane] = blob.reach[k] }
   @has_overflow[lane] = has_overflow
@@ -247,6 +251,7 @@ pub simd fn Batch.describe(
       bounds,
       center: Point { x: xs[0][k], y: ys[0][k] },
       length,
+      bridged_count: @bridged_counts[k],
     })
   }
 

@@ -32,7 +32,8 @@ pub fn plain_replies(picture: Picture, settings: Settings, top: Int = 0) -> Repl
       if pixels.any(pixel => pixel.x >= given_up[pixel.y]) {
         all[y + 1].push(:incomplete(Rows { first: plain_outline(placed).1, last: y + top }))
       } else if has_good_bright_pixel(pixels, picture, bad, settings) {
-        all[y + 1].push(:shape(plain_shape(placed, settings.criteria)))
+        bridged_count = pixels.count(pixel => bad[pixel.y][pixel.x])
+        all[y + 1].push(:shape(plain_shape(placed, bridged_count, settings.criteria)))
       }
     }
   }
@@ -54,7 +55,7 @@ fn give_up_extra_runs(edit row: [Bool], max_runs: Int) -> Int {
   row.size
 }
 
-fn plain_shape(pixels: [Pixel], criteria: Criteria) -> Shape {
+fn plain_shape(pixels: [Pixel], bridged_count: Int, criteria: Criteria) -> Shape {
   (left, top, right, bottom, pixel_count) = plain_outline(pixels)
   (center, dx, dy) = plain_axis(pixels, left, top)
 
@@ -93,7 +94,14 @@ fn plain_shape(pixels: [Pixel], criteria: Criteria) -> Shape {
     :speck
   }
 
-  Shape { kind, pixel_count, bounds: Bounds { left, top, right, bottom }, center, length }
+  Shape {
+    kind,
+    pixel_count,
+    bounds: Bounds { left, top, right, bottom },
+    center,
+    length,
+    bridged_count,
+  }
 }
 
 // Returns the root mean square of the pixels' distances from the axis.
