@@ -114,7 +114,7 @@ inline fn BitRow.read_section(self, first_group: Size, edit section: Section) ->
   busy
 }
 
-inline fn nonzero(blocks: Group) -> u8 {
+pub inline fn nonzero(blocks: Group) -> u8 {
   claim every k in 0..group_blocks { has_bit(result, k) == (blocks[k] != 0) }
 
   var bits: u8 = 0
