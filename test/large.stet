@@ -149,6 +149,24 @@ fn far_crossing() {
   }
 }
 
+// Checks one lit row, whose bad columns should all be bridged.
+fn check_bridged_row(width: Size, take bad_columns: List<Int>, max_bridge: Int) {
+  bad_count = bad_columns.size
+  var finder =
+    Finder.new(Settings { width, faint: 3, bright: 8, max_runs: 1, bad_columns, max_bridge })
+  check(finder.add_row(List.filled(width, u16(9))).is_empty(), "before the bridged row has ended")
+
+  is_whole = finder.finish() is [:shape(shape)]
+    and (shape.pixel_count, shape.bridged_count) == (width, bad_count)
+    and shape.kind == :streak(Point { x: 0.0, y: 0.0 }, Point { x: F64(width - 1), y: 0.0 })
+  check(is_whole, "the row with {bad_count} bridged pixels")
+}
+
+fn wide_bridges() {
+  check_bridged_row(1_000_001, List.filled_by(500_000, i => 2 * i + 1), 1)
+  check_bridged_row(1_000_001, List.filled_by(999_999, i => i + 1), 999_999)
+}
+
 fn main() {
   streak_among_stars()
   comb()
@@ -157,4 +175,5 @@ fn main() {
   long_lines()
   long_diagonal()
   far_crossing()
+  wide_bridges()
 }
