@@ -56,7 +56,11 @@ test "the plain version's answers are given far down a picture too" (seed: u64) 
   picture = noise(edit rng, 70, 16, try rng.choice([0.1, 0.4]), 0.2)
   max_streak_spread = each(F64.infinity(), 0.3)
   criteria = Criteria { ..all_streaks, max_streak_spread }
-  settings = Settings { ..settings_for(picture), criteria }
+  var settings = Settings { ..settings_for(picture), criteria }
+  if each(false, true) {
+    (settings.bad_columns, settings.max_bridge) = ([9, 30, 63, 64], 2)
+  }
+
   var finder = Finder.new(settings)
 
   // There the sums move from floats to wide integers.
