@@ -42,7 +42,7 @@ pub fn finish(edit finder: Finder) -> ProofOnly<List<Finding>> {
   proof_only(_found)
 }
 
-// The picture that the camera sent, with its bad pixels dark.
+// The picture that the camera sent, with each bad pixel dark or bridged.
 pub spec fn picture_of(rows: [List<u16>], settings: Settings) -> Picture {
   Picture { rows: range_list(0, rows.size).map(y => settings.marks(rows[y], y)) }
 }
@@ -57,6 +57,7 @@ pub fn find_all(edit finder: Finder, rows: [List<u16>]) -> ProofOnly<Report> fai
   claim succeeds == (rows.size <= 1 << 30 and every row in rows { row.size == settings.width })
 
   // 1 and 2. Each shape is one that a flood fill finds, has a bright pixel, and is given once.
+  // It has the right pixel count, bridged count and bounds.
   claim if succeeds { result.invents_nothing(sent) and result.repeats_nothing() }
 
   // 2 and 4. Each shape with a bright pixel is given, or else all its rows are called incomplete.
@@ -90,16 +91,22 @@ pub fn find_all(edit finder: Finder, rows: [List<u16>]) -> ProofOnly<Report> fai
   proof_only(all)
 }
 
-// 3. The claims above are about `picture_of`, so a bad pixel is in no shape, whatever its value.
-pub proof fn bad_pixels_are_in_no_shape(
+// 3. The claims above are about `picture_of`, in which a bad pixel is never bright, whatever its
+// value. It's only in a shape if it's bridged, which it never is with a `max_bridge` of 0.
+pub proof fn bad_pixels_are_only_bridges(
   rows: [List<u16>],
   settings: Settings,
   shape: Region,
   pixel: Pixel,
 ) {
-  require shape.is_shape_of(picture_of(rows, settings))
+  spec sent = picture_of(rows, settings)
+
+  require shape.is_shape_of(sent)
   require settings.bad_pixels.has(pixel) or settings.bad_columns.has(pixel.x)
-  claim not shape.has(Place { x: pixel.x, y: pixel.y })
+
+  claim if shape.has(Place { x: pixel.x, y: pixel.y }) {
+    sent.is_bridged(pixel.x, pixel.y) and settings.max_bridge > 0
+  }
 }
 
 // 4. With room for half the width, rounded up, no row has too many runs.

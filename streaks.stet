@@ -8,6 +8,7 @@ part internal/stages
 
 import ./internal/blob { Blob, RowNumber }
 import ./internal/defects { Defects }
+import ./internal/gaps { GappedRow }
 import ./internal/joining { Joiner }
 import ./internal/growth
 import ./internal/moments { WideMoments }
@@ -148,12 +149,23 @@ internal spec fn Finder.seen(self) -> Picture { @stages.scanner.seen }
 // The pixels of each finding that the latest call returned.
 internal spec fn Finder.ended(self) -> [Region] { @stages.ended }
 
+internal spec fn Settings.is_bad(self, x: Int, y: Int) -> Bool {
+  @bad_columns.has(x) or any pixel in @bad_pixels { pixel.x == x and pixel.y == y }
+}
+
+// Row y, before it's bridged.
+internal spec fn Settings.gapped(self, row: [u16], y: Int) -> GappedRow {
+  marks = range_list(0, row.size).map(x => {
+    is_dark = @is_bad(x, y) or row[x] < @faint
+    if is_dark { Mark.dark } else if row[x] < @bright { :faint } else { :bright }
+  })
+
+  GappedRow { marks, bad: range_list(0, row.size).map(x => @is_bad(x, y)), max_bridge: @max_bridge }
+}
+
 // What each pixel of row y counts as, if the workspace has room.
 internal spec fn Settings.marks(self, row: [u16], y: Int) -> [Mark] {
-  range_list(0, row.size).map(x => {
-    is_bad = @bad_columns.has(x) or any pixel in @bad_pixels { pixel.x == x and pixel.y == y }
-    if is_bad or row[x] < @faint { Mark.dark } else if row[x] < @bright { :faint } else { :bright }
-  })
+  @gapped(row, y).with_bridges()
 }
 
 // Allocates all the memory that the finder will ever use.

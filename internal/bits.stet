@@ -52,6 +52,11 @@ pub spec fn BitRow.runs_before(self, x: Int) -> Int {
   if x <= 0 { 0 } else { @runs_before(x - 1) + Int(@starts_run(x - 1)) }
 }
 
+// The number of set bits before column x.
+pub spec fn BitRow.set_before(self, x: Int) -> Int {
+  if x <= 0 { 0 } else { @set_before(x - 1) + Int(@has(x - 1)) }
+}
+
 pub inline fn BitRow.size(self) -> Size { @bytes.size }
 
 pub fn BitRow.new(width: Size) -> BitRow {
@@ -329,10 +334,16 @@ pub fn BitRow.has_any(self, start: Int, end: Size) -> Bool {
 // Counts the set bits from `start` up to but not including `end`.
 pub fn BitRow.count_set(self, start: Size, end: Size) -> Size {
   proved require start < end <= @columns()
+  claim result == @set_before(end) - @set_before(start)
 
   var count: Size = 0
   for block in start / block_size..end.ceil_div(block_size) {
-    count += (@block(block) & columns_in(block, start, end)).count_ones()
+    invariant count <= block * block_size
+    invariant count == @set_before(min(max(block * block_size, start), end)) - @set_before(start)
+
+    found = @block(block) & columns_in(block, start, end)
+    proof word_counts_set(self, found, block * block_size, start, end)
+    count += found.count_ones()
   }
 
   count

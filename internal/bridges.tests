@@ -10,7 +10,7 @@ fn row_where(drawing: Str, symbols: Str) -> BitRow {
 // In these drawings # is bright, X is a bad pixel that reads as bright, and = is a bridged one.
 fn expect_bridges(before: Str, max_bridge: Int, after: Str) {
   var lit = row_where(before, "#"), bright = row_where(before, "#X")
-  bridge_gaps(edit lit, edit bright, row_where(before, "X"), max_bridge)
+  bridge_gaps(edit lit, edit bright, row_where(before, "X"), max_bridge, proof_only(GappedRow {}))
   expect lit == row_where(after, "#=") and bright == row_where(after, "#X")
 }
 

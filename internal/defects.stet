@@ -80,12 +80,22 @@ pub inline fn Defects.exclude(edit self, y: Int, edit scanner: Scanner) {
       == if @pixels().has(Pixel { x, y }) { Mark.dark } else { (old scanner).newest_at(x) }
   }
 
+  claim every x in 0..scanner.width {
+    scanner.is_in_gap(x)
+      == (scanner.max_bridge > 0 and @pixels().has(Pixel { x, y }) or (old scanner).is_in_gap(x))
+  }
+
   row_start = y * scanner.width
   while @position - row_start < scanner.width {
     invariant @is_valid() and scanner.is_marking() and @position >= row_start
     invariant every x in 0..scanner.width {
       scanner.newest_at(x)
         == if @has_passed(row_start + x) { Mark.dark } else { (old scanner).newest_at(x) }
+    }
+
+    invariant every x in 0..scanner.width {
+      scanner.is_in_gap(x)
+        == (scanner.max_bridge > 0 and @has_passed(row_start + x) or (old scanner).is_in_gap(x))
     }
 
     decreases max(@gaps.size - @next_gap, 0) + Int(@position != no_more)

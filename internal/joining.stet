@@ -281,6 +281,7 @@ inline fn Joiner.put_under(edit self, root: Size, child: Size) {
     growth.parts_combine(@pixels_of(root), @pixels_of(child), @seen, @y, @so_far())
     growth.states_combine(@pixels_of(root), @pixels_of(child), @seen, @y)
     region.joined_sets(@pixels_of(root), @pixels_of(child))
+    region.bridged_counts_add(@pixels_of(root), @pixels_of(child), @seen)
   }
 
   @parents[child] = u32(root)

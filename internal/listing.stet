@@ -11,8 +11,13 @@ pub spec fn Run.is_in(self, seen: Picture, y: Int) -> Bool {
   0 <= @start < @end <= max_side
     and (every x in Int(@start)..Int(@end) { seen.is_lit(x, y) })
     and not (seen.is_lit(@start - 1, y) or seen.is_lit(@end, y))
+    and @counts_bridges_in(seen, y)
     and @has_bright == (any x in Int(@start)..Int(@end) { seen.may_be_bright(x, y) })
     and @continues == any x in Int(@start) - 1..Int(@end) + 1 { seen.is_lit(x, y + 1) }
+}
+
+pub spec fn Run.counts_bridges_in(self, seen: Picture, y: Int) -> Bool {
+  @bridged_count == Region.of_run(y, @start, @end).bridged_count(seen)
 }
 
 // Decides which of the middle row's runs to list. It leaves out tips, and runs of one or two pixels
@@ -55,6 +60,7 @@ inline fn Scanner.choose_in_group(edit self, group: Size) {
   var kept_tips = [u64(0); group_blocks]
   spec y = @middle_row()
   for k in 0..group_blocks {
+    proof bridges_follow_lit_pixels(Site { seen: @seen, x: at + 64 * k, y })
     (starts[k], tips[k], kept_tips[k]) = choose_in_block(
       above.neighbors(k),
       middle.neighbors(k),
@@ -126,6 +132,7 @@ inline fn tips_of(
   site: ProofOnly<Site>,
 ) -> u64 {
   proved require site.has_neighbors(middle, site.y),
+    site.has_lit_before_bridges(),
     site.has_held(held),
     site.has_under_tip(under_tip)
   proved require every k in 0..64 {
@@ -217,6 +224,8 @@ inline fn Scanner.run_at(self, start: Size) -> Run {
   proof {
     prove @middle.has(end - 1) and not @middle.has(end)
     bits.word_has_any(@bright_middle, brights, start - 1, start, end)
+    bits.word_counts_set(@bad_middle, bridged, start - 1, start, end)
+    bad_bits_count_bridges(@bad_middle, @seen, @middle_row(), start, end)
   }
 
   Run {
@@ -249,6 +258,11 @@ fn Scanner.long_run_at(self, start: Size) -> Run {
   claim result.start == start and result.is_in(@seen, @middle_row())
 
   end = @middle.run_end(start)
+  proof bad_bits_count_bridges(@bad_middle, @seen, @middle_row(), start, end)
+  prove if @max_bridge <= 0 {
+    every x in 0..end + 1 { @bad_middle.set_before(x) == 0 }
+  }
+
   Run {
     start: i32(start),
     end: i32(end),

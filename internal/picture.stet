@@ -1,7 +1,8 @@
 // The whole picture, as the claims see it. None of this exists when the program runs.
 
-// A pixel is lit unless it's dark. Once a row has filled the workspace, the rest of it is given up.
-pub type Mark = dark | faint | bright | given_up
+// A pixel is lit unless it's dark. A bad one is dark or bridged. Once a row has filled the
+// workspace, the rest of it is given up.
+pub type Mark = dark | faint | bright | bridged | given_up
 
 pub spec data Place { x: Int, y: Int }
 
@@ -63,6 +64,8 @@ pub spec fn mark_in(row: [Mark], x: Int) -> Mark {
 pub spec fn Picture.is_lit(self, x: Int, y: Int) -> Bool { @at(x, y) is not :dark }
 
 pub spec fn Picture.is_given_up(self, x: Int, y: Int) -> Bool { @at(x, y) is :given_up }
+
+pub spec fn Picture.is_bridged(self, x: Int, y: Int) -> Bool { @at(x, y) is :bridged }
 
 // A pixel that was given up may have been bright.
 pub spec fn Picture.may_be_bright(self, x: Int, y: Int) -> Bool { @at(x, y) is :bright | :given_up }

@@ -67,6 +67,14 @@ pub spec fn Region.has_mark(self, picture: Picture, mark: Mark) -> Bool {
   any p: Place { @has(p) and picture.at(p.x, p.y) == mark }
 }
 
+pub spec fn Region.bridged_count(self, picture: Picture) -> Int {
+  opaque
+
+  claim 0 <= result <= @size()
+
+  @places.count(p => picture.is_bridged(p.x, p.y))
+}
+
 pub spec fn Region.has_all(self, other: Region) -> Bool {
   opaque
 

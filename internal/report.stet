@@ -13,12 +13,12 @@ import ./shapes { Finding, outlines, tell_all, tells_of }
 pub spec data Report { findings: List<Finding> = [], pixels: List<Region> = [] }
   where findings.size == pixels.size
 
-// Each shape is one that a flood fill finds, has a bright pixel, and has the right count and
+// Each shape is one that a flood fill finds, has a bright pixel, and has the right counts and
 // bounds.
 pub spec fn Report.invents_nothing(self, sent: Picture) -> Bool {
   every i, pixels in @pixels {
     if @findings[i] is :shape(shape) {
-      pixels.is_shape_of(sent) and pixels.has_mark(sent, :bright) and outlines(shape, pixels)
+      pixels.is_shape_of(sent) and pixels.has_mark(sent, :bright) and outlines(shape, pixels, sent)
     }
   }
 }

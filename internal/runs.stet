@@ -14,6 +14,7 @@ import masks
 import ./bits { BitRow, Neighbors, Walk, bit_at, from_right, group_blocks, group_size, window_size }
 import ./blob { max_side }
 import ./bridges
+import ./gaps { GappedRow }
 import ./growth
 import ./picture { Mark, Picture, Place, fitted }
 import ./read_ahead { line_size }
@@ -81,7 +82,18 @@ pub spec fn Scanner.newest_at(self, x: Int) -> Mark {
   mark_of(@good_columns.has(x) and @below.has(x), @bright_below.has(x))
 }
 
-pub spec fn Scanner.newest(self) -> [Mark] { range_list(0, @width).map(x => @newest_at(x)) }
+pub spec fn Scanner.is_bad_column(self, x: Int) -> Bool { not @good_columns.has(x) }
+
+// Whether column x of the newest row is noted as bad. None is if `max_bridge` is 0.
+pub spec fn Scanner.is_in_gap(self, x: Int) -> Bool { @bad_below.has(x) }
+
+pub spec fn Scanner.newest(self) -> GappedRow {
+  GappedRow {
+    marks: range_list(0, @width).map(x => @newest_at(x)),
+    bad: range_list(0, @width).map(x => @is_in_gap(x)),
+    max_bridge: @max_bridge,
+  }
+}
 
 pub spec fn mark_of(is_lit: Bool, is_bright: Bool) -> Mark {
   if not is_lit { :dark } else if is_bright { :bright } else { :faint }
@@ -97,7 +109,8 @@ pub fn Scanner.new(
 ) -> Scanner {
   require faint <= bright
   proved require every x in bad_columns { 0 <= x < width }
-  claim result.width == width and result.max_runs == max_runs
+  claim result.width == width and result.max_runs == max_runs and result.max_bridge == max_bridge
+  claim every x in 0..width { result.is_bad_column(x) == bad_columns.has(x) }
   claim result.is_resting() and result.seen == Picture {}
   claim every x in 0..width {
     every value: u16 {
@@ -144,6 +157,7 @@ pub simd fn Scanner.mark(edit self, row: [u16]) {
   proved require @is_resting()
   claim @is_marking()
   claim every x, value in row { @newest_at(x) == @mark_for(x, value) }
+  claim every x in 0..@width { @is_in_gap(x) == (@max_bridge > 0 and @is_bad_column(x)) }
 
   @move_down()
   if @max_bridge > 0 { @bad_below.set_to_opposite(@good_columns) }
@@ -233,6 +247,10 @@ pub inline fn Scanner.exclude(edit self, x: Size) {
     @newest_at(other) == if other == x { Mark.dark } else { (old self).newest_at(other) }
   }
 
+  claim every other in 0..@width {
+    @is_in_gap(other) == (other == x and @max_bridge > 0 or (old self).is_in_gap(other))
+  }
+
   @below.clear(x)
   if @max_bridge > 0 { @bad_below.set(x) }
 }
@@ -240,7 +258,7 @@ pub inline fn Scanner.exclude(edit self, x: Size) {
 // Darkens the newest row's bad columns, bridges its gaps, and then gives up the rest of the row if
 // it has too many runs. Its bad pixels must be out by now.
 pub simd fn Scanner.settle(edit self) {
-  spec row = fitted((old self).newest(), old @max_runs)
+  spec row = fitted((old self).newest().with_bridges(), old @max_runs)
 
   proved require @is_marking(), @seen.height() < max_side
   claim @is_settled() and @seen == (old @seen).with_row(row)
@@ -251,16 +269,31 @@ pub simd fn Scanner.settle(edit self) {
 }
 
 inline fn Scanner.fit_newest(edit self) {
-  spec marks = (old self).newest()
+  spec gapped = (old self).newest()
+  spec marks = gapped.with_bridges()
 
-  proved require @below.is_within(@width), @below_holds is :nothing
+  proved require @below.is_within(@width), @below_holds is :nothing, @has_dark_gaps()
   claim @has_newest(fitted(marks, @max_runs))
 
   most_runs = @below.keep_only(@good_columns)
 
   // Bridges only join runs, so that's still a bound on their number.
   if @max_bridge > 0 {
-    bridges.bridge_gaps(edit @below, edit @bright_below, @bad_below, @max_bridge)
+    spec unbridged = @below
+    bridges.bridge_gaps(
+      edit @below,
+      edit @bright_below,
+      @bad_below,
+      @max_bridge,
+      proof_only(gapped),
+    )
+    proof bridges_add_no_runs(unbridged, @below, gapped)
+  }
+
+  prove every x in 0..@width {
+    if gapped.is_bridged(x) { marks[x - 1] is not :dark }
+  } by {
+    gaps.bridge_starts_no_run(gapped, x)
   }
 
   proof fitted_by_bits(marks, @below, @max_runs)

@@ -100,14 +100,15 @@ pub spec fn tells_of(finding: Finding, pixels: Region, seen: Picture) -> Bool {
 
   is_lost = pixels.has_mark(seen, :given_up)
   match finding {
-    :shape(shape) => not is_lost and outlines(shape, pixels)
+    :shape(shape) => not is_lost and outlines(shape, pixels, seen)
     :incomplete(rows) => is_lost and pixels.has_top(rows.first) and pixels.has_bottom(rows.last)
   }
 }
 
-// Whether it has the count and the bounds of these pixels.
-pub spec fn outlines(shape: Shape, pixels: Region) -> Bool {
+// Whether it has the counts and the bounds of these pixels.
+pub spec fn outlines(shape: Shape, pixels: Region, picture: Picture) -> Bool {
   shape.pixel_count == pixels.size()
+    and shape.bridged_count == pixels.bridged_count(picture)
     and pixels.has_left(shape.bounds.left)
     and pixels.has_top(shape.bounds.top)
     and pixels.has_right(shape.bounds.right)
@@ -131,13 +132,21 @@ pub type Batch {
 }
 
 // The whole numbers in a lane.
-pub spec data Outline { pixel_count: Int, left: Int, top: Int, right: Int, has_overflow: Bool }
+pub spec data Outline {
+  pixel_count: Int,
+  bridged_count: Int,
+  left: Int,
+  top: Int,
+  right: Int,
+  has_overflow: Bool,
+}
 
 pub spec fn Batch.outline(self, lane: Int) -> Outline {
   require 0 <= lane < lanes
 
   Outline {
     pixel_count: @pixel_counts[lane],
+    bridged_count: @bridged_counts[lane],
     left: @reach[by_x][lane],
     top: @reach[by_y][lane],
     right: -@reach[by_x + negated][lane],
@@ -145,9 +154,10 @@ pub spec fn Batch.outline(self, lane: Int) -> Outline {
   }
 }
 
-pub spec fn Outline.is_of(self, pixels: Region, has_overflow: Bool) -> Bool {
+pub spec fn Outline.is_of(self, pixels: Region, bridged_count: Int, has_overflow: Bool) -> Bool {
   @has_overflow == has_overflow
     and @pixel_count == pixels.size()
+    and @bridged_count == bridged_count
     and pixels.has_left(@left)
     and pixels.has_top(@top)
     and pixels.has_right(@right)
@@ -160,6 +170,7 @@ pub spec fn Outline.is_told_by(self, finding: Finding, bottom: Int) -> Bool {
       Bounds { left, top, right, bottom: last } = shape.bounds
       not @has_overflow
         and shape.pixel_count == @pixel_count
+        and shape.bridged_count == @bridged_count
         and left == @left
         and top == @top
         and right == @right
@@ -180,7 +191,9 @@ pub inline fn Batch.add(edit self, blob: Blob, sums: Moments, has_overflow: Bool
   require @size < lanes
   claim @size == old @size + 1
   claim every lane in 0..old @size { @outline(lane) == (old self).outline(lane) }
-  claim if blob.pixels.size() > 0 { @outline(old @size).is_of(blob.pixels, has_overflow) }
+  claim if blob.pixels.size() > 0 {
+    @outline(old @size).is_of(blob.pixels, blob.bridged_count, has_overflow)
+  }
 
   lane = @size
   @pixel_counts[lane] = blob.pixel_count

@@ -34,11 +34,11 @@ pub spec fn is_under_solid(picture: Picture, x: Int, y: Int) -> Bool {
   is_solid(picture, x - 1, y - 1) or is_solid(picture, x, y - 1) or is_solid(picture, x + 1, y - 1)
 }
 
-// A loose pixel is faint, and has nothing below it, and nothing above but tips.
+// A loose pixel is faint or bridged, and has nothing below it, and nothing above but tips.
 pub spec fn is_loose(picture: Picture, x: Int, y: Int) -> Bool {
   opaque
 
-  picture.at(x, y) is :faint
+  picture.at(x, y) is :faint | :bridged
     and not is_under_solid(picture, x, y)
     and not picture.is_lit_near(x, y + 1)
 }
@@ -103,12 +103,12 @@ pub proof fn tip_touches_one_pixel(picture: Picture, tip: Place, below: Place) {
   }
 }
 
-// A shape that isn't listed in its last row is all faint, so it's never one that should be kept.
+// A shape that isn't listed in its last row is all faint or bridged, so it should never be kept.
 pub proof fn unlisted_shape_is_faint(picture: Picture, shape: Region, last: Place) {
   require shape.is_shape_of(picture), shape.has_bottom(last.y), shape.has(last)
   require not is_listed(picture, last.x, last.y)
   claim every p: Place {
-    if shape.has(p) { picture.at(p.x, p.y) is :faint }
+    if shape.has(p) { picture.at(p.x, p.y) is :faint | :bridged }
   }
 
   prove is_dropped(picture, last)

@@ -14,6 +14,8 @@ type Stages {
 spec fn Stages.follow(self, settings: Settings) -> Bool {
   @scanner.width == settings.width
     and @scanner.max_runs == min(settings.max_runs, settings.width.ceil_div(2))
+    and @scanner.max_bridge == settings.max_bridge
+    and (every x in 0..settings.width { @scanner.is_bad_column(x) == settings.bad_columns.has(x) })
     and @defects.pixels() == settings.bad_pixels
     and moments.is_small(settings.width, @joiner.first_wide_row)
     and every x in 0..settings.width {
@@ -80,6 +82,7 @@ inline fn Stages.take_row(
   edit found: [Finding],
   _settings: ProofOnly<Settings>,
 ) -> Size {
+  spec gapped = _settings.gapped(row, y)
   spec marks = _settings.marks(row, y)
 
   proved require @follow(_settings), @are_at_row(y), y < max_side, row.size == @scanner.width
@@ -91,8 +94,14 @@ inline fn Stages.take_row(
   @scanner.mark(row)
   spec marked = @scanner
   @defects.exclude(y, edit @scanner)
-  prove every x in 0..row.size { @scanner.newest_at(x) == marks[x] } by {
+  prove every x in 0..row.size { @scanner.newest_at(x) == gapped.marks[x] } by {
     prove marked.newest_at(x) == (old @scanner).mark_for(x, row[x])
+  }
+
+  prove @scanner.newest().with_bridges() == marks by {
+    prove @scanner.newest().marks == gapped.marks
+    prove if _settings.max_bridge > 0 { @scanner.newest().bad == gapped.bad }
+    cases _settings.max_bridge > 0
   }
 
   proof if @scanner.max_runs != _settings.max_runs {
@@ -281,6 +290,7 @@ spec fn are_told_or_waiting(
     and count + batch.size <= ended.size <= found.size
     and (every i in 0..count { tells_of(found[i], ended[i], seen) })
     and every i in count..count + batch.size {
-      batch.outline(i - count).is_of(ended[i], ended[i].has_mark(seen, :given_up))
+      batch.outline(i - count)
+        .is_of(ended[i], ended[i].bridged_count(seen), ended[i].has_mark(seen, :given_up))
     }
 }

@@ -38,6 +38,33 @@ spec fn ones_below(word: u64, n: Int) -> Int {
 
 proof fn ones_are_counted(word: u64) { claim ones_below(word, 64) == word.count_ones() }
 
+// A word that holds just the row's bits from `start` up to `end` counts those that are within it.
+pub proof fn word_counts_set(row: BitRow, word: u64, at: Int, start: Int, end: Int) {
+  require 0 <= start <= end, start <= at + 64, at <= end
+  require every k in 0..64 {
+    has_bit(word, k) == (start <= at + k < end and row.has(at + k))
+  }
+
+  claim word.count_ones() == row.set_before(min(at + 64, end)) - row.set_before(max(at, start))
+
+  (from, to) = (max(at, start) - at, min(at + 64, end) - at)
+  zeros_add_nothing(word, 0, from)
+  same_bits_same_count(row, word, at, from, to)
+  zeros_add_nothing(word, to, 64)
+  ones_are_counted(word)
+}
+
+proof fn same_bits_same_count(row: BitRow, word: u64, at: Int, from: Int, to: Int) {
+  require 0 <= from <= to,
+    at + from >= 0,
+    every k in from..to { has_bit(word, k) == row.has(at + k) }
+  decreases to - from
+  claim ones_below(word, to) - ones_below(word, from)
+    == row.set_before(at + to) - row.set_before(at + from)
+
+  if from < to { same_bits_same_count(row, word, at, from, to - 1) }
+}
+
 proof fn zeros_add_nothing(word: u64, from: Int, to: Int) {
   require 0 <= from <= to, every k in from..to { not has_bit(word, k) }
   decreases to - from
@@ -86,6 +113,14 @@ pub proof fn same_bits_same_runs(a: BitRow, b: BitRow, end: Int) {
   claim a.runs_before(end) == b.runs_before(end)
 
   if end > 0 { same_bits_same_runs(a, b, end - 1) }
+}
+
+pub proof fn fewer_starts_fewer_runs(a: BitRow, b: BitRow, end: Int) {
+  require every x in 0..end { not a.starts_run(x) or b.starts_run(x) }
+  decreases max(end, 0)
+  claim a.runs_before(end) <= b.runs_before(end)
+
+  if end > 0 { fewer_starts_fewer_runs(a, b, end - 1) }
 }
 
 pub proof fn no_start_no_run(row: BitRow, from: Int, to: Int) {

@@ -16,13 +16,16 @@ pub spec fn Joiner.is_taking_runs(self) -> Bool {
     and every slot in Int(@current)..Int(@next) {
       run = @added[slot - @current]
       @states[slot] == growth.state_with(run.has_bright, false, run.continues)
+        and @bridged_counts[slot] == run.bridged_count
     }
 }
 
 // The runs before `trees.end` are in trees, and the rest are waiting.
 spec fn Joiner.is_joining(self) -> Bool {
   @has_parts() and @has_all_runs() and every slot in @trees.end..Int(@next) {
-    growth.is_part(@run_in(slot), @seen, @y) and @states[slot] == state_of(@run_in(slot), @seen, @y)
+    growth.is_part(@run_in(slot), @seen, @y)
+      and @states[slot] == state_of(@run_in(slot), @seen, @y)
+      and @bridged_counts[slot] == @run_in(slot).bridged_count(@seen)
   }
 }
 
@@ -81,11 +84,17 @@ spec fn Joiner.has_all_runs(self) -> Bool {
     and @is_closed_at(@next)
 }
 
-// Each run's pixels are in its root's blob and in no other root's, and the states are up to date.
+// Each run's pixels are in its root's blob and in no other root's, and the states and the counts of
+// bridged pixels are up to date.
 spec fn Joiner.has_shapes(self) -> Bool {
   @has_layout()
     and (every slot: Int {
       if @trees.has(slot) { @pixels_of(@trees.root(slot)).has_all(@run_in(slot)) }
+    })
+    and (every slot in 0..@blobs.size {
+      if @trees.is_root(slot) {
+        @blobs[slot].bridged_count == @pixels_of(slot).bridged_count(@seen)
+      }
     })
     and (every a: Int {
       every b: Int {
@@ -249,6 +258,14 @@ proof fn shapes_stay(joiner: Joiner, later: Picture) {
   }
 
   claim runs.cover_row(joiner.added_above, later, y - 1)
+  claim every slot: Int {
+    if joiner.trees.is_root(slot) {
+      joiner.pixels_of(slot).bridged_count(later)
+        == joiner.pixels_of(slot).bridged_count(joiner.seen)
+    }
+  } by {
+    region.same_bridges_same_count(joiner.pixels_of(slot), later, joiner.seen)
+  }
 
   prove every p: Place {
     if p.y == y - 1 {
@@ -291,6 +308,7 @@ proof fn run_extends(joiner: Joiner, slot: Int, source: Int) {
   claim from.is_apart(run) and (from.size() == 0 or from.touches(run))
   claim growth.is_part(both, seen, y) and growth.stops_at(both, y, joiner.ends[slot])
   claim state_of(both, seen, y) == joiner.states[slot] | (joiner.states[source] & lasting)
+  claim both.bridged_count(seen) == from.bridged_count(seen) + joiner.bridged_counts[slot]
   claim both.has_all(run) and every part: Region {
     if from.has_all(part) { both.has_all(part) }
   }
@@ -312,6 +330,7 @@ proof fn run_extends(joiner: Joiner, slot: Int, source: Int) {
 
   growth.later_run_is_apart(from, y, joiner.so_far(), joiner.starts[slot], joiner.ends[slot])
   growth.states_combine(from, run, seen, y)
+  region.bridged_counts_add(from, run, seen)
 }
 
 // A listed pixel is in the blob of its run's root, and in no other root's.
@@ -373,6 +392,7 @@ proof fn tip_extends(joiner: Joiner, x: Int, slot: Int) {
 
   claim slot < joiner.next and y >= 1 and from.is_apart(tip) and from.touches(tip)
   claim growth.is_grown(both, seen, y, x + 1) and state_of(both, seen, y) == state_of(from, seen, y)
+  claim both.bridged_count(seen) == from.bridged_count(seen)
   claim every part: Region {
     if from.has_all(part) { both.has_all(part) }
   }
@@ -403,6 +423,8 @@ proof fn tip_extends(joiner: Joiner, x: Int, slot: Int) {
   growth.next_tip(from, seen, joiner.tips_from, x, touched)
   growth.states_combine(from, tip, seen, y)
   region.joined_sets(from, tip)
+  region.bridged_counts_add(from, tip, seen)
+  region.run_counts_its_last(seen, y - 1, x, x + 1)
 }
 
 proof fn shapes_are_whole(joiner: Joiner) {
@@ -429,6 +451,7 @@ proof fn ended_shape_is(joiner: Joiner, i: Int) {
   claim joiner.trees.is_root(root) and 0 <= root < joiner.starts.size
   claim joiner.ended_shapes()[i] == pixels and growth.ends_in(pixels, joiner.seen, joiner.y)
   claim (joiner.states[root] & is_overflow != 0) == pixels.has_mark(joiner.seen, :given_up)
+  claim joiner.blobs[root].bridged_count == pixels.bridged_count(joiner.seen)
 
   unfold joiner.is_joined()
   unfold joiner.has_ended(root)

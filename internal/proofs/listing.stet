@@ -25,8 +25,8 @@ spec fn Scanner.is_chosen_at(self, x: Int) -> Bool {
 spec fn Scanner.has_lower_rows(self) -> Bool {
   y = @middle_row()
   -1 <= y < max_side
-    and @has_row(@middle, @bright_middle, @middle_holds, y)
-    and @has_row(@below, @bright_below, @below_holds, y + 1)
+    and @has_row(@middle, @bright_middle, @bad_middle, @middle_holds, y)
+    and @has_row(@below, @bright_below, @bad_below, @below_holds, y + 1)
 }
 
 spec fn Site.has_words(
@@ -41,6 +41,7 @@ spec fn Site.has_words(
     and @has_neighbors(middle, @y)
     and @has_neighbors(below, @y + 1)
     and @has_tips(tips_above, @y - 1)
+    and @has_lit_before_bridges()
     and every k in 0..64 {
       if @seen.is_lit(@x + k, @y) { has_bit(bright, k) == @seen.may_be_bright(@x + k, @y) }
     }
@@ -54,6 +55,17 @@ spec fn Site.has_neighbors(self, words: Neighbors, y: Int) -> Bool {
 
 spec fn Site.has_tips(self, tips: u64, y: Int) -> Bool {
   every k in 0..64 { has_bit(tips, k) == is_tip(@seen, @x + k, y) }
+}
+
+spec fn Site.has_lit_before_bridges(self) -> Bool {
+  every k in 0..64 {
+    if @seen.is_bridged(@x + k, @y) { @seen.is_lit(@x + k - 1, @y) }
+  }
+}
+
+proof fn bridges_follow_lit_pixels(site: Site) {
+  require starts_no_run_with_a_bridge(site.seen, site.y), site.x <= max_side
+  claim site.has_lit_before_bridges()
 }
 
 spec fn Site.has_under_tip(self, under_tip: u64) -> Bool {
@@ -86,6 +98,18 @@ proof fn choice_at(starts: u64, tips: u64, kept_tips: u64, site: Site, k: Int) {
   claim has_bit(kept_tips, k) == is_kept_tip(site.seen, site.x + k, site.y - 1)
 }
 
+proof fn bad_bits_count_bridges(bad: BitRow, seen: Picture, y: Int, start: Int, end: Int) {
+  require has_bridged(bad, seen, y), 0 <= start <= end, every x in start..end { seen.is_lit(x, y) }
+  decreases end - start
+  claim Region.of_run(y, start, end).bridged_count(seen)
+    == bad.set_before(end) - bad.set_before(start)
+
+  if start < end {
+    bad_bits_count_bridges(bad, seen, y, start, end - 1)
+    region.run_counts_its_last(seen, y, start, end)
+  }
+}
+
 pub spec fn Scanner.chosen_starts(self) -> [Int] { @starts.set_columns() }
 
 pub spec fn Scanner.is_walking_runs(self, walk: Walk) -> Bool { walk.is_over(@starts) }
@@ -104,6 +128,7 @@ pub spec fn are_listed(runs: [Run], seen: Picture, y: Int, overflows: Bool) -> B
   are_in_order(runs)
     and cover_row(runs, seen, y)
     and (runs.size > 0 or not overflows)
+    and (every run in runs { run.counts_bridges_in(seen, y) })
     and every i, run in runs {
       pixels = Region.of_run(y, run.start, run.end)
       state = growth.state_with(run.has_bright, overflows and i == runs.size - 1, run.continues)

@@ -19,6 +19,29 @@ pub proof fn joined_has_mark(a: Region, b: Region, picture: Picture, mark: Mark)
     == (a.has_mark(picture, mark) or b.has_mark(picture, mark))
 }
 
+pub proof fn bridged_counts_add(a: Region, b: Region, picture: Picture) {
+  claim a.joined(b).bridged_count(picture) == a.bridged_count(picture) + b.bridged_count(picture)
+}
+
+pub proof fn same_bridges_same_count(region: Region, a: Picture, b: Picture) {
+  require every p: Place {
+    if region.has(p) { a.is_bridged(p.x, p.y) == b.is_bridged(p.x, p.y) }
+  }
+
+  claim region.bridged_count(a) == region.bridged_count(b)
+
+  prove every p in region.places { region.has(p) }
+}
+
+pub proof fn run_counts_its_last(picture: Picture, y: Int, start: Int, end: Int) {
+  require start < end
+  claim Region.of_run(y, start, end).bridged_count(picture)
+    == Region.of_run(y, start, end - 1).bridged_count(picture) + Int(picture.is_bridged(end - 1, y))
+
+  prove Region.of_run(y, start, end).places
+    == Region.of_run(y, start, end - 1).places + [Place { x: end - 1, y }]
+}
+
 pub proof fn joined_has_least(a: Region, b: Region, direction: Int, of_a: Int, of_b: Int) {
   require a.has_least(direction, of_a) or a.size() == 0 and of_a >= of_b
   require b.has_least(direction, of_b)

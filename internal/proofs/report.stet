@@ -44,11 +44,22 @@ pub proof fn one_more_call(
 
   claim so_far.then(findings, pixels).is_whole_to(later, y)
 
+  prove every i, shape in so_far.pixels { tells_of(so_far.findings[i], shape, later) } by {
+    finding_stays(so_far.findings[i], shape, earlier, later)
+  }
+
   prove every a in so_far.pixels {
     every b in pixels { a.is_apart(b) }
   } by {
     lower_shape_is_apart(a, b, later, y)
   }
+}
+
+proof fn finding_stays(finding: Finding, pixels: Region, earlier: Picture, later: Picture) {
+  require tells_of(finding, pixels, earlier), pixels.is_flooded_in(earlier), later.extends(earlier)
+  claim tells_of(finding, pixels, later)
+
+  region.same_bridges_same_count(pixels, earlier, later)
 }
 
 proof fn lower_shape_is_apart(upper: Region, lower: Region, seen: Picture, y: Int) {
@@ -105,7 +116,7 @@ pub proof fn keeps_the_rules(all: Report, seen: Picture, sent: Picture, max_runs
 spec fn is_true(finding: Finding, pixels: Region, sent: Picture, max_runs: Int) -> Bool {
   match finding {
     :shape(shape) =>
-      pixels.is_shape_of(sent) and pixels.has_mark(sent, :bright) and outlines(shape, pixels)
+      pixels.is_shape_of(sent) and pixels.has_mark(sent, :bright) and outlines(shape, pixels, sent)
     :incomplete(rows) => any y in rows.first..rows.last + 1 { sent.run_count(y) > max_runs }
   }
 }
@@ -121,6 +132,8 @@ proof fn finding_is_true(
   require has_ended(pixels, seen, sent.height() - 1)
   claim is_true(finding, pixels, sent, max_runs)
   claim if finding is :incomplete(rows) { pixels.is_in_rows(rows.first, rows.last) }
+
+  if finding is :shape(_) { region.same_bridges_same_count(pixels, seen, sent) }
 }
 
 proof fn shape_is_told_of(all: Report, shape: Region, seen: Picture, sent: Picture, max_runs: Int) {
