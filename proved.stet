@@ -4,7 +4,7 @@
 // functions here just call them, as a user would.
 
 import ./internal/moments
-import ./internal/picture { Picture, Place, fitted }
+import ./internal/picture { Mark, Picture, Place, fitted }
 import ./internal/region { Region }
 import ./internal/report { Report }
 import ./internal/shapes { tell_all }
@@ -116,5 +116,69 @@ pub proof fn half_the_width_never_fills(rows: [List<u16>], settings: Settings, y
 
   if 0 <= y < rows.size {
     picture.half_is_enough(settings.marks(rows[y], y), settings.max_runs)
+  }
+}
+
+// 10. Two pictures that differ only in their bad pixels are one picture to the claims above.
+pub proof fn bad_values_change_nothing(a: [List<u16>], b: [List<u16>], settings: Settings) {
+  require a.size == b.size, every y, row in a { b[y].size == row.size }
+  require every y, row in a {
+    every x, value in row { settings.is_bad(x, y) or b[y][x] == value }
+  }
+
+  claim picture_of(a, settings) == picture_of(b, settings)
+
+  prove every y in 0..a.size { settings.gapped(a[y], y) == settings.gapped(b[y], y) }
+}
+
+// 11. The bridged count that a shape is given with is the number of bad pixels in it.
+pub proof fn no_guess_is_hidden(rows: [List<u16>], settings: Settings, shape: Region) {
+  spec sent = picture_of(rows, settings)
+
+  require shape.is_shape_of(sent)
+
+  claim shape.bridged_count(sent) == shape.places.count(p => settings.is_bad(p.x, p.y))
+
+  prove every p in shape.places { sent.is_bridged(p.x, p.y) == settings.is_bad(p.x, p.y) } by {
+    prove shape.has(p)
+  }
+}
+
+// 12. Every shape that's kept without bridging lies whole within one that's kept with it.
+pub proof fn bridging_only_joins(rows: [List<u16>], settings: Settings, part: Region) {
+  spec unbridged = picture_of(rows, Settings { ..settings, max_bridge: 0 })
+  spec sent = picture_of(rows, settings)
+
+  require rows.size <= 1 << 30, every row in rows { row.size <= 1 << 30 }
+  require part.is_shape_of(unbridged), part.has_mark(unbridged, :bright)
+
+  claim any whole: Region {
+    whole.is_shape_of(sent) and whole.has_mark(sent, :bright) and whole.has_all(part)
+  }
+
+  only_bridges_differ(rows, settings)
+  region.flood_ends(sent, part)
+}
+
+// 12. A shape with no bridged pixel is a shape without bridging too, and is kept there as here.
+pub proof fn unbridged_shape_is_unchanged(rows: [List<u16>], settings: Settings, shape: Region) {
+  spec unbridged = picture_of(rows, Settings { ..settings, max_bridge: 0 })
+  spec sent = picture_of(rows, settings)
+
+  require shape.is_shape_of(sent), shape.bridged_count(sent) == 0
+
+  claim shape.is_shape_of(unbridged)
+  claim shape.has_mark(unbridged, :bright) == shape.has_mark(sent, :bright)
+
+  only_bridges_differ(rows, settings)
+  prove every p: Place { not (shape.has(p) and sent.is_bridged(p.x, p.y)) }
+}
+
+proof fn only_bridges_differ(rows: [List<u16>], settings: Settings) {
+  spec unbridged = picture_of(rows, Settings { ..settings, max_bridge: 0 })
+  spec sent = picture_of(rows, settings)
+
+  claim every p: Place {
+    unbridged.at(p.x, p.y) == if sent.is_bridged(p.x, p.y) { Mark.dark } else { sent.at(p.x, p.y) }
   }
 }
