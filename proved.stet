@@ -139,9 +139,7 @@ pub proof fn no_guess_is_hidden(rows: [List<u16>], settings: Settings, shape: Re
 
   claim shape.bridged_count(sent) == shape.places.count(p => settings.is_bad(p.x, p.y))
 
-  prove every p in shape.places { sent.is_bridged(p.x, p.y) == settings.is_bad(p.x, p.y) } by {
-    prove shape.has(p)
-  }
+  prove every p in shape.places { sent.is_bridged(p.x, p.y) == settings.is_bad(p.x, p.y) }
 }
 
 // 12. Every shape that's kept without bridging lies whole within one that's kept with it.
@@ -171,7 +169,6 @@ pub proof fn unbridged_shape_is_unchanged(rows: [List<u16>], settings: Settings,
   claim shape.has_mark(unbridged, :bright) == shape.has_mark(sent, :bright)
 
   only_bridges_differ(rows, settings)
-  prove every p: Place { not (shape.has(p) and sent.is_bridged(p.x, p.y)) }
 }
 
 proof fn only_bridges_differ(rows: [List<u16>], settings: Settings) {

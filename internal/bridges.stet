@@ -29,7 +29,6 @@ pub inline fn bridge_gaps(
   }
 
   for group in 0..bad.group_count() {
-    invariant lit.size() == bad.size() and bright.size() == bad.size()
     invariant is_bridged_up_to(lit, bright, row, group * group_size)
 
     // Few gaps have a lit pixel on their left, and only those are measured.
@@ -55,6 +54,8 @@ pub inline fn bridge_gaps(
 
     for k, starts in blocks {
       invariant lit.size() == bad.size() and bright.size() == bad.size()
+
+      // A bridge is lit whole from the block that it starts in, however far it reaches.
       invariant is_bridged_up_to(lit, bright, row, group * group_size + k * block_size)
 
       at = group * group_size + k * block_size
@@ -63,7 +64,7 @@ pub inline fn bridge_gaps(
   }
 }
 
-// Returns a bit for the first pixel of each such gap in a group.
+// Returns a bit for each gap that starts in a group, just after a lit pixel.
 inline fn gaps_after_lit(lit: BitRow, bad: BitRow, group: Size) -> Group {
   proved require group * group_size < bad.columns(), lit.size() == bad.size()
   claim every k in 0..group_blocks {
@@ -102,7 +103,6 @@ fn bridge_in_block(
   proof no_bridge_is_skipped(starts, at, bad, _row)
   var waiting = starts
   while waiting != 0 {
-    invariant lit.size() == bad.size() and bright.size() == bad.size()
     invariant every k in 0..64 {
       has_bit(waiting, k) == (k >= masks.first_set_bit(waiting) and has_bit(starts, k))
     }

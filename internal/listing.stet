@@ -259,9 +259,6 @@ fn Scanner.long_run_at(self, start: Size) -> Run {
 
   end = @middle.run_end(start)
   proof bad_bits_count_bridges(@bad_middle, @seen, @middle_row(), start, end)
-  prove if @max_bridge <= 0 {
-    every x in 0..end + 1 { @bad_middle.set_before(x) == 0 }
-  }
 
   Run {
     start: i32(start),

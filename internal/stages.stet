@@ -101,7 +101,6 @@ inline fn Stages.take_row(
   prove @scanner.newest().with_bridges() == marks by {
     prove @scanner.newest().marks == gapped.marks
     prove if _settings.max_bridge > 0 { @scanner.newest().bad == gapped.bad }
-    cases _settings.max_bridge > 0
   }
 
   proof if @scanner.max_runs != _settings.max_runs {

@@ -51,7 +51,6 @@ pub proof fn word_counts_set(row: BitRow, word: u64, at: Int, start: Int, end: I
   zeros_add_nothing(word, 0, from)
   same_bits_same_count(row, word, at, from, to)
   zeros_add_nothing(word, to, 64)
-  ones_are_counted(word)
 }
 
 proof fn same_bits_same_count(row: BitRow, word: u64, at: Int, from: Int, to: Int) {
@@ -113,14 +112,6 @@ pub proof fn same_bits_same_runs(a: BitRow, b: BitRow, end: Int) {
   claim a.runs_before(end) == b.runs_before(end)
 
   if end > 0 { same_bits_same_runs(a, b, end - 1) }
-}
-
-pub proof fn fewer_starts_fewer_runs(a: BitRow, b: BitRow, end: Int) {
-  require every x in 0..end { not a.starts_run(x) or b.starts_run(x) }
-  decreases max(end, 0)
-  claim a.runs_before(end) <= b.runs_before(end)
-
-  if end > 0 { fewer_starts_fewer_runs(a, b, end - 1) }
 }
 
 pub proof fn no_start_no_run(row: BitRow, from: Int, to: Int) {

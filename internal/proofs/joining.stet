@@ -330,7 +330,6 @@ proof fn run_extends(joiner: Joiner, slot: Int, source: Int) {
 
   growth.later_run_is_apart(from, y, joiner.so_far(), joiner.starts[slot], joiner.ends[slot])
   growth.states_combine(from, run, seen, y)
-  region.bridged_counts_add(from, run, seen)
 }
 
 // A listed pixel is in the blob of its run's root, and in no other root's.
@@ -423,8 +422,6 @@ proof fn tip_extends(joiner: Joiner, x: Int, slot: Int) {
   growth.next_tip(from, seen, joiner.tips_from, x, touched)
   growth.states_combine(from, tip, seen, y)
   region.joined_sets(from, tip)
-  region.bridged_counts_add(from, tip, seen)
-  region.run_counts_its_last(seen, y - 1, x, x + 1)
 }
 
 proof fn shapes_are_whole(joiner: Joiner) {

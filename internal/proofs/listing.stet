@@ -104,10 +104,7 @@ proof fn bad_bits_count_bridges(bad: BitRow, seen: Picture, y: Int, start: Int, 
   claim Region.of_run(y, start, end).bridged_count(seen)
     == bad.set_before(end) - bad.set_before(start)
 
-  if start < end {
-    bad_bits_count_bridges(bad, seen, y, start, end - 1)
-    region.run_counts_its_last(seen, y, start, end)
-  }
+  if start < end { bad_bits_count_bridges(bad, seen, y, start, end - 1) }
 }
 
 pub spec fn Scanner.chosen_starts(self) -> [Int] { @starts.set_columns() }

@@ -159,14 +159,6 @@ proof fn bridges_add_no_runs(before: BitRow, after: BitRow, row: GappedRow) {
   require every x: Int { after.has(x) == (row.is_lit(x) or row.is_bridged(x)) }
   claim after.runs_before(after.columns()) <= before.runs_before(after.columns())
   claim if before.is_within(0) { after.is_within(0) }
-
-  prove every x in 0..after.columns() {
-    if row.is_bridged(x) { not after.starts_run(x) }
-  } by {
-    gaps.bridge_starts_no_run(row, x)
-  }
-
-  bits.fewer_starts_fewer_runs(after, before, after.columns())
 }
 
 proof fn fitted_by_bits(row: [Mark], lit: BitRow, max_runs: Int) {
