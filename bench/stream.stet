@@ -1,5 +1,6 @@
 // Times one finder on a stream of noisy skies, from sparse to crowded, at three faint thresholds.
 // The digest covers every finding and the row that it came with, so two builds can be compared.
+// To time bridging, give it a `max_bridge` as its argument.
 
 import math { pi }
 import random
@@ -85,7 +86,19 @@ fn measure(pictures: [List<u16>], sensor: Settings, sigmas: F64) {
   Console.print("{sigmas.to_fixed(1)} sigma{medians.join("")}  {lit} pixels, digest {hash}")
 }
 
+type BadArguments {}
+
+BadArguments is Shown {
+  fn text(self) -> LogLine { "usage: stream [MAX_BRIDGE]" }
+}
+
 fn main() {
+  max_bridge = match Env.args() {
+    [] => 0
+    [number] => number.to_int() else fail BadArguments {}
+    else => fail BadArguments {}
+  }
+
   var rng = random.new(1)
   sensor = Settings {
     width: side,
@@ -94,6 +107,7 @@ fn main() {
     max_runs: 256,
     bad_pixels: List.filled_by(5000, _ => any_pixel(edit rng)),
     bad_columns: List.filled_by(8, _ => rng.below(side)),
+    max_bridge,
   }
 
   pictures = star_counts.map(count => sky(count, sensor))
