@@ -99,12 +99,18 @@ proof fn choice_at(starts: u64, tips: u64, kept_tips: u64, site: Site, k: Int) {
 }
 
 proof fn bad_bits_count_bridges(bad: BitRow, seen: Picture, y: Int, start: Int, end: Int) {
-  require has_bridged(bad, seen, y), 0 <= start <= end, every x in start..end { seen.is_lit(x, y) }
+  require has_bridged(bad, seen, y), 0 <= start <= end <= max_side
+  require every x in start..end { seen.is_lit(x, y) }
   decreases end - start
   claim Region.of_run(y, start, end).bridged_count(seen)
     == bad.set_before(end) - bad.set_before(start)
 
-  if start < end { bad_bits_count_bridges(bad, seen, y, start, end - 1) }
+  if start < end {
+    bad_bits_count_bridges(bad, seen, y, start, end - 1)
+
+    // The last pixel adds the same to both counts.
+    region.run_counts_its_last(seen, y, start, end)
+  }
 }
 
 pub spec fn Scanner.chosen_starts(self) -> [Int] { @starts.set_columns() }

@@ -31,6 +31,16 @@ pub proof fn same_bridges_same_count(region: Region, a: Picture, b: Picture) {
   claim region.bridged_count(a) == region.bridged_count(b)
 }
 
+pub proof fn run_counts_its_last(picture: Picture, y: Int, start: Int, end: Int) {
+  require start < end
+  claim Region.of_run(y, start, end).bridged_count(picture)
+    == Region.of_run(y, start, end - 1).bridged_count(picture) + Int(picture.is_bridged(end - 1, y))
+
+  // A run is a shorter one and its last pixel, and counts over joined lists add up.
+  prove Region.of_run(y, start, end).places
+    == Region.of_run(y, start, end - 1).places + [Place { x: end - 1, y }]
+}
+
 pub proof fn joined_has_least(a: Region, b: Region, direction: Int, of_a: Int, of_b: Int) {
   require a.has_least(direction, of_a) or a.size() == 0 and of_a >= of_b
   require b.has_least(direction, of_b)
