@@ -1,7 +1,7 @@
 # Notes
 
 ## Open questions about the spec
-None.
+- Should a bridged pixel count toward `peak`? It was asked for as the highest value sent "for any of the shape's pixels", and a bridged pixel is one of those. But then a hot pixel would set the peak, against rule 10. So rule 10 is kept, and bridged pixels are left out.
 
 ## Rules that must always hold
 1. Every shape that I'm given is one that a flood fill finds in the whole picture with its bridged pixels lit, with the same pixel count, and I'm given it once.
@@ -16,6 +16,8 @@ None.
 10. What the camera sends for a bad pixel never changes anything that I'm told.
 11. No guess is hidden. A shape's `bridged_count` is exactly the number of bad pixels in it.
 12. If the workspace has room, bridging only joins. Every shape that I get without it lies whole within one that I get with it, and a shape whose `bridged_count` is 0 is exactly as it would be without it.
+13. A shape's `peak` is the value of one of its own pixels, and is at least `bright`.
+14. The peak decides nothing. It never changes which findings I get, from which call or in what order, or anything else about them.
 
 ## Other rules that a user would notice
 - Pixels that meet at a corner touch.
@@ -23,6 +25,7 @@ None.
 - A bridged pixel counts as a faint one in every way, and is never bright. Any other bad pixel counts as dark.
 - `max_bridge` is 0 by default, and has no upper limit. One below 0 is refused with `:negative_bridge_limit`.
 - Runs are counted for `max_runs` after bridging.
+- Every kind of shape has a `peak`: the highest value that the camera sent for any of its good pixels, just as it was sent. An incomplete range has none.
 - The caller sets the criteria. `min_streak_length` is 5 by default, since missed debris costs more than a false alarm.
 - Every row of a lost shape is named as incomplete, and not only the row that filled the workspace. No part of that shape is reported.
 - A call returns its findings from left to right, by the leftmost run in each one's last row.
