@@ -228,12 +228,19 @@ inline fn Scanner.run_at(self, start: Size) -> Run {
     bad_bits_count_bridges(@bad_middle, @seen, @middle_row(), start, end)
   }
 
+  peak = if stop <= peaks.lanes + 1 {
+    peaks.of_chosen(@values, start, u16.wrap(brights >> 1))
+  } else {
+    peaks.of_run(@values, @bright_middle, start, end)
+  }
+
   Run {
     start: i32(start),
     end: i32(end),
     has_bright: brights != 0,
     continues: touched != 0,
     bridged_count: i32(bridged.count_ones()),
+    peak,
   }
 }
 
@@ -266,5 +273,6 @@ fn Scanner.long_run_at(self, start: Size) -> Run {
     has_bright: @bright_middle.has_any(start, end),
     continues: @below.has_any(start - 1, end + 1),
     bridged_count: if @max_bridge > 0 { i32(@bad_middle.count_set(start, end)) } else { 0 },
+    peak: peaks.of_run(@values, @bright_middle, start, end),
   }
 }

@@ -16,7 +16,7 @@ const lane_bits: [u16; lanes] = [
 
 // Copies the blocks that have a pixel that's both lit and bright. Few do, and copying the whole row
 // makes a sky take about 15% longer.
-pub inline fn copy_bright(edit values: [u16], row: [u16], lit: BitRow, bright: BitRow) {
+pub simd fn copy_bright(edit values: [u16], row: [u16], lit: BitRow, bright: BitRow) {
   proved require row.size <= values.size, lit.size() == bright.size()
   proved require row.size <= lit.columns(), lit.is_within(row.size)
   claim every x, value in row {

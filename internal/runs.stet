@@ -16,6 +16,7 @@ import ./blob { max_side }
 import ./bridges
 import ./gaps { GappedRow }
 import ./growth
+import ./peaks
 import ./picture { Mark, Picture, Place, fitted }
 import ./read_ahead { line_size }
 import ./region { Region }
@@ -25,7 +26,15 @@ pub type Width = Int where 1 <= it <= max_side
 
 // A stretch of lit pixels in one row, from `start` up to but not including `end`. It continues if
 // it touches a lit pixel in the next row.
-pub data Run { start: i32, end: i32, has_bright: Bool, continues: Bool, bridged_count: i32 = 0 }
+pub data Run {
+  start: i32,
+  end: i32,
+  has_bright: Bool,
+  continues: Bool,
+  bridged_count: i32 = 0,
+  // The highest value of its bright pixels, or 0 if it has none. An overflow's means nothing.
+  peak: u16 = 0,
+}
 
 // If a row has too many runs, its last one is an overflow. That stands for all those that didn't
 // fit, and covers the rest of the row, dark pixels included.
@@ -49,6 +58,9 @@ pub type Scanner {
   // bridged. These stay empty if `max_bridge` is 0.
   bad_middle: BitRow,
   bad_below: BitRow,
+  // What the camera sent for the bright pixels of the next row to be listed. The rest are
+  // leftovers, and there's room to read a vector from any column.
+  values: List<u16>,
   pub readonly middle_holds: Contents = :nothing,
   below_holds: Contents = :nothing,
   // Where the middle row's listed runs start.
@@ -68,6 +80,7 @@ pub type Scanner {
     and bright_below.size() == good_columns.size()
     and bad_middle.size() == good_columns.size()
     and bad_below.size() == good_columns.size()
+    and values.size == width + peaks.lanes
     and starts.size() == good_columns.size()
     and tips.size() == good_columns.size()
     and kept_tips.size() == good_columns.size()
@@ -137,6 +150,7 @@ pub fn Scanner.new(
     bright_below: BitRow.new(width),
     bad_middle: BitRow.new(width),
     bad_below: BitRow.new(width),
+    values: List.filled(width + peaks.lanes, u16(0)),
     starts: BitRow.new(width),
     tips: BitRow.new(width),
     kept_tips: BitRow.new(width),
@@ -308,6 +322,13 @@ inline fn Scanner.fit_newest(edit self) {
   @bad_below.clear_range(start, @width)
   @below_holds = :runs_and_overflow
   proof overflow_is_one_run(whole, @below, start, @width)
+}
+
+// Keeps the newest row's values in place of the middle row's, whose runs must have been listed.
+pub inline fn Scanner.keep_values(edit self, row: [u16]) {
+  proved require row.size == @width, @is_resting()
+
+  if @below_holds is not :nothing { peaks.copy_bright(edit @values, row, @below, @bright_below) }
 }
 
 // Starts a new picture, after a dark row.

@@ -26,6 +26,7 @@ fn scan_between(
     scanner.choose_runs()
     var walk = scanner.walk_runs()
     while scanner.next_run(edit walk) is some(found) { runs.push(found) }
+    scanner.keep_values(pixels)
   }
 
   expect (scanner.middle_holds is :runs_and_overflow)
@@ -33,8 +34,8 @@ fn scan_between(
   runs
 }
 
-fn run(start: Int, end: Int, has_bright: Bool) -> Run {
-  Run { start: i32(start), end: i32(end), has_bright, continues: true }
+fn run(start: Int, end: Int, has_bright: Bool, peak: u16 = 0) -> Run {
+  Run { start: i32(start), end: i32(end), has_bright, continues: true, peak }
 }
 
 // Looks at one pixel at a time.
@@ -45,21 +46,21 @@ fn plain_scan(row: [u16], faint: u16, bright: u16) -> List<Run> {
     if x == 0 or row[x - 1] < faint { runs.push(run(x, 0, false)) }
     edit last = runs[runs.size - 1]
     last.end = i32(x + 1)
-    if pixel >= bright { last.has_bright = true }
+    if pixel >= bright { (last.has_bright, last.peak) = (true, max(last.peak, pixel)) }
   }
 
   runs
 }
 
 test "a pixel that equals a threshold has reached it" {
-  expect scan([9, 10, 19, 0, 20, 10], 10, 20) == [run(1, 3, false), run(4, 6, true)]
+  expect scan([9, 10, 19, 0, 20, 10], 10, 20) == [run(1, 3, false), run(4, 6, true, 20)]
 }
 
 test "pixels are compared as unsigned numbers" {
   var row = List.filled(128, u16(0x7fff))
   row[5] = 0x8000
   row[70] = 0xffff
-  expect scan(row, 0x8000, 0xffff) == [run(5, 6, false), run(70, 71, true)]
+  expect scan(row, 0x8000, 0xffff) == [run(5, 6, false), run(70, 71, true, 0xffff)]
 }
 
 test "a threshold of 0 lights the row, and nothing past its end" {
@@ -76,7 +77,7 @@ test "a run is found whole, wherever it and its bright pixel lie among the block
         row[first..last + 1].fill(1)
         has_bright = first <= spot <= last
         if has_bright { row[spot] = 2 }
-        expect scan(row, 1, 2) == [run(first, last + 1, has_bright)]
+        expect scan(row, 1, 2) == [run(first, last + 1, has_bright, if has_bright { 2 } else { 0 })]
       }
     }
   }
@@ -85,7 +86,7 @@ test "a run is found whole, wherever it and its bright pixel lie among the block
 test "runs that don't fit become one overflow, which reaches the row's end" {
   row: List<u16> = [2, 0, 1, 0, 2, 0]
   expect scan(row, 1, 2, max_runs: 3) == plain_scan(row, 1, 2)
-  expect scan(row, 1, 2, max_runs: 1) == [run(0, 1, true), run(2, 6, true)]
+  expect scan(row, 1, 2, max_runs: 1) == [run(0, 1, true, 2), run(2, 6, true, 2)]
 }
 
 test "a faint pixel is listed just if something touches it, unless one is a tip" {

@@ -109,7 +109,9 @@ inline fn Stages.take_row(
 
   @scanner.settle()
   @joiner.see(@scanner.seen)
-  @join(row, RowNumber(y - 1), edit found)
+  count = @join(row, RowNumber(y - 1), edit found)
+  @scanner.keep_values(row)
+  count
 }
 
 inline fn Stages.end_picture(edit self, row_count: RowCount, edit found: [Finding]) -> Size {
