@@ -25,6 +25,8 @@ pub type Blob {
   pub readonly yy: F64 = 0.0,
   pub readonly pixel_count: Int = 0,
   pub readonly bridged_count: Int = 0,
+  // The highest value of its bright pixels, or 0 if it has none.
+  pub readonly peak: u16 = 0,
   pub readonly pixels: ProofOnly<Region> = proof_only(Region {}),
 }
   claim @pixel_count == @pixels.size() and @pixels.has_no_repeats()
@@ -62,7 +64,14 @@ pub inline fn Row.new(y: RowNumber) -> Row {
 }
 
 // Returns the blob with the pixels from `start` up to but not including `end` added.
-pub inline fn Blob.with_run(self, row: Row, start: i32, end: i32, bridged_count: i32 = 0) -> Blob {
+pub inline fn Blob.with_run(
+  self,
+  row: Row,
+  start: i32,
+  end: i32,
+  bridged_count: i32 = 0,
+  peak: u16 = 0,
+) -> Blob {
   spec run = Region.of_run(row.y, start, end)
 
   require 0 <= start < end <= max_side
@@ -99,6 +108,7 @@ pub inline fn Blob.with_run(self, row: Row, start: i32, end: i32, bridged_count:
     yy: @yy + row.terms.yy_of(end - start),
     pixel_count: @pixel_count + Int(end - start),
     bridged_count: @bridged_count + Int(bridged_count),
+    peak: max(@peak, peak),
     pixels: proof_only(@pixels.joined(run)),
   }
 }
@@ -115,6 +125,7 @@ pub inline fn Blob.absorb(edit self, other: Blob) {
   @yy += other.yy
   @pixel_count += other.pixel_count
   @bridged_count += other.bridged_count
+  @peak = max(@peak, other.peak)
   @pixels = proof_only(@pixels.joined(other.pixels))
 }
 

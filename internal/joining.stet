@@ -39,6 +39,7 @@ pub type Joiner {
   starts: List<i32>,
   ends: List<i32>,
   bridged_counts: List<i32>,
+  peaks: List<u16>,
   parents: List<u32>,
   // In the current row, a root has its shape's state, and any other slot has 0.
   states: List<u8>,
@@ -62,6 +63,7 @@ pub type Joiner {
 }
   where starts.size <= max_slots
     and bridged_counts.size == starts.size
+    and peaks.size == starts.size
     and parents.size == starts.size
     and blobs.size == starts.size
     and ends.size == starts.size + ends_at_once
@@ -79,6 +81,7 @@ pub fn Joiner.new(width: Int, capacity: Size) -> Joiner {
     starts: List.filled(slots, far_right),
     ends: List.filled(slots + ends_at_once, far_right),
     bridged_counts: List.filled(slots, i32(0)),
+    peaks: List.filled(slots, u16(0)),
     parents: List.filled_by(slots, slot => u32(slot)),
     states: List.filled(slots + states_at_once, u8(0)),
     blobs: List.filled(slots, Blob.empty()),
@@ -109,6 +112,7 @@ pub inline fn Joiner.add(edit self, run: Run) {
   @starts[slot] = run.start
   @ends[slot] = run.end
   @bridged_counts[slot] = run.bridged_count
+  @peaks[slot] = run.peak
   @states[slot] = u8(Int(run.has_bright)) * is_bright + u8(Int(run.continues)) * continues
   @next = slot + 1
   @added = proof_only(@added + [run])
@@ -196,7 +200,7 @@ inline fn Joiner.start_tree(edit self, slot: Size, nearest: Size, row: Row) -> S
   @parents[source] = u32(slot)
   @parents[slot] = u32(slot)
   @states[slot] |= @states[source] & lasting
-  @blobs[slot] = @blobs[source].with_run(row, start, end, @bridged_counts[slot])
+  @blobs[slot] = @blobs[source].with_run(row, start, end, @bridged_counts[slot], @peaks[slot])
   @trees = proof_only(if inherits == 1 { alone.merged(nearest, slot) } else { alone })
   proof forest.slot_takes_over(old @trees, old @parents, source, u32(slot))
   inherits

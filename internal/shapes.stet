@@ -30,6 +30,8 @@ pub data Shape {
   length: F64,
   // How many of its pixels are bad ones that were bridged, and so only guessed to be lit.
   bridged_count: Int = 0,
+  // The highest value that the camera sent for any of its pixels, apart from bridged ones.
+  peak: u16 = 0,
 }
 
 // A shape that's long enough and thin enough is a streak if it's straight enough, and a tangle if
@@ -126,6 +128,7 @@ pub type Batch {
   pub readonly size: LaneCount = 0,
   pixel_counts: [Int; lanes] = [1; lanes],
   bridged_counts: [Int; lanes] = [0; lanes],
+  peaks: [u16; lanes] = [0; lanes],
   sums: [Floats; 4] = [[0.0; lanes]; 4],
   reach: [[i32; lanes]; reach_size - 1] = [[0; lanes]; reach_size - 1],
   has_overflow: [Bool; lanes] = [false; lanes],
@@ -198,6 +201,7 @@ pub inline fn Batch.add(edit self, blob: Blob, sums: Moments, has_overflow: Bool
   lane = @size
   @pixel_counts[lane] = blob.pixel_count
   @bridged_counts[lane] = blob.bridged_count
+  @peaks[lane] = blob.peak
   for k in 0..4 { @sums[k][lane] = sums[k] }
   for k in 0..reach_size - 1 { @reach[k][lane] = blob.reach[k] }
   @has_overflow[lane] = has_overflow
@@ -265,6 +269,7 @@ pub simd fn Batch.describe(
       center: Point { x: xs[0][k], y: ys[0][k] },
       length,
       bridged_count: @bridged_counts[k],
+      peak: @peaks[k],
     })
   }
 

@@ -34,7 +34,8 @@ pub fn noise(
 ) -> Picture {
   List.filled_by(height, _ => List.filled_by(width, _ => {
     if not rng.chance(lit_share) { return u16(rng.below(faint)) }
-    if rng.chance(bright_share) { bright } else { u16(rng.between(faint, bright - 1)) }
+    if not rng.chance(bright_share) { return u16(rng.between(faint, bright - 1)) }
+    if rng.chance(0.5) { bright } else { u16(rng.between(bright, 0xffff)) }
   }))
 }
 

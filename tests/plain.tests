@@ -33,7 +33,9 @@ pub fn plain_replies(picture: Picture, settings: Settings, top: Int = 0) -> Repl
         all[y + 1].push(:incomplete(Rows { first: plain_outline(placed).1, last: y + top }))
       } else if has_good_bright_pixel(pixels, picture, bad, settings) {
         bridged_count = pixels.count(pixel => bad[pixel.y][pixel.x])
-        all[y + 1].push(:shape(plain_shape(placed, bridged_count, settings.criteria)))
+        good = pixels.filter(pixel => not bad[pixel.y][pixel.x])
+        peak = good.map(pixel => picture[pixel.y][pixel.x]).max() else panic("one is bright")
+        all[y + 1].push(:shape(plain_shape(placed, bridged_count, peak, settings.criteria)))
       }
     }
   }
@@ -55,7 +57,7 @@ fn give_up_extra_runs(edit row: [Bool], max_runs: Int) -> Int {
   row.size
 }
 
-fn plain_shape(pixels: [Pixel], bridged_count: Int, criteria: Criteria) -> Shape {
+fn plain_shape(pixels: [Pixel], bridged_count: Int, peak: u16, criteria: Criteria) -> Shape {
   (left, top, right, bottom, pixel_count) = plain_outline(pixels)
   (center, dx, dy) = plain_axis(pixels, left, top)
 
@@ -101,6 +103,7 @@ fn plain_shape(pixels: [Pixel], bridged_count: Int, criteria: Criteria) -> Shape
     center,
     length,
     bridged_count,
+    peak,
   }
 }
 

@@ -32,6 +32,7 @@ test "two streaks that cross aren't given as one streak" {
     bounds: Bounds { left: 0, top: 0, right: 99, bottom: 49 },
     center: Point { x: 49.5, y: 24.5 },
     length: 99.0,
+    peak: 9,
   }
 
   alone = only_shape(picture_of(100, 50, (x, y) => y == x / 2))
