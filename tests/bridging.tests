@@ -1,7 +1,7 @@
 // Examples of which gaps are bridged, and of what the caller then gets.
 
 import streaks { Bounds, Finder, Finding, Kind, Pixel, Point, Rows, Settings }
-import ./pictures { Picture, feed, find }
+import ./pictures { Picture, feed, find, lit_where }
 import ./plain { replies }
 
 // What the camera sends for a bad pixel.
@@ -9,10 +9,6 @@ const hot: u16 = 65535
 
 fn sensor(width: Int, take bad_columns: List<Int>, max_bridge: Int = 1) -> Settings {
   Settings { width, faint: 3, bright: 8, max_runs: width, bad_columns, max_bridge }
-}
-
-fn lit_where(width: Size, height: Size, is_lit: fn(Int, Int) -> Bool) -> Picture {
-  List.filled_by(height, y => List.filled_by(width, x => u16(if is_lit(x, y) { 9 } else { 0 })))
 }
 
 fn all_lit(width: Size, height: Size) -> Picture { lit_where(width, height, (_, _) => true) }

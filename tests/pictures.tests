@@ -24,6 +24,11 @@ pub fn drawn(lines: [Str]) -> Picture {
   }))
 }
 
+// For the worked examples, whose lit pixels are 9.
+pub fn lit_where(width: Size, height: Size, is_lit: fn(Int, Int) -> Bool) -> Picture {
+  List.filled_by(height, y => List.filled_by(width, x => u16(if is_lit(x, y) { 9 } else { 0 })))
+}
+
 // The shares are the chance that a pixel is lit, and that a lit pixel is bright.
 pub fn noise(
   edit rng: random.Rng,
