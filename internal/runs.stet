@@ -326,7 +326,7 @@ inline fn Scanner.fit_newest(edit self) {
 
 // Keeps the newest row's values in place of the middle row's, whose runs must have been listed.
 pub inline fn Scanner.keep_values(edit self, row: [u16]) {
-  proved require row.size == @width, @is_resting()
+  proved require @is_resting(), @ends_dark() or row.size == @width
 
   if @below_holds is not :nothing { peaks.copy_bright(edit @values, row, @below, @bright_below) }
 }

@@ -109,9 +109,7 @@ inline fn Stages.take_row(
 
   @scanner.settle()
   @joiner.see(@scanner.seen)
-  count = @join(row, RowNumber(y - 1), edit found)
-  @scanner.keep_values(row)
-  count
+  @join(row, RowNumber(y - 1), edit found)
 }
 
 inline fn Stages.end_picture(edit self, row_count: RowCount, edit found: [Finding]) -> Size {
@@ -139,6 +137,7 @@ inline fn Stages.join(edit self, row: [u16], y: RowNumber, edit found: [Finding]
   if @scanner.middle_holds is not :nothing { return @join_runs(row, y, edit found) }
   proof runs.dark_row_has_no_runs(@scanner)
   proof growth.nothing_ends_in_a_dark_row(@scanner.seen, y)
+  @scanner.keep_values(row)
   @joiner.skip_row()
   @ended = proof_only([])
   0
@@ -153,6 +152,7 @@ simd fn Stages.join_runs(edit self, row: [u16], y: RowNumber, edit found: [Findi
 
   @scanner.choose_runs()
   add_runs(@scanner, edit @joiner, row)
+  @scanner.keep_values(row)  // Leaving this until last slows a crowded sky by about 2%.
 
   run_count = @joiner.run_count()
   overflows = @scanner.middle_holds is :runs_and_overflow
