@@ -148,10 +148,10 @@ pub proof fn bridging_only_joins(rows: [List<u16>], settings: Settings, part: Re
   spec sent = picture_of(rows, settings)
 
   require rows.size <= 1 << 30, every row in rows { row.size <= 1 << 30 }
-  require part.is_shape_of(unbridged), part.has_mark(unbridged, :bright)
+  require part.is_shape_of(unbridged), part.has_bright(unbridged)
 
   claim any whole: Region {
-    whole.is_shape_of(sent) and whole.has_mark(sent, :bright) and whole.has_all(part)
+    whole.is_shape_of(sent) and whole.has_bright(sent) and whole.has_all(part)
   }
 
   only_bridges_differ(rows, settings)
@@ -166,7 +166,7 @@ pub proof fn unbridged_shape_is_unchanged(rows: [List<u16>], settings: Settings,
   require shape.is_shape_of(sent), shape.bridged_count(sent) == 0
 
   claim shape.is_shape_of(unbridged)
-  claim shape.has_mark(unbridged, :bright) == shape.has_mark(sent, :bright)
+  claim shape.has_bright(unbridged) == shape.has_bright(sent)
 
   only_bridges_differ(rows, settings)
 }

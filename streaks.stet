@@ -157,7 +157,7 @@ internal spec fn Settings.is_bad(self, x: Int, y: Int) -> Bool {
 internal spec fn Settings.gapped(self, row: [u16], y: Int) -> GappedRow {
   marks = range_list(0, row.size).map(x => {
     is_dark = @is_bad(x, y) or row[x] < @faint
-    if is_dark { Mark.dark } else if row[x] < @bright { :faint } else { :bright }
+    if is_dark { Mark.dark } else if row[x] < @bright { :faint } else { :bright(row[x]) }
   })
 
   GappedRow { marks, bad: range_list(0, row.size).map(x => @is_bad(x, y)), max_bridge: @max_bridge }

@@ -19,13 +19,13 @@ pub inline fn bridge_gaps(
   proved require are_laid_out(lit, bright, bad, row), max_bridge == row.max_bridge
   proved require every x: Int { lit.has(x) == row.is_lit(x) }
   proved require every x: Int {
-    not lit.has(x) or bright.has(x) == (mark_in(row.marks, x) is :bright)
+    not lit.has(x) or bright.has(x) == (mark_in(row.marks, x) is :bright(_))
   }
 
   claim lit.size() == bad.size() and bright.size() == bad.size()
   claim every x: Int { lit.has(x) == (row.is_lit(x) or row.is_bridged(x)) }
   claim every x: Int {
-    not lit.has(x) or bright.has(x) == (mark_in(row.marks, x) is :bright)
+    not lit.has(x) or bright.has(x) == (mark_in(row.marks, x) is :bright(_))
   }
 
   for group in 0..bad.group_count() {

@@ -32,7 +32,7 @@ pub spec fn state_of(pixels: Region, seen: Picture, y: Int) -> u8 {
 }
 
 pub spec fn is_reported(pixels: Region, seen: Picture) -> Bool {
-  pixels.has_mark(seen, :bright) or pixels.has_mark(seen, :given_up)
+  pixels.has_bright(seen) or pixels.has_mark(seen, :given_up)
 }
 
 pub spec fn goes_below(pixels: Region, seen: Picture, y: Int) -> Bool {

@@ -24,33 +24,41 @@ pub simd fn copy_bright(edit values: [u16], row: [u16], lit: BitRow, bright: Bit
   }
 
   for section in 0..row.size.ceil_div(section_size) {
-    invariant is_copied_up_to(values, row, lit, bright, section * section_size)
-
-    first = section * section_size
-    var waiting = lit.blocks_shared_with(bright, section)
-    spec shared = waiting
-    while waiting != 0 {
-      invariant every k in 0..64 {
-        has_bit(waiting, k) == (k >= masks.first_set_bit(waiting) and has_bit(shared, k))
-      }
-
-      invariant is_copied_up_to(
-        values,
-        row,
-        lit,
-        bright,
-        first + masks.first_set_bit(waiting) * block_size,
-      )
-
-      copy_block(edit values, row, first + masks.first_set_bit(waiting) * block_size)
-      waiting = masks.clear_first_set_bit(waiting)
+    invariant every x, value in row {
+      if x < section * section_size and lit.has(x) and bright.has(x) { values[x] == value }
     }
+
+    (first, chosen) = (section * section_size, lit.blocks_shared_with(bright, section))
+    copy_blocks(edit values, row, first, chosen)
   }
 }
 
-spec fn is_copied_up_to(values: [u16], row: [u16], lit: BitRow, bright: BitRow, end: Int) -> Bool {
-  row.size <= values.size and every x, value in row {
-    if x < end and lit.has(x) and bright.has(x) { values[x] == value }
+// `chosen` has a bit for each block to copy, counting from column `first`.
+inline fn copy_blocks(edit values: [u16], row: [u16], first: Size, chosen: u64) {
+  proved require row.size <= values.size
+  proved require every k in 0..64 {
+    if has_bit(chosen, k) { first + k * block_size <= row.size }
+  }
+
+  claim every x, value in row {
+    is_chosen = x >= first and has_bit(chosen, (x - first) / block_size)
+    values[x] == if is_chosen { value } else { (old values)[x] }
+  }
+
+  var waiting = chosen
+  spec var from = 0
+  while waiting != 0 {
+    invariant 0 <= from <= 64
+    invariant every k in 0..64 { has_bit(waiting, k) == (k >= from and has_bit(chosen, k)) }
+    invariant every x, value in row {
+      is_done = first <= x < first + from * block_size and has_bit(chosen, (x - first) / block_size)
+      values[x] == if is_done { value } else { (old values)[x] }
+    }
+
+    block = masks.first_set_bit(waiting)
+    copy_block(edit values, row, first + block * block_size)
+    spec from = block + 1
+    waiting = masks.clear_first_set_bit(waiting)
   }
 }
 

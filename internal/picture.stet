@@ -1,8 +1,8 @@
 // The whole picture, as the claims see it. None of this exists when the program runs.
 
 // A pixel is lit unless it's dark. A bad one is dark or bridged. Once a row has filled the
-// workspace, the rest of it is given up.
-pub type Mark = dark | faint | bright | bridged | given_up
+// workspace, the rest of it is given up. A bright pixel holds the value that was sent for it.
+pub type Mark = dark | faint | bright(u16) | bridged | given_up
 
 pub spec data Place { x: Int, y: Int }
 
@@ -63,12 +63,16 @@ pub spec fn mark_in(row: [Mark], x: Int) -> Mark {
 
 pub spec fn Picture.is_lit(self, x: Int, y: Int) -> Bool { @at(x, y) is not :dark }
 
+pub spec fn Picture.is_bright(self, x: Int, y: Int) -> Bool { @at(x, y) is :bright(_) }
+
 pub spec fn Picture.is_given_up(self, x: Int, y: Int) -> Bool { @at(x, y) is :given_up }
 
 pub spec fn Picture.is_bridged(self, x: Int, y: Int) -> Bool { @at(x, y) is :bridged }
 
 // A pixel that was given up may have been bright.
-pub spec fn Picture.may_be_bright(self, x: Int, y: Int) -> Bool { @at(x, y) is :bright | :given_up }
+pub spec fn Picture.may_be_bright(self, x: Int, y: Int) -> Bool {
+  @at(x, y) is :bright(_) | :given_up
+}
 
 // Whether row y is lit in column x or beside it.
 pub spec fn Picture.is_lit_near(self, x: Int, y: Int) -> Bool {
@@ -81,6 +85,15 @@ pub spec fn Picture.is_within(self, y: Int, width: Int) -> Bool {
 
   every p: Place {
     if p.y == y and @is_lit(p.x, p.y) { p.x < width }
+  }
+}
+
+// Whether `values` has the value of each bright pixel in row y.
+pub spec fn Picture.has_values(self, y: Int, values: [u16]) -> Bool {
+  opaque
+
+  every x: Int {
+    if @at(x, y) is :bright(value) { 0 <= x < values.size and values[x] == value }
   }
 }
 

@@ -67,6 +67,12 @@ pub spec fn Region.has_mark(self, picture: Picture, mark: Mark) -> Bool {
   any p: Place { @has(p) and picture.at(p.x, p.y) == mark }
 }
 
+pub spec fn Region.has_bright(self, picture: Picture) -> Bool {
+  opaque
+
+  any p: Place { @has(p) and picture.is_bright(p.x, p.y) }
+}
+
 pub spec fn Region.bridged_count(self, picture: Picture) -> Int {
   opaque
 

@@ -18,7 +18,7 @@ pub spec data Report { findings: List<Finding> = [], pixels: List<Region> = [] }
 pub spec fn Report.invents_nothing(self, sent: Picture) -> Bool {
   every i, pixels in @pixels {
     if @findings[i] is :shape(shape) {
-      pixels.is_shape_of(sent) and pixels.has_mark(sent, :bright) and outlines(shape, pixels, sent)
+      pixels.is_shape_of(sent) and pixels.has_bright(sent) and outlines(shape, pixels, sent)
     }
   }
 }
@@ -27,9 +27,7 @@ pub spec fn Report.repeats_nothing(self) -> Bool { region.are_apart(@pixels) }
 
 pub spec fn Report.misses_nothing(self, sent: Picture) -> Bool {
   every shape: Region {
-    if shape.is_shape_of(sent) and shape.has_mark(sent, :bright) {
-      @gives(shape) or @warns_of(shape)
-    }
+    if shape.is_shape_of(sent) and shape.has_bright(sent) { @gives(shape) or @warns_of(shape) }
   }
 }
 

@@ -69,6 +69,8 @@ pub type Scanner {
   tips: BitRow,
   // The tips of the row above that touch a listed run.
   pub readonly kept_tips: BitRow,
+  // The row that was last marked.
+  sent: ProofOnly<List<u16>> = proof_only([]),
   // Every row that has been settled.
   pub readonly seen: ProofOnly<Picture> = proof_only(Picture {}),
 }
@@ -87,13 +89,15 @@ pub type Scanner {
 
 // What a pixel of this value counts as in column x, unless it's a bad pixel.
 pub spec fn Scanner.mark_for(self, x: Int, value: u16) -> Mark {
-  mark_of(@good_columns.has(x) and value >= @faint, value >= @bright)
+  mark_of(@good_columns.has(x) and value >= @faint, value >= @bright, value)
 }
 
 // What the newest row has in column x, until it's settled.
 pub spec fn Scanner.newest_at(self, x: Int) -> Mark {
-  mark_of(@good_columns.has(x) and @below.has(x), @bright_below.has(x))
+  mark_of(@good_columns.has(x) and @below.has(x), @bright_below.has(x), @sent.get(x) else 0)
 }
+
+pub spec fn Scanner.has_values_of(self, y: Int) -> Bool { @seen.has_values(y, @values) }
 
 pub spec fn Scanner.is_bad_column(self, x: Int) -> Bool { not @good_columns.has(x) }
 
@@ -108,8 +112,8 @@ pub spec fn Scanner.newest(self) -> GappedRow {
   }
 }
 
-pub spec fn mark_of(is_lit: Bool, is_bright: Bool) -> Mark {
-  if not is_lit { :dark } else if is_bright { :bright } else { :faint }
+pub spec fn mark_of(is_lit: Bool, is_bright: Bool, value: u16) -> Mark {
+  if not is_lit { :dark } else if is_bright { :bright(value) } else { :faint }
 }
 
 pub fn Scanner.new(
@@ -128,7 +132,7 @@ pub fn Scanner.new(
   claim every x in 0..width {
     every value: u16 {
       result.mark_for(x, value)
-        == mark_of(not bad_columns.has(x) and value >= faint, value >= bright)
+        == mark_of(not bad_columns.has(x) and value >= faint, value >= bright, value)
     }
   }
 
@@ -174,6 +178,7 @@ pub simd fn Scanner.mark(edit self, row: [u16]) {
   claim every x in 0..@width { @is_in_gap(x) == (@max_bridge > 0 and @is_bad_column(x)) }
 
   @move_down()
+  @sent = proof_only(row)
   if @max_bridge > 0 { @bad_below.set_to_opposite(@good_columns) }
 
   whole_groups = row.size / group_size
@@ -327,6 +332,8 @@ inline fn Scanner.fit_newest(edit self) {
 // Keeps the newest row's values in place of the middle row's, whose runs must have been listed.
 pub inline fn Scanner.keep_values(edit self, row: [u16]) {
   proved require @is_resting(), @ends_dark() or row.size == @width
+  proved require @seen.has_values(@middle_row() + 1, row)
+  claim @has_values_of(@middle_row() + 1)
 
   if @below_holds is not :nothing { peaks.copy_bright(edit @values, row, @below, @bright_below) }
 }

@@ -23,6 +23,7 @@ spec fn Stages.follow(self, settings: Settings) -> Bool {
         @scanner.mark_for(x, value) == runs.mark_of(
           not settings.bad_columns.has(x) and value >= settings.faint,
           value >= settings.bright,
+          value,
         )
       }
     }
@@ -37,6 +38,7 @@ spec fn Stages.are_at_row(self, y: Int) -> Bool {
 
 spec fn Stages.are_resting(self) -> Bool {
   @scanner.is_resting()
+    and @scanner.has_values_of(@scanner.middle_row() + 1)
     and @joiner.is_ready()
     and @joiner.y == @scanner.middle_row() + 1
     and @agree()
@@ -46,9 +48,12 @@ spec fn Stages.agree(self) -> Bool {
   @joiner.seen == @scanner.seen and @joiner.capacity() == @scanner.max_runs + 1 and @batch.size == 0
 }
 
-// The newest row is settled, and the one before it, which is row y, has yet to be joined.
-spec fn Stages.can_join(self, y: Int) -> Bool {
+// `row` is settled, and the one before it, which is row y, has yet to be joined.
+spec fn Stages.can_join(self, row: [u16], y: Int) -> Bool {
   @scanner.is_settled()
+    and @scanner.has_values_of(y)
+    and @scanner.seen.has_values(y + 1, row)
+    and (@scanner.ends_dark() or row.size == @scanner.width)
     and @joiner.is_ready()
     and @joiner.y == y
     and @scanner.middle_row() == y
@@ -130,7 +135,7 @@ inline fn Stages.end_picture(edit self, row_count: RowCount, edit found: [Findin
 
 // Joins the runs of row y. The row that's passed is the one after it, which was just marked.
 inline fn Stages.join(edit self, row: [u16], y: RowNumber, edit found: [Finding]) -> Size {
-  proved require @can_join(y), found.size == @joiner.capacity()
+  proved require @can_join(row, y), found.size == @joiner.capacity()
   claim @are_resting()
   claim result <= found.size and tell_all(found[..result], @ended, @scanner.seen, y)
 
@@ -144,7 +149,7 @@ inline fn Stages.join(edit self, row: [u16], y: RowNumber, edit found: [Finding]
 }
 
 simd fn Stages.join_runs(edit self, row: [u16], y: RowNumber, edit found: [Finding]) -> Size {
-  proved require @can_join(y),
+  proved require @can_join(row, y),
     found.size == @joiner.capacity(),
     @scanner.middle_holds is not :nothing
   claim @are_resting()

@@ -16,7 +16,7 @@ spec fn are_laid_out(lit: BitRow, bright: BitRow, bad: BitRow, row: GappedRow) -
 spec fn is_bridged_up_to(lit: BitRow, bright: BitRow, row: GappedRow, from: Int) -> Bool {
   (every x: Int {
     if row.is_lit(x) {
-      lit.has(x) and bright.has(x) == (mark_in(row.marks, x) is :bright)
+      lit.has(x) and bright.has(x) == (mark_in(row.marks, x) is :bright(_))
     } else {
       not lit.has(x) or row.is_bridged(x) and not bright.has(x)
     }

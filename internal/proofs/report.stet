@@ -105,7 +105,7 @@ pub proof fn keeps_the_rules(all: Report, seen: Picture, sent: Picture, max_runs
   }
 
   prove every shape: Region {
-    if shape.is_shape_of(sent) and shape.has_mark(sent, :bright) {
+    if shape.is_shape_of(sent) and shape.has_bright(sent) {
       all.gives(shape) or all.warns_of(shape)
     }
   } by {
@@ -116,7 +116,7 @@ pub proof fn keeps_the_rules(all: Report, seen: Picture, sent: Picture, max_runs
 spec fn is_true(finding: Finding, pixels: Region, sent: Picture, max_runs: Int) -> Bool {
   match finding {
     :shape(shape) =>
-      pixels.is_shape_of(sent) and pixels.has_mark(sent, :bright) and outlines(shape, pixels, sent)
+      pixels.is_shape_of(sent) and pixels.has_bright(sent) and outlines(shape, pixels, sent)
     :incomplete(rows) => any y in rows.first..rows.last + 1 { sent.run_count(y) > max_runs }
   }
 }
@@ -140,7 +140,7 @@ proof fn shape_is_told_of(all: Report, shape: Region, seen: Picture, sent: Pictu
   spec y = sent.height() - 1
 
   require all.is_whole_to(seen, y), is_cut_from(seen, sent, max_runs), y < max_side
-  require shape.is_shape_of(sent), shape.has_mark(sent, :bright)
+  require shape.is_shape_of(sent), shape.has_bright(sent)
 
   claim all.gives(shape) or all.warns_of(shape)
 

@@ -119,7 +119,7 @@ spec fn Scanner.has_newest(self, row: [Mark]) -> Bool {
     and @fits(@below, @below_holds)
     and (every x, mark in row { @below.has(x) == (mark is not :dark) })
     and (every x, mark in row {
-      mark is :dark or @bright_below.has(x) == (mark is :bright | :given_up)
+      mark is :dark or @bright_below.has(x) == (mark is :bright(_) | :given_up)
     })
     and @can_be_bad(@bad_below)
     and (every x, mark in row { mark is :dark or @bad_below.has(x) == (mark is :bridged) })
