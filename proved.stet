@@ -57,7 +57,7 @@ pub fn find_all(edit finder: Finder, rows: [List<u16>]) -> ProofOnly<Report> fai
   claim succeeds == (rows.size <= 1 << 30 and every row in rows { row.size == settings.width })
 
   // 1 and 2. Each shape is one that a flood fill finds, has a bright pixel, and is given once.
-  // It has the right pixel count, bridged count and bounds.
+  // It has the right pixel count, bridged count, peak and bounds.
   claim if succeeds { result.invents_nothing(sent) and result.repeats_nothing() }
 
   // 2 and 4. Each shape with a bright pixel is given, or else all its rows are called incomplete.
@@ -177,5 +177,23 @@ proof fn only_bridges_differ(rows: [List<u16>], settings: Settings) {
 
   claim every p: Place {
     unbridged.at(p.x, p.y) == if sent.is_bridged(p.x, p.y) { Mark.dark } else { sent.at(p.x, p.y) }
+  }
+}
+
+// 13. The peak that a shape is given with is the highest value sent for any of its good pixels, and
+// is at least `bright`. This requires just what `invents_nothing` says of that shape.
+pub proof fn peak_is_highest_sent(rows: [List<u16>], settings: Settings, shape: Region, peak: u16) {
+  spec sent = picture_of(rows, settings)
+
+  require shape.is_shape_of(sent), shape.has_bright(sent), shape.has_peak(sent, peak)
+
+  claim peak >= settings.bright
+  claim any p in shape.places { not settings.is_bad(p.x, p.y) and rows[p.y][p.x] == peak }
+  claim every p in shape.places { settings.is_bad(p.x, p.y) or rows[p.y][p.x] <= peak }
+
+  prove every p: Place {
+    if shape.has(p) {
+      0 <= p.y < rows.size and 0 <= p.x < rows[p.y].size and not sent.is_given_up(p.x, p.y)
+    }
   }
 }

@@ -43,7 +43,7 @@ pub spec fn is_reach_of(pixels: Region, reach: Reach) -> Bool {
 }
 
 pub fn Blob.empty() -> Blob {
-  claim result.pixels == Region {}
+  claim result.pixels == Region {} and result.peak == 0
 
   Blob {}
 }
@@ -79,6 +79,7 @@ pub inline fn Blob.with_run(
   proved require 0 <= bridged_count <= end - start
   claim result.pixels == @pixels.joined(run)
   claim result.bridged_count == @bridged_count + bridged_count
+  claim result.peak == max(@peak, peak)
 
   var edges: Reach = [0; reach_size], moments = @moments, reach = @reach
   for k in 0..reach_size {
@@ -118,6 +119,7 @@ pub inline fn Blob.absorb(edit self, other: Blob) {
   proved require @pixels.is_apart(other.pixels), @pixels.touches(other.pixels)
   claim @pixels == (old @pixels).joined(other.pixels)
   claim @bridged_count == old @bridged_count + other.bridged_count
+  claim @peak == max(old @peak, other.peak)
 
   proof stays_valid(@pixels, other.pixels)
   for k in 0..4 { @moments[k] += other.moments[k] }

@@ -286,6 +286,13 @@ inline fn Joiner.put_under(edit self, root: Size, child: Size) {
     growth.states_combine(@pixels_of(root), @pixels_of(child), @seen, @y)
     region.joined_sets(@pixels_of(root), @pixels_of(child))
     region.bridged_counts_add(@pixels_of(root), @pixels_of(child), @seen)
+    region.joined_has_peak(
+      @pixels_of(root),
+      @pixels_of(child),
+      @seen,
+      @blobs[root].peak,
+      @blobs[child].peak,
+    )
   }
 
   @parents[child] = u32(root)

@@ -12,12 +12,17 @@ pub spec fn Run.is_in(self, seen: Picture, y: Int) -> Bool {
     and (every x in Int(@start)..Int(@end) { seen.is_lit(x, y) })
     and not (seen.is_lit(@start - 1, y) or seen.is_lit(@end, y))
     and @counts_bridges_in(seen, y)
+    and @has_peak_in(seen, y)
     and @has_bright == (any x in Int(@start)..Int(@end) { seen.may_be_bright(x, y) })
     and @continues == any x in Int(@start) - 1..Int(@end) + 1 { seen.is_lit(x, y + 1) }
 }
 
 pub spec fn Run.counts_bridges_in(self, seen: Picture, y: Int) -> Bool {
   @bridged_count == Region.of_run(y, @start, @end).bridged_count(seen)
+}
+
+pub spec fn Run.has_peak_in(self, seen: Picture, y: Int) -> Bool {
+  Region.of_run(y, @start, @end).has_peak(seen, @peak)
 }
 
 // Decides which of the middle row's runs to list. It leaves out tips, and runs of one or two pixels
@@ -37,7 +42,7 @@ pub inline fn Scanner.walk_runs(self) -> Walk {
 
 // Returns each run that was chosen, from left to right.
 pub inline fn Scanner.next_run(self, edit walk: Walk) -> Run? {
-  proved require @is_chosen(), @is_walking_runs(walk)
+  proved require @is_chosen(), @has_values_of(@middle_row()), @is_walking_runs(walk)
   claim @is_walking_runs(walk) and (result is none) == (old walk.count == @chosen_starts().size)
   claim if result is some(run) {
     walk.count == old walk.count + 1
@@ -209,7 +214,7 @@ inline fn widened(block: u64) -> u64 {
 }
 
 inline fn Scanner.run_at(self, start: Size) -> Run {
-  proved require @has_lower_rows(), @middle.starts_run(start)
+  proved require @has_lower_rows(), @has_values_of(@middle_row()), @middle.starts_run(start)
   claim result.start == start and result.is_in(@seen, @middle_row())
 
   // The windows begin a column early, since pixels that meet at a corner touch.
@@ -234,6 +239,7 @@ inline fn Scanner.run_at(self, start: Size) -> Run {
     peaks.of_run(@values, @bright_middle, start, end)
   }
 
+  proof highest_is_peak(peak, @values, @bright_middle, @seen, @middle_row(), start, end)
   Run {
     start: i32(start),
     end: i32(end),
@@ -261,10 +267,12 @@ inline fn first_gap(lit: u64) -> (Int, u64) {
 }
 
 fn Scanner.long_run_at(self, start: Size) -> Run {
-  proved require @has_lower_rows(), @middle.starts_run(start)
+  proved require @has_lower_rows(), @has_values_of(@middle_row()), @middle.starts_run(start)
   claim result.start == start and result.is_in(@seen, @middle_row())
 
   end = @middle.run_end(start)
+  peak = peaks.of_run(@values, @bright_middle, start, end)
+  proof highest_is_peak(peak, @values, @bright_middle, @seen, @middle_row(), start, end)
   proof bad_bits_count_bridges(@bad_middle, @seen, @middle_row(), start, end)
 
   Run {
@@ -273,6 +281,6 @@ fn Scanner.long_run_at(self, start: Size) -> Run {
     has_bright: @bright_middle.has_any(start, end),
     continues: @below.has_any(start - 1, end + 1),
     bridged_count: if @max_bridge > 0 { i32(@bad_middle.count_set(start, end)) } else { 0 },
-    peak: peaks.of_run(@values, @bright_middle, start, end),
+    peak,
   }
 }

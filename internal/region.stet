@@ -73,6 +73,16 @@ pub spec fn Region.has_bright(self, picture: Picture) -> Bool {
   any p: Place { @has(p) and picture.is_bright(p.x, p.y) }
 }
 
+// Whether it's the highest value of its bright pixels, or 0 if it has none. A pixel that was given
+// up may have had any value.
+pub spec fn Region.has_peak(self, picture: Picture, peak: u16) -> Bool {
+  opaque
+
+  (every p: Place {
+    if @has(p) and picture.at(p.x, p.y) is :bright(value) { value <= peak }
+  }) and (peak == 0 or @has_mark(picture, :bright(peak)) or @has_mark(picture, :given_up))
+}
+
 pub spec fn Region.bridged_count(self, picture: Picture) -> Int {
   opaque
 

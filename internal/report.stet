@@ -13,7 +13,7 @@ import ./shapes { Finding, outlines, tell_all, tells_of }
 pub spec data Report { findings: List<Finding> = [], pixels: List<Region> = [] }
   where findings.size == pixels.size
 
-// Each shape is one that a flood fill finds, has a bright pixel, and has the right counts and
+// Each shape is one that a flood fill finds, has a bright pixel, and has the right counts, peak and
 // bounds.
 pub spec fn Report.invents_nothing(self, sent: Picture) -> Bool {
   every i, pixels in @pixels {

@@ -107,10 +107,11 @@ pub spec fn tells_of(finding: Finding, pixels: Region, seen: Picture) -> Bool {
   }
 }
 
-// Whether it has the counts and the bounds of these pixels.
+// Whether it has the counts, the peak and the bounds of these pixels.
 pub spec fn outlines(shape: Shape, pixels: Region, picture: Picture) -> Bool {
   shape.pixel_count == pixels.size()
     and shape.bridged_count == pixels.bridged_count(picture)
+    and pixels.has_peak(picture, shape.peak)
     and pixels.has_left(shape.bounds.left)
     and pixels.has_top(shape.bounds.top)
     and pixels.has_right(shape.bounds.right)
@@ -138,6 +139,7 @@ pub type Batch {
 pub spec data Outline {
   pixel_count: Int,
   bridged_count: Int,
+  peak: u16,
   left: Int,
   top: Int,
   right: Int,
@@ -150,6 +152,7 @@ pub spec fn Batch.outline(self, lane: Int) -> Outline {
   Outline {
     pixel_count: @pixel_counts[lane],
     bridged_count: @bridged_counts[lane],
+    peak: @peaks[lane],
     left: @reach[by_x][lane],
     top: @reach[by_y][lane],
     right: -@reach[by_x + negated][lane],
@@ -174,6 +177,7 @@ pub spec fn Outline.is_told_by(self, finding: Finding, bottom: Int) -> Bool {
       not @has_overflow
         and shape.pixel_count == @pixel_count
         and shape.bridged_count == @bridged_count
+        and shape.peak == @peak
         and left == @left
         and top == @top
         and right == @right
@@ -194,6 +198,7 @@ pub inline fn Batch.add(edit self, blob: Blob, sums: Moments, has_overflow: Bool
   require @size < lanes
   claim @size == old @size + 1
   claim every lane in 0..old @size { @outline(lane) == (old self).outline(lane) }
+  claim @outline(old @size).peak == blob.peak
   claim if blob.pixels.size() > 0 {
     @outline(old @size).is_of(blob.pixels, blob.bridged_count, has_overflow)
   }

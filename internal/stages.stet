@@ -175,6 +175,7 @@ simd fn Stages.join_runs(edit self, row: [u16], y: RowNumber, edit found: [Findi
 
 inline fn add_runs(scanner: Scanner, edit joiner: Joiner, row: [u16]) {
   proved require scanner.is_chosen(), joiner.is_ready(), joiner.capacity() == scanner.max_runs + 1
+  proved require scanner.has_values_of(scanner.middle_row())
   claim joiner.is_taking_runs()
   claim runs.are_listed(
     joiner.added,
@@ -297,6 +298,7 @@ spec fn are_told_or_waiting(
     and (every i in 0..count { tells_of(found[i], ended[i], seen) })
     and every i in count..count + batch.size {
       batch.outline(i - count)
-        .is_of(ended[i], ended[i].bridged_count(seen), ended[i].has_mark(seen, :given_up))
+          .is_of(ended[i], ended[i].bridged_count(seen), ended[i].has_mark(seen, :given_up))
+        and ended[i].has_peak(seen, batch.outline(i - count).peak)
     }
 }

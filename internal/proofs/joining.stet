@@ -17,6 +17,7 @@ pub spec fn Joiner.is_taking_runs(self) -> Bool {
       run = @added[slot - @current]
       @states[slot] == growth.state_with(run.has_bright, false, run.continues)
         and @bridged_counts[slot] == run.bridged_count
+        and @peaks[slot] == run.peak
     }
 }
 
@@ -26,6 +27,7 @@ spec fn Joiner.is_joining(self) -> Bool {
     growth.is_part(@run_in(slot), @seen, @y)
       and @states[slot] == state_of(@run_in(slot), @seen, @y)
       and @bridged_counts[slot] == @run_in(slot).bridged_count(@seen)
+      and @run_in(slot).has_peak(@seen, @peaks[slot])
   }
 }
 
@@ -65,6 +67,7 @@ spec fn Joiner.has_layout(self) -> Bool {
     and @holds(@current, @added)
     and @states[0] == 0
     and @pixels_of(0).size() == 0
+    and @blobs[0].peak == 0
 }
 
 spec fn Joiner.holds(self, first: Int, row: [Run]) -> Bool {
@@ -84,8 +87,8 @@ spec fn Joiner.has_all_runs(self) -> Bool {
     and @is_closed_at(@next)
 }
 
-// Each run's pixels are in its root's blob and in no other root's, and the states and the counts of
-// bridged pixels are up to date.
+// Each run's pixels are in its root's blob and in no other root's, and the states, the peaks and
+// the counts of bridged pixels are up to date.
 spec fn Joiner.has_shapes(self) -> Bool {
   @has_layout()
     and (every slot: Int {
@@ -94,6 +97,7 @@ spec fn Joiner.has_shapes(self) -> Bool {
     and (every slot in 0..@blobs.size {
       if @trees.is_root(slot) {
         @blobs[slot].bridged_count == @pixels_of(slot).bridged_count(@seen)
+          and @pixels_of(slot).has_peak(@seen, @blobs[slot].peak)
       }
     })
     and (every a: Int {
@@ -267,6 +271,12 @@ proof fn shapes_stay(joiner: Joiner, later: Picture) {
     region.same_bridges_same_count(joiner.pixels_of(slot), later, joiner.seen)
   }
 
+  claim every slot, shape in joiner.blobs {
+    if joiner.trees.is_root(slot) { shape.pixels.has_peak(later, shape.peak) }
+  } by {
+    region.same_marks_same_peak(shape.pixels, joiner.seen, later, shape.peak)
+  }
+
   prove every p: Place {
     if p.y == y - 1 {
       is_listed(later, p.x, p.y) == is_listed(joiner.seen, p.x, p.y)
@@ -309,6 +319,7 @@ proof fn run_extends(joiner: Joiner, slot: Int, source: Int) {
   claim growth.is_part(both, seen, y) and growth.stops_at(both, y, joiner.ends[slot])
   claim state_of(both, seen, y) == joiner.states[slot] | (joiner.states[source] & lasting)
   claim both.bridged_count(seen) == from.bridged_count(seen) + joiner.bridged_counts[slot]
+  claim both.has_peak(seen, max(joiner.blobs[source].peak, joiner.peaks[slot]))
   claim both.has_all(run) and every part: Region {
     if from.has_all(part) { both.has_all(part) }
   }
@@ -330,6 +341,7 @@ proof fn run_extends(joiner: Joiner, slot: Int, source: Int) {
 
   growth.later_run_is_apart(from, y, joiner.so_far(), joiner.starts[slot], joiner.ends[slot])
   growth.states_combine(from, run, seen, y)
+  region.joined_has_peak(from, run, seen, joiner.blobs[source].peak, joiner.peaks[slot])
 }
 
 // A listed pixel is in the blob of its run's root, and in no other root's.
@@ -392,6 +404,7 @@ proof fn tip_extends(joiner: Joiner, x: Int, slot: Int) {
   claim slot < joiner.next and y >= 1 and from.is_apart(tip) and from.touches(tip)
   claim growth.is_grown(both, seen, y, x + 1) and state_of(both, seen, y) == state_of(from, seen, y)
   claim both.bridged_count(seen) == from.bridged_count(seen)
+  claim both.has_peak(seen, joiner.blobs[root].peak)
   claim every part: Region {
     if from.has_all(part) { both.has_all(part) }
   }
@@ -422,6 +435,9 @@ proof fn tip_extends(joiner: Joiner, x: Int, slot: Int) {
   growth.next_tip(from, seen, joiner.tips_from, x, touched)
   growth.states_combine(from, tip, seen, y)
   region.joined_sets(from, tip)
+
+  // A tip is never bright, so its value isn't needed.
+  region.joined_has_peak(from, tip, seen, joiner.blobs[root].peak, 0)
 }
 
 proof fn shapes_are_whole(joiner: Joiner) {
@@ -449,6 +465,7 @@ proof fn ended_shape_is(joiner: Joiner, i: Int) {
   claim joiner.ended_shapes()[i] == pixels and growth.ends_in(pixels, joiner.seen, joiner.y)
   claim (joiner.states[root] & is_overflow != 0) == pixels.has_mark(joiner.seen, :given_up)
   claim joiner.blobs[root].bridged_count == pixels.bridged_count(joiner.seen)
+  claim pixels.has_peak(joiner.seen, joiner.blobs[root].peak)
 
   unfold joiner.is_joined()
   unfold joiner.has_ended(root)

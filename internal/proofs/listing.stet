@@ -113,6 +113,32 @@ proof fn bad_bits_count_bridges(bad: BitRow, seen: Picture, y: Int, start: Int, 
   }
 }
 
+proof fn highest_is_peak(
+  peak: u16,
+  values: [u16],
+  bright: BitRow,
+  seen: Picture,
+  y: Int,
+  start: Int,
+  end: Int,
+) {
+  spec run = Region.of_run(y, start, end)
+
+  require peaks.is_highest(peak, values, bright, start, end)
+  require has_bright(bright, seen, y), seen.has_values(y, values)
+  require every x in start..end { seen.is_lit(x, y) }
+
+  claim run.has_peak(seen, peak)
+
+  prove every x in start..end {
+    if bright.has(x) {
+      run.has_mark(seen, :bright(values[x])) or run.has_mark(seen, :given_up)
+    }
+  } by {
+    prove run.has(Place { x, y })
+  }
+}
+
 pub spec fn Scanner.chosen_starts(self) -> [Int] { @starts.set_columns() }
 
 pub spec fn Scanner.is_walking_runs(self, walk: Walk) -> Bool { walk.is_over(@starts) }
@@ -131,7 +157,7 @@ pub spec fn are_listed(runs: [Run], seen: Picture, y: Int, overflows: Bool) -> B
   are_in_order(runs)
     and cover_row(runs, seen, y)
     and (runs.size > 0 or not overflows)
-    and (every run in runs { run.counts_bridges_in(seen, y) })
+    and (every run in runs { run.counts_bridges_in(seen, y) and run.has_peak_in(seen, y) })
     and every i, run in runs {
       pixels = Region.of_run(y, run.start, run.end)
       state = growth.state_with(run.has_bright, overflows and i == runs.size - 1, run.continues)

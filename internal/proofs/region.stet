@@ -41,6 +41,23 @@ pub proof fn run_counts_its_last(picture: Picture, y: Int, start: Int, end: Int)
     == Region.of_run(y, start, end - 1).places + [Place { x: end - 1, y }]
 }
 
+pub proof fn joined_has_peak(a: Region, b: Region, picture: Picture, of_a: u16, of_b: u16) {
+  require a.has_peak(picture, of_a), b.has_peak(picture, of_b)
+  claim a.joined(b).has_peak(picture, max(of_a, of_b))
+
+  joined_has_mark(a, b, picture, :given_up)
+  joined_has_mark(a, b, picture, :bright(max(of_a, of_b)))
+}
+
+pub proof fn same_marks_same_peak(region: Region, a: Picture, b: Picture, peak: u16) {
+  require region.has_peak(a, peak)
+  require every p: Place {
+    if region.has(p) { a.at(p.x, p.y) == b.at(p.x, p.y) }
+  }
+
+  claim region.has_peak(b, peak)
+}
+
 pub proof fn joined_has_least(a: Region, b: Region, direction: Int, of_a: Int, of_b: Int) {
   require a.has_least(direction, of_a) or a.size() == 0 and of_a >= of_b
   require b.has_least(direction, of_b)

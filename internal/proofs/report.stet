@@ -60,6 +60,9 @@ proof fn finding_stays(finding: Finding, pixels: Region, earlier: Picture, later
   claim tells_of(finding, pixels, later)
 
   region.same_bridges_same_count(pixels, earlier, later)
+  if finding is :shape(shape) {
+    region.same_marks_same_peak(pixels, earlier, later, shape.peak)
+  }
 }
 
 proof fn lower_shape_is_apart(upper: Region, lower: Region, seen: Picture, y: Int) {
@@ -133,7 +136,10 @@ proof fn finding_is_true(
   claim is_true(finding, pixels, sent, max_runs)
   claim if finding is :incomplete(rows) { pixels.is_in_rows(rows.first, rows.last) }
 
-  if finding is :shape(_) { region.same_bridges_same_count(pixels, seen, sent) }
+  if finding is :shape(shape) {
+    region.same_bridges_same_count(pixels, seen, sent)
+    region.same_marks_same_peak(pixels, seen, sent, shape.peak)
+  }
 }
 
 proof fn shape_is_told_of(all: Report, shape: Region, seen: Picture, sent: Picture, max_runs: Int) {
