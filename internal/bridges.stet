@@ -53,8 +53,6 @@ pub inline fn bridge_gaps(
     }
 
     for k, starts in blocks {
-      invariant lit.size() == bad.size() and bright.size() == bad.size()
-
       // A bridge is lit whole from the block that it starts in, however far it reaches.
       invariant is_bridged_up_to(lit, bright, row, group * group_size + k * block_size)
 

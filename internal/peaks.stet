@@ -48,7 +48,6 @@ inline fn copy_blocks(edit values: [u16], row: [u16], first: Size, chosen: u64) 
   var waiting = chosen
   spec var from = 0
   while waiting != 0 {
-    invariant 0 <= from <= 64
     invariant every k in 0..64 { has_bit(waiting, k) == (k >= from and has_bit(chosen, k)) }
     invariant every x, value in row {
       is_done = first <= x < first + from * block_size and has_bit(chosen, (x - first) / block_size)

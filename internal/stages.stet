@@ -140,6 +140,8 @@ inline fn Stages.join(edit self, row: [u16], y: RowNumber, edit found: [Finding]
   claim result <= found.size and tell_all(found[..result], @ended, @scanner.seen, y)
 
   if @scanner.middle_holds is not :nothing { return @join_runs(row, y, edit found) }
+
+  // A dark row has no runs to choose, so the scanner is already at rest.
   proof runs.dark_row_has_no_runs(@scanner)
   proof growth.nothing_ends_in_a_dark_row(@scanner.seen, y)
   @scanner.keep_values(row)

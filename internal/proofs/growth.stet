@@ -24,7 +24,6 @@ pub proof fn states_combine(a: Region, b: Region, seen: Picture, y: Int) {
   claim state_of(a.joined(b), seen, y) == state_of(a, seen, y) | state_of(b, seen, y)
 
   region.joined_has_mark(a, b, seen, :given_up)
-  prove a.joined(b).has_bright(seen) == (a.has_bright(seen) or b.has_bright(seen))
   prove goes_below(a.joined(b), seen, y) == (goes_below(a, seen, y) or goes_below(b, seen, y))
 }
 

@@ -383,7 +383,6 @@ proof fn link_is_in_one_shape(joiner: Joiner, root: Int, p: Place, q: Place) {
   lower = joiner.current + runs.run_with(joiner.added, q.x)
   pixel_has_one_root(joiner, upper, p)
   pixel_has_one_root(joiner, lower, q)
-  prove joiner.runs_touch(upper, lower)
 }
 
 // The slot is the first whose end reaches the tip.

@@ -129,14 +129,6 @@ proof fn highest_is_peak(
   require every x in start..end { seen.is_lit(x, y) }
 
   claim run.has_peak(seen, peak)
-
-  prove every x in start..end {
-    if bright.has(x) {
-      run.has_mark(seen, :bright(values[x])) or run.has_mark(seen, :given_up)
-    }
-  } by {
-    prove run.has(Place { x, y })
-  }
 }
 
 pub spec fn Scanner.chosen_starts(self) -> [Int] { @starts.set_columns() }

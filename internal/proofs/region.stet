@@ -44,9 +44,6 @@ pub proof fn run_counts_its_last(picture: Picture, y: Int, start: Int, end: Int)
 pub proof fn joined_has_peak(a: Region, b: Region, picture: Picture, of_a: u16, of_b: u16) {
   require a.has_peak(picture, of_a), b.has_peak(picture, of_b)
   claim a.joined(b).has_peak(picture, max(of_a, of_b))
-
-  joined_has_mark(a, b, picture, :given_up)
-  joined_has_mark(a, b, picture, :bright(max(of_a, of_b)))
 }
 
 pub proof fn same_marks_same_peak(region: Region, a: Picture, b: Picture, peak: u16) {

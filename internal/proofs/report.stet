@@ -60,9 +60,6 @@ proof fn finding_stays(finding: Finding, pixels: Region, earlier: Picture, later
   claim tells_of(finding, pixels, later)
 
   region.same_bridges_same_count(pixels, earlier, later)
-  if finding is :shape(shape) {
-    region.same_marks_same_peak(pixels, earlier, later, shape.peak)
-  }
 }
 
 proof fn lower_shape_is_apart(upper: Region, lower: Region, seen: Picture, y: Int) {
