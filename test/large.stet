@@ -167,6 +167,24 @@ fn wide_bridges() {
   check_bridged_row(1_000_001, List.filled_by(999_999, i => i + 1), 999_999)
 }
 
+// Every other pixel is a speck with a value of its own, or a hot one that's bridged to join them.
+fn many_peaks() {
+  width = 1_000_001
+  settings = Settings { width, faint: 3, bright: 8, max_runs: width }
+  var row = List.filled_by(width, x => u16(if x % 2 == 0 { 8 + x % 65_521 } else { 0 }))
+  var finder = Finder.new(settings)
+  _ = finder.add_row(row)
+  right_count = finder.finish()
+    .count(finding => finding is :shape(speck) and speck.peak == row[speck.bounds.left])
+  check(right_count == 500_001, "the specks' peaks")
+
+  bad_columns = List.filled_by(width / 2, i => 2 * i + 1)
+  for x in bad_columns { row[x] = 0xffff }
+  finder = Finder.new(Settings { ..settings, max_runs: 1, bad_columns, max_bridge: 1 })
+  _ = finder.add_row(row)
+  check(finder.finish() is [:shape(shape)] and shape.peak == 65_528, "the bridged row's peak")
+}
+
 fn main() {
   streak_among_stars()
   comb()
@@ -176,4 +194,5 @@ fn main() {
   long_diagonal()
   far_crossing()
   wide_bridges()
+  many_peaks()
 }
