@@ -9,7 +9,7 @@ import local/streaks { Finder, Finding, Pixel, Settings }
 fn show(finding: Finding) {
   match finding {
     :shape(shape) => match shape.kind {
-      :star => Console.print("star at {shape.center.x}, {shape.center.y}")
+      :star => Console.print("star at {shape.center.x}, {shape.center.y}, peak {shape.peak}")
       :streak(a, b) => Console.print("streak from {a.x}, {a.y} to {b.x}, {b.y}, {shape.length} long")
       :tangle => Console.print("tangle around {shape.center.x}, {shape.center.y}, with no one track")
       :speck => {}
@@ -37,7 +37,7 @@ fn main() {
 }
 ```
 ```text
-star at 0.5, 0.5
+star at 0.5, 0.5, peak 9
 streak from 1, 3 to 7, 3, 6 long
 ```
 demo/ is a fuller program, with a simulated camera: `stet build demo/main.stet -o tmp/demo && tmp/demo`.
@@ -53,12 +53,14 @@ demo/ is a fuller program, with a simulated camera: `stet build demo/main.stet -
 |-|-|
 | `width` | Pixels in a row. A picture can have up to 2^30 columns and 2^30 rows. |
 | `faint`, `bright` | Shapes are made of pixels that are at least `faint`, and kept only if one is at least `bright`. |
-| `max_runs` | The most runs in one row after bridging, faint noise included. The workspace takes about 410 bytes for each, plus 88 for every 64 columns, and 2 for each bad pixel (10 if they're very sparse). So 256 runs at a width of 4,096 take 113 KB, and 5,000 bad pixels take 10 more. `Finder.new` first sorts the bad pixels, which briefly takes about 16 bytes each. With half the width, rounded up, it never fills. |
+| `max_runs` | The most runs in one row after bridging, faint noise included. The workspace takes about 440 bytes for each, plus 216 for every 64 columns, and 2 for each bad pixel (10 if they're very sparse). So 256 runs at a width of 4,096 take 128 KB, and 5,000 bad pixels take 10 more. `Finder.new` first sorts the bad pixels, which briefly takes about 16 bytes each. With half the width, rounded up, it never fills. |
 | `bad_pixels`, `bad_columns` | Unless they're bridged, these count as dark, so a bad column cuts a streak that crosses it. Each part is judged alone, and one with no bright pixel is dropped. A sliver that's cut off a star can be judged a streak. |
 | `max_bridge` | The widest gap of bad pixels to reach across (0). It can't be below 0, has no upper limit, and doesn't affect the workspace's size. |
 | `criteria` | A streak is at least `min_streak_length` long (5), and `min_streak_elongation` times as long as it's thick (3), and its spread is at most `max_streak_spread` times its thickness (1). A shape that fails only the last of those is a tangle. Any other shape is a star if it has `min_star_pixels` (4), and otherwise a speck. |
 
-A shape has a `kind`, a `pixel_count`, a `bridged_count`, `bounds`, a `center` and a `length`, and a streak has its two ends. The pixel in column x and row y is centered on (x, y), counting from 0. The center is the mean of the pixels' positions, and isn't weighted by brightness, so a small star's can be off by about half a pixel.
+A shape has a `kind`, a `pixel_count`, a `bridged_count`, a `peak`, `bounds`, a `center` and a `length`, and a streak has its two ends. The pixel in column x and row y is centered on (x, y), counting from 0. The center is the mean of the pixels' positions, and isn't weighted by brightness, so a small star's can be off by about half a pixel.
+
+**A shape's `peak`** is the highest value that the camera sent for any of its good pixels. It's a `u16`, just as it was sent, with no background taken off, and is always at least `bright`. Bridged pixels are left out, so a known hot pixel can't make a star look saturated. Every kind of shape has a peak, and it plays no part in judging the kind.
 
 **Set `max_bridge`** so that a bad column needn't cut a streak or a star. A *gap* is a whole stretch of bad pixels side by side in one row, from bad columns and bad pixels alike. It's *bridged* if it's at most `max_bridge` wide, and the good pixels just left and right of it are both at least `faint`. Its pixels then count as faint ones, never as bright, whatever the camera sent. A shape's `bridged_count` says how many of its pixels were guessed in that way.
 
@@ -78,7 +80,7 @@ One simple rule can't catch everything. With the defaults:
 **If a row has more than `max_runs` runs,** the rest of that row is given up, with every shape that touches that part. You get `:incomplete(rows)`, which covers all the rows of those shapes, once the last of them has ended. Every shape that you do get is still whole and exact.
 
 ## Speed
-These are milliseconds for a picture of 4,096 by 4,096 pixels, on one core of a shared AMD EPYC with AVX-512, before bridging was added. Its cost is below. Just reading one from memory takes 1 to 1.5 ms there. With only AVX2, add 0.5 to 1 ms.
+These are milliseconds for a picture of 4,096 by 4,096 pixels, on one core of a shared AMD EPYC with AVX-512, before bridging and peaks were added. Their costs are below. Just reading one from memory takes 1 to 1.5 ms there. With only AVX2, add 0.5 to 1 ms.
 
 bench/stream.stet streams noisy skies with 20 streaks, 300 specks, 5,000 bad pixels and 8 bad columns.
 
@@ -92,6 +94,8 @@ bench/main.stet has harder cases. With `faint` at 1 standard deviation a sky tak
 
 **Bridging** was timed in turns with the version before it, on a shared Intel Xeon with AVX-512, where the table's skies take 3.2 to 5.3 ms. With a `max_bridge` of 0 they take up to 3% longer than they did. Setting it to 1 adds about 2% more, and at most 4%, or 0.2 ms. The sky at 1 standard deviation takes 6% longer with 0 and 9% with 1, and the checkerboard 12% and 24%. To time it yourself, give bench/stream.stet a `max_bridge` as its argument.
 
+**Peaks** were timed in turns with the version before them, on a shared Intel Xeon with AVX-512, where the table's skies took 2.7 to 4.6 ms. Those of 2,000 and 8,000 stars take 4 to 7% longer, and the more crowded ones 5 to 11%, which is 0.1 to 0.5 ms. With only AVX2 it's 6 to 12%. The sky at 1 standard deviation takes about 9% longer, and the checkerboard 15%. The finder copies just the stretches of 64 columns that have a bright pixel, so long, bright runs cost the most: a picture that's all lit takes 4.3 ms instead of 1.9, and more if it's all bright. Peaks add 2 bytes to the workspace for each column and 28 for each run, which is 15 of the 128 KB above.
+
 Rows are read fastest if they lie end to end in memory, since the finder asks the processor to fetch what follows each one.
 
 ## What's proved and what's tested
@@ -100,12 +104,13 @@ Rows are read fastest if they lie end to end in memory, since the finder asks th
 - Every shape that you get has a bright pixel. Every shape that has one is either given to you, or has all its rows within one incomplete range.
 - A bad pixel is lit just if the rule above bridges its gap, which with a `max_bridge` of 0 is never. It's never bright, and what the camera sends for it has no effect on the picture that's flooded.
 - A shape's `bridged_count` is exactly the number of bad pixels in it.
+- A shape's `peak` is the value that was sent for one of its own good pixels, and none of its good pixels was sent a higher one. It's at least `bright`.
 - If the workspace has room, every shape that you get without bridging lies whole within one that you get with it. One whose `bridged_count` is 0 has just the pixels of one that you get without it.
 - An incomplete range always has a row with more than `max_runs` runs after bridging. With half the width, rounded up, no row does.
 - A row is refused exactly when it has the wrong width or the picture has 2^30 rows already, and a refused row changes nothing.
 - Neither call loops forever, and in native code neither allocates memory. No index, sum or conversion in them can fail, apart from the one check below.
 
-Those cover the tuned code: the vector comparisons, the runs, the dropped noise, the held-back tips, the bridges, the count of runs and the packed bad pixels.
+Those cover the tuned code: the vector comparisons, the runs, the dropped noise, the held-back tips, the bridges, the kept values, the count of runs and the packed bad pixels.
 
 It's also proved that `Finder.new` refuses a `max_bridge` below 0, and a `max_streak_spread` that's NaN or below 0. And the step that applies the limit on spread (`Shape.judge_spread`) is only given streaks, can change nothing but their kind to a tangle, and never does with infinity. That no other step depends on the limit is only tested.
 
@@ -115,6 +120,7 @@ It's also proved that `Finder.new` refuses a `max_bridge` below 0, and a `max_st
 - Centers are the mean of a plain flood fill's pixels. The sums match calculus on the largest boxes that floats are used for, and a script checks known answers on pictures of up to 16,384 by 16,384.
 - Every call returns exactly what a plain version that holds the whole picture does, in every float and in the same order. The tests use generated noise, simulated skies, rows of up to 300,000 pixels and row numbers of up to 2^30. That version has the same formulas for the ends and the kind, but measures the spread from each pixel's own distance to the line.
 - The values of bad pixels change no float, kind or order either, and a shape whose `bridged_count` is 0 has the same floats and kind as without bridging. The workspace is the same size for any `max_bridge`. Those are tested on generated noise and sensors.
+- How far a pixel is above `bright` changes nothing but peaks: no float, kind or order. That's tested on generated noise and sensors.
 - Disks are judged as stars, and painted streaks of 20 to 80 pixels and up to 6 thick, at any angle, as streaks, with their ends within 1.5 pixels.
 - A shape whose true length just meets the criteria is a streak, and one that just misses them isn't, wherever it is. That's tested on level, upright and diagonal shapes.
 - A shape whose spread is exactly at the limit is a streak, and one that's 0.00002 pixel over it is a tangle. That's tested on painted clutter, and on level, upright and diagonal shapes down to the last rows. Spreads are right to a millionth of a pixel on slanted bands of up to a billion pixels long.
