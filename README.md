@@ -71,9 +71,10 @@ Set it to the width of your widest band of neighboring bad columns, which is 1 i
 **A tangle** is long and thin but isn't one line, so it has no ends. Things that touch are one shape, and the finder doesn't try to separate them, so a tangle may well hold debris. A shape's *spread* is the root mean square distance of its pixels' centers from its best-fitting line. Its *thickness* is its pixel count divided by one more than its length. A thick bar's spread is about 0.3 of its thickness. `max_streak_spread` can be from 0 to infinity, which gives no tangles.
 
 One simple rule can't catch everything. With the defaults:
-- Streaks that cross at a very shallow angle can pass as one streak. Two of 200 by 3 pixels that cross in their middles are a streak at 10 degrees, and a tangle at 15. Shorter or thicker ones need a wider angle, and those under about 14 times as long as they're thick can pass at any.
-- So can a short streak that crosses a much longer one, such as 40 pixels across 1,000. The ends that you get are then near the long one's.
-- A streak that runs over small stars stays a streak, but a short streak on a large star can be judged a star or a tangle. One of 100 by 3 pixels through a star 65 across is a star.
+- Streaks that cross at a very shallow angle can pass as one streak. Two of 200 by 3 pixels that cross in their middles are a streak at 10 degrees, and a tangle at 15. Shorter or thicker ones need a wider angle, and those under about 14 times as long as they're thick can pass at any. Very short ones, such as two of 20 by 3, can even be judged a star.
+- A short streak that crosses a much longer one, such as 40 pixels across 1,000, can pass as part of it. The ends that you get are then near the long one's.
+- A streak that runs over stars can be a tangle if they're much wider than it's thick, even if it's long. One of 200 by 1 pixels through a star 11 across is, and so is one of 70 by 1 that grazes three stars 6 across on alternate sides.
+- A short streak on a large star can be judged a star or a tangle. One of 100 by 3 pixels through a star 65 across is a star.
 
 **Raise `min_streak_length`** if your skies are crowded and false alarms cost you more than missing slow debris. The default favors finding short streaks, so it also takes some stars that touch each other, or noise, for streaks: about 7 in a simulated sky of 2,000 stars, and 200 in one of 20,000. A limit of 20 leaves almost none, but debris that moves less than that is then a star.
 
@@ -99,32 +100,34 @@ bench/main.stet has harder cases. With `faint` at 1 standard deviation a sky tak
 Rows are read fastest if they lie end to end in memory, since the finder asks the processor to fetch what follows each one.
 
 ## What's proved and what's tested
+Which shapes you get is proved, with their counts, bounds and peaks. Their kinds, centers, lengths and ends are only tested, as is the order of a call's findings. So it isn't proved that a streak is called a streak.
+
 **Proved,** of `add_row` and `finish`, for any settings that `Finder.new` accepts and any picture, however many the finder has finished before. The claims are in proved.stet.
 - Every shape that you get is one that a flood fill finds in the whole picture with its bridged pixels lit, and has the same pixel count and bounds. You get it once, from the call after its last row.
 - Every shape that you get has a bright pixel. Every shape that has one is either given to you, or has all its rows within one incomplete range.
-- A bad pixel is lit just if the rule above bridges its gap, which with a `max_bridge` of 0 is never. It's never bright, and what the camera sends for it has no effect on the picture that's flooded.
-- A shape's `bridged_count` is exactly the number of bad pixels in it.
-- A shape's `peak` is the value that was sent for one of its own good pixels, and none of its good pixels was sent a higher one. It's at least `bright`.
-- If the workspace has room, every shape that you get without bridging lies whole within one that you get with it. One whose `bridged_count` is 0 has just the pixels of one that you get without it.
-- An incomplete range always has a row with more than `max_runs` runs after bridging. With half the width, rounded up, no row does.
+- A bad pixel is lit if its gap is bridged (see "Set `max_bridge`"), and dark otherwise. It's never bright. What the camera sends for it doesn't change which shapes you get, or their counts, bounds or peaks.
+- A shape's `bridged_count` is exactly the number of bad pixels in it. With a `max_bridge` of 0, no shape has any.
+- A shape's `peak` is the highest value that was sent for any of its good pixels, and is at least `bright`.
+- If the workspace has room, every shape that you get without bridging lies whole within one that you get with it. A shape whose `bridged_count` is 0 has the same pixels either way.
+- Rows are only reported as incomplete if one of them has more than `max_runs` runs after bridging. That never happens if `max_runs` is at least half the width, rounded up.
 - A row is refused exactly when it has the wrong width or the picture has 2^30 rows already, and a refused row changes nothing.
-- Neither call loops forever, and in native code neither allocates memory. No index, sum or conversion in them can fail, apart from the one check below.
+- Neither call loops forever, and neither can panic, apart from the one check at the end of this page.
+- In native code, neither call allocates memory. The system may still wait to supply the workspace's pages until they're first used, as Linux does.
 
-Those cover the tuned code: the vector comparisons, the runs, the dropped noise, the held-back tips, the bridges, the kept values, the count of runs and the packed bad pixels.
-
-It's also proved that `Finder.new` refuses a `max_bridge` below 0, and a `max_streak_spread` that's NaN or below 0. And the step that applies the limit on spread (`Shape.judge_spread`) is only given streaks, can change nothing but their kind to a tangle, and never does with infinity. That no other step depends on the limit is only tested.
-
-**The proofs stop at floats.** A shape's `center`, `length`, spread, ends and `kind` come from sums that are kept in floats, and lower down in a large picture in 128-bit integers. It's proved that above the row that a finder picks for that change, the true sums and each step of their formulas are within 2^53, where floats are exact. But that proof is of a copy of the formulas in integers (internal/exactness.stet). It's only tested that the code gets those sums, and changes to integers at that row.
+Three smaller things are proved too:
+- `Finder.new` refuses a `max_bridge` below 0, and a `max_streak_spread` that's NaN or below 0.
+- The step that applies `max_streak_spread` can only turn a streak into a tangle, and never does if that's infinity. That nothing else depends on the limit is only tested.
+- A shape is measured from sums over its pixels, which are kept in floats until a large picture needs 128-bit integers. Until then, the sums are small enough for floats to hold exactly. That's proved of a copy of their formulas (internal/exactness.stet). It's only tested that the code gets the same sums, and changes to integers in time.
 
 **Only tested:**
 - Centers are the mean of a plain flood fill's pixels. The sums match calculus on the largest boxes that floats are used for, and a script checks known answers on pictures of up to 16,384 by 16,384.
 - Every call returns exactly what a plain version that holds the whole picture does, in every float and in the same order. The tests use generated noise, simulated skies, rows of up to 300,000 pixels and row numbers of up to 2^30. That version has the same formulas for the ends and the kind, but measures the spread from each pixel's own distance to the line.
 - The values of bad pixels change no float, kind or order either, and a shape whose `bridged_count` is 0 has the same floats and kind as without bridging. The workspace is the same size for any `max_bridge`. Those are tested on generated noise and sensors.
 - How far a pixel is above `bright` changes nothing but peaks: no float, kind or order. That's tested on generated noise and sensors.
-- Disks are judged as stars, and painted streaks of 20 to 80 pixels and up to 6 thick, at any angle, as streaks, with their ends within 1.5 pixels.
+- Disks are judged as stars, and painted streaks of 20 to 80 pixels and 1.5 to 6 thick, at any angle, as streaks, with their ends within 1.5 pixels.
 - A shape whose true length just meets the criteria is a streak, and one that just misses them isn't, wherever it is. That's tested on level, upright and diagonal shapes.
 - A shape whose spread is exactly at the limit is a streak, and one that's 0.00002 pixel over it is a tangle. That's tested on painted clutter, and on level, upright and diagonal shapes down to the last rows. Spreads are right to a millionth of a pixel on slanted bands of up to a billion pixels long.
-- At any angle, a painted streak of 60 to 80 pixels that runs over up to three stars 6 across stays a streak, with its ends within 3 pixels. Two of 80 to 90 pixels and up to 2.5 thick, whose middle thirds cross at 30 degrees or more, are a tangle.
+- At any angle, a painted streak of 60 to 80 pixels and 1.5 to 4 thick that runs over up to three stars 3 to 6 across nearly always stays a streak, with its ends within 3 pixels. The thinnest can be a tangle. Two of 80 to 90 pixels and 1.5 to 2.5 thick, whose middle thirds cross at 30 degrees or more, are a tangle.
 - Ends are as near to the best-fitting line and the outermost pixels as NOTES.md says, on thick streaks, crossed ones and noise. That test shares no formula with the code.
 
 **Checked at run time:** that each float sum fits in an Int when the sums change to integers. That's the package's one call of `panic`, and only a bug could reach it.
