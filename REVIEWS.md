@@ -22,3 +22,41 @@ These all follow the rules as written, but could hurt a user. `faint` is 3, `bri
 7. **Should `Finder.new` touch all of its memory?** Nothing is allocated later, but Linux only supplies a page when it's first used. At a width of a million, the process held 1.5 MB after `Finder.new` and 5.6 MB after bright rows, and then grew no more. That matters to rule 5 only on a system that overcommits.
 
 The gap about mirror images is small. Of 40,000 small shapes, 182 changed length when mirrored or transposed, and one of those changed kind. All were exact ties.
+
+## 2027-01-08, of ced620b
+**One bug was found: a program that uses the package can't be released.** No wrong finding was seen.
+
+### Bug: `stet release` fails in a program that adds the package
+**Input.** Run `stet new user tool`. In that project, delete src/main.tests, src/rules.stet and test/, and make src/main.stet the example in README.md. Run `stet add PATH/TO/THIS/FOLDER local/streaks`, which passes, and then `stet release --fresh`.
+
+**The right answer** is a release in out/main. SPEC.md asks for "a package that other programs import", this is how README.md says to add it, and a release is the only build that's meant to be shipped. The same steps work with b3f2e42, the last commit before the ticket for peaks. They already fail with eaecbca.
+
+**What happened.** It exits with 1 after about 25 seconds. Among its lines are these:
+```text
+deps/local.streaks/internal/proofs/listing.stet:131: not proved: no proof was found. The search got stuck where the function ends at line 124.
+  It couldn't prove `run.has_peak(seen, peak)`.
+The release wasn't built.
+release: FAILED: the claim at deps/local.streaks/internal/proofs/listing.stet:131 isn't proved.
+```
+- The user's `stet prove` fails at that line too. So did the release of a second program, natively and for JavaScript, and of a library for C.
+- It doesn't help to run it again, add `--thorough`, run `stet prove deps` first, or copy this project's proofs/found/ into the user's.
+- These all pass, so they can't show that it's fixed: the user's `stet add`, `stet build` and `stet prove deps`, and this project's own `stet release` and `stet release demo/main.stet`.
+
+### What else was tried
+All of this passed.
+- 3,000 generated pictures, with 72,000 findings, gave the same output from plain, `--dev`, `--min`, `--no-avx512`, JavaScript and Wasm builds. They had bad pixels, bridges, full rows and thresholds on both sides of 32,768. A build for aarch64 was made, but not run.
+- All 176,138 shapes of up to 8 pixels have the right center, and ends as near as NOTES.md says. Each has the same kind and length in the last columns of a row of 200,000, where the sums are integers.
+- A search of 300,000 larger shapes for the worst ends reached 0.414 d and 1.0 d, where NOTES.md allows 0.42 d and 1.2 d.
+- 150 ragged, slanted or curved bands of up to 48 million pixels, against exact arithmetic. Centers were within 2e-9, and each was a streak at its own spread and a tangle just below it.
+- Every thin line that goes up to 120 pixels across and down. None was measured more than 0.3 short.
+- 64 copies of one finder, each in a task, with rows at odd offsets in a buffer that was overwritten after each call.
+- The output of README.md's example and of the demo. Both benchmarks run.
+
+### For the owner to decide
+These add to the seven above, and use the same settings. They follow the rules as written.
+
+8. **Should a full row cost shapes that touch none of its lit pixels?** At a width of 100 with `max_runs` 2, put 5 in columns 0, 2 and 4 of row 5, and light columns 50 to 99 of row 6. The streak is lost, and rows 5 to 6 are incomplete. In the mirror image it's found. So a noisy sensor always loses its right side first: with `max_runs` 4, five faint columns at the left hid all 100 stars to their right, in one incomplete range of 1,000 rows.
+9. **Should a slanted streak of exactly the least length count?** The pixels (0, 0), (1, 1), (2, 2), (3, 2) and (4, 3) end exactly 5 apart, but they're a *star* 4.93 long. That's within NOTES.md's rule for ends. But README.md says that "a shape whose true length just meets the criteria is a streak", which it only tests on level, upright and diagonal ones.
+10. **Should a streak say that it may end on a star?** Light rows 9 to 11 of columns 0 to 99, and a disk of radius 8 at (100, 19). That's a streak from (0, 9) to (108, 17.4). Its end is 12 pixels off and its track 4 degrees, with no warning.
+11. **Should a star have a largest size?** A picture of 1,280 by 960 that's all 65535, as from a dazzled camera, is one star of 1,228,800 pixels. Picking the brightest stars by `peak` would pick it first.
+12. **Is it acceptable that blinking debris comes as stars?** A track of 200 by 3 that's dark for 2 columns in every 10 is 20 stars and no streak.
