@@ -18,6 +18,7 @@
 12. If the workspace has room, bridging only joins. Every shape that I get without it lies whole within one that I get with it, and a shape whose `bridged_count` is 0 is exactly as it would be without it.
 13. A shape's `peak` is the value of one of its own pixels, and is at least `bright`.
 14. The peak decides nothing. It never changes which findings I get, from which call or in what order, or anything else about them.
+15. A program that adds the package as README.md says can be proved and released.
 
 ## Other rules that a user would notice
 - Pixels that meet at a corner touch.

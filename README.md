@@ -1,7 +1,7 @@
 # streaks
 Finds stars and debris streaks in a camera's picture, one row at a time, without keeping the picture. Vector comparisons turn each row into runs of lit pixels. Runs that touch, even at a corner, are joined, and each finished shape is judged as a star, a streak, a tangle (such as streaks that cross) or a speck. The shapes are those that a flood fill of the whole picture would find. It can bridge known bad pixels, and says how much of each shape it guessed.
 
-Add it to a Stet program with `stet add PATH/TO/THIS/FOLDER local/streaks`. That takes about a minute, since it checks the proofs.
+Add it to a Stet program with `stet add PATH/TO/THIS/FOLDER local/streaks`. That takes a minute or two, since it checks the proofs, and so does your first `stet prove` or `stet release`. Those prove again what the package needs in order not to panic, and `stet prove deps` proves all that's claimed of its calls.
 
 ```stet
 import local/streaks { Finder, Finding, Pixel, Settings }
@@ -129,5 +129,6 @@ Three smaller things are proved too:
 - A shape whose spread is exactly at the limit is a streak, and one that's 0.00002 pixel over it is a tangle. That's tested on painted clutter, and on level, upright and diagonal shapes down to the last rows. Spreads are right to a millionth of a pixel on slanted bands of up to a billion pixels long.
 - At any angle, a painted streak of 60 to 80 pixels and 1.5 to 4 thick that runs over up to three stars 3 to 6 across nearly always stays a streak, with its ends within 3 pixels. The thinnest can be a tangle. Two of 80 to 90 pixels and 1.5 to 2.5 thick, whose middle thirds cross at 30 degrees or more, are a tangle.
 - Ends are as near to the best-fitting line and the outermost pixels as NOTES.md says, on thick streaks, crossed ones and noise. That test shares no formula with the code.
+- A program that adds the package can be proved and released. slow/release.sh tries that with the example above, and with a program that uses every setting and call. It takes about ten minutes, so `stet test --scripts` doesn't run it.
 
 **Checked at run time:** that each float sum fits in an Int when the sums change to integers. That's the package's one call of `panic`, and only a bug could reach it.

@@ -126,7 +126,7 @@ proof fn highest_is_peak(
 
   require peaks.is_highest(peak, values, bright, start, end)
   require has_bright(bright, seen, y), seen.has_values(y, values)
-  require every x in start..end { seen.is_lit(x, y) }
+  require end <= max_side, every x in start..end { seen.is_lit(x, y) }
 
   claim run.has_peak(seen, peak)
 }
