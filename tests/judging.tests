@@ -266,23 +266,62 @@ test "any shape is a streak at exactly its own limit, and a tangle just below it
   }
 }
 
-test "a streak that runs over small stars stays a streak, at any angle" (seed: u64) {
-  var rng = random.new(seed), picture = dark_sky()
+// Its place is measured from the middle of a streak.
+data Star { along: F64, across: F64, radius: F64 }
+
+// A streak that reaches `half` each way from its center, and the stars that it runs over.
+data Track { center: Point, angle: F64, radius: F64, half: F64, stars: List<Star> }
+
+// The streak's line passes through each star, anywhere from its middle to its edge.
+fn any_track(seed: u64) -> Track {
+  var rng = random.new(seed)
   (center, angle) = (near_middle(edit rng), pi * rng.float())
   (radius, half) = (0.75 + 1.25 * rng.float(), 30.0 + 10.0 * rng.float())
-  paint(edit picture, moved(center, angle, -half), moved(center, angle, half), radius)
-
-  // The streak's line passes through each star, anywhere from its middle to its edge.
-  for _ in 0..rng.between(1, 3) {
+  stars = List.filled_by(rng.between(1, 3), _ => {
     star_radius = 1.5 + 1.5 * rng.float()
-    on_line = moved(center, angle, (half - 5.0) * (2.0 * rng.float() - 1.0))
-    star = moved(on_line, angle + pi / 2.0, star_radius * (2.0 * rng.float() - 1.0))
-    paint(edit picture, star, star, star_radius)
+    along = (half - 5.0) * (2.0 * rng.float() - 1.0)
+    Star { along, across: star_radius * (2.0 * rng.float() - 1.0), radius: star_radius }
+  })
+
+  Track { center, angle, radius, half, stars }
+}
+
+// Paints a track, checks what's found, and returns its kind.
+fn checked_kind(track: Track) -> Kind {
+  Track { center, angle, radius, half, stars } = track
+  var picture = dark_sky()
+  paint(edit picture, moved(center, angle, -half), moved(center, angle, half), radius)
+  for star in stars {
+    middle = moved(moved(center, angle, star.along), angle + pi / 2.0, star.across)
+    paint(edit picture, middle, middle, star.radius)
   }
 
   // Stars to one side pull the line toward them.
+  shape = only_shape(picture)
   (a, b) = (moved(center, angle, -half - radius), moved(center, angle, half + radius))
-  expect has_ends_near(only_shape(picture).kind, a, b, 3.0)
+  expect has_ends_near(shape.kind, a, b, 3.0)
+  shape.kind
+}
+
+test "a streak that runs over small stars stays a streak, at any angle" (seed: u64) {
+  _ = checked_kind(any_track(seed))
+}
+
+test "small stars can pull a thin streak far enough from its line to be a tangle" {
+  expect checked_kind(any_track(each(522220, 671791))) is :tangle
+}
+
+test "small stars can pull a thin streak's end 4 pixels off, and leave it a streak" {
+  (center, angle) = (Point { x: 44.7668, y: 44.4212 }, 0.3516 * pi)
+  stars = [(-24.8, -3.0), (12.0, 3.0), (6.0, 3.0)].map(((along, across)) => Star {
+    along,
+    across,
+    radius: 3.0,
+  })
+
+  kind = checked_kind(Track { center, angle, radius: 0.77, half: 30.07, stars })
+  expect kind is :streak(_, _)
+  expect not has_ends_near(kind, moved(center, angle, -30.84), moved(center, angle, 30.84), 4.0)
 }
 
 test "two streaks that plainly cross are a tangle, at any angle" (seed: u64) {
