@@ -307,6 +307,22 @@ test "a streak that runs over small stars stays a streak, at any angle" (seed: u
   _ = checked_kind(any_track(seed))
 }
 
+// The test above seldom draws these, which are the likeliest to be near the limit on spread.
+test "the thinnest streaks that graze the largest of those stars are judged by the rules" (
+  seed: u64,
+) {
+  var rng = random.new(seed)
+  (center, angle) = (near_middle(edit rng), pi * rng.float())
+  (radius, half) = (0.75 + 0.1 * rng.float(), 30.0 + 10.0 * rng.float())
+  stars = List.filled_by(3, _ => Star {
+    along: (half - 5.0) * (2.0 * rng.float() - 1.0),
+    across: if rng.chance(0.5) { 3.0 } else { -3.0 },
+    radius: 3.0,
+  })
+
+  _ = checked_kind(Track { center, angle, radius, half, stars })
+}
+
 test "small stars can pull a thin streak far enough from its line to be a tangle" {
   expect checked_kind(any_track(each(522220, 671791))) is :tangle
 }
