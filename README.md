@@ -127,7 +127,7 @@ Three smaller things are proved too:
 - Disks are judged as stars, and painted streaks of 20 to 80 pixels and 1.5 to 6 thick, at any angle, as streaks, with their ends within 1.5 pixels.
 - A shape whose true length just meets the criteria is a streak, and one that just misses them isn't, wherever it is. That's tested on level, upright and diagonal shapes.
 - A shape whose spread is exactly at the limit is a streak, and one that's 0.00002 pixel over it is a tangle. That's tested on painted clutter, and on level, upright and diagonal shapes down to the last rows. Spreads are right to a millionth of a pixel on slanted bands of up to a billion pixels long.
-- At any angle, a painted streak of 60 to 80 pixels and 1.5 to 4 thick that runs over up to three stars 3 to 6 across nearly always stays a streak, with its ends within 3 pixels. The thinnest can be a tangle. Two of 80 to 90 pixels and 1.5 to 2.5 thick, whose middle thirds cross at 30 degrees or more, are a tangle.
+- At any angle, a painted streak of 60 to 80 pixels and 1.5 to 4 thick that runs over up to three stars 3 to 6 across stays a streak exactly if its spread is within the limit, which all but a few of the thinnest are. Its ends are within 3 pixels, unless the stars pull its best-fitting line more than 1.5 pixels from a true end. Two of 80 to 90 pixels and 1.5 to 2.5 thick, whose middle thirds cross at 30 degrees or more, are a tangle.
 - Ends are as near to the best-fitting line and the outermost pixels as NOTES.md says, on thick streaks, crossed ones and noise. That test shares no formula with the code.
 - A program that adds the package can be proved and released. slow/release.sh tries that with the example above, and with a program that uses every setting and call. It takes about ten minutes, so `stet test --scripts` doesn't run it.
 

@@ -1,10 +1,11 @@
 import math { pi }
 import random
-import streaks { Bounds, Criteria, Kind, Pixel, Point, Settings, Shape }
+import streaks { Bounds, Criteria, Finding, Kind, Pixel, Point, Settings, Shape }
 import ./pictures {
   Picture, all_streaks, bright, drawn, find, flood_fill, noise, outline, plain_center,
   plain_outline, settings_for,
 }
+import ./plain { plain_replies }
 
 fn only_shape(picture: Picture, criteria: Criteria = Criteria {}) -> Shape {
   shapes = find(picture, Settings { ..settings_for(picture), criteria }).shapes
@@ -220,6 +221,13 @@ fn measured_spread(pixels: [Pixel]) -> F64 {
   (points.sum(point => turned(point, center, angle).1.powi(2)) / F64(points.size)).sqrt()
 }
 
+// Returns how far a point is from a shape's best-fitting line.
+fn distance_from_line(point: Point, pixels: [Pixel]) -> F64 {
+  center = plain_center(pixels)
+  points = pixels.map(pixel => Point { x: F64(pixel.x), y: F64(pixel.y) })
+  turned(point, center, best_angle(points, center) else 0.0).1.abs()
+}
+
 // Paints a few streaks and stars, which often cross, meet or overlap.
 fn cluttered_sky(edit rng: random.Rng) -> Picture {
   var picture = dark_sky()
@@ -286,7 +294,7 @@ fn any_track(seed: u64) -> Track {
   Track { center, angle, radius, half, stars }
 }
 
-// Paints a track, checks what's found, and returns its kind.
+// Paints a track, checks that it's judged as the rules say, and returns its kind.
 fn checked_kind(track: Track) -> Kind {
   Track { center, angle, radius, half, stars } = track
   var picture = dark_sky()
@@ -296,14 +304,31 @@ fn checked_kind(track: Track) -> Kind {
     paint(edit picture, middle, middle, star.radius)
   }
 
-  // Stars to one side pull the line toward them.
-  shape = only_shape(picture)
+  // The plain version says just where the ends are.
+  (shape, settings) = (only_shape(picture), settings_for(picture))
+  expect plain_replies(picture, settings).flat_map(reply => reply) == [Finding.shape(shape)]
+
+  pixels = flood_fill(picture, settings)[0]
+  thickness = F64(pixels.size) / (shape.length + 1.0)
+  if measured_spread(pixels) > thickness + 1e-5 {
+    expect shape.kind is :tangle
+    return shape.kind
+  }
+
+  expect shape.kind is :streak(_, _)
+
+  // Stars to one side pull the best-fitting line toward them, and the ends go with it.
   (a, b) = (moved(center, angle, -half - radius), moved(center, angle, half + radius))
-  expect has_ends_near(shape.kind, a, b, 3.0)
+  if [a, b].all(end => distance_from_line(end, pixels) <= 1.5) {
+    expect has_ends_near(shape.kind, a, b, 3.0)
+  }
+
   shape.kind
 }
 
-test "a streak that runs over small stars stays a streak, at any angle" (seed: u64) {
+test "a streak that runs over small stars stays a streak, at any angle, if its spread allows" (
+  seed: u64,
+) {
   _ = checked_kind(any_track(seed))
 }
 
