@@ -38,5 +38,4 @@
 - So the ends are only as exact as the shape is thin. If all its pixels are within d of the line, an end on the line is within 0.42 d of level with the outermost pixel. One that was moved is within 1.2 d of level, and of the line. If no line fits best, as in a square, any line through the center may be used.
 - A mirror image may differ in length, and rarely in kind, when its axis is an exact tie.
 - A thin ring, or a star with long spikes, can be judged a tangle, or a streak if its spread is within the limit.
-- A shape that's cut off by the picture's edge is judged by the part that's inside.
 - A bad pixel or column outside the width is refused, as is a bad pixel in a row that no picture can have. Any other below the picture's last row has no effect.

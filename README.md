@@ -76,6 +76,10 @@ One simple rule can't catch everything. With the defaults:
 - A streak that runs over stars can be a tangle if they're much wider than it's thick, even if it's long. One of 200 by 1 pixels through a star 11 across is, and so is one of 70 by 1 that grazes three stars 6 across on alternate sides.
 - A short streak on a large star can be judged a star or a tangle. One of 100 by 3 pixels through a star 65 across is a star.
 
+**A shape on the picture's edge** is judged by the part that's inside, since one picture can't show what lies outside it. So a star there often comes as a streak. One that's 9 pixels across, with only 3 of its rows inside, is a streak 8 long. A real streak that leaves the picture ends at the edge too. A shape touches:
+- the left edge if `bounds.left` is 0, and the right if `bounds.right` is `width - 1`. If the outermost columns are bad ones, compare with the first and last good ones instead.
+- the top if `bounds.top` is 0, and the bottom if `bounds.bottom` is the last row. Those on the last row are just the ones that `finish()` returns, so you needn't know the height.
+
 **Raise `min_streak_length`** if your skies are crowded and false alarms cost you more than missing slow debris. The default favors finding short streaks, so it also takes some stars that touch each other, or noise, for streaks: about 7 in a simulated sky of 2,000 stars, and 200 in one of 20,000. A limit of 20 leaves almost none, but debris that moves less than that is then a star.
 
 **If a row has more than `max_runs` runs,** the rest of that row is given up, with every shape that touches that part. You get `:incomplete(rows)`, which covers all the rows of those shapes, once the last of them has ended. Every shape that you do get is still whole and exact.
