@@ -74,6 +74,7 @@ One simple rule can't catch everything. With the defaults:
 - Streaks that cross at a very shallow angle can pass as one streak. Two of 200 by 3 pixels that cross in their middles are a streak at 10 degrees, and a tangle at 15. Shorter or thicker ones need a wider angle, and those under about 14 times as long as they're thick can pass at any. Very short ones, such as two of 20 by 3, can even be judged a star.
 - A short streak that crosses a much longer one, such as 40 pixels across 1,000, can pass as part of it. The ends that you get are then near the long one's.
 - A streak that runs over stars can be a tangle if they're much wider than it's thick, even if it's long. One of 200 by 1 pixels through a star 11 across is, and so is one of 70 by 1 that grazes three stars 6 across on alternate sides.
+- A streak that ends on a star can have a wrong end and a wrong track, since its ends are the whole shape's. One of 100 by 3 pixels that ends on the side of a star 17 across has an end 12 pixels off, and a track 4 degrees off. A lower `max_streak_spread` makes a tangle of more such shapes, as 0.5 does of that one.
 - A short streak on a large star can be judged a star or a tangle. One of 100 by 3 pixels through a star 65 across is a star.
 
 **A shape on the picture's edge** is judged by the part that's inside, since one picture can't show what lies outside it. So a star there often comes as a streak. One that's 9 pixels across, with only 3 of its rows inside, is a streak 8 long. A real streak that leaves the picture ends at the edge too. A shape touches:

@@ -1,6 +1,6 @@
 // Worked examples of the limits that README.md gives, where the rules can mislead a caller.
 
-import streaks { Bounds, Criteria, Finder, Settings, Shape }
+import streaks { Bounds, Criteria, Finder, Point, Settings, Shape }
 import ./pictures { Picture, find, lit_where }
 
 fn roomy(picture: Picture) -> Settings {
@@ -48,4 +48,28 @@ test "a shape's bounds say which edge it touches, and `finish` gives those on th
   var finder = Finder.new(roomy(picture))
   for row in picture { _ = finder.add_row(row) }
   expect finder.finish().size == Int(edge == "bottom")
+}
+
+fn rounded(point: Point) -> Text { "{point.x.to_fixed(2)}, {point.y.to_fixed(2)}" }
+
+test "a streak that ends on a star has the whole shape's ends, or is a tangle at a lower limit" {
+  alone = lit_where(120, 30, (x, y) => x <= 99 and 9 <= y <= 11)
+  expect only_shape(alone, Criteria { max_streak_spread: each(1.0, 0.5) }).kind
+    == :streak(Point { x: 0.0, y: 10.0 }, Point { x: 99.0, y: 10.0 })
+
+  picture = lit_where(120, 30, (x, y) => alone[y][x] > 0 or is_in_disk(x, y, (100, 19), 8.0))
+  shape = only_shape(picture)
+  expect shape.pixel_count == 497
+  expect shape.kind is :streak(a, b) and (rounded(a), rounded(b)) == ("0.00, 9.00", "108.00, 17.36")
+  expect only_shape(picture, Criteria { max_streak_spread: 0.5 })
+    == Shape { ..shape, kind: :tangle }
+}
+
+test "a thin streak that grazes stars is a tangle" {
+  picture = lit_where(70, 21, (x, y) => {
+    y == 10 or [(15, 7), (35, 13), (55, 7)].any(center => is_in_disk(x, y, center, 3.0))
+  })
+
+  shape = only_shape(picture)
+  expect shape.kind is :tangle and shape.pixel_count == 154
 }
