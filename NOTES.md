@@ -31,7 +31,7 @@
 - Every row of a lost shape is named as incomplete, and not only the row that filled the workspace. No part of that shape is reported.
 - A call returns its findings from left to right, by the leftmost run in each one's last row.
 - Specks with a bright pixel are reported, and it's for the caller to ignore them.
-- A shape that exactly meets the criteria is a streak. So that rounding can't change that, it's judged as if it were 0.00001 pixel longer than its `length`, and as if its spread were 0.00001 pixel less. The thickness that its spread is compared with comes from its `length` as given.
+- The criteria go by a shape's `length`, and not by the distance between its end pixels. A shape that exactly meets them is a streak. So that rounding can't change that, it's judged as if it were 0.00001 pixel longer than its `length`, and as if its spread were 0.00001 pixel less. The thickness that its spread is compared with comes from its `length` as given.
 - A `max_streak_spread` below 0 is refused with `:negative_spread_limit`, and NaN with `:criterion_is_nan`.
 - A full row is always reported as incomplete, even if nothing in it was bright. Two incomplete ranges can overlap.
 - A streak's ends are in no particular order. Each is where its best-fitting line crosses its outermost column, row or diagonal, whichever of those is most nearly square to the line. One that would be outside its bounds is moved to the nearest point on them, and so off the line.

@@ -81,6 +81,8 @@ One simple rule can't catch everything. With the defaults:
 - the left edge if `bounds.left` is 0, and the right if `bounds.right` is `width - 1`. If the outermost columns are bad ones, compare with the first and last good ones instead.
 - the top if `bounds.top` is 0, and the bottom if `bounds.bottom` is the last row. Those on the last row are just the ones that `finish()` returns, so you needn't know the height.
 
+**The criteria go by the `length` that you're given.** That's the distance between a shape's ends, which are found from its best-fitting line. A slanted shape's can be a little less than the distance between its end pixels, so leave a margin: set `min_streak_length` somewhat below the shortest streak that you need. The pixels (0, 0), (1, 1), (2, 2), (3, 2) and (4, 3) end exactly 5 apart, but their `length` is 4.93, so by default they're a star.
+
 **Raise `min_streak_length`** if your skies are crowded and false alarms cost you more than missing slow debris. The default favors finding short streaks, so it also takes some stars that touch each other, or noise, for streaks: about 7 in a simulated sky of 2,000 stars, and 200 in one of 20,000. A limit of 20 leaves almost none, but debris that moves less than that is then a star.
 
 **If a row has more than `max_runs` runs,** the rest of that row is given up, with every shape that touches that part. You get `:incomplete(rows)`, which covers all the rows of those shapes, once the last of them has ended. Every shape that you do get is still whole and exact.
@@ -130,7 +132,7 @@ Three smaller things are proved too:
 - The values of bad pixels change no float, kind or order either, and a shape whose `bridged_count` is 0 has the same floats and kind as without bridging. The workspace is the same size for any `max_bridge`. Those are tested on generated noise and sensors.
 - How far a pixel is above `bright` changes nothing but peaks: no float, kind or order. That's tested on generated noise and sensors.
 - Disks are judged as stars, and painted streaks of 20 to 80 pixels and 1.5 to 6 thick, at any angle, as streaks, with their ends within 1.5 pixels.
-- A shape whose true length just meets the criteria is a streak, and one that just misses them isn't, wherever it is. That's tested on level, upright and diagonal shapes.
+- A shape whose `length`, as you're given it, just meets the criteria is a streak if it's straight enough, and one that just misses them isn't. That's tested on painted clutter, and on level, upright and diagonal shapes down to the last rows.
 - A shape whose spread is exactly at the limit is a streak, and one that's 0.00002 pixel over it is a tangle. That's tested on painted clutter, and on level, upright and diagonal shapes down to the last rows. Spreads are right to a millionth of a pixel on slanted bands of up to a billion pixels long.
 - At any angle, a painted streak of 60 to 80 pixels and 1.5 to 4 thick that runs over up to three stars 3 to 6 across stays a streak exactly if its spread is within the limit, which all but a few of the thinnest are. Its ends are within 3 pixels, unless the stars pull its best-fitting line more than 1.5 pixels from a true end. Two of 80 to 90 pixels and 1.5 to 2.5 thick, whose middle thirds cross at 30 degrees or more, are a tangle.
 - Ends are as near to the best-fitting line and the outermost pixels as NOTES.md says, on thick streaks, crossed ones and noise. That test shares no formula with the code.

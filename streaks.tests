@@ -101,7 +101,7 @@ fn kind_of(pixels: [Pixel], top: RowCount, criteria: Criteria) -> Kind {
   shapes[0].kind
 }
 
-test "a shape's true length decides its kind, wherever it is and whichever way it points" (
+test "a level, upright or diagonal shape's true length decides its kind, wherever it is" (
   seed: u64,
 ) {
   var rng = random.new(seed)

@@ -274,6 +274,36 @@ test "any shape is a streak at exactly its own limit, and a tangle just below it
   }
 }
 
+test "any shape is a streak at exactly the length that it's given, and not just above it" (
+  seed: u64,
+) {
+  var rng = random.new(seed)
+  sky = cluttered_sky(edit rng)
+  for pixels in flood_fill(sky, settings_for(sky)) {
+    var picture = dark_sky()
+    for pixel in pixels { picture[pixel.y][pixel.x] = bright }
+
+    length = only_shape(picture).length
+    elongation = (length + 1.0).powi(2) / F64(pixels.size)
+    just_met = Criteria {
+      ..all_streaks,
+      min_streak_length: length,
+      min_streak_elongation: elongation,
+    }
+
+    expect only_shape(picture, just_met).kind is :streak(_, _)
+
+    longer = Criteria { ..just_met, min_streak_length: length + 2e-5 }
+    thinner = Criteria {
+      ..just_met,
+      min_streak_elongation: (length + 1.0 + 2e-5).powi(2) / F64(pixels.size),
+    }
+
+    expect only_shape(picture, longer).kind is :star | :speck
+    expect only_shape(picture, thinner).kind is :star | :speck
+  }
+}
+
 // Its place is measured from the middle of a streak.
 data Star { along: F64, across: F64, radius: F64 }
 

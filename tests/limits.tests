@@ -73,3 +73,10 @@ test "a thin streak that grazes stars is a tangle" {
   shape = only_shape(picture)
   expect shape.kind is :tangle and shape.pixel_count == 154
 }
+
+test "a slanted shape's length can be less than the distance between its end pixels" {
+  picture = lit_where(5, 4, (x, y) => [(0, 0), (1, 1), (2, 2), (3, 2), (4, 3)].has((x, y)))
+  shape = only_shape(picture)
+  expect shape.kind is :star and shape.length.to_fixed(2) == "4.93"
+  expect only_shape(picture, Criteria { min_streak_length: 4.9 }).kind is :streak(_, _)
+}
