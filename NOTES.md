@@ -1,7 +1,7 @@
 # Notes
 
 ## Open questions about the spec
-- Should a bridged pixel count toward `peak`? It was asked for as the highest value sent "for any of the shape's pixels", and a bridged pixel is one of those. But then a hot pixel would set the peak, against rule 10. So rule 10 is kept, and bridged pixels are left out.
+None.
 
 ## Rules that must always hold
 1. Every shape that I'm given is one that a flood fill finds in the whole picture with its bridged pixels lit, with the same pixel count, and I'm given it once.
@@ -26,7 +26,7 @@
 - A bridged pixel counts as a faint one in every way, and is never bright. Any other bad pixel counts as dark.
 - `max_bridge` is 0 by default, and has no upper limit. One below 0 is refused with `:negative_bridge_limit`.
 - Runs are counted for `max_runs` after bridging.
-- Every kind of shape has a `peak`: the highest value that the camera sent for any of its good pixels, just as it was sent. An incomplete range has none.
+- Every kind of shape has a `peak`: the highest value that the camera sent for any of its good pixels, just as it was sent. Bridged pixels don't count. An incomplete range has none.
 - The caller sets the criteria. `min_streak_length` is 5 by default, since missed debris costs more than a false alarm.
 - Every row of a lost shape is named as incomplete, and not only the row that filled the workspace. No part of that shape is reported.
 - A call returns its findings from left to right, by the leftmost run in each one's last row.

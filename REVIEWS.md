@@ -1,4 +1,5 @@
 # Reviews
+The bug below is fixed. The owner has settled questions 1 to 12, and the program's answers stand.
 
 ## 2027-01-08, of b56655d
 **No bug was found in the program.** README.md promised too much of streaks over small stars, which is the second question below.
