@@ -3,7 +3,7 @@
 # size. If one only holds for those that code can hold, `stet prove` still passes here, but it fails
 # in every program that adds the package, and so does that program's release.
 #
-# This takes a few seconds after a `stet prove`, whose results it reuses.
+# Run `stet prove` first, as the gate does. This then takes half a minute at most.
 set -eu
 
 verdicts=$(stet prove -v 2>&1) || {
