@@ -109,17 +109,7 @@ pub proof fn bad_pixels_are_only_bridges(
   }
 }
 
-// 4. With room for half the width, rounded up, no row has too many runs.
-pub proof fn half_the_width_never_fills(rows: [List<u16>], settings: Settings, y: Int) {
-  require every row in rows { row.size <= 2 * settings.max_runs }, settings.max_runs >= 0
-  claim picture_of(rows, settings).run_count(y) <= settings.max_runs
-
-  if 0 <= y < rows.size {
-    picture.half_is_enough(settings.marks(rows[y], y), settings.max_runs)
-  }
-}
-
-// 10. Two pictures that differ only in their bad pixels are one picture to the claims above.
+// 3. Two pictures that differ only in their bad pixels are one picture to the claims above.
 pub proof fn bad_values_change_nothing(a: [List<u16>], b: [List<u16>], settings: Settings) {
   require a.size == b.size, every y, row in a { b[y].size == row.size }
   require every y, row in a {
@@ -131,7 +121,17 @@ pub proof fn bad_values_change_nothing(a: [List<u16>], b: [List<u16>], settings:
   prove every y in 0..a.size { settings.gapped(a[y], y) == settings.gapped(b[y], y) }
 }
 
-// 11. The bridged count that a shape is given with is the number of bad pixels in it.
+// 4. With room for half the width, rounded up, no row has too many runs.
+pub proof fn half_the_width_never_fills(rows: [List<u16>], settings: Settings, y: Int) {
+  require every row in rows { row.size <= 2 * settings.max_runs }, settings.max_runs >= 0
+  claim picture_of(rows, settings).run_count(y) <= settings.max_runs
+
+  if 0 <= y < rows.size {
+    picture.half_is_enough(settings.marks(rows[y], y), settings.max_runs)
+  }
+}
+
+// 8. The bridged count that a shape is given with is the number of bad pixels in it.
 pub proof fn no_guess_is_hidden(rows: [List<u16>], settings: Settings, shape: Region) {
   spec sent = picture_of(rows, settings)
 
@@ -142,7 +142,7 @@ pub proof fn no_guess_is_hidden(rows: [List<u16>], settings: Settings, shape: Re
   prove every p in shape.places { sent.is_bridged(p.x, p.y) == settings.is_bad(p.x, p.y) }
 }
 
-// 12. Every shape that's kept without bridging lies whole within one that's kept with it.
+// 9. Every shape that's kept without bridging lies whole within one that's kept with it.
 pub proof fn bridging_only_joins(rows: [List<u16>], settings: Settings, part: Region) {
   spec unbridged = picture_of(rows, Settings { ..settings, max_bridge: 0 })
   spec sent = picture_of(rows, settings)
@@ -158,7 +158,7 @@ pub proof fn bridging_only_joins(rows: [List<u16>], settings: Settings, part: Re
   region.flood_ends(sent, part)
 }
 
-// 12. A shape with no bridged pixel is a shape without bridging too, and is kept there as here.
+// 9. A shape with no bridged pixel is a shape without bridging too, and is kept there as here.
 pub proof fn unbridged_shape_is_unchanged(rows: [List<u16>], settings: Settings, shape: Region) {
   spec unbridged = picture_of(rows, Settings { ..settings, max_bridge: 0 })
   spec sent = picture_of(rows, settings)
@@ -180,7 +180,7 @@ proof fn only_bridges_differ(rows: [List<u16>], settings: Settings) {
   }
 }
 
-// 13. The peak that a shape is given with is the highest value sent for any of its good pixels, and
+// 10. The peak that a shape is given with is the highest value sent for any of its good pixels, and
 // is at least `bright`. This requires just what `invents_nothing` says of that shape.
 pub proof fn peak_is_highest_sent(rows: [List<u16>], settings: Settings, shape: Region, peak: u16) {
   spec sent = picture_of(rows, settings)
