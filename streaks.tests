@@ -96,9 +96,7 @@ fn kind_of(pixels: [Pixel], top: RowCount, criteria: Criteria) -> Kind {
 
   var finder = Finder.new(Settings { ..settings_for(picture), criteria })
   finder.row_count = top
-  shapes = feed(edit finder, picture).shapes
-  expect shapes.size == 1
-  shapes[0].kind
+  feed(edit finder, picture).sole_shape().kind
 }
 
 test "a level, upright or diagonal shape's true length decides its kind, wherever it is" (

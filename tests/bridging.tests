@@ -1,7 +1,8 @@
 // Examples of which gaps are bridged, and of what the caller then gets.
 
-import streaks { Bounds, Finder, Finding, Kind, Pixel, Point, Rows, Settings }
-import ./pictures { Picture, feed, find, lit_where }
+import streaks { Bounds, Finder, Finding, Pixel, Point, Settings }
+import ./examples { level_streak, lit_where }
+import ./pictures { Picture, feed, find }
 import ./plain { replies }
 
 // What the camera sends for a bad pixel.
@@ -12,10 +13,6 @@ fn sensor(width: Int, take bad_columns: List<Int>, max_bridge: Int = 1) -> Setti
 }
 
 fn all_lit(width: Size, height: Size) -> Picture { lit_where(width, height, (_, _) => true) }
-
-fn level_streak(left: F64, right: F64, y: F64) -> Kind {
-  :streak(Point { x: left, y }, Point { x: right, y })
-}
 
 fn summary(finding: Finding) -> Text {
   match finding {

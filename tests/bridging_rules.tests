@@ -4,7 +4,7 @@ import random
 import sim
 import streaks { Finder, Settings }
 import ./pictures {
-  all_streaks, bad_map, bright, faint, find, flood_fill, noise, outline, plain_outline, worn_sensor,
+  all_streaks, bad_map, bright, faint, find, flood_fill, noise, plain_outline, worn_sensor,
 }
 import ./plain { replies }
 

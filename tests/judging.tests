@@ -7,10 +7,9 @@ import ./pictures {
 }
 import ./plain { plain_replies }
 
-fn only_shape(picture: Picture, criteria: Criteria = Criteria {}) -> Shape {
-  shapes = find(picture, Settings { ..settings_for(picture), criteria }).shapes
-  expect shapes.size == 1
-  shapes[0]
+// Returns the one shape in a picture that was drawn or painted.
+fn judged(picture: Picture, criteria: Criteria = Criteria {}) -> Shape {
+  find(picture, Settings { ..settings_for(picture), criteria }).sole_shape()
 }
 
 fn distance(a: Point, b: Point) -> F64 { (a.x - b.x).hypot(a.y - b.y) }
@@ -51,21 +50,21 @@ fn moved(point: Point, angle: F64, by: F64) -> Point {
 }
 
 test "the default criteria, on each side of their limits" {
-  expect only_shape(drawn(["#+", "+."])).kind is :speck
-  expect only_shape(drawn(["#+", "++"])).kind is :star
-  expect only_shape(drawn(["#++++"])).kind is :star
-  expect only_shape(drawn(["#+++++"])).kind
+  expect judged(drawn(["#+", "+."])).kind is :speck
+  expect judged(drawn(["#+", "++"])).kind is :star
+  expect judged(drawn(["#++++"])).kind is :star
+  expect judged(drawn(["#+++++"])).kind
     == :streak(Point { x: 0.0, y: 0.0 }, Point { x: 5.0, y: 0.0 })
-  expect only_shape(drawn(["#+++++++", "++++++++", "++++++++"])).kind is :star
-  expect only_shape(drawn(["#++++++++", "+++++++++", "+++++++++"])).kind is :streak(_, _)
+  expect judged(drawn(["#+++++++", "++++++++", "++++++++"])).kind is :star
+  expect judged(drawn(["#++++++++", "+++++++++", "+++++++++"])).kind is :streak(_, _)
 }
 
 test "the caller's criteria are used, and a thin streak isn't a speck however few its pixels" {
   line = drawn(["#+++++"])
-  expect only_shape(line, Criteria { min_streak_length: 5.5 }).kind is :star
-  expect only_shape(line, Criteria { min_streak_elongation: 6.5 }).kind is :star
-  expect only_shape(line, Criteria { min_streak_length: 9.0, min_star_pixels: 7 }).kind is :speck
-  expect only_shape(line, Criteria { min_star_pixels: 7 }).kind is :streak(_, _)
+  expect judged(line, Criteria { min_streak_length: 5.5 }).kind is :star
+  expect judged(line, Criteria { min_streak_elongation: 6.5 }).kind is :star
+  expect judged(line, Criteria { min_streak_length: 9.0, min_star_pixels: 7 }).kind is :speck
+  expect judged(line, Criteria { min_star_pixels: 7 }).kind is :streak(_, _)
 }
 
 test "a fading streak that's just long and thin enough is a streak in every column" {
@@ -78,14 +77,14 @@ test "a fading streak that's just long and thin enough is a streak in every colu
   ])
 
   margin = List.filled(each(0..8), u16(0))
-  expect only_shape(streak.map(row => margin + row)).kind is :streak(_, _)
+  expect judged(streak.map(row => margin + row)).kind is :streak(_, _)
 }
 
 test "a disk of any size is a star" (seed: u64) {
   var rng = random.new(seed), picture = dark_sky()
   center = near_middle(edit rng)
   paint(edit picture, center, center, 1.5 + 40.0 * rng.float().powi(3))
-  shape = only_shape(picture)
+  shape = judged(picture)
   expect shape.kind is :star
 
   // A small disk's pixels can be lopsided by over half a pixel, so it's their mean that's compared.
@@ -101,7 +100,7 @@ test "a moving point at any angle is a streak, which ends where its light does" 
 
   // The last lit pixel's center is up to a pixel's diagonal short of where the light ends.
   (a, b) = (moved(center, angle, -half - radius), moved(center, angle, half + radius))
-  expect has_ends_near(only_shape(picture).kind, a, b, 1.5)
+  expect has_ends_near(judged(picture).kind, a, b, 1.5)
 }
 
 test "a streak that crosses a star keeps its ends" {
@@ -111,7 +110,7 @@ test "a streak that crosses a star keeps its ends" {
   paint(edit picture, moved(center, angle, -39.0), moved(center, angle, 39.0), 1.0)
   paint(edit picture, star, star, 9.0)
   expect has_ends_near(
-    only_shape(picture).kind,
+    judged(picture).kind,
     moved(center, angle, -40.0),
     moved(center, angle, 40.0),
     1.5,
@@ -125,7 +124,7 @@ test "two streaks that cross at right angles are a tangle, and not a star" {
     paint(edit picture, moved(center, arm, -30.0), moved(center, arm, 30.0), 1.5)
   }
 
-  expect only_shape(picture).kind is :tangle
+  expect judged(picture).kind is :tangle
 }
 
 test "any shape's ends are inside its bounds, and its length apart" (seed: u64) {
@@ -264,13 +263,13 @@ test "any shape is a streak at exactly its own limit, and a tangle just below it
     for pixel in pixels { picture[pixel.y][pixel.x] = bright }
 
     spread = measured_spread(pixels)
-    thickness = F64(pixels.size) / (only_shape(picture).length + 1.0)
+    thickness = F64(pixels.size) / (judged(picture).length + 1.0)
     just_met = Criteria { ..all_streaks, max_streak_spread: spread / thickness }
-    expect only_shape(picture, just_met).kind is :streak(_, _)
+    expect judged(picture, just_met).kind is :streak(_, _)
 
     if spread < 2e-5 { continue }  // No limit is below a perfect line's.
     stricter = Criteria { ..all_streaks, max_streak_spread: (spread - 2e-5) / thickness }
-    expect only_shape(picture, stricter).kind is :tangle
+    expect judged(picture, stricter).kind is :tangle
   }
 }
 
@@ -283,7 +282,7 @@ test "any shape is a streak at exactly the length that it's given, and not just 
     var picture = dark_sky()
     for pixel in pixels { picture[pixel.y][pixel.x] = bright }
 
-    length = only_shape(picture).length
+    length = judged(picture).length
     elongation = (length + 1.0).powi(2) / F64(pixels.size)
     just_met = Criteria {
       ..all_streaks,
@@ -291,7 +290,7 @@ test "any shape is a streak at exactly the length that it's given, and not just 
       min_streak_elongation: elongation,
     }
 
-    expect only_shape(picture, just_met).kind is :streak(_, _)
+    expect judged(picture, just_met).kind is :streak(_, _)
 
     longer = Criteria { ..just_met, min_streak_length: length + 2e-5 }
     thinner = Criteria {
@@ -299,8 +298,8 @@ test "any shape is a streak at exactly the length that it's given, and not just 
       min_streak_elongation: (length + 1.0 + 2e-5).powi(2) / F64(pixels.size),
     }
 
-    expect only_shape(picture, longer).kind is :star | :speck
-    expect only_shape(picture, thinner).kind is :star | :speck
+    expect judged(picture, longer).kind is :star | :speck
+    expect judged(picture, thinner).kind is :star | :speck
   }
 }
 
@@ -335,7 +334,7 @@ fn checked_kind(track: Track) -> Kind {
   }
 
   // The plain version says just where the ends are.
-  (shape, settings) = (only_shape(picture), settings_for(picture))
+  (shape, settings) = (judged(picture), settings_for(picture))
   expect plain_replies(picture, settings).flat_map(reply => reply) == [Finding.shape(shape)]
 
   pixels = flood_fill(picture, settings)[0]
@@ -405,5 +404,5 @@ test "two streaks that plainly cross are a tangle, at any angle" (seed: u64) {
     paint(edit picture, start, moved(start, arm, length), 0.75 + 0.5 * rng.float())
   }
 
-  expect only_shape(picture).kind is :tangle
+  expect judged(picture).kind is :tangle
 }

@@ -1,17 +1,8 @@
 // Worked examples of the limits that README.md gives, where the rules can mislead a caller.
 
-import streaks { Bounds, Criteria, Finder, Point, Settings, Shape }
-import ./pictures { Picture, find, lit_where }
-
-fn roomy(picture: Picture) -> Settings {
-  Settings { width: picture[0].size, faint: 3, bright: 8, max_runs: 8 }
-}
-
-fn only_shape(picture: Picture, criteria: Criteria = Criteria {}) -> Shape {
-  report = find(picture, Settings { ..roomy(picture), criteria })
-  expect report.shapes.size == 1 and report.incomplete.is_empty()
-  report.shapes[0]
-}
+import streaks { Bounds, Criteria, Finder, Point, Shape }
+import ./examples { level_streak, lit_where, only_shape, roomy }
+import ./pictures { Picture }
 
 fn is_in_disk(x: Int, y: Int, center: (Int, Int), radius: F64) -> Bool {
   F64((x - center.0).pow(2) + (y - center.1).pow(2)) <= radius * radius
@@ -55,7 +46,7 @@ fn rounded(point: Point) -> Text { "{point.x.to_fixed(2)}, {point.y.to_fixed(2)}
 test "a streak that ends on a star has the whole shape's ends, or is a tangle at a lower limit" {
   alone = lit_where(120, 30, (x, y) => x <= 99 and 9 <= y <= 11)
   expect only_shape(alone, Criteria { max_streak_spread: each(1.0, 0.5) }).kind
-    == :streak(Point { x: 0.0, y: 10.0 }, Point { x: 99.0, y: 10.0 })
+    == level_streak(0.0, 99.0, 10.0)
 
   picture = lit_where(120, 30, (x, y) => alone[y][x] > 0 or is_in_disk(x, y, (100, 19), 8.0))
   shape = only_shape(picture)

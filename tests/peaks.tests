@@ -2,18 +2,9 @@
 
 import random
 import streaks { Finder, Finding, Pixel, Point, Rows, Settings, Shape }
-import ./pictures { Picture, all_streaks, bright, feed, find, lit_where, noise, worn_sensor }
+import ./examples { lit_where, only_shape, roomy }
+import ./pictures { Picture, all_streaks, bright, feed, find, noise, worn_sensor }
 import ./plain { replies }
-
-fn roomy(picture: Picture) -> Settings {
-  Settings { width: picture[0].size, faint: 3, bright: 8, max_runs: 8 }
-}
-
-fn only_shape(picture: Picture) -> Shape {
-  report = find(picture, roomy(picture))
-  expect report.shapes.size == 1 and report.incomplete.is_empty()
-  report.shapes[0]
-}
 
 fn peaks_of_specks(picture: Picture, settings: Settings) -> List<u16> {
   report = find(picture, settings)

@@ -24,11 +24,6 @@ pub fn drawn(lines: [Str]) -> Picture {
   }))
 }
 
-// For the worked examples, whose lit pixels are 9.
-pub fn lit_where(width: Size, height: Size, is_lit: fn(Int, Int) -> Bool) -> Picture {
-  List.filled_by(height, y => List.filled_by(width, x => u16(if is_lit(x, y) { 9 } else { 0 })))
-}
-
 // The shares are the chance that a pixel is lit, and that a lit pixel is bright.
 pub fn noise(
   edit rng: random.Rng,
@@ -75,6 +70,12 @@ fn Report.add(edit self, findings: [Finding]) {
 }
 
 pub fn Report.outlines(self) -> List<Outline> { @shapes.map(outline).sorted() }
+
+// Checks that one shape was found and nothing else, and returns it.
+pub fn Report.sole_shape(self) -> Shape {
+  expect @shapes.size == 1 and @incomplete.is_empty()
+  @shapes[0]
+}
 
 pub fn feed(edit finder: Finder, picture: Picture) -> Report {
   var report = Report {}

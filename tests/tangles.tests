@@ -1,29 +1,12 @@
 // Worked examples of what's a tangle and what's a streak. judging.tests has the generated ones.
 
-import streaks { Bounds, Criteria, Finder, Kind, Point, Rows, Settings, Shape }
+import streaks { Bounds, Criteria, Finder, Point, Rows, Settings, Shape }
+import ./examples { level_streak, lit_where, only_shape, roomy }
 import ./pictures { Picture, Report, find }
-
-fn picture_of(width: Size, height: Size, is_lit: fn(Int, Int) -> Bool) -> Picture {
-  List.filled_by(height, y => List.filled_by(width, x => if is_lit(x, y) { u16(9) } else { 0 }))
-}
-
-fn roomy(picture: Picture) -> Settings {
-  Settings { width: picture[0].size, faint: 3, bright: 8, max_runs: 4 }
-}
-
-fn only_shape(picture: Picture, criteria: Criteria = Criteria {}) -> Shape {
-  report = find(picture, Settings { ..roomy(picture), criteria })
-  expect report.shapes.size == 1 and report.incomplete.is_empty()
-  report.shapes[0]
-}
 
 fn limit(max_streak_spread: F64) -> Criteria { Criteria { max_streak_spread } }
 
-fn level_streak(left: F64, right: F64, y: F64) -> Kind {
-  :streak(Point { x: left, y }, Point { x: right, y })
-}
-
-fn crossing() -> Picture { picture_of(100, 50, (x, y) => y == x / 2 or y == 49 - x / 2) }
+fn crossing() -> Picture { lit_where(100, 50, (x, y) => y == x / 2 or y == 49 - x / 2) }
 
 test "two streaks that cross aren't given as one streak" {
   expect only_shape(crossing()) == Shape {
@@ -35,7 +18,7 @@ test "two streaks that cross aren't given as one streak" {
     peak: 9,
   }
 
-  alone = only_shape(picture_of(100, 50, (x, y) => y == x / 2))
+  alone = only_shape(lit_where(100, 50, (x, y) => y == x / 2))
   expect alone.kind is :streak(_, _) and alone.pixel_count == 100
 }
 
@@ -56,7 +39,7 @@ test "a limit that's NaN or below 0 is refused" {
 
 test "a bar that's exactly at the limit is a streak, wherever it is" {
   (left, top) = each((0, 0), (1, 7), (4000, 4000))
-  bar = picture_of(left + 20, 2, (x, _) => x >= left)
+  bar = lit_where(left + 20, 2, (x, _) => x >= left)
   picture = List.filled(top, List.filled(left + 20, u16(0))) + bar
   expect only_shape(picture, limit(0.25)).kind
     == level_streak(F64(left), F64(left + 19), F64(top) + 0.5)
@@ -64,20 +47,20 @@ test "a bar that's exactly at the limit is a streak, wherever it is" {
 }
 
 test "a streak that runs over a star keeps its ends" {
-  shape = only_shape(picture_of(100, 15, (x, y) => 9 <= y <= 11 or 46 <= x <= 54 and y >= 6))
+  shape = only_shape(lit_where(100, 15, (x, y) => 9 <= y <= 11 or 46 <= x <= 54 and y >= 6))
   expect shape.kind == level_streak(0.0, 99.0, 10.0) and shape.pixel_count == 354
 }
 
 test "the outline of a box is a tangle" {
-  shape = only_shape(picture_of(30, 20, (x, y) => x is 0 | 29 or y is 0 | 19))
+  shape = only_shape(lit_where(30, 20, (x, y) => x is 0 | 29 or y is 0 | 19))
   expect shape.kind is :tangle and shape.pixel_count == 96
 }
 
 test "a limit of 0 leaves stars, specks and perfect lines as they are" {
-  expect only_shape(picture_of(5, 4, (_, _) => true), limit(0.0)).kind is :star
-  expect only_shape(picture_of(2, 2, (x, y) => x + y < 2), limit(0.0)).kind is :speck
-  expect only_shape(picture_of(20, 1, (_, _) => true), limit(0.0)).kind is :streak(_, _)
-  expect only_shape(picture_of(20, 20, (x, y) => x + y == 19), limit(0.0)).kind is :streak(_, _)
+  expect only_shape(lit_where(5, 4, (_, _) => true), limit(0.0)).kind is :star
+  expect only_shape(lit_where(2, 2, (x, y) => x + y < 2), limit(0.0)).kind is :speck
+  expect only_shape(lit_where(20, 1, (_, _) => true), limit(0.0)).kind is :streak(_, _)
+  expect only_shape(lit_where(20, 20, (x, y) => x + y == 19), limit(0.0)).kind is :streak(_, _)
 }
 
 test "a tangle needs a bright pixel, and room in the workspace" {
@@ -90,7 +73,7 @@ test "a tangle needs a bright pixel, and room in the workspace" {
 test "README.md's examples of what one limit can't catch" {
   for (degrees, is_caught) in [(10.0, false), (15.0, true)] {
     slope = (degrees / 2.0).to_radians().tan()
-    shallow = picture_of(200, 41, (x, y) => {
+    shallow = lit_where(200, 41, (x, y) => {
       (F64(y - 20).abs() - slope * F64(x - 100).abs()).abs() <= 1.5
     })
 
@@ -98,9 +81,9 @@ test "README.md's examples of what one limit can't catch" {
     expect if is_caught { kind is :tangle } else { kind is :streak(_, _) }
   }
 
-  uneven = picture_of(1000, 40, (x, y) => 19 <= y <= 21 or 499 <= x <= 501)
+  uneven = lit_where(1000, 40, (x, y) => 19 <= y <= 21 or 499 <= x <= 501)
   expect only_shape(uneven).kind is :streak(_, _)
 
-  on_a_star = picture_of(100, 65, (x, y) => 31 <= y <= 33 or F64(x - 50).hypot(F64(y - 32)) <= 32.5)
+  on_a_star = lit_where(100, 65, (x, y) => 31 <= y <= 33 or F64(x - 50).hypot(F64(y - 32)) <= 32.5)
   expect only_shape(on_a_star).kind is :star
 }
