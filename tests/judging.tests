@@ -1,52 +1,21 @@
+// Checks the kinds and ends of drawn, painted and noisy shapes against plain geometry.
+
 import math { pi }
 import random
-import streaks { Bounds, Criteria, Finding, Kind, Pixel, Point, Settings, Shape }
+import streaks { Bounds, Criteria, Finding, Kind, Point, Settings, Shape }
+import ./geometry {
+  best_angle, distance, distance_from_line, has_ends_near, measured_spread, moved, turned,
+}
+import ./painting { Star, Track, any_track, cluttered_sky, dark_sky, near_middle, paint, sky_with }
 import ./pictures {
-  Picture, all_streaks, bright, drawn, find, flood_fill, noise, outline, plain_center,
-  plain_outline, settings_for,
+  Picture, all_streaks, drawn, find, flood_fill, noise, outline, plain_center, plain_outline,
+  settings_for,
 }
 import ./plain { plain_replies }
 
 // Returns the one shape in a picture that was drawn or painted.
 fn judged(picture: Picture, criteria: Criteria = Criteria {}) -> Shape {
   find(picture, Settings { ..settings_for(picture), criteria }).sole_shape()
-}
-
-fn distance(a: Point, b: Point) -> F64 { (a.x - b.x).hypot(a.y - b.y) }
-
-fn has_ends_near(kind: Kind, a: Point, b: Point, tolerance: F64) -> Bool {
-  :streak(p, q) = kind else return false
-  min(max(distance(p, a), distance(q, b)), max(distance(p, b), distance(q, a))) <= tolerance
-}
-
-fn dark_sky() -> Picture { List.filled(90, List.filled(90, u16(0))) }
-
-// Lights every pixel within `radius` of the line from a to b, as a moving point of light would.
-fn paint(edit picture: Picture, a: Point, b: Point, radius: F64) {
-  (dx, dy) = (b.x - a.x, b.y - a.y)
-  for y, edit row in picture {
-    for x, edit value in row {
-      pixel = Point { x: F64(x), y: F64(y) }
-      along = if a == b {
-        0.0
-      } else {
-        ((pixel.x - a.x) * dx + (pixel.y - a.y) * dy) / (dx * dx + dy * dy)
-      }
-
-      share = along.clamp(0.0, 1.0)
-      if distance(pixel, Point { x: a.x + share * dx, y: a.y + share * dy }) <= radius {
-        value = bright
-      }
-    }
-  }
-}
-
-fn near_middle(edit rng: random.Rng) -> Point {
-  Point { x: 44.0 + rng.float(), y: 44.0 + rng.float() }
-}
-
-fn moved(point: Point, angle: F64, by: F64) -> Point {
-  Point { x: point.x + by * angle.cos(), y: point.y + by * angle.sin() }
 }
 
 test "the default criteria, on each side of their limits" {
@@ -141,8 +110,7 @@ test "any shape's ends are inside its bounds, and its length apart" (seed: u64) 
   }
 }
 
-// Checks NOTES.md's rule about ends on each shape of a picture. It shares no formula with the
-// finder or the plain version: it turns the pixels so that their best-fitting line is level.
+// Checks NOTES.md's rule about ends on each shape of a picture.
 fn expect_ends_near_outermost_pixels(picture: Picture) {
   criteria = all_streaks
   settings = Settings { ..settings_for(picture), criteria }
@@ -179,24 +147,6 @@ fn expect_ends_near_outermost_pixels(picture: Picture) {
   }
 }
 
-// Returns how far a point is along a line through `center`, and how far to one side of it.
-fn turned(point: Point, center: Point, angle: F64) -> (F64, F64) {
-  (x, y) = (point.x - center.x, point.y - center.y)
-  (x * angle.cos() + y * angle.sin(), y * angle.cos() - x * angle.sin())
-}
-
-// Returns the angle of the least-squares line, or none if every line fits as well, as in a square.
-fn best_angle(points: [Point], center: Point) -> F64? {
-  var sine = 0.0, cosine = 0.0
-  for point in points {
-    (x, y) = (point.x - center.x, point.y - center.y)
-    sine += 2.0 * x * y
-    cosine += x * x - y * y
-  }
-
-  if sine.hypot(cosine) < 1e-6 { none } else { sine.atan2(cosine) / 2.0 }
-}
-
 test "the ends of a thick streak, or of two that cross, are near the outermost pixels" (seed: u64) {
   var rng = random.new(seed), picture = dark_sky()
   for _ in 0..2 {
@@ -210,33 +160,6 @@ test "the ends of a thick streak, or of two that cross, are near the outermost p
 test "the ends of any clump of noise are near its outermost pixels" (seed: u64) {
   var rng = random.new(seed)
   expect_ends_near_outermost_pixels(noise(edit rng, 60, 30, try rng.choice([0.2, 0.35, 0.45]), 1.0))
-}
-
-// Returns a shape's spread, from each pixel's own distance to the line.
-fn measured_spread(pixels: [Pixel]) -> F64 {
-  center = plain_center(pixels)
-  points = pixels.map(pixel => Point { x: F64(pixel.x), y: F64(pixel.y) })
-  angle = best_angle(points, center) else 0.0
-  (points.sum(point => turned(point, center, angle).1.powi(2)) / F64(points.size)).sqrt()
-}
-
-// Returns how far a point is from a shape's best-fitting line.
-fn distance_from_line(point: Point, pixels: [Pixel]) -> F64 {
-  center = plain_center(pixels)
-  points = pixels.map(pixel => Point { x: F64(pixel.x), y: F64(pixel.y) })
-  turned(point, center, best_angle(points, center) else 0.0).1.abs()
-}
-
-// Paints a few streaks and stars, which often cross, meet or overlap.
-fn cluttered_sky(edit rng: random.Rng) -> Picture {
-  var picture = dark_sky()
-  for _ in 0..rng.between(2, 6) {
-    start = Point { x: 90.0 * rng.float(), y: 90.0 * rng.float() }
-    end = Point { x: 90.0 * rng.float(), y: 90.0 * rng.float() }
-    paint(edit picture, start, if rng.chance(0.7) { end } else { start }, 0.75 + 3.0 * rng.float())
-  }
-
-  picture
 }
 
 test "a long, thin shape is a streak just if its pixels are near one line" (seed: u64) {
@@ -259,9 +182,7 @@ test "any shape is a streak at exactly its own limit, and a tangle just below it
   var rng = random.new(seed)
   sky = cluttered_sky(edit rng)
   for pixels in flood_fill(sky, settings_for(sky)) {
-    var picture = dark_sky()
-    for pixel in pixels { picture[pixel.y][pixel.x] = bright }
-
+    picture = sky_with(pixels)
     spread = measured_spread(pixels)
     thickness = F64(pixels.size) / (judged(picture).length + 1.0)
     just_met = Criteria { ..all_streaks, max_streak_spread: spread / thickness }
@@ -279,9 +200,7 @@ test "any shape is a streak at exactly the length that it's given, and not just 
   var rng = random.new(seed)
   sky = cluttered_sky(edit rng)
   for pixels in flood_fill(sky, settings_for(sky)) {
-    var picture = dark_sky()
-    for pixel in pixels { picture[pixel.y][pixel.x] = bright }
-
+    picture = sky_with(pixels)
     length = judged(picture).length
     elongation = (length + 1.0).powi(2) / F64(pixels.size)
     just_met = Criteria {
@@ -303,35 +222,10 @@ test "any shape is a streak at exactly the length that it's given, and not just 
   }
 }
 
-// Its place is measured from the middle of a streak.
-data Star { along: F64, across: F64, radius: F64 }
-
-// A streak that reaches `half` each way from its center, and the stars that it runs over.
-data Track { center: Point, angle: F64, radius: F64, half: F64, stars: List<Star> }
-
-// The streak's line passes through each star, anywhere from its middle to its edge.
-fn any_track(seed: u64) -> Track {
-  var rng = random.new(seed)
-  (center, angle) = (near_middle(edit rng), pi * rng.float())
-  (radius, half) = (0.75 + 1.25 * rng.float(), 30.0 + 10.0 * rng.float())
-  stars = List.filled_by(rng.between(1, 3), _ => {
-    star_radius = 1.5 + 1.5 * rng.float()
-    along = (half - 5.0) * (2.0 * rng.float() - 1.0)
-    Star { along, across: star_radius * (2.0 * rng.float() - 1.0), radius: star_radius }
-  })
-
-  Track { center, angle, radius, half, stars }
-}
-
 // Paints a track, checks that it's judged as the rules say, and returns its kind.
 fn checked_kind(track: Track) -> Kind {
-  Track { center, angle, radius, half, stars } = track
-  var picture = dark_sky()
-  paint(edit picture, moved(center, angle, -half), moved(center, angle, half), radius)
-  for star in stars {
-    middle = moved(moved(center, angle, star.along), angle + pi / 2.0, star.across)
-    paint(edit picture, middle, middle, star.radius)
-  }
+  Track { center, angle, radius, half, .. } = track
+  picture = track.painted()
 
   // The plain version says just where the ends are.
   (shape, settings) = (judged(picture), settings_for(picture))
