@@ -71,9 +71,17 @@ test "the plain version's answers are given far down a picture too" (seed: u64) 
   }
 }
 
-// Returns a spine of pixels, each with a rib across it. The ribs are short and reach equally far on
-// both sides, so the spine is the best-fitting line and its ends are the shape's.
-fn fishbone(edit rng: random.Rng, start: Pixel, step: Pixel, count: Int) -> List<Pixel> {
+// The step from one pixel to the next along a level line, an upright one and each diagonal.
+const steps = [(1, 0), (0, 1), (1, 1), (1, -1)]
+
+// A spine of `count` pixels, each with a rib across it. The ribs are short and reach equally far on
+// both sides, so the spine is the best-fitting line and its ends are the shape's. It's judged as if
+// `top` dark rows came before its picture.
+data Fishbone { start: Pixel, count: Int, pixels: List<Pixel>, top: RowCount }
+
+fn any_fishbone(edit rng: random.Rng, step: Pixel) -> Fishbone {
+  count = rng.between(2, 24)
+  start = Pixel { x: count / 6 + rng.below(20), y: count + count / 6 }
   var pixels = List<Pixel>()
   for i in 0..count {
     rib = rng.between(0, count / 6)
@@ -85,17 +93,17 @@ fn fishbone(edit rng: random.Rng, start: Pixel, step: Pixel, count: Int) -> List
     }
   }
 
-  pixels
+  tops = [0, rng.below(1 << rng.between(1, 29)), max_side - 60]
+  Fishbone { start, count, pixels, top: rng.choice(tops) else panic("there are choices") }
 }
 
-// Judges one shape, as if `top` dark rows came before its picture.
-fn kind_of(pixels: [Pixel], top: RowCount, criteria: Criteria) -> Kind {
-  (_, _, right, bottom, _) = plain_outline(pixels)
+fn Fishbone.kind(self, criteria: Criteria) -> Kind {
+  (_, _, right, bottom, _) = plain_outline(@pixels)
   var picture = List.filled(bottom + 1, List.filled(right + 1, u16(0)))
-  for pixel in pixels { picture[pixel.y][pixel.x] = bright }
+  for pixel in @pixels { picture[pixel.y][pixel.x] = bright }
 
   var finder = Finder.new(Settings { ..settings_for(picture), criteria })
-  finder.row_count = top
+  finder.row_count = @top
   feed(edit finder, picture).sole_shape().kind
 }
 
@@ -103,14 +111,10 @@ test "a level, upright or diagonal shape's true length decides its kind, whereve
   seed: u64,
 ) {
   var rng = random.new(seed)
-  for (x, y) in [(1, 0), (0, 1), (1, 1), (1, -1)] {
-    count = rng.between(2, 24)
-    start = Pixel { x: count / 6 + rng.below(20), y: count + count / 6 }
-    pixels = fishbone(edit rng, start, Pixel { x, y }, count)
-    top = try rng.choice([0, rng.below(1 << rng.between(1, 29)), max_side - 60])
-
-    length = F64(count - 1) * F64(x).hypot(F64(y))
-    elongation = (length + 1.0).powi(2) / F64(pixels.size)
+  for (x, y) in steps {
+    fishbone = any_fishbone(edit rng, Pixel { x, y })
+    length = F64(fishbone.count - 1) * F64(x).hypot(F64(y))
+    elongation = (length + 1.0).powi(2) / F64(fishbone.pixels.size)
 
     // Its ribs can make it a tangle by default, so these put no limit on its spread.
     just_met = Criteria {
@@ -119,12 +123,12 @@ test "a level, upright or diagonal shape's true length decides its kind, whereve
       min_streak_elongation: elongation,
     }
 
-    expect kind_of(pixels, top, just_met) is :streak(_, _)
+    expect fishbone.kind(just_met) is :streak(_, _)
 
     longer = Criteria { ..just_met, min_streak_length: length + 1e-4 }
     thinner = Criteria { ..just_met, min_streak_elongation: elongation + 1e-4 }
-    expect kind_of(pixels, top, longer) is :star | :speck
-    expect kind_of(pixels, top, thinner) is :star | :speck
+    expect fishbone.kind(longer) is :star | :speck
+    expect fishbone.kind(thinner) is :star | :speck
   }
 }
 
@@ -132,21 +136,18 @@ test "a shape's true spread decides its kind, wherever it is and whichever way i
   seed: u64,
 ) {
   var rng = random.new(seed)
-  for (x, y) in [(1, 0), (0, 1), (1, 1), (1, -1)] {
-    count = rng.between(2, 24)
-    start = Pixel { x: count / 6 + rng.below(20), y: count + count / 6 }
-    pixels = fishbone(edit rng, start, Pixel { x, y }, count)
-    top = try rng.choice([0, rng.below(1 << rng.between(1, 29)), max_side - 60])
-
+  for (x, y) in steps {
+    fishbone = any_fishbone(edit rng, Pixel { x, y })
+    Fishbone { start, count, pixels, .. } = fishbone
     step = F64(x).hypot(F64(y))
     squares = pixels.sum(pixel => ((pixel.y - start.y) * x - (pixel.x - start.x) * y).pow(2))
     spread = (F64(squares) / F64(pixels.size)).sqrt() / step
     thickness = F64(pixels.size) / (F64(count - 1) * step + 1.0)
     just_met = Criteria { ..all_streaks, max_streak_spread: spread / thickness }
-    expect kind_of(pixels, top, just_met) is :streak(_, _)
+    expect fishbone.kind(just_met) is :streak(_, _)
 
     stricter = Criteria { ..all_streaks, max_streak_spread: (spread - 2e-5) / thickness }
-    if squares > 0 { expect kind_of(pixels, top, stricter) is :tangle }
+    if squares > 0 { expect fishbone.kind(stricter) is :tangle }
   }
 }
 

@@ -6,19 +6,25 @@ expect exact_rows(8192) == 8192
 expect exact_rows(16_384) == 1024
 expect exact_rows(1 << 30) == 0
 
+// Sums a box a row at a time, both in floats and in wide integers.
+fn box_sums(x0: Int, y0: Int, x1: Int, y1: Int) -> (Moments, F64, WideMoments) {
+  var floats: Moments = [0.0; 4], yy = 0.0, wide = WideMoments.of([0.0; 4], 0.0)
+  for y in y0..y1 {
+    (start, end) = (i32(x0), i32(x1))
+    added = RowTerms.new(F64(y)).of_run([start, start, start, start, end, end, end, end])
+    for k in 0..4 { floats[k] += added[k] }
+    yy += RowTerms.new(F64(y)).yy_of(end - start)
+    wide.add(WideMoments.of_run(x0, x1, y))
+  }
+
+  (floats, yy, wide)
+}
+
 test "floats are exact for the heaviest shapes that they're used for" {
   width = each(1, 4095, 8191, 8193, 70_001, 165_139)
   (rows, left) = (exact_rows(width), each(0, width / 3, width - 1))
   top = each(0, rows / 2, rows - 1)
-  var floats: Moments = [0.0; 4], yy = 0.0, wide = WideMoments.of([0.0; 4], 0.0)
-  for y in top..rows {
-    (start, end) = (i32(left), i32(width))
-    added = RowTerms.new(F64(y)).of_run([start, start, start, start, end, end, end, end])
-    for k in 0..4 { floats[k] += added[k] }
-    yy += RowTerms.new(F64(y)).yy_of(end - start)
-    wide.add(WideMoments.of_run(left, width, y))
-  }
-
+  (floats, yy, wide) = box_sums(left, top, width, rows)
   area = (width - left) * (rows - top)
   expect WideMoments.of(floats, yy) == wide
   expect from_corner(floats, F64(area), F64(left), F64(top)) == wide.from_corner(area, left, top)
@@ -29,15 +35,7 @@ test "floats are exact for any box that they're used for, and so are wide sums" 
   width = rng.between(1, try rng.choice([100, 8192, 20_000, 165_140]))
   rows = exact_rows(width)
   (left, top) = (rng.below(width) >> rng.below(8), rng.below(rows) >> rng.below(8))
-  var floats: Moments = [0.0; 4], yy = 0.0, wide = WideMoments.of([0.0; 4], 0.0)
-  for y in top..rows {
-    (start, end) = (i32(left), i32(width))
-    added = RowTerms.new(F64(y)).of_run([start, start, start, start, end, end, end, end])
-    for k in 0..4 { floats[k] += added[k] }
-    yy += RowTerms.new(F64(y)).yy_of(end - start)
-    wide.add(WideMoments.of_run(left, width, y))
-  }
-
+  (floats, yy, wide) = box_sums(left, top, width, rows)
   expect floats.map(sum => whole(sum)) == box_integrals(left, top, width, rows)
   expect whole(yy) == (width - left) * (rows.pow(3) - top.pow(3))
   expect WideMoments.of(floats, yy) == wide
