@@ -1,8 +1,8 @@
 // Worked examples of the limits that README.md gives, where the rules can mislead a caller.
 
-import streaks { Bounds, Criteria, Finder, Point, Shape }
+import streaks { Bounds, Criteria, Finder, Pixel, Point, Settings, Shape }
 import ./examples { level_streak, lit_where, only_shape, roomy }
-import ./pictures { Picture }
+import ./pictures { Picture, find }
 
 fn is_in_disk(x: Int, y: Int, center: (Int, Int), radius: F64) -> Bool {
   F64((x - center.0).pow(2) + (y - center.1).pow(2)) <= radius * radius
@@ -65,9 +65,40 @@ test "a thin streak that grazes stars is a tangle" {
   expect shape.kind is :tangle and shape.pixel_count == 154
 }
 
+test "streaks that cross at a shallow angle can pass as one" {
+  for (degrees, is_caught) in [(10.0, false), (15.0, true)] {
+    slope = (degrees / 2.0).to_radians().tan()
+    shallow = lit_where(200, 41, (x, y) => {
+      (F64(y - 20).abs() - slope * F64(x - 100).abs()).abs() <= 1.5
+    })
+
+    kind = only_shape(shallow).kind
+    expect if is_caught { kind is :tangle } else { kind is :streak(_, _) }
+  }
+}
+
+test "a short streak that crosses a much longer one passes as part of it" {
+  uneven = lit_where(1000, 40, (x, y) => 19 <= y <= 21 or 499 <= x <= 501)
+  expect only_shape(uneven).kind is :streak(_, _)
+}
+
+test "a short streak on a large star is a star" {
+  on_a_star = lit_where(100, 65, (x, y) => 31 <= y <= 33 or is_in_disk(x, y, (50, 32), 32.5))
+  expect only_shape(on_a_star).kind is :star
+}
+
 test "a slanted shape's length can be less than the distance between its end pixels" {
   picture = lit_where(5, 4, (x, y) => [(0, 0), (1, 1), (2, 2), (3, 2), (4, 3)].has((x, y)))
   shape = only_shape(picture)
   expect shape.kind is :star and shape.length.to_fixed(2) == "4.93"
   expect only_shape(picture, Criteria { min_streak_length: 4.9 }).kind is :streak(_, _)
+}
+
+test "a hot pixel in a star's middle isn't its peak, even if it's bridged" {
+  picture: Picture = [[20, 20, 20], [20, 65535, 20], [20, 20, 20]]
+  (max_bridge, pixel_count, bridged_count) = each((0, 8, 0), (1, 9, 1))
+  settings = Settings { ..roomy(picture), bad_pixels: [Pixel { x: 1, y: 1 }], max_bridge }
+  expect find(picture, settings).shapes is [star]
+    and star.kind is :star
+    and (star.pixel_count, star.bridged_count, star.peak) == (pixel_count, bridged_count, 20)
 }

@@ -105,15 +105,6 @@ test "a bad column or pixel is never the peak, whether it's dead or hot, and bri
     and streak.peak == 70
 }
 
-test "a hot pixel in a star's middle isn't its peak, even if it's bridged" {
-  picture: Picture = [[20, 20, 20], [20, 65535, 20], [20, 20, 20]]
-  (max_bridge, pixel_count, bridged_count) = each((0, 8, 0), (1, 9, 1))
-  settings = Settings { ..roomy(picture), bad_pixels: [Pixel { x: 1, y: 1 }], max_bridge }
-  expect find(picture, settings).shapes is [star]
-    and star.kind is :star
-    and (star.pixel_count, star.bridged_count, star.peak) == (pixel_count, bridged_count, 20)
-}
-
 fn dimmed(finding: Finding) -> Finding {
   if finding is :shape(shape) { :shape(Shape { ..shape, peak: bright }) } else { finding }
 }

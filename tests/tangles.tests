@@ -69,21 +69,3 @@ test "a tangle needs a bright pixel, and room in the workspace" {
   expect find(crossing(), Settings { ..roomy(crossing()), max_runs: 1 })
     == Report { incomplete: [Rows { first: 0, last: 49 }] }
 }
-
-test "README.md's examples of what one limit can't catch" {
-  for (degrees, is_caught) in [(10.0, false), (15.0, true)] {
-    slope = (degrees / 2.0).to_radians().tan()
-    shallow = lit_where(200, 41, (x, y) => {
-      (F64(y - 20).abs() - slope * F64(x - 100).abs()).abs() <= 1.5
-    })
-
-    kind = only_shape(shallow).kind
-    expect if is_caught { kind is :tangle } else { kind is :streak(_, _) }
-  }
-
-  uneven = lit_where(1000, 40, (x, y) => 19 <= y <= 21 or 499 <= x <= 501)
-  expect only_shape(uneven).kind is :streak(_, _)
-
-  on_a_star = lit_where(100, 65, (x, y) => 31 <= y <= 33 or F64(x - 50).hypot(F64(y - 32)) <= 32.5)
-  expect only_shape(on_a_star).kind is :star
-}
