@@ -20,6 +20,21 @@ test "settings that make no sense are refused" {
   expect Finder.new(Settings { ..tiny, bad_pixels: [Pixel { x, y }] }) fails :bad_pixel_outside(_)
 }
 
+fn refusal_of(settings: Settings) -> Text? {
+  _ = Finder.new(settings) catch e { return "{e}" }
+  none
+}
+
+test "a refusal says what's wrong" {
+  settings = Settings { ..tiny, faint: 3, bright: 8 }
+  expect refusal_of(Settings { ..settings, width: 0 })
+    == "width is 0, but must be from 1 to 1073741824"
+  expect refusal_of(Settings { ..settings, faint: 9 })
+    == "the faint threshold is above the bright one"
+  expect refusal_of(Settings { ..settings, bad_columns: [3] })
+    == "the bad column 3 is outside the picture"
+}
+
 test "a limit on bridges below 0 is refused" {
   max_bridge = each(-1, Int.min_value())
   expect Finder.new(Settings { ..tiny, max_bridge }) fails :negative_bridge_limit

@@ -1,8 +1,9 @@
 // Worked examples of the limits that README.md gives, where the rules can mislead a caller.
 
-import streaks { Bounds, Criteria, Finder, Pixel, Point, Settings, Shape }
+import streaks { Bounds, Criteria, Finder, Finding, Pixel, Point, Rows, Settings, Shape }
 import ./examples { level_streak, lit_where, only_shape, roomy }
 import ./pictures { Picture, find }
+import ./plain { replies }
 
 fn is_in_disk(x: Int, y: Int, center: (Int, Int), radius: F64) -> Bool {
   F64((x - center.0).pow(2) + (y - center.1).pow(2)) <= radius * radius
@@ -101,4 +102,76 @@ test "a hot pixel in a star's middle isn't its peak, even if it's bridged" {
   expect find(picture, settings).shapes is [star]
     and star.kind is :star
     and (star.pixel_count, star.bridged_count, star.peak) == (pixel_count, bridged_count, 20)
+}
+
+fn all_findings(picture: Picture, settings: Settings) -> List<Finding> {
+  var finder = Finder.new(settings)
+  replies(edit finder, picture).flat_map(reply => reply)
+}
+
+test "a full row loses its right side" {
+  var picture = lit_where(100, 8, (x, y) => y == 6 and x >= 50)
+  for x in [0, 2, 4] { picture[5][x] = 5 }
+  settings = Settings { ..roomy(picture), max_runs: 2 }
+  expect all_findings(picture, settings) == [Finding.incomplete(Rows { first: 5, last: 6 })]
+
+  mirrored = picture.map(row => row.reversed())
+  expect all_findings(mirrored, settings) is [:incomplete(rows), :shape(streak)]
+    and rows == Rows { first: 5, last: 5 }
+    and streak.kind == level_streak(0.0, 49.0, 6.0)
+    and streak.pixel_count == 50
+}
+
+test "a dazzled camera sees one huge star" {
+  row = List.filled(1280, u16(65535))
+  var finder = Finder.new(roomy([row]))
+  for _ in 0..960 { expect finder.add_row(row).is_empty() }
+  expect finder.finish() is [:shape(star)]
+    and star.kind is :star
+    and star.pixel_count == 1_228_800
+    and star.center == Point { x: 639.5, y: 479.5 }
+    and star.length == 1279.0
+    and star.peak == 65535
+}
+
+test "blinking debris comes as stars" {
+  picture = lit_where(200, 3, (x, _) => x % 10 < 8)
+  report = find(picture, Settings { ..roomy(picture), max_runs: 20 })
+  expect report.incomplete.is_empty()
+  expect report.shapes.all(shape => shape.kind is :star and shape.pixel_count == 24)
+  expect report.shapes.map(shape => shape.center)
+    == List.filled_by(20, i => Point { x: 3.5 + F64(10 * i), y: 1.0 })
+}
+
+test "a bridge can join two stars into a streak" {
+  picture = lit_where(9, 3, (x, _) => x != 4)
+  settings = Settings { ..roomy(picture), bad_columns: [4] }
+  expect all_findings(picture, settings) is [:shape(left), :shape(right)]
+    and [left, right].all(star => star.kind is :star and star.pixel_count == 12)
+
+  joined = find(picture, Settings { ..settings, max_bridge: 1 }).sole_shape()
+  expect joined.kind == level_streak(0.0, 8.0, 1.0)
+  expect (joined.pixel_count, joined.bridged_count) == (27, 3)
+}
+
+test "a sliver that a bad column cuts off a star is a streak, unless it's bridged" {
+  picture = lit_where(100, 100, (x, y) => is_in_disk(x, y, (50, 50), 4.5))
+  settings = Settings { ..roomy(picture), bad_columns: [52] }
+  expect all_findings(picture, settings) is [:shape(sliver), :shape(rest)]
+    and sliver.kind is :streak(_, _)
+    and (sliver.pixel_count, sliver.length) == (12, 6.0)
+    and rest.kind is :star
+    and rest.pixel_count == 48
+
+  star = find(picture, Settings { ..settings, max_bridge: 1 }).sole_shape()
+  expect star.kind is :star and (star.pixel_count, star.bridged_count) == (67, 7)
+}
+
+test "very short streaks that cross are a star" {
+  arm = only_shape(lit_where(15, 15, (x, y) => -1 <= x - y <= 1))
+  expect arm.kind is :streak(_, _) and arm.pixel_count == 43
+
+  cross = only_shape(lit_where(15, 15, (x, y) => -1 <= x - y <= 1 or 13 <= x + y <= 15))
+  expect cross.kind is :star and cross.pixel_count == 81
+  expect cross.center == Point { x: 7.0, y: 7.0 }
 }
