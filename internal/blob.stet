@@ -20,9 +20,8 @@ pub const by_y = 3
 pub const negated = 4
 
 pub type Blob {
-  pub readonly moments: Moments = [0.0; 4],
   pub readonly reach: Reach = [i32.max_value(); reach_size],
-  pub readonly yy: F64 = 0.0,
+  pub readonly moments: Moments = Moments.zero(),
   pub readonly pixel_count: Int = 0,
   pub readonly bridged_count: Int = 0,
   // The highest value of its bright pixels, or 0 if it has none.
@@ -81,7 +80,7 @@ pub inline fn Blob.with_run(
   claim result.bridged_count == @bridged_count + bridged_count
   claim result.peak == max(@peak, peak)
 
-  var edges: Reach = [0; reach_size], moments = @moments, reach = @reach
+  var edges: Reach = [0; reach_size], reach = @reach
   for k in 0..reach_size {
     edges[k] = if k < negated { start } else { end }
   }
@@ -91,8 +90,6 @@ pub inline fn Blob.with_run(
   offsets: Reach = [0, y, -y, y, 1, 1 - y, 1 + y, 0]
   for k in 0..reach_size { reach[k] = min(reach[k], signs[k] * edges[k] + offsets[k]) }
 
-  added = row.terms.of_run(edges)
-  for k in 0..4 { moments[k] += added[k] }
   proof {
     region.run_is_connected(y, start, end)
     stays_valid(@pixels, run)
@@ -104,9 +101,8 @@ pub inline fn Blob.with_run(
   }
 
   Blob {
-    moments,
+    moments: @moments.plus(row.terms.of_run(edges, end - start)),
     reach,
-    yy: @yy + row.terms.yy_of(end - start),
     pixel_count: @pixel_count + Int(end - start),
     bridged_count: @bridged_count + Int(bridged_count),
     peak: max(@peak, peak),
@@ -122,9 +118,8 @@ pub inline fn Blob.absorb(edit self, other: Blob) {
   claim @peak == max(old @peak, other.peak)
 
   proof stays_valid(@pixels, other.pixels)
-  for k in 0..4 { @moments[k] += other.moments[k] }
+  @moments = @moments.plus(other.moments)
   for k in 0..reach_size { @reach[k] = min(@reach[k], other.reach[k]) }
-  @yy += other.yy
   @pixel_count += other.pixel_count
   @bridged_count += other.bridged_count
   @peak = max(@peak, other.peak)

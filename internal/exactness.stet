@@ -10,7 +10,7 @@ spec fn fit(numbers: [Int]) -> Bool {
   every n in numbers { -(1 << 53) <= n <= 1 << 53 }
 }
 
-// The steps of `RowTerms.new` and `of_run`, for a run's edge at x, and of `yy_of`, for x pixels.
+// The steps of `RowTerms.new` and `of_run`, for a run's edge at x, or for `yy`, a run of x pixels.
 pub proof fn a_run_fits(width: Int, rows: Int, x: Int, y: Int) {
   spec twice_y = 2 * y + 1
   spec thrice_yy = 3 * y * y + 3 * y + 1
@@ -33,6 +33,7 @@ pub proof fn a_shape_fits(width: Int, rows: Int, shape: Region, left: Int, top: 
   spec y = integral(shape, 1, 2)
   spec squares = integral(shape, 3, 1) - integral(shape, 1, 3)
   spec xy = integral(shape, 2, 2)
+  spec yy = integral(shape, 1, 3)
   spec x_shift = 3 * left * (x - left * area)
   spec y_shift = 3 * top * (y - top * area)
   spec xy_shift = 2 * left * (y - 2 * top * area)
@@ -40,10 +41,10 @@ pub proof fn a_shape_fits(width: Int, rows: Int, shape: Region, left: Int, top: 
   require width >= 1, is_small(width, rows), shape.has_no_repeats(), left >= 0, top >= 0
   require every p in shape.places { left <= p.x < width and top <= p.y < rows }
 
-  claim fit([x, y, squares, xy, integral(shape, 1, 3)])
+  claim fit([x, y, squares, xy, yy])
   claim fit([2 * left * area, x - 2 * left * area, x - left * area])
   claim fit([2 * top * area, y - 2 * top * area, y - top * area])
-  claim fit([x_shift, y_shift, squares - x_shift, squares - x_shift + y_shift])
+  claim fit([x_shift, y_shift, squares - x_shift, squares - x_shift + y_shift, yy - y_shift])
   claim fit([xy_shift, 2 * top * x, xy - xy_shift, xy - xy_shift - 2 * top * x])
 
   integral_is_small(width, rows, shape, 2, 1)

@@ -434,7 +434,7 @@ inline fn Joiner.start_wide_sums(edit self) {
     invariant @has_wide_roots(slot) and @wide.weight() <= (slot - @current) * (1 << 93)
 
     if @parents[slot] == slot {
-      @wide.add(slot - @current, WideMoments.of(@blobs[slot].moments, @blobs[slot].yy))
+      @wide.add(slot - @current, WideMoments.of(@blobs[slot].moments))
     }
   }
 }

@@ -1,13 +1,36 @@
 // The sums that give a shape's center, its long axis and its spread.
 //
 // They are integrals over the shape's area, taking each pixel as the square from (x, y) to
-// (x + 1, y + 1): of 2x, of 2y, of 3x² - 3y² and of 4xy. Those factors make them whole numbers.
-// Only the spread needs a fifth, of 3y², which is called `yy` and is kept beside the others.
+// (x + 1, y + 1). There are five, and their factors make them whole numbers:
+//     x        of 2x
+//     y        of 2y
+//     squares  of 3x² - 3y²
+//     xy       of 4xy
+//     yy       of 3y², which only the spread needs
 
 part proofs/moments
 
-// The four sums in that order, as one vector. They're exact as long as they stay within 2^53.
-pub type Moments = [F64; 4]
+// The sums in floats, which are exact as long as they stay within 2^53. The first four are kept as
+// one vector. As separate fields they're added one at a time, and dense noise takes 10% longer.
+pub type Moments { vector: [F64; 4], last: F64 }
+
+pub inline fn Moments.new(x: F64, y: F64, squares: F64, xy: F64, yy: F64) -> Moments {
+  Moments { vector: [x, y, squares, xy], last: yy }
+}
+
+pub inline fn Moments.zero() -> Moments { Moments.new(0.0, 0.0, 0.0, 0.0, 0.0) }
+
+pub inline fn Moments.x(self) -> F64 { @vector[0] }
+pub inline fn Moments.y(self) -> F64 { @vector[1] }
+pub inline fn Moments.squares(self) -> F64 { @vector[2] }
+pub inline fn Moments.xy(self) -> F64 { @vector[3] }
+pub inline fn Moments.yy(self) -> F64 { @last }
+
+pub inline fn Moments.plus(self, other: Moments) -> Moments {
+  var vector = @vector
+  for k in 0..4 { vector[k] += other.vector[k] }
+  Moments { vector, last: @last + other.last }
+}
 
 // Returns the number of rows from the top for which every shape's float sums are exact. The sums of
 // a whole picture are at most its area times the square of its longer side, and `from_corner` may
@@ -35,9 +58,10 @@ pub spec fn is_small(width: Int, rows: Int) -> Bool {
   rows >= 0 and width * rows * side * side <= 1 << 52
 }
 
-// In one row, each sum from column 0 up to x is `linear` x + `square` x² + `cube` x³. The four
-// sums' terms are there twice, so that one vector can work on both ends of a run.
-pub type RowTerms { linear: [F64; 8], square: [F64; 8] }
+// In one row, each sum from column 0 up to x is `linear` x + `square` x² + `cube` x³. The terms of
+// the first four sums are there twice, so that one vector can work on both ends of a run. There's
+// no lane left for `yy`, but it needs none, since each pixel of the row adds the same to it.
+pub type RowTerms { linear: [F64; 8], square: [F64; 8], yy_per_pixel: F64 }
 
 const cube = [0.0, 0.0, 1.0, 0.0, 0.0, 0.0, 1.0, 0.0]
 
@@ -46,36 +70,40 @@ pub inline fn RowTerms.new(y: F64) -> RowTerms {
   RowTerms {
     linear: [0.0, twice_y, -thrice_yy, 0.0, 0.0, twice_y, -thrice_yy, 0.0],
     square: [1.0, 0.0, 0.0, twice_y, 1.0, 0.0, 0.0, twice_y],
+    yy_per_pixel: thrice_yy,
   }
 }
 
 // The edges are the run's start four times, and then its end four times.
-pub inline fn RowTerms.of_run(self, edges: [i32; 8]) -> Moments {
-  var values = [0.0; 8], sums: Moments = [0.0; 4]
+pub inline fn RowTerms.of_run(self, edges: [i32; 8], pixel_count: i32) -> Moments {
+  var values = [0.0; 8], vector = [0.0; 4]
   for k in 0..8 {
     x = F64(edges[k])
     values[k] = cube[k].mul_add(x, @square[k]).mul_add(x, @linear[k]) * x
   }
 
-  for k in 0..4 { sums[k] = values[k + 4] - values[k] }
-  sums
+  for k in 0..4 { vector[k] = values[k + 4] - values[k] }
+  Moments { vector, last: @yy_per_pixel * F64(pixel_count) }
 }
-
-pub inline fn RowTerms.yy_of(self, pixel_count: i32) -> F64 { -@linear[2] * F64(pixel_count) }
 
 // Where moments are measured from.
 pub type Origin = picture_corner | own_corner
 
 // Moves the origin to the shape's own corner. That has to be done while the sums are exact, or a
 // small shape that's far from (0, 0) would be lost in the rounding.
-pub inline fn from_corner(sums: Moments, area: F64, left: F64, top: F64) -> Moments {
-  (x, y) = (sums[0] - 2.0 * left * area, sums[1] - 2.0 * top * area)
-  squares = sums[2] - 3.0 * left * (x + left * area) + 3.0 * top * (y + top * area)
-  [x, y, squares, sums[3] - 2.0 * left * y - 2.0 * top * sums[0]]
+pub inline fn Moments.from_corner(self, area: F64, left: F64, top: F64) -> Moments {
+  (x, y) = (@x() - 2.0 * left * area, @y() - 2.0 * top * area)
+  (x_shift, y_shift) = (3.0 * left * (x + left * area), 3.0 * top * (y + top * area))
+  xy = @xy() - 2.0 * left * y - 2.0 * top * @x()
+  Moments.new(x, y, @squares() - x_shift + y_shift, xy, @yy() - y_shift)
 }
 
 // The same sums, for the rows that floats can't reach. The largest picture's are under 2^121.
 pub data WideMoments { x: i128, y: i128, squares: i128, xy: i128, yy: i128 }
+
+pub inline fn WideMoments.zero() -> WideMoments {
+  WideMoments { x: 0, y: 0, squares: 0, xy: 0, yy: 0 }
+}
 
 // A bound on all five sums, in which x and y count as if they'd been multiplied by a coordinate.
 pub spec fn WideMoments.weight(self) -> Int {
@@ -90,15 +118,15 @@ spec fn size_of(sum: Int) -> Int { max(sum, -sum) }
 pub const pixel_weight = 1 << 62
 pub const max_weight: i128 = 13 << 120
 
-pub fn WideMoments.of(exact: Moments, yy: F64) -> WideMoments {
+pub fn WideMoments.of(exact: Moments) -> WideMoments {
   claim result.weight() <= 1 << 93
 
   WideMoments {
-    x: whole(exact[0]),
-    y: whole(exact[1]),
-    squares: whole(exact[2]),
-    xy: whole(exact[3]),
-    yy: whole(yy),
+    x: whole(exact.x()),
+    y: whole(exact.y()),
+    squares: whole(exact.squares()),
+    xy: whole(exact.xy()),
+    yy: whole(exact.yy()),
   }
 }
 
@@ -150,6 +178,7 @@ pub fn WideMoments.from_corner(self, area: i128, left: i128, top: i128) -> Momen
     product_is_bounded(top, @x, 13 << 90)
   }
 
-  squares = @squares - 3 * left * (x + left * area) + 3 * top * (y + top * area)
-  [F64(x), F64(y), F64(squares), F64(@xy - 2 * left * y - 2 * top * @x)]
+  (x_shift, y_shift) = (3 * left * (x + left * area), 3 * top * (y + top * area))
+  xy = @xy - 2 * left * y - 2 * top * @x
+  Moments.new(F64(x), F64(y), F64(@squares - x_shift + y_shift), F64(xy), F64(@yy - y_shift))
 }

@@ -124,13 +124,34 @@ type Lane = Int where 0 <= it < lanes
 type LaneCount = Int where 0 <= it <= lanes
 type Floats = [F64; lanes]
 
+// Each sum is a vector of its own, because a loop over an array of `Moments` isn't vectorized.
+data MomentLanes {
+  x: Floats = [0.0; lanes],
+  y: Floats = [0.0; lanes],
+  squares: Floats = [0.0; lanes],
+  xy: Floats = [0.0; lanes],
+  yy: Floats = [0.0; lanes],
+}
+
+inline fn MomentLanes.get(self, lane: Lane) -> Moments {
+  Moments.new(@x[lane], @y[lane], @squares[lane], @xy[lane], @yy[lane])
+}
+
+inline fn MomentLanes.set(edit self, lane: Lane, sums: Moments) {
+  @x[lane] = sums.x()
+  @y[lane] = sums.y()
+  @squares[lane] = sums.squares()
+  @xy[lane] = sums.xy()
+  @yy[lane] = sums.yy()
+}
+
 // The blobs that are waiting to be measured. The lanes from `size` on hold leftovers.
 pub type Batch {
   pub readonly size: LaneCount = 0,
   pixel_counts: [Int; lanes] = [1; lanes],
   bridged_counts: [Int; lanes] = [0; lanes],
   peaks: [u16; lanes] = [0; lanes],
-  sums: [Floats; 4] = [[0.0; lanes]; 4],
+  sums: MomentLanes = MomentLanes {},
   reach: [[i32; lanes]; reach_size - 1] = [[0; lanes]; reach_size - 1],
   has_overflow: [Bool; lanes] = [false; lanes],
 }
@@ -207,7 +228,7 @@ pub inline fn Batch.add(edit self, blob: Blob, sums: Moments, has_overflow: Bool
   @pixel_counts[lane] = blob.pixel_count
   @bridged_counts[lane] = blob.bridged_count
   @peaks[lane] = blob.peak
-  for k in 0..4 { @sums[k][lane] = sums[k] }
+  @sums.set(lane, sums)
   for k in 0..reach_size - 1 { @reach[k][lane] = blob.reach[k] }
   @has_overflow[lane] = has_overflow
   @size = lane + 1
@@ -237,8 +258,7 @@ pub simd fn Batch.describe(
     extent = @extent(k, bottom)
     (left, top) = (extent.columns.first, extent.rows.first)
     (shift_x, shift_y) = if origin is :picture_corner { (left, top) } else { (0.0, 0.0) }
-    sums: Moments = [@sums[0][k], @sums[1][k], @sums[2][k], @sums[3][k]]
-    axis = axis_of(moments.from_corner(sums, area, shift_x, shift_y), area, left, top)
+    axis = axis_of(@sums.get(k).from_corner(area, shift_x, shift_y), area, left, top)
     (a, b) = ends(extent, axis)
     (xs[0][k], xs[1][k], xs[2][k]) = (axis.center.x, a.x, b.x)
     (ys[0][k], ys[1][k], ys[2][k]) = (axis.center.y, a.y, b.y)
@@ -307,13 +327,13 @@ data Axis { center: Point, dx: F64, dy: F64 }
 // Returns the line that the shape's pixels lie closest to. The sums are from the shape's own
 // corner.
 inline fn axis_of(sums: Moments, area: F64, left: F64, top: F64) -> Axis {
-  (mean_x, mean_y) = (sums[0] / (2.0 * area), sums[1] / (2.0 * area))
+  (mean_x, mean_y) = (sums.x() / (2.0 * area), sums.y() / (2.0 * area))
   center = Point { x: left + (mean_x - 0.5), y: top + (mean_y - 0.5) }
 
   // The axis is the larger eigenvector of the covariance matrix. Of its two forms, we take the one
   // that doesn't subtract nearly equal numbers. A shape with no long axis gets a level one.
-  excess = (sums[2] / (3.0 * area) - (mean_x * mean_x - mean_y * mean_y)) / 2.0
-  covariance = sums[3] / (4.0 * area) - mean_x * mean_y
+  excess = (sums.squares() / (3.0 * area) - (mean_x * mean_x - mean_y * mean_y)) / 2.0
+  covariance = sums.xy() / (4.0 * area) - mean_x * mean_y
   spread = (excess * excess + covariance * covariance).sqrt()
   larger = if spread == 0.0 { 1.0 } else { spread + excess.abs() }
   (dx, dy) = if excess >= 0.0 { (larger, covariance) } else { (covariance, larger) }

@@ -11,7 +11,7 @@ fn shape_of(blob: Blob, sums: WideMoments, bottom: Int) -> Shape {
 
 // Describes a shape that has one run in each row, given as its start and end.
 fn shape_at(left: Int, top: Int, rows: [(Int, Int)]) -> Shape {
-  var blob = Blob.empty(), sums = WideMoments.of([0.0; 4], 0.0)
+  var blob = Blob.empty(), sums = WideMoments.zero()
   for y, (start, end) in rows {
     blob = blob.with_run(Row.new(i32(top + y)), i32(left + start), i32(left + end))
     sums.add(WideMoments.of_run(left + start, left + end, top + y))

@@ -282,7 +282,7 @@ inline fn Stages.check_streak(
   proved require 0 <= at < found.size
 
   if edit found[at] is :shape(shape) and shape.kind is :streak(_, _) {
-    sums = wide_sums else WideMoments.of(ended.moments, ended.yy)
+    sums = wide_sums else WideMoments.of(ended.moments)
     shape.judge_spread(spread_of(sums, ended.pixel_count), @criteria.max_streak_spread)
   }
 }

@@ -54,7 +54,7 @@ pub fn WideSums.new(capacity: Size) -> WideSums {
   claim result.capacity() == capacity
 
   WideSums {
-    sums: List.filled(capacity, WideMoments.of([0.0; 4], 0.0)),
+    sums: List.filled(capacity, WideMoments.zero()),
     roots: List.filled(capacity, u32(0)),
     places: List.filled(capacity, no_place),
   }
