@@ -6,12 +6,13 @@ must only panic explicitly
 
 part internal/stages
 
-import ./internal/blob { Blob, RowNumber }
+import ./internal/blob { RowNumber }
 import ./internal/defects { Defects }
+import ./internal/ended { Ended }
 import ./internal/gaps { GappedRow }
 import ./internal/joining { Joiner }
 import ./internal/growth
-import ./internal/moments { WideMoments }
+import ./internal/moments
 import ./internal/picture { Mark, Picture, Place, fitted }
 import ./internal/read_ahead
 import ./internal/region { Region }

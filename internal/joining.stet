@@ -10,10 +10,11 @@
 part proofs/joining
 
 import masks
-import ./blob { Blob, Row, RowNumber, max_side, by_x, by_y }
+import ./blob { Blob, Row, RowNumber, max_side }
+import ./ended { Ended }
 import ./forest { Forest, root_of }
 import ./growth { continues, is_bright, is_overflow, lasting, state_of }
-import ./moments { Moments, Origin, WideMoments, pixel_weight }
+import ./moments { Origin, WideMoments, pixel_weight }
 import ./picture { Picture, Place }
 import ./region { Region }
 import ./rising { splits_at }
@@ -303,13 +304,8 @@ inline fn Joiner.put_under(edit self, root: Size, child: Size) {
 }
 
 // Visits each shape that ends in row y and is bright or has an overflow, from left to right. It
-// gives the number that came before it, its blob, its moments, its wide sums if it has any, and
-// whether it has an overflow.
-pub inline fn Joiner.each_ended(
-  self,
-  y: RowNumber,
-  visit: fn(Int, Blob, Moments, WideMoments?, Bool),
-) {
+// also gives the number that came before it.
+pub inline fn Joiner.each_ended(self, y: RowNumber, visit: fn(Int, Ended)) {
   proved require @is_whole(), y == @y
 
   var count = 0
@@ -319,24 +315,33 @@ pub inline fn Joiner.each_ended(
     invariant from == @current + chunk * states_at_once and splits_at(all, count, from)
 
     first = @current + chunk * states_at_once
-    var ended = @ended_from(first)
-    while ended != 0 {
+    var roots = @ended_from(first)
+    while roots != 0 {
       invariant first <= from <= first + states_at_once and splits_at(all, count, from)
       invariant every k in 0..64 {
-        has_bit(ended, k) == (first + k >= from and @has_ended(first + k))
+        has_bit(roots, k) == (first + k >= from and @has_ended(first + k))
       }
 
-      root = first + masks.first_set_bit(ended)
+      root = first + masks.first_set_bit(roots)
       proof rising.next_is(all, count, from, root)
       proof ended_shape_is(self, count)
       spec from = root + 1
-      ended = masks.clear_first_set_bit(ended)
-      has_overflow = @states[root] & is_overflow != 0
-      visit(count, @blobs[root], @moments_at(root, y), @wide_sums_at(root, y), has_overflow)
+      roots = masks.clear_first_set_bit(roots)
+      visit(count, @ended_at(root, y))
       count +%= 1  // The invariants show that this never wraps.
     }
 
     spec from = first + states_at_once
+  }
+}
+
+inline fn Joiner.ended_at(self, root: Size, y: RowNumber) -> Ended {
+  proved require @is_joined(), y == @y, @trees.is_root(root)
+
+  Ended {
+    blob: @blobs[root],
+    wide_sums: if y < @first_wide_row { none } else { @wide.of(u32(root) - @current) },
+    has_overflow: @states[root] & is_overflow != 0,
   }
 }
 
@@ -393,22 +398,6 @@ inline fn Joiner.forget_shapes(edit self, seen: ProofOnly<Picture>, y: ProofOnly
 // Says where the moments of the shapes that end in row y are measured from.
 pub inline fn Joiner.origin_at(self, y: RowNumber) -> Origin {
   if y < @first_wide_row { :picture_corner } else { :own_corner }
-}
-
-inline fn Joiner.moments_at(self, root: Size, y: RowNumber) -> Moments {
-  proved require @is_joined(), y == @y, @trees.is_root(root), @pixels_of(root).size() > 0
-
-  proof blob.corner_is_in_range(@blobs[root])
-  shape = @blobs[root]
-  sums = @wide_sums_at(root, y) else return shape.moments
-  sums.from_corner(shape.pixel_count, shape.reach[by_x], shape.reach[by_y])
-}
-
-// Returns none while the blob's own sums are still exact.
-inline fn Joiner.wide_sums_at(self, root: Size, y: RowNumber) -> WideMoments? {
-  proved require @is_joined(), y == @y, @trees.is_root(root)
-
-  if y < @first_wide_row { none } else { @wide.of(u32(root) - @current) }
 }
 
 // Brings `wide` up to row y.

@@ -9,7 +9,7 @@ fn join_rows(rows: [List<(i32, i32)>]) -> List<(Int, Int)> {
     }
 
     joiner.join(i32(y), false, _ => {})
-    joiner.each_ended(i32(y), (_, ended, _, _, _) => finished.push((y + 1, ended.pixel_count)))
+    joiner.each_ended(i32(y), (_, shape) => finished.push((y + 1, shape.blob.pixel_count)))
     joiner.end_row()
   }
 

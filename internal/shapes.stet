@@ -3,7 +3,8 @@
 // One shape takes a long chain of divisions and square roots, with choices that can't be predicted.
 // So a row's shapes are measured side by side, one in each lane of a vector.
 
-import ./blob { Blob, RowNumber, by_difference, by_sum, by_x, by_y, negated, reach_size }
+import ./blob { RowNumber, by_difference, by_sum, by_x, by_y, negated, reach_size }
+import ./ended { Ended }
 import ./growth
 import ./moments { Moments, Origin }
 import ./picture { Picture }
@@ -213,24 +214,22 @@ pub inline fn Batch.is_empty(self) -> Bool { @size == 0 }
 
 pub inline fn Batch.is_full(self) -> Bool { @size == lanes }
 
-// A blob that has an overflow is no real shape, but covers every shape that the overflow had a part
-// of.
-pub inline fn Batch.add(edit self, blob: Blob, sums: Moments, has_overflow: Bool) {
+pub inline fn Batch.add(edit self, shape: Ended) {
   require @size < lanes
+  proved require shape.blob.pixels.size() > 0
+  proved require if shape.wide_sums is some(sums) { sums.weight() <= moments.max_weight }
   claim @size == old @size + 1
   claim every lane in 0..old @size { @outline(lane) == (old self).outline(lane) }
-  claim @outline(old @size).peak == blob.peak
-  claim if blob.pixels.size() > 0 {
-    @outline(old @size).is_of(blob.pixels, blob.bridged_count, has_overflow)
-  }
+  claim @outline(old @size).peak == shape.blob.peak
+  claim @outline(old @size).is_of(shape.blob.pixels, shape.blob.bridged_count, shape.has_overflow)
 
-  lane = @size
+  (lane, blob) = (@size, shape.blob)
   @pixel_counts[lane] = blob.pixel_count
   @bridged_counts[lane] = blob.bridged_count
   @peaks[lane] = blob.peak
-  @sums.set(lane, sums)
+  @sums.set(lane, shape.float_sums())
   for k in 0..reach_size - 1 { @reach[k][lane] = blob.reach[k] }
-  @has_overflow[lane] = has_overflow
+  @has_overflow[lane] = shape.has_overflow
   @size = lane + 1
 }
 

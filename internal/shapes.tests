@@ -1,9 +1,9 @@
-import ./blob { Row, max_side }
+import ./blob { Blob, Row, max_side }
 import ./moments { WideMoments }
 
 fn shape_of(blob: Blob, sums: WideMoments, bottom: Int) -> Shape {
   var batch = Batch.new(), found = [Finding.incomplete(Rows { first: 0, last: 0 })]
-  batch.add(blob, sums.from_corner(blob.pixel_count, blob.reach[by_x], blob.reach[by_y]), false)
+  batch.add(Ended { blob, wide_sums: sums, has_overflow: false })
   expect batch.describe(i32(bottom), :own_corner, Criteria {}, edit found) == 1
   :shape(shape) = found[0] else panic("it has no overflow")
   shape

@@ -239,7 +239,7 @@ inline fn Stages.describe_ended(edit self, y: RowNumber, edit found: [Finding]) 
 
   var count: Size = 0
   origin = @joiner.origin_at(y)
-  @joiner.each_ended(y, (_before, shape, sums, _, has_overflow) => {
+  @joiner.each_ended(y, (_before, shape) => {
     invariant count + @batch.size == _before
       and are_told_or_waiting(@ended, @joiner.seen, found, count, @batch)
 
@@ -247,7 +247,7 @@ inline fn Stages.describe_ended(edit self, y: RowNumber, edit found: [Finding]) 
       count = @batch.describe(y, origin, @criteria, edit found, count)
     }
 
-    @batch.add(shape, sums, has_overflow)
+    @batch.add(shape)
   })
 
   if not @batch.is_empty() {
@@ -264,26 +264,20 @@ fn Stages.find_tangles(self, y: RowNumber, edit found: [Finding]) {
   proved require tell_all(found, @ended, @joiner.seen, y)
   claim tell_all(found, @ended, @joiner.seen, y)
 
-  @joiner.each_ended(y, (at, ended, _, wide_sums, _) => {
+  @joiner.each_ended(y, (at, ended) => {
     invariant found.size == @ended.size and at <= found.size
     invariant every i, pixels in @ended { tells_of(found[i], pixels, @joiner.seen) }
 
-    @check_streak(edit found, at, ended, wide_sums)
+    @check_streak(edit found, at, ended)
   })
 }
 
-inline fn Stages.check_streak(
-  self,
-  edit found: [Finding],
-  at: Int,
-  ended: Blob,
-  wide_sums: WideMoments?,
-) {
+inline fn Stages.check_streak(self, edit found: [Finding], at: Int, ended: Ended) {
   proved require 0 <= at < found.size
 
   if edit found[at] is :shape(shape) and shape.kind is :streak(_, _) {
-    sums = wide_sums else WideMoments.of(ended.moments)
-    shape.judge_spread(spread_of(sums, ended.pixel_count), @criteria.max_streak_spread)
+    measured = spread_of(ended.exact_sums(), shape.pixel_count)
+    shape.judge_spread(measured, @criteria.max_streak_spread)
   }
 }
 
