@@ -123,7 +123,7 @@ Which shapes you get is proved, with their counts, bounds and peaks. Their kinds
 
 Three smaller things are proved too:
 - `Finder.new` refuses a `max_bridge` below 0, and a `max_streak_spread` that's NaN or below 0.
-- The step that applies `max_streak_spread` can only turn a streak into a tangle, and never does if that's infinity. That nothing else depends on the limit is only tested.
+- In the rule that gives a shape its kind, `max_streak_spread` can only turn a streak into a tangle, and never does if that's infinity. That nothing else depends on the limit is only tested.
 - A shape is measured from sums over its pixels, which are kept in floats until a large picture needs 128-bit integers. Until then, the sums are small enough for floats to hold exactly. That's proved of a copy of their formulas (internal/exactness.stet). It's only tested that the code gets the same sums, and changes to integers in time.
 
 **Only tested:**

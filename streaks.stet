@@ -8,10 +8,10 @@ part internal/stages
 
 import ./internal/blob { RowNumber }
 import ./internal/defects { Defects }
-import ./internal/ended { Ended }
 import ./internal/gaps { GappedRow }
 import ./internal/joining { Joiner }
 import ./internal/growth
+import ./internal/kinds
 import ./internal/moments
 import ./internal/picture { Mark, Picture, Place, fitted }
 import ./internal/read_ahead
@@ -19,16 +19,15 @@ import ./internal/region { Region }
 import ./internal/shortcuts
 import ./internal/runs { Scanner }
 import ./internal/shapes { Batch, tell_all, tells_of }
-import ./internal/spread { spread_of }
 
 // The most columns or rows in a picture, which is about a billion.
 pub const max_side = blob.max_side
 
 pub type Pixel = defects.Pixel
-pub type Point = shapes.Point
+pub type Point = kinds.Point
 pub type Bounds = shapes.Bounds
-pub type Criteria = shapes.Criteria
-pub type Kind = shapes.Kind
+pub type Criteria = kinds.Criteria
+pub type Kind = kinds.Kind
 pub type Shape = shapes.Shape
 pub type Rows = shapes.Rows
 

@@ -20,7 +20,3 @@ pub inline fn Ended.float_sums(self) -> Moments {
   sums = @wide_sums else return @blob.moments
   sums.from_corner(@blob.pixel_count, @blob.reach[by_x], @blob.reach[by_y])
 }
-
-pub inline fn Ended.exact_sums(self) -> WideMoments {
-  @wide_sums else WideMoments.of(@blob.moments)
-}

@@ -1,24 +1,20 @@
-// Measures finished blobs, and judges what they are.
+// Measures the shapes that have ended, and writes a finding for each.
 //
 // One shape takes a long chain of divisions and square roots, with choices that can't be predicted.
 // So a row's shapes are measured side by side, one in each lane of a vector.
 
+import hint
 import ./blob { RowNumber, by_difference, by_sum, by_x, by_y, negated, reach_size }
 import ./ended { Ended }
 import ./growth
-import ./moments { Moments, Origin }
+import ./kinds { Criteria, Kind, Measures, Point, kind_of }
+import ./moments { Moments, Origin, WideMoments }
 import ./picture { Picture }
 import ./region { Region }
-
-// A place in the picture. The center of the pixel in column x and row y is exactly (x, y).
-pub data Point { x: F64, y: F64 }
+import ./spread { spread_of }
 
 // The smallest box that holds a shape. All four sides are included.
 pub data Bounds { left: Int, top: Int, right: Int, bottom: Int }
-
-// A streak holds its two ends. One picture can't tell which of them the object started from.
-// A tangle is as long and thin as a streak, but isn't one line, as when two streaks cross.
-pub type Kind = star | streak(Point, Point) | speck | tangle
 
 pub data Shape {
   kind: Kind,
@@ -35,59 +31,12 @@ pub data Shape {
   peak: u16 = 0,
 }
 
-// A shape that's long enough and thin enough is a streak if it's straight enough, and a tangle if
-// it isn't. Any other is a star if it's large enough, and a speck if it isn't.
-pub data Criteria {
-  min_streak_length: F64 = 5.0,
-  // The least ratio of a streak's length to its average thickness. A disk's is about 1.3.
-  min_streak_elongation: F64 = 3.0,
-  // The greatest ratio of a streak's spread to its average thickness. The spread is the root mean
-  // square distance of its pixels' centers from its best-fitting line. A thick bar's is about 0.3.
-  max_streak_spread: F64 = 1.0,
-  min_star_pixels: Int = 4,
-}
-
-// A shape is judged as if it were this many pixels longer, and its spread this many less, so that
-// rounding can't make a star or a tangle of one that just meets the criteria. In the largest
-// picture, a coordinate is rounded by about 1e-7, and a spread by about 1e-6.
-const rounding_allowance = 1e-5
-
-// A streak has yet to pass `Shape.judge_spread`.
-inline fn Criteria.judge(
-  self,
-  pixel_count: Int,
-  length: F64,
-  elongation: F64,
-  a: Point,
-  b: Point,
-) -> Kind {
-  if (length >= @min_streak_length) & (elongation >= @min_streak_elongation) {
-    return :streak(a, b)
-  }
-
-  if pixel_count >= @min_star_pixels { :star } else { :speck }
-}
-
-// Makes a tangle of a streak that's too far from one line. Nothing else judges by this limit.
-pub inline fn Shape.judge_spread(edit self, spread: F64, max_streak_spread: F64) {
-  proved require @kind is :streak(_, _)
-  claim identical(self, old self) or identical(self, Shape { ..old self, kind: :tangle })
-  claim if max_streak_spread == F64.infinity() { identical(self, old self) }
-
-  thickness = F64(@pixel_count) / (@length + 1.0)
-  if (spread - rounding_allowance) / thickness > max_streak_spread { @kind = :tangle }
-}
-
 // Some of a picture's rows, including the first and the last.
 pub data Rows { first: Int, last: Int }
 
 // `incomplete` says that the workspace filled, and that shapes within those rows may be missing.
 // The shapes that are reported there are still exact. Two such ranges can overlap.
 pub type Finding = shape(Shape) | incomplete(Rows)
-
-pub inline fn is_streak(finding: Finding) -> Bool {
-  finding is :shape(shape) and shape.kind is :streak(_, _)
-}
 
 // Whether there's one finding for each shape whose last row is y, if it's bright or was partly
 // given up, and no other. `shapes` has the pixels of each finding.
@@ -153,6 +102,8 @@ pub type Batch {
   bridged_counts: [Int; lanes] = [0; lanes],
   peaks: [u16; lanes] = [0; lanes],
   sums: MomentLanes = MomentLanes {},
+  // These are leftovers unless the shape has wide sums.
+  wide_sums: [WideMoments; lanes] = [WideMoments.zero(); lanes],
   reach: [[i32; lanes]; reach_size - 1] = [[0; lanes]; reach_size - 1],
   has_overflow: [Bool; lanes] = [false; lanes],
 }
@@ -228,13 +179,14 @@ pub inline fn Batch.add(edit self, shape: Ended) {
   @bridged_counts[lane] = blob.bridged_count
   @peaks[lane] = blob.peak
   @sums.set(lane, shape.float_sums())
+  if shape.wide_sums is some(wide) { @wide_sums[lane] = wide }
   for k in 0..reach_size - 1 { @reach[k][lane] = blob.reach[k] }
   @has_overflow[lane] = shape.has_overflow
   @size = lane + 1
 }
 
 // Empties the batch into `found`, from position `at` on, and returns the position after the last.
-// All of its shapes end in the row `bottom`.
+// All of its shapes end in the row `bottom`, and their float sums are measured from `origin`.
 pub simd fn Batch.describe(
   edit self,
   bottom: RowNumber,
@@ -248,27 +200,7 @@ pub simd fn Batch.describe(
   claim every i in 0..at { identical(found[i], (old found)[i]) }
   claim every i in at..result { (old self).outline(i - at).is_told_by(found[i], bottom) }
 
-  var xs = [[0.0; lanes]; 3]
-  var ys = [[0.0; lanes]; 3]
-  var lengths = [0.0; lanes]
-  var elongations = [0.0; lanes]
-  for k in 0..lanes {
-    area = F64(@pixel_counts[k])
-    extent = @extent(k, bottom)
-    (left, top) = (extent.columns.first, extent.rows.first)
-    (shift_x, shift_y) = if origin is :picture_corner { (left, top) } else { (0.0, 0.0) }
-    axis = axis_of(@sums.get(k).from_corner(area, shift_x, shift_y), area, left, top)
-    (a, b) = ends(extent, axis)
-    (xs[0][k], xs[1][k], xs[2][k]) = (axis.center.x, a.x, b.x)
-    (ys[0][k], ys[1][k], ys[2][k]) = (axis.center.y, a.y, b.y)
-    lengths[k] = ((b.x - a.x) * (b.x - a.x) + (b.y - a.y) * (b.y - a.y)).sqrt()
-
-    // From the outer edges of its end pixels, a shape is one pixel longer. Its average thickness is
-    // its area divided by that.
-    outer_length = lengths[k] + rounding_allowance + 1.0
-    elongations[k] = outer_length * outer_length / area
-  }
-
+  lines = @measure(bottom, origin)
   count = replace(edit @size, 0)
   for k, edit finding in found[at..at + count] {
     bounds = Bounds {
@@ -283,14 +215,13 @@ pub simd fn Batch.describe(
       continue
     }
 
-    (pixel_count, length) = (@pixel_counts[k], lengths[k])
-    (a, b) = (Point { x: xs[1][k], y: ys[1][k] }, Point { x: xs[2][k], y: ys[2][k] })
-    kind = criteria.judge(pixel_count, length + rounding_allowance, elongations[k], a, b)
+    (pixel_count, length) = (@pixel_counts[k], lines.lengths[k])
+    measures = Measures { pixel_count, length, ends: lines.ends(k) }
     finding = :shape(Shape {
-      kind,
+      kind: kind_of(measures, criteria, () => @spread(k, origin)),
       pixel_count,
       bounds,
-      center: Point { x: xs[0][k], y: ys[0][k] },
+      center: lines.center(k),
       length,
       bridged_count: @bridged_counts[k],
       peak: @peaks[k],
@@ -298,6 +229,44 @@ pub simd fn Batch.describe(
   }
 
   at + count
+}
+
+// Each lane's center and two ends, in that order, and the distance between the ends. They're plain
+// arrays because with a record for each point, `describe` gets no version for AVX-512.
+data Lines { xs: [Floats; 3], ys: [Floats; 3], lengths: Floats }
+
+inline fn Lines.center(self, lane: Lane) -> Point { Point { x: @xs[0][lane], y: @ys[0][lane] } }
+
+inline fn Lines.ends(self, lane: Lane) -> (Point, Point) {
+  (Point { x: @xs[1][lane], y: @ys[1][lane] }, Point { x: @xs[2][lane], y: @ys[2][lane] })
+}
+
+inline fn Batch.measure(self, bottom: RowNumber, origin: Origin) -> Lines {
+  var xs = [[0.0; lanes]; 3], ys = [[0.0; lanes]; 3], lengths = [0.0; lanes]
+  for k in 0..lanes {
+    area = F64(@pixel_counts[k])
+    extent = @extent(k, bottom)
+    (left, top) = (extent.columns.first, extent.rows.first)
+    (shift_x, shift_y) = if origin is :picture_corner { (left, top) } else { (0.0, 0.0) }
+    axis = axis_of(@sums.get(k).from_corner(area, shift_x, shift_y), area, left, top)
+    (a, b) = ends(extent, axis)
+    (xs[0][k], xs[1][k], xs[2][k]) = (axis.center.x, a.x, b.x)
+    (ys[0][k], ys[1][k], ys[2][k]) = (axis.center.y, a.y, b.y)
+    lengths[k] = ((b.x - a.x) * (b.x - a.x) + (b.y - a.y) * (b.y - a.y)).sqrt()
+  }
+
+  Lines { xs, ys, lengths }
+}
+
+// A spread needs exact sums. The floats are exact unless they were rounded from wide ones.
+fn Batch.spread(self, lane: Lane, origin: Origin) -> F64 {
+  hint.no_inline()  // It's long, and few shapes need it.
+  exact = match origin {
+    :picture_corner => WideMoments.of(@sums.get(lane))
+    :own_corner => @wide_sums[lane]
+  }
+
+  spread_of(exact, @pixel_counts[lane])
 }
 
 // The first and last of some columns, rows or diagonals.

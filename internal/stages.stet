@@ -167,7 +167,6 @@ simd fn Stages.join_runs(edit self, row: [u16], y: RowNumber, edit found: [Findi
   add_tips(@scanner, edit @joiner, y)
 
   count = @describe_ended(y, edit found)
-  if found[..count].any(shapes.is_streak) { @find_tangles(y, edit found[..count]) }
   @joiner.end_row()
 
   // Measuring takes few instructions but a long time, so many lines can come meanwhile.
@@ -255,30 +254,6 @@ inline fn Stages.describe_ended(edit self, y: RowNumber, edit found: [Finding]) 
   }
 
   count
-}
-
-// A spread is slow to measure, and needs the sums before they're rounded. Few shapes are streaks,
-// so this goes back to the joiner for just those. Inlining it slows a sky by about 4%.
-fn Stages.find_tangles(self, y: RowNumber, edit found: [Finding]) {
-  proved require @joiner.is_whole(), @joiner.y == y, @ended == @joiner.ended_shapes()
-  proved require tell_all(found, @ended, @joiner.seen, y)
-  claim tell_all(found, @ended, @joiner.seen, y)
-
-  @joiner.each_ended(y, (at, ended) => {
-    invariant found.size == @ended.size and at <= found.size
-    invariant every i, pixels in @ended { tells_of(found[i], pixels, @joiner.seen) }
-
-    @check_streak(edit found, at, ended)
-  })
-}
-
-inline fn Stages.check_streak(self, edit found: [Finding], at: Int, ended: Ended) {
-  proved require 0 <= at < found.size
-
-  if edit found[at] is :shape(shape) and shape.kind is :streak(_, _) {
-    measured = spread_of(ended.exact_sums(), shape.pixel_count)
-    shape.judge_spread(measured, @criteria.max_streak_spread)
-  }
 }
 
 // Whether the first few shapes are in `found`, and the next few in the batch.
