@@ -12,6 +12,7 @@ import ./internal/gaps { GappedRow }
 import ./internal/joining { Joiner }
 import ./internal/growth
 import ./internal/kinds
+import ./internal/limits
 import ./internal/moments
 import ./internal/picture { Mark, Picture, Place, fitted }
 import ./internal/read_ahead
@@ -21,7 +22,7 @@ import ./internal/runs { Scanner }
 import ./internal/shapes { Batch, tell_all, tells_of }
 
 // The most columns or rows in a picture, which is about a billion.
-pub const max_side = blob.max_side
+pub const max_side = limits.max_side
 
 pub type Pixel = defects.Pixel
 pub type Point = kinds.Point

@@ -3,6 +3,7 @@
 part set_bits, proofs/bits
 
 import masks
+import ./limits { max_side }
 import ./rising { is_rising, splits_at }
 
 // A block's bits make a word, and a group's make the widest vector.
@@ -10,18 +11,26 @@ pub const block_size = 64
 pub const group_blocks = 8
 pub const group_size = group_blocks * block_size
 
-// The fewest bits that `window` returns.
+const block_bytes = block_size / 8
+const group_bytes = group_size / 8
+
+// A row has a block of zeros on either side, so that the neighbors of any block can be read. That's
+// its margin, and the two margins together are its padding.
+const margin_bytes = block_bytes
+const padding_bytes = 2 * margin_bytes
+
+// The fewest bits that `window` returns. It reads a word from a byte's edge, and drops up to 7.
 pub const window_size = 57
 
 pub type Group = [u64; group_blocks]
 
 // The bits are kept in bytes, so that a word can be read from any column. There's a whole number of
-// groups, with a block of zeros on either side.
+// groups between the margins.
 pub type BitRow { bytes: List<u8> }
-  where bytes.size <= (1 << 27) + 16 and bytes.size % (group_size / 8) == 16
+  where bytes.size <= max_side / 8 + padding_bytes and bytes.size % group_bytes == padding_bytes
 
 // Whether the bit for column x is set. The claims below describe a row by this alone.
-pub spec fn BitRow.has(self, x: Int) -> Bool { bit_at(@bytes, x + block_size) }
+pub spec fn BitRow.has(self, x: Int) -> Bool { bit_at(@bytes, 8 * margin_bytes + x) }
 
 pub spec fn bit_at(bytes: [u8], at: Int) -> Bool {
   opaque
@@ -30,7 +39,7 @@ pub spec fn bit_at(bytes: [u8], at: Int) -> Bool {
 }
 
 // The number of columns in its groups.
-pub spec fn BitRow.columns(self) -> Int { 8 * @bytes.size - 2 * block_size }
+pub spec fn BitRow.columns(self) -> Int { 8 * (@bytes.size - padding_bytes) }
 
 pub spec fn BitRow.is_within(self, width: Int) -> Bool {
   every x: Int {
@@ -59,21 +68,30 @@ pub spec fn BitRow.set_before(self, x: Int) -> Int {
 
 pub inline fn BitRow.size(self) -> Size { @bytes.size }
 
-pub fn BitRow.new(width: Size) -> BitRow {
-  require width <= 1 << 30
-  claim result.size() == width.round_up(group_size) / 8 + 16
-  claim every x: Int { not result.has(x) }
-
-  BitRow { bytes: List.filled((width.round_up(group_size) + 2 * block_size) / 8, u8(0)) }
+// The size of a row of this width, in bytes.
+pub inline fn size_for(width: Size) -> Int {
+  width.ceil_div(group_size) * group_bytes + padding_bytes
 }
 
-pub inline fn BitRow.group_count(self) -> Size { @bytes.size / (group_size / 8) }
+pub fn BitRow.new(width: Size) -> BitRow {
+  require width <= max_side
+  claim result.size() == size_for(width)
+  claim every x: Int { not result.has(x) }
+
+  BitRow { bytes: List.filled(size_for(width), u8(0)) }
+}
+
+pub inline fn BitRow.group_count(self) -> Size { @bytes.size / group_bytes }
+
+inline fn BitRow.block_count(self) -> Int {
+  @bytes.size / block_bytes - padding_bytes / block_bytes
+}
 
 pub inline fn BitRow.block(self, block: Int) -> u64 {
   proved require -1 <= block <= @columns() / block_size
   claim @has_word(block * block_size, result)
 
-  @bytes.load_le64(8 * (block + 1))
+  @bytes.load_le64(margin_bytes + block * block_bytes)
 }
 
 pub inline fn BitRow.set_block(edit self, block: Size, bits: u64) {
@@ -85,7 +103,7 @@ pub inline fn BitRow.set_block(edit self, block: Size, bits: u64) {
     @has(x) == if at <= x < at + block_size { has_bit(bits, x - at) } else { (old self).has(x) }
   }
 
-  store_word(edit @bytes, 8 * (block + 1), bits)
+  store_word(edit @bytes, margin_bytes + block * block_bytes, bits)
 }
 
 inline fn store_word(edit bytes: [u8], at: Int, word: u64) {
@@ -116,14 +134,18 @@ pub inline fn BitRow.blocks(self, group: Size, offset: Int) -> Group {
     @has_word(group * group_size + (k + offset) * block_size, result[k])
   }
 
-  at = group * (group_size / 8)
-  bytes = @bytes[at..at + group_size / 8 + 16]
+  // These begin a margin's width before the group, and end as far after it.
+  at = group * group_bytes
+  bytes = @bytes[at..at + group_bytes + padding_bytes]
   var bits = [u64(0); group_blocks]
-  for k in 0..group_blocks { bits[k] = bytes.load_le64(8 * (k + 1 + offset)) }
+  for k in 0..group_blocks {
+    bits[k] = bytes.load_le64(margin_bytes + (k + offset) * block_bytes)
+  }
+
   prove every k in 0..group_blocks {
     @has_word(group * group_size + (k + offset) * block_size, bits[k])
   } by {
-    load_has_bits(@bytes, at + 8 * (k + 1 + offset))
+    load_has_bits(@bytes, at + margin_bytes + (k + offset) * block_bytes)
   }
 
   bits
@@ -142,13 +164,13 @@ pub inline fn BitRow.set_blocks(edit self, group: Size, bits: Group) {
   for k in 0..group_blocks {
     invariant every i in 0..64 * k { bit_at(bytes, i) == has_bit(bits[i / 64], i % 64) }
 
-    store_word(edit bytes, 8 * k, bits[k])
+    store_word(edit bytes, k * block_bytes, bits[k])
   }
 }
 
 pub inline fn BitRow.bytes_of(self, group: Size) -> edit [u8] {
-  at = group * (group_size / 8) + 8
-  @bytes[at..at + group_size / 8]
+  at = margin_bytes + group * group_bytes
+  @bytes[at..at + group_bytes]
 }
 
 // A group's blocks, with the block before and the block after each of them.
@@ -205,7 +227,7 @@ pub inline fn BitRow.keep_only(edit self, other: BitRow) -> Size {
   claim if result == 0 { @is_within(0) }
 
   var pieces: Size = 0
-  for block in 0..@bytes.size / 8 - 2 {
+  for block in 0..@block_count() {
     invariant every x: Int {
       @has(x) == ((old self).has(x) and (x >= block * block_size or other.has(x)))
     }
@@ -237,15 +259,15 @@ pub inline fn BitRow.window(self, x: Int) -> u64 {
   proved require -1 <= x < @columns()
   claim every k in 0..window_size { has_bit(result, k) == @has(x + k) }
 
-  proof load_has_bits(@bytes, (x >> 3) + 8)
-  @bytes.load_le64((x >> 3) + 8) >> (x & 7)
+  proof load_has_bits(@bytes, (x >> 3) + margin_bytes)
+  @bytes.load_le64((x >> 3) + margin_bytes) >> (x & 7)
 }
 
 pub inline fn BitRow.is_set(self, x: Size) -> Bool {
   proved require x <= @columns()
   claim result == @has(x)
 
-  (@bytes[x / 8 + 8] >> (x % 8)) & 1 == 1
+  (@bytes[x / 8 + margin_bytes] >> (x % 8)) & 1 == 1
 }
 
 pub inline fn BitRow.set(edit self, x: Size) {
@@ -253,7 +275,7 @@ pub inline fn BitRow.set(edit self, x: Size) {
   claim @size() == (old self).size()
   claim every other: Int { @has(other) == (other == x or (old self).has(other)) }
 
-  @bytes[x / 8 + 8] |= u8(1) << (x % 8)
+  @bytes[x / 8 + margin_bytes] |= u8(1) << (x % 8)
 }
 
 pub inline fn BitRow.clear(edit self, x: Size) {
@@ -261,7 +283,7 @@ pub inline fn BitRow.clear(edit self, x: Size) {
   claim @size() == (old self).size()
   claim every other: Int { @has(other) == (other != x and (old self).has(other)) }
 
-  @bytes[x / 8 + 8] &= ~(u8(1) << (x % 8))
+  @bytes[x / 8 + margin_bytes] &= ~(u8(1) << (x % 8))
 }
 
 pub fn BitRow.clear_all(edit self) {
@@ -308,7 +330,7 @@ pub inline fn BitRow.set_to_opposite(edit self, other: BitRow) {
   claim @size() == (old self).size()
   claim every x: Int { @has(x) == (0 <= x < @columns() and not other.has(x)) }
 
-  for block in 0..@bytes.size / 8 - 2 {
+  for block in 0..@block_count() {
     invariant every x: Int {
       @has(x) == if 0 <= x < block * block_size { not other.has(x) } else { (old self).has(x) }
     }

@@ -1,6 +1,7 @@
 // What's remembered about the runs that have been joined so far. It's the same size for any shape,
 // and is mostly two vectors.
 
+import ./limits { max_side }
 import ./moments { Moments, RowTerms }
 import ./picture { Place }
 import ./region { Region }
@@ -46,9 +47,6 @@ pub fn Blob.empty() -> Blob {
 
   Blob {}
 }
-
-// The most columns or rows in a picture. It keeps x + y within 32 bits.
-pub const max_side = 1 << 30
 
 // A picture begins with an empty row above its first.
 pub type RowNumber = i32 where -1 <= it < max_side

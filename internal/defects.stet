@@ -5,7 +5,7 @@
 
 part proofs/defects
 
-import ./blob { max_side }
+import ./limits { max_side }
 import ./picture { Mark }
 import ./runs { Scanner, Width }
 

@@ -10,10 +10,11 @@
 part proofs/joining
 
 import masks
-import ./blob { Blob, Row, RowNumber, max_side }
+import ./blob { Blob, Row, RowNumber }
 import ./ended { Ended }
 import ./forest { Forest, root_of }
 import ./growth { continues, is_bright, is_overflow, lasting, state_of }
+import ./limits { max_side }
 import ./moments { Origin, WideMoments, pixel_weight }
 import ./picture { Picture, Place }
 import ./region { Region }

@@ -10,6 +10,8 @@
 
 part proofs/moments
 
+import ./limits { max_side }
+
 // The sums in floats, which are exact as long as they stay within 2^53. The first four are kept as
 // one vector. As separate fields they're added one at a time, and dense noise takes 10% longer.
 pub type Moments { vector: [F64; 4], last: F64 }
@@ -108,7 +110,7 @@ pub inline fn WideMoments.zero() -> WideMoments {
 // A bound on all five sums, in which x and y count as if they'd been multiplied by a coordinate.
 pub spec fn WideMoments.weight(self) -> Int {
   max(
-    max(size_of(@x), size_of(@y)) * (1 << 30),
+    max(size_of(@x), size_of(@y)) * max_side,
     max(size_of(@squares), max(size_of(@xy), size_of(@yy))),
   )
 }
@@ -133,7 +135,7 @@ pub fn WideMoments.of(exact: Moments) -> WideMoments {
 fn whole(sum: F64) -> Int { sum.to_int() else panic("an exact sum is within 2^53") }
 
 pub inline fn WideMoments.of_run(start: Int, end: Int, y: Int) -> WideMoments {
-  require 0 <= start < end <= 1 << 30, 0 <= y < 1 << 30
+  require 0 <= start < end <= max_side, 0 <= y < max_side
   claim result.weight() <= (end - start) * pixel_weight
 
   count = end - start
@@ -166,7 +168,7 @@ pub inline fn WideMoments.add(edit self, other: WideMoments) {
 
 pub fn WideMoments.from_corner(self, area: i128, left: i128, top: i128) -> Moments {
   proved require @weight() <= max_weight, 0 <= area <= 1 << 60
-  proved require 0 <= left < 1 << 30, 0 <= top < 1 << 30
+  proved require 0 <= left < max_side, 0 <= top < max_side
 
   (x, y) = (@x - 2 * left * area, @y - 2 * top * area)
   proof {

@@ -4,7 +4,7 @@ expect exact_rows(1) == 165_140
 expect exact_rows(4096) == 10_321
 expect exact_rows(8192) == 8192
 expect exact_rows(16_384) == 1024
-expect exact_rows(1 << 30) == 0
+expect exact_rows(max_side) == 0
 
 // Sums a box a row at a time, both in floats and in wide integers.
 fn box_sums(x0: Int, y0: Int, x1: Int, y1: Int) -> (Moments, WideMoments) {

@@ -3,8 +3,8 @@
 
 part proofs/report
 
-import ./blob { max_side }
 import ./growth { is_reported }
+import ./limits { max_side }
 import ./picture { Mark, Picture, Place, fitted }
 import ./region { Region }
 import ./shapes { Finding, outlines, tell_all, tells_of }

@@ -12,10 +12,10 @@ part listing, proofs/runs, proofs/listing
 
 import masks
 import ./bits { BitRow, Neighbors, Walk, bit_at, from_right, group_blocks, group_size, window_size }
-import ./blob { max_side }
 import ./bridges
 import ./gaps { GappedRow }
 import ./growth
+import ./limits { max_side }
 import ./peaks
 import ./picture { Mark, Picture, Place, fitted }
 import ./read_ahead { line_size }
@@ -74,7 +74,7 @@ pub type Scanner {
   // Every row that has been settled.
   pub readonly seen: ProofOnly<Picture> = proof_only(Picture {}),
 }
-  where good_columns.size() == width.ceil_div(group_size) * (group_size / 8) + 16
+  where good_columns.size() == bits.size_for(width)
     and above.size() == good_columns.size()
     and middle.size() == good_columns.size()
     and below.size() == good_columns.size()

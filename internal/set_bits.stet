@@ -33,7 +33,7 @@ pub type Walk {
   from: ProofOnly<Int> = proof_only(0),
 }
 
-type SectionCount = Int where 0 <= it <= (1 << 30) / section_size
+type SectionCount = Int where 0 <= it <= max_side / section_size
 
 pub inline fn BitRow.walk(self) -> Walk {
   claim result.is_over(self) and result.count == 0

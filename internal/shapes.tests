@@ -1,4 +1,5 @@
-import ./blob { Blob, Row, max_side }
+import ./blob { Blob, Row }
+import ./limits { max_side }
 import ./moments { WideMoments }
 
 fn shape_of(blob: Blob, sums: WideMoments, bottom: Int) -> Shape {

@@ -1,5 +1,5 @@
 import random
-import ./blob { max_side }
+import ./limits { max_side }
 
 // Has one run in each row, which starts `slant` columns to the right of the one above.
 data Band { left: Int, top: Int, width: Int, height: Int, slant: Int }

@@ -10,9 +10,12 @@ proof fn load_has_bits(bytes: [u8], at: Int) {
 // Says what a write through `bytes_of` does to the row.
 pub proof fn one_group_changed(before: BitRow, after: BitRow, group: Size) {
   spec at = group * group_size
+  spec first = at / 8 + margin_bytes
 
   require at < before.columns(), after.size() == before.size()
-  require every i, byte in after.bytes { at / 8 + 8 <= i < at / 8 + 72 or byte == before.bytes[i] }
+  require every i, byte in after.bytes {
+    first <= i < first + group_bytes or byte == before.bytes[i]
+  }
 
   claim every x in at..at + group_size { before.has(x) == bit_at(before.bytes_of(group), x - at) }
   claim every x in at..at + group_size { after.has(x) == bit_at(after.bytes_of(group), x - at) }
