@@ -163,14 +163,14 @@ simd fn Stages.join_runs(edit self, row: [u16], y: RowNumber, edit found: [Findi
 
   run_count = @joiner.run_count()
   overflows = @scanner.middle_holds is :runs_and_overflow
-  @joiner.join(y, overflows, run => read_ahead.fetch(row, run_count + 2 * run, 2))
+  @joiner.join(y, overflows, run => read_ahead.while_joining(row, run_count, run))
   add_tips(@scanner, edit @joiner, y)
 
   count = @describe_ended(y, edit found)
   @joiner.end_row()
 
-  // Measuring takes few instructions but a long time, so many lines can come meanwhile.
-  read_ahead.fetch(row, 3 * run_count, min(48, row.size / read_ahead.line_size))
+  // The processor gets here while it's still waiting for the measurements.
+  read_ahead.while_measuring(row, run_count)
   count
 }
 
@@ -194,7 +194,7 @@ inline fn add_runs(scanner: Scanner, edit joiner: Joiner, row: [u16]) {
     invariant joiner.is_taking_runs() and scanner.begins_with(joiner.added)
 
     run = scanner.next_run(edit walk) else break
-    read_ahead.fetch(row, joiner.run_count(), 1)
+    read_ahead.while_listing(row, joiner.run_count())
     joiner.add(run)
   }
 
