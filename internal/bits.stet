@@ -388,19 +388,19 @@ pub fn BitRow.run_end(self, x: Size) -> Size {
   claim x < result <= @columns() and not @has(result)
   claim every lit in x..result { @has(lit) }
 
-  var block = x / block_size, gaps = ~@block(block) & (u64.max_value() <<% (x % block_size))
-  while gaps == 0 {
+  var block = x / block_size, clear = ~@block(block) & (u64.max_value() <<% (x % block_size))
+  while clear == 0 {
     invariant x / block_size <= block <= @columns() / block_size
     invariant every lit in x..block * block_size { @has(lit) }
     invariant every k in 0..64 {
-      has_bit(gaps, k) == (block * block_size + k >= x and not @has(block * block_size + k))
+      has_bit(clear, k) == (block * block_size + k >= x and not @has(block * block_size + k))
     }
 
     block += 1
-    gaps = ~@block(block)
+    clear = ~@block(block)
   }
 
-  block * block_size + masks.first_set_bit(gaps)
+  block * block_size + masks.first_set_bit(clear)
 }
 
 // Returns the column where a run starts, given how many come before it, if the row has that run.

@@ -58,9 +58,10 @@ test "runs are counted and found as by a plain loop" (first: Bool, lengths: List
 test "each set bit is visited in order, across sections" (
   first: Bool,
   lengths: List<Length>,
-  gap: u16,
+  clear_count: u16,
 ) {
-  flags = flags_of(first, lengths) + List.filled(gap % 9000, false) + flags_of(true, lengths)
+  flags =
+    flags_of(first, lengths) + List.filled(clear_count % 9000, false) + flags_of(true, lengths)
   row = row_of(flags)
   var visited = List<Int>(), walk = row.walk()
   while row.next_set(edit walk) is some(x) { visited.push(x) }

@@ -15,8 +15,8 @@ pub type Reach = [i32; reach_size]
 
 // The positions of those that aren't negated, and how much further on their negations are.
 pub const by_x = 0
-pub const by_sum = 1
-pub const by_difference = 2
+pub const by_x_plus_y = 1
+pub const by_x_minus_y = 2
 pub const by_y = 3
 pub const negated = 4
 

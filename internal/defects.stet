@@ -1,7 +1,7 @@
 // The sensor's known bad pixels, in the order that the rows will need them.
 //
-// A pixel's position is the number of pixels that come before it in the picture. Only the gap from
-// one position to the next is kept, which usually takes two bytes.
+// A pixel's position is the number of pixels that come before it in the picture. Only the distance
+// from one position to the next is kept, which usually takes two bytes.
 
 part proofs/defects
 
@@ -12,17 +12,17 @@ import ./runs { Scanner, Width }
 // Columns and rows are counted from 0, starting at the top left.
 pub data Pixel { x: Int, y: Int }
 
-// A gap of at least this is written as this, followed by eight bytes.
-const long_gap = 0xffff
+// A distance of at least this is written as this, followed by eight bytes.
+const long_distance = 0xffff
 
 // No picture gets this far.
 const no_more = Int.max_value()
 
 pub type Defects {
-  gaps: List<u8>,
-  // The position of the next bad pixel, and where the gap after it is written.
+  distances: List<u8>,
+  // The position of the next bad pixel, and where the distance after it is written.
   position: Int = 0,
-  next_gap: Size = 0,
+  next_distance: Size = 0,
   packed: ProofOnly<Packed>,
   // How many of the positions have been read.
   read_count: ProofOnly<Int> = proof_only(0),
@@ -40,33 +40,41 @@ pub fn Defects.new(pixels: [Pixel], width: Width) -> Defects {
   positions.sort()
   proof positions_are_pixels(positions, pixels, width)
 
-  var gaps = List<u8>(), long_gaps: Size = 0
-  for i in 0..positions.size { long_gaps += Int(gap_before(positions, i) >= long_gap) }
-  gaps.reserve(2 * positions.size + 8 * long_gaps)
+  var distances = List<u8>(), long_count: Size = 0
+  for i in 0..positions.size {
+    long_count += Int(distance_before(positions, i) >= long_distance)
+  }
+
+  distances.reserve(2 * positions.size + 8 * long_count)
 
   spec var offsets: List<Int> = [0]
   for i in 0..positions.size {
-    spec before = gaps
-    put_gap(edit gaps, gap_before(positions, i))
-    proof one_more_gap(before, gaps, offsets, positions, i)
-    spec offsets = offsets + [gaps.size]
+    spec before = distances
+    put_distance(edit distances, distance_before(positions, i))
+    proof one_more_distance(before, distances, offsets, positions, i)
+    spec offsets = offsets + [distances.size]
   }
 
-  var defects = Defects { gaps, packed: proof_only(Packed { width, pixels, positions, offsets }) }
+  var defects = Defects {
+    distances,
+    packed: proof_only(Packed { width, pixels, positions, offsets }),
+  }
+
   defects.rewind()
   defects
 }
 
-inline fn gap_before(positions: [Int], i: Size) -> Int {
+inline fn distance_before(positions: [Int], i: Size) -> Int {
   if i == 0 { positions[0] } else { positions[i] - positions[i - 1] }
 }
 
-inline fn put_gap(edit gaps: List<u8>, gap: Int) {
-  proved require gap >= 0
-  claim (old gaps).is_prefix_of(gaps) and has_gap(gaps, old gaps.size, gaps.size, gap)
+inline fn put_distance(edit distances: List<u8>, distance: Int) {
+  proved require distance >= 0
+  claim (old distances).is_prefix_of(distances)
+    and has_distance(distances, old distances.size, distances.size, distance)
 
-  gaps.put_le16(u16(min(gap, long_gap)))
-  if gap >= long_gap { gaps.put_le64(u64(gap)) }
+  distances.put_le16(u16(min(distance, long_distance)))
+  if distance >= long_distance { distances.put_le64(u64(distance)) }
 }
 
 // Darkens the bad pixels of row y, which the scanner has marked. It must be called for every row in
@@ -98,7 +106,7 @@ pub inline fn Defects.exclude(edit self, y: Int, edit scanner: Scanner) {
         == (scanner.max_bridge > 0 and @has_passed(row_start + x) or (old scanner).is_in_gap(x))
     }
 
-    decreases max(@gaps.size - @next_gap, 0) + Int(@position != no_more)
+    decreases max(@distances.size - @next_distance, 0) + Int(@position != no_more)
 
     scanner.exclude(@position - row_start)
     @advance()
@@ -112,18 +120,18 @@ inline fn Defects.advance(edit self) {
   claim @is_valid() and @read_count == old @read_count + 1
 
   @read_count = proof_only(@read_count + 1)
-  if @next_gap == @gaps.size {
+  if @next_distance == @distances.size {
     @position = no_more
     return
   }
 
-  gap = @gaps.load_le16(@next_gap)
-  if gap < long_gap {
-    @position += gap
-    @next_gap += 2
+  distance = @distances.load_le16(@next_distance)
+  if distance < long_distance {
+    @position += distance
+    @next_distance += 2
   } else {
-    @position += Int(@gaps.load_le64(@next_gap + 2))
-    @next_gap += 10
+    @position += Int(@distances.load_le64(@next_distance + 2))
+    @next_distance += 10
   }
 }
 
@@ -132,6 +140,6 @@ pub fn Defects.rewind(edit self) {
   proved require @is_packed()
   claim @is_at_row(0)
 
-  (@position, @next_gap, @read_count) = (0, 0, proof_only(0))
+  (@position, @next_distance, @read_count) = (0, 0, proof_only(0))
   @advance()
 }

@@ -50,9 +50,11 @@ test "a bad column is dark in every row" {
   }
 }
 
-test "a bad pixel is found after a gap of any length" {
-  (width, gap) = (50_000, each(0, 1, long_gap - 1, long_gap, long_gap + 1, 3 * long_gap))
-  pixels = [gap, 2 * gap].map(position => Pixel { x: position % width, y: position / width })
+test "a bad pixel is found after a distance of any length" {
+  (width, distance) =
+    (50_000, each(0, 1, long_distance - 1, long_distance, long_distance + 1, 3 * long_distance))
+  pixels =
+    [distance, 2 * distance].map(position => Pixel { x: position % width, y: position / width })
   var defects = Defects.new(pixels + [Pixel { x: width - 1, y: max_side - 1 }], width)
   for y in 0..9 {
     found = scan(edit defects, y, List.filled(width, u16(1)))

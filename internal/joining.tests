@@ -16,7 +16,7 @@ fn join_rows(rows: [List<(i32, i32)>]) -> List<(Int, Int)> {
   finished
 }
 
-test "runs touch at a corner, but not across a gap" {
+test "runs touch at a corner, but not across a dark column" {
   expect join_rows([[(2, 4)], [(4, 5)], []]) == [(2, 3)]
   expect join_rows([[(2, 4)], [(1, 2)], []]) == [(2, 3)]
   expect join_rows([[(2, 4)], [(0, 1), (5, 8)], []]) == [(1, 2), (2, 1), (2, 3)]

@@ -219,12 +219,12 @@ inline fn Scanner.run_at(self, start: Size) -> Run {
 
   // The windows begin a column early, since pixels that meet at a corner touch.
   lit = @middle.window(start - 1)
-  (stop, reach) = first_gap(lit)
+  (stop, nearby) = first_clear_bit(lit)
   if stop >= window_size { return @long_run_at(start) }
 
-  brights = @bright_middle.window(start - 1) & lit & reach
-  touched = @below.window(start - 1) & reach
-  bridged = @bad_middle.window(start - 1) & lit & reach
+  brights = @bright_middle.window(start - 1) & lit & nearby
+  touched = @below.window(start - 1) & nearby
+  bridged = @bad_middle.window(start - 1) & lit & nearby
   end = start - 1 + stop
   proof {
     prove @middle.has(end - 1) and not @middle.has(end)
@@ -255,7 +255,7 @@ inline fn Scanner.run_at(self, start: Size) -> Run {
 
 // For a run that starts at bit 1, returns the first clear bit after it, and a mask of all the bits
 // up to that one.
-inline fn first_gap(lit: u64) -> (Int, u64) {
+inline fn first_clear_bit(lit: u64) -> (Int, u64) {
   proved require not has_bit(lit, 0), has_bit(lit, 1)
   claim 2 <= result.0 <= 64 and not has_bit(lit, result.0)
   claim every k in 0..64 {

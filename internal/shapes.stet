@@ -4,7 +4,7 @@
 // So a row's shapes are measured side by side, one in each lane of a vector.
 
 import hint
-import ./blob { RowNumber, by_difference, by_sum, by_x, by_y, negated, reach_size }
+import ./blob { RowNumber, by_x_minus_y, by_x_plus_y, by_x, by_y, negated, reach_size }
 import ./ended { Ended }
 import ./growth
 import ./kinds { Criteria, Kind, Measures, Point, kind_of }
@@ -273,14 +273,14 @@ fn Batch.spread(self, lane: Lane, origin: Origin) -> F64 {
 data Span { first: F64, last: F64 }
 
 // The diagonals are numbered by x + y and by x - y.
-data Extent { columns: Span, rows: Span, sums: Span, differences: Span }
+data Extent { columns: Span, rows: Span, x_plus_y: Span, x_minus_y: Span }
 
 inline fn Batch.extent(self, lane: Lane, bottom: RowNumber) -> Extent {
   Extent {
     columns: @span(lane, by_x),
     rows: Span { first: F64(@reach[by_y][lane]), last: F64(bottom) },
-    sums: @span(lane, by_sum),
-    differences: @span(lane, by_difference),
+    x_plus_y: @span(lane, by_x_plus_y),
+    x_minus_y: @span(lane, by_x_minus_y),
   }
 }
 
@@ -300,10 +300,11 @@ inline fn axis_of(sums: Moments, area: F64, left: F64, top: F64) -> Axis {
 
   // The axis is the larger eigenvector of the covariance matrix. Of its two forms, we take the one
   // that doesn't subtract nearly equal numbers. A shape with no long axis gets a level one.
+  // `half_difference` is half the difference between the two eigenvalues.
   excess = (sums.squares() / (3.0 * area) - (mean_x * mean_x - mean_y * mean_y)) / 2.0
   covariance = sums.xy() / (4.0 * area) - mean_x * mean_y
-  spread = (excess * excess + covariance * covariance).sqrt()
-  larger = if spread == 0.0 { 1.0 } else { spread + excess.abs() }
+  half_difference = (excess * excess + covariance * covariance).sqrt()
+  larger = if half_difference == 0.0 { 1.0 } else { half_difference + excess.abs() }
   (dx, dy) = if excess >= 0.0 { (larger, covariance) } else { (covariance, larger) }
   Axis { center, dx, dy }
 }
@@ -320,9 +321,9 @@ inline fn ends(extent: Extent, axis: Axis) -> (Point, Point) {
   } else if axis.dx.abs() <= halfway_slope * axis.dy.abs() {
     (extent.rows, 0.0, 1.0)
   } else if axis.dx * axis.dy > 0.0 {
-    (extent.sums, 1.0, 1.0)
+    (extent.x_plus_y, 1.0, 1.0)
   } else {
-    (extent.differences, 1.0, -1.0)
+    (extent.x_minus_y, 1.0, -1.0)
   }
 
   middle = per_x * axis.center.x + per_y * axis.center.y

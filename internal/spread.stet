@@ -21,9 +21,10 @@ pub fn spread_of(sums: WideMoments, pixel_count: Int) -> F64 {
   determinant = across.times(down).minus(covariance.times(covariance)).high
   if determinant <= 0.0 { return 0.0 }
 
+  // The eigenvalues are `half_difference` above and below the mean of the two variances.
   excess = (across.high - down.high) / 2.0
-  half_gap = (excess * excess + covariance.high * covariance.high).sqrt()
-  larger = (across.high + down.high) / 2.0 + half_gap
+  half_difference = (excess * excess + covariance.high * covariance.high).sqrt()
+  larger = (across.high + down.high) / 2.0 + half_difference
   (determinant / larger / 12.0).sqrt() / count.high
 }
 

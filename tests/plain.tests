@@ -132,8 +132,8 @@ fn plain_axis(pixels: [Pixel], left: Int, top: Int) -> (Point, F64, F64) {
   center = Point { x: F64(left) + (mean_x - 0.5), y: F64(top) + (mean_y - 0.5) }
   excess = (F64(squares) / (3.0 * area) - (mean_x * mean_x - mean_y * mean_y)) / 2.0
   covariance = F64(products) / (4.0 * area) - mean_x * mean_y
-  spread = (excess * excess + covariance * covariance).sqrt()
-  if spread == 0.0 { return (center, 1.0, 0.0) }
-  if excess >= 0.0 { return (center, spread + excess, covariance) }
-  (center, covariance, spread - excess)
+  half_difference = (excess * excess + covariance * covariance).sqrt()
+  if half_difference == 0.0 { return (center, 1.0, 0.0) }
+  if excess >= 0.0 { return (center, half_difference + excess, covariance) }
+  (center, covariance, half_difference - excess)
 }

@@ -1,8 +1,8 @@
-// What the packed gaps mean, and how far they've been read.
+// What the packed distances mean, and how far they've been read.
 
 part of defects
 
-// Position i's gap is in the bytes from `offsets[i]` up to `offsets[i + 1]`.
+// Position i's distance is in the bytes from `offsets[i]` up to `offsets[i + 1]`.
 spec data Packed { width: Int, pixels: List<Pixel>, positions: List<Int>, offsets: List<Int> }
 
 // Whether it has passed the bad pixels of the rows above y, and no others.
@@ -19,7 +19,7 @@ pub spec fn Defects.is_at_row(self, y: Int) -> Bool {
 pub spec fn Defects.is_packed(self) -> Bool {
   positions = @packed.positions
   positions.size <= 1 << 56
-    and are_packed(@gaps, @packed.offsets, positions, positions.size)
+    and are_packed(@distances, @packed.offsets, positions, positions.size)
     and (every j in 0..positions.size {
       every i in 0..j { positions[i] <= positions[j] }
     })
@@ -38,7 +38,7 @@ spec fn Defects.is_valid(self) -> Bool {
 spec fn Defects.has_read(self, count: Int) -> Bool {
   require @is_packed(), 0 <= count <= @packed.positions.size
 
-  @next_gap == @packed.offsets[count]
+  @next_distance == @packed.offsets[count]
     and @position == if count == 0 { 0 } else { @packed.positions[count - 1] }
 }
 
@@ -56,41 +56,47 @@ spec fn are_positions_of(positions: [Int], pixels: [Pixel], width: Int) -> Bool 
   }
 }
 
-// Whether the bytes hold the gaps before the first `count` positions, and nothing else.
-spec fn are_packed(gaps: [u8], offsets: [Int], positions: [Int], count: Int) -> Bool {
+// Whether the bytes hold the distances before the first `count` positions, and nothing else.
+spec fn are_packed(distances: [u8], offsets: [Int], positions: [Int], count: Int) -> Bool {
   0 <= count <= positions.size
     and offsets.size == count + 1
     and offsets[0] == 0
-    and offsets[count] == gaps.size
-    and every i in 0..count { has_gap_before(gaps, offsets, positions, i) }
+    and offsets[count] == distances.size
+    and every i in 0..count { has_distance_before(distances, offsets, positions, i) }
 }
 
-spec fn has_gap_before(gaps: [u8], offsets: [Int], positions: [Int], i: Int) -> Bool {
+spec fn has_distance_before(distances: [u8], offsets: [Int], positions: [Int], i: Int) -> Bool {
   opaque
 
   require 0 <= i < positions.size, i + 1 < offsets.size
 
-  has_gap(
-    gaps,
+  has_distance(
+    distances,
     offsets[i],
     offsets[i + 1],
     positions[i] - if i == 0 { 0 } else { positions[i - 1] },
   )
 }
 
-spec fn has_gap(gaps: [u8], from: Int, to: Int, gap: Int) -> Bool {
+spec fn has_distance(distances: [u8], from: Int, to: Int, distance: Int) -> Bool {
   0 <= from
-    and to == from + (if gap < long_gap { 2 } else { 10 })
-    and to <= gaps.size <= 1 << 48
-    and gaps.load_le16(from) == min(gap, long_gap)
-    and (gap < long_gap or gaps.load_le64(from + 2) == gap)
+    and to == from + (if distance < long_distance { 2 } else { 10 })
+    and to <= distances.size <= 1 << 48
+    and distances.load_le16(from) == min(distance, long_distance)
+    and (distance < long_distance or distances.load_le64(from + 2) == distance)
 }
 
-proof fn one_more_gap(before: [u8], after: [u8], offsets: [Int], positions: [Int], count: Int) {
+proof fn one_more_distance(
+  before: [u8],
+  after: [u8],
+  offsets: [Int],
+  positions: [Int],
+  count: Int,
+) {
   require are_packed(before, offsets, positions, count),
     count < positions.size,
     before.is_prefix_of(after)
-  require has_gap(
+  require has_distance(
     after,
     before.size,
     after.size,
