@@ -14,7 +14,7 @@ import ./internal/growth
 import ./internal/kinds
 import ./internal/limits
 import ./internal/moments
-import ./internal/picture { Mark, Picture, Place, fitted }
+import ./internal/picture { Mark, Picture, fitted }
 import ./internal/read_ahead
 import ./internal/region { Region }
 import ./internal/shortcuts

@@ -1,19 +1,12 @@
-// What's true of a shape's pixels while row y is joined, and why they end up as a whole shape. Only
-// the bits of a state exist when the program runs.
+// What's true of a shape's pixels while row y is joined, and why they end up as a whole shape. None
+// of this exists when the program runs.
 
 part proofs/growth
 
 import ./picture { Picture, Place }
 import ./region { Region }
+import ./shape_state { continues, is_bright, is_overflow, lasting }
 import ./shortcuts { is_kept_tip, is_listed, is_tip }
-
-// The bits of a shape's state.
-pub const is_bright: u8 = 1
-pub const is_overflow: u8 = 2
-pub const continues: u8 = 4
-
-// The bits that a shape keeps from one row to the next.
-pub const lasting = is_bright | is_overflow
 
 pub spec fn state_with(bright: Bool, overflows: Bool, goes_on: Bool) -> u8 {
   (if bright { is_bright } else { 0 })

@@ -13,13 +13,14 @@ import masks
 import ./blob { Blob, Row, RowNumber }
 import ./ended { Ended }
 import ./forest { Forest, root_of }
-import ./growth { continues, is_bright, is_overflow, lasting, state_of }
+import ./growth { state_of }
 import ./limits { max_side }
 import ./moments { Origin, WideMoments, pixel_weight }
 import ./picture { Picture, Place }
 import ./region { Region }
 import ./rising { splits_at }
 import ./runs { Run }
+import ./shape_state { continues, is_bright, is_overflow, lasting }
 import ./shortcuts { is_kept_tip, is_listed }
 import ./wide { WideSums }
 

@@ -5,7 +5,7 @@ part proofs/report
 
 import ./growth { is_reported }
 import ./limits { max_side }
-import ./picture { Mark, Picture, Place, fitted }
+import ./picture { Picture, Place, fitted }
 import ./region { Region }
 import ./shapes { Finding, outlines, tell_all, tells_of }
 

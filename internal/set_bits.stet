@@ -2,11 +2,6 @@
 
 part of bits
 
-// The blocks that one word can have a bit for.
-const section_blocks = 64
-const section_groups = section_blocks / group_blocks
-pub const section_size = section_blocks * block_size
-
 type SectionBlock = Int where 0 <= it <= section_blocks
 
 // The columns of the set bits, from left to right.
@@ -112,58 +107,6 @@ inline fn BitRow.read_section(self, first_group: Size, edit section: Section) ->
   }
 
   busy
-}
-
-// Returns a bit for each block of a section in which the two rows have a set bit in common.
-pub inline fn BitRow.blocks_shared_with(self, other: BitRow, section: Size) -> u64 {
-  spec at = section * section_size
-
-  require other.size() == @size()
-  proved require at < @columns(), @is_within(@columns())
-  claim every k in 0..64 {
-    has_bit(result, k) == @shares_block(other, at + k * block_size)
-  }
-
-  first_group = section * section_groups
-  var shared: u64 = 0
-  for group in 0..min(@group_count() - first_group, section_groups) {
-    invariant every k in 0..64 {
-      has_bit(shared, k) == (k < group * group_blocks and @shares_block(other, at + k * block_size))
-    }
-
-    shared |= u64(@shared_in_group(other, first_group + group)) << (group * group_blocks)
-  }
-
-  shared
-}
-
-inline fn BitRow.shared_in_group(self, other: BitRow, group: Size) -> u8 {
-  proved require other.size() == @size(), group * group_size < @columns()
-  claim every k in 0..group_blocks {
-    has_bit(result, k) == @shares_block(other, group * group_size + k * block_size)
-  }
-
-  (ours, theirs) = (@blocks(group, 0), other.blocks(group, 0))
-  var both = [u64(0); group_blocks]
-  for k in 0..group_blocks { both[k] = ours[k] & theirs[k] }
-  nonzero(both)
-}
-
-pub spec fn BitRow.shares_block(self, other: BitRow, at: Int) -> Bool {
-  opaque
-
-  any x in at..at + block_size { @has(x) and other.has(x) }
-}
-
-pub inline fn nonzero(blocks: Group) -> u8 {
-  claim every k in 0..group_blocks { has_bit(result, k) == (blocks[k] != 0) }
-
-  var bits: u8 = 0
-  for k in 0..group_blocks {
-    bits |= if blocks[k] != 0 { u8(1) << k } else { 0 }
-  }
-
-  bits
 }
 
 // Whether column x of a section is set, in one of the blocks that `busy` has a bit for.
