@@ -84,7 +84,7 @@ pub spec fn is_kept_tip(picture: Picture, x: Int, y: Int) -> Bool {
 }
 
 // A run is listed whole, and all that's left out of a listed shape is the tips above it.
-pub proof fn listed_never_touches_noise(picture: Picture, listed: Place, other: Place) {
+proof fn listed_never_touches_noise(picture: Picture, listed: Place, other: Place) {
   require is_listed(picture, listed.x, listed.y),
     listed.touches(other),
     picture.is_lit(other.x, other.y)
@@ -136,6 +136,9 @@ spec fn is_dropped(picture: Picture, p: Place) -> Bool {
 proof fn dropped_touches_only_dropped(picture: Picture, p: Place, q: Place) {
   require is_dropped(picture, p), p.touches(q), picture.is_lit(q.x, q.y)
   claim is_dropped(picture, q)
+
+  // The prover can find this by itself, but it's the reason that q can't be listed.
+  if is_listed(picture, q.x, q.y) { listed_never_touches_noise(picture, q, p) }
 }
 
 // Given all of a row's kept tips in order, there's none between one of them and the one before.

@@ -88,6 +88,9 @@ pub proof fn next_tip(pixels: Region, seen: Picture, from: Int, x: Int, below: P
   }
 
   claim if not pixels.has(below) { is_grown(pixels, seen, y, x + 1) }
+
+  // The prover can find this by itself, but it's the reason that no other shape has the tip.
+  shortcuts.tip_touches_one_pixel(seen, Place { x, y: y - 1 }, below)
 }
 
 pub spec fn has_no_tip_from(seen: Picture, y: Int, from: Int) -> Bool {

@@ -27,8 +27,6 @@ pub spec fn Report.then(self, findings: [Finding], pixels: [Region]) -> Report {
   Report { findings: @findings + findings, pixels: @pixels + pixels }
 }
 
-pub proof fn begins_empty(seen: Picture) { claim Report {}.is_whole_to(seen, -2) }
-
 pub proof fn one_more_call(
   so_far: Report,
   earlier: Picture,
