@@ -21,7 +21,8 @@ const group_bytes = group_size / 8
 
 // A row has a block of zeros on either side, so that the neighbors of any block can be read. That's
 // its margin, and the two margins together are its padding.
-const margin_bytes = block_bytes
+const margin_blocks = 1
+const margin_bytes = margin_blocks * block_bytes
 const padding_bytes = 2 * margin_bytes
 
 // The fewest bits that `window` returns. It reads a word from a byte's edge, and drops up to 7.
@@ -88,15 +89,13 @@ pub fn BitRow.new(width: Size) -> BitRow {
 
 pub inline fn BitRow.group_count(self) -> Size { @bytes.size / group_bytes }
 
-inline fn BitRow.block_count(self) -> Int {
-  @bytes.size / block_bytes - padding_bytes / block_bytes
-}
+inline fn BitRow.block_count(self) -> Int { @bytes.size / block_bytes - 2 * margin_blocks }
 
 pub inline fn BitRow.block(self, block: Int) -> u64 {
   proved require -1 <= block <= @columns() / block_size
   claim @has_word(block * block_size, result)
 
-  @bytes.load_le64(margin_bytes + block * block_bytes)
+  @bytes.load_le64(block_bytes * (block + margin_blocks))
 }
 
 pub inline fn BitRow.set_block(edit self, block: Size, bits: u64) {
@@ -108,7 +107,7 @@ pub inline fn BitRow.set_block(edit self, block: Size, bits: u64) {
     @has(x) == if at <= x < at + block_size { has_bit(bits, x - at) } else { (old self).has(x) }
   }
 
-  store_word(edit @bytes, margin_bytes + block * block_bytes, bits)
+  store_word(edit @bytes, block_bytes * (block + margin_blocks), bits)
 }
 
 inline fn store_word(edit bytes: [u8], at: Int, word: u64) {
@@ -144,13 +143,13 @@ pub inline fn BitRow.blocks(self, group: Size, offset: Int) -> Group {
   bytes = @bytes[at..at + group_bytes + padding_bytes]
   var bits = [u64(0); group_blocks]
   for k in 0..group_blocks {
-    bits[k] = bytes.load_le64(margin_bytes + (k + offset) * block_bytes)
+    bits[k] = bytes.load_le64(block_bytes * (k + margin_blocks + offset))
   }
 
   prove every k in 0..group_blocks {
     @has_word(group * group_size + (k + offset) * block_size, bits[k])
   } by {
-    load_has_bits(@bytes, at + margin_bytes + (k + offset) * block_bytes)
+    load_has_bits(@bytes, at + block_bytes * (k + margin_blocks + offset))
   }
 
   bits

@@ -78,16 +78,14 @@ pub inline fn Blob.with_run(
   claim result.bridged_count == @bridged_count + bridged_count
   claim result.peak == max(@peak, peak)
 
-  var edges: Reach = [0; reach_size], reach = @reach
-  for k in 0..reach_size {
-    edges[k] = if k < negated { start } else { end }
-  }
-
   y = row.y
+  edges: Reach = [start, start, start, start, end, end, end, end]
   signs: Reach = [1, 1, 1, 0, -1, -1, -1, 0]
   offsets: Reach = [0, y, -y, y, 1, 1 - y, 1 + y, 0]
+  var reach = @reach
   for k in 0..reach_size { reach[k] = min(reach[k], signs[k] * edges[k] + offsets[k]) }
 
+  moments = @moments.plus(row.terms.of_run(edges, end - start))
   proof {
     region.run_is_connected(y, start, end)
     stays_valid(@pixels, run)
@@ -99,8 +97,8 @@ pub inline fn Blob.with_run(
   }
 
   Blob {
-    moments: @moments.plus(row.terms.of_run(edges, end - start)),
     reach,
+    moments,
     pixel_count: @pixel_count + Int(end - start),
     bridged_count: @bridged_count + Int(bridged_count),
     peak: max(@peak, peak),

@@ -1,5 +1,7 @@
 // The whole rule for whether a shape is a star, a streak, a tangle or a speck.
 
+import hint
+
 // A place in the picture. The center of the pixel in column x and row y is exactly (x, y).
 pub data Point { x: F64, y: F64 }
 
@@ -32,6 +34,7 @@ pub inline fn kind_of(
     return if shape.pixel_count >= criteria.min_star_pixels { :star } else { :speck }
   }
 
+  hint.cold_path()
   if shape.is_tangled(measure_spread(), criteria) { return :tangle }
   :streak(shape.ends.0, shape.ends.1)
 }

@@ -10,6 +10,7 @@
 
 part proofs/moments
 
+import hint
 import ./limits { max_side }
 
 // The sums in floats, which are exact as long as they stay within 2^53. The first four are kept as
@@ -170,6 +171,7 @@ pub fn WideMoments.from_corner(self, area: i128, left: i128, top: i128) -> Momen
   proved require @weight() <= max_weight, 0 <= area <= 1 << 60
   proved require 0 <= left < max_side, 0 <= top < max_side
 
+  hint.no_inline()  // It's long, and would crowd the loops that every picture runs.
   (x, y) = (@x - 2 * left * area, @y - 2 * top * area)
   proof {
     product_is_bounded(left, area, 1 << 60)
