@@ -5,6 +5,8 @@
 // once. So the scanner asks for the next row, and the steps that come after it ask for the one
 // after that, a few lines at a time. Each step carries on from the line where the last one stopped.
 
+import ./limits { max_side }
+
 // The pixels in a cache line.
 pub const line_size = 32
 
@@ -22,11 +24,15 @@ pub inline fn while_listing(row: [u16], run: Int) {
 }
 
 pub inline fn while_joining(row: [u16], run_count: Int, run: Size) {
+  proved require 0 <= run_count <= max_side, run <= max_side
+
   fetch(row, lines_per_listed_run * run_count + lines_per_joined_run * run, lines_per_joined_run)
 }
 
 // A narrow row asks for no more lines than it has itself.
 pub inline fn while_measuring(row: [u16], run_count: Int) {
+  proved require 0 <= run_count <= max_side
+
   lines = min(lines_while_measuring, row.size / line_size)
   fetch(row, (lines_per_listed_run + lines_per_joined_run) * run_count, lines)
 }
