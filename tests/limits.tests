@@ -66,6 +66,11 @@ test "a thin streak that grazes stars is a tangle" {
   expect shape.kind is :tangle and shape.pixel_count == 154
 }
 
+test "a long, thin streak through one wide star is a tangle" {
+  picture = lit_where(200, 11, (x, y) => y == 5 or is_in_disk(x, y, (100, 5), 5.5))
+  expect only_shape(picture).kind is :tangle
+}
+
 test "streaks that cross at a shallow angle can pass as one" {
   for (degrees, is_caught) in [(10.0, false), (15.0, true)] {
     slope = (degrees / 2.0).to_radians().tan()
@@ -102,6 +107,9 @@ test "a hot pixel in a star's middle isn't its peak, even if it's bridged" {
   expect find(picture, settings).shapes is [star]
     and star.kind is :star
     and (star.pixel_count, star.bridged_count, star.peak) == (pixel_count, bridged_count, 20)
+
+  dim = picture.map(row => row.map(value => if value == 20 { 5 } else { value }))
+  expect all_findings(dim, settings).is_empty()
 }
 
 fn all_findings(picture: Picture, settings: Settings) -> List<Finding> {
