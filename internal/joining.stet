@@ -166,6 +166,13 @@ inline fn Joiner.join_run(edit self, slot: Size, nearest: Size, row: Row) {
   proved require @is_linked_up_to(slot), @is_nearest(nearest, slot)
   claim @is_joining() and @trees.end == slot + 1 and @is_linked_up_to(slot + 1)
 
+  // Without these, the proof of `join` is too long for a user's `stet prove`.
+  claim @is_passed(nearest)
+  claim every other: Int {
+    if (old self).is_passed(other) { @is_passed(other) }
+  }
+
+  prove @so_far() <= @starts[slot] < @ends[slot]
   end = @ends[slot]
   var touched = nearest + @start_tree(slot, nearest, row), root = slot
   while @starts[touched] <= end {
