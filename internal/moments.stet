@@ -167,22 +167,25 @@ pub inline fn WideMoments.add(edit self, other: WideMoments) {
   @yy += other.yy
 }
 
-pub fn WideMoments.from_corner(self, area: i128, left: i128, top: i128) -> Moments {
+pub fn WideMoments.from_corner(self, area: Int, left: Int, top: Int) -> Moments {
   proved require @weight() <= max_weight, 0 <= area <= 1 << 60
   proved require 0 <= left < max_side, 0 <= top < max_side
 
   hint.no_inline()  // It's long, and would crowd the loops that every picture runs.
-  (x, y) = (@x - 2 * left * area, @y - 2 * top * area)
+
+  // A product of two Ints always fits, so these need no check for overflow.
+  (left_area, top_area) = (i128(left) * i128(area), i128(top) * i128(area))
+  (x, y) = (@x - 2 * left_area, @y - 2 * top_area)
   proof {
     product_is_bounded(left, area, 1 << 60)
     product_is_bounded(top, area, 1 << 60)
-    product_is_bounded(left, x + left * area, 14 << 90)
-    product_is_bounded(top, y + top * area, 14 << 90)
+    product_is_bounded(left, x + left_area, 14 << 90)
+    product_is_bounded(top, y + top_area, 14 << 90)
     product_is_bounded(left, y, 15 << 90)
     product_is_bounded(top, @x, 13 << 90)
   }
 
-  (x_shift, y_shift) = (3 * left * (x + left * area), 3 * top * (y + top * area))
+  (x_shift, y_shift) = (3 * left * (x + left_area), 3 * top * (y + top_area))
   xy = @xy - 2 * left * y - 2 * top * @x
   Moments.new(F64(x), F64(y), F64(@squares - x_shift + y_shift), F64(xy), F64(@yy - y_shift))
 }
