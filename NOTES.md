@@ -20,7 +20,6 @@
 - A streak's ends are in no particular order. Each is where its best-fitting line crosses its outermost column, row or diagonal, whichever of those is most nearly square to the line. One that would be outside its bounds is moved to the nearest point on them, and so off the line. If no line fits best, as in a square, any line through the center may be used.
 - The ends are only as exact as the shape is thin. If all its pixels are within d of the line, an end on the line is within 0.42 d of level with the outermost pixel. One that was moved is within 1.2 d of level, and of the line.
 - A mirror image may differ in length, and rarely in kind, when its axis is an exact tie.
-- A thin ring, or a star with long spikes, can be judged a tangle, or a streak if its spread is within the limit.
 - A bad pixel that's named more than once, as a pixel or by its column, counts once.
 - A bad pixel or column outside the width is refused, as is a bad pixel in a row that no picture can have. Any other below the picture's last row has no effect.
 - A `max_bridge` below 0 is refused with `:negative_bridge_limit`, a `max_streak_spread` below 0 with `:negative_spread_limit`, and a criterion that's NaN with `:criterion_is_nan`.
