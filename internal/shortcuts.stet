@@ -84,7 +84,7 @@ pub spec fn is_kept_tip(picture: Picture, x: Int, y: Int) -> Bool {
 }
 
 // A run is listed whole, and all that's left out of a listed shape is the tips above it.
-proof fn listed_never_touches_noise(picture: Picture, listed: Place, other: Place) {
+pub proof fn listed_never_touches_noise(picture: Picture, listed: Place, other: Place) {
   require is_listed(picture, listed.x, listed.y),
     listed.touches(other),
     picture.is_lit(other.x, other.y)
