@@ -14,7 +14,7 @@ import hint
 import ./limits { max_side }
 
 // The sums in floats, which are exact as long as they stay within 2^53. The first four are kept as
-// one vector. As separate fields they're added one at a time, and dense noise takes 10% longer.
+// one vector. As separate fields they're added one at a time, and a checkerboard takes 15% longer.
 pub type Moments { vector: [F64; 4], last: F64 }
 
 pub inline fn Moments.new(x: F64, y: F64, squares: F64, xy: F64, yy: F64) -> Moments {
