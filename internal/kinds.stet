@@ -1,7 +1,5 @@
 // The whole rule for whether a shape is a star, a streak, a tangle or a speck.
 
-import hint
-
 // A place in the picture. The center of the pixel in column x and row y is exactly (x, y).
 pub data Point { x: F64, y: F64 }
 
@@ -34,7 +32,6 @@ pub inline fn kind_of(
     return if shape.pixel_count >= criteria.min_star_pixels { :star } else { :speck }
   }
 
-  hint.cold_path()
   if shape.is_tangled(measure_spread(), criteria) { return :tangle }
   :streak(shape.ends.0, shape.ends.1)
 }
@@ -49,9 +46,7 @@ const rounding_allowance = 1e-5
 inline fn Measures.is_long_and_thin(self, criteria: Criteria) -> Bool {
   length = @length + rounding_allowance
   elongation = (length + 1.0) * (length + 1.0) / F64(@pixel_count)
-
-  // Many stars are long enough and many aren't, so `and` would be a branch that can't be predicted.
-  (length >= criteria.min_streak_length) & (elongation >= criteria.min_streak_elongation)
+  length >= criteria.min_streak_length and elongation >= criteria.min_streak_elongation
 }
 
 inline fn Measures.is_tangled(self, spread: F64, criteria: Criteria) -> Bool {

@@ -10,7 +10,6 @@
 
 part proofs/moments
 
-import hint
 import ./limits { max_side }
 
 // The sums in floats, which are exact as long as they stay within 2^53. The first four are kept as
@@ -170,8 +169,6 @@ pub inline fn WideMoments.add(edit self, other: WideMoments) {
 pub fn WideMoments.from_corner(self, area: Int, left: Int, top: Int) -> Moments {
   proved require @weight() <= max_weight, 0 <= area <= 1 << 60
   proved require 0 <= left < max_side, 0 <= top < max_side
-
-  hint.no_inline()  // It's long, and would crowd the loops that every picture runs.
 
   // A product of two Ints always fits, so these need no check for overflow.
   (left_area, top_area) = (i128(left) * i128(area), i128(top) * i128(area))

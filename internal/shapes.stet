@@ -3,7 +3,6 @@
 // One shape takes a long chain of divisions and square roots, with choices that can't be predicted.
 // So a row's shapes are measured side by side, one in each lane of a vector.
 
-import hint
 import ./blob { RowNumber, by_x_minus_y, by_x_plus_y, by_x, by_y, negated, reach_size }
 import ./ended { Ended }
 import ./growth
@@ -260,7 +259,6 @@ inline fn Batch.measure(self, bottom: RowNumber, origin: Origin) -> Lines {
 
 // A spread needs exact sums. The floats are exact unless they were rounded from wide ones.
 fn Batch.spread(self, lane: Lane, origin: Origin) -> F64 {
-  hint.no_inline()  // It's long, and few shapes need it.
   exact = match origin {
     :picture_corner => WideMoments.of(@sums.get(lane))
     :own_corner => @wide_sums[lane]
