@@ -134,24 +134,22 @@ A noisy sky of 4,096 by 4,096 pixels takes about 4 to 6 milliseconds. The times 
 
 bench/stream.stet streams skies with 20 streaks, 300 specks, 5,000 bad pixels and 8 bad columns. Here `faint` is given in standard deviations of the noise above the background.
 
-| Settings | 2,000 stars | 8,000 | 14,000 | 20,000 |
+| `faint` | 2,000 stars | 8,000 | 14,000 | 20,000 |
 |-|-|-|-|-|
-| `faint` at 3 | 3.5 | 3.7 | 4.2 | 4.5 |
-| `faint` at 2.5 | 3.6 | 4.0 | 4.3 | 4.8 |
-| `faint` at 2 | 3.8 | 4.3 | 4.8 | 5.4 |
-| `faint` at 2, with a `max_bridge` of 1 | 4.0 | 4.5 | 5.2 | 5.7 |
-| `faint` at 2, built for only AVX2 | 4.9 | 5.5 | 5.9 | 6.7 |
+| 3 | 3.9 | 4.1 | 4.5 | 5.0 |
+| 2.5 | 3.9 | 4.5 | 4.9 | 5.3 |
+| 2 | 4.0 | 4.8 | 5.2 | 5.9 |
 
-bench/main.stet has harder cases.
+A `max_bridge` of 1 changes those by less than one run differs from another. bench/main.stet has harder cases.
 
 | Picture | Time |
 |-|-|
-| Every pixel lit | 6.6 |
-| A sky with `faint` at 1 | 21 |
+| Every pixel lit | 5.2 |
+| A sky with `faint` at 1 | 24 |
 | A sky in rows of 64 pixels | 11 |
-| A sky in rows of 8 pixels | 50 |
-| Four million separate bright dots | 122 |
-| A checkerboard, which has the most runs possible | 150 |
+| A sky in rows of 8 pixels | 54 |
+| Four million separate bright dots | 140 |
+| A checkerboard, which has the most runs possible | 149 |
 
 Each call costs about 20 ns or more, which is why narrow rows are slow. Rows are read fastest if they lie end to end in memory, since the finder asks the processor to fetch what follows each one.
 
